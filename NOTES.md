@@ -1,0 +1,22 @@
+# Notes
+
+## Open questions
+SPEC.md leaves these open. Each is followed by what the package does today.
+- **What is "one item away"?** Adding, removing or replacing the item in one cell. Moving an item changes two cells, so it doesn't count. Nor does a recipe whose missing cell lies beyond the grid's edge.
+- **Who wins when priorities tie?** The recipe that was declared first. Otherwise the higher number wins.
+- **Which mirror images count?** Left to right only, and a recipe can opt out. A pattern never matches upside down or rotated.
+- **Which conflicts are accidents?** The package can't tell, so it lists every pair that shares a grid, even if their priorities differ or their products are the same.
+
+## Rules that must always hold
+1. I get a product exactly when my grid holds some recipe's ingredients, laid out as it asks, and nothing else.
+2. Moving my arrangement within the grid never changes its product.
+3. One item never satisfies two ingredients.
+4. When several recipes match, the declared priority decides.
+5. If I follow a hint, its recipe accepts my grid, and no recipe that's one item away is left out.
+6. Every reported conflict comes with a grid that both recipes really accept, and no conflict is left out.
+
+## Other rules
+- A cell holds one item or none. Stack sizes are the game's business.
+- Empty rows and columns around a pattern mean nothing. Those inside it have to stay empty.
+- A row that's shorter than the others ends in empty cells, in a pattern and in a grid.
+- A class may be empty, as when an add-on is missing. A recipe that needs it is never matched, hinted at or in conflict.
