@@ -3,7 +3,11 @@
 pub module
 
 import ./src/grid as grids
+import ./src/ingredients
 
 pub type Item = grids.Item
 pub type Cell = grids.Cell
 pub type Grid = grids.Grid
+pub type Class = ingredients.Class
+pub type Classes = ingredients.Classes
+pub type Ingredient = ingredients.Ingredient
