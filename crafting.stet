@@ -4,6 +4,7 @@ pub module
 
 import ./src/grid as grids
 import ./src/ingredients
+import ./src/recipes
 
 pub type Item = grids.Item
 pub type Cell = grids.Cell
@@ -11,3 +12,5 @@ pub type Grid = grids.Grid
 pub type Class = ingredients.Class
 pub type Classes = ingredients.Classes
 pub type Ingredient = ingredients.Ingredient
+pub type Pattern = recipes.Pattern
+pub type Recipe = recipes.Recipe
