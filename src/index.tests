@@ -1,0 +1,54 @@
+import random
+
+// Class 0 is just small enough to be expanded, and class 1 just too large.
+fn sample_classes() -> Classes {
+  var classes = Classes.new()
+  classes.add(0, List.filled_by(max_expanded_class, n => Item(u32(n + 1))))
+  classes.add(1, List.filled_by(max_expanded_class + 1, n => Item(u32(n + 2))))
+  classes
+}
+
+const choices: [Ingredient; 5] = [:item(0), :item(1), :item(2), :class(0), :class(1)]
+
+test "a search agrees with a scan, in groups that end on either side of a block's edge" {
+  classes = sample_classes()
+  var rng = random.new(1), index = Index.new(), groups = List<Group>()
+  for size in [0, 1, bits.capacity, 65, 2 * bits.capacity + 1] {
+    var group = Group.new(3)
+    for rank in 0..size {
+      group.push(u32(rank), List.filled_by(3, _ => choices[rng.below(5)]))
+    }
+
+    index.add(edit group, classes)
+    groups.push(group)
+  }
+
+  grids: [[Item; 3]; 5] = [[0, 1, 2], [2, 2, 2], [18, 0, 5], [99, 1, 0], [99, 2, 99]]
+  for group in groups {
+    for items in grids {
+      for (tolerance, max_misses) in [(Tolerance.exact, 0), (Tolerance.one_miss, 1)] {
+        var visited = List<Int>()
+        group.search(
+          tolerance,
+          (probe, edit found) => index.look_up(index.rows_of(items[probe.slot]), probe, edit found),
+          position => {
+            visited.push(position)
+            true
+          },
+        )
+
+        expect visited == List.filled_by(group.ranks.size, n => n).filter(position => {
+          pattern = group.pattern(position)
+          [0, 1, 2].count(slot => not classes.accepts(pattern[slot], items[slot])) <= max_misses
+        })
+      }
+    }
+  }
+}
+
+test "a large class takes one row, however many members it has" {
+  var index = Index.new(), group = Group.new(1)
+  group.push(0, [:class(1)])
+  index.add(edit group, sample_classes())
+  expect index.rows.size == 1
+}
