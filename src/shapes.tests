@@ -1,0 +1,28 @@
+// Returns the cells of a 3 by 3 square that the mask's bits pick, with its corner at left and top.
+fn cells_of(mask: Int, left: Int = 0, top: Int = 0) -> List<Cell> {
+  var cells = List<Cell>()
+  for at in 0..9 {
+    if ((mask >> at) & 1) == 1 { cells.push(Cell { x: left + at % 3, y: top + at / 3 }) }
+  }
+
+  cells
+}
+
+test "a 3 by 3 grid has 400 shapes, and each is found wherever it's moved" {
+  var shapes = Shapes.new()
+  for mask in 1..512 {
+    shape = shapes.add(cells_of(mask))
+    expect shapes.find(cells_of(mask, left: 70, top: 5)) == shape
+  }
+
+  expect shapes.all.size == 400
+  expect shapes.find([]) is none
+}
+
+test "a shape isn't mistaken for another that has the same hash" {
+  var shapes = Shapes.new()
+  pair = shapes.add(cells_of(0b011))
+  other = cells_of(each(0b001, 0b101, 0b111))
+  shapes.by_hash[hash(other)] = [pair]
+  expect shapes.find(other) is none
+}
