@@ -2,6 +2,7 @@
 
 pub module
 
+import ./src/book
 import ./src/grid as grids
 import ./src/ingredients
 import ./src/recipes
@@ -14,3 +15,6 @@ pub type Classes = ingredients.Classes
 pub type Ingredient = ingredients.Ingredient
 pub type Pattern = recipes.Pattern
 pub type Recipe = recipes.Recipe
+pub type Book = book.Book
+pub type Problem = book.Problem
+pub type Match = book.Match

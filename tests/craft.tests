@@ -1,0 +1,76 @@
+import crafting { Book, Cell, Grid, Match, Pattern, Recipe }
+import random
+import ./pictures { book_of, classes, grid, rows }
+import ./plain { all_cells }
+import ./worlds { any_grid, any_model, compiled }
+
+fn accepts(pattern: Pattern, picture: Str) -> Bool {
+  book_of([pattern]).craft(grid(picture)) is not none
+}
+
+test "a shaped recipe matches anywhere, and in a mirror, but not upside down or turned" {
+  axe = Pattern.shaped(rows("WW/Ws/.s"))
+  expect accepts(axe, each("ob/os/.s", ".oo/.bs/..s", "oo./so./s..", "..../..bb/..sb/..s./...."))
+  expect not accepts(axe, each(".s/os/oo", "oss/oo.", "oc/os/.s", "oo/os/.s/s.", "oo/os", ""))
+}
+
+test "an unmirrored recipe tells left from right" {
+  expect accepts(:unmirrored(rows("io")), ".io") and not accepts(:unmirrored(rows("io")), ".oi")
+}
+
+test "a gap has to stay empty, and a row doesn't wrap around the grid's edge" {
+  expect accepts(:shaped(rows("i.i")), "i.i")
+  expect not accepts(:shaped(rows("i.i")), each("ii.", "iii", "i..i", ".i./i.."))
+}
+
+test "the highest priority wins, and then the earliest recipe" {
+  book = Book.new(
+    [
+      Recipe { product: 10, pattern: :shaped(rows("W")), priority: Int.min_value() },
+      Recipe { product: 11, pattern: :shaped(rows("F")), priority: Int.max_value() },
+      Recipe { product: 12, pattern: :shaped(rows("b")), priority: Int.max_value() },
+    ],
+    classes(),
+  )
+  expect book.craft(grid("b")) == Match { recipe: 1, product: 11 }
+  expect book.craft(grid("o")) == Match { recipe: 0, product: 10 }
+}
+
+test "a faulty recipe is refused by its position" {
+  fine = Pattern.shaped(rows("o"))
+  expect book_of([
+    fine,
+    each(Pattern.shaped(rows("../..")), :unmirrored([]), :shapeless([])),
+  ]) fails :no_ingredients(1)
+  expect book_of([fine, fine, :shaped([[:class(5)]])]) fails :unknown_class(2, 5)
+  expect "{crafting.Problem.unknown_class(2, 5)}" == "recipe 2 uses class 5, which wasn't declared"
+}
+
+test "a book may be empty" { expect Book.new([]).craft(grid(each("", "..", "o"))) is none }
+
+test "crafting agrees with the plain matcher" (seed: u32) {
+  var rng = random.new(seed)
+  model = any_model(edit rng, 30)
+  book = compiled(model)
+  for _ in 0..30 {
+    arranged = any_grid(edit rng, model)
+    expect book.craft(arranged) == model.craft(arranged)
+  }
+}
+
+test "moving an arrangement never changes its product" (seed: u32) {
+  var rng = random.new(seed)
+  model = any_model(edit rng, 30)
+  book = compiled(model)
+  for _ in 0..10 {
+    original = any_grid(edit rng, model)
+    for shift in all_cells(Grid.new(7 - original.width, 6 - original.height)) {
+      var moved = Grid.new(6, 5)
+      for cell in all_cells(original) {
+        moved.set(Cell { x: cell.x + shift.x, y: cell.y + shift.y }, original.get(cell))
+      }
+
+      expect book.craft(moved) == book.craft(original)
+    }
+  }
+}

@@ -1,0 +1,70 @@
+// A slow and obvious matcher, written from the spec. It shares only the package's data types.
+
+import crafting { Cell, Class, Grid, Ingredient, Item, Match, Pattern, Recipe }
+
+pub data Model { recipes: List<Recipe>, classes: Map<Class, List<Item>> }
+
+pub fn all_cells(grid: Grid) -> List<Cell> {
+  List.filled_by(grid.width * grid.height, at => Cell { x: at % grid.width, y: at / grid.width })
+}
+
+pub fn Model.items_for(self, ingredient: Ingredient) -> List<Item> {
+  match ingredient {
+    :item(item) => [item]
+    :class(class) => @classes[class]
+  }
+}
+
+pub fn Model.craft(self, grid: Grid) -> Match? {
+  var best: Match? = none
+  for position, recipe in @recipes {
+    if best is some(found) and @recipes[found.recipe].priority >= recipe.priority { continue }
+    if @accepts(position, grid) { best = Match { recipe: position, product: recipe.product } }
+  }
+
+  best
+}
+
+pub fn Model.accepts(self, recipe: Int, grid: Grid) -> Bool {
+  match @recipes[recipe].pattern {
+    :shaped(rows) => @fits_somewhere(rows, grid, 1) or @fits_somewhere(rows, grid, -1)
+    :unmirrored(rows) => @fits_somewhere(rows, grid, 1)
+    :shapeless(_) => false
+  }
+}
+
+// Tries the pattern's first corner everywhere, even off the grid, where only its margin would be.
+// Its rows run to the right if direction is 1, and to the left if it's -1.
+fn Model.fits_somewhere(self, rows: [List<Ingredient?>], grid: Grid, direction: Int) -> Bool {
+  item_count = all_cells(grid).count(cell => grid.get(cell) is not none)
+  if item_count != rows.sum(row => row.count(cell => cell is not none)) { return false }
+
+  width = rows.map(row => row.size).max() else 0
+  for top in -rows.size..=grid.height {
+    for side in -width..=grid.width + width {
+      if @fits_at(rows, grid, Cell { x: side, y: top }, direction) { return true }
+    }
+  }
+
+  false
+}
+
+fn Model.fits_at(
+  self,
+  rows: [List<Ingredient?>],
+  grid: Grid,
+  corner: Cell,
+  direction: Int,
+) -> Bool {
+  for y, row in rows {
+    for x, wanted in row {
+      ingredient = wanted else continue
+      cell = Cell { x: corner.x + direction * x, y: corner.y + y }
+      if not grid.contains(cell) { return false }
+      item = grid.get(cell) else return false
+      if not @items_for(ingredient).has(item) { return false }
+    }
+  }
+
+  true
+}

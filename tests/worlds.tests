@@ -1,0 +1,107 @@
+// Random recipes and grids, with so few items that matches, near misses and ties are common.
+
+import crafting { Book, Cell, Class, Classes, Grid, Ingredient, Item, Pattern, Recipe }
+import random { Rng }
+import ./plain { Model, all_cells }
+
+// No recipe accepts the last of these.
+pub const items: [Item; 5] = [0, 1, 2, 4_294_967_295, 77]
+
+const class_count = 4
+
+pub fn compiled(model: Model) -> Book {
+  var classes = Classes.new()
+  for class, members in model.classes { classes.add(class, members) }
+  Book.new(model.recipes, classes)
+}
+
+pub fn any_model(edit rng: Rng, recipe_count: Int, max_side: Int = 3) -> Model {
+  var model = Model { recipes: [], classes: Map() }
+  for class in 0..class_count {
+    model.classes[Class(u32(class))] = any_members(edit rng, class)
+  }
+
+  while model.recipes.size < recipe_count {
+    pattern = any_pattern(edit rng, max_side)
+    if pattern.ingredients().is_empty() { continue }
+    model.recipes.push(Recipe {
+      product: Item(u32(rng.below(50))),
+      pattern,
+      priority: rng.below(3) - 1,
+    })
+  }
+
+  model
+}
+
+// Large classes are indexed another way, so some are padded with items that nothing else uses.
+fn any_members(edit rng: Rng, class: Int) -> List<Item> {
+  members = rng.sample(items[..4], rng.below(4))
+  if members.is_empty() or rng.chance(0.5) { return members }
+  members + List.filled_by(20, n => Item(u32(1000 * (class + 1) + n)))
+}
+
+fn any_ingredient(edit rng: Rng) -> Ingredient {
+  if rng.chance(0.5) {
+    :item(items[rng.below(4)])
+  } else {
+    :class(Class(u32(rng.below(class_count))))
+  }
+}
+
+fn any_pattern(edit rng: Rng, max_side: Int) -> Pattern {
+  var rows = List<List<Ingredient?>>()
+  for _ in 0..=rng.below(max_side) {
+    var row = List<Ingredient?>()
+    for _ in 0..=rng.below(max_side) {
+      row.push(if rng.chance(0.7) { any_ingredient(edit rng) } else { none })
+    }
+
+    rows.push(row)
+  }
+
+  if rng.chance(0.7) { :shaped(rows) } else { :unmirrored(rows) }
+}
+
+// Lays out one of the recipes on a grid that may cut it off, and then changes up to two cells.
+pub fn any_grid(edit rng: Rng, model: Model) -> Grid {
+  var grid = Grid.new(2 + rng.below(3), 2 + rng.below(3))
+  cells = all_cells(grid)
+  pattern = model.recipes[rng.below(model.recipes.size)].pattern
+  for (cell, ingredient) in any_placement(edit rng, pattern, grid) {
+    if grid.contains(cell) {
+      grid.set(cell, rng.choice(model.items_for(ingredient).first_items(3)))
+    }
+  }
+
+  for cell in rng.sample(cells, rng.below(3)) {
+    grid.set(cell, if rng.chance(0.5) { rng.choice(items) } else { none })
+  }
+
+  grid
+}
+
+fn any_placement(edit rng: Rng, pattern: Pattern, grid: Grid) -> List<(Cell, Ingredient)> {
+  var placement = List<(Cell, Ingredient)>()
+  match pattern {
+    :shapeless(ingredients) => for at, cell in rng.sample(
+      all_cells(grid),
+      min(ingredients.size, grid.width * grid.height),
+    ) {
+      placement.push((cell, ingredients[at]))
+    }
+    :shaped(rows) | :unmirrored(rows) => {
+      (left, top, is_mirrored) = (rng.below(2), rng.below(2), rng.chance(0.5))
+      for y, row in rows {
+        for x, wanted in row {
+          column = if is_mirrored { grid.width - 1 - left - x } else { left + x }
+          if wanted is some(ingredient) {
+            placement.push((Cell { x: column, y: top + y }, ingredient))
+          }
+        }
+      }
+    }
+  }
+
+  placement
+}
