@@ -1,8 +1,9 @@
 // A compiled set of recipes.
 
 import ./grid { Cell, Grid, Item, occupied }
-import ./index { Group, Index, Rank, RowId }
-import ./ingredients { Class, Classes }
+import ./index { Group, Index, Rank, RowId, Tolerance }
+import ./ingredients { Class, Classes, Ingredient }
+import ./matching { Matching }
 import ./recipes { Pattern, Recipe, layouts }
 import ./shapes { Shapes }
 
@@ -28,6 +29,8 @@ pub type Book {
   shapes: Shapes = Shapes.new(),
   // A group for each of the shapes. A recipe's two layouts are neighbors if they share a group.
   shaped: List<Group> = [],
+  // A group for each number of ingredients.
+  shapeless: Map<Int, Group> = Map(),
 }
 
 // Compiles recipes. One Book serves grids of every size, and never changes.
@@ -38,6 +41,7 @@ pub fn Book.new(recipes: [Recipe], take classes: Classes = Classes.new()) -> Boo
   var book = Book { classes, by_rank }
   for rank, entry in by_rank { book.add(u32(rank), recipes[entry.recipe].pattern) }
   for edit group in book.shaped { book.index.add(edit group, book.classes) }
+  for _, edit group in book.shapeless { book.index.add(edit group, book.classes) }
   book
 }
 
@@ -64,6 +68,10 @@ fn Book.add(edit self, rank: Rank, pattern: Pattern) {
   // A recipe that needs an empty class is left out, since nobody can make it.
   if not pattern.ingredients().all(ingredient => @classes.can_supply(ingredient)) { return }
 
+  if pattern is :shapeless(ingredients) {
+    @shapeless.get_or_insert(ingredients.size, Group.new(ingredients.size)).push(rank, ingredients)
+  }
+
   for layout in layouts(pattern) {
     shape = @shapes.add(layout.cells)
     if shape == @shaped.size { @shaped.push(Group.new(layout.cells.size)) }
@@ -81,14 +89,21 @@ fn Book.arrangement(self, grid: Grid) -> Arrangement {
 }
 
 // Returns what the grid makes, or none if no recipe accepts it.
-pub fn Book.craft(self, grid: Grid) -> Match? { @by_rank[try @best_shaped(@arrangement(grid))] }
+pub fn Book.craft(self, grid: Grid) -> Match? {
+  placed = @arrangement(grid)
+  shaped = @best_shaped(placed)
+  rank = @best_shapeless(placed, to_beat: shaped) else shaped
+  @by_rank[try rank]
+}
 
 fn Book.best_shaped(self, placed: Arrangement) -> Rank? {
   group = @shaped[try @shapes.find(placed.cells)]
   var best: Rank? = none
-  group.search(
+  @search_shaped(
+    group,
+    placed,
     :exact,
-    (probe, edit found) => @index.look_up(placed.rows[probe.slot], probe, edit found),
+    slot => slot,
     position => {
       best = group.ranks[position]
       false
@@ -96,4 +111,62 @@ fn Book.best_shaped(self, placed: Arrangement) -> Rank? {
   )
 
   best
+}
+
+fn Book.best_shapeless(self, placed: Arrangement, to_beat: Rank?) -> Rank? {
+  group = try @shapeless.get(placed.items.size)
+  var best: Rank? = none, matching = Matching.new()
+  @search_shapeless(group, placed, :exact, position => {
+    rank = group.ranks[position]
+    if to_beat is some(rival) and rival < rank { return false }
+    paired = @pair_up(edit matching, group.pattern(position), placed.items)
+    if paired == placed.items.size { best = rank }
+    best is none
+  })
+
+  best
+}
+
+// Visits the patterns whose slots accept their items. `item_in` says which of the placed items is
+// in a slot.
+fn Book.search_shaped(
+  self,
+  group: Group,
+  placed: Arrangement,
+  tolerance: Tolerance,
+  item_in: fn(Int) -> Int?,
+  visit: fn(Int) -> Bool,
+) {
+  group.search(
+    tolerance,
+    (probe, edit found) => if item_in(probe.slot) is some(at) {
+      @index.look_up(placed.rows[at], probe, edit found)
+    },
+    visit,
+  )
+}
+
+// Visits the patterns whose slots each accept one of the placed items. That may be the same item
+// for two slots, so these are only candidates for `pair_up`.
+fn Book.search_shapeless(
+  self,
+  group: Group,
+  placed: Arrangement,
+  tolerance: Tolerance,
+  visit: fn(Int) -> Bool,
+) {
+  var rows = List<RowId>()
+  for item_rows in placed.rows { rows.extend(item_rows) }
+  rows.sort()
+  rows.dedup()
+  group.search(tolerance, (probe, edit found) => @index.look_up(rows, probe, edit found), visit)
+}
+
+// Gives as many ingredients as possible an item of their own, and returns how many got one.
+fn Book.pair_up(self, edit matching: Matching, ingredients: [Ingredient], items: [Item]) -> Int {
+  matching.solve(
+    ingredients.size,
+    items.size,
+    (slot, at) => @classes.accepts(ingredients[slot], items[at]),
+  )
 }

@@ -1,6 +1,6 @@
 import crafting { Book, Cell, Grid, Match, Pattern, Recipe }
 import random
-import ./pictures { book_of, classes, grid, rows }
+import ./pictures { book_of, classes, grid, rows, shapeless }
 import ./plain { all_cells }
 import ./worlds { any_grid, any_model, compiled }
 
@@ -34,6 +34,41 @@ test "the highest priority wins, and then the earliest recipe" {
   )
   expect book.craft(grid("b")) == Match { recipe: 1, product: 11 }
   expect book.craft(grid("o")) == Match { recipe: 0, product: 10 }
+}
+
+test "a shapeless recipe takes its items in any cells, with none left over" {
+  expect accepts(shapeless("Wis"), each("ois", "s../.../b.i", "i/o/s"))
+  expect not accepts(shapeless("Wis"), each("oi", "oiss", "cis"))
+}
+
+test "one item never satisfies two ingredients" {
+  // Birch is both a wood and a fuel.
+  expect not accepts(shapeless("WF"), each("b", "bs"))
+  expect not accepts(shapeless("oos"), "oss")
+  expect accepts(shapeless("WF"), "bb")
+}
+
+test "a class doesn't keep the only item that another ingredient can use" {
+  expect accepts(shapeless(each("Wo", "oW")), each("ob", "bo"))
+}
+
+test "priority decides between a shaped recipe and a shapeless one" {
+  (first, second) = each(
+    (Pattern.shaped(rows("os")), shapeless("sW")),
+    (shapeless("sW"), Pattern.shaped(rows("os"))),
+  )
+  (priority, winner) = each((-1, 0), (0, 0), (1, 1))
+  book = Book.new(
+    [Recipe { product: 10, pattern: first }, Recipe { product: 11, pattern: second, priority }],
+    classes(),
+  )
+  expect book.craft(grid("os"))?.recipe == winner
+}
+
+test "a recipe may fill a 9 by 9 grid" {
+  pattern = each(Pattern.shaped(rows("WWWWWWWWo/".repeat(9))), shapeless("WWWWWWWWo".repeat(9)))
+  expect accepts(pattern, "obbbbbbbb/".repeat(9))
+  expect not accepts(pattern, "obbbbbbbb/".repeat(8) + "bbbbbbbbb")
 }
 
 test "a faulty recipe is refused by its position" {

@@ -8,6 +8,10 @@ pub fn rows(picture: Str) -> List<List<Ingredient?>> {
   picture.split('/').map(row => row.bytes.map(letter => ingredient(letter)))
 }
 
+pub fn shapeless(letters: Str) -> Pattern {
+  :shapeless(letters.bytes.filter_map(letter => ingredient(letter)))
+}
+
 pub fn ingredient(letter: u8) -> Ingredient? {
   match letter {
     '.' => none

@@ -29,8 +29,21 @@ pub fn Model.accepts(self, recipe: Int, grid: Grid) -> Bool {
   match @recipes[recipe].pattern {
     :shaped(rows) => @fits_somewhere(rows, grid, 1) or @fits_somewhere(rows, grid, -1)
     :unmirrored(rows) => @fits_somewhere(rows, grid, 1)
-    :shapeless(_) => false
+    :shapeless(ingredients) =>
+      @uses_up(ingredients, all_cells(grid).filter_map(cell => grid.get(cell)))
   }
+}
+
+// Tries each item for the first ingredient, and takes it away before going on to the rest.
+fn Model.uses_up(self, ingredients: [Ingredient], items: [Item]) -> Bool {
+  if ingredients.size != items.size { return false }
+  first = ingredients.first() else return true
+  for at, item in items {
+    if items[..at].has(item) or not @items_for(first).has(item) { continue }
+    if @uses_up(ingredients[1..], items[..at] + items[at + 1..]) { return true }
+  }
+
+  false
 }
 
 // Tries the pattern's first corner everywhere, even off the grid, where only its margin would be.

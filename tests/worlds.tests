@@ -50,6 +50,10 @@ fn any_ingredient(edit rng: Rng) -> Ingredient {
 }
 
 fn any_pattern(edit rng: Rng, max_side: Int) -> Pattern {
+  if rng.chance(0.35) {
+    return :shapeless(List.filled_by(1 + rng.below(2 * max_side), _ => any_ingredient(edit rng)))
+  }
+
   var rows = List<List<Ingredient?>>()
   for _ in 0..=rng.below(max_side) {
     var row = List<Ingredient?>()
