@@ -6,9 +6,14 @@
 import splitmix
 import ./grid { Cell }
 
-pub type Shapes { all: List<List<Cell>>, by_hash: Map<u64, List<Size>> }
+pub type Shapes {
+  all: List<List<Cell>> = [],
+  by_hash: Map<u64, List<Size>> = Map(),
+  // Each shape and slot, under the hash of what's left without that slot's cell.
+  by_partial_hash: Map<u64, List<(Size, Size)>> = Map(),
+}
 
-pub fn Shapes.new() -> Shapes { Shapes { all: [], by_hash: Map() } }
+pub fn Shapes.new() -> Shapes { Shapes {} }
 
 // Returns the shape's number. A new shape gets the next one, counting from 0.
 pub fn Shapes.add(edit self, cells: [Cell]) -> Size {
@@ -17,6 +22,10 @@ pub fn Shapes.add(edit self, cells: [Cell]) -> Size {
   shape = @all.size
   @all.push(copy cells)
   @by_hash.get_or_insert(hash(cells), []).push(shape)
+  each_partial_hash(
+    cells,
+    (slot, partial) => @by_partial_hash.get_or_insert(partial, []).push((shape, slot)),
+  )
   shape
 }
 
@@ -27,6 +36,44 @@ pub fn Shapes.find(self, cells: [Cell]) -> Size? {
   }
 
   none
+}
+
+// Visits each shape that one more cell would make, with that cell's slot in the shape and its
+// position. The position may be off the grid.
+pub fn Shapes.each_larger(self, cells: [Cell], visit: fn(Size, Size, Cell)) {
+  candidates = @by_partial_hash.get(hash(cells)) else return
+  for (shape, slot) in candidates {
+    if missing_cell(@all[shape], slot, cells) is some(cell) { visit(shape, slot, cell) }
+  }
+}
+
+// Visits each shape that one cell fewer would make, with that cell's position in the list.
+pub fn Shapes.each_smaller(self, cells: [Cell], visit: fn(Size, Size)) {
+  each_partial_hash(cells, (extra, partial) => {
+    candidates = @by_hash.get(partial) else return
+    for shape in candidates {
+      if missing_cell(cells, extra, @all[shape]) is not none { visit(shape, extra) }
+    }
+  })
+}
+
+// If `rest` has the shape of `whole` without the cell in `slot`, returns where that cell would go.
+fn missing_cell(whole: [Cell], slot: Size, rest: [Cell]) -> Cell? {
+  if whole.size != rest.size + 1 { return none }
+  if rest.is_empty() { return Cell { x: 0, y: 0 } }
+
+  first = whole[skipping(slot, 0)]
+  for at in 1..rest.size {
+    if offset(first, whole[skipping(slot, at)]) != offset(rest[0], rest[at]) { return none }
+  }
+
+  (across, down) = offset(first, whole[slot])
+  Cell { x: rest[0].x + across, y: rest[0].y + down }
+}
+
+// Turns a position in a list that has had one entry taken out into a position in the whole list.
+pub fn skipping(taken_out: Int, position: Int) -> Int {
+  if position < taken_out { position } else { position + 1 }
 }
 
 fn offset(from: Cell, to: Cell) -> (Int, Int) { (to.x - from.x, to.y - from.y) }
@@ -44,6 +91,15 @@ fn hash(cells: [Cell]) -> u64 {
   var sum: u64 = 0
   for cell in cells { sum = sum +% hash_term(cells[0], cell) }
   sum
+}
+
+// Visits each position with the hash of the other cells. Since a hash is a sum, that only takes a
+// subtraction, except for the first cell, from which the others are measured.
+fn each_partial_hash(cells: [Cell], visit: fn(Size, u64)) {
+  whole = hash(cells)
+  for at, cell in cells {
+    visit(at, if at == 0 { hash(cells[1..]) } else { whole -% hash_term(cells[0], cell) })
+  }
 }
 
 fn hash_term(first: Cell, cell: Cell) -> u64 {

@@ -26,3 +26,31 @@ test "a shape isn't mistaken for another that has the same hash" {
   shapes.by_hash[hash(other)] = [pair]
   expect shapes.find(other) is none
 }
+
+test "neighboring shapes are those that adding or removing a cell would find" {
+  var shapes = Shapes.new()
+  for mask in 1..512 by 3 { _ = shapes.add(cells_of(mask)) }
+  for mask in 1..512 {
+    cells = cells_of(mask)
+    var larger = Set<(Int, Int, Cell)>(), smaller = Set<(Int, Int)>()
+    shapes.each_larger(cells, (shape, slot, cell) => { larger.add((shape, slot, cell)) })
+    shapes.each_smaller(cells, (shape, extra) => { smaller.add((shape, extra)) })
+    for at in 0..49 {
+      cell = Cell { x: at % 7 - 2, y: at / 7 - 2 }
+      slot = cells.count(other => (other.y, other.x) < (cell.y, cell.x))
+      shape = shapes.find(cells[..slot] + [cell] + cells[slot..]) else continue
+      expect larger.swap_remove((shape, slot, cell))
+    }
+
+    for extra in 0..cells.size {
+      shape = shapes.find(cells[..extra] + cells[extra + 1..]) else continue
+      expect smaller.swap_remove((shape, extra))
+    }
+
+    expect larger.is_empty() and smaller.is_empty()
+  }
+}
+
+// Only a collision of hashes would bring these about.
+expect missing_cell(cells_of(0b111), 1, cells_of(0b011)) is none
+expect missing_cell(cells_of(0b111), 1, cells_of(0b001)) is none
