@@ -18,3 +18,5 @@ pub type Recipe = recipes.Recipe
 pub type Book = book.Book
 pub type Problem = book.Problem
 pub type Match = book.Match
+pub type Hint = book.Hint
+pub type Change = book.Change

@@ -1,11 +1,13 @@
 // A compiled set of recipes.
 
-import ./grid { Cell, Grid, Item, occupied }
+part hints
+
+import ./grid { Cell, Grid, Item, first_empty_cell, occupied }
 import ./index { Group, Index, Rank, RowId, Tolerance }
 import ./ingredients { Class, Classes, Ingredient }
 import ./matching { Matching }
 import ./recipes { Pattern, Recipe, layouts }
-import ./shapes { Shapes }
+import ./shapes { Shapes, skipping }
 
 // Why recipes were refused. The Size is the faulty recipe's position in the list.
 pub type Problem = no_ingredients(Size) | unknown_class(Size, Class)

@@ -1,0 +1,96 @@
+import crafting { Cell, Change, Grid, Hint, Item, Pattern }
+import random
+import ./pictures { book_of, grid, ingredient, rows, shapeless }
+import ./plain { Model, all_cells }
+import ./worlds { any_grid, any_model, compiled, items }
+
+fn hints(pattern: Pattern, picture: Str) -> List<(Int, Int, Change)> {
+  book_of([pattern]).hints(grid(picture)).map(hint => (hint.cell.x, hint.cell.y, hint.change))
+}
+
+fn add(letter: u8) -> Change { :add(ingredient(letter) else panic("not a letter")) }
+fn put(letter: u8) -> Change { :replace(ingredient(letter) else panic("not a letter")) }
+
+test "a shaped recipe may need an item added, replaced or removed" {
+  axe = Pattern.shaped(rows("WW/Ws/.s"))
+  expect hints(axe, ".oo/.os/...") == [(2, 2, add('s'))]
+  expect hints(axe, ".o./so./s..") == [(0, 0, add('W'))]
+  expect hints(axe, "oo./is./.s.") == [(0, 1, put('W'))]
+  expect hints(axe, "ioo/.os/..s") == [(0, 0, :remove)]
+  expect hints(axe, each("oo/os/.s", "ii/os/.s", "oo/os/s.", "oo/o./..")).is_empty()
+}
+
+test "a shapeless recipe may need an item added, replaced or removed" {
+  expect hints(shapeless("Wo"), "b.") == [(1, 0, add('o'))]
+  expect hints(shapeless("Wo"), "ib") == [(0, 0, put('o'))]
+  expect hints(shapeless("Wo"), "oib") == [(1, 0, :remove)]
+  expect hints(shapeless("Wo"), each("ob.", "ii.", "...")).is_empty()
+}
+
+test "a hint never points off the grid" {
+  expect hints(:shaped(rows("c/s")), "s/.").is_empty()
+  expect hints(shapeless("cs"), "s").is_empty()
+}
+
+test "a recipe that matches in a mirror isn't also one item away" {
+  expect hints(:shaped(rows("Wo")), each("ob", "bo")).is_empty()
+}
+
+test "a recipe that can be finished in two ways gets one hint" {
+  expect hints(:shaped(rows(each("oo", "os"))), ".o.").size == 1
+}
+
+test "an empty grid is one item away from a recipe with one ingredient" {
+  pattern = each(Pattern.shaped(rows("../.W")), shapeless("W"))
+  expect hints(pattern, "../..") == [(0, 0, add('W'))]
+  expect hints(pattern, "").is_empty()
+}
+
+test "nobody is told to fetch a member of an empty class" {
+  expect hints(each(Pattern.shaped(rows("oE")), shapeless("oE")), each("o.", "oo")).is_empty()
+}
+
+fn changed(take original: Grid, cell: Cell, item: Item?) -> Grid {
+  original.set(cell, item)
+  original
+}
+
+// Tries every item in every cell.
+fn one_item_away(model: Model, original: Grid) -> List<Int> {
+  var neighbors = List<Grid>()
+  for cell in all_cells(original) {
+    neighbors.push(changed(original, cell, none))
+    for item in items { neighbors.push(changed(original, cell, item)) }
+  }
+
+  List
+    .filled_by(model.recipes.size, recipe => recipe)
+    .filter(recipe => not model.accepts(recipe, original))
+    .filter(recipe => neighbors.any(neighbor => model.accepts(recipe, neighbor)))
+    .sorted_by(recipe => (-model.recipes[recipe].priority, recipe))
+}
+
+fn works(model: Model, original: Grid, hint: Hint) -> Bool {
+  if (hint.change is :add(_)) != (original.get(hint.cell) is none) { return false }
+  match hint.change {
+    :remove => model.accepts(hint.recipe, changed(original, hint.cell, none))
+    :add(wanted) | :replace(wanted) => model.items_for(wanted).all(item => {
+      model.accepts(hint.recipe, changed(original, hint.cell, item))
+    })
+  }
+}
+
+test "every hint works, and none is left out" (seed: u32) {
+  set_time_limit(120s)
+  var rng = random.new(seed)
+  model = any_model(edit rng, 12)
+  book = compiled(model)
+  for _ in 0..8 {
+    arranged = any_grid(edit rng, model)
+    found = book.hints(arranged)
+    expect found.map(hint => Int(hint.recipe)) == one_item_away(model, arranged)
+    for hint in found {
+      expect works(model, arranged, hint) and hint.product == model.recipes[hint.recipe].product
+    }
+  }
+}
