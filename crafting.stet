@@ -20,3 +20,4 @@ pub type Problem = book.Problem
 pub type Match = book.Match
 pub type Hint = book.Hint
 pub type Change = book.Change
+pub type Conflict = book.Conflict

@@ -1,9 +1,9 @@
 // A compiled set of recipes.
 
-part hints
+part conflicts, hints
 
-import ./grid { Cell, Grid, Item, first_empty_cell, occupied }
-import ./index { Group, Index, Rank, RowId, Tolerance }
+import ./grid { Cell, Grid, Item, first_empty_cell, occupied, smallest_grid }
+import ./index { Group, Index, Overlaps, Rank, RowId, Tolerance }
 import ./ingredients { Class, Classes, Ingredient }
 import ./matching { Matching }
 import ./recipes { Pattern, Recipe, layouts }

@@ -63,3 +63,15 @@ pub fn occupied(grid: Grid) -> (List<Cell>, List<Item>) {
 
   (cells, items)
 }
+
+// Returns the smallest grid that has each item in its cell.
+pub fn smallest_grid(cells: [Cell], items: [Item]) -> Grid {
+  var width = 0, height = 0
+  for cell in cells {
+    (width, height) = (max(width, cell.x + 1), max(height, cell.y + 1))
+  }
+
+  var grid = Grid.new(width, height)
+  for at, cell in cells { grid.set(cell, items[at]) }
+  grid
+}

@@ -7,7 +7,7 @@
 
 import ./bits { Bits, PackedBits }
 import ./grid { Item }
-import ./ingredients { Classes, Ingredient }
+import ./ingredients { Class, Classes, Ingredient }
 
 // A class of up to this size is written into the row of each member. A larger one gets a row that
 // its members share, or memory would grow with the class's size times the number of its uses.
@@ -94,6 +94,38 @@ pub fn Index.look_up(self, rows: [RowId], probe: Probe, edit found: Bits) {
   for row in rows {
     @rows.value_at(row).add_to(edit found, probe.column, probe.wanted)
   }
+}
+
+// Looks up whole ingredients. A class takes the rows of all its members, so its answers are kept.
+pub type Overlaps { known: Map<(u32, Class), Bits> }
+
+pub fn Overlaps.new() -> Overlaps { Overlaps { known: Map() } }
+
+// Adds the patterns that accept any of the ingredient's items in the probe's slot to `found`.
+pub fn Overlaps.look_up(
+  edit self,
+  index: Index,
+  classes: Classes,
+  ingredient: Ingredient,
+  probe: Probe,
+  edit found: Bits,
+) {
+  match ingredient {
+    :item(item) => index.look_up(index.rows_of(item), probe, edit found)
+    :class(class) => found.unite(@known.get_or_insert_by((probe.column, class), () => {
+      index.accepting_any(classes.items_for(ingredient), probe.column)
+    }))
+  }
+}
+
+fn Index.accepting_any(self, items: [Item], column: u32) -> Bits {
+  var rows = Set<RowId>()
+  for item in items { rows.extend(@rows_of(item)) }
+
+  var found = Bits.empty(), everything = Bits.empty()
+  everything.fill(bits.capacity)
+  for row in rows { @rows.value_at(row).add_to(edit found, column, everything) }
+  found
 }
 
 // How many of a pattern's slots a search may leave unsatisfied.

@@ -29,6 +29,9 @@ pub fn Shapes.add(edit self, cells: [Cell]) -> Size {
   shape
 }
 
+// Returns a shape's cells, where they lay when it was first added.
+pub fn Shapes.cells(self, shape: Size) -> [Cell] { @all[shape] }
+
 // Returns the number of the shape that these cells form.
 pub fn Shapes.find(self, cells: [Cell]) -> Size? {
   for shape in try @by_hash.get(hash(cells)) {
