@@ -2,8 +2,9 @@
 
 part conflicts, hints
 
+import ./catalog { Catalog, RowId }
 import ./grid { Cell, Grid, Item, first_empty_cell, occupied, smallest_grid }
-import ./index { Group, Index, Overlaps, Rank, RowId, Tolerance }
+import ./index { Group, Index, Overlaps, Rank, Tolerance }
 import ./ingredients { Class, Classes, Ingredient }
 import ./matching { Matching }
 import ./recipes { Pattern, Recipe, layouts }
@@ -27,7 +28,7 @@ pub data Match { recipe: Size, product: Item }
 pub type Book {
   classes: Classes,
   by_rank: List<Match>,
-  index: Index = Index.new(),
+  index: Index,
   shapes: Shapes = Shapes.new(),
   // A group for each of the shapes. A recipe's two layouts are neighbors if they share a group.
   shaped: List<Group> = [],
@@ -40,10 +41,11 @@ pub fn Book.new(recipes: [Recipe], take classes: Classes = Classes.new()) -> Boo
   for position, recipe in recipes { check_recipe(recipe, position, classes) }
 
   by_rank = ranked(recipes)
-  var book = Book { classes, by_rank }
+  catalog = Catalog.new(count_uses(recipes), classes)
+  var book = Book { classes, by_rank, index: Index.new(catalog) }
   for rank, entry in by_rank { book.add(u32(rank), recipes[entry.recipe].pattern) }
-  for edit group in book.shaped { book.index.add(edit group, book.classes) }
-  for _, edit group in book.shapeless { book.index.add(edit group, book.classes) }
+  for edit group in book.shaped { book.index.add(edit group) }
+  for _, edit group in book.shapeless { book.index.add(edit group) }
   book
 }
 
@@ -66,6 +68,15 @@ fn ranked(recipes: [Recipe]) -> List<Match> {
     .map(recipe => Match { recipe, product: recipes[recipe].product })
 }
 
+fn count_uses(recipes: [Recipe]) -> Map<Ingredient, Int> {
+  var uses = Map<Ingredient, Int>()
+  for recipe in recipes {
+    for ingredient in recipe.pattern.ingredients() { uses.increment(ingredient) }
+  }
+
+  uses
+}
+
 fn Book.add(edit self, rank: Rank, pattern: Pattern) {
   // A recipe that needs an empty class is left out, since nobody can make it.
   if not pattern.ingredients().all(ingredient => @classes.can_supply(ingredient)) { return }
@@ -86,7 +97,7 @@ type Arrangement { cells: List<Cell>, items: List<Item>, rows: List<[RowId]> }
 
 fn Book.arrangement(self, grid: Grid) -> Arrangement {
   (cells, items) = occupied(grid)
-  rows = items.map(item => @index.rows_of(item))
+  rows = items.map(item => @index.catalog.lookup(:item(item)).rows[..])
   Arrangement { cells, items, rows }
 }
 

@@ -70,13 +70,7 @@ fn Book.shaped_rivals(
   pattern = group.pattern(position)
   group.search(
     :exact,
-    (probe, edit found) => overlaps.look_up(
-      @index,
-      @classes,
-      pattern[probe.slot],
-      probe,
-      edit found,
-    ),
+    (probe, edit found) => overlaps.look_up(@index, pattern[probe.slot], probe, edit found),
     other => {
       if group.ranks[other] <= rank { return true }
       rival = group.pattern(other)
@@ -105,9 +99,7 @@ fn Book.shapeless_rivals(
   group.search(
     :exact,
     (probe, edit found) => {
-      for ingredient in pattern {
-        overlaps.look_up(@index, @classes, ingredient, probe, edit found)
-      }
+      for ingredient in pattern { overlaps.look_up(@index, ingredient, probe, edit found) }
     },
     other => {
       if other >= from

@@ -6,12 +6,8 @@
 // has, for each column, the patterns that accept the item there.
 
 import ./bits { Bits, PackedBits }
-import ./grid { Item }
-import ./ingredients { Class, Classes, Ingredient }
-
-// A class of up to this size is written into the row of each member. A larger one gets a row that
-// its members share, or memory would grow with the class's size times the number of its uses.
-const max_expanded_class = 16
+import ./catalog { Catalog, RowId }
+import ./ingredients { Class, Ingredient }
 
 // A recipe's place in order of priority. The lowest rank wins.
 pub type Rank = u32
@@ -41,19 +37,15 @@ pub fn Group.pattern(self, position: Int) -> [Ingredient] {
   @ingredients[position * @slot_count..(position + 1) * @slot_count]
 }
 
-pub type RowId = u32
+pub type Index { pub readonly catalog: Catalog, rows: List<PackedBits>, column_count: Size }
 
-pub type Index {
-  rows: Map<Ingredient, PackedBits>,
-  // For each item, the positions in `rows` of its own row and those of its large classes.
-  item_rows: Map<Item, List<RowId>>,
-  column_count: Size,
+pub fn Index.new(take catalog: Catalog) -> Index {
+  rows = List.filled(catalog.row_count, PackedBits.new())
+  Index { catalog, rows, column_count: 0 }
 }
 
-pub fn Index.new() -> Index { Index { rows: Map(), item_rows: Map(), column_count: 0 } }
-
 // Compiles a group that has all of its patterns.
-pub fn Index.add(edit self, edit group: Group, classes: Classes) {
+pub fn Index.add(edit self, edit group: Group) {
   group.first_column = @column_count
   for start in 0..group.ranks.size by bits.capacity {
     for slot in 0..group.slot_count {
@@ -61,39 +53,18 @@ pub fn Index.add(edit self, edit group: Group, classes: Classes) {
       @column_count += 1
       for number in 0..min(bits.capacity, group.ranks.size - start) {
         ingredient = group.pattern(start + number)[slot]
-        if ingredient is :class(class) and classes.size_of(class) <= max_expanded_class {
-          for item in classes.items_for(ingredient) { @mark(:item(item), column, number, classes) }
-        } else {
-          @mark(ingredient, column, number, classes)
-        }
+        for row in @catalog.rows_to_write(ingredient) { @rows[row].append(column, number) }
       }
     }
   }
 }
-
-fn Index.mark(edit self, owner: Ingredient, column: u32, number: Int, classes: Classes) {
-  if not @rows.has(owner) {
-    for item in classes.items_for(owner) {
-      @item_rows.get_or_insert(item, []).push(u32(@rows.size))
-    }
-
-    @rows[owner] = PackedBits.new()
-  }
-
-  @rows[owner].append(column, number)
-}
-
-// Returns the rows that together have every use of an item.
-pub fn Index.rows_of(self, item: Item) -> [RowId] { @item_rows.get(item) else return [] }
 
 // What a search asks about one slot of one block. It only cares about the `wanted` patterns.
 pub type Probe { pub readonly slot: Size, column: u32, wanted: read Bits }
 
 // Adds the patterns that any of these rows has in the probe's slot to `found`.
 pub fn Index.look_up(self, rows: [RowId], probe: Probe, edit found: Bits) {
-  for row in rows {
-    @rows.value_at(row).add_to(edit found, probe.column, probe.wanted)
-  }
+  for row in rows { @rows[row].add_to(edit found, probe.column, probe.wanted) }
 }
 
 // Looks up whole ingredients. A class takes the rows of all its members, so its answers are kept.
@@ -105,26 +76,22 @@ pub fn Overlaps.new() -> Overlaps { Overlaps { known: Map() } }
 pub fn Overlaps.look_up(
   edit self,
   index: Index,
-  classes: Classes,
   ingredient: Ingredient,
   probe: Probe,
   edit found: Bits,
 ) {
   match ingredient {
-    :item(item) => index.look_up(index.rows_of(item), probe, edit found)
+    :item(_) => index.look_up(index.catalog.lookup(ingredient).rows, probe, edit found)
     :class(class) => found.unite(@known.get_or_insert_by((probe.column, class), () => {
-      index.accepting_any(classes.items_for(ingredient), probe.column)
+      index.overlapping(ingredient, probe.column)
     }))
   }
 }
 
-fn Index.accepting_any(self, items: [Item], column: u32) -> Bits {
-  var rows = Set<RowId>()
-  for item in items { rows.extend(@rows_of(item)) }
-
+fn Index.overlapping(self, ingredient: Ingredient, column: u32) -> Bits {
   var found = Bits.empty(), everything = Bits.empty()
   everything.fill(bits.capacity)
-  for row in rows { @rows.value_at(row).add_to(edit found, column, everything) }
+  for row in @catalog.lookup(ingredient).rows { @rows[row].add_to(edit found, column, everything) }
   found
 }
 

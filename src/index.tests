@@ -1,10 +1,12 @@
 import random
+import ./grid { Item }
+import ./ingredients { Classes }
 
-// Class 0 is just small enough to be expanded, and class 1 just too large.
+// One class is small, and the other large.
 fn sample_classes() -> Classes {
   var classes = Classes.new()
-  classes.add(0, List.filled_by(max_expanded_class, n => Item(u32(n + 1))))
-  classes.add(1, List.filled_by(max_expanded_class + 1, n => Item(u32(n + 2))))
+  classes.add(0, List.filled_by(16, n => Item(u32(n + 1))))
+  classes.add(1, List.filled_by(17, n => Item(u32(n + 2))))
   classes
 }
 
@@ -12,14 +14,15 @@ const choices: [Ingredient; 5] = [:item(0), :item(1), :item(2), :class(0), :clas
 
 test "a search agrees with a scan, in groups that end on either side of a block's edge" {
   classes = sample_classes()
-  var rng = random.new(1), index = Index.new(), groups = List<Group>()
+  catalog = Catalog.new(Map.of(choices, choice => (choice, 1)), classes)
+  var rng = random.new(1), index = Index.new(catalog), groups = List<Group>()
   for size in [0, 1, bits.capacity, 65, 2 * bits.capacity + 1] {
     var group = Group.new(3)
     for rank in 0..size {
       group.push(u32(rank), List.filled_by(3, _ => choices[rng.below(5)]))
     }
 
-    index.add(edit group, classes)
+    index.add(edit group)
     groups.push(group)
   }
 
@@ -30,7 +33,11 @@ test "a search agrees with a scan, in groups that end on either side of a block'
         var visited = List<Int>()
         group.search(
           tolerance,
-          (probe, edit found) => index.look_up(index.rows_of(items[probe.slot]), probe, edit found),
+          (probe, edit found) => index.look_up(
+            catalog.lookup(:item(items[probe.slot])).rows,
+            probe,
+            edit found,
+          ),
           position => {
             visited.push(position)
             true
@@ -44,11 +51,4 @@ test "a search agrees with a scan, in groups that end on either side of a block'
       }
     }
   }
-}
-
-test "a large class takes one row, however many members it has" {
-  var index = Index.new(), group = Group.new(1)
-  group.push(0, [:class(1)])
-  index.add(edit group, sample_classes())
-  expect index.rows.size == 1
 }

@@ -19,9 +19,6 @@ pub fn Classes.add(edit self, class: Class, items: [Item]) {
 
 pub fn Classes.is_declared(self, class: Class) -> Bool { @members.has(class) }
 
-// Returns how many items are in a class.
-pub fn Classes.size_of(self, class: Class) -> Size { @members.get(class)?.size else 0 }
-
 // Returns whether the item will do for the ingredient.
 pub fn Classes.accepts(self, ingredient: Ingredient, item: Item) -> Bool {
   match ingredient {
