@@ -11,6 +11,22 @@ pub fn Bits.empty() -> Bits { Bits { summary: 0, words: [0; 64] } }
 
 pub fn Bits.is_empty(self) -> Bool { @summary == 0 }
 
+pub fn Bits.has(self, number: Int) -> Bool {
+  require 0 <= number < capacity
+
+  ((@summary >> (number / 64)) & (@words[number / 64] >> (number % 64)) & 1) == 1
+}
+
+pub fn Bits.has_at_most(self, limit: Int) -> Bool {
+  var count = 0
+  for at in ones(@summary) {
+    count += @words[at].count_ones()
+    if count > limit { return false }
+  }
+
+  true
+}
+
 pub fn Bits.clear(edit self) { @summary = 0 }
 
 // Makes this the set of the numbers below `count`.

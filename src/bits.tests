@@ -35,6 +35,8 @@ test "intersecting and uniting agree with a Set" (
   either.unite(bits_of(b + both))
   expected = Set.of(a + both).intersection(Set.of(b + both))
   expect common.is_empty() == expected.is_empty()
+  expect common.has_at_most(2) == (expected.size <= 2)
+  expect (a + b + both).all(number => common.has(number) == expected.has(number))
   expect drained(common) == expected.keys().sorted()
   expect drained(either) == Set.of(a + b + both).keys().sorted()
 }

@@ -1,14 +1,14 @@
 // A compiled set of recipes.
 
-part conflicts, hints
+part conflicts, craft, hints
 
 import ./catalog { Catalog, RowId }
 import ./grid { Cell, Grid, Item, first_empty_cell, occupied, smallest_grid }
-import ./index { Group, Index, Overlaps, Rank, Tolerance }
+import ./index { Group, Index, Misses, Overlaps, Rank }
 import ./ingredients { Class, Classes, Ingredient }
 import ./matching { Matching }
 import ./recipes { Pattern, Recipe, layouts }
-import ./shapes { Shapes, skipping }
+import ./shapes { Shapes }
 
 // Why recipes were refused. The Size is the faulty recipe's position in the list.
 pub type Problem = no_ingredients(Size) | unknown_class(Size, Class)
@@ -82,7 +82,9 @@ fn Book.add(edit self, rank: Rank, pattern: Pattern) {
   if not pattern.ingredients().all(ingredient => @classes.can_supply(ingredient)) { return }
 
   if pattern is :shapeless(ingredients) {
-    @shapeless.get_or_insert(ingredients.size, Group.new(ingredients.size)).push(rank, ingredients)
+    // With the rarest ingredient in the first slot, one lookup rules out most of the group.
+    sorted = @rarest_first(ingredients).map(slot => ingredients[slot])
+    @shapeless.get_or_insert(sorted.size, Group.new(sorted.size)).push(rank, sorted)
   }
 
   for layout in layouts(pattern) {
@@ -92,94 +94,13 @@ fn Book.add(edit self, rank: Rank, pattern: Pattern) {
   }
 }
 
-// What a grid holds, in reading order: each item, its cell, and its rows in the index.
-type Arrangement { cells: List<Cell>, items: List<Item>, rows: List<[RowId]> }
-
-fn Book.arrangement(self, grid: Grid) -> Arrangement {
-  (cells, items) = occupied(grid)
-  rows = items.map(item => @index.catalog.lookup(:item(item)).rows[..])
-  Arrangement { cells, items, rows }
+// Returns a pattern's slots, from that of its least used ingredient to that of its most used.
+fn Book.rarest_first(self, pattern: [Ingredient]) -> List<Size> {
+  by_popularity(pattern.map(ingredient => @index.catalog.lookup(ingredient).popularity))
 }
 
-// Returns what the grid makes, or none if no recipe accepts it.
-pub fn Book.craft(self, grid: Grid) -> Match? {
-  placed = @arrangement(grid)
-  shaped = @best_shaped(placed)
-  rank = @best_shapeless(placed, to_beat: shaped) else shaped
-  @by_rank[try rank]
+fn by_popularity(popularities: [Int]) -> List<Size> {
+  positions(popularities.size).sorted_by(at => popularities[at])
 }
 
-fn Book.best_shaped(self, placed: Arrangement) -> Rank? {
-  group = @shaped[try @shapes.find(placed.cells)]
-  var best: Rank? = none
-  @search_shaped(
-    group,
-    placed,
-    :exact,
-    slot => slot,
-    position => {
-      best = group.ranks[position]
-      false
-    },
-  )
-
-  best
-}
-
-fn Book.best_shapeless(self, placed: Arrangement, to_beat: Rank?) -> Rank? {
-  group = try @shapeless.get(placed.items.size)
-  var best: Rank? = none, matching = Matching.new()
-  @search_shapeless(group, placed, :exact, position => {
-    rank = group.ranks[position]
-    if to_beat is some(rival) and rival < rank { return false }
-    paired = @pair_up(edit matching, group.pattern(position), placed.items)
-    if paired == placed.items.size { best = rank }
-    best is none
-  })
-
-  best
-}
-
-// Visits the patterns whose slots accept their items. `item_in` says which of the placed items is
-// in a slot.
-fn Book.search_shaped(
-  self,
-  group: Group,
-  placed: Arrangement,
-  tolerance: Tolerance,
-  item_in: fn(Int) -> Int?,
-  visit: fn(Int) -> Bool,
-) {
-  group.search(
-    tolerance,
-    (probe, edit found) => if item_in(probe.slot) is some(at) {
-      @index.look_up(placed.rows[at], probe, edit found)
-    },
-    visit,
-  )
-}
-
-// Visits the patterns whose slots each accept one of the placed items. That may be the same item
-// for two slots, so these are only candidates for `pair_up`.
-fn Book.search_shapeless(
-  self,
-  group: Group,
-  placed: Arrangement,
-  tolerance: Tolerance,
-  visit: fn(Int) -> Bool,
-) {
-  var rows = List<RowId>()
-  for item_rows in placed.rows { rows.extend(item_rows) }
-  rows.sort()
-  rows.dedup()
-  group.search(tolerance, (probe, edit found) => @index.look_up(rows, probe, edit found), visit)
-}
-
-// Gives as many ingredients as possible an item of their own, and returns how many got one.
-fn Book.pair_up(self, edit matching: Matching, ingredients: [Ingredient], items: [Item]) -> Int {
-  matching.solve(
-    ingredients.size,
-    items.size,
-    (slot, at) => @classes.accepts(ingredients[slot], items[at]),
-  )
-}
+fn positions(count: Size) -> List<Size> { List<Size>.filled_by(count, at => at) }

@@ -19,13 +19,15 @@ pub fn Book.conflicts(self) -> List<Conflict> {
 // Visits every conflict once, in no particular order, and stops if `visit` fails. This suits
 // recipes that nobody has vetted, since a thousand that are alike have half a million conflicts.
 pub fn Book.each_conflict<E>(self, visit: fn(Conflict) fails E) fails E {
-  var search = ConflictSearch {}, shapeless_overlaps = Overlaps.new()
+  var search = ConflictSearch {}
   for shape, group in @shaped {
     cells = @shapes.cells(shape)
+
+    // Only this group's own patterns are looked up in it, so there's no use in keeping the answers.
     var overlaps = Overlaps.new()
     for position, rank in group.ranks {
       @shaped_rivals(edit search, edit overlaps, group, position, cells)
-      @shapeless_rivals(edit search, edit shapeless_overlaps, rank, group.pattern(position), cells)
+      @shapeless_rivals(edit search, rank, group.pattern(position), cells)
       for conflict in search.found.take() { visit(conflict) }
     }
   }
@@ -33,14 +35,7 @@ pub fn Book.each_conflict<E>(self, visit: fn(Conflict) fails E) fails E {
   for slot_count, group in @shapeless {
     cells = square_of(slot_count)
     for position, rank in group.ranks {
-      @shapeless_rivals(
-        edit search,
-        edit shapeless_overlaps,
-        rank,
-        group.pattern(position),
-        cells,
-        from: position + 1,
-      )
+      @shapeless_rivals(edit search, rank, group.pattern(position), cells, from: position + 1)
       for conflict in search.found.take() { visit(conflict) }
     }
   }
@@ -51,9 +46,13 @@ type ConflictSearch {
   found: List<Conflict> = [],
   // Mirror images can lead to the same pair again.
   reported: Set<(Rank, Rank)> = Set(),
-  common_items: Map<(Class, Class), Item?> = Map(),
+  shapeless_overlaps: Overlaps = Overlaps.new(),
+  common: CommonItems = Map(),
   matching: Matching = Matching.new(),
 }
+
+// Comparing two large classes is slow, so each answer is kept.
+type CommonItems = Map<(Class, Class), Item?>
 
 // Finds the conflicts between a shaped pattern and those after it in its group.
 fn Book.shaped_rivals(
@@ -68,48 +67,52 @@ fn Book.shaped_rivals(
   if group.ranks.last() == rank { return }
 
   pattern = group.pattern(position)
-  group.search(
-    :exact,
+  rivals = group.all_passing(
+    @rarest_first(pattern),
     (probe, edit found) => overlaps.look_up(@index, pattern[probe.slot], probe, edit found),
-    other => {
-      if group.ranks[other] <= rank { return true }
-      rival = group.pattern(other)
-      items = List.filled_by(pattern.size, slot => {
-        @common_item(edit search, pattern[slot], rival[slot])
-          else panic("the index found an overlap")
-      })
-
-      @report(edit search, rank, group.ranks[other], cells, items)
-      true
-    },
+    (slot, ingredient) => @common_item(edit search.common, pattern[slot], ingredient) is not none,
   )
+
+  for other in rivals {
+    if group.ranks[other] <= rank { continue }
+    rival = group.pattern(other)
+    items = List.filled_by(pattern.size, slot => {
+      @common_item(edit search.common, pattern[slot], rival[slot])
+        else panic("the search found an overlap")
+    })
+
+    @report(edit search, rank, group.ranks[other], cells, items)
+  }
 }
 
 // Finds the conflicts between a pattern and the shapeless ones, from a position in their group on.
 fn Book.shapeless_rivals(
   self,
   edit search: ConflictSearch,
-  edit overlaps: Overlaps,
   rank: Rank,
   pattern: [Ingredient],
   cells: [Cell],
   from: Int = 0,
 ) {
   group = @shapeless.get(pattern.size) else return
-  group.search(
-    :exact,
+  kinds = Set.of(pattern)
+  candidates = group.all_passing(
+    positions(pattern.size),
     (probe, edit found) => {
-      for ingredient in pattern { overlaps.look_up(@index, ingredient, probe, edit found) }
-    },
-    other => {
-      if other >= from
-          and @items_for_both(edit search, pattern, group.pattern(other)) is some(items) {
-        @report(edit search, rank, group.ranks[other], cells, items)
+      for kind in kinds {
+        search.shapeless_overlaps.look_up(@index, kind, probe, edit found)
       }
-
-      true
     },
+    (_, ingredient) => kinds.any(
+      kind => @common_item(edit search.common, kind, ingredient) is not none
+    ),
   )
+
+  for other in candidates {
+    if other < from { continue }
+    items = @items_for_both(edit search, pattern, group.pattern(other)) else continue
+    @report(edit search, rank, group.ranks[other], cells, items)
+  }
 }
 
 // Returns an item for each of the pattern's slots, such that the shapeless rival accepts them too.
@@ -122,7 +125,7 @@ fn Book.items_for_both(
   count = pattern.size
   common = List.filled_by(
     count * count,
-    at => @common_item(edit search, pattern[at / count], rival[at % count]),
+    at => @common_item(edit search.common, pattern[at / count], rival[at % count]),
   )
   paired =
     search.matching.solve(count, count, (slot, other) => common[slot * count + other] is not none)
@@ -134,10 +137,9 @@ fn Book.items_for_both(
   })
 }
 
-// Comparing two large classes is slow, so each answer is kept.
-fn Book.common_item(self, edit search: ConflictSearch, a: Ingredient, b: Ingredient) -> Item? {
+fn Book.common_item(self, edit known: CommonItems, a: Ingredient, b: Ingredient) -> Item? {
   (:class(first), :class(second)) = (a, b) else return @classes.common_item(a, b)
-  search.common_items.get_or_insert_by((first, second), () => @classes.common_item(a, b))
+  known.get_or_insert_by((first, second), () => @classes.common_item(a, b))
 }
 
 fn Book.report(self, edit search: ConflictSearch, a: Rank, b: Rank, cells: [Cell], items: [Item]) {

@@ -28,39 +28,25 @@ fn Book.shaped_additions(self, edit found: Shortlist, placed: Arrangement, grid:
   @shapes.each_larger(placed.cells, (shape, hole, cell) => {
     if not grid.contains(cell) { return }
 
-    // Every pattern misses in the hole, so it has to accept all the other cells.
     group = @shaped[shape]
-    @search_shaped(
-      group,
-      placed,
-      :one_miss,
-      slot => if slot < hole { slot } else if slot > hole { slot - 1 } else { none },
-      position => {
-        found.offer(group.ranks[position], cell, :add(group.pattern(position)[hole]))
-        true
-      },
-    )
+    @search_shaped(group, placed, :empty_slot(hole), misses: 0, position => {
+      found.offer(group.ranks[position], cell, :add(group.pattern(position)[hole]))
+      true
+    })
   })
 }
 
 fn Book.shaped_replacements(self, edit found: Shortlist, placed: Arrangement) {
   shape = @shapes.find(placed.cells) else return
   group = @shaped[shape]
-  @search_shaped(
-    group,
-    placed,
-    :one_miss,
-    slot => slot,
-    position => {
-      pattern = group.pattern(position)
-      if @wrong_slot(pattern, placed) is some(slot)
-          and not @mirror_accepts(group, position, placed) {
-        found.offer(group.ranks[position], placed.cells[slot], :replace(pattern[slot]))
-      }
+  @search_shaped(group, placed, :same_shape, misses: 1, position => {
+    pattern = group.pattern(position)
+    if @wrong_slot(pattern, placed) is some(slot) and not @mirror_accepts(group, position, placed) {
+      found.offer(group.ranks[position], placed.cells[slot], :replace(pattern[slot]))
+    }
 
-      true
-    },
-  )
+    true
+  })
 }
 
 fn Book.wrong_slot(self, pattern: [Ingredient], placed: Arrangement) -> Int? {
@@ -82,16 +68,10 @@ fn Book.mirror_accepts(self, group: Group, position: Int, placed: Arrangement) -
 fn Book.shaped_removals(self, edit found: Shortlist, placed: Arrangement) {
   @shapes.each_smaller(placed.cells, (shape, extra) => {
     group = @shaped[shape]
-    @search_shaped(
-      group,
-      placed,
-      :exact,
-      slot => skipping(extra, slot),
-      position => {
-        found.offer(group.ranks[position], placed.cells[extra], :remove)
-        true
-      },
-    )
+    @search_shaped(group, placed, :extra_item(extra), misses: 0, position => {
+      found.offer(group.ranks[position], placed.cells[extra], :remove)
+      true
+    })
   })
 }
 
@@ -102,8 +82,8 @@ fn Book.shapeless_changes(self, edit found: Shortlist, placed: Arrangement, grid
   var matching = Matching.new()
   for slot_count in item_count - 1..=largest {
     group = @shapeless.get(slot_count) else continue
-    tolerance: Tolerance = if slot_count < item_count { :exact } else { :one_miss }
-    @search_shapeless(group, placed, tolerance, position => {
+    misses = if slot_count < item_count { 0 } else { 1 }
+    @search_shapeless(group, placed, misses, position => {
       // The recipe is one item away if that leaves one ingredient over, one item, or one of each.
       pattern = group.pattern(position)
       if @pair_up(edit matching, pattern, placed.items) == max(slot_count, item_count) - 1 {

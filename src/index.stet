@@ -9,6 +9,9 @@ import ./bits { Bits, PackedBits }
 import ./catalog { Catalog, RowId }
 import ./ingredients { Class, Ingredient }
 
+// With this few candidates, comparing their ingredients is quicker than reading more bitsets.
+const few = 2
+
 // A recipe's place in order of priority. The lowest rank wins.
 pub type Rank = u32
 
@@ -44,8 +47,10 @@ pub fn Index.new(take catalog: Catalog) -> Index {
   Index { catalog, rows, column_count: 0 }
 }
 
-// Compiles a group that has all of its patterns.
+// Compiles a group that has all of its patterns. A search never reads the bitsets of a tiny one.
 pub fn Index.add(edit self, edit group: Group) {
+  if group.ranks.size <= few { return }
+
   group.first_column = @column_count
   for start in 0..group.ranks.size by bits.capacity {
     for slot in 0..group.slot_count {
@@ -95,41 +100,83 @@ fn Index.overlapping(self, ingredient: Ingredient, column: u32) -> Bits {
   found
 }
 
-// How many of a pattern's slots a search may leave unsatisfied.
-pub type Tolerance = exact | one_miss
+// How many slots a pattern may fail in, and still be found.
+pub type Misses = Int where 0 <= it <= 1
 
-// Visits the positions of the patterns whose slots are satisfied, in order, for as long as `visit`
-// returns true. For each probe, `satisfied` has to add the patterns that are satisfied in its slot.
+// Visits the positions of the patterns that pass a test in these slots, in order, for as long as
+// `visit` returns true. It's fastest if the slot that the fewest pass comes first.
+//
+// The test comes in two forms, which have to agree. `look_up` adds all the patterns that pass in a
+// probe's slot, and `passes` judges one slot's ingredient.
 pub fn Group.search(
   self,
-  tolerance: Tolerance,
-  satisfied: fn(Probe, edit Bits),
+  slots: [Size],
+  misses: Misses,
+  look_up: fn(Probe, edit Bits),
+  passes: fn(Size, Ingredient) -> Bool,
   visit: fn(Int) -> Bool,
 ) {
+  // The perfect candidates are those that have passed every slot so far.
   var candidates = Bits.empty(), perfect = Bits.empty(), found = Bits.empty()
   var first_column = @first_column
   for start in 0..@ranks.size by bits.capacity {
     count = min(bits.capacity, @ranks.size - start)
     candidates.fill(count)
-    if tolerance is :one_miss { perfect.fill(count) }
-    for slot in 0..@slot_count {
-      found.clear()
-      satisfied(Probe { slot, column: u32(first_column + slot), wanted: candidates }, edit found)
-      candidates.intersect(found)
+    if misses == 1 { perfect.fill(count) }
 
-      // A pattern that has missed no slot so far can afford to miss this one.
-      if tolerance is :one_miss {
+    var done = 0
+    while done < slots.size and not candidates.has_at_most(few) {
+      slot = slots[done]
+      done += 1
+      found.clear()
+      look_up(Probe { slot, column: u32(first_column + slot), wanted: candidates }, edit found)
+      candidates.intersect(found)
+      if misses == 1 {
         candidates.unite(perfect)
         perfect.intersect(found)
       }
-
-      if candidates.is_empty() { break }
     }
 
     while candidates.pop_first() is some(number) {
-      if not visit(start + number) { return }
+      position = start + number
+      may_miss = misses == 1 and perfect.has(number)
+      if passes_in(@pattern(position), slots[done..], may_miss, passes) and not visit(position) {
+        return
+      }
     }
 
     first_column += @slot_count
   }
+}
+
+// Returns all that a search with no misses would visit.
+pub fn Group.all_passing(
+  self,
+  slots: [Size],
+  look_up: fn(Probe, edit Bits),
+  passes: fn(Size, Ingredient) -> Bool,
+) -> List<Int> {
+  var positions = List<Int>()
+  @search(slots, 0, look_up, passes, position => {
+    positions.push(position)
+    true
+  })
+
+  positions
+}
+
+fn passes_in(
+  pattern: [Ingredient],
+  slots: [Size],
+  may_miss: Bool,
+  passes: fn(Size, Ingredient) -> Bool,
+) -> Bool {
+  var has_spare = may_miss
+  for slot in slots {
+    if passes(slot, pattern[slot]) { continue }
+    if not has_spare { return false }
+    has_spare = false
+  }
+
+  true
 }

@@ -16,7 +16,7 @@ test "a search agrees with a scan, in groups that end on either side of a block'
   classes = sample_classes()
   catalog = Catalog.new(Map.of(choices, choice => (choice, 1)), classes)
   var rng = random.new(1), index = Index.new(catalog), groups = List<Group>()
-  for size in [0, 1, bits.capacity, 65, 2 * bits.capacity + 1] {
+  for size in [0, 1, few, few + 1, 20, bits.capacity, 65, 2 * bits.capacity + 1] {
     var group = Group.new(3)
     for rank in 0..size {
       group.push(u32(rank), List.filled_by(3, _ => choices[rng.below(5)]))
@@ -29,15 +29,17 @@ test "a search agrees with a scan, in groups that end on either side of a block'
   grids: [[Item; 3]; 5] = [[0, 1, 2], [2, 2, 2], [18, 0, 5], [99, 1, 0], [99, 2, 99]]
   for group in groups {
     for items in grids {
-      for (tolerance, max_misses) in [(Tolerance.exact, 0), (Tolerance.one_miss, 1)] {
+      for max_misses in 0..=1 {
         var visited = List<Int>()
         group.search(
-          tolerance,
+          [2, 0, 1],
+          max_misses,
           (probe, edit found) => index.look_up(
             catalog.lookup(:item(items[probe.slot])).rows,
             probe,
             edit found,
           ),
+          (slot, ingredient) => classes.accepts(ingredient, items[slot]),
           position => {
             visited.push(position)
             true

@@ -75,7 +75,7 @@ fn missing_cell(whole: [Cell], slot: Size, rest: [Cell]) -> Cell? {
 }
 
 // Turns a position in a list that has had one entry taken out into a position in the whole list.
-pub fn skipping(taken_out: Int, position: Int) -> Int {
+fn skipping(taken_out: Int, position: Int) -> Int {
   if position < taken_out { position } else { position + 1 }
 }
 

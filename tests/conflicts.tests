@@ -25,7 +25,7 @@ test "a recipe doesn't conflict with its own mirror image" {
 
 test "a shapeless recipe conflicts with any shape of the same items" {
   expect examples(shapeless("sF"), :unmirrored(rows("W./.s"))) == [grid("b./.s")]
-  expect examples(shapeless("Wos"), shapeless("sWF")) == [grid("bo/s.")]
+  expect examples(shapeless("Wos"), shapeless("sWF")) == [grid("so/b.")]
 }
 
 test "recipes don't conflict if one item would have to count twice" {

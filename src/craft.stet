@@ -1,0 +1,137 @@
+// Finds the recipe that accepts a grid. The hints use the same searches.
+
+part of book
+
+// Returns what the grid makes, or none if no recipe accepts it.
+pub fn Book.craft(self, grid: Grid) -> Match? {
+  placed = @arrangement(grid)
+  shaped = @best_shaped(placed)
+  rank = @best_shapeless(placed, to_beat: shaped) else shaped
+  @by_rank[try rank]
+}
+
+// What a grid holds, in reading order: each item, its cell, and its rows in the index.
+type Arrangement {
+  cells: List<Cell>,
+  items: List<Item>,
+  rows: List<[RowId]>,
+  // Positions in those lists: all of them, and one for each kind of item.
+  rarest_first: List<Size>,
+  kinds: List<Size>,
+}
+
+fn Book.arrangement(self, grid: Grid) -> Arrangement {
+  (cells, items) = occupied(grid)
+  var rows = List<[RowId]>(), popularities = List<Int>()
+  rows.reserve(items.size)
+  popularities.reserve(items.size)
+  for item in items {
+    lookup = @index.catalog.lookup(:item(item))
+    rows.push(lookup.rows)
+    popularities.push(lookup.popularity)
+  }
+
+  kinds = positions(items.size).into_filtered(at => not items[..at].has(items[at]))
+  Arrangement { cells, items, rows, rarest_first: by_popularity(popularities), kinds }
+}
+
+fn Book.best_shaped(self, placed: Arrangement) -> Rank? {
+  group = @shaped[try @shapes.find(placed.cells)]
+  var best: Rank? = none
+  @search_shaped(group, placed, :same_shape, misses: 0, position => {
+    best = group.ranks[position]
+    false
+  })
+
+  best
+}
+
+fn Book.best_shapeless(self, placed: Arrangement, to_beat: Rank?) -> Rank? {
+  group = try @shapeless.get(placed.items.size)
+  var best: Rank? = none, matching = Matching.new()
+  @search_shapeless(group, placed, misses: 0, position => {
+    rank = group.ranks[position]
+    if to_beat is some(rival) and rival < rank { return false }
+    paired = @pair_up(edit matching, group.pattern(position), placed.items)
+    if paired == placed.items.size { best = rank }
+    best is none
+  })
+
+  best
+}
+
+// How the placed items line up with a shape's slots. The shape may have a slot that no item is in,
+// or the item at some position may be outside it.
+type Alignment = same_shape | empty_slot(Size) | extra_item(Size)
+
+fn Alignment.slot_of(self, at: Size) -> Size? {
+  match self {
+    :same_shape => at
+    :empty_slot(empty) => if at < empty { at } else { at + 1 }
+    :extra_item(extra) => if at < extra { at } else if at > extra { at - 1 } else { none }
+  }
+}
+
+// Undoes `slot_of`.
+fn Alignment.item_in(self, slot: Size) -> Int {
+  match self {
+    :same_shape => slot
+    :empty_slot(empty) => if slot < empty { slot } else { slot - 1 }
+    :extra_item(extra) => if slot < extra { slot } else { slot + 1 }
+  }
+}
+
+// Visits the patterns that accept the items in their slots.
+fn Book.search_shaped(
+  self,
+  group: Group,
+  placed: Arrangement,
+  alignment: Alignment,
+  misses: Misses,
+  visit: fn(Int) -> Bool,
+) {
+  var slots = List<Size>()
+  slots.reserve(placed.items.size)
+  for at in placed.rarest_first {
+    if alignment.slot_of(at) is some(slot) { slots.push(slot) }
+  }
+
+  group.search(
+    slots,
+    misses,
+    (probe, edit found) => {
+      @index.look_up(placed.rows[alignment.item_in(probe.slot)], probe, edit found)
+    },
+    (slot, ingredient) => @classes.accepts(ingredient, placed.items[alignment.item_in(slot)]),
+    visit,
+  )
+}
+
+// Visits the patterns whose slots each accept one of the placed items. That may be the same item
+// for two slots, so these are only candidates for `pair_up`.
+fn Book.search_shapeless(
+  self,
+  group: Group,
+  placed: Arrangement,
+  misses: Misses,
+  visit: fn(Int) -> Bool,
+) {
+  group.search(
+    positions(group.slot_count),
+    misses,
+    (probe, edit found) => {
+      for at in placed.kinds { @index.look_up(placed.rows[at], probe, edit found) }
+    },
+    (_, ingredient) => placed.kinds.any(at => @classes.accepts(ingredient, placed.items[at])),
+    visit,
+  )
+}
+
+// Gives as many ingredients as possible an item of their own, and returns how many got one.
+fn Book.pair_up(self, edit matching: Matching, ingredients: [Ingredient], items: [Item]) -> Int {
+  matching.solve(
+    ingredients.size,
+    items.size,
+    (slot, at) => @classes.accepts(ingredients[slot], items[at]),
+  )
+}
