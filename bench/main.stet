@@ -56,6 +56,9 @@ fn time(name: Str, grids: [Grid], count_results: fn(Grid) -> Int) {
 
   times.sort()
   mean = (times.sum() / F64(times.size)).to_fixed(1)
-  slow = times[times.size * 99 / 100].to_fixed(1)
-  Console.print("{name}: mean {mean} us, 99% within {slow} us, {results} results")
+  median = times[times.size / 2]
+  slow = times[times.size * 99 / 100]
+  Console.print(
+    "{name}: mean {mean} us, half within {median} us, 99% within {slow} us, {results} results"
+  )
 }

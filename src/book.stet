@@ -4,7 +4,7 @@ part conflicts, craft, hints
 
 import ./catalog { Catalog, RowId }
 import ./grid { Cell, Grid, Item, first_empty_cell, occupied, smallest_grid }
-import ./index { Group, Index, Misses, Overlaps, Rank }
+import ./index { Group, Index, Misses, Overlaps, Rank, Screen }
 import ./ingredients { Class, Classes, Ingredient }
 import ./matching { Matching }
 import ./recipes { Pattern, Recipe, layouts }
@@ -84,7 +84,8 @@ fn Book.add(edit self, rank: Rank, pattern: Pattern) {
   if pattern is :shapeless(ingredients) {
     // With the rarest ingredient in the first slot, one lookup rules out most of the group.
     sorted = @rarest_first(ingredients).map(slot => ingredients[slot])
-    @shapeless.get_or_insert(sorted.size, Group.new(sorted.size)).push(rank, sorted)
+    @shapeless.get_or_insert(sorted.size, Group.new(sorted.size, is_shapeless: true))
+      .push(rank, sorted)
   }
 
   for layout in layouts(pattern) {

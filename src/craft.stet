@@ -49,7 +49,7 @@ fn Book.best_shaped(self, placed: Arrangement) -> Rank? {
 fn Book.best_shapeless(self, placed: Arrangement, to_beat: Rank?) -> Rank? {
   group = try @shapeless.get(placed.items.size)
   var best: Rank? = none, matching = Matching.new()
-  @search_shapeless(group, placed, misses: 0, position => {
+  @search_shapeless(group, placed, pairs: placed.items.size, position => {
     rank = group.ranks[position]
     if to_beat is some(rival) and rival < rank { return false }
     paired = @pair_up(edit matching, group.pattern(position), placed.items)
@@ -107,23 +107,26 @@ fn Book.search_shaped(
   )
 }
 
-// Visits the patterns whose slots each accept one of the placed items. That may be the same item
-// for two slots, so these are only candidates for `pair_up`.
+// Visits the patterns that may be able to pair this many ingredients with items, which can leave at
+// most one of each over. The bitsets can't tell if an item counts twice, so `pair_up` has to
+// decide.
 fn Book.search_shapeless(
   self,
   group: Group,
   placed: Arrangement,
-  misses: Misses,
+  pairs: Int,
   visit: fn(Int) -> Bool,
 ) {
+  item_rows = placed.rarest_first.map(at => placed.rows[at])
   group.search(
     positions(group.slot_count),
-    misses,
+    group.slot_count - pairs,
     (probe, edit found) => {
       for at in placed.kinds { @index.look_up(placed.rows[at], probe, edit found) }
     },
     (_, ingredient) => placed.kinds.any(at => @classes.accepts(ingredient, placed.items[at])),
     visit,
+    Screen { index: @index, items: item_rows, misses: placed.items.size - pairs },
   )
 }
 

@@ -82,11 +82,12 @@ fn Book.shapeless_changes(self, edit found: Shortlist, placed: Arrangement, grid
   var matching = Matching.new()
   for slot_count in item_count - 1..=largest {
     group = @shapeless.get(slot_count) else continue
-    misses = if slot_count < item_count { 0 } else { 1 }
-    @search_shapeless(group, placed, misses, position => {
-      // The recipe is one item away if that leaves one ingredient over, one item, or one of each.
+
+    // A recipe is one item away if pairing leaves one ingredient over, one item, or one of each.
+    pairs = max(slot_count, item_count) - 1
+    @search_shapeless(group, placed, pairs, position => {
       pattern = group.pattern(position)
-      if @pair_up(edit matching, pattern, placed.items) == max(slot_count, item_count) - 1 {
+      if @pair_up(edit matching, pattern, placed.items) == pairs {
         (cell, change) = change_for(matching, pattern, placed, empty_cell)
         found.offer(group.ranks[position], cell, change)
       }

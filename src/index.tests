@@ -54,3 +54,30 @@ test "a search agrees with a scan, in groups that end on either side of a block'
     }
   }
 }
+
+test "a screen keeps the patterns that use the items, and only a few others in each block" {
+  classes = sample_classes()
+  catalog = Catalog.new(Map.of(choices, choice => (choice, 1)), classes)
+  var rng = random.new(1), index = Index.new(catalog), group = Group.new(2, is_shapeless: true)
+  for rank in 0..2 * bits.capacity {
+    group.push(u32(rank), List.filled_by(2, _ => choices[rng.below(5)]))
+  }
+
+  index.add(edit group)
+  items: [Item; 3] = each([0, 1, 5], [0, 0, 18], [99, 1, 0], [99, 99, 2])
+  item_rows = items.map(item => catalog.lookup(:item(item)).rows[..])
+  misses = each(0, 1)
+  var visited = Set<Int>()
+  group.search([], 0, (_, edit _) => {}, (_, _) => true, at => visited.add(at), Screen {
+    index,
+    items: item_rows,
+    misses,
+  })
+
+  for at in 0..group.ranks.size {
+    unused = items.count(item => not group.pattern(at).any(wanted => classes.accepts(wanted, item)))
+    if unused <= misses { expect visited.swap_remove(at) }
+  }
+
+  expect visited.size <= 2 * few
+}
