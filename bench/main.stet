@@ -28,6 +28,7 @@ fn main() -> u8 {
 
   time("craft, right grids", right, grid => Int(book.craft(grid) is not none))
   time("craft, altered grids", altered, grid => Int(book.craft(grid) is not none))
+  time("first 10 hints", altered, grid => book.hints(grid, limit: 10).size)
   time("all hints", altered, grid => book.hints(grid).size)
 
   searched = Clock.monotonic()

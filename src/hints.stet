@@ -9,10 +9,11 @@ pub type Change = add(Ingredient) | replace(Ingredient) | remove
 pub data Hint { recipe: Size, product: Item, cell: Cell, change: Change }
 
 // Returns a hint for each recipe that doesn't accept the grid, but would if one cell were changed.
-// They're in order of priority.
-pub fn Book.hints(self, grid: Grid) -> List<Hint> {
+// They're in order of priority. A nearly empty grid can have thousands, so it's quicker to ask for
+// only the first few, with `limit`.
+pub fn Book.hints(self, grid: Grid, limit: Size? = none) -> List<Hint> {
   placed = @arrangement(grid)
-  var found = Shortlist {}
+  var found = Shortlist { limit }
   @shaped_additions(edit found, placed, grid)
   @shaped_replacements(edit found, placed)
   @shaped_removals(edit found, placed)
@@ -31,7 +32,7 @@ fn Book.shaped_additions(self, edit found: Shortlist, placed: Arrangement, grid:
     group = @shaped[shape]
     @search_shaped(group, placed, :empty_slot(hole), misses: 0, position => {
       found.offer(group.ranks[position], cell, :add(group.pattern(position)[hole]))
-      true
+      found.has_room_after(group.ranks[position])
     })
   })
 }
@@ -45,7 +46,7 @@ fn Book.shaped_replacements(self, edit found: Shortlist, placed: Arrangement) {
       found.offer(group.ranks[position], placed.cells[slot], :replace(pattern[slot]))
     }
 
-    true
+    found.has_room_after(group.ranks[position])
   })
 }
 
@@ -70,7 +71,7 @@ fn Book.shaped_removals(self, edit found: Shortlist, placed: Arrangement) {
     group = @shaped[shape]
     @search_shaped(group, placed, :extra_item(extra), misses: 0, position => {
       found.offer(group.ranks[position], placed.cells[extra], :remove)
-      true
+      found.has_room_after(group.ranks[position])
     })
   })
 }
@@ -92,7 +93,7 @@ fn Book.shapeless_changes(self, edit found: Shortlist, placed: Arrangement, grid
         found.offer(group.ranks[position], cell, change)
       }
 
-      true
+      found.has_room_after(group.ranks[position])
     })
   }
 }
@@ -115,16 +116,33 @@ fn change_for(
   }
 }
 
-// The hints that have been found so far.
-type Shortlist { entries: List<Entry> = [] }
+// The best hints that have been found so far.
+type Shortlist {
+  limit: Size?,
+  entries: List<Entry> = [],
+  // Once there are enough hints, the worst rank among them.
+  cutoff: Rank? = none,
+}
+
 type Entry { rank: Rank, cell: Cell, change: Change }
 
 fn Shortlist.offer(edit self, rank: Rank, cell: Cell, change: Change) {
   @entries.push(Entry { rank, cell, change })
+  if @limit is some(limit) and @entries.size >= 2 * limit { @settle() }
 }
 
-// Puts the entries in order. A recipe may have been found by both of its layouts, and keeps one.
+// Returns whether a recipe of a worse rank than this could still make the list.
+fn Shortlist.has_room_after(self, rank: Rank) -> Bool {
+  if @cutoff is some(cutoff) { rank < cutoff } else { true }
+}
+
+// Puts the entries in order, and drops those over the limit. A recipe may have been found in
+// several ways, and keeps the first.
 fn Shortlist.settle(edit self) {
   @entries.sort_by_int(entry => entry.rank)
   @entries.dedup_by(entry => entry.rank)
+  if @limit is some(limit) and @entries.size >= limit {
+    @entries.truncate(limit)
+    @cutoff = @entries.last()?.rank
+  }
 }

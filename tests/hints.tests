@@ -80,10 +80,11 @@ fn works(model: Model, original: Grid, hint: Hint) -> Bool {
   }
 }
 
-test "every hint works, and none is left out" (seed: u32) {
+// The bitsets only come into play when several recipes have the same shape, as small ones often do.
+test "every hint works, and none is left out" (seed: u32, is_crowded: Bool) {
   set_time_limit(120s)
   var rng = random.new(seed)
-  model = any_model(edit rng, 12)
+  model = if is_crowded { any_model(edit rng, 60, max_side: 2) } else { any_model(edit rng, 20) }
   book = compiled(model)
   for _ in 0..8 {
     arranged = any_grid(edit rng, model)
@@ -91,6 +92,18 @@ test "every hint works, and none is left out" (seed: u32) {
     expect found.map(hint => Int(hint.recipe)) == one_item_away(model, arranged)
     for hint in found {
       expect works(model, arranged, hint) and hint.product == model.recipes[hint.recipe].product
+    }
+  }
+}
+
+test "a limit keeps the first hints" (seed: u32) {
+  var rng = random.new(seed)
+  model = any_model(edit rng, 200)
+  book = compiled(model)
+  for _ in 0..10 {
+    arranged = any_grid(edit rng, model)
+    for limit in [0, 1, 2, 5, 1 << 56] {
+      expect book.hints(arranged, limit) == book.hints(arranged).first_items(limit)
     }
   }
 }
