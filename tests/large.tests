@@ -1,0 +1,71 @@
+// Books of the size that the spec speaks of, whose groups span several blocks of the index.
+
+import crafting { Book, Class, Classes, Grid, Ingredient, Item, Match, Pattern, Recipe }
+import random
+import ../bench/modpack { Modpack }
+import ./plain { Model, all_cells }
+
+fn model_of(pack: Modpack) -> Model {
+  var classes = Map<Class, List<Item>>()
+  for recipe in pack.recipes {
+    for ingredient in recipe.pattern.ingredients() {
+      if ingredient is :class(class) and not classes.has(class) {
+        classes[class] = pack.classes.items_for(ingredient)
+      }
+    }
+  }
+
+  Model { recipes: pack.recipes, classes }
+}
+
+test "a modpack's answers agree with the plain matcher" {
+  set_time_limit(120s)
+  (recipe_count, side) = each((30_000, 3), (1_000, 9))
+  var rng = random.new(7)
+  pack = Modpack.new(edit rng, recipe_count, side)
+  (book, model) = (Book.new(pack.recipes, pack.classes), model_of(pack))
+  for recipe in 0..20 {
+    var grid = pack.grid_for(edit rng, recipe)
+    expect book.craft(grid) is not none and book.craft(grid) == model.craft(grid)
+
+    filled = all_cells(grid).filter(cell => grid.get(cell) is not none)
+    grid.set(filled[rng.below(filled.size)], none)
+    expect book.hints(grid).any(hint => hint.recipe == recipe)
+  }
+
+  for conflict in book.conflicts() {
+    expect model.accepts(conflict.winner, conflict.grid)
+      and model.accepts(conflict.loser, conflict.grid)
+  }
+}
+
+// Recipes n and n + 5,000 both take item n, and anything from a large class.
+test "twins are found across blocks" {
+  set_time_limit(120s)
+  (first_is_shaped, second_is_shaped) = each((true, true), (true, false), (false, false))
+  var classes = Classes.new()
+  classes.add(0, List.filled_by(1000, n => Item(u32(10_000 + n))))
+  recipes = List.filled_by(10_000, n => {
+    own = Ingredient.item(Item(u32(n % 5000)))
+    is_shaped = if n < 5000 { first_is_shaped } else { second_is_shaped }
+    pattern: Pattern = if is_shaped {
+      :shaped([[own, :class(0)]])
+    } else {
+      :shapeless([:class(0), own])
+    }
+
+    Recipe { product: 0, pattern, priority: n }
+  })
+
+  book = Book.new(recipes, classes)
+  expect book.conflicts().map(conflict => (Int(conflict.winner), Int(conflict.loser)))
+    == List.filled_by(5000, n => (n + 5000, n))
+  for n in 0..5000 {
+    expect book.craft(Grid.of_rows([[Item(u32(10_000 + n % 1000)), Item(u32(n))]]))?.recipe
+      == n + 5000
+    expect book.hints(Grid.of_rows([[none, Item(u32(n))]])).map(hint => Int(hint.recipe))
+      == [n + 5000, n]
+  }
+
+  expect book.hints(Grid.of_rows([[Item(10_000), Item(10_999)]])).size == 10_000
+}
