@@ -15,6 +15,13 @@ pub fn Model.items_for(self, ingredient: Ingredient) -> List<Item> {
   }
 }
 
+fn Model.allows(self, ingredient: Ingredient, item: Item) -> Bool {
+  match ingredient {
+    :item(wanted) => item == wanted
+    :class(class) => @classes[class].has(item)
+  }
+}
+
 pub fn Model.craft(self, grid: Grid) -> Match? {
   var best: Match? = none
   for position, recipe in @recipes {
@@ -39,7 +46,7 @@ fn Model.uses_up(self, ingredients: [Ingredient], items: [Item]) -> Bool {
   if ingredients.size != items.size { return false }
   first = ingredients.first() else return true
   for at, item in items {
-    if items[..at].has(item) or not @items_for(first).has(item) { continue }
+    if items[..at].has(item) or not @allows(first, item) { continue }
     if @uses_up(ingredients[1..], items[..at] + items[at + 1..]) { return true }
   }
 
@@ -75,7 +82,7 @@ fn Model.fits_at(
       cell = Cell { x: corner.x + direction * x, y: corner.y + y }
       if not grid.contains(cell) { return false }
       item = grid.get(cell) else return false
-      if not @items_for(ingredient).has(item) { return false }
+      if not @allows(ingredient, item) { return false }
     }
   }
 
