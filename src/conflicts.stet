@@ -96,6 +96,11 @@ fn Book.shapeless_rivals(
 ) {
   group = @shapeless.get(pattern.size) else return
   kinds = Set.of(pattern)
+
+  // A very broad class overlaps nearly every slot, so the plain items have to narrow the search.
+  item_rows = @rarest_first(pattern)
+    .filter(slot => pattern[slot] is :item(_))
+    .map(slot => @index.catalog.lookup(pattern[slot]).rows[..])
   candidates = group.all_passing(
     positions(pattern.size),
     (probe, edit found) => {
@@ -106,6 +111,7 @@ fn Book.shapeless_rivals(
     (_, ingredient) => kinds.any(
       kind => @common_item(edit search.common, kind, ingredient) is not none
     ),
+    Screen { index: @index, items: item_rows, misses: 0 },
   )
 
   for other in candidates {

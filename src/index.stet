@@ -203,12 +203,13 @@ pub fn Group.all_passing(
   slots: [Size],
   look_up: fn(Probe, edit Bits),
   passes: fn(Size, Ingredient) -> Bool,
+  screen: Screen? = none,
 ) -> List<Int> {
   var positions = List<Int>()
   @search(slots, 0, look_up, passes, position => {
     positions.push(position)
     true
-  })
+  }, screen)
 
   positions
 }
