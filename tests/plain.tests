@@ -45,6 +45,9 @@ pub fn Model.accepts(self, recipe: Int, grid: Grid) -> Bool {
 fn Model.uses_up(self, ingredients: [Ingredient], items: [Item]) -> Bool {
   if ingredients.size != items.size { return false }
   first = ingredients.first() else return true
+
+  // Without this, a hopeless recipe for a large grid would be tried in millions of orders.
+  if not ingredients.all(wanted => items.any(item => @allows(wanted, item))) { return false }
   for at, item in items {
     if items[..at].has(item) or not @allows(first, item) { continue }
     if @uses_up(ingredients[1..], items[..at] + items[at + 1..]) { return true }
