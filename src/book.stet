@@ -63,6 +63,17 @@ fn check_recipe(recipe: Recipe, position: Size, classes: Classes) fails Problem 
 
 // Puts the highest priority first. The sort is stable, so a tie goes to the earlier recipe.
 fn ranked(recipes: [Recipe]) -> List<Match> {
+  claim result.size == recipes.size
+  claim every entry in result {
+    entry.recipe < recipes.size and entry.product == recipes[entry.recipe].product
+  }
+
+  claim every rank in 1..result.size {
+    (better, worse) = (result[rank - 1].recipe, result[rank].recipe)
+    recipes[better].priority > recipes[worse].priority
+      or (recipes[better].priority == recipes[worse].priority and better < worse)
+  }
+
   recipes
     .sorted_indexes((a, b) => a.priority > b.priority)
     .map(recipe => Match { recipe, product: recipes[recipe].product })

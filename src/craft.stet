@@ -132,6 +132,15 @@ fn Book.search_shapeless(
 
 // Gives as many ingredients as possible an item of their own, and returns how many got one.
 fn Book.pair_up(self, edit matching: Matching, ingredients: [Ingredient], items: [Item]) -> Int {
+  claim matching.item_of.size == ingredients.size
+  claim if result == ingredients.size {
+    every slot, ingredient in ingredients {
+      matching.item_of[slot] is some(at)
+        and at < items.size
+        and @classes.accepts(ingredient, items[at])
+    }
+  }
+
   matching.solve(
     ingredients.size,
     items.size,

@@ -37,6 +37,11 @@ pub fn Classes.items_for(self, ingredient: Ingredient) -> List<Item> {
 
 // Returns an item that will do for both ingredients, if there is one.
 pub fn Classes.common_item(self, a: Ingredient, b: Ingredient) -> Item? {
+  claim if result is some(item) { @accepts(a, item) and @accepts(b, item) }
+  claim every item: Item {
+    if @accepts(a, item) and @accepts(b, item) { result is not none }
+  }
+
   match (a, b) {
     (:item(item), other) | (other, :item(item)) => if @accepts(other, item) { item } else { none }
     (:class(first), :class(second)) =>

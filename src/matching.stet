@@ -12,6 +12,10 @@ pub type Matching {
   wanted_by: List<Size?> = [],
   queue: List<Size> = [],
 }
+  // The two lists agree, so no item is held by two slots.
+  claim every slot, held in @item_of {
+    if held is some(item) { item < @slot_of.size and @slot_of[item] == slot }
+  }
 
 pub fn Matching.new() -> Matching { Matching {} }
 
@@ -23,14 +27,25 @@ pub fn Matching.solve(
   item_count: Size,
   fits: pure fn(Int, Int) -> Bool,
 ) -> Int {
-  reset(edit @item_of, slot_count)
-  reset(edit @slot_of, item_count)
-  var paired = 0
-  for slot in 0..slot_count {
-    if @take_free_item(slot, fits) or @make_room(slot, fits) { paired += 1 }
+  claim @item_of.size == slot_count and @slot_of.size == item_count
+  claim @all_fit(fits)
+
+  // One item never satisfies two ingredients.
+  claim every a in 0..slot_count {
+    every b in 0..a { @item_of[a] is none or @item_of[a] != @item_of[b] }
   }
 
-  paired
+  claim result == @item_of.count(held => held is not none)
+
+  reset(edit @item_of, slot_count)
+  reset(edit @slot_of, item_count)
+  for slot in 0..slot_count {
+    invariant @all_fit(fits)
+
+    if not @take_free_item(slot, fits) { @make_room(slot, fits) }
+  }
+
+  @item_of.count(held => held is not none)
 }
 
 fn reset(edit partners: List<Size?>, count: Size) {
@@ -39,6 +54,10 @@ fn reset(edit partners: List<Size?>, count: Size) {
 }
 
 fn Matching.take_free_item(edit self, slot: Size, fits: pure fn(Int, Int) -> Bool) -> Bool {
+  proved require @all_fit(fits)
+
+  claim @all_fit(fits)
+
   for item in 0..@slot_of.size {
     if @slot_of[item] is none and fits(slot, item) {
       _ = @pair(slot, item)
@@ -50,33 +69,45 @@ fn Matching.take_free_item(edit self, slot: Size, fits: pure fn(Int, Int) -> Boo
 }
 
 // Searches breadth first for a chain that starts at this slot and ends at a free item.
-fn Matching.make_room(edit self, start: Size, fits: pure fn(Int, Int) -> Bool) -> Bool {
+fn Matching.make_room(edit self, start: Size, fits: pure fn(Int, Int) -> Bool) {
+  proved require @all_fit(fits)
+
+  claim @all_fit(fits)
+
   reset(edit @wanted_by, @slot_of.size)
   @queue.clear()
   @queue.push(start)
   var next = 0
   while next < @queue.size {
+    invariant @wants_fit(fits) and @item_of == old @item_of
+
     slot = @queue[next]
     next += 1
     for item in 0..@slot_of.size {
+      invariant @wants_fit(fits) and @item_of == old @item_of
+
       if @wanted_by[item] is not none or not fits(slot, item) { continue }
       @wanted_by[item] = slot
       holder = @slot_of[item] else {
-        @shift_chain(item)
-        return true
+        @shift_chain(item, fits)
+        return
       }
 
       @queue.push(holder)
     }
   }
-
-  false
 }
 
 // Gives a free item to the slot that wants it, and so on with each item that this frees.
-fn Matching.shift_chain(edit self, free_item: Size) {
+fn Matching.shift_chain(edit self, free_item: Size, fits: pure fn(Int, Int) -> Bool) {
+  proved require @all_fit(fits) and @wants_fit(fits)
+
+  claim @all_fit(fits)
+
   var item = free_item
   loop {
+    invariant @all_fit(fits) and @wants_fit(fits)
+
     slot = @wanted_by[item] else panic("the search reached every item of the chain")
     item = @pair(slot, item) else return
   }
@@ -91,4 +122,16 @@ fn Matching.pair(edit self, slot: Size, item: Size) -> Size? {
   @item_of[slot] = item
   @slot_of[item] = slot
   previous
+}
+
+spec fn Matching.all_fit(self, fits: pure fn(Int, Int) -> Bool) -> Bool {
+  every slot: Size {
+    if slot < @item_of.size and @item_of[slot] is some(item) { fits(slot, item) }
+  }
+}
+
+spec fn Matching.wants_fit(self, fits: pure fn(Int, Int) -> Bool) -> Bool {
+  every item: Size {
+    if item < @wanted_by.size and @wanted_by[item] is some(slot) { fits(slot, item) }
+  }
 }
