@@ -57,8 +57,8 @@ fn time(name: Str, grids: [Grid], count_results: fn(Grid) -> Int) {
 
   times.sort()
   mean = (times.sum() / F64(times.size)).to_fixed(1)
-  median = times[times.size / 2]
-  slow = times[times.size * 99 / 100]
+  median = times[times.size / 2].to_fixed(0)
+  slow = times[times.size * 99 / 100].to_fixed(0)
   Console.print(
     "{name}: mean {mean} us, half within {median} us, 99% within {slow} us, {results} results"
   )
