@@ -20,3 +20,6 @@ SPEC.md leaves these open. Each is followed by what the package does today.
 - Empty rows and columns around a pattern mean nothing. Those inside it have to stay empty.
 - A row that's shorter than the others ends in empty cells, in a pattern and in a grid.
 - A class may be empty, as when an add-on is missing. A recipe that needs it is never matched, hinted at or in conflict.
+- A recipe gets one hint, even if there are several ways to finish it, and none if it already accepts the grid. After a hint is followed, another recipe may still outrank the hinted one.
+- A hint that adds an item to a shapeless recipe, or to an empty grid, names the first empty cell.
+- A pair of recipes is one conflict, however many grids they share. Its example has no empty margin, and for two shapeless recipes it fits any square grid that has enough cells.
