@@ -1,7 +1,7 @@
 import crafting { Cell, Change, Grid, Hint, Item, Pattern }
 import random
 import ./pictures { book_of, grid, ingredient, rows, shapeless }
-import ./plain { Model, all_cells }
+import ./plain { Model, all_cells, changed, works }
 import ./worlds { any_grid, any_model, compiled, items }
 
 fn hints(pattern: Pattern, picture: Str) -> List<(Int, Int, Change)> {
@@ -50,11 +50,6 @@ test "nobody is told to fetch a member of an empty class" {
   expect hints(each(Pattern.shaped(rows("oE")), shapeless("oE")), each("o.", "oo")).is_empty()
 }
 
-fn changed(take original: Grid, cell: Cell, item: Item?) -> Grid {
-  original.set(cell, item)
-  original
-}
-
 // Tries every item in every cell.
 fn one_item_away(model: Model, original: Grid) -> List<Int> {
   var neighbors = List<Grid>()
@@ -68,16 +63,6 @@ fn one_item_away(model: Model, original: Grid) -> List<Int> {
     .filter(recipe => not model.accepts(recipe, original))
     .filter(recipe => neighbors.any(neighbor => model.accepts(recipe, neighbor)))
     .sorted_by(recipe => (-model.recipes[recipe].priority, recipe))
-}
-
-fn works(model: Model, original: Grid, hint: Hint) -> Bool {
-  if (hint.change is :add(_)) != (original.get(hint.cell) is none) { return false }
-  match hint.change {
-    :remove => model.accepts(hint.recipe, changed(original, hint.cell, none))
-    :add(wanted) | :replace(wanted) => model.items_for(wanted).all(item => {
-      model.accepts(hint.recipe, changed(original, hint.cell, item))
-    })
-  }
 }
 
 // The bitsets only come into play when several recipes have the same shape, as small ones often do.

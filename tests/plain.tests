@@ -1,6 +1,6 @@
 // A slow and obvious matcher, written from the spec. It shares only the package's data types.
 
-import crafting { Cell, Class, Grid, Ingredient, Item, Match, Pattern, Recipe }
+import crafting { Cell, Class, Grid, Hint, Ingredient, Item, Match, Pattern, Recipe }
 
 pub data Model { recipes: List<Recipe>, classes: Map<Class, List<Item>> }
 
@@ -90,4 +90,20 @@ fn Model.fits_at(
   }
 
   true
+}
+
+pub fn changed(take original: Grid, cell: Cell, item: Item?) -> Grid {
+  original.set(cell, item)
+  original
+}
+
+// Returns whether following the hint makes its recipe accept the grid.
+pub fn works(model: Model, original: Grid, hint: Hint) -> Bool {
+  if (hint.change is :add(_)) != (original.get(hint.cell) is none) { return false }
+  match hint.change {
+    :remove => model.accepts(hint.recipe, changed(original, hint.cell, none))
+    :add(wanted) | :replace(wanted) => model.items_for(wanted).all(item => {
+      model.accepts(hint.recipe, changed(original, hint.cell, item))
+    })
+  }
 }

@@ -85,7 +85,7 @@ pub fn any_grid(edit rng: Rng, model: Model) -> Grid {
   grid
 }
 
-fn any_placement(edit rng: Rng, pattern: Pattern, grid: Grid) -> List<(Cell, Ingredient)> {
+pub fn any_placement(edit rng: Rng, pattern: Pattern, grid: Grid) -> List<(Cell, Ingredient)> {
   var placement = List<(Cell, Ingredient)>()
   match pattern {
     :shapeless(ingredients) => for at, cell in rng.sample(

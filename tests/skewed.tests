@@ -1,0 +1,91 @@
+// Random books in which some ingredients are everywhere and others are rare, since the package may
+// index those in different ways.
+
+import crafting { Class, Grid, Ingredient, Item, Pattern, Recipe }
+import random { Rng }
+import ./plain { Model, all_cells }
+import ./worlds { any_placement }
+
+pub data World { model: Model, items: List<Item>, max_side: Int, skew: Int }
+
+pub fn any_world(edit rng: Rng, recipe_count: Int) -> World {
+  spacing = one_of(edit rng, [1, 1, 1 << 16, 9_999_991])
+  var world = World {
+    model: Model { recipes: [], classes: Map() },
+    items: List.filled_by(one_of(edit rng, [4, 12, 60, 400]), n => Item(u32(n * spacing))),
+    max_side: one_of(edit rng, [2, 3, 3, 4]),
+    skew: one_of(edit rng, [1, 2, 4]),
+  }
+
+  for class in 0..one_of(edit rng, [2, 8, 50, 150]) {
+    size = one_of(edit rng, [1, 2, 3, 5, 20])
+    members = List.filled_by(size, _ => world.any_item(edit rng))
+    world.model.classes[Class(u32(class))] = if class == 1 { world.items } else { members }
+  }
+
+  while world.model.recipes.size < recipe_count {
+    pattern = world.any_pattern(edit rng)
+    if pattern.ingredients().is_empty() { continue }
+    product = world.any_item(edit rng)
+    world.model.recipes.push(Recipe { product, pattern, priority: rng.below(2) })
+  }
+
+  world
+}
+
+fn one_of(edit rng: Rng, choices: [Int]) -> Int { choices[rng.below(choices.size)] }
+
+fn World.mostly_low(self, edit rng: Rng, count: Int) -> Int {
+  var number = count - 1
+  for _ in 0..@skew { number = rng.below(number + 1) }
+  number
+}
+
+fn World.any_item(self, edit rng: Rng) -> Item { @items[@mostly_low(edit rng, @items.size)] }
+
+fn World.any_ingredient(self, edit rng: Rng) -> Ingredient {
+  if rng.chance(0.6) { return :item(@any_item(edit rng)) }
+  :class(Class(u32(@mostly_low(edit rng, @model.classes.size))))
+}
+
+// Many patterns are variations on an earlier one, so that even rare ingredients have rivals.
+fn World.any_pattern(self, edit rng: Rng) -> Pattern {
+  var rows = List<List<Ingredient?>>()
+  if rng.chance(0.4) and rng.choice(@model.recipes) is some(earlier) {
+    rows = match earlier.pattern {
+      :shaped(same) | :unmirrored(same) => same
+      :shapeless(wanted) => wanted.chunks(@max_side).map(row => row.map(cell => some(cell)))
+    }
+
+    edit row = rows[rng.below(rows.size)]
+    if rng.chance(0.7) { row[rng.below(row.size)] = @any_ingredient(edit rng) }
+  } else {
+    palette = List.filled_by(1 + rng.below(4), _ => @any_ingredient(edit rng))
+    width = 1 + rng.below(@max_side)
+    for _ in 0..=rng.below(@max_side) {
+      rows.push(List.filled_by(width, _ => if rng.chance(0.8) {
+        rng.choice(palette)
+      } else {
+        none
+      }))
+    }
+  }
+
+  if rng.chance(0.35) { return :shapeless(rows.flatten().filter_map(cell => cell)) }
+  if rng.chance(0.8) { :shaped(rows) } else { :unmirrored(rows) }
+}
+
+// Lays out one of the recipes on a grid that may cut it off, and then changes up to two cells.
+pub fn World.any_grid(self, edit rng: Rng) -> Grid {
+  var grid = Grid.new(@max_side - 1 + rng.below(3), @max_side - 1 + rng.below(3))
+  pattern = @model.recipes[rng.below(@model.recipes.size)].pattern
+  for (cell, wanted) in any_placement(edit rng, pattern, grid) {
+    if grid.contains(cell) { grid.set(cell, rng.choice(@model.items_for(wanted))) }
+  }
+
+  for cell in rng.sample(all_cells(grid), min(rng.below(3), grid.width)) {
+    grid.set(cell, [none, none, some(@any_item(edit rng)), some(Item(777))][rng.below(4)])
+  }
+
+  grid
+}
