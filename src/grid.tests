@@ -21,3 +21,19 @@ test "a cell past the end of a row isn't taken for one in the next row" {
 }
 
 expect Grid.of_rows([]) == Grid.new(0, 0)
+
+test "a grid of any size holds what was last put in each cell" (moves: List<(u8, Item?)>) {
+  (width, height) = each((1, 1), (2, 3), (3, 3), (4, 1), (1, 4), (5, 4))
+  cells = List.filled_by(width * height, at => Cell { x: at % width, y: at / width })
+  var grid = Grid.new(width, height), expected = List<Item?>.filled(cells.size, none)
+  for (at, item) in moves {
+    grid.set(cells[Int(at) % cells.size], item)
+    expected[Int(at) % cells.size] = item
+  }
+
+  expect cells.map(cell => grid.get(cell)) == expected
+  expect grid == Grid.of_rows(expected.chunks(width).map(row => row.list()))
+  expect first_empty_cell(grid) == expected.find_where(item => item is none).map(at => cells[at])
+  expect occupied(grid)
+    == (cells.filter(cell => grid.get(cell) is not none), expected.filter_map(item => item))
+}
