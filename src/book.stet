@@ -31,7 +31,7 @@ pub type Book {
   index: Index,
   shapes: Shapes = Shapes.new(),
   // A group for each of the shapes. A recipe's two layouts are neighbors if they share a group.
-  shaped: List<Group> = [],
+  shaped: List<Group> = [Group.new(0)],
   // A group for each number of ingredients.
   shapeless: Map<Int, Group> = Map(),
 }
@@ -44,6 +44,7 @@ pub fn Book.new(recipes: [Recipe], take classes: Classes = Classes.new()) -> Boo
   catalog = Catalog.new(count_uses(recipes), classes)
   var book = Book { classes, by_rank, index: Index.new(catalog) }
   for rank, entry in by_rank { book.add(u32(rank), recipes[entry.recipe].pattern) }
+  book.shapes.finish()
   for edit group in book.shaped { book.index.add(edit group) }
   for _, edit group in book.shapeless { book.index.add(edit group) }
   book

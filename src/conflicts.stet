@@ -21,7 +21,7 @@ pub fn Book.conflicts(self) -> List<Conflict> {
 pub fn Book.each_conflict<E>(self, visit: fn(Conflict) fails E) fails E {
   var search = ConflictSearch {}
   for shape, group in @shaped {
-    cells = @shapes.cells(shape)
+    cells = @shapes.cells(u32(shape))
 
     // Only this group's own patterns are looked up in it, so there's no use in keeping the answers.
     var overlaps = Overlaps.new()

@@ -36,7 +36,7 @@ fn Book.arrangement(self, grid: Grid) -> Arrangement {
 }
 
 fn Book.best_shaped(self, placed: Arrangement) -> Rank? {
-  group = @shaped[try @shapes.find(placed.cells)]
+  group = @shaped[@shapes.find(placed.cells)]
   var best: Rank? = none
   @search_shaped(group, placed, :same_shape, misses: 0, position => {
     best = group.ranks[position]

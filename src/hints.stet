@@ -38,7 +38,7 @@ fn Book.shaped_additions(self, edit found: Shortlist, placed: Arrangement, grid:
 }
 
 fn Book.shaped_replacements(self, edit found: Shortlist, placed: Arrangement) {
-  shape = @shapes.find(placed.cells) else return
+  shape = @shapes.find(placed.cells)
   group = @shaped[shape]
   @search_shaped(group, placed, :same_shape, misses: 1, position => {
     pattern = group.pattern(position)
