@@ -42,7 +42,7 @@ pub type Book = book.Book
 pub type Problem = book.Problem
 
 // The recipe that won a grid, and its product.
-pub type Match = book.Match
+pub type Match = recipes.Match
 
 // A recipe that's one item away, and how to get there.
 pub type Hint = book.Hint

@@ -1,6 +1,8 @@
 // Two-level bitsets. A summary word says which of 64 words have any bits, so that an operation
 // only visits those.
 
+import ./ones { ones }
+
 // A Bits holds numbers from 0 up to this, exclusive.
 pub const capacity = 64 * 64
 
@@ -105,18 +107,4 @@ pub fn PackedBits.add_to(self, edit out: Bits, key: u32, wanted: Bits) {
   }
 
   out.summary |= page.summary & wanted.summary
-}
-
-// Iterates over the positions of a word's set bits.
-type Ones { rest: u64 }
-
-fn ones(word: u64) -> Ones { Ones { rest: word } }
-
-Ones is Iterator {
-  fn next(edit self) -> Int? {
-    if @rest == 0 { return none }
-    at = @rest.trailing_zeros()
-    @rest &= @rest - 1
-    at
-  }
 }

@@ -7,7 +7,7 @@ import ./grid { Cell, Grid, Item, first_empty_cell, occupied, smallest_grid }
 import ./index { Group, Index, Misses, Overlaps, Rank, Screen }
 import ./ingredients { Class, Classes, Ingredient }
 import ./matching { Matching }
-import ./recipes { Pattern, Recipe, layouts }
+import ./recipes { Match, Pattern, Recipe, layouts }
 import ./shapes { Shapes }
 
 // Why recipes were refused. The Size is the faulty recipe's position in the list.
@@ -21,9 +21,6 @@ Problem is Shown {
     }
   }
 }
-
-// A recipe, by its position in the list that the Book was made from, and what it makes.
-pub data Match { recipe: Size, product: Item }
 
 pub type Book {
   classes: Classes,

@@ -19,6 +19,10 @@ pub fn Classes.add(edit self, class: Class, items: [Item]) {
 
 pub fn Classes.is_declared(self, class: Class) -> Bool { @members.has(class) }
 
+pub fn each_class(classes: Classes, visit: fn(Class, Set<Item>)) {
+  for class, members in classes.members { visit(class, members) }
+}
+
 // Returns whether the item will do for the ingredient.
 pub fn Classes.accepts(self, ingredient: Ingredient, item: Item) -> Bool {
   match ingredient {

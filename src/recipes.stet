@@ -15,6 +15,9 @@ pub type Pattern =
 // If several recipes match, the one with the highest priority wins, and then the earliest.
 pub data Recipe { product: Item, pattern: Pattern, priority: Int = 0 }
 
+// A recipe, by its position in the list that the Book was made from, and what it makes.
+pub data Match { recipe: Size, product: Item }
+
 // One way to lay out a shaped pattern. The cells are in reading order, and have been pushed
 // against the top and left edges.
 pub data Layout { cells: List<Cell>, ingredients: List<Ingredient> }
@@ -54,7 +57,7 @@ fn layout(rows: [List<Ingredient?>], is_mirrored: Bool) -> Layout {
   Layout { cells: pushed_to_corner(cells), ingredients }
 }
 
-fn pushed_to_corner(cells: [Cell]) -> List<Cell> {
+pub fn pushed_to_corner(cells: [Cell]) -> List<Cell> {
   leftmost = cells.min_by(cell => cell.x) else return []
   cells.map(cell => Cell { x: cell.x - leftmost.x, y: cell.y - cells[0].y })
 }

@@ -1,0 +1,34 @@
+import ./recipes { Pattern }
+
+fn compiled(all: [Pattern]) -> Patterns {
+  recipes = all.map(pattern => Recipe { product: 5, pattern })
+  by_rank = List.filled_by(all.size, recipe => Match { recipe, product: 5 })
+  Patterns.new(recipes, by_rank, Classes.new()) else panic("the patterns are valid")
+}
+
+fn stored_layouts(patterns: Patterns) -> List<(List<Cell>, List<Ingredient>)> {
+  var found = List<(List<Cell>, List<Ingredient>)>()
+  patterns.each((_, shape, slots) => {
+    found.push((patterns.shapes.cells(shape), slots.map(id => patterns.numbering.originals[id])))
+  })
+
+  found
+}
+
+test "a shaped pattern has a record for each layout, whether or not it lies in the frame" {
+  set_time_limit(120s)
+  width = each(2, 3, 4)
+  choices: [Ingredient?; 3] = [none, :item(1), :item(2)]
+  for number in 1..3.pow(9) by 7 {
+    cells = List.filled_by(9, at => choices[number / 3.pow(at) % 3])
+    pattern = Pattern.shaped(cells.chunks(width).map(row => row.list()))
+    expect stored_layouts(compiled([pattern]))
+      == layouts(pattern).map(layout => (layout.cells, layout.ingredients))
+  }
+}
+
+test "a shapeless pattern starts with its least popular ingredient" {
+  patterns = compiled([:shapeless([:item(1), :item(3), :item(2)]), :unmirrored([[:item(1)]])])
+  expect stored_layouts(patterns)[0].1 == [:item(3), :item(2), :item(1)]
+  expect patterns.by_shape().at(2).map(pattern => patterns.made_by(pattern).recipe) == [1]
+}
