@@ -84,3 +84,14 @@ pub fn Numbering.finish(edit self, classes: Classes, is_used: fn(Id) -> Bool) {
 
   for id in @first_item..@count() { @members.push([u32(id)]) }
 }
+
+// Returns the ingredients that accept each item, in order, so that the item itself comes last.
+pub fn Numbering.accepted_as(self) -> Lists<Id> {
+  var entries = List<(Id, Id)>()
+  entries.reserve_exact(@members.items.size)
+  for id in 0..@count() {
+    for item in @members.at(id) { entries.push((item, u32(id))) }
+  }
+
+  Lists<Id>.grouped(@count(), entries)
+}

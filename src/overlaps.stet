@@ -1,0 +1,84 @@
+// Tells which ingredients have an item in common.
+//
+// Each ingredient *writes* some rows of an index and *reads* others, chosen so that one reads a row
+// that another writes exactly when they overlap. Every ingredient has a row of its own. A class has
+// a second one, its *reach*, which is written by all that overlaps it.
+
+import ./lists { Lists }
+import ./numbering { Id, Numbering }
+
+// An item in more classes than this is a *hub*. Its classes meet in its own row, since writing to
+// each other's reach would take the square of their number.
+const max_classes = 24
+
+pub type Row = u32
+
+pub type Overlaps {
+  numbering: read Numbering,
+  accepted_as: Lists<Id>,
+  pub readonly reads: Lists<Row> = Lists<Row>.new(),
+  // A class has these in order.
+  pub readonly writes: Lists<Row> = Lists<Row>.new(),
+}
+
+pub fn Overlaps.new(numbering: Numbering) -> Overlaps {
+  var overlaps = Overlaps { numbering, accepted_as: numbering.accepted_as() }
+  var reads = List<Row>(), writes = List<Row>()
+  var last_writer = List.filled(numbering.first_item, -1)
+  for number in 0..numbering.count() {
+    id = u32(number)
+    reads.clear()
+    writes.clear()
+    writes.push(id)
+    if numbering.is_item(id) {
+      if overlaps.is_hub(id) { reads.push(id) } else { reads.extend(overlaps.accepted_as.at(id)) }
+    } else {
+      reads.push(overlaps.reach(id))
+      reads.append(numbering.members.at(id).filter(item => overlaps.is_hub(item)))
+      writes.extend(reads[1..])
+    }
+
+    for item in numbering.members.at(id) {
+      if overlaps.is_hub(item) { continue }
+      for class in overlaps.classes_of(item) {
+        if replace(edit last_writer[class], number) != number { writes.push(overlaps.reach(class)) }
+      }
+    }
+
+    if not numbering.is_item(id) { writes.sort() }
+    overlaps.reads.push(reads)
+    overlaps.writes.push(writes)
+  }
+
+  overlaps
+}
+
+pub fn Overlaps.row_count(self) -> Int { @numbering.count() + @numbering.first_item }
+
+fn Overlaps.reach(self, class: Id) -> Row { u32(@numbering.count() + class) }
+
+fn Overlaps.classes_of(self, item: Id) -> [Id] {
+  ingredients = @accepted_as.at(item)
+  ingredients[..ingredients.size - 1]
+}
+
+fn Overlaps.is_hub(self, item: Id) -> Bool { @classes_of(item).size > max_classes }
+
+pub fn Overlaps.meet(self, a: Id, b: Id) -> Bool {
+  if a == b { return true }
+  (low, high) = (min(a, b), max(a, b))
+  if @numbering.is_item(low) { return false }
+  if @numbering.is_item(high) { return has_sorted(@accepted_as.at(high), low) }
+  @reads.at(low).any(row => has_sorted(@writes.at(high), row))
+}
+
+// Returns the first member of the smaller ingredient that will do for the other too.
+pub fn Overlaps.common_item(self, a: Id, b: Id) -> Id? {
+  members = @numbering.members
+  (small, large) = if members.at(a).size <= members.at(b).size { (a, b) } else { (b, a) }
+  members.at(small).first_where(item => a == b or has_sorted(@accepted_as.at(item), large))
+}
+
+fn has_sorted(sorted: [u32], wanted: u32) -> Bool {
+  sorted.get(sorted.partition_point(each => each < wanted)) == wanted
+}
