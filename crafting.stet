@@ -7,6 +7,7 @@
 pub module
 
 import ./src/book
+import ./src/conflicts
 import ./src/grid as grids
 import ./src/ingredients
 import ./src/recipes
@@ -51,4 +52,4 @@ pub type Hint = book.Hint
 pub type Change = book.Change
 
 // Two recipes, and a grid that both accept.
-pub type Conflict = book.Conflict
+pub type Conflict = conflicts.Conflict

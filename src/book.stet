@@ -1,12 +1,14 @@
 // A compiled set of recipes.
 
-part conflicts, craft, hints
+part craft, hints
 
 import ./catalog { Catalog, RowId }
-import ./grid { Cell, Grid, Item, first_empty_cell, occupied, smallest_grid }
-import ./index { Group, Index, Misses, Overlaps, Rank, Screen }
+import ./conflicts { Conflict }
+import ./grid { Cell, Grid, Item, first_empty_cell, occupied }
+import ./index { Group, Index, Misses, Rank, Screen }
 import ./ingredients { Class, Classes, Ingredient }
 import ./matching { Matching }
+import ./patterns { Patterns }
 import ./recipes { Match, Pattern, Recipe, layouts }
 import ./shapes { Shapes }
 
@@ -23,6 +25,7 @@ Problem is Shown {
 }
 
 pub type Book {
+  patterns: Patterns,
   classes: Classes,
   by_rank: List<Match>,
   index: Index,
@@ -35,16 +38,33 @@ pub type Book {
 
 // Compiles recipes. One Book serves grids of every size, and never changes.
 pub fn Book.new(recipes: [Recipe], take classes: Classes = Classes.new()) -> Book fails Problem {
-  for position, recipe in recipes { check_recipe(recipe, position, classes) }
-
   by_rank = ranked(recipes)
+  patterns = Patterns.new(recipes, by_rank, classes) else {
+    // The first faulty recipe by rank may not be the first in the list.
+    for position, recipe in recipes { check_recipe(recipe, position, classes) }
+    panic("a recipe is faulty")
+  }
+
   catalog = Catalog.new(count_uses(recipes), classes)
-  var book = Book { classes, by_rank, index: Index.new(catalog) }
+  var book = Book { patterns, classes, by_rank, index: Index.new(catalog) }
   for rank, entry in by_rank { book.add(u32(rank), recipes[entry.recipe].pattern) }
   book.shapes.finish()
   for edit group in book.shaped { book.index.add(edit group) }
   for _, edit group in book.shapeless { book.index.add(edit group) }
   book
+}
+
+// Returns every conflict once, in order of the winner's position, and then the loser's.
+pub fn Book.conflicts(self) -> List<Conflict> {
+  var all = List<Conflict>()
+  conflicts.each_conflict(@patterns, (take conflict) => all.push(conflict))
+  all.sorted_by(conflict => (conflict.winner, conflict.loser))
+}
+
+// Visits every conflict once, in no particular order, and stops if `visit` fails. This suits
+// recipes that nobody has vetted, since a thousand that are alike have half a million conflicts.
+pub fn Book.each_conflict<E>(self, visit: fn(Conflict) fails E) fails E {
+  conflicts.each_conflict(@patterns, (take conflict) => visit(conflict))
 }
 
 // A recipe with no ingredients would make something from nothing, and one with a mistyped class

@@ -87,34 +87,6 @@ pub fn Index.look_up(self, rows: [RowId], probe: Probe, edit found: Bits) {
   for row in rows { @rows[row].add_to(edit found, probe.column, probe.wanted) }
 }
 
-// Looks up whole ingredients. A class takes the rows of all its members, so its answers are kept.
-pub type Overlaps { known: Map<(u32, Class), Bits> }
-
-pub fn Overlaps.new() -> Overlaps { Overlaps { known: Map() } }
-
-// Adds the patterns that accept any of the ingredient's items in the probe's slot to `found`.
-pub fn Overlaps.look_up(
-  edit self,
-  index: Index,
-  ingredient: Ingredient,
-  probe: Probe,
-  edit found: Bits,
-) {
-  match ingredient {
-    :item(_) => index.look_up(index.catalog.lookup(ingredient).rows, probe, edit found)
-    :class(class) => found.unite(@known.get_or_insert_by((probe.column, class), () => {
-      index.overlapping(ingredient, probe.column)
-    }))
-  }
-}
-
-fn Index.overlapping(self, ingredient: Ingredient, column: u32) -> Bits {
-  var found = Bits.empty(), everything = Bits.empty()
-  everything.fill(bits.capacity)
-  for row in @catalog.lookup(ingredient).rows { @rows[row].add_to(edit found, column, everything) }
-  found
-}
-
 // How many slots a pattern may fail in, and still be found.
 pub type Misses = Int where 0 <= it <= 1
 
@@ -195,23 +167,6 @@ fn Sieve.sift(
   }
 
   step_count
-}
-
-// Returns all that a search with no misses would visit.
-pub fn Group.all_passing(
-  self,
-  slots: [Size],
-  look_up: fn(Probe, edit Bits),
-  passes: fn(Size, Ingredient) -> Bool,
-  screen: Screen? = none,
-) -> List<Int> {
-  var positions = List<Int>()
-  @search(slots, 0, look_up, passes, position => {
-    positions.push(position)
-    true
-  }, screen)
-
-  positions
 }
 
 fn passes_in(
