@@ -31,3 +31,7 @@ pub fn Lists.push(edit self, list: [T]) {
   @items.extend(list)
   @starts.push(u32(@items.size))
 }
+
+pub fn has_sorted(sorted: [u32], wanted: u32) -> Bool {
+  sorted.get(sorted.partition_point(each => each < wanted)) == wanted
+}

@@ -4,7 +4,7 @@
 // that another writes exactly when they overlap. Every ingredient has a row of its own. A class has
 // a second one, its *reach*, which is written by all that overlaps it.
 
-import ./lists { Lists }
+import ./lists { Lists, has_sorted }
 import ./numbering { Id, Numbering }
 
 // An item in more classes than this is a *hub*. Its classes meet in its own row, since writing to
@@ -77,8 +77,4 @@ pub fn Overlaps.common_item(self, a: Id, b: Id) -> Id? {
   members = @numbering.members
   (small, large) = if members.at(a).size <= members.at(b).size { (a, b) } else { (b, a) }
   members.at(small).first_where(item => a == b or has_sorted(@accepted_as.at(item), large))
-}
-
-fn has_sorted(sorted: [u32], wanted: u32) -> Bool {
-  sorted.get(sorted.partition_point(each => each < wanted)) == wanted
 }

@@ -1,0 +1,102 @@
+// Picks a book's *common* ingredients, and sorts the items into *kinds* by which of those take
+// them.
+//
+// A common item is a kind by itself, and a common class takes all of a kind or none of it. So a few
+// dozen bitsets for each cell can say where every item does for a common ingredient. The other
+// ingredients are *rare*. Which are which changes only the speed, and never an answer.
+
+import ./lists { Lists }
+import ./numbering { Id, Numbering }
+
+pub const max_kinds = 128
+
+// An ingredient is worth a new kind if that saves this many tests for each cell of an average grid.
+const min_saving = 0.5
+
+// Looking at one of an item's classes costs about as much as this many tests.
+const class_cost = 8.0
+
+// Kind 0 has the items that no common ingredient takes.
+pub type Kind = u8 where it < max_kinds
+
+pub type Kinds {
+  pub readonly of_item: List<Kind>,
+  pub readonly is_common: List<Bool>,
+  // The kinds that each ingredient takes whole. For a rare one, that's only its common items.
+  pub readonly taken_by: Lists<Kind> = Lists<Kind>.new(),
+  // How many cells would hold a member of each ingredient, if every recipe were laid out once.
+  pub readonly frequency: List<F64>,
+  sizes: List<Int>,
+}
+
+pub fn Kinds.new(numbering: Numbering, uses: [u32], accepted_as: Lists<Id>) -> Kinds {
+  var kinds = Kinds {
+    of_item: List<Kind>.filled(uses.size, 0),
+    is_common: List.filled(uses.size, false),
+    frequency: frequencies(numbering, uses),
+    // This counts `nothing`, so kind 0 is never taken whole.
+    sizes: [uses.size],
+  }
+
+  cell_count = F64(uses.sum(count => Int(count)))
+  var candidates = List<(F64, Id)>()
+  for id, count in uses {
+    tests = F64(count) + class_cost * F64(accepted_as.at(id).size)
+    saving = kinds.frequency[id] * tests / cell_count
+    if saving >= min_saving { candidates.push((saving, u32(id))) }
+  }
+
+  for (saving, id) in candidates.sorted_by(candidate => -candidate.0) {
+    room = (saving / min_saving).to_int_clamped(0, max_kinds - kinds.count())
+    kinds.is_common[id] = kinds.split_off(numbering.members.at(id), room)
+  }
+
+  var taken = List<Kind>()
+  for id, is_common in kinds.is_common {
+    taken.clear()
+    for item in numbering.members.at(id) {
+      if is_common or kinds.is_common[item] { taken.push_unique(kinds.of_item[item]) }
+    }
+
+    kinds.taken_by.push(taken)
+  }
+
+  kinds
+}
+
+pub fn Kinds.count(self) -> Int { @sizes.size }
+
+fn frequencies(numbering: Numbering, uses: [u32]) -> List<F64> {
+  var frequency = List.filled(uses.size, 0.0)
+  for id, count in uses {
+    members = numbering.members.at(id)
+    for item in members { frequency[item] += F64(count) / F64(members.size) }
+  }
+
+  for class in 0..numbering.first_item {
+    frequency[class] = numbering.members.at(class).sum(item => frequency[item])
+  }
+
+  frequency
+}
+
+// Moves these items out of any kind that has others, unless that needs more than `room` new kinds.
+fn Kinds.split_off(edit self, items: [Id], room: Int) -> Bool {
+  var counts = List.filled(@count(), 0)
+  for item in items { counts[@of_item[item]] += 1 }
+  var new_kind = List<Kind>.filled_by(@count(), kind => u8(kind))
+  mixed = new_kind.filter(kind => 0 < counts[kind] < @sizes[kind])
+  if mixed.size > room { return false }
+
+  for kind in mixed {
+    new_kind[kind] = u8(@count())
+    @sizes[kind] -= counts[kind]
+    @sizes.push(counts[kind])
+  }
+
+  for item in items { @of_item[item] = new_kind[@of_item[item]] }
+  true
+}
+
+// Returns whether the ingredient takes no kind whole, so that the bitsets can't tell what fits it.
+pub fn Kinds.is_blind_to(self, id: Id) -> Bool { @taken_by.at(id).is_empty() }
