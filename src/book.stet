@@ -1,14 +1,16 @@
 // A compiled set of recipes.
 
-part craft, hints
+part hints, searches
 
 import ./catalog { Catalog, RowId }
 import ./conflicts { Conflict }
+import ./compiled
+import ./craft { best_pattern }
 import ./grid { Cell, Grid, Item, first_empty_cell, occupied }
 import ./index { Group, Index, Misses, Rank, Screen }
 import ./ingredients { Class, Classes, Ingredient }
 import ./matching { Matching }
-import ./patterns { Patterns }
+import ./patterns { Patterns, no_pattern }
 import ./recipes { Match, Pattern, Recipe, layouts }
 import ./shapes { Shapes }
 
@@ -25,7 +27,7 @@ Problem is Shown {
 }
 
 pub type Book {
-  patterns: Patterns,
+  compiled: compiled.Index,
   classes: Classes,
   by_rank: List<Match>,
   index: Index,
@@ -46,7 +48,13 @@ pub fn Book.new(recipes: [Recipe], take classes: Classes = Classes.new()) -> Boo
   }
 
   catalog = Catalog.new(count_uses(recipes), classes)
-  var book = Book { patterns, classes, by_rank, index: Index.new(catalog) }
+  var book = Book {
+    compiled: compiled.Index.new(patterns),
+    classes,
+    by_rank,
+    index: Index.new(catalog),
+  }
+
   for rank, entry in by_rank { book.add(u32(rank), recipes[entry.recipe].pattern) }
   book.shapes.finish()
   for edit group in book.shaped { book.index.add(edit group) }
@@ -54,17 +62,23 @@ pub fn Book.new(recipes: [Recipe], take classes: Classes = Classes.new()) -> Boo
   book
 }
 
+// Returns what the grid makes, or none if no recipe accepts it.
+pub fn Book.craft(self, grid: Grid) -> Match? {
+  best = best_pattern(@compiled, grid)
+  if best == no_pattern { none } else { @compiled.patterns.made_by(best) }
+}
+
 // Returns every conflict once, in order of the winner's position, and then the loser's.
 pub fn Book.conflicts(self) -> List<Conflict> {
   var all = List<Conflict>()
-  conflicts.each_conflict(@patterns, (take conflict) => all.push(conflict))
+  conflicts.each_conflict(@compiled.patterns, (take conflict) => all.push(conflict))
   all.sorted_by(conflict => (conflict.winner, conflict.loser))
 }
 
 // Visits every conflict once, in no particular order, and stops if `visit` fails. This suits
 // recipes that nobody has vetted, since a thousand that are alike have half a million conflicts.
 pub fn Book.each_conflict<E>(self, visit: fn(Conflict) fails E) fails E {
-  conflicts.each_conflict(@patterns, (take conflict) => visit(conflict))
+  conflicts.each_conflict(@compiled.patterns, (take conflict) => visit(conflict))
 }
 
 // A recipe with no ingredients would make something from nothing, and one with a mistyped class

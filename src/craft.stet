@@ -1,149 +1,88 @@
-// Finds the recipe that accepts a grid. The hints use the same searches.
+// Finds the best pattern that accepts a grid.
 
-part of book
+import hint
+import ./bitsets { Cursor }
+import ./compiled { Arrangement, Index }
+import ./grid { Grid, frame_of, occupied }
+import ./pairing { pair_up }
+import ./patterns { PatternId, no_pattern }
+import ./shapes { Shape, no_shape }
 
-// Returns what the grid makes, or none if no recipe accepts it.
-pub fn Book.craft(self, grid: Grid) -> Match? {
-  placed = @arrangement(grid)
-  shaped = @best_shaped(placed)
-  rank = @best_shapeless(placed, to_beat: shaped) else shaped
-  @by_rank[try rank]
+// Returns `no_pattern` if none does.
+pub simd fn best_pattern(index: Index, grid: Grid) -> PatternId {
+  frame = frame_of(grid) else return best_on_large_grid(index, grid)
+  shape = index.patterns.shapes.of_mask(frame.filled)
+  index.arrange_frame(frame, placed => best_for(index, placed, shape))
 }
 
-// What a grid holds, in reading order: each item, its cell, and its rows in the index.
-type Arrangement {
-  cells: List<Cell>,
-  items: List<Item>,
-  rows: List<[RowId]>,
-  // Positions in those lists: all of them, and one for each kind of item.
-  rarest_first: List<Size>,
-  kinds: List<Size>,
-}
-
-fn Book.arrangement(self, grid: Grid) -> Arrangement {
+simd fn best_on_large_grid(index: Index, grid: Grid) -> PatternId {
+  hint.no_inline()
   (cells, items) = occupied(grid)
-  var rows = List<[RowId]>(), popularities = List<Int>()
-  rows.reserve(items.size)
-  popularities.reserve(items.size)
-  for item in items {
-    lookup = @index.catalog.lookup(:item(item))
-    rows.push(lookup.rows)
-    popularities.push(lookup.popularity)
+  shape = index.patterns.shapes.find(cells)
+  if shape == no_shape and index.patterns.shapes.shapeless(items.size) == no_shape {
+    return no_pattern
   }
 
-  kinds = positions(items.size).into_filtered(at => not items[..at].has(items[at]))
-  Arrangement { cells, items, rows, rarest_first: by_popularity(popularities), kinds }
+  index.arrange(items, placed => best_for(index, placed, shape))
 }
 
-fn Book.best_shaped(self, placed: Arrangement) -> Rank? {
-  group = @shaped[@shapes.find(placed.cells)]
-  var best: Rank? = none
-  @search_shaped(group, placed, :same_shape, misses: 0, position => {
-    best = group.ranks[position]
-    false
-  })
-
-  best
-}
-
-fn Book.best_shapeless(self, placed: Arrangement, to_beat: Rank?) -> Rank? {
-  group = try @shapeless.get(placed.items.size)
-  var best: Rank? = none, matching = Matching.new()
-  @search_shapeless(group, placed, pairs: placed.items.size, position => {
-    rank = group.ranks[position]
-    if to_beat is some(rival) and rival < rank { return false }
-    paired = @pair_up(edit matching, group.pattern(position), placed.items)
-    if paired == placed.items.size { best = rank }
-    best is none
-  })
-
-  best
-}
-
-// How the placed items line up with a shape's slots. The shape may have a slot that no item is in,
-// or the item at some position may be outside it.
-type Alignment = same_shape | empty_slot(Size) | extra_item(Size)
-
-fn Alignment.slot_of(self, at: Size) -> Size? {
-  match self {
-    :same_shape => at
-    :empty_slot(empty) => if at < empty { at } else { at + 1 }
-    :extra_item(extra) => if at < extra { at } else if at > extra { at - 1 } else { none }
-  }
-}
-
-// Undoes `slot_of`.
-fn Alignment.item_in(self, slot: Size) -> Int {
-  match self {
-    :same_shape => slot
-    :empty_slot(empty) => if slot < empty { slot } else { slot - 1 }
-    :extra_item(extra) => if slot < extra { slot } else { slot + 1 }
-  }
-}
-
-// Visits the patterns that accept the items in their slots.
-fn Book.search_shaped(
-  self,
-  group: Group,
-  placed: Arrangement,
-  alignment: Alignment,
-  misses: Misses,
-  visit: fn(Int) -> Bool,
-) {
-  var slots = List<Size>()
-  slots.reserve(placed.items.size)
-  for at in placed.rarest_first {
-    if alignment.slot_of(at) is some(slot) { slots.push(slot) }
-  }
-
-  group.search(
-    slots,
-    misses,
-    (probe, edit found) => {
-      @index.look_up(placed.rows[alignment.item_in(probe.slot)], probe, edit found)
-    },
-    (slot, ingredient) => @classes.accepts(ingredient, placed.items[alignment.item_in(slot)]),
-    visit,
-  )
-}
-
-// Visits the patterns that may be able to pair this many ingredients with items, which can leave at
-// most one of each over. The bitsets can't tell if an item counts twice, so `pair_up` has to
-// decide.
-fn Book.search_shapeless(
-  self,
-  group: Group,
-  placed: Arrangement,
-  pairs: Int,
-  visit: fn(Int) -> Bool,
-) {
-  item_rows = placed.rarest_first.map(at => placed.rows[at])
-  group.search(
-    positions(group.slot_count),
-    group.slot_count - pairs,
-    (probe, edit found) => {
-      for at in placed.kinds { @index.look_up(placed.rows[at], probe, edit found) }
-    },
-    (_, ingredient) => placed.kinds.any(at => @classes.accepts(ingredient, placed.items[at])),
-    visit,
-    Screen { index: @index, items: item_rows, misses: placed.items.size - pairs },
-  )
-}
-
-// Gives as many ingredients as possible an item of their own, and returns how many got one.
-fn Book.pair_up(self, edit matching: Matching, ingredients: [Ingredient], items: [Item]) -> Int {
-  claim matching.item_of.size == ingredients.size
-  claim if result == ingredients.size {
-    every slot, ingredient in ingredients {
-      matching.item_of[slot] is some(at)
-        and at < items.size
-        and @classes.accepts(ingredient, items[at])
+inline fn best_for(index: Index, placed: Arrangement, shape: Shape) -> PatternId {
+  items = placed.items
+  shapeless = index.patterns.shapes.shapeless(items.size)
+  var cursor = Cursor.new(shape), best = no_pattern
+  loop {
+    best =
+      index.exact.next(edit cursor, items.size, 0, false, at => (items[at].profile.kind, u32(at)))
+    if best == no_pattern or index.exact.has_rows(shape) or fits_in_place(index, best, placed) {
+      break
     }
   }
 
-  matching.solve(
-    ingredients.size,
-    items.size,
-    (slot, at) => @classes.accepts(ingredients[slot], items[at]),
+  cursor = Cursor.new(shapeless)
+  loop {
+    pattern = index.exact.next(
+      edit cursor,
+      items.size,
+      0,
+      true,
+      at => (items[at].profile.kind, u32(items[at].repeats)),
+    )
+    if pattern >= best { break }
+    if fits_in_any_order(index, pattern, placed) {
+      best = pattern
+      break
+    }
+  }
+
+  index.each_anchor(placed, anchor => {
+    index.anchors.each_match(anchor, items.size, placed.tally, (shape, shapeless), pattern => {
+      if pattern >= best { return }
+      found = index.patterns.shape(pattern)
+      if found == shape and fits_in_place(index, pattern, placed) { best = pattern }
+      if found == shapeless and fits_in_any_order(index, pattern, placed) { best = pattern }
+    })
+  })
+
+  best
+}
+
+simd fn fits_in_place(index: Index, pattern: PatternId, placed: Arrangement) -> Bool {
+  for slot, id in index.patterns.slots(pattern, placed.items.size) {
+    if not index.profiles.accepts(id, placed.items[slot].profile) { return false }
+  }
+
+  true
+}
+
+simd fn fits_in_any_order(index: Index, pattern: PatternId, placed: Arrangement) -> Bool {
+  slots = index.patterns.slots(pattern, placed.items.size)
+  pairing = pair_up(
+    slots.size,
+    slots.size,
+    0,
+    (slot, at) => index.profiles.accepts(slots[slot], placed.items[at].profile),
+    (_, _) => {},
   )
+
+  pairing is not none
 }
