@@ -40,7 +40,7 @@ pub fn Bitsets.new(patterns: Patterns, kinds: Kinds, chosen: [(Shape, PatternId)
     (size, count) = (patterns.shapes.cells(u32(number)).size, members.at(number).size)
     is_shapeless = patterns.shapes.is_shapeless(u32(number))
     columns = if is_shapeless { min(size, max_repeats) + 1 } else { size }
-    stride = if size > frame_size and count <= few { 0 } else { count.ceil_div(8) }
+    stride = if columns > frame_size and count <= few { 0 } else { count.ceil_div(8) }
     groups.push(Group {
       start: if stride == 0 { 0 } else { end },
       stride: u32(stride),

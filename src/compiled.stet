@@ -3,11 +3,10 @@
 import ./anchors { Anchors, Tally }
 import ./bitsets { Bitsets, max_repeats }
 import ./grid { Frame, Item, frame_size }
-import ./kinds { Kinds, max_kinds }
-import ./numbering { Id }
-import ./ones { ones }
+import ./kinds { Kind, Kinds, max_kinds }
+import ./numbering { Id, nothing }
 import ./patterns { PatternId, Patterns }
-import ./profiles { Profile, Profiles }
+import ./profiles { Profile, Profiles, class_lanes }
 import ./shapes { Shape }
 
 pub data Index {
@@ -38,42 +37,65 @@ pub fn Index.new(take patterns: Patterns) -> Index {
   }
 }
 
-// An item on a grid. `repeats` is its column in a shapeless group.
-pub data Placed { profile: Profile = Profile {}, repeats: u8 = 0 }
+// A grid's items in reading order, with each one's column in a shapeless group. `anchors` has the
+// rare ingredients that accept any of them, some more than once.
+pub data Arrangement { items: [Profile], repeats: [u8], anchors: [Id], tally: Tally }
 
-// A grid's items, in reading order.
-pub data Arrangement { items: [Placed], tally: Tally }
-
-type Placer { tally: Tally = Tally {}, repeats: [u8; max_kinds] = [0; max_kinds] }
-
-inline fn Placer.place(edit self, index: Index, item: Item) -> Placed {
-  profile = index.profiles.of_item[index.patterns.numbering.id_of(item)]
-  repeats = @repeats[profile.kind]
-  @repeats[profile.kind] = repeats + u8(Int(repeats < max_repeats))
-  @tally.add(profile.marks)
-  Placed { profile, repeats }
+// Counts another item of a kind, and returns how many came before it.
+inline fn count_repeat(edit counts: [u8; max_kinds], kind: Kind) -> u8 {
+  replace(edit counts[kind], counts[kind] + u8(Int(counts[kind] < max_repeats)))
 }
 
-// Runs a search on what a small grid holds.
-pub inline fn Index.arrange_frame<T: Owned>(self, frame: Frame, search: fn(Arrangement) -> T) -> T {
-  var placer = Placer {}, items = [Placed {}; frame_size]
-  for count, at in ones(frame.filled) { items[count] = placer.place(self, frame.items[at]) }
-  search(Arrangement { items: items[..frame.filled.count_ones()], tally: placer.tally })
-}
+// Runs a search on a small grid's items, without allocating. It returns none if one of them is in
+// too many classes for that.
+pub inline fn Index.arrange_frame<T: Owned>(
+  self,
+  frame: Frame,
+  count: Int,
+  search: fn(Arrangement) -> T,
+) -> T? {
+  var items = [Profile {}; frame_size], repeats = [u8(0); frame_size], tally = Tally {}
+  var anchors = [nothing; frame_size * (1 + class_lanes)], anchor_count = 0
+  var counts = [u8(0); max_kinds], recent = [nothing; 8], rest = u64(frame.filled)
+  for at in 0..count {
+    item = @profile_of(frame.items[rest.trailing_zeros()])
+    rest &= rest -% 1
+    if item.rare_count > class_lanes { return none }
+    items[at] = item
+    repeats[at] = count_repeat(edit counts, item.kind)
+    tally.add(item.marks)
 
-// Runs a search on any number of items.
-pub inline fn Index.arrange<T: Owned>(self, items: [Item], search: fn(Arrangement) -> T) -> T {
-  var placer = Placer {}
-  placed = items.map(item => placer.place(self, item))
-  search(Arrangement { items: placed, tally: placer.tally })
-}
-
-// Visits the rare ingredients that accept any of the items, some of them more than once.
-pub inline fn Index.each_anchor(self, placed: Arrangement, visit: fn(Id)) {
-  var previous = u32.max_value()
-  for item in placed.items {
-    if (item.profile.start == item.profile.rare_end) | (item.profile.start == previous) { continue }
-    previous = item.profile.start
-    for id in @profiles.rare_ingredients(item.profile) { visit(id) }
+    // Writing them all, and then keeping those that count, saves unpredictable branches.
+    is_new = replace(edit recent[item.id % 8], item.id) != item.id
+    anchors[anchor_count] = item.id
+    anchor_count += Int(is_new & @anchors.has_any(item.id))
+    anchors[anchor_count..anchor_count + class_lanes].copy_from(@profiles.first_classes(item))
+    anchor_count += Int(is_new) * item.rare_count
   }
+
+  search(Arrangement {
+    items: items[..count],
+    repeats: repeats[..count],
+    anchors: anchors[..anchor_count],
+    tally,
+  })
+}
+
+// Runs a search on any items.
+pub inline fn Index.arrange<T: Owned>(self, placed: [Item], search: fn(Arrangement) -> T) -> T {
+  items = placed.map(item => @profile_of(item))
+  var counts = [u8(0); max_kinds], recent = [nothing; 8], anchors = List<Id>(), tally = Tally {}
+  repeats = items.map(item => count_repeat(edit counts, item.kind))
+  for item in items {
+    tally.add(item.marks)
+    if replace(edit recent[item.id % 8], item.id) == item.id { continue }
+    anchors.push(item.id)
+    anchors.extend(@profiles.rare_classes(item))
+  }
+
+  search(Arrangement { items, repeats, anchors, tally })
+}
+
+inline fn Index.profile_of(self, item: Item) -> Profile {
+  @profiles.of(@patterns.numbering.id_of(item))
 }

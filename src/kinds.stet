@@ -11,7 +11,7 @@ import ./numbering { Id, Numbering }
 pub const max_kinds = 128
 
 // An ingredient is worth a new kind if that saves this many tests for each cell of an average grid.
-const min_saving = 0.5
+const min_saving = 2.0
 
 // Looking at one of an item's classes costs about as much as this many tests.
 const class_cost = 8.0
@@ -19,7 +19,16 @@ const class_cost = 8.0
 // Kind 0 has the items that no common ingredient takes.
 pub type Kind = u8 where it < max_kinds
 
+// Every ingredient has a *mark*, which is its bit in a rough set of ingredients. Rare ones share
+// theirs, and common ones mostly don't.
+const rare_marks = 16
+const common_marks = 40
+pub const mark_count = rare_marks + common_marks
+
+pub fn rare_mark(id: Id) -> u8 { u8(id % rare_marks) }
+
 pub type Kinds {
+  pub readonly marks: List<u8>,
   pub readonly of_item: List<Kind>,
   pub readonly is_common: List<Bool>,
   // The kinds that each ingredient takes whole. For a rare one, that's only its common items.
@@ -31,6 +40,7 @@ pub type Kinds {
 
 pub fn Kinds.new(numbering: Numbering, uses: [u32], accepted_as: Lists<Id>) -> Kinds {
   var kinds = Kinds {
+    marks: List.filled_by(uses.size, id => rare_mark(u32(id))),
     of_item: List<Kind>.filled(uses.size, 0),
     is_common: List.filled(uses.size, false),
     frequency: frequencies(numbering, uses),
@@ -46,9 +56,13 @@ pub fn Kinds.new(numbering: Numbering, uses: [u32], accepted_as: Lists<Id>) -> K
     if saving >= min_saving { candidates.push((saving, u32(id))) }
   }
 
+  var common_count = 0
   for (saving, id) in candidates.sorted_by(candidate => -candidate.0) {
     room = (saving / min_saving).to_int_clamped(0, max_kinds - kinds.count())
-    kinds.is_common[id] = kinds.split_off(numbering.members.at(id), room)
+    if not kinds.split_off(numbering.members.at(id), room) { continue }
+    kinds.is_common[id] = true
+    kinds.marks[id] = u8(rare_marks + common_count % common_marks)
+    common_count += 1
   }
 
   var taken = List<Kind>()

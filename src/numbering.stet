@@ -1,5 +1,6 @@
 // Gives the ingredients that a book knows small, consecutive numbers, so that they can index lists.
 
+import hint
 import ./grid { Item }
 import ./ingredients { Class, Classes, Ingredient, each_class }
 import ./lists { Lists }
@@ -15,14 +16,15 @@ pub type Numbering {
   pub readonly first_item: Id = 1,
   // The items that will do for each ingredient, in the order that they were declared.
   pub readonly members: Lists<Id> = Lists<Id>.new(),
-  // The ids of the items whose own numbers are below `direct_limit`, and of the rest.
+  // The first items' ids follow from their own numbers. That range grows until an item comes whose
+  // number isn't below `direct_limit`, and the items outside it have to be looked up.
   direct_limit: Int,
-  direct: List<Id> = [],
+  direct_count: u32 = 0,
   scattered: Map<Item, Id> = Map(),
   classes: Map<Class, Id> = Map(),
 }
 
-// `direct_limit` trades memory for speed, and doesn't change any id.
+// `direct_limit` trades memory for speed, since unused numbers below it may get ids too.
 pub fn Numbering.new(classes: Classes, direct_limit: Int) -> Numbering {
   var numbering = Numbering { direct_limit }
   each_class(classes, (class, members) => {
@@ -44,7 +46,12 @@ pub fn Numbering.count(self) -> Int { @originals.size }
 pub fn Numbering.is_item(self, id: Id) -> Bool { id >= @first_item }
 
 pub inline fn Numbering.id_of(self, item: Item) -> Id {
-  @direct.get(Int(item)) else @scattered.get(item) else nothing
+  if u32(item) < @direct_count { @first_item + u32(item) } else { @scattered_id(item) }
+}
+
+fn Numbering.scattered_id(self, item: Item) -> Id {
+  hint.no_inline()
+  @scattered.get(item) else nothing
 }
 
 // Returns the ingredient's id, or none for a class that wasn't declared.
@@ -61,15 +68,14 @@ inline fn Numbering.add_item(edit self, item: Item) -> Id {
 }
 
 fn Numbering.add_new_item(edit self, item: Item) -> Id {
-  id = @push(:item(item))
-  if Int(item) < @direct_limit {
-    @direct.grow_to(Int(item) + 1, nothing)
-    @direct[Int(item)] = id
+  if @scattered.is_empty() and Int(item) < @direct_limit {
+    for number in @direct_count..=u32(item) { _ = @push(:item(Item(u32(number)))) }
+    @direct_count = u32(item) + 1
   } else {
-    @scattered[item] = id
+    @scattered[item] = @push(:item(item))
   }
 
-  id
+  @id_of(item)
 }
 
 // Lists the members, once the recipes' ingredients have been added. An unused class gets none.

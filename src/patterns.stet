@@ -28,7 +28,7 @@ pub type Patterns {
 
 // Returns none if a recipe has no ingredients, or uses a class that wasn't declared.
 pub fn Patterns.new(recipes: [Recipe], by_rank: [Match], classes: Classes) -> Patterns? {
-  var patterns = Patterns { numbering: Numbering.new(classes, 1024 + 8 * recipes.size) }
+  var patterns = Patterns { numbering: Numbering.new(classes, 256 + 4 * recipes.size) }
   var scratch = List<Id>()
   for made in by_rank { try patterns.add(made, recipes[made.recipe], edit scratch) }
 

@@ -1,78 +1,108 @@
-// All that a search needs to know about each item.
+// All that a search needs to know about each item. Items of one kind that are in the same classes
+// share a record, which keeps most of the lookups in the processor's cache.
 
 import hint
-import ./kinds { Kind, Kinds }
+import ./kinds { Kind, Kinds, mark_count, max_kinds, rare_mark }
 import ./lists { Lists, has_sorted }
 import ./numbering { Id, nothing }
 
-// This many of an item's ingredients are compared at once.
-const lanes = 8
+// This many of an item's classes are compared or copied at once.
+pub const class_lanes = 8
 
-pub const mark_count = 27
+// A record has two words for its marks and its kind, its number of rare classes and its number of
+// all classes. The rare ones follow in order, and then the others in order.
+const header_size = 4
 
-// A rough set of ingredients, in which each has one of `mark_count` bits.
-pub type Marks = u32
-
-// An item's kind, and the ingredients that accept it: their marks, and where they're listed. From
-// `start` to `rare_end` are those that its kind doesn't tell of.
+// An item's kind, the marks of the ingredients that accept it, and where its classes are listed.
+// Its rare classes are those that its kind doesn't tell of, so a common item has none.
 pub data Profile {
-  kind: Kind = 0,
-  marks: Marks = 0,
+  marks: u64 = 0,
+  id: Id = nothing,
   start: u32 = 0,
-  rare_end: u32 = 0,
-  end: u32 = 0,
+  rare_count: u32 = 0,
+  class_count: u32 = 0,
+  kind: Kind = 0,
 }
 
-pub type Profiles {
-  pub readonly of_item: List<Profile> = [],
-  // Both parts of each item's list are in order.
-  ingredients: List<Id> = [],
-}
+pub type Profiles { record_of: List<u32>, records: List<u32> }
 
 pub fn Profiles.new(kinds: Kinds, accepted_as: Lists<Id>) -> Profiles {
-  var profiles = Profiles {}
-  edit listed = profiles.ingredients
-  listed.reserve_exact(accepted_as.items.size + lanes)
-  profiles.of_item = List.filled_by(accepted_as.count(), item => {
-    var profile = Profile { kind: kinds.of_item[item], start: u32(listed.size) }
-    for id in accepted_as.at(item) {
-      profile.marks |= mark_of(id)
-      if not kinds.is_common[item] and not kinds.is_common[id] { listed.push(id) }
-    }
-
-    profile.rare_end = u32(listed.size)
-    for id in accepted_as.at(item) {
-      if kinds.is_common[item] or kinds.is_common[id] { listed.push(id) }
-    }
-
-    Profile { ..profile, end: u32(listed.size) }
+  var records = List<u32>(), record = List<u32>(), known = Map<List<u32>, u32>()
+  record_of = List.filled_by(accepted_as.count(), item => {
+    write_record(edit record, kinds, u32(item), accepted_as.at(item))
+    known.get_or_insert_by(record, () => {
+      records.extend(record)
+      u32(records.size - record.size)
+    })
   })
 
-  listed.grow_by(lanes, nothing)
-  profiles
+  records.grow_by(class_lanes, nothing)
+  records.shrink_to_fit()
+  Profiles { record_of, records }
 }
 
-pub fn mark_of(id: Id) -> Marks { u32(1) << (id % mark_count) }
+fn write_record(edit record: List<u32>, kinds: Kinds, item: Id, accepted_as: [Id]) {
+  classes = accepted_as.first_items(max(accepted_as.size - 1, 0))
+  var summary = u64(kinds.of_item[item]) << mark_count
+  if kinds.is_common[item] { summary |= u64(1) << kinds.marks[item] }
+  record.clear()
+  record.grow_by(header_size, 0)
+  for class in classes {
+    summary |= u64(1) << kinds.marks[class]
+    if not kinds.is_common[item] and not kinds.is_common[class] { record.push(class) }
+  }
 
-pub inline fn Profiles.rare_ingredients(self, item: Profile) -> [Id] {
-  @ingredients[item.start..item.rare_end]
+  rare_count = u32(record.size - header_size)
+  for class in classes {
+    if kinds.is_common[item] or kinds.is_common[class] { record.push(class) }
+  }
+
+  record[..header_size].copy_from([
+    u32.wrap(summary),
+    u32(summary >> 32),
+    rare_count,
+    u32(classes.size),
+  ])
+}
+
+pub inline fn Profiles.of(self, id: Id) -> Profile {
+  start = @record_of[id]
+  header = @records[start..Int(start) + header_size]
+  summary = (u64(header[1]) << 32) | header[0]
+  Profile {
+    marks: (summary & ((1 << mark_count) - 1)) | (u64(1) << rare_mark(id)),
+    id,
+    start: start + header_size,
+    rare_count: header[2],
+    class_count: header[3],
+    kind: u8(summary >> mark_count),
+  }
+}
+
+pub inline fn Profiles.rare_classes(self, item: Profile) -> [Id] {
+  @records[item.start..Int(item.start) + item.rare_count]
+}
+
+// Returns the item's first classes, rare ones first. If it has too few, the rest mean nothing.
+pub inline fn Profiles.first_classes(self, item: Profile) -> [Id] {
+  @records[item.start..Int(item.start) + class_lanes]
 }
 
 // Returns whether the item will do for the ingredient.
 pub inline fn Profiles.accepts(self, id: Id, item: Profile) -> Bool {
-  count = item.end - item.start
-  if count > lanes { return @search(id, item) }
+  if item.class_count > class_lanes { return @search(id, item) }
 
-  listed = @ingredients[item.start..Int(item.start) + lanes]
+  classes = @first_classes(item)
   var found: u32 = 0
-  for k in 0..lanes {
-    found |= if listed[k] == id { u32(1) << k } else { 0 }
+  for k in 0..class_lanes {
+    found |= if classes[k] == id { u32(1) << k } else { 0 }
   }
 
-  (found & ((u32(1) << count) - 1)) != 0
+  ((found & ((u32(1) << item.class_count) - 1)) != 0) | (id == item.id)
 }
 
 fn Profiles.search(self, id: Id, item: Profile) -> Bool {
   hint.no_inline()
-  has_sorted(@rare_ingredients(item), id) or has_sorted(@ingredients[item.rare_end..item.end], id)
+  others = @records[item.start + item.rare_count..item.start + item.class_count]
+  id == item.id or has_sorted(@rare_classes(item), id) or has_sorted(others, id)
 }

@@ -4,7 +4,7 @@ import ./numbering { Numbering }
 
 test "a profile knows what accepts its item, however many classes that's in" {
   var classes = Classes.new()
-  for class in 0..2 * lanes {
+  for class in 0..2 * class_lanes {
     classes.add(Class(u32(class)), List.filled_by(class + 1, n => Item(u32(n))))
   }
 
@@ -12,14 +12,15 @@ test "a profile knows what accepts its item, however many classes that's in" {
   numbering.finish(classes, _ => true)
   uses = List.filled_by(numbering.count(), id => u32(if id % 7 == 3 { 1000 } else { 0 }))
   accepted_as = numbering.accepted_as()
-  profiles = Profiles.new(Kinds.new(numbering, uses, accepted_as), accepted_as)
-  for number in 0..=2 * lanes {
+  kinds = Kinds.new(numbering, uses, accepted_as)
+  profiles = Profiles.new(kinds, accepted_as)
+  for number in 0..=2 * class_lanes {
     item = Item(u32(number))
-    profile = profiles.of_item[numbering.id_of(item)]
+    profile = profiles.of(numbering.id_of(item))
     for id in 1..numbering.count() {
       is_accepted = classes.accepts(numbering.originals[id], item)
       expect profiles.accepts(u32(id), profile) == is_accepted
-      expect not is_accepted or (profile.marks & mark_of(u32(id))) != 0
+      expect not is_accepted or ((profile.marks >> kinds.marks[id]) & 1) == 1
     }
   }
 }
