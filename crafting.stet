@@ -9,6 +9,7 @@ pub module
 import ./src/book
 import ./src/conflicts
 import ./src/grid as grids
+import ./src/hints
 import ./src/ingredients
 import ./src/recipes
 
@@ -46,10 +47,10 @@ pub type Problem = book.Problem
 pub type Match = recipes.Match
 
 // A recipe that's one item away, and how to get there.
-pub type Hint = book.Hint
+pub type Hint = hints.Hint
 
 // What a hint says to do to its cell.
-pub type Change = book.Change
+pub type Change = hints.Change
 
 // Two recipes, and a grid that both accept.
 pub type Conflict = conflicts.Conflict

@@ -22,15 +22,15 @@ pub const max_repeats = frame_size - 1
 const few = 4
 
 pub type Bitsets {
-  members: Lists<PatternId>,
+  members: List<PatternId>,
   groups: List<Group> = [],
-  kind_count: Size,
+  kind_count: u8,
   // It starts with a row of ones, and ends with enough room for a search to read past any row.
   bytes: List<u8> = [0xff],
 }
 
 // A group with a stride of 0 has no rows of its own, so every search finds all of its patterns.
-type Group { start: Size, stride: u32, columns: u32 }
+type Group { start: Size, stride: u32, columns: u32, first_member: u32, count: u32 }
 
 // `chosen` has the patterns to index, in order, each after its shape.
 pub fn Bitsets.new(patterns: Patterns, kinds: Kinds, chosen: [(Shape, PatternId)]) -> Bitsets {
@@ -45,6 +45,8 @@ pub fn Bitsets.new(patterns: Patterns, kinds: Kinds, chosen: [(Shape, PatternId)
       start: if stride == 0 { 0 } else { end },
       stride: u32(stride),
       columns: u32(columns),
+      first_member: members.starts[number],
+      count: u32(count),
     })
 
     end += (kinds.count() * columns + Int(is_shapeless)) * stride
@@ -68,7 +70,7 @@ pub fn Bitsets.new(patterns: Patterns, kinds: Kinds, chosen: [(Shape, PatternId)
     }
   }
 
-  Bitsets { members, groups, kind_count: kinds.count(), bytes }
+  Bitsets { members: members.items, groups, kind_count: u8(kinds.count()), bytes }
 }
 
 // Visits the rows that have a pattern.
@@ -105,20 +107,21 @@ pub type Cursor { pub readonly shape: Shape, words_read: u32 = 0, bits: u64 = 0 
 
 pub fn Cursor.new(shape: Shape) -> Cursor { Cursor { shape } }
 
-// Returns the next pattern that takes all of the items but for `misses`, or else `no_pattern`.
-// `place` gives each item's kind and column.
-pub inline fn Bitsets.next(
+pub fn Cursor.is_drained(self) -> Bool { @bits == 0 }
+
+// Moves a drained cursor on to the next word that has patterns which take all of the items, but for
+// `misses`. `place` gives each item's kind and column.
+pub inline fn Bitsets.search(
   self,
   edit cursor: Cursor,
   item_count: Int,
   misses: Misses,
   is_shapeless: Bool,
   place: fn(Int) -> (Kind, u32),
-) -> PatternId {
-  members = @members.at(cursor.shape)
+) {
   group = @groups[cursor.shape]
   while cursor.bits == 0 {
-    if 64 * Int(cursor.words_read) >= members.size { return no_pattern }
+    if 64 * Int(cursor.words_read) >= group.count { return }
 
     // These have the patterns that have missed no more than never, once and twice.
     start = group.start + 8 * Int(cursor.words_read)
@@ -127,7 +130,7 @@ pub inline fn Bitsets.next(
       (kind, column) = place(item)
       row = @load(start + (Int(kind) * group.columns + column) * group.stride)
       for k in 0..lanes {
-        if is_shapeless and misses == 1 { twice[k] = (twice[k] & row[k]) | once[k] }
+        if is_shapeless { twice[k] = (twice[k] & row[k]) | once[k] }
         if is_shapeless or misses == 1 { once[k] = (once[k] & row[k]) | perfect[k] }
         perfect[k] &= row[k]
       }
@@ -153,11 +156,17 @@ pub inline fn Bitsets.next(
       cursor.words_read += u32(filled.trailing_zeros() + 1)
     }
   }
+}
+
+// Takes the cursor's next pattern, or returns `no_pattern` if it's drained.
+pub inline fn Bitsets.pop(self, edit cursor: Cursor) -> PatternId {
+  if cursor.is_drained() { return no_pattern }
 
   // The bits after the last member's belong to the next row.
+  group = @groups[cursor.shape]
   at = 64 * (Int(cursor.words_read) - 1) + cursor.bits.trailing_zeros()
   cursor.bits &= cursor.bits - 1
-  members.get(at) else no_pattern
+  if at < group.count { @members[group.first_member + at] } else { no_pattern }
 }
 
 inline fn Bitsets.load(self, start: Int) -> [u64; lanes] {

@@ -2,7 +2,7 @@
 
 import hint
 import ./bitsets { Cursor }
-import ./compiled { Arrangement, Index }
+import ./index { Arrangement, Index }
 import ./grid { Frame, Grid, frame_of, occupied }
 import ./pairing { pair_up }
 import ./patterns { PatternId, no_pattern }
@@ -46,7 +46,8 @@ inline fn best_for(index: Index, placed: Arrangement, shape: Shape) -> PatternId
   for anchor in placed.anchors { index.anchors.prefetch(anchor, items.size) }
   var cursor = Cursor.new(shape), best = no_pattern
   loop {
-    best = index.exact.next(edit cursor, items.size, 0, false, at => (items[at].kind, u32(at)))
+    index.exact.search(edit cursor, items.size, 0, false, at => (items[at].kind, u32(at)))
+    best = index.exact.pop(edit cursor)
     if best == no_pattern or index.exact.has_rows(shape) or fits_in_place(index, best, placed) {
       break
     }
@@ -54,13 +55,14 @@ inline fn best_for(index: Index, placed: Arrangement, shape: Shape) -> PatternId
 
   cursor = Cursor.new(shapeless)
   loop {
-    pattern = index.exact.next(
+    index.exact.search(
       edit cursor,
       items.size,
       0,
       true,
       at => (items[at].kind, u32(placed.repeats[at])),
     )
+    pattern = index.exact.pop(edit cursor)
     if pattern >= best { break }
     if fits_in_any_order(index, pattern, placed) {
       best = pattern

@@ -1,6 +1,19 @@
 // Finds the recipes that are one item away from a grid.
+//
+// Each shape that's within one cell of the grid's is searched, and gives its candidates best first.
+// Those are merged with the anchored ones and judged in that order, so a limit ends the work early.
 
-part of book
+import hint
+import ./anchors { Tags }
+import ./bitsets { Cursor }
+import ./grid {
+  Cell, Grid, Item, extent, first_empty_cell, frame_cells, frame_of, frame_size, occupied,
+}
+import ./index { Arrangement, Index }
+import ./ingredients { Ingredient }
+import ./pairing { pair_up }
+import ./patterns { PatternId, no_pattern }
+import ./shapes { Shape, no_shape }
 
 // What to do to a cell. Any item that will do for the ingredient completes the recipe.
 pub type Change = add(Ingredient) | replace(Ingredient) | remove
@@ -8,141 +21,294 @@ pub type Change = add(Ingredient) | replace(Ingredient) | remove
 // After this change to this cell, the recipe accepts the grid. Another may still outrank it.
 pub data Hint { recipe: Size, product: Item, cell: Cell, change: Change }
 
-// Returns a hint for each recipe that doesn't accept the grid, but would if one cell were changed.
-// They're in order of priority. A nearly empty grid can have thousands, so it's quicker to ask for
-// only the first few, with `limit`.
-pub fn Book.hints(self, grid: Grid, limit: Size? = none) -> List<Hint> {
-  placed = @arrangement(grid)
-  var found = Shortlist { limit }
-  @shaped_additions(edit found, placed, grid)
-  @shaped_replacements(edit found, placed)
-  @shaped_removals(edit found, placed)
-  @shapeless_changes(edit found, placed, grid)
-  found.settle()
-  found.entries.map(entry => {
-    Match { recipe, product } = @by_rank[entry.rank]
-    Hint { recipe, product, cell: entry.cell, change: entry.change }
-  })
+// How a shape differs from the grid's.
+type Relation = larger | same | smaller | shapeless
+
+// The search of one shape. For a larger one, `at` is the slot that has no item, and for a smaller
+// one, the item that has no slot. Either is in `cell`. For a shapeless one, `at` is its size.
+type Source {
+  cursor: Cursor,
+  next: PatternId = no_pattern,
+  relation: Relation,
+  at: Size = 0,
+  cell: Cell = Cell { x: 0, y: 0 },
 }
 
-fn Book.shaped_additions(self, edit found: Shortlist, placed: Arrangement, grid: Grid) {
-  @shapes.each_larger(placed.cells, (shape, hole, cell) => {
-    if not grid.contains(cell) { return }
-
-    group = @shaped[shape]
-    @search_shaped(group, placed, :empty_slot(hole), misses: 0, position => {
-      found.offer(group.ranks[position], cell, :add(group.pattern(position)[hole]))
-      found.has_room_after(group.ranks[position])
-    })
-  })
+fn Source.new(
+  shape: Shape,
+  relation: Relation,
+  at: Size = 0,
+  cell: Cell = Cell { x: 0, y: 0 },
+) -> Source {
+  Source { cursor: Cursor.new(shape), relation, at, cell }
 }
 
-fn Book.shaped_replacements(self, edit found: Shortlist, placed: Arrangement) {
-  shape = @shapes.find(placed.cells)
-  group = @shaped[shape]
-  @search_shaped(group, placed, :same_shape, misses: 1, position => {
-    pattern = group.pattern(position)
-    if @wrong_slot(pattern, placed) is some(slot) and not @mirror_accepts(group, position, placed) {
-      found.offer(group.ranks[position], placed.cells[slot], :replace(pattern[slot]))
+type Query { index: read Index, placed: read Arrangement, cells: [Cell], empty_cell: Cell? }
+
+pub simd fn find_hints(index: Index, grid: Grid, limit: Size) -> List<Hint> {
+  frame = frame_of(grid) else return hints_on_any_grid(index, grid, limit)
+  shapes = index.patterns.shapes
+  item_count = frame.filled.count_ones()
+  empty_cell = first_empty_cell(grid)
+  var sources = [Source.new(no_shape, :same); frame_size + 4], count = 0
+  var cells = [Cell { x: 0, y: 0 }; frame_size], earlier = 0
+
+  // On an empty grid every cell is as good as the first.
+  usable = if item_count == 0 { extent(grid) & 1 } else { extent(grid) }
+  for at in 0..frame_size {
+    bit = u16(1) << at
+    shape = shapes.of_mask(frame.filled ^ bit)
+    is_filled = (frame.filled & bit) != 0
+    sources[count] =
+      Source.new(shape, if is_filled { :smaller } else { :larger }, earlier, frame_cells[at])
+    count += Int((shape != no_shape) & ((usable & bit) != 0))
+    cells[earlier] = frame_cells[at]
+    earlier += Int(is_filled)
+  }
+
+  each_other_source(index, shapes.of_mask(frame.filled), item_count, empty_cell, source => {
+    sources[count] = source
+    count += 1
+  })
+
+  found = index.arrange_frame(frame, item_count, placed => {
+    Query { index, placed, cells: cells[..item_count], empty_cell }.run(
+      edit sources[..count],
+      limit,
+    )
+  })
+
+  found else hints_on_any_grid(index, grid, limit)
+}
+
+fn hints_on_any_grid(index: Index, grid: Grid, limit: Size) -> List<Hint> {
+  hint.no_inline()
+  (cells, items) = occupied(grid)
+  shapes = index.patterns.shapes
+  empty_cell = first_empty_cell(grid)
+  var sources = List<Source>()
+  shapes.each_larger(cells, (shape, slot, cell) => {
+    if grid.contains(cell) { sources.push(Source.new(shape, :larger, slot, cell)) }
+  })
+
+  shapes.each_smaller(
+    cells,
+    (shape, at) => sources.push(Source.new(shape, :smaller, at, cells[at])),
+  )
+  each_other_source(
+    index,
+    shapes.find(cells),
+    items.size,
+    empty_cell,
+    source => sources.push(source),
+  )
+  index.arrange(
+    items,
+    placed => Query { index, placed, cells, empty_cell }.run(edit sources, limit),
+  )
+}
+
+// Visits the grid's own shape, and the sizes of shapeless pattern that one change could reach.
+inline fn each_other_source(
+  index: Index,
+  own: Shape,
+  item_count: Int,
+  empty_cell: Cell?,
+  visit: fn(Source),
+) {
+  if own != no_shape { visit(Source.new(own, :same)) }
+  for size in item_count - 1..=item_count + Int(empty_cell is not none) {
+    shape = index.patterns.shapes.shapeless(size)
+    if shape != no_shape { visit(Source.new(shape, :shapeless, size)) }
+  }
+}
+
+simd fn Query.run(self, edit sources: [Source], limit: Size) -> List<Hint> {
+  var anchored = @anchored(sources), live = 0, list = Shortlist { limit }
+  for at in 0..sources.size {
+    @advance(edit sources[at])
+    if sources[at].next != no_pattern {
+      sources.swap(live, at)
+      live += 1
+    }
+  }
+
+  loop {
+    // Finds the source with the best candidate, and how far it can go before another has a better.
+    var lead = 0, best = no_pattern, second = no_pattern
+    for at, source in sources[..live] {
+      lead = if source.next < best { at } else { lead }
+      (best, second) = (min(best, source.next), min(second, max(best, source.next)))
     }
 
-    found.has_room_after(group.ranks[position])
-  })
-}
+    while anchored.last() is some(pattern) and pattern <= best {
+      if not @offer(edit list, sources, pattern) { return list.hints }
+      anchored.pop()
+    }
 
-fn Book.wrong_slot(self, pattern: [Ingredient], placed: Arrangement) -> Int? {
-  for slot, ingredient in pattern {
-    if not @classes.accepts(ingredient, placed.items[slot]) { return slot }
-  }
+    if best == no_pattern { return list.hints }
 
-  none
-}
-
-// Returns whether the recipe's other layout accepts the items as they are.
-fn Book.mirror_accepts(self, group: Group, position: Int, placed: Arrangement) -> Bool {
-  [position - 1, position + 1].any(other => {
-    group.ranks.get(other) == group.ranks[position]
-      and @wrong_slot(group.pattern(other), placed) is none
-  })
-}
-
-fn Book.shaped_removals(self, edit found: Shortlist, placed: Arrangement) {
-  @shapes.each_smaller(placed.cells, (shape, extra) => {
-    group = @shaped[shape]
-    @search_shaped(group, placed, :extra_item(extra), misses: 0, position => {
-      found.offer(group.ranks[position], placed.cells[extra], :remove)
-      found.has_room_after(group.ranks[position])
-    })
-  })
-}
-
-fn Book.shapeless_changes(self, edit found: Shortlist, placed: Arrangement, grid: Grid) {
-  item_count = placed.items.size
-  empty_cell = first_empty_cell(grid)
-  largest = if empty_cell is none { item_count } else { item_count + 1 }
-  var matching = Matching.new()
-  for slot_count in item_count - 1..=largest {
-    group = @shapeless.get(slot_count) else continue
-
-    // A recipe is one item away if pairing leaves one ingredient over, one item, or one of each.
-    pairs = max(slot_count, item_count) - 1
-    @search_shapeless(group, placed, pairs, position => {
-      pattern = group.pattern(position)
-      if @pair_up(edit matching, pattern, placed.items) == pairs {
-        (cell, change) = change_for(matching, pattern, placed, empty_cell)
-        found.offer(group.ranks[position], cell, change)
-      }
-
-      found.has_room_after(group.ranks[position])
-    })
+    last = min(second, anchored.last() else (no_pattern - 1))
+    while sources[lead].next <= last {
+      if not @offer(edit list, sources, sources[lead].next) { return list.hints }
+      @advance(edit sources[lead])
+    }
   }
 }
 
-// Returns the change that deals with what a matching has left over.
-fn change_for(
-  matching: Matching,
-  pattern: [Ingredient],
-  placed: Arrangement,
-  empty_cell: Cell?,
-) -> (Cell, Change) {
-  unmet = matching.item_of.find_where(item => item is none)
-  unused = matching.slot_of.find_where(slot => slot is none)
-  match (unmet, unused) {
-    (some(slot), some(at)) => (placed.cells[at], :replace(pattern[slot]))
-    (some(slot), none) =>
-      (empty_cell else panic("a full grid skips larger recipes"), :add(pattern[slot]))
-    (none, some(at)) => (placed.cells[at], :remove)
+// Returns the anchored candidates, best last.
+inline fn Query.anchored(self, sources: [Source]) -> List<PatternId> {
+  var tags = Tags.new(), found = List<PatternId>()
+  for source in sources { tags.add(source.cursor.shape) }
+  for anchor in @placed.anchors {
+    @index.anchors.each_near(anchor, @cells.size, @placed.tally, tags, pattern => {
+      @index.patterns.prefetch(pattern)
+      found.push(pattern)
+    })
+  }
+
+  found.sort_with((a, b) => a > b)
+  found
+}
+
+inline fn Query.advance(self, edit source: Source) {
+  if source.cursor.is_drained() { @search(edit source) }
+  source.next = @index.near.pop(edit source.cursor)
+  @index.patterns.prefetch(source.next)
+}
+
+simd fn Query.search(self, edit source: Source) {
+  hint.no_inline()
+  near = @index.near
+  items = @placed.items
+  gap = source.at
+  edit cursor = source.cursor
+  match source.relation {
+    :same => near.search(edit cursor, items.size, 1, false, at => (items[at].kind, u32(at)))
+    :larger | :smaller => {
+      extra = Int(source.relation is :smaller)
+      near.search(edit cursor, items.size - extra, 0, false, at => {
+        is_after = Int(at >= gap)
+        (items[at + (is_after & extra)].kind, u32(at + (is_after & ~extra)))
+      })
+    }
+    :shapeless => near.search(edit cursor, items.size, Int(source.at <= items.size), true, at => {
+      (items[at].kind, u32(@placed.repeats[at]))
+    })
+  }
+}
+
+// The hints so far, and what's known of the last pattern that gave one or accepted the grid.
+type Shortlist {
+  limit: Size,
+  hints: List<Hint> = [],
+  last_offered: PatternId = no_pattern,
+  recipe: Int = -1,
+  order: Order = accepted,
+}
+
+// Of several ways to finish a shaped recipe, the first with the lowest of these is hinted at.
+type Order = Int
+
+// The Order of a pattern that needs no change, whose recipe gets no hint.
+const accepted = -1
+
+// Judges a candidate, and returns false once the list is full.
+inline fn Query.offer(self, edit list: Shortlist, sources: [Source], pattern: PatternId) -> Bool {
+  if replace(edit list.last_offered, pattern) == pattern { return true }
+
+  made = @index.patterns.made_by(pattern)
+  if list.hints.size == list.limit and made.recipe != list.recipe { return false }
+
+  shape = @index.patterns.shape(pattern)
+  if not @index.patterns.shapes.is_shapeless(shape) {
+    @offer_shaped(edit list, sources, pattern)
+  } else if @shapeless_change(pattern, @index.patterns.shapes.cells(shape).size)
+      is some((cell, change)) {
+    list.hints.push(Hint { recipe: made.recipe, product: made.product, cell, change })
+    return list.hints.size < list.limit
+  }
+
+  true
+}
+
+simd fn Query.offer_shaped(self, edit list: Shortlist, sources: [Source], pattern: PatternId) {
+  hint.no_inline()
+  made = @index.patterns.made_by(pattern)
+  for source in sources {
+    if source.cursor.shape != @index.patterns.shape(pattern) { continue }
+    (order, cell, change) = @shaped_change(pattern, source) else continue
+    if made.recipe == list.recipe {
+      if order >= list.order { continue }
+      list.hints.pop()
+    }
+
+    (list.recipe, list.order) = (made.recipe, order)
+    if order != accepted {
+      list.hints.push(Hint { recipe: made.recipe, product: made.product, cell, change })
+    }
+  }
+}
+
+inline fn Query.shaped_change(self, pattern: PatternId, source: Source) -> (Order, Cell, Change)? {
+  (is_larger, is_smaller) = (source.relation is :larger, source.relation is :smaller)
+  slots = @index.patterns.slots(pattern, @cells.size + Int(is_larger) - Int(is_smaller))
+  var misses = 0, wrong = 0
+  for at in 0..@cells.size - Int(is_smaller) {
+    is_after = at >= source.at
+    fits = @index.profiles.accepts(
+      slots[at + Int(is_after & is_larger)],
+      @placed.items[at + Int(is_after & is_smaller)],
+    )
+    misses += Int(not fits)
+    wrong = if fits { wrong } else { at }
+  }
+
+  if misses > Int(source.relation is :same) { return none }
+  if is_smaller { return (source.at, source.cell, :remove) }
+  if is_larger {
+    return (
+      Int(source.cursor.shape) * slots.size + source.at,
+      source.cell,
+      :add(@original(slots[source.at])),
+    )
+  }
+
+  (if misses == 0 { accepted } else { 0 }, @cells[wrong], :replace(@original(slots[wrong])))
+}
+
+// Most hints are for the smallest grids, so those get their own copies of the code, without loops.
+inline fn Query.shapeless_change(self, pattern: PatternId, size: Size) -> (Cell, Change)? {
+  if size == 1 and @cells.size == 1 { return @leftovers(pattern, 1, 1) }
+  if size == 2 and @cells.size == 2 { return @leftovers(pattern, 2, 2) }
+  if size == 1 and @cells.size == 2 { return @leftovers(pattern, 1, 2) }
+  @leftovers(pattern, size, @cells.size)
+}
+
+// A shapeless recipe is one item away if pairing leaves one slot over, one item, or one of each.
+inline fn Query.leftovers(
+  self,
+  pattern: PatternId,
+  size: Size,
+  item_count: Size,
+) -> (Cell, Change)? {
+  slots = @index.patterns.slots(pattern, size)
+  pairs = max(size, item_count) - 1
+  pairing = try pair_up(
+    size,
+    item_count,
+    size - pairs,
+    (slot, at) => @index.profiles.accepts(slots[slot], @placed.items[at]),
+    (_, _) => {},
+  )
+
+  if pairing.count != pairs { return none }
+  match (pairing.unmet, pairing.unused) {
+    (some(slot), some(at)) => (@cells[at], :replace(@original(slots[slot])))
+    (some(slot), none) => (try @empty_cell, :add(@original(slots[slot])))
+    (none, some(at)) => (@cells[at], :remove)
     (none, none) => panic("a recipe that's one item away leaves something over")
   }
 }
 
-// The best hints that have been found so far.
-type Shortlist {
-  limit: Size?,
-  entries: List<Entry> = [],
-  // Once there are enough hints, the worst rank among them.
-  cutoff: Rank? = none,
-}
-
-type Entry { rank: Rank, cell: Cell, change: Change }
-
-fn Shortlist.offer(edit self, rank: Rank, cell: Cell, change: Change) {
-  @entries.push(Entry { rank, cell, change })
-  if @limit is some(limit) and @entries.size >= 2 * limit { @settle() }
-}
-
-// Returns whether a recipe of a worse rank than this could still make the list.
-fn Shortlist.has_room_after(self, rank: Rank) -> Bool {
-  if @cutoff is some(cutoff) { rank < cutoff } else { true }
-}
-
-// Puts the entries in order, and drops those over the limit. A recipe may have been found in
-// several ways, and keeps the first.
-fn Shortlist.settle(edit self) {
-  @entries.sort_by_int(entry => entry.rank)
-  @entries.dedup_by(entry => entry.rank)
-  if @limit is some(limit) and @entries.size >= limit {
-    @entries.truncate(limit)
-    @cutoff = @entries.last()?.rank
-  }
-}
+fn Query.original(self, id: u32) -> Ingredient { @index.patterns.numbering.originals[id] }
