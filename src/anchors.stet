@@ -2,15 +2,15 @@
 // list of the patterns that are *anchored* to it, each with a word that sums up what it needs.
 
 import ./grid { frame_size }
-import ./kinds { Kinds, rare_mark }
+import ./kinds { Kinds, rare_mark, rare_marks }
 import ./lists { Lists }
 import ./numbering { Id }
 import ./ones { ones }
 import ./patterns { PatternId, Patterns }
-import ./shapes { Shape }
+import ./shapes { Shape, Shapes }
 
 // This many of a list's entries are tested at once.
-const lanes = 8
+const lanes = 4
 
 // A class has a list for each size of pattern up to this, and the last has the larger ones too.
 const size_count = frame_size + 1
@@ -34,33 +34,60 @@ pub fn Tally.add(edit self, marks: u64) {
 
 fn tag_of(shape: Shape) -> u64 { u64(shape) & tag_mask }
 
-// A rough set of shapes.
-pub type Tags { words: [u64; (1 << tag_bits) / 64] }
+// A rough set of shapes. `summary` has all of the words in one.
+pub type Tags { summary: u64 = 0, words: [u64; (1 << tag_bits) / 64] }
 
 pub fn Tags.new() -> Tags { Tags { words: [0; (1 << tag_bits) / 64] } }
 
 pub fn Tags.add(edit self, shape: Shape) {
-  @words[Int(tag_of(shape) / 64)] |= u64(1) << Int(tag_of(shape) % 64)
+  @summary |= u64(1) << (shape % 64)
+  @words[Int(tag_of(shape) / 64)] |= u64(1) << (shape % 64)
 }
 
+fn Tags.has(self, tag: u64) -> Bool { ((@words[Int(tag / 64)] >> Int(tag % 64)) & 1) == 1 }
+
 // The last list is padding, so that a search can read past the end of any other.
-pub type Anchors { first_item: Id, entries: Lists<u64> = Lists<u64>.new() }
+pub type Anchors { first_item: Id, heads: List<Head> = [], entries: List<u64> = [] }
+
+// Where a list starts, and a *clue* for each of its entries: a bit that a grid's clues have to have
+// for the entry to match. Most lists are passed over by those, without being read.
+type Head { start: u32, clues: u32 = 0 }
+
+// Returns the clues of a grid that may have either shape.
+pub inline fn clues_for(items: Tally, shapes: (Shape, Shape)) -> u32 {
+  common = items.once >> rare_marks
+  clue(shapes.0) | clue(shapes.1) | u32.wrap(common | (common >> 32))
+}
+
+fn clue(number: u32) -> u32 { u32(1) << (number % 32) }
+
+// Every grid could be shapeless, so a common ingredient says more about a shapeless pattern.
+fn clue_of(entry: u64, shapes: Shapes, shape: Shape) -> u32 {
+  mark = u32(mark_in(entry, 0))
+  clue(if shapes.is_shapeless(shape) and mark >= rare_marks { mark - rare_marks } else { shape })
+}
 
 pub fn Anchors.new(patterns: Patterns, kinds: Kinds) -> Anchors {
   var anchors = Anchors { first_item: patterns.numbering.first_item }
+  list_count = anchors.list_for(u32(patterns.numbering.count()), 1)
+  anchors.heads = List.filled(list_count + 1, Head { start: 0 })
   var entries = List<(u32, u64)>(), chosen = List<Id>()
   patterns.each((pattern, shape, slots) => {
     var needs = Tally {}
     for id in slots { needs.add(u64(1) << kinds.marks[id]) }
     choose_anchors(edit chosen, kinds, slots)
     for id in chosen {
-      entries.push((u32(anchors.list_for(id, slots.size)), entry_for(pattern, shape, needs, id)))
+      list = anchors.list_for(id, slots.size)
+      entry = entry_for(pattern, shape, needs, id)
+      entries.push((u32(list), entry))
+      anchors.heads[list].clues |= clue_of(entry, patterns.shapes, shape)
     }
   })
 
-  list_count = anchors.list_for(u32(patterns.numbering.count()), 1)
   entries.grow_by(lanes, (u32(list_count), 0))
-  anchors.entries = Lists<u64>.grouped(list_count + 1, entries)
+  lists = Lists<u64>.grouped(list_count + 1, entries)
+  for list, edit head in anchors.heads { head.start = lists.starts[list] }
+  anchors.entries = lists.items
   anchors
 }
 
@@ -79,8 +106,10 @@ fn entry_for(pattern: PatternId, shape: Shape, needs: Tally, anchor: Id) -> u64 
 }
 
 // Returns a word whose lowest bit says whether one of the entry's marks is in the set.
-inline fn test_mark(marks: u64, entry: u64, field: Int) -> u64 {
-  marks >> Int((entry >> (tag_bits + field * mark_bits)) & ((1 << mark_bits) - 1))
+inline fn test_mark(marks: u64, entry: u64, field: Int) -> u64 { marks >> mark_in(entry, field) }
+
+inline fn mark_in(entry: u64, field: Int) -> Int {
+  Int((entry >> (tag_bits + field * mark_bits)) & ((1 << mark_bits) - 1))
 }
 
 // A pattern with two slots that the bitsets are blind to is anchored to the rarest two, since a
@@ -109,6 +138,15 @@ inline fn Anchors.list_for(self, id: Id, size: Int) -> Int {
     + Int(id < @first_item) * (size.clamp(1, size_count) - 1)
 }
 
+// Returns whether a grid with these clues might match a pattern on this anchor. If so, it starts to
+// fetch the list.
+pub inline fn Anchors.may_match(self, anchor: Id, item_count: Int, clues: u32) -> Bool {
+  head = @heads[@list_for(anchor, item_count)]
+  has_clue = (head.clues & clues) != 0
+  @entries.prefetch(Int(has_clue) * head.start)
+  has_clue
+}
+
 // Visits each pattern on this anchor that has one of the two shapes and might take the items. It
 // may visit a few others too.
 pub inline fn Anchors.each_match(
@@ -120,36 +158,21 @@ pub inline fn Anchors.each_match(
   visit: fn(PatternId),
 ) {
   list = @list_for(anchor, item_count)
-  (first, second) = (tag_of(shapes.0), tag_of(shapes.1))
-  var at = Int(@entries.starts[list])
-  loop {
-    entries = @entries.items[at..at + lanes]
-    var found: u32 = 0
-    for k in 0..lanes {
-      entry = entries[k]
-      has_all = test_mark(items.once, entry, 0)
-        & test_mark(items.once, entry, 1)
-        & test_mark(items.once, entry, 2)
-        & 1
+  (first, second, once) = (tag_of(shapes.0), tag_of(shapes.1), items.once)
+  @scan(
+    list,
+    list,
+    entry => {
+      has_all = test_mark(once, entry, 0) & test_mark(once, entry, 1) & test_mark(once, entry, 2)
       tag = entry & tag_mask
-      found |= if (has_all == 1) & ((tag == first) | (tag == second)) { u32(1) << k } else { 0 }
-    }
-
-    left = Int(@entries.starts[list + 1]) - at
-    for k in ones(found & ((u32(1) << min(left, lanes)) - 1)) { visit(u32(entries[k] >> 32)) }
-    if left <= lanes { return }
-    at += lanes
-  }
+      ((has_all & 1) == 1) & ((tag == first) | (tag == second))
+    },
+    entry => visit(u32(entry >> 32)),
+  )
 }
 
-// Returns whether any pattern is anchored to an item.
-pub inline fn Anchors.has_any(self, item: Id) -> Bool {
-  list = Int(item) + Int(@first_item) * (size_count - 1)
-  @entries.starts[list] != @entries.starts[list + 1]
-}
-
-pub inline fn Anchors.prefetch(self, anchor: Id, item_count: Int) {
-  @entries.items.prefetch(@entries.starts[@list_for(anchor, item_count)])
+pub inline fn Anchors.prefetch_near(self, anchor: Id, item_count: Int) {
+  @entries.prefetch(@heads[@list_for(anchor, item_count - 1)].start)
 }
 
 // Visits each pattern on this anchor that has one of the shapes and might be one item away, or
@@ -162,18 +185,42 @@ pub inline fn Anchors.each_near(
   shapes: Tags,
   visit: fn(PatternId),
 ) {
-  start = @entries.starts[@list_for(anchor, item_count - 1)]
-  end = @entries.starts[@list_for(anchor, item_count + 1) + 1]
-  lacks_second = ~items.twice >> rare_mark(anchor)
-  for entry in @entries.items[start..end] {
-    var lacking = lacks_second & (entry >> (first_flag + marks_per_entry)) & 1
-    for field in 0..marks_per_entry {
-      lacking += test_mark(~items.once, entry, field) & 1
-      lacking += test_mark(~items.twice, entry, field) & (entry >> (first_flag + field)) & 1
+  (absent, single, summary) = (~items.once, ~items.twice, shapes.summary)
+  is_anchor_single = single >> rare_mark(anchor)
+  @scan(
+    @list_for(anchor, item_count - 1),
+    @list_for(anchor, item_count + 1),
+    entry => {
+      lacking = (is_anchor_single & (entry >> (first_flag + marks_per_entry)) & 1)
+        + shortfall(absent, single, entry, 0)
+        + shortfall(absent, single, entry, 1)
+        + shortfall(absent, single, entry, 2)
+      (lacking / 2 == 0) & (((summary >> Int(entry % 64)) & 1) == 1)
+    },
+    entry => {
+      if shapes.has(entry & tag_mask) { visit(u32(entry >> 32)) }
+    },
+  )
+}
+
+// Returns how many items a grid lacks for one of an entry's marks.
+inline fn shortfall(absent: u64, single: u64, entry: u64, field: Int) -> u64 {
+  (test_mark(absent, entry, field) & 1)
+    + (test_mark(single, entry, field) & (entry >> (first_flag + field)) & 1)
+}
+
+// Visits the entries that pass a test, in the lists from `first` to `last`.
+inline fn Anchors.scan(self, first: Int, last: Int, passes: fn(u64) -> Bool, visit: fn(u64)) {
+  end = Int(@heads[last + 1].start)
+  for at in Int(@heads[first].start)..end by lanes {
+    entries = @entries[at..at + lanes]
+    var found: u32 = 0
+    for k in 0..lanes {
+      found |= if passes(entries[k]) { u32(1) << k } else { 0 }
     }
 
-    tag = Int(entry & tag_mask)
-    has_shape = ((shapes.words[tag / 64] >> (tag % 64)) & 1) == 1
-    if has_shape & (lacking <= 1) { visit(u32(entry >> 32)) }
+    for k in ones(found) {
+      if at + k < end { visit(entries[k]) }
+    }
   }
 }

@@ -11,9 +11,8 @@ import ./numbering { Id }
 import ./patterns { PatternId, Patterns, no_pattern }
 import ./shapes { Shape }
 
-// This many words are intersected at once.
-const lanes = 4
-const everything = [u64.max_value(); lanes]
+// A search intersects at most this many words at once.
+const max_lanes = 8
 
 // A shapeless group's last column stands for all the later ones too.
 pub const max_repeats = frame_size - 1
@@ -23,74 +22,84 @@ const few = 4
 
 pub type Bitsets {
   members: List<PatternId>,
-  groups: List<Group> = [],
-  kind_count: u8,
+  groups: List<Group>,
   // It starts with a row of ones, and ends with enough room for a search to read past any row.
-  bytes: List<u8> = [0xff],
+  bytes: List<u8>,
 }
 
+// The number of bytes in a row.
+type Stride = u32 where it <= 1 << 29
+
 // A group with a stride of 0 has no rows of its own, so every search finds all of its patterns.
-type Group { start: Size, stride: u32, columns: u32, first_member: u32, count: u32 }
+type Group {
+  start: Size,
+  stride: Stride,
+  first_member: u32,
+  count: u32,
+  // The most items of the plain kind that any of its patterns takes.
+  plain_room: u32 = 0,
+}
 
-// `chosen` has the patterns to index, in order, each after its shape.
-pub fn Bitsets.new(patterns: Patterns, kinds: Kinds, chosen: [(Shape, PatternId)]) -> Bitsets {
-  members = Lists<PatternId>.grouped(patterns.shapes.count(), chosen)
+// Returns the number of columns in a group whose patterns have this many slots.
+pub inline fn column_count(size: Int, is_shapeless: Bool) -> Int {
+  if is_shapeless { min(size, max_repeats) + 1 } else { size }
+}
+
+// Row 0 is kept for a shapeless group's wildcards.
+pub inline fn row_for(kind: Kind, column: Int, columns: Int) -> u32 {
+  u32(1 + Int(kind) * columns + column)
+}
+
+// `members` has the patterns to index, by shape.
+pub fn Bitsets.new(patterns: Patterns, kinds: Kinds, take members: Lists<PatternId>) -> Bitsets {
   var groups = List<Group>(), end = 1
-  for number in 0..members.count() {
-    (size, count) = (patterns.shapes.cells(u32(number)).size, members.at(number).size)
-    is_shapeless = patterns.shapes.is_shapeless(u32(number))
-    columns = if is_shapeless { min(size, max_repeats) + 1 } else { size }
+  for shape in 0..members.count() {
+    columns =
+      column_count(patterns.shapes.size(u32(shape)), patterns.shapes.is_shapeless(u32(shape)))
+    count = u32(members.at(shape).size)
     stride = if columns > frame_size and count <= few { 0 } else { count.ceil_div(8) }
-    groups.push(Group {
-      start: if stride == 0 { 0 } else { end },
-      stride: u32(stride),
-      columns: u32(columns),
-      first_member: members.starts[number],
-      count: u32(count),
-    })
-
-    end += (kinds.count() * columns + Int(is_shapeless)) * stride
+    start = if stride == 0 { 0 } else { end }
+    groups.push(Group { start, stride, first_member: members.starts[shape], count })
+    end += (1 + kinds.count() * columns) * stride
   }
 
-  var bytes = List.filled(end + 8 * lanes, u8(0))
+  var bytes = List.filled(end + 8 * max_lanes, u8(0))
   bytes[0] = 0xff
-  for number, group in groups {
-    if group.stride == 0 { continue }
-    size = patterns.shapes.cells(u32(number)).size
-    for at, pattern in members.at(number) {
-      each_row(
-        kinds,
-        group,
-        patterns.slots(pattern, size),
-        patterns.shapes.is_shapeless(u32(number)),
-        row => {
-          bytes[group.start + row * group.stride + at / 8] |= u8(1) << (at % 8)
-        },
-      )
+  for shape, edit group in groups {
+    size = patterns.shapes.size(u32(shape))
+    for at, pattern in members.at(shape) {
+      patterns.prefetch(members.items.get(group.first_member + at + 8) else pattern)
+      slots = patterns.slots(pattern, size)
+      group.plain_room = max(group.plain_room, u32(slots.count(id => kinds.takes_plain[id])))
+      if group.stride == 0 { continue }
+      each_row(kinds, slots, patterns.shapes.is_shapeless(u32(shape)), row => {
+        bytes[group.start + Int(row) * group.stride + at / 8] |= u8(1) << (at % 8)
+      })
     }
   }
 
-  Bitsets { members: members.items, groups, kind_count: u8(kinds.count()), bytes }
+  Bitsets { members: members.items, groups, bytes }
 }
 
 // Visits the rows that have a pattern.
-fn each_row(kinds: Kinds, group: Group, slots: [Id], is_shapeless: Bool, visit: fn(Int)) {
+fn each_row(kinds: Kinds, slots: [Id], is_shapeless: Bool, visit: fn(u32)) {
+  columns = column_count(slots.size, is_shapeless)
   if not is_shapeless {
     for slot, id in slots {
-      for kind in kinds.taken_by.at(id) { visit(Int(kind) * group.columns + slot) }
+      for kind in kinds.taken_by.at(id) { visit(row_for(kind, slot, columns)) }
     }
 
     return
   }
 
   // An ingredient that takes most kinds would seem to have room for one of each. So it's left out
-  // as a *wildcard*, and a last row has the patterns that may miss once more for that reason.
+  // as a *wildcard*, and a row has the patterns that may miss once more for that reason.
   has_wildcard = 2 * kinds.taken_by.at(slots[slots.size - 1]).size > kinds.count()
-  if has_wildcard { visit(kinds.count() * group.columns) }
+  if has_wildcard { visit(0) }
   var repeats = [u8(0); max_kinds]
   for id in slots[..slots.size - Int(has_wildcard)] {
     for kind in kinds.taken_by.at(id) {
-      visit(Int(kind) * group.columns + repeats[kind])
+      visit(row_for(kind, repeats[kind], columns))
       repeats[kind] = min(repeats[kind] + 1, max_repeats)
     }
   }
@@ -109,26 +118,32 @@ pub fn Cursor.new(shape: Shape) -> Cursor { Cursor { shape } }
 
 pub fn Cursor.is_drained(self) -> Bool { @bits == 0 }
 
-// Moves a drained cursor on to the next word that has patterns which take all of the items, but for
-// `misses`. `place` gives each item's kind and column.
-pub inline fn Bitsets.search(
+// Returns whether any of a shape's patterns could take this many items of the plain kind.
+pub inline fn Bitsets.has_room(self, shape: Shape, plain_count: Int) -> Bool {
+  (@groups[shape].count > 0) & (plain_count <= @groups[shape].plain_room)
+}
+
+// Moves a drained cursor on to the next word that has patterns which are in all of these rows, but
+// for `misses`. It reads `lanes` words of each row at a time.
+pub inline fn Bitsets.search<lanes>(
   self,
   edit cursor: Cursor,
-  item_count: Int,
+  row_count: Int,
   misses: Misses,
   is_shapeless: Bool,
-  place: fn(Int) -> (Kind, u32),
+  row_at: fn(Int) -> u32,
 ) {
-  group = @groups[cursor.shape]
-  while cursor.bits == 0 {
-    if 64 * Int(cursor.words_read) >= group.count { return }
+  if not cursor.is_drained() { return }
 
+  group = @groups[cursor.shape]
+  for word in Int(cursor.words_read)..(Int(group.count) + 63) / 64 by lanes {
     // These have the patterns that have missed no more than never, once and twice.
-    start = group.start + 8 * Int(cursor.words_read)
-    var perfect = everything, once = everything, twice = everything
-    for item in 0..item_count {
-      (kind, column) = place(item)
-      row = @load(start + (Int(kind) * group.columns + column) * group.stride)
+    var perfect = [u64.max_value(); lanes]
+    var once = [u64.max_value(); lanes]
+    var twice = [u64.max_value(); lanes]
+    start = group.start + 8 * word
+    for at in 0..row_count {
+      row = @load<lanes>(start + Int(row_at(at)) * group.stride)
       for k in 0..lanes {
         if is_shapeless { twice[k] = (twice[k] & row[k]) | once[k] }
         if is_shapeless or misses == 1 { once[k] = (once[k] & row[k]) | perfect[k] }
@@ -136,24 +151,26 @@ pub inline fn Bitsets.search(
       }
     }
 
-    var found = if misses == 0 { copy perfect } else { copy once }
+    var found = [u64(0); lanes], filled: u32 = 0
+    for k in 0..lanes {
+      found[k] = if misses == 0 { perfect[k] } else { once[k] }
+    }
+
     if is_shapeless {
-      wildcards = @load(start + @kind_count * group.columns * group.stride)
+      wildcards = @load<lanes>(start)
       for k in 0..lanes {
         found[k] |= wildcards[k] & (if misses == 0 { once[k] } else { twice[k] })
       }
     }
 
-    var filled: u32 = 0
     for k in 0..lanes {
       filled |= if found[k] != 0 { u32(1) << k } else { 0 }
     }
 
-    if filled == 0 {
-      cursor.words_read += lanes
-    } else {
+    if filled != 0 {
       cursor.bits = found[filled.trailing_zeros()]
-      cursor.words_read += u32(filled.trailing_zeros() + 1)
+      cursor.words_read = u32(word + filled.trailing_zeros() + 1)
+      return
     }
   }
 }
@@ -169,7 +186,7 @@ pub inline fn Bitsets.pop(self, edit cursor: Cursor) -> PatternId {
   if at < group.count { @members[group.first_member + at] } else { no_pattern }
 }
 
-inline fn Bitsets.load(self, start: Int) -> [u64; lanes] {
+inline fn Bitsets.load<lanes>(self, start: Int) -> [u64; lanes] {
   bytes = @bytes[start..start + 8 * lanes]
   var words = [u64(0); lanes]
   for k in 0..lanes { words[k] = bytes.load_le64(8 * k) }

@@ -1,9 +1,12 @@
 // Finds the best pattern that accepts a grid.
 
 import hint
-import ./bitsets { Cursor }
+import ./anchors { clues_for }
+import ./bitsets { Cursor, column_count, row_for }
 import ./index { Arrangement, Index }
 import ./grid { Frame, Grid, frame_of, occupied }
+import ./numbering { Id }
+import ./ones { ones }
 import ./pairing { pair_up }
 import ./patterns { PatternId, no_pattern }
 import ./shapes { Shape, no_shape }
@@ -41,43 +44,89 @@ simd fn best_on_large_grid(index: Index, grid: Grid) -> PatternId {
 }
 
 inline fn best_for(index: Index, placed: Arrangement, shape: Shape) -> PatternId {
-  items = placed.items
-  shapeless = index.patterns.shapes.shapeless(items.size)
-  for anchor in placed.anchors { index.anchors.prefetch(anchor, items.size) }
-  var cursor = Cursor.new(shape), best = no_pattern
-  loop {
-    index.exact.search(edit cursor, items.size, 0, false, at => (items[at].kind, u32(at)))
-    best = index.exact.pop(edit cursor)
-    if best == no_pattern or index.exact.has_rows(shape) or fits_in_place(index, best, placed) {
-      break
-    }
+  count = placed.items.size
+  shapeless = index.patterns.shapes.shapeless(count)
+  clues = clues_for(placed.tally, (shape, shapeless))
+
+  // The first anchors are screened now, so that their lists arrive while the bitsets are searched.
+  screened = placed.anchors.first_items(64)
+  var promising: u64 = 0
+  for at, anchor in screened {
+    promising |= u64(Int(index.anchors.may_match(anchor, count, clues))) << at
   }
 
-  cursor = Cursor.new(shapeless)
+  var best = best_shapeless(index, placed, shapeless, best_shaped(index, placed, shape))
+  for at in ones(promising) {
+    best = best_anchored(index, placed, screened[at], (shape, shapeless), best)
+  }
+
+  for anchor in placed.anchors[screened.size..] {
+    best = best_anchored(index, placed, anchor, (shape, shapeless), best)
+  }
+
+  best
+}
+
+inline fn best_shaped(index: Index, placed: Arrangement, shape: Shape) -> PatternId {
+  if not index.exact.has_room(shape, placed.plain_count) { return no_pattern }
+
+  items = placed.items
+  var cursor = Cursor.new(shape)
   loop {
-    index.exact.search(
+    index.exact.search<4>(
+      edit cursor,
+      items.size,
+      0,
+      false,
+      at => row_for(items[at].kind, at, items.size),
+    )
+    found = index.exact.pop(edit cursor)
+    if found == no_pattern or index.exact.has_rows(shape) or fits_in_place(index, found, placed) {
+      return found
+    }
+  }
+}
+
+inline fn best_shapeless(
+  index: Index,
+  placed: Arrangement,
+  shape: Shape,
+  to_beat: PatternId,
+) -> PatternId {
+  if not index.exact.has_room(shape, placed.plain_count) { return to_beat }
+
+  items = placed.items
+  columns = column_count(items.size, is_shapeless: true)
+  var cursor = Cursor.new(shape)
+  loop {
+    index.exact.search<8>(
       edit cursor,
       items.size,
       0,
       true,
-      at => (items[at].kind, u32(placed.repeats[at])),
+      at => row_for(items[at].kind, placed.repeats[at], columns),
     )
-    pattern = index.exact.pop(edit cursor)
-    if pattern >= best { break }
-    if fits_in_any_order(index, pattern, placed) {
-      best = pattern
-      break
-    }
+    found = index.exact.pop(edit cursor)
+    if found >= to_beat { return to_beat }
+    if fits_in_any_order(index, found, placed) { return found }
   }
+}
 
-  for anchor in placed.anchors {
-    index.anchors.each_match(anchor, items.size, placed.tally, (shape, shapeless), pattern => {
-      if pattern >= best { return }
-      found = index.patterns.shape(pattern)
-      if found == shape and fits_in_place(index, pattern, placed) { best = pattern }
-      if found == shapeless and fits_in_any_order(index, pattern, placed) { best = pattern }
-    })
-  }
+simd fn best_anchored(
+  index: Index,
+  placed: Arrangement,
+  anchor: Id,
+  shapes: (Shape, Shape),
+  to_beat: PatternId,
+) -> PatternId {
+  hint.no_inline()
+  var best = to_beat
+  index.anchors.each_match(anchor, placed.items.size, placed.tally, shapes, pattern => {
+    if pattern >= best { return }
+    shape = index.patterns.shape(pattern)
+    if shape == shapes.0 and fits_in_place(index, pattern, placed) { best = pattern }
+    if shape == shapes.1 and fits_in_any_order(index, pattern, placed) { best = pattern }
+  })
 
   best
 }

@@ -5,7 +5,7 @@
 
 import hint
 import ./anchors { Tags }
-import ./bitsets { Cursor }
+import ./bitsets { Cursor, column_count, row_for }
 import ./grid {
   Cell, Grid, Item, extent, first_empty_cell, frame_cells, frame_of, frame_size, occupied,
 }
@@ -126,6 +126,13 @@ inline fn each_other_source(
 simd fn Query.run(self, edit sources: [Source], limit: Size) -> List<Hint> {
   var anchored = @anchored(sources), live = 0, list = Shortlist { limit }
   for at in 0..sources.size {
+    if not @index.near.has_room(
+      sources[at].cursor.shape,
+      @placed.plain_count - Int(@may_leave_item(sources[at])),
+    ) {
+      continue
+    }
+
     @advance(edit sources[at])
     if sources[at].next != no_pattern {
       sources.swap(live, at)
@@ -159,6 +166,7 @@ simd fn Query.run(self, edit sources: [Source], limit: Size) -> List<Hint> {
 // Returns the anchored candidates, best last.
 inline fn Query.anchored(self, sources: [Source]) -> List<PatternId> {
   var tags = Tags.new(), found = List<PatternId>()
+  for anchor in @placed.anchors { @index.anchors.prefetch_near(anchor, @cells.size) }
   for source in sources { tags.add(source.cursor.shape) }
   for anchor in @placed.anchors {
     @index.anchors.each_near(anchor, @cells.size, @placed.tally, tags, pattern => {
@@ -184,18 +192,36 @@ simd fn Query.search(self, edit source: Source) {
   gap = source.at
   edit cursor = source.cursor
   match source.relation {
-    :same => near.search(edit cursor, items.size, 1, false, at => (items[at].kind, u32(at)))
+    :same => near.search<8>(
+      edit cursor,
+      items.size,
+      1,
+      false,
+      at => row_for(items[at].kind, at, items.size),
+    )
     :larger | :smaller => {
       extra = Int(source.relation is :smaller)
-      near.search(edit cursor, items.size - extra, 0, false, at => {
+      near.search<4>(edit cursor, items.size - extra, 0, false, at => {
         is_after = Int(at >= gap)
-        (items[at + (is_after & extra)].kind, u32(at + (is_after & ~extra)))
+        row_for(
+          items[at + (is_after & extra)].kind,
+          at + (is_after & ~extra),
+          items.size + 1 - 2 * extra,
+        )
       })
     }
-    :shapeless => near.search(edit cursor, items.size, Int(source.at <= items.size), true, at => {
-      (items[at].kind, u32(@placed.repeats[at]))
-    })
+    :shapeless => {
+      columns = column_count(source.at, is_shapeless: true)
+      near.search<8>(edit cursor, items.size, Int(source.at <= items.size), true, at => {
+        row_for(items[at].kind, @placed.repeats[at], columns)
+      })
+    }
   }
+}
+
+// Returns whether a source's hints take an item off the grid.
+fn Query.may_leave_item(self, source: Source) -> Bool {
+  (source.relation is not :larger) & (source.at <= @cells.size)
 }
 
 // The hints so far, and what's known of the last pattern that gave one or accepted the grid.
@@ -223,8 +249,7 @@ inline fn Query.offer(self, edit list: Shortlist, sources: [Source], pattern: Pa
   shape = @index.patterns.shape(pattern)
   if not @index.patterns.shapes.is_shapeless(shape) {
     @offer_shaped(edit list, sources, pattern)
-  } else if @shapeless_change(pattern, @index.patterns.shapes.cells(shape).size)
-      is some((cell, change)) {
+  } else if @shapeless_change(pattern, @index.patterns.shapes.size(shape)) is some((cell, change)) {
     list.hints.push(Hint { recipe: made.recipe, product: made.product, cell, change })
     return list.hints.size < list.limit
   }

@@ -4,6 +4,7 @@ import ./anchors { Anchors, Tally }
 import ./bitsets { Bitsets, max_repeats }
 import ./grid { Frame, Item, frame_size }
 import ./kinds { Kind, Kinds, max_kinds }
+import ./lists { Lists }
 import ./numbering { Id, nothing }
 import ./patterns { PatternId, Patterns }
 import ./profiles { Profile, Profiles, class_lanes }
@@ -16,6 +17,7 @@ pub data Index {
   exact: Bitsets,
   near: Bitsets,
   anchors: Anchors,
+  plain: Kind,
 }
 
 pub fn Index.new(take patterns: Patterns) -> Index {
@@ -30,16 +32,23 @@ pub fn Index.new(take patterns: Patterns) -> Index {
 
   Index {
     profiles: Profiles.new(kinds, accepted_as),
-    exact: Bitsets.new(patterns, kinds, exact),
-    near: Bitsets.new(patterns, kinds, near),
+    exact: Bitsets.new(patterns, kinds, Lists<PatternId>.grouped(patterns.shapes.count(), exact)),
+    near: Bitsets.new(patterns, kinds, Lists<PatternId>.grouped(patterns.shapes.count(), near)),
     anchors: Anchors.new(patterns, kinds),
+    plain: kinds.plain,
     patterns,
   }
 }
 
 // A grid's items in reading order, with each one's column in a shapeless group. `anchors` has the
 // rare ingredients that accept any of them, some more than once.
-pub data Arrangement { items: [Profile], repeats: [u8], anchors: [Id], tally: Tally }
+pub data Arrangement {
+  items: [Profile],
+  repeats: [u8],
+  anchors: [Id],
+  tally: Tally,
+  plain_count: u8,
+}
 
 // Counts another item of a kind, and returns how many came before it.
 inline fn count_repeat(edit counts: [u8; max_kinds], kind: Kind) -> u8 {
@@ -68,7 +77,7 @@ pub inline fn Index.arrange_frame<T: Owned>(
     // Writing them all, and then keeping those that count, saves unpredictable branches.
     is_new = replace(edit recent[item.id % 8], item.id) != item.id
     anchors[anchor_count] = item.id
-    anchor_count += Int(is_new & @anchors.has_any(item.id))
+    anchor_count += Int(is_new)
     anchors[anchor_count..anchor_count + class_lanes].copy_from(@profiles.first_classes(item))
     anchor_count += Int(is_new) * item.rare_count
   }
@@ -78,6 +87,7 @@ pub inline fn Index.arrange_frame<T: Owned>(
     repeats: repeats[..count],
     anchors: anchors[..anchor_count],
     tally,
+    plain_count: counts[@plain],
   })
 }
 
@@ -93,7 +103,7 @@ pub inline fn Index.arrange<T: Owned>(self, placed: [Item], search: fn(Arrangeme
     anchors.extend(@profiles.rare_classes(item))
   }
 
-  search(Arrangement { items, repeats, anchors, tally })
+  search(Arrangement { items, repeats, anchors, tally, plain_count: counts[@plain] })
 }
 
 inline fn Index.profile_of(self, item: Item) -> Profile {

@@ -21,7 +21,7 @@ pub type Kind = u8 where it < max_kinds
 
 // Every ingredient has a *mark*, which is its bit in a rough set of ingredients. Rare ones share
 // theirs, and common ones mostly don't.
-const rare_marks = 16
+pub const rare_marks = 16
 const common_marks = 40
 pub const mark_count = rare_marks + common_marks
 
@@ -35,6 +35,9 @@ pub type Kinds {
   pub readonly taken_by: Lists<Kind> = Lists<Kind>.new(),
   // How many cells would hold a member of each ingredient, if every recipe were laid out once.
   pub readonly frequency: List<F64>,
+  // The *plain* kind is the one with the most items, which few common ingredients take.
+  pub readonly plain: Kind = 0,
+  pub readonly takes_plain: List<Bool> = [],
   sizes: List<Int>,
 }
 
@@ -45,7 +48,7 @@ pub fn Kinds.new(numbering: Numbering, uses: [u32], accepted_as: Lists<Id>) -> K
     is_common: List.filled(uses.size, false),
     frequency: frequencies(numbering, uses),
     // This counts `nothing`, so kind 0 is never taken whole.
-    sizes: [uses.size],
+    sizes: [1 + uses.size - numbering.first_item],
   }
 
   cell_count = F64(uses.sum(count => Int(count)))
@@ -65,6 +68,7 @@ pub fn Kinds.new(numbering: Numbering, uses: [u32], accepted_as: Lists<Id>) -> K
     common_count += 1
   }
 
+  kinds.plain = u8(kinds.sizes.find_max_by(size => size) else 0)
   var taken = List<Kind>()
   for id, is_common in kinds.is_common {
     taken.clear()
@@ -73,6 +77,7 @@ pub fn Kinds.new(numbering: Numbering, uses: [u32], accepted_as: Lists<Id>) -> K
     }
 
     kinds.taken_by.push(taken)
+    kinds.takes_plain.push(taken.has(kinds.plain))
   }
 
   kinds

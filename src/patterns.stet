@@ -130,7 +130,7 @@ fn Patterns.sort_shapeless_slots(edit self) {
   var start = 0
   while start < @records.size {
     shape = @shape(u32(start))
-    end = start + header_size + @shapes.cells(shape).size
+    end = start + header_size + @shapes.size(shape)
     if @shapes.is_shapeless(shape) {
       @records[start + header_size..end].sort_by(id => popularity[id])
     }
@@ -173,7 +173,7 @@ pub fn Patterns.each(self, visit: fn(PatternId, Shape, [Id])) {
   var pattern: PatternId = 0
   while pattern < @records.size {
     shape = @shape(pattern)
-    slots = @slots(pattern, @shapes.cells(shape).size)
+    slots = @slots(pattern, @shapes.size(shape))
     visit(pattern, shape, slots)
     pattern += u32(header_size + slots.size)
   }

@@ -78,6 +78,10 @@ pub fn Shapes.count(self) -> Int { @all.count() }
 // Returns a shape's cells, where they lay when it was first added.
 pub fn Shapes.cells(self, shape: Shape) -> [Cell] { @all.at(shape) }
 
+pub inline fn Shapes.size(self, shape: Shape) -> Size {
+  @all.starts[Int(shape) + 1] - @all.starts[shape]
+}
+
 pub fn Shapes.is_shapeless(self, shape: Shape) -> Bool { @shapeless_flags[shape] }
 
 pub fn Shapes.shapeless(self, size: Int) -> Shape { @shapeless_by_size.get(size) else no_shape }
