@@ -13,6 +13,7 @@ import ./index { Arrangement, Index }
 import ./ingredients { Ingredient }
 import ./pairing { pair_up }
 import ./patterns { PatternId, no_pattern }
+import ./recipes { Match }
 import ./shapes { Shape, no_shape }
 
 // What to do to a cell. Any item that will do for the ingredient completes the recipe.
@@ -46,6 +47,8 @@ fn Source.new(
 type Query { index: read Index, placed: read Arrangement, cells: [Cell], empty_cell: Cell? }
 
 pub simd fn find_hints(index: Index, grid: Grid, limit: Size) -> List<Hint> {
+  if limit == 0 { return [] }
+
   frame = frame_of(grid) else return hints_on_any_grid(index, grid, limit)
   shapes = index.patterns.shapes
   item_count = frame.filled.count_ones()
@@ -125,6 +128,11 @@ inline fn each_other_source(
 
 simd fn Query.run(self, edit sources: [Source], limit: Size) -> List<Hint> {
   var anchored = @anchored(sources), live = 0, list = Shortlist { limit }
+  if @cells.size == 1 {
+    swaps = @index.near.members_of(@index.patterns.shapes.shapeless(1)).size
+    list.hints.reserve_exact(min(limit, swaps + swaps / 4))
+  }
+
   for at in 0..sources.size {
     if not @index.near.has_room(
       sources[at].cursor.shape,
@@ -149,18 +157,82 @@ simd fn Query.run(self, edit sources: [Source], limit: Size) -> List<Hint> {
     }
 
     while anchored.last() is some(pattern) and pattern <= best {
-      if not @offer(edit list, sources, pattern) { return list.hints }
+      if not @offer_anchored(edit list, sources, pattern) { return list.hints }
       anchored.pop()
     }
 
     if best == no_pattern { return list.hints }
 
     last = min(second, anchored.last() else (no_pattern - 1))
-    while sources[lead].next <= last {
-      if not @offer(edit list, sources, sources[lead].next) { return list.hints }
-      @advance(edit sources[lead])
-    }
+    if not @offer_up_to(edit list, edit sources[lead], last) { return list.hints }
   }
+}
+
+// Each `offer` judges candidates, and returns false once the list is full.
+inline fn Query.offer_up_to(
+  self,
+  edit list: Shortlist,
+  edit source: Source,
+  last: PatternId,
+) -> Bool {
+  if source.relation is :shapeless and source.at == 1 and @cells.size == 1 {
+    return @offer_swaps(edit list, edit source, last)
+  }
+
+  while source.next <= last {
+    has_room = if source.relation is :shapeless {
+      @offer_shapeless(edit list, source.next, source.at)
+    } else {
+      @offer_shaped(edit list, source.next, source)
+    }
+
+    if not has_room { return false }
+    @advance(edit source)
+  }
+
+  true
+}
+
+// A lone item can be swapped for that of any recipe with one ingredient. That's most of all hints.
+simd fn Query.offer_swaps(
+  self,
+  edit list: Shortlist,
+  edit source: Source,
+  last: PatternId,
+) -> Bool {
+  hint.no_inline()
+  (item, cell) = (@placed.items[0], @cells[0])
+  for at, pattern in @index.near.members_of(source.cursor.shape)[list.swaps_offered..] {
+    if list.hints.size == list.limit { return false }
+    if pattern > last {
+      list.swaps_offered += at
+      source.next = pattern
+      return true
+    }
+
+    (made, slots) = @index.patterns.record(pattern, 1)
+    if @index.profiles.accepts(slots[0], item) { continue }
+    list.push(made, cell, :replace(@original(slots[0])))
+  }
+
+  source.next = no_pattern
+  true
+}
+
+inline fn Query.offer_anchored(
+  self,
+  edit list: Shortlist,
+  sources: [Source],
+  pattern: PatternId,
+) -> Bool {
+  shape = @index.patterns.shape(pattern)
+  for source in sources {
+    if source.cursor.shape != shape { continue }
+    if source.relation is :shapeless { return @offer_shapeless(edit list, pattern, source.at) }
+    if not @offer_shaped(edit list, pattern, source) { return false }
+  }
+
+  true
 }
 
 // Returns the anchored candidates, best last.
@@ -228,7 +300,8 @@ fn Query.may_leave_item(self, source: Source) -> Bool {
 type Shortlist {
   limit: Size,
   hints: List<Hint> = [],
-  last_offered: PatternId = no_pattern,
+  last_shapeless: PatternId = no_pattern,
+  swaps_offered: Size = 0,
   recipe: Int = -1,
   order: Order = accepted,
 }
@@ -239,40 +312,27 @@ type Order = Int
 // The Order of a pattern that needs no change, whose recipe gets no hint.
 const accepted = -1
 
-// Judges a candidate, and returns false once the list is full.
-inline fn Query.offer(self, edit list: Shortlist, sources: [Source], pattern: PatternId) -> Bool {
-  if replace(edit list.last_offered, pattern) == pattern { return true }
+inline fn Shortlist.push(edit self, made: Match, cell: Cell, change: Change) {
+  if @hints.is_empty() { @hints.reserve(min(@limit, 16)) }
+  @hints.push(Hint { recipe: made.recipe, product: made.product, cell, change })
+}
 
+// A recipe may come again, in another place or mirrored, so its hint isn't final until the next
+// one.
+simd fn Query.offer_shaped(self, edit list: Shortlist, pattern: PatternId, source: Source) -> Bool {
+  hint.no_inline()
   made = @index.patterns.made_by(pattern)
   if list.hints.size == list.limit and made.recipe != list.recipe { return false }
 
-  shape = @index.patterns.shape(pattern)
-  if not @index.patterns.shapes.is_shapeless(shape) {
-    @offer_shaped(edit list, sources, pattern)
-  } else if @shapeless_change(pattern, @index.patterns.shapes.size(shape)) is some((cell, change)) {
-    list.hints.push(Hint { recipe: made.recipe, product: made.product, cell, change })
-    return list.hints.size < list.limit
+  (order, cell, change) = @shaped_change(pattern, source) else return true
+  if made.recipe == list.recipe {
+    if order >= list.order { return true }
+    list.hints.pop()
   }
 
+  (list.recipe, list.order) = (made.recipe, order)
+  if order != accepted { list.push(made, cell, change) }
   true
-}
-
-simd fn Query.offer_shaped(self, edit list: Shortlist, sources: [Source], pattern: PatternId) {
-  hint.no_inline()
-  made = @index.patterns.made_by(pattern)
-  for source in sources {
-    if source.cursor.shape != @index.patterns.shape(pattern) { continue }
-    (order, cell, change) = @shaped_change(pattern, source) else continue
-    if made.recipe == list.recipe {
-      if order >= list.order { continue }
-      list.hints.pop()
-    }
-
-    (list.recipe, list.order) = (made.recipe, order)
-    if order != accepted {
-      list.hints.push(Hint { recipe: made.recipe, product: made.product, cell, change })
-    }
-  }
 }
 
 inline fn Query.shaped_change(self, pattern: PatternId, source: Source) -> (Order, Cell, Change)? {
@@ -302,12 +362,22 @@ inline fn Query.shaped_change(self, pattern: PatternId, source: Source) -> (Orde
   (if misses == 0 { accepted } else { 0 }, @cells[wrong], :replace(@original(slots[wrong])))
 }
 
-// Most hints are for the smallest grids, so those get their own copies of the code, without loops.
-inline fn Query.shapeless_change(self, pattern: PatternId, size: Size) -> (Cell, Change)? {
-  if size == 1 and @cells.size == 1 { return @leftovers(pattern, 1, 1) }
-  if size == 2 and @cells.size == 2 { return @leftovers(pattern, 2, 2) }
-  if size == 1 and @cells.size == 2 { return @leftovers(pattern, 1, 2) }
-  @leftovers(pattern, size, @cells.size)
+// Most candidates are for the smallest grids, so those get their own copies of the code.
+simd fn Query.offer_shapeless(self, edit list: Shortlist, pattern: PatternId, size: Size) -> Bool {
+  hint.no_inline()
+  if list.hints.size == list.limit { return false }
+  if replace(edit list.last_shapeless, pattern) == pattern { return true }
+
+  found = match (size, @cells.size) {
+    (2, 1) => @leftovers(pattern, 2, 1)
+    (1, 2) => @leftovers(pattern, 1, 2)
+    (2, 2) => @leftovers(pattern, 2, 2)
+    (3, 3) => @leftovers(pattern, 3, 3)
+    else => @leftovers(pattern, size, @cells.size)
+  }
+
+  if found is some((cell, change)) { list.push(@index.patterns.made_by(pattern), cell, change) }
+  list.hints.size < list.limit
 }
 
 // A shapeless recipe is one item away if pairing leaves one slot over, one item, or one of each.
