@@ -48,11 +48,7 @@ pub fn Book.hints(self, grid: Grid, limit: Size? = none) -> List<Hint> {
 }
 
 // Returns every conflict once, in order of the winner's position, and then the loser's.
-pub fn Book.conflicts(self) -> List<Conflict> {
-  var all = List<Conflict>()
-  conflicts.each_conflict(@index.patterns, (take conflict) => all.push(conflict))
-  all.sorted_by(conflict => (conflict.winner, conflict.loser))
-}
+pub fn Book.conflicts(self) -> List<Conflict> { conflicts.all_conflicts(@index.patterns) }
 
 // Visits every conflict once, in no particular order, and stops if `visit` fails. This suits
 // recipes that nobody has vetted, since a thousand that are alike have half a million conflicts.

@@ -3,6 +3,7 @@
 // The patterns of each shape are cut into blocks. Every pattern that might conflict with a block
 // gets a bitset of its rivals there, which is intersected with one column of bitsets after another.
 
+import parallel
 import ./grid { Grid, Item, smallest_grid }
 import ./lists { Lists }
 import ./numbering { Id }
@@ -12,21 +13,49 @@ import ./pairing { pair_up }
 import ./patterns { PatternId, Patterns }
 import ./shapes { Shape }
 
-const block_words = 16
+const block_words = 8
 const block_size = 64 * block_words
+
+// A batch of blocks is only worth a thread if it has this many patterns.
+const min_batch_size = 4096
+const max_batches = 16
 
 // How many of a shapeless pattern's different ingredients get a column, before pairing decides.
 const screened_ingredients = 3
+const shapeless_words = (1 + screened_ingredients) * block_words
 
 // Two recipes, by their positions in the list, and a grid that both accept. The winner outranks the
 // loser, though a third recipe may outrank both.
 pub data Conflict { winner: Size, loser: Size, grid: Grid }
 
+// Returns every conflict once, in order. A large book's blocks are shared out among the cores.
+pub fn all_conflicts(patterns: Patterns) -> List<Conflict> {
+  var all = List<Conflict>()
+  batches = Search.new(patterns).run_in_batches()
+  all.reserve_exact(batches.sum(batch => batch.size))
+  for batch in take batches { all.append(batch) }
+  all.sort_by_int(conflict => (conflict.winner << 32) | conflict.loser)
+  all
+}
+
+fn Search.run_in_batches(self) -> List<List<Conflict>> {
+  blocks = @blocks()
+  batch_count = min(@by_shape.items.size.ceil_div(min_batch_size), max_batches)
+  parallel.filled_by(batch_count, batch => {
+    var tables = @new_tables(), found = List<Conflict>()
+    for at in batch..blocks.size by batch_count {
+      @run(blocks[at], edit tables, (take conflict) => found.push(conflict))
+    }
+
+    found
+  })
+}
+
 // Visits every conflict once, and stops if `visit` fails.
 pub fn each_conflict<E>(patterns: Patterns, visit: fn(take Conflict) fails E) fails E {
   search = Search.new(patterns)
-  var column = Column.new(search.overlaps)
-  for block in search.blocks() { search.run(block, edit column, visit) }
+  var tables = search.new_tables()
+  for block in search.blocks() { search.run(block, edit tables, visit) }
 }
 
 type Search {
@@ -71,6 +100,15 @@ fn Search.new(patterns: Patterns) -> Search {
   }
 }
 
+type Tables { shaped: Columns<block_words>, shapeless: Columns<shapeless_words> }
+
+fn Search.new_tables(self) -> Tables {
+  Tables {
+    shaped: Columns<block_words>.new(@overlaps),
+    shapeless: Columns<shapeless_words>.new(@overlaps),
+  }
+}
+
 fn Search.blocks(self) -> List<Block> {
   var blocks = List<Block>()
   for shape in 0..@by_shape.count() {
@@ -83,15 +121,15 @@ fn Search.blocks(self) -> List<Block> {
   blocks
 }
 
-fn Search.run<E>(self, block: Block, edit column: Column, visit: fn(take Conflict) fails E)
+fn Search.run<E>(self, block: Block, edit tables: Tables, visit: fn(take Conflict) fails E)
     fails E {
   members = @by_shape.at(block.shape)[block.start..block.end]
-  size = @patterns.shapes.cells(block.shape).size
+  size = @patterns.shapes.size(block.shape)
   is_shapeless = @patterns.shapes.is_shapeless(block.shape)
   probes = if is_shapeless {
-    @sift_shapeless(block, edit column)
+    @sift_shapeless(block, edit tables.shapeless)
   } else {
-    @sift_shaped(block, edit column)
+    @sift_shaped(block, edit tables.shaped)
   }
 
   var items = List.filled(size, Item(0))
@@ -148,72 +186,85 @@ fn Search.is_first_meeting(self, a: Member, b: Member, size: Size) -> Bool {
 }
 
 // Returns the patterns of a block's shape, each with those after it that overlap it in every slot.
-simd fn Search.sift_shaped(self, block: Block, edit column: Column) -> List<Probe> {
+simd fn Search.sift_shaped(self, block: Block, edit columns: Columns<block_words>) -> List<Probe> {
   members = @by_shape.at(block.shape)[..block.end]
-  size = @patterns.shapes.cells(block.shape).size
-  var probes = List.filled_by(block.end - 1, at => {
-    Probe { member: members[at], rivals: all_from(at + 1 - block.start) }
-  })
-
+  size = @patterns.shapes.size(block.shape)
+  var probes = List<Probe>(), wanted = all_from(0)
   for slot in 0..size {
-    if probes.is_empty() { break }
-    column.clear()
+    columns.clear()
     for at, member in members[block.start..] {
-      column.mark(@patterns.slots(member.pattern, size)[slot], at)
+      if ((wanted[at / 64] >> (at % 64)) & 1) == 1 {
+        columns.mark(@patterns.slots(member.pattern, size)[slot], at)
+      }
     }
 
-    column.spread(@overlaps)
-    narrow(edit probes, pattern => {
-      column.overlapping(@overlaps, @patterns.slots(pattern, size)[slot..slot + 1])
-    })
+    columns.spread(@overlaps)
+    wanted = [0; block_words]
+    var kept = 0
+    for at in 0..(if slot == 0 { block.end - 1 } else { probes.size }) {
+      member = if slot == 0 { members[at] } else { probes[at].member }
+      before = if slot == 0 { all_from(at + 1 - block.start) } else { probes[at].rivals }
+      var rivals = columns.overlapping(@overlaps, @patterns.slots(member.pattern, size)[slot])
+      for k in 0..block_words {
+        rivals[k] &= before[k]
+        wanted[k] |= rivals[k]
+      }
+
+      if is_empty(rivals) { continue }
+      probe = Probe { member, rivals }
+      if slot == 0 { probes.push(probe) } else { probes[kept] = probe }
+      kept += 1
+    }
+
+    probes.truncate(kept)
+    if kept == 0 { break }
   }
 
   probes
 }
 
 // Returns the patterns of a shapeless block's size, each with the members that it might pair with.
-simd fn Search.sift_shapeless(self, block: Block, edit column: Column) -> List<Probe> {
-  members = @by_shape.at(block.shape)[block.start..block.end]
-  size = @patterns.shapes.cells(block.shape).size
+simd fn Search.sift_shapeless(
+  self,
+  block: Block,
+  edit columns: Columns<shapeless_words>,
+) -> List<Probe> {
+  size = @patterns.shapes.size(block.shape)
+  columns.clear()
+  for at, member in @by_shape.at(block.shape)[block.start..block.end] {
+    var different = @patterns.slots(member.pattern, size).list()
+    different.dedup()
+    for id in different { columns.mark(id, at) }
+    for nth in 1..=screened_ingredients {
+      columns.mark(different[min(nth, different.size) - 1], nth * block_size + at)
+    }
+  }
+
+  columns.spread(@overlaps)
   var probes = List<Probe>(), shapeless_count = 0
-  for pattern in @by_size.at(block.shape) {
-    var from = 0
-    if @patterns.shape(pattern) == block.shape {
-      shapeless_count += 1
-      from = shapeless_count - block.start
+  sized = @by_size.at(block.shape)
+  for at, pattern in sized {
+    @patterns.prefetch(sized.get(at + 8) else pattern)
+    is_shapeless = @patterns.shape(pattern) == block.shape
+    shapeless_count += Int(is_shapeless)
+    first = Int(is_shapeless) * shapeless_count
+    if first >= block.end { continue }
+
+    // Each of the probe's ingredients has to overlap one of a rival's, and the other way around.
+    var rivals = all_from(first - block.start), overlapped = [u64(0); shapeless_words]
+    for id in @patterns.slots(pattern, size) {
+      found = columns.overlapping(@overlaps, id)
+      for k in 0..block_words { rivals[k] &= found[k] }
+      for k in 0..shapeless_words { overlapped[k] |= found[k] }
     }
 
-    if from < members.size {
-      probes.push(Probe { member: Member { pattern, twin: pattern }, rivals: all_from(from) })
-    }
-  }
-
-  // Each of a member's ingredients has to overlap one of the probe's.
-  var different = List<Id>()
-  for nth in 0..min(screened_ingredients, size) {
-    column.clear()
-    for at, member in members {
-      different.clear()
-      different.extend(@patterns.slots(member.pattern, size))
-      different.dedup()
-      column.mark(different[min(nth, different.size - 1)], at)
+    for nth in 1..=screened_ingredients {
+      for k in 0..block_words { rivals[k] &= overlapped[nth * block_words + k] }
     }
 
-    column.spread(@overlaps)
-    narrow(edit probes, pattern => column.overlapping(@overlaps, @patterns.slots(pattern, size)))
-  }
-
-  // And each of the probe's has to overlap one of the member's.
-  column.clear()
-  for at, member in members {
-    for id in @patterns.slots(member.pattern, size) { column.mark(id, at) }
-  }
-
-  column.spread(@overlaps)
-  for slot in 0..size {
-    narrow(edit probes, pattern => {
-      column.overlapping(@overlaps, @patterns.slots(pattern, size)[slot..slot + 1])
-    })
+    if not is_empty(rivals) {
+      probes.push(Probe { member: Member { pattern, twin: pattern }, rivals })
+    }
   }
 
   probes
@@ -222,79 +273,76 @@ simd fn Search.sift_shapeless(self, block: Block, edit column: Column) -> List<P
 inline fn all_from(first: Int) -> Bits {
   var bits = [u64.max_value(); block_words]
   if first > 0 {
-    bits[..first / 64].fill(0)
-    bits[first / 64] = u64.max_value() <<% (first % 64)
+    for k in 0..block_words {
+      skipped = max(first - 64 * k, 0)
+      bits[k] = if skipped < 64 { u64.max_value() <<% skipped } else { 0 }
+    }
   }
 
   bits
 }
 
-// Intersects each probe's rivals with a bitset, and drops the probes that have none left.
-inline fn narrow(edit probes: List<Probe>, allowed: fn(PatternId) -> Bits) {
-  var kept = 0
-  for at in 0..probes.size {
-    member = probes[at].member
-    var rivals = allowed(member.pattern), any: u64 = 0
-    for k in 0..block_words { rivals[k] &= probes[at].rivals[k] }
-    for k in 0..block_words { any |= rivals[k] }
-    probes[kept] = Probe { member, rivals }
-    kept += Int(any != 0)
+inline fn is_empty(bits: Bits) -> Bool {
+  var any: u64 = 0
+  for k in 0..block_words { any |= bits[k] }
+  any == 0
+}
+
+// Bitsets of a block's members, by the ingredient that they have and then by the rows that it
+// writes.
+type Columns<words> { by_ingredient: Sets<words>, by_row: Sets<words> }
+
+fn Columns.new(overlaps: Overlaps) -> Columns<words> {
+  Columns {
+    by_ingredient: Sets<words>.new(overlaps.row_count()),
+    by_row: Sets<words>.new(overlaps.row_count()),
   }
-
-  probes.truncate(kept)
 }
 
-// Bitsets of a block's members, for one slot.
-type Column { by_ingredient: Sets, by_row: Sets }
-
-fn Column.new(overlaps: Overlaps) -> Column {
-  Column { by_ingredient: Sets.new(overlaps.row_count()), by_row: Sets.new(overlaps.row_count()) }
-}
-
-fn Column.clear(edit self) {
+fn Columns.clear(edit self) {
   @by_ingredient.clear()
   @by_row.clear()
 }
 
-inline fn Column.mark(edit self, id: Id, member: Int) {
-  @by_ingredient.open(id)[member / 64] |= u64(1) << (member % 64)
+inline fn Columns.mark(edit self, id: Id, bit: Int) {
+  @by_ingredient.open(id)[bit / 64] |= u64(1) << (bit % 64)
 }
 
-inline fn Column.spread(edit self, overlaps: Overlaps) {
+inline fn Columns.spread(edit self, overlaps: Overlaps) {
   for id in @by_ingredient.keys {
     members = @by_ingredient.get(id)
     for row in overlaps.writes.at(id) {
       edit bits = @by_row.open(row)
-      for k in 0..block_words { bits[k] |= members[k] }
+      for k in 0..words { bits[k] |= members[k] }
     }
   }
 }
 
-// Returns the members that overlap any of these ingredients.
-inline fn Column.overlapping(self, overlaps: Overlaps, ids: [Id]) -> Bits {
-  var found = [u64(0); block_words]
-  for id in ids {
-    for row in overlaps.reads.at(id) {
-      bits = @by_row.get(row)
-      for k in 0..block_words { found[k] |= bits[k] }
-    }
+// Returns the members that overlap an ingredient.
+inline fn Columns.overlapping(self, overlaps: Overlaps, id: Id) -> [u64; words] {
+  var found = [u64(0); words]
+  for row in overlaps.reads.at(id) {
+    bits = @by_row.get(row)
+    for k in 0..words { found[k] |= bits[k] }
   }
 
   found
 }
 
 // A bitset for each key. Those that haven't been opened share the first one, which stays empty.
-type Sets { places: List<u32>, keys: List<u32> = [], sets: List<Bits> = [[0; block_words]] }
+type Sets<words> { places: List<u32>, keys: List<u32>, sets: List<[u64; words]> }
 
-fn Sets.new(key_count: Int) -> Sets { Sets { places: List.filled(key_count, u32(0)) } }
+fn Sets.new(key_count: Int) -> Sets<words> {
+  Sets { places: List.filled(key_count, u32(0)), keys: [], sets: [[0; words]] }
+}
 
-inline fn Sets.get(self, key: u32) -> read Bits { @sets[@places[key]] }
+inline fn Sets.get(self, key: u32) -> edit [u64; words] { @sets[@places[key]] }
 
-inline fn Sets.open(edit self, key: u32) -> edit Bits {
+inline fn Sets.open(edit self, key: u32) -> edit [u64; words] {
   if @places[key] == 0 {
     @places[key] = u32(@sets.size)
     @keys.push(key)
-    @sets.push([0; block_words])
+    @sets.push([0; words])
   }
 
   @sets[@places[key]]
