@@ -54,17 +54,19 @@ pub type Anchors { first_item: Id, heads: List<Head> = [], entries: List<u64> = 
 type Head { start: u32, clues: u32 = 0 }
 
 // Returns the clues of a grid that may have either shape.
-pub inline fn clues_for(items: Tally, shapes: (Shape, Shape)) -> u32 {
+pub inline fn clues_for(item_count: Int, items: Tally, shapes: (Shape, Shape)) -> u32 {
   common = items.once >> rare_marks
-  clue(shapes.0) | clue(shapes.1) | u32.wrap(common | (common >> 32))
+  clue(shapes.0) | clue(shapes.1) | u32.wrap(common | (common >> 32)).rotate_left(item_count % 32)
 }
 
 fn clue(number: u32) -> u32 { u32(1) << (number % 32) }
 
-// Every grid could be shapeless, so a common ingredient says more about a shapeless pattern.
+// Every grid could be shapeless, so a shapeless pattern's clue comes from a common ingredient and
+// its size.
 fn clue_of(entry: u64, shapes: Shapes, shape: Shape) -> u32 {
   mark = u32(mark_in(entry, 0))
-  clue(if shapes.is_shapeless(shape) and mark >= rare_marks { mark - rare_marks } else { shape })
+  if not shapes.is_shapeless(shape) or mark < rare_marks { return clue(shape) }
+  clue(mark - rare_marks + u32(shapes.size(shape) % 32))
 }
 
 pub fn Anchors.new(patterns: Patterns, kinds: Kinds) -> Anchors {

@@ -4,7 +4,7 @@ import hint
 import ./anchors { clues_for }
 import ./bitsets { Cursor, column_count, row_for }
 import ./index { Arrangement, Index }
-import ./grid { Frame, Grid, frame_of, occupied }
+import ./grid { Grid, frame_of, occupied }
 import ./numbering { Id }
 import ./ones { ones }
 import ./pairing { pair_up }
@@ -13,26 +13,18 @@ import ./shapes { Shape, no_shape }
 
 // Returns `no_pattern` if none does.
 pub simd fn best_pattern(index: Index, grid: Grid) -> PatternId {
-  frame = frame_of(grid) else return best_on_large_grid(index, grid)
-  shape = index.patterns.shapes.of_mask(frame.filled)
-  best = match frame.filled.count_ones() {
-    1 => best_in_frame(index, frame, shape, 1)
-    2 => best_in_frame(index, frame, shape, 2)
-    3 => best_in_frame(index, frame, shape, 3)
-    4 => best_in_frame(index, frame, shape, 4)
-    5 => best_in_frame(index, frame, shape, 5)
-    6 => best_in_frame(index, frame, shape, 6)
-    else => best_in_frame(index, frame, shape, frame.filled.count_ones())
+  frame = frame_of(grid) else return best_on_any_grid(index, grid)
+  count = frame.filled.count_ones()
+  if count == 1 {
+    return index.alone[index.patterns.numbering.id_of(frame.items[frame.filled.trailing_zeros()])]
   }
 
-  best else best_on_large_grid(index, grid)
+  shape = index.patterns.shapes.of_mask(frame.filled)
+  best = index.arrange_frame(frame, count, placed => best_for(index, placed, shape))
+  best else best_on_any_grid(index, grid)
 }
 
-inline fn best_in_frame(index: Index, frame: Frame, shape: Shape, count: Int) -> PatternId? {
-  index.arrange_frame(frame, count, placed => best_for(index, placed, shape))
-}
-
-simd fn best_on_large_grid(index: Index, grid: Grid) -> PatternId {
+simd fn best_on_any_grid(index: Index, grid: Grid) -> PatternId {
   hint.no_inline()
   (cells, items) = occupied(grid)
   shape = index.patterns.shapes.find(cells)
@@ -46,7 +38,7 @@ simd fn best_on_large_grid(index: Index, grid: Grid) -> PatternId {
 inline fn best_for(index: Index, placed: Arrangement, shape: Shape) -> PatternId {
   count = placed.items.size
   shapeless = index.patterns.shapes.shapeless(count)
-  clues = clues_for(placed.tally, (shape, shapeless))
+  clues = clues_for(count, placed.tally, (shape, shapeless))
 
   // The first anchors are screened now, so that their lists arrive while the bitsets are searched.
   screened = placed.anchors.first_items(64)
@@ -104,7 +96,7 @@ inline fn best_shapeless(
       items.size,
       0,
       true,
-      at => row_for(items[at].kind, placed.repeats[at], columns),
+      at => row_for(items[at].kind, items[at].repeats, columns),
     )
     found = index.exact.pop(edit cursor)
     if found >= to_beat { return to_beat }
@@ -133,7 +125,7 @@ simd fn best_anchored(
 
 simd fn fits_in_place(index: Index, pattern: PatternId, placed: Arrangement) -> Bool {
   for slot, id in index.patterns.slots(pattern, placed.items.size) {
-    if not index.profiles.accepts(id, placed.items[slot]) { return false }
+    if not index.profiles.accepts(id, placed.items[slot].item) { return false }
   }
 
   true
@@ -145,7 +137,7 @@ simd fn fits_in_any_order(index: Index, pattern: PatternId, placed: Arrangement)
     slots.size,
     slots.size,
     0,
-    (slot, at) => index.profiles.accepts(slots[slot], placed.items[at]),
+    (slot, at) => index.profiles.accepts(slots[slot], placed.items[at].item),
     (_, _) => {},
   )
 

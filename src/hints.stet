@@ -201,7 +201,7 @@ simd fn Query.offer_swaps(
   last: PatternId,
 ) -> Bool {
   hint.no_inline()
-  (item, cell) = (@placed.items[0], @cells[0])
+  (item, cell) = (@placed.items[0].item, @cells[0])
   for at, pattern in @index.near.members_of(source.cursor.shape)[list.swaps_offered..] {
     if list.hints.size == list.limit { return false }
     if pattern > last {
@@ -285,7 +285,7 @@ simd fn Query.search(self, edit source: Source) {
     :shapeless => {
       columns = column_count(source.at, is_shapeless: true)
       near.search<8>(edit cursor, items.size, Int(source.at <= items.size), true, at => {
-        row_for(items[at].kind, @placed.repeats[at], columns)
+        row_for(items[at].kind, items[at].repeats, columns)
       })
     }
   }
@@ -343,7 +343,7 @@ inline fn Query.shaped_change(self, pattern: PatternId, source: Source) -> (Orde
     is_after = at >= source.at
     fits = @index.profiles.accepts(
       slots[at + Int(is_after & is_larger)],
-      @placed.items[at + Int(is_after & is_smaller)],
+      @placed.items[at + Int(is_after & is_smaller)].item,
     )
     misses += Int(not fits)
     wrong = if fits { wrong } else { at }
@@ -393,7 +393,7 @@ inline fn Query.leftovers(
     size,
     item_count,
     size - pairs,
-    (slot, at) => @index.profiles.accepts(slots[slot], @placed.items[at]),
+    (slot, at) => @index.profiles.accepts(slots[slot], @placed.items[at].item),
     (_, _) => {},
   )
 

@@ -6,7 +6,7 @@ import ./grid { Frame, Item, frame_size }
 import ./kinds { Kind, Kinds, max_kinds }
 import ./lists { Lists }
 import ./numbering { Id, nothing }
-import ./patterns { PatternId, Patterns }
+import ./patterns { PatternId, Patterns, no_pattern }
 import ./profiles { Profile, Profiles, class_lanes }
 import ./shapes { Shape }
 
@@ -18,13 +18,17 @@ pub data Index {
   near: Bitsets,
   anchors: Anchors,
   plain: Kind,
+  // The best pattern for each item when it's alone on the grid.
+  alone: List<PatternId>,
 }
 
 pub fn Index.new(take patterns: Patterns) -> Index {
   accepted_as = patterns.numbering.accepted_as()
   kinds = Kinds.new(patterns.numbering, patterns.uses, accepted_as)
   var exact = List<(Shape, PatternId)>(), near = List<(Shape, PatternId)>()
+  var single = List.filled(accepted_as.count(), no_pattern)
   patterns.each((pattern, shape, slots) => {
+    if slots is [id] { single[id] = min(single[id], pattern) }
     blind_count = slots.count(id => kinds.is_blind_to(id))
     if blind_count == 0 { exact.push((shape, pattern)) }
     if blind_count <= 1 { near.push((shape, pattern)) }
@@ -36,19 +40,23 @@ pub fn Index.new(take patterns: Patterns) -> Index {
     near: Bitsets.new(patterns, kinds, Lists<PatternId>.grouped(patterns.shapes.count(), near)),
     anchors: Anchors.new(patterns, kinds),
     plain: kinds.plain,
+    alone: List.filled_by(single.size, item => lowest(single, accepted_as.at(item))),
     patterns,
   }
 }
 
-// A grid's items in reading order, with each one's column in a shapeless group. `anchors` has the
-// rare ingredients that accept any of them, some more than once.
-pub data Arrangement {
-  items: [Profile],
-  repeats: [u8],
-  anchors: [Id],
-  tally: Tally,
-  plain_count: u8,
+fn lowest(patterns: [PatternId], ids: [Id]) -> PatternId {
+  var best = no_pattern
+  for id in ids { best = min(best, patterns[id]) }
+  best
 }
+
+// An item on a grid. `repeats` is its column in a shapeless group.
+pub data Placed { item: Profile = Profile {}, kind: Kind = 0, repeats: u8 = 0 }
+
+// A grid's items in reading order. `anchors` has the rare ingredients that accept any of them, some
+// more than once.
+pub data Arrangement { items: [Placed], anchors: [Id], tally: Tally, plain_count: u8 }
 
 // Counts another item of a kind, and returns how many came before it.
 inline fn count_repeat(edit counts: [u8; max_kinds], kind: Kind) -> u8 {
@@ -63,28 +71,28 @@ pub inline fn Index.arrange_frame<T: Owned>(
   count: Int,
   search: fn(Arrangement) -> T,
 ) -> T? {
-  var items = [Profile {}; frame_size], repeats = [u8(0); frame_size], tally = Tally {}
+  var items = [Placed {}; frame_size], tally = Tally {}
   var anchors = [nothing; frame_size * (1 + class_lanes)], anchor_count = 0
   var counts = [u8(0); max_kinds], recent = [nothing; 8], rest = u64(frame.filled)
   for at in 0..count {
     item = @profile_of(frame.items[rest.trailing_zeros()])
     rest &= rest -% 1
-    if item.rare_count > class_lanes { return none }
-    items[at] = item
-    repeats[at] = count_repeat(edit counts, item.kind)
-    tally.add(item.marks)
+    (classes, class_count) = @profiles.first_rare_classes(item)
+    if class_count > class_lanes { return none }
+    (kind, marks) = @profiles.summary(item)
+    items[at] = Placed { item, kind, repeats: count_repeat(edit counts, kind) }
+    tally.add(marks)
 
     // Writing them all, and then keeping those that count, saves unpredictable branches.
     is_new = replace(edit recent[item.id % 8], item.id) != item.id
     anchors[anchor_count] = item.id
     anchor_count += Int(is_new)
-    anchors[anchor_count..anchor_count + class_lanes].copy_from(@profiles.first_classes(item))
-    anchor_count += Int(is_new) * item.rare_count
+    anchors[anchor_count..anchor_count + class_lanes].copy_from(classes)
+    anchor_count += Int(is_new) * class_count
   }
 
   search(Arrangement {
     items: items[..count],
-    repeats: repeats[..count],
     anchors: anchors[..anchor_count],
     tally,
     plain_count: counts[@plain],
@@ -93,17 +101,21 @@ pub inline fn Index.arrange_frame<T: Owned>(
 
 // Runs a search on any items.
 pub inline fn Index.arrange<T: Owned>(self, placed: [Item], search: fn(Arrangement) -> T) -> T {
-  items = placed.map(item => @profile_of(item))
   var counts = [u8(0); max_kinds], recent = [nothing; 8], anchors = List<Id>(), tally = Tally {}
-  repeats = items.map(item => count_repeat(edit counts, item.kind))
-  for item in items {
-    tally.add(item.marks)
-    if replace(edit recent[item.id % 8], item.id) == item.id { continue }
-    anchors.push(item.id)
-    anchors.extend(@profiles.rare_classes(item))
-  }
+  anchors.reserve(2 * placed.size)
+  items = placed.map(given => {
+    item = @profile_of(given)
+    (kind, marks) = @profiles.summary(item)
+    tally.add(marks)
+    if replace(edit recent[item.id % 8], item.id) != item.id {
+      anchors.push(item.id)
+      for class in @profiles.rare_classes(item) { anchors.push(class) }
+    }
 
-  search(Arrangement { items, repeats, anchors, tally, plain_count: counts[@plain] })
+    Placed { item, kind, repeats: count_repeat(edit counts, kind) }
+  })
+
+  search(Arrangement { items, anchors, tally, plain_count: counts[@plain] })
 }
 
 inline fn Index.profile_of(self, item: Item) -> Profile {

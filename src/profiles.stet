@@ -10,19 +10,12 @@ import ./numbering { Id, nothing }
 pub const class_lanes = 8
 
 // A record has two words for its marks and its kind, its number of rare classes and its number of
-// all classes. The rare ones follow in order, and then the others in order.
+// all classes. The rare ones follow in order, and then the others in order. An item's rare classes
+// are those that its kind doesn't tell of, so a common item has none.
 const header_size = 4
 
-// An item's kind, the marks of the ingredients that accept it, and where its classes are listed.
-// Its rare classes are those that its kind doesn't tell of, so a common item has none.
-pub data Profile {
-  marks: u64 = 0,
-  id: Id = nothing,
-  start: u32 = 0,
-  rare_count: u32 = 0,
-  class_count: u32 = 0,
-  kind: Kind = 0,
-}
+// An item, and where its record starts.
+pub data Profile { id: Id = nothing, start: u32 = 0 }
 
 pub type Profiles { record_of: List<u32>, records: List<u32> }
 
@@ -65,44 +58,47 @@ fn write_record(edit record: List<u32>, kinds: Kinds, item: Id, accepted_as: [Id
   ])
 }
 
-pub inline fn Profiles.of(self, id: Id) -> Profile {
-  start = @record_of[id]
-  header = @records[start..Int(start) + header_size]
-  summary = (u64(header[1]) << 32) | header[0]
-  Profile {
-    marks: (summary & ((1 << mark_count) - 1)) | (u64(1) << rare_mark(id)),
-    id,
-    start: start + header_size,
-    rare_count: header[2],
-    class_count: header[3],
-    kind: u8(summary >> mark_count),
-  }
+pub inline fn Profiles.of(self, id: Id) -> Profile { Profile { id, start: @record_of[id] } }
+
+// Returns a record's header and its first classes. If it has too few, the rest mean nothing.
+inline fn Profiles.head(self, item: Profile) -> [u32] {
+  @records[item.start..Int(item.start) + header_size + class_lanes]
+}
+
+// Returns an item's kind, and the marks of the ingredients that accept it.
+pub inline fn Profiles.summary(self, item: Profile) -> (Kind, u64) {
+  head = @head(item)
+  summary = (u64(head[1]) << 32) | head[0]
+  (u8(summary >> mark_count), (summary & ((1 << mark_count) - 1)) | (u64(1) << rare_mark(item.id)))
 }
 
 pub inline fn Profiles.rare_classes(self, item: Profile) -> [Id] {
-  @records[item.start..Int(item.start) + item.rare_count]
+  @records[Int(item.start) + header_size..][..@head(item)[2]]
 }
 
-// Returns the item's first classes, rare ones first. If it has too few, the rest mean nothing.
-pub inline fn Profiles.first_classes(self, item: Profile) -> [Id] {
-  @records[item.start..Int(item.start) + class_lanes]
+// Returns `class_lanes` words that begin with an item's rare classes, and how many of those it has.
+pub inline fn Profiles.first_rare_classes(self, item: Profile) -> ([Id], u32) {
+  head = @head(item)
+  (head[header_size..], head[2])
 }
 
 // Returns whether the item will do for the ingredient.
 pub inline fn Profiles.accepts(self, id: Id, item: Profile) -> Bool {
-  if item.class_count > class_lanes { return @search(id, item) }
+  head = @head(item)
+  class_count = head[3]
+  if class_count > class_lanes { return @search(id, item) }
 
-  classes = @first_classes(item)
   var found: u32 = 0
   for k in 0..class_lanes {
-    found |= if classes[k] == id { u32(1) << k } else { 0 }
+    found |= if head[header_size + k] == id { u32(1) << k } else { 0 }
   }
 
-  ((found & ((u32(1) << item.class_count) - 1)) != 0) | (id == item.id)
+  (found.trailing_zeros() < class_count) | (id == item.id)
 }
 
 fn Profiles.search(self, id: Id, item: Profile) -> Bool {
   hint.no_inline()
-  others = @records[item.start + item.rare_count..item.start + item.class_count]
-  id == item.id or has_sorted(@rare_classes(item), id) or has_sorted(others, id)
+  rare = @rare_classes(item)
+  others = @records[Int(item.start) + header_size..][rare.size..@head(item)[3]]
+  id == item.id or has_sorted(rare, id) or has_sorted(others, id)
 }

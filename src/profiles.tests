@@ -20,7 +20,7 @@ test "a profile knows what accepts its item, however many classes that's in" {
     for id in 1..numbering.count() {
       is_accepted = classes.accepts(numbering.originals[id], item)
       expect profiles.accepts(u32(id), profile) == is_accepted
-      expect not is_accepted or ((profile.marks >> kinds.marks[id]) & 1) == 1
+      expect not is_accepted or ((profiles.summary(profile).1 >> kinds.marks[id]) & 1) == 1
     }
   }
 }
