@@ -1,6 +1,5 @@
 // Finds the best pattern that accepts a grid.
 
-import hint
 import ./anchors { clues_for }
 import ./bitsets { Cursor, column_count, row_for }
 import ./index { Arrangement, Index }
@@ -25,7 +24,6 @@ pub simd fn best_pattern(index: Index, grid: Grid) -> PatternId {
 }
 
 simd fn best_on_any_grid(index: Index, grid: Grid) -> PatternId {
-  hint.no_inline()
   (cells, items) = occupied(grid)
   shape = index.patterns.shapes.find(cells)
   if shape == no_shape and index.patterns.shapes.shapeless(items.size) == no_shape {
@@ -111,7 +109,6 @@ simd fn best_anchored(
   shapes: (Shape, Shape),
   to_beat: PatternId,
 ) -> PatternId {
-  hint.no_inline()
   var best = to_beat
   index.anchors.each_match(anchor, placed.items.size, placed.tally, shapes, pattern => {
     if pattern >= best { return }

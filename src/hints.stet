@@ -3,7 +3,6 @@
 // Each shape that's within one cell of the grid's is searched, and gives its candidates best first.
 // Those are merged with the anchored ones and judged in that order, so a limit ends the work early.
 
-import hint
 import ./anchors { Tags }
 import ./bitsets { Cursor, column_count, row_for }
 import ./grid {
@@ -85,7 +84,6 @@ pub simd fn find_hints(index: Index, grid: Grid, limit: Size) -> List<Hint> {
 }
 
 fn hints_on_any_grid(index: Index, grid: Grid, limit: Size) -> List<Hint> {
-  hint.no_inline()
   (cells, items) = occupied(grid)
   shapes = index.patterns.shapes
   empty_cell = first_empty_cell(grid)
@@ -200,7 +198,6 @@ simd fn Query.offer_swaps(
   edit source: Source,
   last: PatternId,
 ) -> Bool {
-  hint.no_inline()
   (item, cell) = (@placed.items[0].item, @cells[0])
   for at, pattern in @index.near.members_of(source.cursor.shape)[list.swaps_offered..] {
     if list.hints.size == list.limit { return false }
@@ -258,7 +255,6 @@ inline fn Query.advance(self, edit source: Source) {
 }
 
 simd fn Query.search(self, edit source: Source) {
-  hint.no_inline()
   near = @index.near
   items = @placed.items
   gap = source.at
@@ -320,7 +316,6 @@ inline fn Shortlist.push(edit self, made: Match, cell: Cell, change: Change) {
 // A recipe may come again, in another place or mirrored, so its hint isn't final until the next
 // one.
 simd fn Query.offer_shaped(self, edit list: Shortlist, pattern: PatternId, source: Source) -> Bool {
-  hint.no_inline()
   made = @index.patterns.made_by(pattern)
   if list.hints.size == list.limit and made.recipe != list.recipe { return false }
 
@@ -364,7 +359,6 @@ inline fn Query.shaped_change(self, pattern: PatternId, source: Source) -> (Orde
 
 // Most candidates are for the smallest grids, so those get their own copies of the code.
 simd fn Query.offer_shapeless(self, edit list: Shortlist, pattern: PatternId, size: Size) -> Bool {
-  hint.no_inline()
   if list.hints.size == list.limit { return false }
   if replace(edit list.last_shapeless, pattern) == pattern { return true }
 

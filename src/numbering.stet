@@ -1,6 +1,5 @@
 // Gives the ingredients that a book knows small, consecutive numbers, so that they can index lists.
 
-import hint
 import ./grid { Item }
 import ./ingredients { Class, Classes, Ingredient, each_class }
 import ./lists { Lists }
@@ -49,10 +48,7 @@ pub inline fn Numbering.id_of(self, item: Item) -> Id {
   if u32(item) < @direct_count { @first_item + u32(item) } else { @scattered_id(item) }
 }
 
-fn Numbering.scattered_id(self, item: Item) -> Id {
-  hint.no_inline()
-  @scattered.get(item) else nothing
-}
+fn Numbering.scattered_id(self, item: Item) -> Id { @scattered.get(item) else nothing }
 
 // Returns the ingredient's id, or none for a class that wasn't declared.
 pub inline fn Numbering.add(edit self, ingredient: Ingredient) -> Id? {

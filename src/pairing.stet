@@ -1,6 +1,5 @@
 // Pairs slots with items just as Matching does, but in bit masks whenever they fit.
 
-import hint
 import ./matching { Matching }
 import ./ones { ones }
 
@@ -92,7 +91,6 @@ fn pair_many(
   fits: pure fn(Int, Int) -> Bool,
   visit: fn(Int, Int),
 ) -> Pairing? {
-  hint.no_inline()
   var matching = Matching.new()
   count = matching.solve(slot_count, item_count, fits)
   if slot_count - count > spare { return none }

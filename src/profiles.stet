@@ -1,7 +1,6 @@
 // All that a search needs to know about each item. Items of one kind that are in the same classes
 // share a record, which keeps most of the lookups in the processor's cache.
 
-import hint
 import ./kinds { Kind, Kinds, mark_count, max_kinds, rare_mark }
 import ./lists { Lists, has_sorted }
 import ./numbering { Id, nothing }
@@ -97,7 +96,6 @@ pub inline fn Profiles.accepts(self, id: Id, item: Profile) -> Bool {
 }
 
 fn Profiles.search(self, id: Id, item: Profile) -> Bool {
-  hint.no_inline()
   rare = @rare_classes(item)
   others = @records[Int(item.start) + header_size..][rare.size..@head(item)[3]]
   id == item.id or has_sorted(rare, id) or has_sorted(others, id)
