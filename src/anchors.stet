@@ -49,25 +49,32 @@ fn Tags.has(self, tag: u64) -> Bool { ((@words[Int(tag / 64)] >> Int(tag % 64)) 
 // The last list is padding, so that a search can read past the end of any other.
 pub type Anchors { first_item: Id, heads: List<Head> = [], entries: List<u64> = [] }
 
-// Where a list starts, and a *clue* for each of its entries: a bit that a grid's clues have to have
-// for the entry to match. Most lists are passed over by those, without being read.
-type Head { start: u32, clues: u32 = 0 }
+// Where a list starts, and the clues of its entries. Most lists are passed over by those, without
+// being read.
+type Head { start: u32, clues: Clues = Clues {} }
 
-// Returns the clues of a grid that may have either shape.
-pub inline fn clues_for(item_count: Int, items: Tally, shapes: (Shape, Shape)) -> u32 {
+// An entry has one *clue*, which is a bit that a grid has to have for it to match. A grid has one
+// for its shape, but several as a shapeless arrangement, so the two sorts are kept apart.
+pub type Clues { shaped: u32 = 0, shapeless: u32 = 0 }
+
+pub inline fn Clues.of_grid(item_count: Int, items: Tally, shape: Shape) -> Clues {
   common = items.once >> rare_marks
-  clue(shapes.0) | clue(shapes.1) | u32.wrap(common | (common >> 32)).rotate_left(item_count % 32)
+  Clues {
+    shaped: clue(shape),
+    shapeless: (u32.wrap(common | (common >> 32)) | 1).rotate_left(item_count % 32),
+  }
 }
 
-fn clue(number: u32) -> u32 { u32(1) << (number % 32) }
-
-// Every grid could be shapeless, so a shapeless pattern's clue comes from a common ingredient and
-// its size.
-fn clue_of(entry: u64, shapes: Shapes, shape: Shape) -> u32 {
-  mark = u32(mark_in(entry, 0))
-  if not shapes.is_shapeless(shape) or mark < rare_marks { return clue(shape) }
-  clue(mark - rare_marks + u32(shapes.size(shape) % 32))
+// A shapeless pattern's clue comes from its size, and from a common ingredient if it has one.
+fn Clues.add(edit self, entry: u64, shapes: Shapes, shape: Shape) {
+  if shapes.is_shapeless(shape) {
+    @shapeless |= clue(max(mark_in(entry, 0) - rare_marks, 0) + shapes.size(shape))
+  } else {
+    @shaped |= clue(shape)
+  }
 }
+
+fn clue(number: Int) -> u32 { u32(1) << (number % 32) }
 
 pub fn Anchors.new(patterns: Patterns, kinds: Kinds) -> Anchors {
   var anchors = Anchors { first_item: patterns.numbering.first_item }
@@ -82,7 +89,7 @@ pub fn Anchors.new(patterns: Patterns, kinds: Kinds) -> Anchors {
       list = anchors.list_for(id, slots.size)
       entry = entry_for(pattern, shape, needs, id)
       entries.push((u32(list), entry))
-      anchors.heads[list].clues |= clue_of(entry, patterns.shapes, shape)
+      anchors.heads[list].clues.add(entry, patterns.shapes, shape)
     }
   })
 
@@ -142,9 +149,9 @@ inline fn Anchors.list_for(self, id: Id, size: Int) -> Int {
 
 // Returns whether a grid with these clues might match a pattern on this anchor. If so, it starts to
 // fetch the list.
-pub inline fn Anchors.may_match(self, anchor: Id, item_count: Int, clues: u32) -> Bool {
+pub inline fn Anchors.may_match(self, anchor: Id, item_count: Int, clues: Clues) -> Bool {
   head = @heads[@list_for(anchor, item_count)]
-  has_clue = (head.clues & clues) != 0
+  has_clue = ((head.clues.shaped & clues.shaped) | (head.clues.shapeless & clues.shapeless)) != 0
   @entries.prefetch(Int(has_clue) * head.start)
   has_clue
 }

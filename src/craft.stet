@@ -1,6 +1,6 @@
 // Finds the best pattern that accepts a grid.
 
-import ./anchors { clues_for }
+import ./anchors { Clues }
 import ./bitsets { Cursor, column_count, row_for }
 import ./index { Arrangement, Index }
 import ./grid { Grid, frame_of, occupied }
@@ -36,7 +36,7 @@ simd fn best_on_any_grid(index: Index, grid: Grid) -> PatternId {
 inline fn best_for(index: Index, placed: Arrangement, shape: Shape) -> PatternId {
   count = placed.items.size
   shapeless = index.patterns.shapes.shapeless(count)
-  clues = clues_for(count, placed.tally, (shape, shapeless))
+  clues = Clues.of_grid(count, placed.tally, shape)
 
   // The first anchors are screened now, so that their lists arrive while the bitsets are searched.
   screened = placed.anchors.first_items(64)
