@@ -140,11 +140,12 @@ fn choose_anchors(edit chosen: List<Id>, kinds: Kinds, slots: [Id]) {
   chosen.dedup()
 }
 
+// The first number is the lower one for a class, and the second for an item, which has one list.
 inline fn Anchors.list_for(self, id: Id, size: Int) -> Int {
-  earlier_classes = Int(min(id, @first_item))
-  Int(id)
-    + earlier_classes * (size_count - 1)
-    + Int(id < @first_item) * (size.clamp(1, size_count) - 1)
+  min(
+    Int(id) * size_count + size.clamp(1, size_count) - 1,
+    Int(id) + Int(@first_item) * (size_count - 1),
+  )
 }
 
 // Returns whether a grid with these clues might match a pattern on this anchor. If so, it starts to

@@ -77,8 +77,8 @@ pub inline fn Index.arrange_frame<T: Owned>(
   for at in 0..count {
     item = @profile_of(frame.items[rest.trailing_zeros()])
     rest &= rest -% 1
-    (classes, class_count) = @profiles.first_rare_classes(item)
-    if class_count > class_lanes { return none }
+    rare_count = @profiles.rare_count(item)
+    if rare_count > 1 + class_lanes { return none }
     (kind, marks) = @profiles.summary(item)
     items[at] = Placed { item, kind, repeats: count_repeat(edit counts, kind) }
     tally.add(marks)
@@ -86,9 +86,10 @@ pub inline fn Index.arrange_frame<T: Owned>(
     // Writing them all, and then keeping those that count, saves unpredictable branches.
     is_new = replace(edit recent[item.id % 8], item.id) != item.id
     anchors[anchor_count] = item.id
-    anchor_count += Int(is_new)
-    anchors[anchor_count..anchor_count + class_lanes].copy_from(classes)
-    anchor_count += Int(is_new) * class_count
+    anchors[anchor_count + 1..anchor_count + 1 + class_lanes].copy_from(
+      @profiles.first_classes(item)
+    )
+    anchor_count += Int(is_new) * rare_count
   }
 
   search(Arrangement {
@@ -107,7 +108,7 @@ pub inline fn Index.arrange<T: Owned>(self, placed: [Item], search: fn(Arrangeme
     item = @profile_of(given)
     (kind, marks) = @profiles.summary(item)
     tally.add(marks)
-    if replace(edit recent[item.id % 8], item.id) != item.id {
+    if @profiles.rare_count(item) > 0 and replace(edit recent[item.id % 8], item.id) != item.id {
       anchors.push(item.id)
       for class in @profiles.rare_classes(item) { anchors.push(class) }
     }

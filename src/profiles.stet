@@ -8,9 +8,9 @@ import ./numbering { Id, nothing }
 // This many of an item's classes are compared or copied at once.
 pub const class_lanes = 8
 
-// A record has two words for its marks and its kind, its number of rare classes and its number of
-// all classes. The rare ones follow in order, and then the others in order. An item's rare classes
-// are those that its kind doesn't tell of, so a common item has none.
+// A record has two words for its marks and its kind, its number of rare ingredients and its number
+// of classes. The rare classes follow in order, and then the others in order. An item's rare
+// ingredients are itself and the classes that its kind doesn't tell of, but a common item has none.
 const header_size = 4
 
 // An item, and where its record starts.
@@ -44,7 +44,7 @@ fn write_record(edit record: List<u32>, kinds: Kinds, item: Id, accepted_as: [Id
     if not kinds.is_common[item] and not kinds.is_common[class] { record.push(class) }
   }
 
-  rare_count = u32(record.size - header_size)
+  rare_count = u32(record.size - header_size + Int(not kinds.is_common[item]))
   for class in classes {
     if kinds.is_common[item] or kinds.is_common[class] { record.push(class) }
   }
@@ -71,15 +71,14 @@ pub inline fn Profiles.summary(self, item: Profile) -> (Kind, u64) {
   (u8(summary >> mark_count), (summary & ((1 << mark_count) - 1)) | (u64(1) << rare_mark(item.id)))
 }
 
+pub inline fn Profiles.rare_count(self, item: Profile) -> u32 { @head(item)[2] }
+
 pub inline fn Profiles.rare_classes(self, item: Profile) -> [Id] {
-  @records[Int(item.start) + header_size..][..@head(item)[2]]
+  @records[Int(item.start) + header_size..][..max(Int(@rare_count(item)) - 1, 0)]
 }
 
-// Returns `class_lanes` words that begin with an item's rare classes, and how many of those it has.
-pub inline fn Profiles.first_rare_classes(self, item: Profile) -> ([Id], u32) {
-  head = @head(item)
-  (head[header_size..], head[2])
-}
+// Returns `class_lanes` words that begin with an item's rare classes.
+pub inline fn Profiles.first_classes(self, item: Profile) -> [Id] { @head(item)[header_size..] }
 
 // Returns whether the item will do for the ingredient.
 pub inline fn Profiles.accepts(self, id: Id, item: Profile) -> Bool {
