@@ -105,10 +105,6 @@ fn each_row(kinds: Kinds, slots: [Id], is_shapeless: Bool, visit: fn(u32)) {
   }
 }
 
-pub fn Bitsets.members_of(self, shape: Shape) -> [PatternId] {
-  @members[@groups[shape].first_member..][..@groups[shape].count]
-}
-
 // Returns whether a search of this shape's group rules any of its patterns out.
 pub fn Bitsets.has_rows(self, shape: Shape) -> Bool { @groups[shape].stride > 0 }
 

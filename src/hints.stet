@@ -127,7 +127,7 @@ inline fn each_other_source(
 simd fn Query.run(self, edit sources: [Source], limit: Size) -> List<Hint> {
   var anchored = @anchored(sources), live = 0, list = Shortlist { limit }
   if @cells.size == 1 {
-    swaps = @index.near.members_of(@index.patterns.shapes.shapeless(1)).size
+    swaps = @index.swaps.size
     list.hints.reserve_exact(min(limit, swaps + swaps / 4))
   }
 
@@ -191,7 +191,6 @@ inline fn Query.offer_up_to(
   true
 }
 
-// A lone item can be swapped for that of any recipe with one ingredient. That's most of all hints.
 simd fn Query.offer_swaps(
   self,
   edit list: Shortlist,
@@ -199,21 +198,18 @@ simd fn Query.offer_swaps(
   last: PatternId,
 ) -> Bool {
   (item, cell) = (@placed.items[0].item, @cells[0])
-  for at, pattern in @index.near.members_of(source.cursor.shape)[list.swaps_offered..] {
-    if list.hints.size == list.limit { return false }
-    if pattern > last {
-      list.swaps_offered += at
-      source.next = pattern
-      return true
-    }
-
-    (made, slots) = @index.patterns.record(pattern, 1)
-    if @index.profiles.accepts(slots[0], item) { continue }
-    list.push(made, cell, :replace(@original(slots[0])))
+  rest = @index.swaps[list.swaps_offered..]
+  var count = 0
+  for swap in rest {
+    if swap.pattern > last or list.hints.size == list.limit { break }
+    count += 1
+    if @index.profiles.accepts(swap.id, item) { continue }
+    list.push(swap.made, cell, :replace(swap.ingredient))
   }
 
-  source.next = no_pattern
-  true
+  list.swaps_offered += count
+  source.next = rest.get(count)?.pattern else no_pattern
+  list.hints.size < list.limit
 }
 
 inline fn Query.offer_anchored(

@@ -3,11 +3,13 @@
 import ./anchors { Anchors, Tally }
 import ./bitsets { Bitsets, max_repeats }
 import ./grid { Frame, Item, frame_size }
+import ./ingredients { Ingredient }
 import ./kinds { Kind, Kinds, max_kinds }
 import ./lists { Lists }
 import ./numbering { Id, nothing }
 import ./patterns { PatternId, Patterns, no_pattern }
 import ./profiles { Profile, Profiles, class_lanes }
+import ./recipes { Match }
 import ./shapes { Shape }
 
 pub data Index {
@@ -20,15 +22,27 @@ pub data Index {
   plain: Kind,
   // The best pattern for each item when it's alone on the grid.
   alone: List<PatternId>,
+  swaps: List<Swap>,
 }
+
+// A shapeless pattern with one ingredient, which any lone item can be swapped for. Those are most
+// of all hints, so all that they need is kept together, in order.
+pub data Swap { pattern: PatternId, id: Id, made: Match, ingredient: Ingredient }
 
 pub fn Index.new(take patterns: Patterns) -> Index {
   accepted_as = patterns.numbering.accepted_as()
   kinds = Kinds.new(patterns.numbering, patterns.uses, accepted_as)
   var exact = List<(Shape, PatternId)>(), near = List<(Shape, PatternId)>()
-  var single = List.filled(accepted_as.count(), no_pattern)
+  var single = List.filled(accepted_as.count(), no_pattern), swaps = List<Swap>()
   patterns.each((pattern, shape, slots) => {
-    if slots is [id] { single[id] = min(single[id], pattern) }
+    if slots is [id] {
+      single[id] = min(single[id], pattern)
+      ingredient = patterns.numbering.originals[id]
+      if patterns.shapes.is_shapeless(shape) {
+        swaps.push(Swap { pattern, id, made: patterns.made_by(pattern), ingredient })
+      }
+    }
+
     blind_count = slots.count(id => kinds.is_blind_to(id))
     if blind_count == 0 { exact.push((shape, pattern)) }
     if blind_count <= 1 { near.push((shape, pattern)) }
@@ -41,6 +55,7 @@ pub fn Index.new(take patterns: Patterns) -> Index {
     anchors: Anchors.new(patterns, kinds),
     plain: kinds.plain,
     alone: List.filled_by(single.size, item => lowest(single, accepted_as.at(item))),
+    swaps,
     patterns,
   }
 }

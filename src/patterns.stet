@@ -166,11 +166,6 @@ pub inline fn Patterns.slots(self, pattern: PatternId, size: Size) -> [Id] {
   @records[start..start + size]
 }
 
-pub inline fn Patterns.record(self, pattern: PatternId, size: Size) -> (Match, [Id]) {
-  record = @records[pattern..Int(pattern) + header_size + size]
-  (Match { recipe: record[0], product: Item(record[1]) }, record[header_size..])
-}
-
 pub fn Patterns.prefetch(self, pattern: PatternId) { @records.prefetch(pattern) }
 
 // Visits the patterns in order, each with its shape and its ingredients.
