@@ -53,7 +53,7 @@ pub fn Book.conflicts(self) -> List<Conflict> { conflicts.all_conflicts(@index.p
 // Visits every conflict once, in no particular order, and stops if `visit` fails. This suits
 // recipes that nobody has vetted, since a thousand that are alike have half a million conflicts.
 pub fn Book.each_conflict<E>(self, visit: fn(Conflict) fails E) fails E {
-  conflicts.each_conflict(@index.patterns, (take conflict) => visit(conflict))
+  conflicts.each_conflict(@index.patterns, visit)
 }
 
 // A recipe with no ingredients would make something from nothing, and one with a mistyped class

@@ -16,7 +16,7 @@ import ./shapes { Shape }
 const block_words = 8
 const block_size = 64 * block_words
 
-// A batch of blocks is only worth a thread if it has this many patterns.
+// A batch is only worth a thread if it has this many patterns or conflicts.
 const min_batch_size = 4096
 const max_batches = 16
 
@@ -28,23 +28,34 @@ const shapeless_words = (1 + screened_ingredients) * block_words
 // loser, though a third recipe may outrank both.
 pub data Conflict { winner: Size, loser: Size, grid: Grid }
 
-// Returns every conflict once, in order. A large book's blocks are shared out among the cores.
+// A conflict that has no example yet, which is a fifth of the size. `rival` is the pattern that was
+// in the block, and `probe` the one that was looked up there.
+type Meeting { winner: u32, loser: u32, probe: PatternId, rival: PatternId }
+
+// Returns every conflict once, in order. A large book's work is shared out among the cores.
 pub fn all_conflicts(patterns: Patterns) -> List<Conflict> {
-  var all = List<Conflict>()
-  batches = Search.new(patterns).run_in_batches()
-  all.reserve_exact(batches.sum(batch => batch.size))
-  for batch in take batches { all.append(batch) }
-  all.sort_by_int(conflict => (conflict.winner << 32) | conflict.loser)
+  overlaps = Overlaps.new(patterns.numbering)
+  var meetings = Search.new(patterns, overlaps).run_in_batches().flatten()
+  meetings.sort_by_int(meeting => (Int(meeting.winner) << 32) | meeting.loser)
+  var all = List.filled(meetings.size, Conflict { winner: 0, loser: 0, grid: Grid.new(0, 0) })
+  all.parallel_chunks(min_batch_size, (start, edit chunk) => {
+    var items = List<Item>()
+    for at, edit conflict in chunk {
+      if meetings.get(start + at + 8) is some(later) { patterns.prefetch(later.rival) }
+      conflict = with_example(patterns, overlaps, meetings[start + at], edit items)
+    }
+  })
+
   all
 }
 
-fn Search.run_in_batches(self) -> List<List<Conflict>> {
+fn Search.run_in_batches(self) -> List<List<Meeting>> {
   blocks = @blocks()
   batch_count = min(@by_shape.items.size.ceil_div(min_batch_size), max_batches)
   parallel.filled_by(batch_count, batch => {
-    var tables = @new_tables(), found = List<Conflict>()
+    var tables = @new_tables(), found = List<Meeting>()
     for at in batch..blocks.size by batch_count {
-      @run(blocks[at], edit tables, (take conflict) => found.push(conflict))
+      @run(blocks[at], edit tables, meeting => found.push(meeting))
     }
 
     found
@@ -52,15 +63,69 @@ fn Search.run_in_batches(self) -> List<List<Conflict>> {
 }
 
 // Visits every conflict once, and stops if `visit` fails.
-pub fn each_conflict<E>(patterns: Patterns, visit: fn(take Conflict) fails E) fails E {
-  search = Search.new(patterns)
-  var tables = search.new_tables()
-  for block in search.blocks() { search.run(block, edit tables, visit) }
+pub fn each_conflict<E>(patterns: Patterns, visit: fn(Conflict) fails E) fails E {
+  overlaps = Overlaps.new(patterns.numbering)
+  search = Search.new(patterns, overlaps)
+  var tables = search.new_tables(), items = List<Item>()
+  for block in search.blocks() {
+    search.run(
+      block,
+      edit tables,
+      meeting => visit(with_example(patterns, overlaps, meeting, edit items)),
+    )
+  }
+}
+
+// `items` is scratch space.
+fn with_example(
+  patterns: Patterns,
+  overlaps: Overlaps,
+  meeting: Meeting,
+  edit items: List<Item>,
+) -> Conflict {
+  shape = patterns.shape(meeting.probe)
+  size = patterns.shapes.size(shape)
+  (slots, others) = (patterns.slots(meeting.probe, size), patterns.slots(meeting.rival, size))
+  items.clear()
+  items.grow_by(size, Item(0))
+  if patterns.shapes.is_shapeless(patterns.shape(meeting.rival)) {
+    _ = pair_slots(overlaps, slots, others, (slot, other) => {
+      items[slot] = common_item(patterns, overlaps, slots[slot], others[other])
+    })
+  } else {
+    for slot, id in slots {
+      items[slot] = common_item(patterns, overlaps, id, others[slot])
+    }
+  }
+
+  Conflict {
+    winner: meeting.winner,
+    loser: meeting.loser,
+    grid: smallest_grid(patterns.shapes.cells(shape), items),
+  }
+}
+
+// Visits pairs of slots that overlap, if every slot can have a partner, and returns whether it can.
+fn pair_slots(overlaps: Overlaps, slots: [Id], others: [Id], visit: fn(Int, Int)) -> Bool {
+  pairing = pair_up(
+    slots.size,
+    others.size,
+    0,
+    (slot, other) => overlaps.meet(slots[slot], others[other]),
+    visit,
+  )
+  pairing is not none
+}
+
+fn common_item(patterns: Patterns, overlaps: Overlaps, a: Id, b: Id) -> Item {
+  common = overlaps.common_item(a, b) else panic("the search found an overlap")
+  :item(item) = patterns.numbering.originals[common] else panic("every member is an item")
+  item
 }
 
 type Search {
   patterns: read Patterns,
-  overlaps: Overlaps,
+  overlaps: read Overlaps,
   by_shape: Lists<Member>,
   // One pattern for each recipe, by the shape of the shapeless patterns of its size.
   by_size: Lists<PatternId>,
@@ -77,7 +142,7 @@ type Probe { member: Member, rivals: Bits }
 
 type Bits = [u64; block_words]
 
-fn Search.new(patterns: Patterns) -> Search {
+fn Search.new(patterns: Patterns, overlaps: Overlaps) -> Search {
   var members = List<(Shape, Member)>(), sized = List<(Shape, PatternId)>()
   patterns.each((pattern, shape, slots) => {
     var twin = pattern
@@ -94,7 +159,7 @@ fn Search.new(patterns: Patterns) -> Search {
 
   Search {
     patterns,
-    overlaps: Overlaps.new(patterns.numbering),
+    overlaps,
     by_shape: Lists<Member>.grouped(patterns.shapes.count(), members),
     by_size: Lists<PatternId>.grouped(patterns.shapes.count(), sized),
   }
@@ -121,8 +186,7 @@ fn Search.blocks(self) -> List<Block> {
   blocks
 }
 
-fn Search.run<E>(self, block: Block, edit tables: Tables, visit: fn(take Conflict) fails E)
-    fails E {
+fn Search.run<E>(self, block: Block, edit tables: Tables, visit: fn(Meeting) fails E) fails E {
   members = @by_shape.at(block.shape)[block.start..block.end]
   size = @patterns.shapes.size(block.shape)
   is_shapeless = @patterns.shapes.is_shapeless(block.shape)
@@ -132,40 +196,28 @@ fn Search.run<E>(self, block: Block, edit tables: Tables, visit: fn(take Conflic
     @sift_shaped(block, edit tables.shaped)
   }
 
-  var items = List.filled(size, Item(0))
   for probe in probes {
-    slots = @patterns.slots(probe.member.pattern, size)
+    pattern = probe.member.pattern
+    slots = @patterns.slots(pattern, size)
     for word, bits in probe.rivals {
       for bit in ones(bits) {
         rival = members[64 * word + bit]
-        others = @patterns.slots(rival.pattern, size)
-        if is_shapeless {
-          _ = pair_up(
-            size,
-            size,
-            0,
-            (slot, other) => @overlaps.meet(slots[slot], others[other]),
-            (slot, other) => { items[slot] = @common_item(slots[slot], others[other]) },
-          ) else continue
+        is_conflict = if is_shapeless {
+          pair_slots(@overlaps, slots, @patterns.slots(rival.pattern, size), (_, _) => {})
         } else {
-          if not @is_first_meeting(probe.member, rival, size) { continue }
-          for slot, id in slots { items[slot] = @common_item(id, others[slot]) }
+          @is_first_meeting(probe.member, rival, size)
         }
 
-        visit(Conflict {
-          winner: @patterns.made_by(min(probe.member.pattern, rival.pattern)).recipe,
-          loser: @patterns.made_by(max(probe.member.pattern, rival.pattern)).recipe,
-          grid: smallest_grid(@patterns.shapes.cells(@patterns.shape(probe.member.pattern)), items),
+        if not is_conflict { continue }
+        visit(Meeting {
+          winner: u32(@patterns.made_by(min(pattern, rival.pattern)).recipe),
+          loser: u32(@patterns.made_by(max(pattern, rival.pattern)).recipe),
+          probe: pattern,
+          rival: rival.pattern,
         })
       }
     }
   }
-}
-
-fn Search.common_item(self, a: Id, b: Id) -> Item {
-  common = @overlaps.common_item(a, b) else panic("the search found an overlap")
-  :item(item) = @patterns.numbering.originals[common] else panic("every member is an item")
-  item
 }
 
 // Mirror images can lead to the same two recipes again, so only their first meeting counts. A
