@@ -91,6 +91,13 @@ fn pair_many(
   fits: pure fn(Int, Int) -> Bool,
   visit: fn(Int, Int),
 ) -> Pairing? {
+  // Most candidates have a slot or an item with no partner at all, which is far quicker to find.
+  if has_more_loners(slot_count, item_count, spare, fits) { return none }
+  spare_items = spare + item_count - slot_count
+  if has_more_loners(item_count, slot_count, spare_items, (item, slot) => fits(slot, item)) {
+    return none
+  }
+
   var matching = Matching.new()
   count = matching.solve(slot_count, item_count, fits)
   if slot_count - count > spare { return none }
@@ -101,4 +108,27 @@ fn pair_many(
 
   unmet = matching.item_of.find_where(item => item is none)
   Pairing { count, unmet, unused: matching.slot_of.find_where(slot => slot is none) }
+}
+
+// Returns whether more than `spare` on one side fit nothing on the other.
+fn has_more_loners(
+  count: Size,
+  other_count: Size,
+  spare: Int,
+  fits: pure fn(Int, Int) -> Bool,
+) -> Bool {
+  var loners = 0, partner = 0
+  for at in 0..count {
+    // Neighbors tend to be alike, so the last partner is tried first.
+    var tried = 0
+    while tried < other_count and not fits(at, partner) {
+      partner = if partner + 1 == other_count { 0 } else { partner + 1 }
+      tried += 1
+    }
+
+    loners += Int(tried == other_count)
+    if loners > spare { return true }
+  }
+
+  false
 }
