@@ -49,9 +49,9 @@ fn Tags.has(self, tag: u64) -> Bool { ((@words[Int(tag / 64)] >> Int(tag % 64)) 
 // The last list is padding, so that a search can read past the end of any other.
 pub type Anchors { first_item: Id, heads: List<Head> = [], entries: List<u64> = [] }
 
-// Where a list starts, and the clues of its entries. Most lists are passed over by those, without
-// being read.
-type Head { start: u32, clues: Clues = Clues {} }
+// Where a list starts, where the entries that only hints need start, and the clues of those before
+// them. A craft passes over most lists by their clues, without reading them.
+type Head { start: u32, hints_start: u32 = 0, clues: Clues = Clues {} }
 
 // An entry has one *clue*, which is a bit that a grid has to have for it to match. A grid has one
 // for its shape, but several as a shapeless arrangement, so the two sorts are kept apart.
@@ -84,18 +84,22 @@ pub fn Anchors.new(patterns: Patterns, kinds: Kinds) -> Anchors {
   patterns.each((pattern, shape, slots) => {
     var needs = Tally {}
     for id in slots { needs.add(u64(1) << kinds.marks[id]) }
-    choose_anchors(edit chosen, kinds, slots)
+    key = choose_anchors(edit chosen, kinds, slots)
     for id in chosen {
+      is_for_hints = key is some(other) and other != id
       list = anchors.list_for(id, slots.size)
       entry = entry_for(pattern, shape, needs, id)
-      entries.push((u32(list), entry))
-      anchors.heads[list].clues.add(entry, patterns.shapes, shape)
+      entries.push((u32(2 * list + Int(is_for_hints)), entry))
+      if not is_for_hints { anchors.heads[list].clues.add(entry, patterns.shapes, shape) }
     }
   })
 
-  entries.grow_by(lanes, (u32(list_count), 0))
-  lists = Lists<u64>.grouped(list_count + 1, entries)
-  for list, edit head in anchors.heads { head.start = lists.starts[list] }
+  entries.grow_by(lanes, (u32(2 * list_count), 0))
+  lists = Lists<u64>.grouped(2 * list_count + 1, entries)
+  for list, edit head in anchors.heads {
+    (head.start, head.hints_start) = (lists.starts[2 * list], lists.starts[2 * list + 1])
+  }
+
   anchors.entries = lists.items
   anchors
 }
@@ -123,8 +127,9 @@ inline fn mark_in(entry: u64, field: Int) -> Int {
 
 // A pattern with two slots that the bitsets are blind to is anchored to the rarest two, since a
 // grid that's one item away has an item for one of them. Any other is in the bitsets, and is
-// anchored to all of its rare ingredients, for the items that the bitsets can't judge.
-fn choose_anchors(edit chosen: List<Id>, kinds: Kinds, slots: [Id]) {
+// anchored to all of its rare ingredients, for the items that the bitsets can't judge. Returns the
+// rarest blind one, if there is one, since that's enough to find the pattern for a craft.
+fn choose_anchors(edit chosen: List<Id>, kinds: Kinds, slots: [Id]) -> Id? {
   chosen.clear()
   for id in slots {
     if not kinds.is_common[id] { chosen.push(id) }
@@ -138,6 +143,8 @@ fn choose_anchors(edit chosen: List<Id>, kinds: Kinds, slots: [Id]) {
 
   chosen.sort()
   chosen.dedup()
+  rarest = try chosen.min_by(id => (not kinds.is_blind_to(id), kinds.frequency[id]))
+  if kinds.is_blind_to(rarest) { rarest } else { none }
 }
 
 // The first number is the lower one for a class, and the second for an item, which has one list.
@@ -167,11 +174,11 @@ pub inline fn Anchors.each_match(
   shapes: (Shape, Shape),
   visit: fn(PatternId),
 ) {
-  list = @list_for(anchor, item_count)
+  head = @heads[@list_for(anchor, item_count)]
   (first, second, once) = (tag_of(shapes.0), tag_of(shapes.1), items.once)
   @scan(
-    list,
-    list,
+    head.start,
+    head.hints_start,
     entry => {
       has_all = test_mark(once, entry, 0) & test_mark(once, entry, 1) & test_mark(once, entry, 2)
       tag = entry & tag_mask
@@ -198,8 +205,8 @@ pub inline fn Anchors.each_near(
   (absent, single, summary) = (~items.once, ~items.twice, shapes.summary)
   is_anchor_single = single >> rare_mark(anchor)
   @scan(
-    @list_for(anchor, item_count - 1),
-    @list_for(anchor, item_count + 1),
+    @heads[@list_for(anchor, item_count - 1)].start,
+    @heads[@list_for(anchor, item_count + 1) + 1].start,
     entry => {
       lacking = (is_anchor_single & (entry >> (first_flag + marks_per_entry)) & 1)
         + shortfall(absent, single, entry, 0)
@@ -219,10 +226,9 @@ inline fn shortfall(absent: u64, single: u64, entry: u64, field: Int) -> u64 {
     + (test_mark(single, entry, field) & (entry >> (first_flag + field)) & 1)
 }
 
-// Visits the entries that pass a test, in the lists from `first` to `last`.
-inline fn Anchors.scan(self, first: Int, last: Int, passes: fn(u64) -> Bool, visit: fn(u64)) {
-  end = Int(@heads[last + 1].start)
-  for at in Int(@heads[first].start)..end by lanes {
+// Visits the entries that pass a test, from `start` up to `end`.
+inline fn Anchors.scan(self, start: Int, end: Int, passes: fn(u64) -> Bool, visit: fn(u64)) {
+  for at in start..end by lanes {
     entries = @entries[at..at + lanes]
     var found: u32 = 0
     for k in 0..lanes {

@@ -338,9 +338,9 @@ inline fn Query.shaped_change(self, pattern: PatternId, source: Source) -> (Orde
     )
     misses += Int(not fits)
     wrong = if fits { wrong } else { at }
+    if misses > Int(source.relation is :same) { return none }
   }
 
-  if misses > Int(source.relation is :same) { return none }
   if is_smaller { return (source.at, source.cell, :remove) }
   if is_larger {
     return (

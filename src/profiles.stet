@@ -16,9 +16,9 @@ const header_size = 4
 // An item, and where its record starts.
 pub data Profile { id: Id = nothing, start: u32 = 0 }
 
-pub type Profiles { record_of: List<u32>, records: List<u32> }
+pub type Profiles { first_item: Id, record_of: List<u32>, records: List<u32> }
 
-pub fn Profiles.new(kinds: Kinds, accepted_as: Lists<Id>) -> Profiles {
+pub fn Profiles.new(first_item: Id, kinds: Kinds, accepted_as: Lists<Id>) -> Profiles {
   var records = List<u32>(), record = List<u32>(), known = Map<List<u32>, u32>()
   record_of = List.filled_by(accepted_as.count(), item => {
     write_record(edit record, kinds, u32(item), accepted_as.at(item))
@@ -30,7 +30,7 @@ pub fn Profiles.new(kinds: Kinds, accepted_as: Lists<Id>) -> Profiles {
 
   records.grow_by(class_lanes, nothing)
   records.shrink_to_fit()
-  Profiles { record_of, records }
+  Profiles { first_item, record_of, records }
 }
 
 fn write_record(edit record: List<u32>, kinds: Kinds, item: Id, accepted_as: [Id]) {
@@ -95,7 +95,8 @@ pub inline fn Profiles.accepts(self, id: Id, item: Profile) -> Bool {
 }
 
 fn Profiles.search(self, id: Id, item: Profile) -> Bool {
+  if id >= @first_item { return id == item.id }
   rare = @rare_classes(item)
   others = @records[Int(item.start) + header_size..][rare.size..@head(item)[3]]
-  id == item.id or has_sorted(rare, id) or has_sorted(others, id)
+  has_sorted(rare, id) or has_sorted(others, id)
 }
