@@ -2,7 +2,7 @@
 // list of the patterns that are *anchored* to it, each with a word that sums up what it needs.
 
 import ./grid { frame_size }
-import ./kinds { Kinds, rare_mark, rare_marks }
+import ./kinds { Kinds, mark_count, rare_mark, rare_marks }
 import ./lists { Lists }
 import ./numbering { Id }
 import ./ones { ones }
@@ -23,6 +23,9 @@ const tag_mask: u64 = (1 << tag_bits) - 1
 const mark_bits = 6
 const marks_per_entry = 3
 const first_flag = tag_bits + marks_per_entry * mark_bits
+
+// No item has this mark.
+const missing_mark: u8 = mark_count
 
 // The marks that at least one of some slots or items has, and those that at least two have.
 pub data Tally { once: u64 = 0, twice: u64 = 0 }
@@ -82,12 +85,14 @@ pub fn Anchors.new(patterns: Patterns, kinds: Kinds) -> Anchors {
   anchors.heads = List.filled(list_count + 1, Head { start: 0 })
   var entries = List<(u32, u64)>(), chosen = List<Id>()
   patterns.each((pattern, shape, slots) => {
-    var needs = Tally {}
-    for id in slots { needs.add(u64(1) << kinds.marks[id]) }
     key = choose_anchors(edit chosen, kinds, slots)
     for id in chosen {
       is_for_hints = key is some(other) and other != id
       list = anchors.list_for(id, slots.size)
+
+      // A grid with an item for the key finds the pattern there, so the others may assume it has
+      // none.
+      needs = needs_of(kinds, slots, missing: if is_for_hints { key } else { none })
       entry = entry_for(pattern, shape, needs, id)
       entries.push((u32(2 * list + Int(is_for_hints)), entry))
       if not is_for_hints { anchors.heads[list].clues.add(entry, patterns.shapes, shape) }
@@ -102,6 +107,15 @@ pub fn Anchors.new(patterns: Patterns, kinds: Kinds) -> Anchors {
 
   anchors.entries = lists.items
   anchors
+}
+
+fn needs_of(kinds: Kinds, slots: [Id], missing: Id?) -> Tally {
+  var needs = Tally {}
+  for id in slots {
+    needs.add(u64(1) << (if id == missing { missing_mark } else { kinds.marks[id] }))
+  }
+
+  needs
 }
 
 // Common marks rule out the most, and they're the highest. The anchor's own mark fills any gap.
@@ -128,7 +142,7 @@ inline fn mark_in(entry: u64, field: Int) -> Int {
 // A pattern with two slots that the bitsets are blind to is anchored to the rarest two, since a
 // grid that's one item away has an item for one of them. Any other is in the bitsets, and is
 // anchored to all of its rare ingredients, for the items that the bitsets can't judge. Returns the
-// rarest blind one, if there is one, since that's enough to find the pattern for a craft.
+// *key*, which is the rarest blind one. If there is one, a craft needs no other.
 fn choose_anchors(edit chosen: List<Id>, kinds: Kinds, slots: [Id]) -> Id? {
   chosen.clear()
   for id in slots {
