@@ -88,6 +88,13 @@ fn hints_on_any_grid(index: Index, grid: Grid, limit: Size) -> List<Hint> {
   shapes = index.patterns.shapes
   empty_cell = first_empty_cell(grid)
   var sources = List<Source>()
+  each_other_source(
+    index,
+    shapes.find(cells),
+    items.size,
+    empty_cell,
+    source => sources.push(source),
+  )
   shapes.each_larger(cells, (shape, slot, cell) => {
     if grid.contains(cell) { sources.push(Source.new(shape, :larger, slot, cell)) }
   })
@@ -95,13 +102,6 @@ fn hints_on_any_grid(index: Index, grid: Grid, limit: Size) -> List<Hint> {
   shapes.each_smaller(
     cells,
     (shape, at) => sources.push(Source.new(shape, :smaller, at, cells[at])),
-  )
-  each_other_source(
-    index,
-    shapes.find(cells),
-    items.size,
-    empty_cell,
-    source => sources.push(source),
   )
   index.arrange(
     items,
@@ -223,6 +223,9 @@ inline fn Query.offer_anchored(
     if source.cursor.shape != shape { continue }
     if source.relation is :shapeless { return @offer_shapeless(edit list, pattern, source.at) }
     if not @offer_shaped(edit list, pattern, source) { return false }
+
+    // Only a larger or a smaller shape can line up with the grid in several ways.
+    if source.relation is :same { break }
   }
 
   true
