@@ -100,15 +100,16 @@ pub fn occupied(grid: Grid) -> (List<Cell>, List<Item>) {
   // An empty cell is written too, and then overwritten, which saves an unpredictable branch.
   room = contents.value.count(item => item is not none) + 1
   var cells = List.filled(room, Cell { x: 0, y: 0 }), items = List.filled(room, Item(0))
-  var count = 0, y = 0
-  while count < room - 1 {
-    for x, item in contents.value.chunk(y, grid.width) {
+  var count = 0
+  for y in 0..grid.height {
+    if count == room - 1 { break }
+    row = contents.value.chunk(y, grid.width)
+    if row.all(item => item is none) { continue }
+    for x, item in row {
       cells[count] = Cell { x, y }
       items[count] = item else Item(0)
       count += Int(item is not none)
     }
-
-    y += 1
   }
 
   cells.truncate(count)

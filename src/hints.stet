@@ -73,6 +73,7 @@ pub simd fn find_hints(index: Index, grid: Grid, limit: Size) -> List<Hint> {
     count += 1
   })
 
+  if count == 0 { return [] }
   found = index.arrange_frame(frame, item_count, placed => {
     Query { index, placed, cells: cells[..item_count], empty_cell }.run(
       edit sources[..count],
@@ -103,6 +104,7 @@ fn hints_on_any_grid(index: Index, grid: Grid, limit: Size) -> List<Hint> {
     cells,
     (shape, at) => sources.push(Source.new(shape, :smaller, at, cells[at])),
   )
+  if sources.is_empty() { return [] }
   index.arrange(
     items,
     placed => Query { index, placed, cells, empty_cell }.run(edit sources, limit),
