@@ -24,7 +24,7 @@ Problem is Shown {
 pub type Book { index: Index }
 
 // Compiles recipes. One Book serves grids of every size, and never changes.
-pub fn Book.new(recipes: [Recipe], take classes: Classes = Classes.new()) -> Book fails Problem {
+pub fn Book.new(recipes: [Recipe], classes: Classes = Classes.new()) -> Book fails Problem {
   patterns = Patterns.new(recipes, ranked(recipes), classes) else {
     // The first faulty recipe by rank may not be the first in the list.
     for position, recipe in recipes { check_recipe(recipe, position, classes) }

@@ -35,8 +35,7 @@ type Meeting { winner: u32, loser: u32, probe: PatternId, rival: PatternId }
 // Returns every conflict once, in order. A large book's work is shared out among the cores.
 pub fn all_conflicts(patterns: Patterns) -> List<Conflict> {
   overlaps = Overlaps.new(patterns.numbering)
-  var meetings = Search.new(patterns, overlaps).run_in_batches().flatten()
-  meetings.sort_by_int(meeting => (Int(meeting.winner) << 32) | meeting.loser)
+  meetings = all_meetings(patterns, overlaps)
   var all = List.filled(meetings.size, Conflict { winner: 0, loser: 0, grid: Grid.new(0, 0) })
   all.parallel_chunks(min_batch_size, (start, edit chunk) => {
     var items = List<Item>()
@@ -47,6 +46,12 @@ pub fn all_conflicts(patterns: Patterns) -> List<Conflict> {
   })
 
   all
+}
+
+fn all_meetings(patterns: Patterns, overlaps: Overlaps) -> List<Meeting> {
+  var meetings = Search.new(patterns, overlaps).run_in_batches().flatten()
+  meetings.sort_by_int(meeting => (Int(meeting.winner) << 32) | meeting.loser)
+  meetings
 }
 
 fn Search.run_in_batches(self) -> List<List<Meeting>> {
