@@ -1,28 +1,32 @@
 import random
 
-test "masks give the very pairs that Matching does" (seed: u32) {
-  var rng = random.new(seed)
+test "few slots or many, the pairs are the very ones that Matching makes" (seed: u32) {
+  var rng = random.new(seed), matching = Matching.new()
   for _ in 0..100 {
-    slot_count = rng.below(mask_size + 2)
+    slot_count = rng.below(mask_size + 8)
     item_count = max(slot_count - 1 + rng.below(3), 0)
     (density, spare) = (rng.float(), rng.below(3))
     edges = List.filled_by(slot_count * item_count, _ => rng.chance(density))
-    var fast = List<(Int, Int)>(), plain = List<(Int, Int)>()
+    var pairs = List<(Int, Int)>()
     paired = pair_up(
       slot_count,
       item_count,
       spare,
       (slot, item) => edges[slot * item_count + item],
-      (slot, item) => fast.push((slot, item)),
+      (slot, item) => pairs.push((slot, item)),
     )
-    expected = pair_many(
-      slot_count,
-      item_count,
-      spare,
-      (slot, item) => edges[slot * item_count + item],
-      (slot, item) => plain.push((slot, item)),
-    )
-    expect paired == expected and fast == plain
+
+    count = matching.solve(slot_count, item_count, (slot, item) => edges[slot * item_count + item])
+    if slot_count - count > spare {
+      expect paired is none and pairs.is_empty()
+      continue
+    }
+
+    unmet = matching.item_of.find_where(item => item is none)
+    unused = matching.slot_of.find_where(slot => slot is none)
+    expect paired == Pairing { count, unmet, unused }
+    expect pairs.size == count and pairs.all(((slot, item)) => matching.item_of[slot] == item)
+    expect pairs.map(pair => pair.1).is_sorted() and Set.of(pairs).size == count
   }
 }
 

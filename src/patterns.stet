@@ -2,7 +2,6 @@
 
 import ./grid { Cell, Item, Mask, frame_cells, frame_side, frame_size }
 import ./ingredients { Classes, Ingredient }
-import ./lists { Lists }
 import ./numbering { Id, Numbering, nothing }
 import ./ones { ones }
 import ./recipes { Match, Recipe, layouts, pushed_to_corner }
@@ -177,11 +176,4 @@ pub fn Patterns.each(self, visit: fn(PatternId, Shape, [Id])) {
     visit(pattern, shape, slots)
     pattern += u32(header_size + slots.size)
   }
-}
-
-// Returns the patterns of each shape, in order.
-pub fn Patterns.by_shape(self) -> Lists<PatternId> {
-  var entries = List<(Shape, PatternId)>()
-  @each((pattern, shape, _) => entries.push((shape, pattern)))
-  Lists<PatternId>.grouped(@shapes.count(), entries)
 }

@@ -30,5 +30,7 @@ test "a shaped pattern has a record for each layout, whether or not it lies in t
 test "a shapeless pattern starts with its least popular ingredient" {
   patterns = compiled([:shapeless([:item(1), :item(3), :item(2)]), :unmirrored([[:item(1)]])])
   expect stored_layouts(patterns)[0].1 == [:item(3), :item(2), :item(1)]
-  expect patterns.by_shape().at(2).map(pattern => patterns.made_by(pattern).recipe) == [1]
+  patterns.each((pattern, shape, _) => {
+    expect (shape == 2) == (patterns.made_by(pattern).recipe == 1)
+  })
 }

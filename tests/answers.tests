@@ -1,6 +1,6 @@
 // Compares all three kinds of answer with the plain matcher's, and with those of earlier versions.
 
-import crafting { Grid, Item }
+import crafting { Conflict, Grid, Item }
 import random
 import ../bench/digest { Digest }
 import ../bench/game { Game, replay }
@@ -83,4 +83,14 @@ test "a large game gets the answers that it always has" {
   })
 
   expect answers.value.hex(16) == expected
+}
+
+test "conflicts that are found on several cores are those that are visited on one" {
+  set_time_limit(120s)
+  var rng = random.new(4), visited = List<Conflict>()
+  made_up = Game.new(edit rng, 20_000)
+  book = crafting.Book.new(made_up.recipes, made_up.classes)
+  book.each_conflict(conflict => visited.push(conflict))
+  expect visited.size > 2 * 4096  // So the examples are made in several batches.
+  expect book.conflicts() == visited.sorted_by(conflict => (conflict.winner, conflict.loser))
 }
