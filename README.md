@@ -42,8 +42,8 @@ demo/main.stet is a fuller program to start from: `stet build demo/main.stet -o 
 | `Book.new(recipes, classes)` | Compiles the recipes, for grids of any size. It fails if a recipe has no ingredients, or uses a class that was never added. |
 | `book.craft(grid)` | Returns the winning recipe and its product, or none. The highest priority wins, and then the earliest recipe. |
 | `book.hints(grid)` | Lists the recipes that adding, replacing or removing one item would satisfy, best first, each with the cell and the change. Pass `limit: 10` for only the first ten. |
-| `book.conflicts()` | Lists each pair of recipes that accept the same grid, with an example. |
-| `book.each_conflict(visit)` | Gives those one at a time, and stops if `visit` fails. Use it if there may be millions. |
+| `book.conflicts()` | Lists each pair of recipes that accept the same grid, with an example. For thousands of recipes, it uses several cores. |
+| `book.each_conflict(visit)` | Gives those one at a time, on one core, and stops if `visit` fails. Use it if there may be millions. |
 | `Grid.new(width, height)`, `Grid.of_rows(rows)` | Make a grid. `get` and `set` take a `Cell`, and panic if it's off the grid, which `contains` tests. |
 
 Answers name a recipe by its position in your list, so you can keep its name or its yield beside it.
@@ -55,24 +55,30 @@ Answers name a recipe by its position in your list, so you can keep its name or 
 | `:shapeless(ingredients)` | One item for each ingredient, in any cells. |
 
 ## How it works
-Shaped patterns are trimmed, mirrored and grouped by the cells that they fill, and shapeless ones by their number of ingredients. For each cell and item, a bitset has the group's patterns that accept the item there, in order of priority. A lookup intersects those, rarest item first, and a hint may miss in one of them. Shapeless candidates then go through bipartite matching. To find conflicts, each pattern is looked up as if it were a grid.
+Shaped patterns are trimmed, mirrored and grouped by the cells that they fill, and shapeless ones by their number of ingredients. Items are sorted into at most 128 kinds, by which of the book's common ingredients take them. For each cell and kind, a bitset has the group's patterns that accept it there, in order of priority. A lookup intersects those, and a hint may miss in one of them. A rare ingredient's bitset would be nearly empty, so it has a short list of patterns instead. Shapeless candidates then go through bipartite matching. To find conflicts, each pattern is looked up in bitsets of the others, 512 at a time.
 
-These times are for 50,000 made-up recipes over 20,000 items and 500 classes, on one core of a Xeon server. To repeat them, run `stet build bench/main.stet -o tmp/bench && tmp/bench 50000 3`.
+## Speed
+These times are for a made-up game of 50,000 recipes over 20,000 items and 500 classes, nearly all for a 3 by 3 grid, whose players lay out recipes one item at a time. They're from a shared Xeon server, where they vary by half or more. To repeat them, run `stet build bench/load.stet -o tmp/load && tmp/load 5`.
 
-| | 3 by 3 | 9 by 9 |
+| | In all | Each |
 |-|-|-|
-| Compiling | 0.2 s | 0.9 s |
-| `craft`: median, and 99th percentile | 2 µs, 10 µs | 7 µs, 25 µs |
-| First ten `hints` | 9 µs, 50 µs | 15 µs, 200 µs |
-| All `hints` | 10 µs, 200 µs | 15 µs, 200 µs |
-| All `conflicts` | 0.2 s | 0.7 s |
+| Compiling | 30 ms | |
+| All 46,000 `conflicts` | 30 ms on four cores, 70 ms on one | |
+| `craft`, for 2,000,000 grids | 340 ms | 0.17 µs |
+| First ten `hints`, for 200,000 | 230 ms | 1.2 µs |
+| All `hints`, for 20,000 | 70 ms | 3.6 µs |
 
-Recipes with no rare item take about five times as long to craft. Conflicts can take minutes if nearly every recipe has a class of all items, since the bitsets then rule out few of the shapeless ones.
+That book takes under 10 MB, and listing its conflicts about as much again.
+
+Other books are slower:
+- If item numbers are far apart, and not counted up from near 0, a craft takes up to twice as long.
+- If hundreds of items are each fairly popular, a craft takes about 1 µs and ten hints 15 µs. If all 50,000 recipes are also for a 9 by 9 grid, those are 8 µs and 60 µs. bench/main.stet times such books.
+- Conflicts take seconds or more if thousands of shapeless recipes each have a class of all items, since the bitsets then rule out few of them.
 
 ## What's proved
 These hold for every call that returns:
-- When items are paired with a shapeless recipe's ingredients, no item goes to two ingredients, and each goes to one that accepts it. That the pairing is as large as possible is only tested.
 - Recipes are ranked by priority, and then by their order in the list. That a search returns the best-ranked match is only tested.
-- The item chosen for two ingredients in a conflict's example does for both, and one is found whenever there is one. Putting those items together into a grid is only tested.
+- When a shapeless recipe or its grid has more than 16 ingredients or items, the matcher that pairs them gives no item to two ingredients, and gives each only to one that passed the test of fitting. That test, and that the pairing is as large as possible, are only tested. Smaller recipes, which include all for a 3 by 3 grid, use a faster matcher. It isn't proved, and is tested to make the same pairs.
+- `Classes.common_item` returns an item that does for both ingredients, and finds one whenever there is one. A conflict's example is made by a faster version, which is only tested to choose the same item.
 
-The rest is tested against a slow, plain matcher (tests/plain.tests), on random books and on one of 30,000 recipes: that the product is right, that moving an arrangement never changes it, that every hint works and none is missing, and that every conflict is real and none is missing. Indexes and sums that aren't proved safe are checked at run time.
+The rest is tested against a slow, plain matcher (tests/plain.tests), on random books and on one of 30,000 recipes: that the product is right, that moving an arrangement never changes it, that every hint works and none is missing, and that every conflict is real and none is missing. Where several hints or examples would be right, tests/answers.tests checks that the same one is still chosen. Indexes and sums that aren't proved safe are checked at run time.
