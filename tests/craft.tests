@@ -109,3 +109,62 @@ test "moving an arrangement never changes its product" (seed: u32) {
     }
   }
 }
+
+// Returns every grid of this size that has the original's arrangement somewhere on it.
+fn placements(original: Grid, width: Size, height: Size) -> List<Grid> {
+  filled = all_cells(original).filter(cell => original.get(cell) is not none)
+  first = filled.first() else return [Grid.new(width, height)]
+  all_cells(Grid.new(width, height)).filter_map(target => {
+    var moved = Grid.new(width, height)
+    for cell in filled {
+      place = Cell { x: cell.x - first.x + target.x, y: cell.y - first.y + target.y }
+      if not moved.contains(place) { return none }
+      moved.set(place, original.get(cell))
+    }
+
+    some(moved)
+  })
+}
+
+// A grid of up to 3 by 3 is stored and searched in another way than a larger one.
+test "an arrangement has one product, wherever it is on a grid of any size" (seed: u32) {
+  set_time_limit(120s)
+  var rng = random.new(seed)
+  model = any_model(edit rng, 30, max_side: 2 + rng.below(2))
+  book = compiled(model)
+  for _ in 0..10 {
+    original = any_grid(edit rng, model)
+    expected = model.craft(original)
+    for size in 0..16 {
+      for moved in placements(original, 1 + size % 4, 1 + size / 4) {
+        expect book.craft(moved) == expected
+      }
+    }
+  }
+}
+
+// Returns a 3 by 3 picture that has the letters in order, in the cells that the mask's bits pick.
+fn picture_of(mask: Int, letters: Str) -> Text {
+  var picture = "", used = 0
+  for at in 0..9 {
+    if at == 3 or at == 6 { picture.add("/") }
+    is_filled = ((mask >> at) & 1) == 1
+    picture.add(if is_filled { letters[used..used + 1] } else { "." })
+    used += Int(is_filled)
+  }
+
+  picture
+}
+
+test "each of the 400 shapes is told from the others, wherever it is on a 3 by 3 grid" {
+  set_time_limit(120s)
+  letters = each("ooooooooo", "abcdefghi")
+  masks = List.filled_by(511, n => n + 1)
+  book = book_of(masks.map(mask => Pattern.unmirrored(rows(picture_of(mask, letters)))))
+  pictures = masks.map(mask => grid(picture_of(mask, letters)))
+  for picture in pictures {
+    // Each position of a shape was declared as a recipe, so the first of those wins.
+    places = placements(picture, 3, 3)
+    expect book.craft(picture)?.recipe == pictures.find_where(other => places.has(other))
+  }
+}
