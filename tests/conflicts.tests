@@ -1,5 +1,6 @@
 import crafting { Book, Conflict, Grid, Item, Pattern, Recipe }
 import random
+import ./judge { Judge }
 import ./pictures { book_of, classes, grid, rows, shapeless }
 import ./plain { Model, all_cells }
 import ./worlds { any_grid, any_model, compiled, items }
@@ -51,7 +52,9 @@ test "a search for conflicts can be stopped" {
 // Returns the reported pairs, after checking each one's grid and winner.
 fn checked_conflicts(model: Model) -> Set<(Int, Int)> {
   var pairs = Set<(Int, Int)>()
-  for conflict in compiled(model).conflicts() {
+  conflicts = compiled(model).conflicts()
+  Judge.new(model).check_conflicts(conflicts)
+  for conflict in conflicts {
     (winner, loser) = (conflict.winner, conflict.loser)
     expect model.accepts(winner, conflict.grid) and model.accepts(loser, conflict.grid)
     expect conflict.grid.width <= 3 and conflict.grid.height <= 3

@@ -1,5 +1,6 @@
 import crafting { Cell, Change, Grid, Hint, Item, Pattern }
 import random
+import ./judge { Judge }
 import ./pictures { book_of, grid, ingredient, rows, shapeless }
 import ./plain { Model, all_cells, changed, works }
 import ./worlds { any_grid, any_model, compiled, items }
@@ -70,9 +71,16 @@ test "every hint works, and none is left out" (seed: u32, is_crowded: Bool) {
   set_time_limit(120s)
   var rng = random.new(seed)
   model = if is_crowded { any_model(edit rng, 60, max_side: 2) } else { any_model(edit rng, 20) }
-  book = compiled(model)
+  (book, judge) = (compiled(model), Judge.new(model))
   for _ in 0..8 {
     arranged = any_grid(edit rng, model)
+
+    // Large books have only the judge, so here it has to agree with the plain matcher.
+    judge.check_grid(book, arranged)
+    for recipe in 0..model.recipes.size {
+      expect judge.accepts(recipe, arranged) == model.accepts(recipe, arranged)
+    }
+
     found = book.hints(arranged)
     expect found.map(hint => Int(hint.recipe)) == one_item_away(model, arranged)
     for hint in found {

@@ -3,6 +3,7 @@
 import crafting { Book, Class, Classes, Grid, Ingredient, Item, Match, Pattern, Recipe }
 import random
 import ../bench/modpack { Modpack }
+import ./judge { Judge }
 import ./plain { Model, all_cells }
 
 fn model_of(pack: Modpack) -> Model {
@@ -24,16 +25,21 @@ test "a modpack's answers agree with the plain matcher" {
   var rng = random.new(7)
   pack = Modpack.new(edit rng, recipe_count, side)
   (book, model) = (Book.new(pack.recipes, pack.classes), model_of(pack))
+  judge = Judge.new(model)
   for recipe in 0..20 {
     var grid = pack.grid_for(edit rng, recipe)
     expect book.craft(grid) is not none and book.craft(grid) == model.craft(grid)
+    judge.check_grid(book, grid)
 
     filled = all_cells(grid).filter(cell => grid.get(cell) is not none)
     grid.set(filled[rng.below(filled.size)], none)
     expect book.hints(grid).any(hint => hint.recipe == recipe)
+    judge.check_grid(book, grid)
   }
 
-  for conflict in book.conflicts() {
+  conflicts = book.conflicts()
+  judge.check_conflicts(conflicts)
+  for conflict in conflicts {
     expect model.accepts(conflict.winner, conflict.grid)
       and model.accepts(conflict.loser, conflict.grid)
   }
