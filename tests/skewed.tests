@@ -6,12 +6,19 @@ import random { Rng }
 import ./plain { Model, all_cells }
 import ./worlds { any_placement }
 
-pub data World { model: Model, items: List<Item>, max_side: Int, skew: Int }
+pub data World {
+  model: Model = Model { recipes: [], classes: Map() },
+  items: List<Item>,
+  min_side: Int = 1,
+  max_side: Int,
+  skew: Int,
+  // The most different ingredients that a new pattern has.
+  max_palette: Int = 4,
+}
 
 pub fn any_world(edit rng: Rng, recipe_count: Int) -> World {
   spacing = one_of(edit rng, [1, 1, 1 << 16, 9_999_991])
   var world = World {
-    model: Model { recipes: [], classes: Map() },
     items: List.filled_by(one_of(edit rng, [4, 12, 60, 400]), n => Item(u32(n * spacing))),
     max_side: one_of(edit rng, [2, 3, 3, 4]),
     skew: one_of(edit rng, [1, 2, 4]),
@@ -23,14 +30,18 @@ pub fn any_world(edit rng: Rng, recipe_count: Int) -> World {
     world.model.classes[Class(u32(class))] = if class == 1 { world.items } else { members }
   }
 
-  while world.model.recipes.size < recipe_count {
-    pattern = world.any_pattern(edit rng)
-    if pattern.ingredients().is_empty() { continue }
-    product = world.any_item(edit rng)
-    world.model.recipes.push(Recipe { product, pattern, priority: rng.below(2) })
-  }
-
+  world.add_recipes(edit rng, recipe_count)
   world
+}
+
+// Adds recipes until there are this many.
+pub fn World.add_recipes(edit self, edit rng: Rng, count: Int) {
+  while @model.recipes.size < count {
+    pattern = @any_pattern(edit rng)
+    if pattern.ingredients().is_empty() { continue }
+    product = @any_item(edit rng)
+    @model.recipes.push(Recipe { product, pattern, priority: rng.below(2) })
+  }
 }
 
 fn one_of(edit rng: Rng, choices: [Int]) -> Int { choices[rng.below(choices.size)] }
@@ -48,6 +59,8 @@ fn World.any_ingredient(self, edit rng: Rng) -> Ingredient {
   :class(Class(u32(@mostly_low(edit rng, @model.classes.size))))
 }
 
+fn World.any_side(self, edit rng: Rng) -> Int { @min_side + rng.below(@max_side - @min_side + 1) }
+
 // Many patterns are variations on an earlier one, so that even rare ingredients have rivals.
 fn World.any_pattern(self, edit rng: Rng) -> Pattern {
   var rows = List<List<Ingredient?>>()
@@ -60,9 +73,9 @@ fn World.any_pattern(self, edit rng: Rng) -> Pattern {
     edit row = rows[rng.below(rows.size)]
     if rng.chance(0.7) { row[rng.below(row.size)] = @any_ingredient(edit rng) }
   } else {
-    palette = List.filled_by(1 + rng.below(4), _ => @any_ingredient(edit rng))
-    width = 1 + rng.below(@max_side)
-    for _ in 0..=rng.below(@max_side) {
+    palette = List.filled_by(1 + rng.below(@max_palette), _ => @any_ingredient(edit rng))
+    width = @any_side(edit rng)
+    for _ in 0..@any_side(edit rng) {
       rows.push(List.filled_by(width, _ => if rng.chance(0.8) {
         rng.choice(palette)
       } else {
@@ -88,4 +101,15 @@ pub fn World.any_grid(self, edit rng: Rng) -> Grid {
   }
 
   grid
+}
+
+// Returns a grid that the recipe accepts.
+pub fn World.grid_for(self, edit rng: Rng, recipe: Int) -> Grid {
+  rows: List<List<Ingredient?>> = match @model.recipes[recipe].pattern {
+    :shaped(same) | :unmirrored(same) => same
+    :shapeless(wanted) =>
+      rng.sample(wanted, wanted.size).chunks(@max_side).map(row => row.map(cell => some(cell)))
+  }
+
+  Grid.of_rows(rows.map(row => row.map(cell => rng.choice(@model.items_for(try cell)))))
 }

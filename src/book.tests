@@ -1,0 +1,94 @@
+// Compares the answers of odd books with the judge's. Each test first looks inside its book, to see
+// that it really has what makes it odd.
+
+import random { Rng }
+import ../tests/judge { Judge }
+import ../tests/odd
+import ../tests/skewed { World }
+import ../tests/worlds { compiled }
+import ./grid { frame_of, occupied }
+import ./kinds { max_kinds }
+
+// How many books of each sort are tried.
+const book_count = 4
+
+fn any_grids(edit rng: Rng, world: World, count: Int) -> List<Grid> {
+  List.filled_by(count, _ => world.any_grid(edit rng))
+}
+
+fn check_answers(world: World, book: Book, grids: [Grid]) {
+  (judge, all) = (Judge.new(world.model), book.conflicts())
+  judge.check_conflicts(all)
+  for grid in grids { judge.check_grid(book, grid) }
+
+  // Few random grids are accepted by several recipes, but every example is.
+  for at in 0..all.size by all.size / 10 + 1 { judge.check_grid(book, all[at].grid) }
+}
+
+fn Book.largest_group(self, is_shapeless: Bool) -> Int {
+  var counts = List.filled(@index.patterns.shapes.count(), 0)
+  @index.patterns.each((_, shape, _) => {
+    counts[shape] += Int(@index.patterns.shapes.is_shapeless(shape) == is_shapeless)
+  })
+
+  counts.max() else 0
+}
+
+fn Book.anchor_count(self, grid: Grid) -> Int {
+  count = @index.arrange(occupied(grid).1, placed => placed.anchors.size)
+  frame = frame_of(grid) else return count
+  @index.arrange_frame(frame, frame.filled.count_ones(), placed => placed.anchors.size) else count
+}
+
+test "a book with several blocks of one shape" {
+  set_time_limit(120s)
+  var rng = random.new(each(0..book_count))
+  world = odd.crowded_world(edit rng)
+  book = compiled(world.model)
+  expect book.largest_group(is_shapeless: false) > 1024
+  expect book.largest_group(is_shapeless: true) > 512
+  check_answers(world, book, any_grids(edit rng, world, 20))
+}
+
+test "a book with more shapes than there are tags" {
+  set_time_limit(120s)
+  var rng = random.new(each(0..book_count))
+  world = odd.many_shapes_world(edit rng)
+  book = compiled(world.model)
+  expect book.index.patterns.shapes.count() > 1024
+  check_answers(world, book, any_grids(edit rng, world, 60))
+}
+
+test "grids with more anchors than are screened at once" {
+  set_time_limit(120s)
+  var rng = random.new(each(0..book_count))
+  (side, classes_per_item) = each((3, 8), (4, 8), (3, 30))
+  world = odd.many_classes_world(edit rng, side, classes_per_item)
+  book = compiled(world.model)
+  grids =
+    List.filled_by(100, recipe => world.grid_for(edit rng, recipe)) + any_grids(edit rng, world, 20)
+  expect grids.any(grid => book.anchor_count(grid) > 64)
+  check_answers(world, book, grids)
+}
+
+test "a book that runs out of kinds" {
+  set_time_limit(120s)
+  var rng = random.new(each(0..book_count))
+  world = odd.many_kinds_world(edit rng)
+  book = compiled(world.model)
+  ids = List.filled_by(book.index.patterns.numbering.count(), id => u32(id))
+  expect ids.any(id => book.index.profiles.summary(book.index.profiles.of(id)).0 == max_kinds - 1)
+  check_answers(world, book, any_grids(edit rng, world, 40))
+}
+
+test "a book of shapeless recipes with over 16 ingredients" {
+  set_time_limit(120s)
+  var rng = random.new(each(0..book_count))
+  world = odd.large_recipes_world(edit rng)
+  (book, recipes) = (compiled(world.model), world.model.recipes)
+  large = recipes.map(it => it.pattern is :shapeless(wanted) and wanted.size > 16)
+  grids = any_grids(edit rng, world, 60)
+  expect book.conflicts().any(conflict => large[conflict.winner] and large[conflict.loser])
+  expect grids.any(grid => book.hints(grid).any(hint => large[hint.recipe]))
+  check_answers(world, book, grids)
+}
