@@ -4,6 +4,7 @@ import crafting { Conflict, Grid, Item }
 import random
 import ../bench/digest { Digest }
 import ../bench/game { Game, replay }
+import ./judge { Judge }
 import ./plain { Model, all_cells, changed, works }
 import ./skewed { any_world }
 import ./worlds { compiled }
@@ -48,7 +49,8 @@ test "a book of common and rare ingredients agrees with the plain matcher" (seed
 }
 
 // Where several hints or examples would be right, the plain matcher takes any. These digests are
-// from the package's first version, and show that it still chooses the same ones.
+// from the package's first version, and show that it still chooses the same ones. That the
+// answers are right is the judge's job, here and in large.tests, so it doesn't rest on a digest.
 test "random books get the answers that they always have" {
   set_time_limit(120s)
   (recipe_count, book_count, expected) =
@@ -56,10 +58,12 @@ test "random books get the answers that they always have" {
   var rng = random.new(recipe_count), answers = Digest {}
   for _ in 0..book_count {
     world = any_world(edit rng, recipe_count)
-    book = compiled(world.model)
+    (book, judge) = (compiled(world.model), Judge.new(world.model))
+    judge.check_conflicts(book.conflicts())
     answers.add_conflicts(book.conflicts())
     for _ in 0..100 {
       grid = world.any_grid(edit rng)
+      judge.check_grid(book, grid)
       answers.add_match(book.craft(grid))
       answers.add_hints(book.hints(grid, limit: 3))
       answers.add_hints(book.hints(grid))

@@ -2,21 +2,22 @@
 
 import crafting { Book, Class, Classes, Grid, Ingredient, Item, Match, Pattern, Recipe }
 import random
+import ../bench/game { Game, replay }
 import ../bench/modpack { Modpack }
 import ./judge { Judge }
 import ./plain { Model, all_cells }
 
-fn model_of(pack: Modpack) -> Model {
+fn model_of(recipes: [Recipe], declared: Classes) -> Model {
   var classes = Map<Class, List<Item>>()
-  for recipe in pack.recipes {
+  for recipe in recipes {
     for ingredient in recipe.pattern.ingredients() {
       if ingredient is :class(class) and not classes.has(class) {
-        classes[class] = pack.classes.items_for(ingredient)
+        classes[class] = declared.items_for(ingredient)
       }
     }
   }
 
-  Model { recipes: pack.recipes, classes }
+  Model { recipes, classes }
 }
 
 test "a modpack's answers agree with the plain matcher" {
@@ -24,7 +25,7 @@ test "a modpack's answers agree with the plain matcher" {
   (recipe_count, side) = each((30_000, 3), (1_000, 9))
   var rng = random.new(7)
   pack = Modpack.new(edit rng, recipe_count, side)
-  (book, model) = (Book.new(pack.recipes, pack.classes), model_of(pack))
+  (book, model) = (Book.new(pack.recipes, pack.classes), model_of(pack.recipes, pack.classes))
   judge = Judge.new(model)
   for recipe in 0..20 {
     var grid = pack.grid_for(edit rng, recipe)
@@ -43,6 +44,17 @@ test "a modpack's answers agree with the plain matcher" {
     expect model.accepts(conflict.winner, conflict.grid)
       and model.accepts(conflict.loser, conflict.grid)
   }
+}
+
+// These are the games that answers.tests takes digests of.
+test "a large game's answers agree with the judge" {
+  set_time_limit(120s)
+  var rng = random.new(3)
+  made_up = Game.new(edit rng, 20_000, is_scattered: each(false, true))
+  book = Book.new(made_up.recipes, made_up.classes)
+  judge = Judge.new(model_of(made_up.recipes, made_up.classes))
+  judge.check_conflicts(book.conflicts())
+  replay(made_up.any_moves(edit rng, 150), grid => judge.check_grid(book, grid))
 }
 
 // Recipes n and n + 5,000 both take item n, and anything from a large class.
