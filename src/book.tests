@@ -6,7 +6,8 @@ import ../tests/judge { Judge }
 import ../tests/odd
 import ../tests/skewed { World }
 import ../tests/worlds { compiled }
-import ./grid { frame_of, occupied }
+import ./grid { Item, frame_of, occupied }
+import ./ingredients { Ingredient }
 import ./kinds { max_kinds }
 
 // How many books of each sort are tried.
@@ -57,6 +58,24 @@ test "a book with more shapes than there are tags" {
   book = compiled(world.model)
   expect book.index.patterns.shapes.count() > 1024
   check_answers(world, book, any_grids(edit rng, world, 60))
+}
+
+// Recipes n and n + 1,024 have the same two rare items and the same tag, in different shapes.
+test "a shape isn't mistaken for another that has the same tag" {
+  set_time_limit(120s)
+  pictures = List.filled_by(1100, n => {
+    var rows = List.filled(2 + n / 40, List<Item?>())
+    rows[0].push(Item(u32(n % 1024)))
+    rows[1 + n / 40] = List<Item?>.filled(n % 40, none) + [some(Item(u32(2000 + n % 1024)))]
+    rows
+  })
+
+  book = Book.new(pictures.map(rows => Recipe {
+    product: 0,
+    pattern: :unmirrored(rows.map(row => row.map(cell => cell.map(item => Ingredient.item(item))))),
+  }))
+
+  for n, rows in pictures { expect book.craft(Grid.of_rows(rows))?.recipe == n }
 }
 
 test "grids with more anchors than are screened at once" {
