@@ -27,11 +27,34 @@ pub type Grid {
   frame: Frame = Frame {},
   large: Box<List<Item?>>? = none,
 }
+  // A large grid has exactly width times height cells.
+  claim if @large is some(contents) { contents.value.size == @width * @height }
+  claim (@large is none) == (@width <= frame_side and @height <= frame_side)
+  // The frame has no item beyond a small grid's edge, and no trace of one that was taken out.
+  claim every at in 0..frame_size {
+    if has_bit(@frame.filled, at) {
+      @large is none and at % frame_side < @width and at / frame_side < @height
+    } else {
+      @frame.items[at] == Item(0)
+    }
+  }
 
 pub Grid is Equal
 
+// What a cell holds. There's nothing beyond the grid's edges.
+pub spec fn Grid.at(self, x: Int, y: Int) -> Item? {
+  if not (0 <= x < @width and 0 <= y < @height) { return none }
+  if @large is some(contents) { return contents.value[y * @width + x] }
+  if has_bit(@frame.filled, y * frame_side + x) { @frame.items[y * frame_side + x] } else { none }
+}
+
 // Returns an empty grid.
 pub fn Grid.new(width: Size, height: Size) -> Grid {
+  claim result.width == width and result.height == height
+  claim every y in 0..height {
+    every x in 0..width { result.at(x, y) is none }
+  }
+
   if width <= frame_side and height <= frame_side { return Grid { width, height } }
   Grid { width, height, large: Box.of(List<Item?>.filled(width * height, none)) }
 }
@@ -52,6 +75,8 @@ pub fn Grid.contains(self, cell: Cell) -> Bool { 0 <= cell.x < @width and 0 <= c
 pub fn Grid.get(self, cell: Cell) -> Item? {
   require @contains(cell)
 
+  claim result == @at(cell.x, cell.y)
+
   if @large is some(contents) { return contents.value[cell.y * @width + cell.x] }
   at = cell.y * frame_side + cell.x
   if ((@frame.filled >> at) & 1) == 1 { @frame.items[at] } else { none }
@@ -60,6 +85,13 @@ pub fn Grid.get(self, cell: Cell) -> Item? {
 // Puts an item in a cell, or empties the cell if given none.
 pub fn Grid.set(edit self, cell: Cell, item: Item?) {
   require @contains(cell)
+
+  claim @width == old @width and @height == old @height
+  claim every y in 0..@height {
+    every x in 0..@width {
+      @at(x, y) == if x == cell.x and y == cell.y { item } else { (old self).at(x, y) }
+    }
+  }
 
   if edit @large is some(contents) {
     contents.value[cell.y * @width + cell.x] = item
@@ -90,22 +122,57 @@ pub fn first_empty_cell(grid: Grid) -> Cell? {
   Cell { x: at % grid.width, y: at / grid.width }
 }
 
+// The grid has each of these items in its cell, and nothing else.
+pub spec fn Grid.holds(self, cells: [Cell], items: [Item]) -> Bool {
+  cells.size == items.size
+    and (every at, cell in cells { @at(cell.x, cell.y) == items[at] })
+    and every y in 0..@height {
+      every x in 0..@width {
+        @at(x, y) is none or any cell in cells { cell.x == x and cell.y == y }
+      }
+    }
+}
+
+pub spec fn comes_before(a: Cell, b: Cell) -> Bool { a.y < b.y or (a.y == b.y and a.x < b.x) }
+
+pub spec fn in_reading_order(cells: [Cell]) -> Bool {
+  every later in 0..cells.size {
+    every earlier in 0..later { comes_before(cells[earlier], cells[later]) }
+  }
+}
+
 // Returns the cells that hold an item, in reading order, and the item in each.
 pub fn occupied(grid: Grid) -> (List<Cell>, List<Item>) {
-  contents = grid.large else {
-    filled = frame_cells.filter(cell => grid.contains(cell) and grid.get(cell) is not none)
-    return (filled, filled.filter_map(cell => grid.get(cell)))
-  }
+  claim grid.holds(result.0, result.1) and in_reading_order(result.0)
+
+  contents = grid.large else return occupied_in_frame(grid)
 
   // An empty cell is written too, and then overwritten, which saves an unpredictable branch.
   room = contents.value.count(item => item is not none) + 1
   var cells = List.filled(room, Cell { x: 0, y: 0 }), items = List.filled(room, Item(0))
   var count = 0
   for y in 0..grid.height {
-    if count == room - 1 { break }
+    invariant cells.size == room and items.size == room and 0 <= count < room
+    invariant count == contents.value[..y * grid.width].count(item => item is not none)
+    invariant grid.is_listed_before(0, y, cells, items, count)
+
+    if count == room - 1 {
+      prove contents.value[y * grid.width..].count(item => item is not none) == 0
+      prove every later in y..grid.height {
+        every x in 0..grid.width { grid.at(x, later) is none }
+      }
+
+      break
+    }
+
     row = contents.value.chunk(y, grid.width)
+    prove every x in 0..grid.width { row[x] == grid.at(x, y) }
     if row.all(item => item is none) { continue }
     for x, item in row {
+      invariant cells.size == room and items.size == room and 0 <= count < room
+      invariant count == contents.value[..y * grid.width + x].count(item => item is not none)
+      invariant grid.is_listed_before(x, y, cells, items, count)
+
       cells[count] = Cell { x, y }
       items[count] = item else Item(0)
       count += Int(item is not none)
@@ -117,8 +184,54 @@ pub fn occupied(grid: Grid) -> (List<Cell>, List<Item>) {
   (cells, items)
 }
 
+fn occupied_in_frame(grid: Grid) -> (List<Cell>, List<Item>) {
+  claim grid.holds(result.0, result.1) and in_reading_order(result.0)
+
+  var cells = List<Cell>(), items = List<Item>()
+  for y in 0..grid.height {
+    invariant cells.size == items.size and grid.is_listed_before(0, y, cells, items, cells.size)
+
+    for x in 0..grid.width {
+      invariant cells.size == items.size and grid.is_listed_before(x, y, cells, items, cells.size)
+
+      items.push(grid.get(Cell { x, y }) else continue)
+      cells.push(Cell { x, y })
+    }
+  }
+
+  (cells, items)
+}
+
+// The first `count` of these are the items that come before a cell, in reading order.
+spec fn Grid.is_listed_before(
+  self,
+  end_x: Int,
+  end_y: Int,
+  cells: [Cell],
+  items: [Item],
+  count: Int,
+) -> Bool {
+  0 <= count <= min(cells.size, items.size)
+    and (every at in 0..count {
+      cell = cells[at]
+      @at(cell.x, cell.y) == items[at] and (cell.y < end_y or (cell.y == end_y and cell.x < end_x))
+    })
+    and (every later in 0..count {
+      every earlier in 0..later { comes_before(cells[earlier], cells[later]) }
+    })
+    and every y in 0..@height {
+      every x in 0..@width {
+        if @at(x, y) is not none and (y < end_y or (y == end_y and x < end_x)) {
+          any at in 0..count { cells[at].x == x and cells[at].y == y }
+        }
+      }
+    }
+}
+
 // Returns the smallest grid that has each item in its cell.
 pub fn smallest_grid(cells: [Cell], items: [Item]) -> Grid {
+  claim if in_reading_order(cells) and cells.size == items.size { result.holds(cells, items) }
+
   var width = 0, height = 0
   for cell in cells {
     (width, height) = (max(width, cell.x + 1), max(height, cell.y + 1))
