@@ -9,7 +9,7 @@ import ./lists { Lists }
 import ./numbering { Id }
 import ./ones { ones }
 import ./overlaps { Overlaps }
-import ./pairing { pair_up }
+import ./pairing { Pairing, pair_up }
 import ./patterns { PatternId, Patterns }
 import ./shapes { Shape }
 
@@ -94,9 +94,12 @@ fn with_example(
   items.clear()
   items.grow_by(size, Item(0))
   if patterns.shapes.is_shapeless(patterns.shape(meeting.rival)) {
-    _ = pair_slots(overlaps, slots, others, (slot, other) => {
-      items[slot] = common_item(patterns, overlaps, slots[slot], others[other])
-    })
+    pairing =
+      pair_slots(overlaps, slots, others, is_listed: true) else panic("the search paired them")
+    for slot, other in pairing.listed {
+      partner = other else panic("every slot has a partner")
+      items[slot] = common_item(patterns, overlaps, slots[slot], others[partner])
+    }
   } else {
     for slot, id in slots {
       items[slot] = common_item(patterns, overlaps, id, others[slot])
@@ -110,16 +113,20 @@ fn with_example(
   }
 }
 
-// Visits pairs of slots that overlap, if every slot can have a partner, and returns whether it can.
-fn pair_slots(overlaps: Overlaps, slots: [Id], others: [Id], visit: fn(Int, Int)) -> Bool {
-  pairing = pair_up(
+// Gives every slot a partner that it overlaps, if that can be done.
+inline fn pair_slots(
+  overlaps: Overlaps,
+  slots: [Id],
+  others: [Id],
+  is_listed: Bool = false,
+) -> Pairing? {
+  pair_up(
     slots.size,
     others.size,
     0,
     (slot, other) => overlaps.meet(slots[slot], others[other]),
-    visit,
+    is_listed,
   )
-  pairing is not none
 }
 
 fn common_item(patterns: Patterns, overlaps: Overlaps, a: Id, b: Id) -> Item {
@@ -208,7 +215,7 @@ fn Search.run<E>(self, block: Block, edit tables: Tables, visit: fn(Meeting) fai
       for bit in ones(bits) {
         rival = members[64 * word + bit]
         is_conflict = if is_shapeless {
-          pair_slots(@overlaps, slots, @patterns.slots(rival.pattern, size), (_, _) => {})
+          pair_slots(@overlaps, slots, @patterns.slots(rival.pattern, size)) is not none
         } else {
           @is_first_meeting(probe.member, rival, size)
         }

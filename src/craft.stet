@@ -135,7 +135,6 @@ simd fn fits_in_any_order(index: Index, pattern: PatternId, placed: Arrangement)
     slots.size,
     0,
     (slot, at) => index.profiles.accepts(slots[slot], placed.items[at].item),
-    (_, _) => {},
   )
 
   pairing is not none

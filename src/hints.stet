@@ -389,7 +389,6 @@ inline fn Query.leftovers(
     item_count,
     size - pairs,
     (slot, at) => @index.profiles.accepts(slots[slot], @placed.items[at].item),
-    (_, _) => {},
   )
 
   if pairing.count != pairs { return none }

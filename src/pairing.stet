@@ -6,45 +6,91 @@ import ./ones { ones }
 const mask_size = 16
 
 // How many pairs were made, and the first slot and item that were left without a partner.
-pub data Pairing { count: Int, unmet: Size?, unused: Size? }
+pub data Pairing {
+  count: Int,
+  unmet: Size?,
+  unused: Size?,
+  // Each slot's item. Most callers have no use for the list, so they have to ask for it.
+  item_of: ProofOnly<List<Size?>>,
+  listed: List<Size?>,
+}
 
-// Pairs as many slots with items as possible, and visits each pair. It gives up, and returns none,
-// if more than `spare` slots would be left over. Both closures take a slot and an item.
+// Each slot that has an item has one that fits it, and no item is in two slots.
+pub spec fn is_pairing(item_of: [Size?], item_count: Int, fits: pure fn(Int, Int) -> Bool) -> Bool {
+  every slot: Size {
+    if slot < item_of.size and item_of[slot] is some(item) {
+      item < item_count and fits(slot, item) and every other in 0..slot { item_of[other] != item }
+    }
+  }
+}
+
+// Pairs as many slots with items as possible. It gives up, and returns none, if more than `spare`
+// slots would be left over. `fits` takes a slot and an item.
 pub inline fn pair_up(
   slot_count: Size,
   item_count: Size,
-  spare: Int,
+  spare: Size,
   fits: pure fn(Int, Int) -> Bool,
-  visit: fn(Int, Int),
+  is_listed: Bool = false,
 ) -> Pairing? {
+  // One item never satisfies two ingredients.
+  claim if result is some(pairing) { is_pairing(pairing.item_of, item_count, fits) }
+  claim if result is some(pairing) { pairing.is_for(slot_count, spare, is_listed) }
+
   if max(slot_count, item_count) > mask_size {
-    return pair_many(slot_count, item_count, spare, fits, visit)
+    return pair_many(slot_count, item_count, spare, fits, is_listed)
   }
 
-  var masks = Masks { free: (u32(1) << item_count) - 1 }, unmet: u32 = 0
+  var masks = Masks.new(slot_count, item_count), unmet: Size? = none, unmet_count = 0
   for slot in 0..slot_count {
+    invariant masks.agree(slot_count, item_count) and 0 <= unmet_count <= spare
+    invariant every later in slot..slot_count { masks.item_of[later] is none }
+    invariant masks.item_of.count(item => item is not none) == slot - unmet_count
+    invariant every earlier in 0..slot {
+      every item in 0..mask_size {
+        has_bit(masks.fitting[earlier], item) == (item < item_count and fits(earlier, item))
+      }
+    }
+
     var fitting: u32 = 0
-    for item in 0..item_count { fitting |= u32(Int(fits(slot, item))) << item }
-    masks.fitting[slot] = u16(fitting)
-    if (fitting & masks.free) != 0 {
-      item = (fitting & masks.free).trailing_zeros()
-      masks.slot_of[item] = u8(slot)
-      masks.free ^= u32(1) << item
-    } else if fitting == 0 or not masks.make_room(slot) {
-      unmet |= u32(1) << slot
-      if unmet.count_ones() > spare { return none }
+    for item in 0..item_count {
+      invariant every other in 0..32 {
+        has_bit(fitting, other) == (other < item and fits(slot, other))
+      }
+
+      fitting = with_bit(fitting, item, fits(slot, item))
+    }
+
+    if not masks.place(slot, u16(fitting), proof_only(item_count)) {
+      unmet = unmet else slot
+      unmet_count += 1
+      if unmet_count > spare { return none }
     }
   }
 
-  for item in 0..item_count {
-    if ((masks.free >> item) & 1) == 0 { visit(masks.slot_of[item], item) }
+  Pairing {
+    count: slot_count - unmet_count,
+    unmet,
+    unused: if masks.free == 0 { none } else { masks.free.trailing_zeros() },
+    item_of: masks.item_of,
+    listed: if is_listed { masks.list(slot_count, item_count) } else { [] },
   }
-
-  Pairing { count: slot_count - unmet.count_ones(), unmet: first(unmet), unused: first(masks.free) }
 }
 
-fn first(mask: u32) -> Size? {
-  if mask == 0 { none } else { mask.trailing_zeros() }
+// The count is right, and leaves no more than `spare` of the slots without an item.
+pub spec fn Pairing.is_for(self, slot_count: Int, spare: Int, is_listed: Bool) -> Bool {
+  @item_of.size == slot_count
+    and @count == @item_of.count(item => item is not none)
+    and slot_count - @count <= spare
+    and (not is_listed or @listed == @item_of)
+}
+
+inline fn with_bit(mask: u32, at: Int, is_set: Bool) -> u32 {
+  claim every k in 0..32 {
+    has_bit(result, k) == (has_bit(mask, k) or (is_set and k == at))
+  }
+
+  mask | (u32(Int(is_set)) << at)
 }
 
 type Masks {
@@ -52,28 +98,179 @@ type Masks {
   free: u32,
   fitting: [u16; mask_size] = [0; mask_size],
   slot_of: [u8; mask_size] = [0; mask_size],
+  item_of: ProofOnly<List<Size?>>,
+}
+
+inline fn Masks.new(slot_count: Size, item_count: Size) -> Masks {
+  proved require max(slot_count, item_count) <= mask_size
+
+  claim result.agree(slot_count, item_count) and every item in result.item_of { item is none }
+
+  Masks {
+    free: (u32(1) << item_count) - 1,
+    item_of: proof_only(range_list(0, slot_count).map(_ => none)),
+  }
+}
+
+spec fn Masks.agree(self, slot_count: Int, item_count: Int) -> Bool {
+  @agree_but_for(-1, slot_count, item_count)
+}
+
+// The slots and the items say the same of each other, except for the item in `hole`.
+spec fn Masks.agree_but_for(self, hole: Int, slot_count: Int, item_count: Int) -> Bool {
+  @item_of.size == slot_count
+    and max(slot_count, item_count) <= mask_size
+    and (every item in 0..32 { item < item_count or not has_bit(@free, item) })
+    and (every slot in 0..mask_size {
+      every item in 0..mask_size { item < item_count or not has_bit(@fitting[slot], item) }
+    })
+    and (every slot, held in @item_of {
+      if held is some(item) {
+        item < item_count
+          and item != hole
+          and not has_bit(@free, item)
+          and @slot_of[item] == slot
+          and has_bit(@fitting[slot], item)
+      }
+    })
+    and every item in 0..item_count {
+      has_bit(@free, item) or item == hole or @item_of.get(@slot_of[item]) == some(some(item))
+    }
+}
+
+fn Masks.list(self, slot_count: Size, item_count: Size) -> List<Size?> {
+  proved require @agree(slot_count, item_count)
+
+  claim result == @item_of
+
+  var listed = List<Size?>.filled(slot_count, none)
+  for item in 0..item_count {
+    invariant listed.size == slot_count and every slot, held in @item_of {
+      listed[slot] == if held is some(earlier) and earlier < item { held } else { none }
+    }
+
+    if ((@free >> item) & 1) == 0 { listed[@slot_of[item]] = item }
+  }
+
+  listed
+}
+
+// Finds a slot one of the items that fit it, and returns whether it could.
+inline fn Masks.place(edit self, slot: Size, fitting: u16, item_count: ProofOnly<Size>) -> Bool {
+  proved require @can_place(slot, fitting, item_count)
+
+  claim @has_placed(old self, slot, item_count, result)
+  claim every other in 0..mask_size {
+    @fitting[other] == if other == slot { fitting } else { (old @fitting)[other] }
+  }
+
+  @fitting[slot] = fitting
+  if (fitting & @free) == 0 { return fitting != 0 and @make_room(slot, item_count) }
+
+  item = (fitting & @free).trailing_zeros()
+  prove has_bit(fitting, item) and has_bit(@free, item)
+  @claim_item(item)
+  @give(slot, item)
+  true
+}
+
+spec fn Masks.can_place(self, slot: Int, fitting: u16, item_count: Int) -> Bool {
+  @agree(@item_of.size, item_count)
+    and 0 <= slot < @item_of.size
+    and @item_of[slot] is none
+    and every item in 0..mask_size { item < item_count or not has_bit(fitting, item) }
+}
+
+// Other slots may have changed their items, but only this one has gained or lost any.
+spec fn Masks.has_placed(self, before: Masks, slot: Int, item_count: Int, is_placed: Bool) -> Bool {
+  @agree(before.item_of.size, item_count)
+    and @item_of.count(item => item is not none)
+      == before.item_of.count(item => item is not none) + Int(is_placed)
+    and every other, held in @item_of {
+      other == slot or (held is none) == (before.item_of[other] is none)
+    }
+}
+
+inline fn Masks.claim_item(edit self, item: Int) {
+  claim every k in 0..32 { has_bit(@free, k) == (has_bit(old @free, k) and k != item) }
+
+  @free &= ~(u32(1) << item)
+}
+
+inline fn Masks.give(edit self, slot: Size, item: Size) {
+  proved require slot < @item_of.size
+
+  @slot_of[item] = u8(slot)
+  @item_of = proof_only(@item_of.with_item_at(slot, some(item)))
+}
+
+// What a search for a chain has found: the slot that would take each item, the item that each slot
+// would let go of, and how soon each item was reached, counting from 1.
+type Chains {
+  start: Size,
+  wanted_by: [u8; mask_size] = [0; mask_size],
+  held_by: [u8; mask_size] = [0; mask_size],
+  order: ProofOnly<List<Size>> = proof_only(range_list(0, mask_size).map(_ => 0)),
+}
+
+// The slot is the start, or holds an item that was reached before `end`.
+spec fn Chains.reach(self, masks: Masks, slot: Int, end: Int) -> Bool {
+  0 <= slot < min(masks.item_of.size, mask_size)
+    and (slot == @start
+      or (masks.item_of[slot] == @held_by[slot] and 0 < (@order.get(@held_by[slot]) else 0) < end))
+}
+
+// From each item that was reached up to `last`, a chain of ever earlier ones leads to the start.
+spec fn Chains.lead_back(self, masks: Masks, last: Int) -> Bool {
+  @order.size == mask_size and every item in 0..mask_size {
+    if 0 < @order[item] <= last {
+      @reach(masks, @wanted_by[item], @order[item])
+        and has_bit(masks.fitting[@wanted_by[item]], item)
+    }
+  }
 }
 
 // Searches breadth first for a chain that starts at this slot and ends at a free item.
-fn Masks.make_room(edit self, start: Size) -> Bool {
-  var wanted_by = [u8(0); mask_size], held_by = [u8(0); mask_size], reached: u16 = 0
+fn Masks.make_room(edit self, start: Size, item_count: ProofOnly<Size>) -> Bool {
+  proved require start < mask_size and @can_place(start, @fitting[start], item_count)
+
+  claim @has_placed(old self, start, item_count, result) and @fitting == old @fitting
+
+  var chains = Chains { start }, reached: u16 = 0
   var queue = [u8(start); mask_size], next = 0, end = 1
   while next < end {
+    invariant identical(self, old self) and chains.start == start and 0 <= next <= end <= mask_size
+    invariant chains.lead_back(self, end)
+      and every at in 0..end { chains.reach(self, queue[at], end) }
+    invariant every item in 0..mask_size {
+      chains.order[item] < end and (chains.order[item] > 0) == has_bit(reached, item)
+    }
+
     slot = queue[next]
     next += 1
     for item in ones(@fitting[slot] & ~reached) {
-      wanted_by[item] = slot
-      if ((@free >> item) & 1) == 1 {
-        @free ^= u32(1) << item
-        var moved = item
-        loop {
-          @slot_of[moved] = wanted_by[moved]
-          if wanted_by[moved] == start { return true }
-          moved = held_by[wanted_by[moved]]
-        }
+      invariant identical(self, old self) and chains.start == start and next <= end <= mask_size
+      invariant chains.lead_back(self, end)
+        and every at in 0..end { chains.reach(self, queue[at], end) }
+      invariant chains.reach(self, slot, end)
+      invariant every k in 0..64 {
+        if has_bit(_rest.rest, k) { has_bit(@fitting[slot], k) and not has_bit(reached, k) }
       }
 
-      held_by[@slot_of[item]] = u8(item)
+      invariant every k in 0..mask_size {
+        chains.order[k] < end
+          and (chains.order[k] > 0)
+            == (has_bit(reached, k) or (has_bit(@fitting[slot], k) and not has_bit(_rest.rest, k)))
+      }
+
+      chains.wanted_by[item] = slot
+      chains.order = proof_only(chains.order.with_item_at(item, end))
+      if ((@free >> item) & 1) == 1 {
+        @shift_chain(chains, item, item_count)
+        return true
+      }
+
+      chains.held_by[@slot_of[item]] = u8(item)
       queue[end] = @slot_of[item]
       end += 1
     }
@@ -84,13 +281,56 @@ fn Masks.make_room(edit self, start: Size) -> Bool {
   false
 }
 
+// Gives a free item to the slot that wants it, and so on with each item that this frees.
+inline fn Masks.shift_chain(
+  edit self,
+  chains: Chains,
+  free_item: Size,
+  item_count: ProofOnly<Size>,
+) {
+  proved require @can_place(chains.start, 0, item_count)
+    and free_item < item_count
+    and has_bit(@free, free_item)
+  proved require chains.order.size == mask_size
+    and chains.order[free_item] > 0
+    and chains.lead_back(self, chains.order[free_item])
+
+  claim @has_placed(old self, chains.start, item_count, true) and @fitting == old @fitting
+
+  @claim_item(free_item)
+  var moved = free_item
+  loop {
+    invariant @agree_but_for(moved, (old @item_of).size, item_count)
+      and moved < item_count
+      and not has_bit(@free, moved)
+    invariant chains.order[moved] > 0
+      and chains.order[moved] <= chains.order[free_item]
+      and @fitting == old @fitting
+    invariant @item_of.count(item => item is not none)
+      == (old @item_of).count(item => item is not none)
+    invariant every slot, held in @item_of {
+      (held is none) == ((old @item_of)[slot] is none)
+        and (held == (old @item_of)[slot]
+          or ((old @item_of)[slot] is some(item) and chains.order[item] >= chains.order[moved]))
+    }
+
+    slot = chains.wanted_by[moved]
+    @give(slot, moved)
+    if slot == chains.start { return }
+    moved = chains.held_by[slot]
+  }
+}
+
 fn pair_many(
   slot_count: Size,
   item_count: Size,
-  spare: Int,
+  spare: Size,
   fits: pure fn(Int, Int) -> Bool,
-  visit: fn(Int, Int),
+  is_listed: Bool,
 ) -> Pairing? {
+  claim if result is some(pairing) { is_pairing(pairing.item_of, item_count, fits) }
+  claim if result is some(pairing) { pairing.is_for(slot_count, spare, is_listed) }
+
   // Most candidates have a slot or an item with no partner at all, which is far quicker to find.
   if has_more_loners(slot_count, item_count, spare, fits) { return none }
   spare_items = spare + item_count - slot_count
@@ -102,12 +342,13 @@ fn pair_many(
   count = matching.solve(slot_count, item_count, fits)
   if slot_count - count > spare { return none }
 
-  for item, holder in matching.slot_of {
-    if holder is some(slot) { visit(slot, item) }
+  Pairing {
+    count,
+    unmet: matching.item_of.find_where(item => item is none),
+    unused: matching.slot_of.find_where(slot => slot is none),
+    item_of: proof_only(matching.item_of),
+    listed: if is_listed { matching.item_of } else { [] },
   }
-
-  unmet = matching.item_of.find_where(item => item is none)
-  Pairing { count, unmet, unused: matching.slot_of.find_where(slot => slot is none) }
 }
 
 // Returns whether more than `spare` on one side fit nothing on the other.
