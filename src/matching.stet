@@ -4,6 +4,94 @@
 // slot needs. So a slot that finds no free item looks for a chain of slots that can each move on to
 // another one.
 
+// Each slot has an item that fits it, and no item is in two slots.
+pub spec fn is_one_to_one(item_of: [Size], fits: pure fn(Int, Int) -> Bool) -> Bool {
+  every slot: Size {
+    if slot < item_of.size {
+      item_of[slot] < item_of.size
+        and fits(slot, item_of[slot])
+        and every other in 0..slot { item_of[other] != item_of[slot] }
+    }
+  }
+}
+
+// There's some way to give this many slots an item each, out of as many items.
+pub spec fn can_pair(count: Int, fits: pure fn(Int, Int) -> Bool) -> Bool {
+  any item_of: List<Size> { item_of.size == count and is_one_to_one(item_of, fits) }
+}
+
+pub proof fn no_item_is_left_over(item_of: [Size], fits: pure fn(Int, Int) -> Bool) {
+  claim if is_one_to_one(item_of, fits) {
+    every item in 0..item_of.size { item_of.has(item) }
+  }
+
+  if is_one_to_one(item_of, fits) { pigeonhole_in_range(item_of, item => item, 0, item_of.size) }
+}
+
+// A slot has no item, and every item that a chain from it could reach is held by another slot.
+pub spec fn is_dead_end(
+  item_of: [Size?],
+  start: Int,
+  reached: [Bool],
+  fits: pure fn(Int, Int) -> Bool,
+) -> Bool {
+  0 <= start < item_of.size
+    and item_of[start] is none
+    and (every item, is_reached in reached { not is_reached or item_of.has(some(item)) })
+    and every slot: Size {
+      if is_in_chain(item_of, start, reached, slot) {
+        every item: Size {
+          if item < reached.size and fits(slot, item) { reached[item] }
+        }
+      }
+    }
+}
+
+pub spec fn is_in_chain(item_of: [Size?], start: Int, reached: [Bool], slot: Int) -> Bool {
+  0 <= slot < item_of.size
+    and (slot == start or (item_of[slot] is some(item) and item < reached.size and reached[item]))
+}
+
+// The slots of a dead end are one more than all the items that fit them.
+pub proof fn dead_end_is_final(
+  item_of: [Size?],
+  start: Int,
+  reached: [Bool],
+  fits: pure fn(Int, Int) -> Bool,
+) {
+  require reached.size == item_of.size, is_dead_end(item_of, start, reached, fits)
+
+  claim not can_pair(item_of.size, fits)
+
+  prove every full: List<Size> {
+    if full.size == item_of.size and is_one_to_one(full, fits) { false }
+  } by {
+    is_stuck = range_list(0, full.size).map(slot => is_in_chain(item_of, start, reached, slot))
+    holders = full.map(item => item_of.find(some(item)) else -1)
+    prove every slot: Size {
+      if slot < full.size and is_stuck[slot] {
+        reached[full[slot]]
+          and 0 <= holders[slot] < full.size
+          and item_of[holders[slot]] == full[slot]
+      }
+    }
+
+    // Outside the dead end, each slot stands for itself.
+    next = range_list(0, full.size)
+      .map(slot => if is_stuck.get(slot) == true { holders.get(slot) else -1 } else { slot })
+    prove every slot in 0..full.size {
+      0 <= next[slot] < full.size and next[slot] != start and is_stuck[next[slot]] == is_stuck[slot]
+    }
+
+    prove every slot in 0..full.size {
+      every other in 0..slot { next[other] != next[slot] }
+    }
+
+    pigeonhole_in_range(next, slot => slot, 0, full.size)
+    prove next.has(start)
+  }
+}
+
 // One Matching can be solved again and again, and reuses its memory.
 pub type Matching {
   pub readonly item_of: List<Size?> = [],
@@ -15,6 +103,9 @@ pub type Matching {
   // The two lists agree, so no item is held by two slots.
   claim every slot, held in @item_of {
     if held is some(item) { item < @slot_of.size and @slot_of[item] == slot }
+  }
+  claim every item, holder in @slot_of {
+    if holder is some(slot) { slot < @item_of.size and @item_of[slot] == item }
   }
 
 pub fn Matching.new() -> Matching { Matching {} }
@@ -36,11 +127,16 @@ pub fn Matching.solve(
   }
 
   claim result == @item_of.count(held => held is not none)
+  claim if slot_count == item_count and can_pair(slot_count, fits) { result == slot_count }
 
   reset(edit @item_of, slot_count)
   reset(edit @slot_of, item_count)
   for slot in 0..slot_count {
     invariant @all_fit(fits)
+    invariant every later in slot..slot_count { @item_of[later] is none }
+    invariant if slot_count == item_count and can_pair(slot_count, fits) {
+      every earlier in 0..slot { @item_of[earlier] is not none }
+    }
 
     if not @take_free_item(slot, fits) { @make_room(slot, fits) }
   }
@@ -54,11 +150,14 @@ fn reset(edit partners: List<Size?>, count: Size) {
 }
 
 fn Matching.take_free_item(edit self, slot: Size, fits: pure fn(Int, Int) -> Bool) -> Bool {
-  proved require @all_fit(fits)
+  proved require @all_fit(fits) and slot < @item_of.size
 
-  claim @all_fit(fits)
+  claim @all_fit(fits) and @has_kept(old self, slot)
+  claim if result { @item_of[slot] is not none } else { @item_of == old @item_of }
 
   for item in 0..@slot_of.size {
+    invariant identical(self, old self)
+
     if @slot_of[item] is none and fits(slot, item) {
       _ = @pair(slot, item)
       return true
@@ -70,9 +169,12 @@ fn Matching.take_free_item(edit self, slot: Size, fits: pure fn(Int, Int) -> Boo
 
 // Searches breadth first for a chain that starts at this slot and ends at a free item.
 fn Matching.make_room(edit self, start: Size, fits: pure fn(Int, Int) -> Bool) {
-  proved require @all_fit(fits)
+  proved require @all_fit(fits) and start < @item_of.size and @item_of[start] is none
 
-  claim @all_fit(fits)
+  claim @all_fit(fits) and @has_kept(old self, start)
+  claim if @item_of.size == @slot_of.size and can_pair(@item_of.size, fits) {
+    @item_of[start] is not none
+  }
 
   reset(edit @wanted_by, @slot_of.size)
   @queue.clear()
@@ -80,33 +182,55 @@ fn Matching.make_room(edit self, start: Size, fits: pure fn(Int, Int) -> Bool) {
   var next = 0
   while next < @queue.size {
     invariant @wants_fit(fits) and @item_of == old @item_of
+    invariant @has_searched(start, next, fits)
 
     slot = @queue[next]
     next += 1
     for item in 0..@slot_of.size {
       invariant @wants_fit(fits) and @item_of == old @item_of
+      invariant @has_searched(start, next - 1, fits)
+        and next <= @queue.size
+        and @queue[next - 1] == slot
+      invariant every earlier: Size {
+        if earlier < item and fits(slot, earlier) { @wanted_by[earlier] is not none }
+      }
 
       if @wanted_by[item] is not none or not fits(slot, item) { continue }
       @wanted_by[item] = slot
       holder = @slot_of[item] else {
-        @shift_chain(item, fits)
+        @shift_chain(item, proof_only(start), fits)
         return
       }
 
       @queue.push(holder)
     }
   }
+
+  proof if @item_of.size == @slot_of.size {
+    reached = @wanted_by.map(slot => slot is not none)
+    prove every slot: Size {
+      if is_in_chain(@item_of, start, reached, slot) { @queue.has(slot) }
+    }
+
+    dead_end_is_final(@item_of, start, reached, fits)
+  }
 }
 
 // Gives a free item to the slot that wants it, and so on with each item that this frees.
-fn Matching.shift_chain(edit self, free_item: Size, fits: pure fn(Int, Int) -> Bool) {
-  proved require @all_fit(fits) and @wants_fit(fits)
+fn Matching.shift_chain(
+  edit self,
+  free_item: Size,
+  start: ProofOnly<Size>,
+  fits: pure fn(Int, Int) -> Bool,
+) {
+  proved require @all_fit(fits) and @wants_fit(fits) and @wants_lead_to(start)
 
-  claim @all_fit(fits)
+  claim @all_fit(fits) and @has_kept(old self, start) and @item_of.get(start) is some(some(_))
 
   var item = free_item
   loop {
     invariant @all_fit(fits) and @wants_fit(fits)
+    invariant @wants_lead_to(start) and @has_kept(old self, start)
 
     slot = @wanted_by[item] else panic("the search reached every item of the chain")
     item = @pair(slot, item) else return
@@ -134,4 +258,43 @@ spec fn Matching.wants_fit(self, fits: pure fn(Int, Int) -> Bool) -> Bool {
   every item: Size {
     if item < @wanted_by.size and @wanted_by[item] is some(slot) { fits(slot, item) }
   }
+}
+
+// Slots may have changed their items, but only this one has gained or lost any.
+spec fn Matching.has_kept(self, before: Matching, slot: Int) -> Bool {
+  @item_of.size == before.item_of.size
+    and @slot_of.size == before.slot_of.size
+    and every other, held in @item_of {
+      other == slot or (held is none) == (before.item_of[other] is none)
+    }
+}
+
+// The start is the only slot in a chain that has no item to let go of.
+spec fn Matching.wants_lead_to(self, start: Int) -> Bool {
+  every wanted in @wanted_by {
+    if wanted is some(slot) { slot == start or @item_of.get(slot) is some(some(_)) }
+  }
+}
+
+// The queue has the start and the holder of each item that's wanted, and all the items that fit the
+// first `done` of those slots are wanted.
+spec fn Matching.has_searched(
+  self,
+  start: Size,
+  done: Int,
+  fits: pure fn(Int, Int) -> Bool,
+) -> Bool {
+  0 <= done <= @queue.size
+    and @wanted_by.size == @slot_of.size
+    and @queue.get(0) == start
+    and @wants_lead_to(start)
+    and (every slot in @queue { slot == start or @item_of.get(slot) is some(some(_)) })
+    and (every item, wanted in @wanted_by {
+      wanted is none or (@slot_of[item] is some(holder) and @queue.has(holder))
+    })
+    and every at in 0..done {
+      every item: Size {
+        if item < @wanted_by.size and fits(@queue[at], item) { @wanted_by[item] is not none }
+      }
+    }
 }

@@ -1,6 +1,8 @@
 // Pairs slots with items just as Matching does, but in bit masks whenever they fit.
 
-import ./matching { Matching }
+import ./matching {
+  Matching, can_pair, dead_end_is_final, is_in_chain, is_one_to_one, no_item_is_left_over,
+}
 import ./ones { ones }
 
 const mask_size = 16
@@ -36,6 +38,9 @@ pub inline fn pair_up(
   // One item never satisfies two ingredients.
   claim if result is some(pairing) { is_pairing(pairing.item_of, item_count, fits) }
   claim if result is some(pairing) { pairing.is_for(slot_count, spare, is_listed) }
+  claim if slot_count == item_count and spare == 0 and can_pair(slot_count, fits) {
+    result is not none
+  }
 
   if max(slot_count, item_count) > mask_size {
     return pair_many(slot_count, item_count, spare, fits, is_listed)
@@ -62,6 +67,21 @@ pub inline fn pair_up(
     }
 
     if not masks.place(slot, u16(fitting), proof_only(item_count)) {
+      proof if slot_count == item_count {
+        reached = range_list(0, item_count).map(item => has_bit(masks.dead_end, item))
+        prove every other: Size {
+          if is_in_chain(masks.item_of, slot, reached, other) {
+            other <= slot and masks.is_in_dead_end(slot, other)
+          }
+        }
+
+        prove every item, is_reached in reached {
+          not is_reached or masks.item_of[masks.slot_of[item]] == item
+        }
+
+        dead_end_is_final(masks.item_of, slot, reached, fits)
+      }
+
       unmet = unmet else slot
       unmet_count += 1
       if unmet_count > spare { return none }
@@ -99,6 +119,8 @@ type Masks {
   fitting: [u16; mask_size] = [0; mask_size],
   slot_of: [u8; mask_size] = [0; mask_size],
   item_of: ProofOnly<List<Size?>>,
+  // The items that were reached by the last search that found no chain.
+  dead_end: ProofOnly<u16> = proof_only(0),
 }
 
 inline fn Masks.new(slot_count: Size, item_count: Size) -> Masks {
@@ -160,11 +182,13 @@ inline fn Masks.place(edit self, slot: Size, fitting: u16, item_count: ProofOnly
   proved require @can_place(slot, fitting, item_count)
 
   claim @has_placed(old self, slot, item_count, result)
+  claim result or @is_stuck(slot)
   claim every other in 0..mask_size {
     @fitting[other] == if other == slot { fitting } else { (old @fitting)[other] }
   }
 
   @fitting[slot] = fitting
+  @dead_end = proof_only(0)
   if (fitting & @free) == 0 { return fitting != 0 and @make_room(slot, item_count) }
 
   item = (fitting & @free).trailing_zeros()
@@ -189,6 +213,23 @@ spec fn Masks.has_placed(self, before: Masks, slot: Int, item_count: Int, is_pla
     and every other, held in @item_of {
       other == slot or (held is none) == (before.item_of[other] is none)
     }
+}
+
+// No chain from this slot can leave the items in `dead_end`, and none of those is free.
+spec fn Masks.is_stuck(self, start: Int) -> Bool {
+  @item_of.get(start) is some(none)
+    and (every item in 0..mask_size { not (has_bit(@dead_end, item) and has_bit(@free, item)) })
+    and every slot in 0..mask_size {
+      if @is_in_dead_end(start, slot) {
+        every item in 0..mask_size {
+          if has_bit(@fitting[slot], item) { has_bit(@dead_end, item) }
+        }
+      }
+    }
+}
+
+spec fn Masks.is_in_dead_end(self, start: Int, slot: Int) -> Bool {
+  slot == start or (@item_of.get(slot) is some(some(item)) and has_bit(@dead_end, item))
 }
 
 inline fn Masks.claim_item(edit self, item: Int) {
@@ -230,11 +271,34 @@ spec fn Chains.lead_back(self, masks: Masks, last: Int) -> Bool {
   }
 }
 
+// The queue has the start, and then the holder of each item in the order that they were reached.
+spec fn Chains.are_queued(self, masks: Masks, queue: [u8; mask_size], end: Int) -> Bool {
+  1 <= end <= mask_size
+    and queue[0] == @start
+    and @order.size == mask_size
+    and every item in 0..mask_size {
+      @order[item] == 0
+        or (@order[item] < end
+          and not has_bit(masks.free, item)
+          and queue[@order[item]] == masks.slot_of[item])
+    }
+}
+
+// Every item that fits one of the queue's first slots has been reached.
+spec fn Masks.are_reached(self, queue: [u8; mask_size], count: Int, reached: u16) -> Bool {
+  0 <= count <= mask_size and every at in 0..count {
+    queue[at] < mask_size and every item in 0..mask_size {
+      if has_bit(@fitting[queue[at]], item) { has_bit(reached, item) }
+    }
+  }
+}
+
 // Searches breadth first for a chain that starts at this slot and ends at a free item.
 fn Masks.make_room(edit self, start: Size, item_count: ProofOnly<Size>) -> Bool {
   proved require start < mask_size and @can_place(start, @fitting[start], item_count)
 
   claim @has_placed(old self, start, item_count, result) and @fitting == old @fitting
+  claim result or @is_stuck(start)
 
   var chains = Chains { start }, reached: u16 = 0
   var queue = [u8(start); mask_size], next = 0, end = 1
@@ -245,6 +309,8 @@ fn Masks.make_room(edit self, start: Size, item_count: ProofOnly<Size>) -> Bool 
     invariant every item in 0..mask_size {
       chains.order[item] < end and (chains.order[item] > 0) == has_bit(reached, item)
     }
+
+    invariant chains.are_queued(self, queue, end) and @are_reached(queue, next, reached)
 
     slot = queue[next]
     next += 1
@@ -263,6 +329,10 @@ fn Masks.make_room(edit self, start: Size, item_count: ProofOnly<Size>) -> Bool 
             == (has_bit(reached, k) or (has_bit(@fitting[slot], k) and not has_bit(_rest.rest, k)))
       }
 
+      invariant chains.are_queued(self, queue, end)
+        and @are_reached(queue, next - 1, reached)
+        and queue[next - 1] == slot
+
       chains.wanted_by[item] = slot
       chains.order = proof_only(chains.order.with_item_at(item, end))
       if ((@free >> item) & 1) == 1 {
@@ -278,6 +348,7 @@ fn Masks.make_room(edit self, start: Size, item_count: ProofOnly<Size>) -> Bool 
     reached |= @fitting[slot]
   }
 
+  @dead_end = proof_only(reached)
   false
 }
 
@@ -330,6 +401,13 @@ fn pair_many(
 ) -> Pairing? {
   claim if result is some(pairing) { is_pairing(pairing.item_of, item_count, fits) }
   claim if result is some(pairing) { pairing.is_for(slot_count, spare, is_listed) }
+  claim if slot_count == item_count and spare == 0 and can_pair(slot_count, fits) {
+    result is not none
+  }
+
+  proof if slot_count == item_count and can_pair(slot_count, fits) {
+    nobody_is_alone(slot_count, fits)
+  }
 
   // Most candidates have a slot or an item with no partner at all, which is far quicker to find.
   if has_more_loners(slot_count, item_count, spare, fits) { return none }
@@ -358,11 +436,30 @@ fn has_more_loners(
   spare: Int,
   fits: pure fn(Int, Int) -> Bool,
 ) -> Bool {
+  claim if result and spare >= 0 {
+    any at: Size {
+      at < count and every other: Size { other >= other_count or not fits(at, other) }
+    }
+  }
+
   var loners = 0, partner = 0
   for at in 0..count {
+    invariant 0 <= partner < max(other_count, 1)
+    invariant loners == 0 or any loner: Size {
+      loner < count and every other: Size { other >= other_count or not fits(loner, other) }
+    }
+
     // Neighbors tend to be alike, so the last partner is tried first.
     var tried = 0
     while tried < other_count and not fits(at, partner) {
+      invariant 0 <= partner < max(other_count, 1) and 0 <= tried <= other_count
+      invariant every other: Size {
+        if other < other_count
+            and (partner - tried <= other < partner or other >= partner - tried + other_count) {
+          not fits(at, other)
+        }
+      }
+
       partner = if partner + 1 == other_count { 0 } else { partner + 1 }
       tried += 1
     }
@@ -372,4 +469,24 @@ fn has_more_loners(
   }
 
   false
+}
+
+proof fn nobody_is_alone(count: Size, fits: pure fn(Int, Int) -> Bool) {
+  require can_pair(count, fits)
+
+  claim every slot: Size {
+    slot >= count or any item: Size { item < count and fits(slot, item) }
+  }
+
+  claim every item: Size {
+    item >= count or any slot: Size { slot < count and fits(slot, item) }
+  }
+
+  prove every item_of: List<Size> {
+    if item_of.size == count and is_one_to_one(item_of, fits) {
+      every item in 0..count { item_of.has(item) }
+    }
+  } by {
+    no_item_is_left_over(item_of, fits)
+  }
 }
