@@ -14,13 +14,26 @@ pub fn Classes.new() -> Classes { Classes { members: Map() } }
 
 // Declares a class, or gives it more members, as a second add-on would.
 pub fn Classes.add(edit self, class: Class, items: [Item]) {
+  claim every other: Class {
+    @is_declared(other) == ((old self).is_declared(other) or other == class)
+  }
+
+  claim every other: Class {
+    every item: Item {
+      @accepts(:class(other), item)
+        == ((old self).accepts(:class(other), item) or (other == class and items.has(item)))
+    }
+  }
+
   @members.get_or_insert(class, Set()).extend(items)
 }
 
 pub fn Classes.is_declared(self, class: Class) -> Bool { @members.has(class) }
 
-pub fn each_class(classes: Classes, visit: fn(Class, Set<Item>)) {
-  for class, members in classes.members { visit(class, members) }
+pub fn declared_classes(classes: Classes) -> List<Class> {
+  claim every class: Class { result.has(class) == classes.is_declared(class) }
+
+  classes.members.keys()
 }
 
 // Returns whether the item will do for the ingredient.
@@ -33,6 +46,8 @@ pub fn Classes.accepts(self, ingredient: Ingredient, item: Item) -> Bool {
 
 // Returns every item that will do for the ingredient.
 pub fn Classes.items_for(self, ingredient: Ingredient) -> List<Item> {
+  claim every item: Item { result.has(item) == @accepts(ingredient, item) }
+
   match ingredient {
     :item(item) => [item]
     :class(class) => @members.get(class)?.keys() else []
@@ -55,6 +70,8 @@ pub fn Classes.common_item(self, a: Ingredient, b: Ingredient) -> Item? {
 
 // Returns whether any item will do for the ingredient.
 pub fn Classes.can_supply(self, ingredient: Ingredient) -> Bool {
+  claim result == any item: Item { @accepts(ingredient, item) }
+
   @common_item(ingredient, ingredient) is not none
 }
 

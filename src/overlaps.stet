@@ -4,6 +4,7 @@
 // that another writes exactly when they overlap. Every ingredient has a row of its own. A class has
 // a second one, its *reach*, which is written by all that overlaps it.
 
+import ./grid { Item }
 import ./lists { Lists, has_sorted }
 import ./numbering { Id, Numbering }
 
@@ -14,14 +15,19 @@ const max_classes = 24
 pub type Row = u32
 
 pub type Overlaps {
-  numbering: read Numbering,
+  pub readonly numbering: read Numbering,
   accepted_as: Lists<Id>,
   pub readonly reads: Lists<Row> = Lists<Row>.new(),
   // A class has these in order.
   pub readonly writes: Lists<Row> = Lists<Row>.new(),
 }
+  claim @numbering.is_finished() and @numbering.is_turned_around(@accepted_as)
 
 pub fn Overlaps.new(numbering: Numbering) -> Overlaps {
+  proved require numbering.is_finished()
+
+  claim identical(result.numbering, numbering)
+
   var overlaps = Overlaps { numbering, accepted_as: numbering.accepted_as() }
   var reads = List<Row>(), writes = List<Row>()
   var last_writer = List.filled(numbering.first_item, -1)
@@ -74,6 +80,18 @@ pub fn Overlaps.meet(self, a: Id, b: Id) -> Bool {
 
 // Returns the first member of the smaller ingredient that will do for the other too.
 pub fn Overlaps.common_item(self, a: Id, b: Id) -> Id? {
+  claim if result is some(id) {
+    @numbering.original(id) is some(:item(item))
+      and @numbering.takes(a, item)
+      and @numbering.takes(b, item)
+  }
+
+  claim if @numbering.is_listed(a) and @numbering.is_listed(b) {
+    every item: Item {
+      if @numbering.takes(a, item) and @numbering.takes(b, item) { result is not none }
+    }
+  }
+
   members = @numbering.members
   (small, large) = if members.at(a).size <= members.at(b).size { (a, b) } else { (b, a) }
   members.at(small).first_where(item => a == b or has_sorted(@accepted_as.at(item), large))

@@ -1,5 +1,4 @@
 import random
-import ./grid { Item }
 import ./ingredients { Class, Classes }
 
 test "ingredients share a row exactly when they have an item in common" {

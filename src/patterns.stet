@@ -19,28 +19,42 @@ const header_size = 3
 
 pub type Patterns {
   pub readonly numbering: Numbering,
-  pub readonly shapes: Shapes = Shapes.new(),
+  pub readonly shapes: Shapes,
   // How many times the recipes ask for each ingredient.
-  pub readonly uses: List<u32> = [],
+  pub readonly uses: List<u32>,
+  records: List<u32>,
+}
+  claim @numbering.is_finished()
+
+// The patterns while recipes are still being added.
+type Draft {
+  numbering: Numbering,
+  shapes: Shapes = Shapes.new(),
+  uses: List<u32> = [],
   records: List<u32> = [],
 }
 
 // Returns none if a recipe has no ingredients, or uses a class that wasn't declared.
 pub fn Patterns.new(recipes: [Recipe], by_rank: [Match], classes: Classes) -> Patterns? {
-  var patterns = Patterns { numbering: Numbering.new(classes, 256 + 4 * recipes.size) }
+  var draft = Draft { numbering: Numbering.new(classes, 256 + 4 * recipes.size) }
   var scratch = List<Id>()
-  for made in by_rank { try patterns.add(made, recipes[made.recipe], edit scratch) }
+  for made in by_rank {
+    invariant identical(draft.numbering.declared, classes) and draft.numbering.members.count() == 0
 
-  patterns.uses.grow_to(patterns.numbering.count(), 0)
-  patterns.numbering.finish(classes, id => patterns.uses[id] > 0)
-  patterns.uses.grow_to(patterns.numbering.count(), 0)
-  patterns.shapes.finish()
-  patterns.records.shrink_to_fit()
+    try draft.add(made, recipes[made.recipe], edit scratch)
+  }
+
+  draft.numbering.finish(classes, id => (draft.uses.get(id) else 0) > 0)
+  draft.uses.grow_to(draft.numbering.count(), 0)
+  draft.shapes.finish()
+  draft.records.shrink_to_fit()
+  Draft { numbering, shapes, uses, records } = take draft
+  var patterns = Patterns { numbering, shapes, uses, records }
   patterns.sort_shapeless_slots()
   patterns
 }
 
-fn Patterns.add(edit self, made: Match, recipe: Recipe, edit ids: List<Id>) -> ()? {
+fn Draft.add(edit self, made: Match, recipe: Recipe, edit ids: List<Id>) -> ()? {
   ids.clear()
   var mask: Mask? = none
   match recipe.pattern {
@@ -70,7 +84,7 @@ fn Patterns.add(edit self, made: Match, recipe: Recipe, edit ids: List<Id>) -> (
     @add_small(made, filled, ids, has_mirror: recipe.pattern is :shaped(_))
   } else {
     for layout in layouts(recipe.pattern) {
-      slots = layout.ingredients.filter_map(ingredient => @numbering.add(ingredient))
+      slots = layout.ingredients.filter_map(ingredient => @numbering.find(ingredient))
       @push(made, @shapes.add(layout.cells), slots)
     }
   }
@@ -78,7 +92,7 @@ fn Patterns.add(edit self, made: Match, recipe: Recipe, edit ids: List<Id>) -> (
   ()
 }
 
-inline fn Patterns.use(edit self, ingredient: Ingredient) -> Id? {
+inline fn Draft.use(edit self, ingredient: Ingredient) -> Id? {
   id = try @numbering.add(ingredient)
   if id >= @uses.size { @uses.grow_to(@numbering.count(), 0) }
   @uses[id] += 1
@@ -86,7 +100,7 @@ inline fn Patterns.use(edit self, ingredient: Ingredient) -> Id? {
 }
 
 // Does what `layouts` does, for a pattern that lies in the frame.
-fn Patterns.add_small(edit self, made: Match, filled: Mask, ids: [Id], has_mirror: Bool) {
+fn Draft.add_small(edit self, made: Match, filled: Mask, ids: [Id], has_mirror: Bool) {
   shape = @small_shape(filled)
   @push(made, shape, ids)
   if not has_mirror { return }
@@ -108,7 +122,7 @@ fn Patterns.add_small(edit self, made: Match, filled: Mask, ids: [Id], has_mirro
   if is_different { @push(made, mirror_shape, slots[..ids.size]) }
 }
 
-fn Patterns.small_shape(edit self, filled: Mask) -> Shape {
+fn Draft.small_shape(edit self, filled: Mask) -> Shape {
   known = @shapes.of_mask(filled)
   if known != no_shape { known } else { @shapes.add(corner_cells(filled)) }
 }
@@ -117,7 +131,7 @@ fn corner_cells(filled: Mask) -> List<Cell> {
   pushed_to_corner(ones(filled).map(at => frame_cells[at]))
 }
 
-fn Patterns.push(edit self, made: Match, shape: Shape, slots: [Id]) {
+fn Draft.push(edit self, made: Match, shape: Shape, slots: [Id]) {
   @records.extend([u32(made.recipe), u32(made.product), shape])
   @records.extend(slots)
 }
