@@ -1,5 +1,7 @@
 // The crafting grid, and the items on it.
 
+import ./ones { bits_of, ones }
+
 // The game's own number for a kind of item. The numbers needn't be small or consecutive.
 pub type Item = distinct u32
 
@@ -16,6 +18,35 @@ pub type Mask = u16 where it < 1 << frame_size
 
 pub const frame_cells: List<Cell> =
   List.filled_by(frame_size, at => Cell { x: at % frame_side, y: at / frame_side })
+
+pub spec fn mask_cells(mask: Mask) -> [Cell] {
+  opaque
+
+  claim result.size == bits_of(mask).size and in_reading_order(result)
+  claim every slot, cell in result {
+    0 <= cell.x < frame_side
+      and 0 <= cell.y < frame_side
+      and cell.y * frame_side + cell.x == bits_of(mask)[slot]
+  }
+
+  bits_of(mask).map(at => Cell { x: at % frame_side, y: at / frame_side })
+}
+
+// Returns the cells of the frame that a mask has, in reading order.
+pub fn cells_in(mask: Mask) -> List<Cell> {
+  claim result == mask_cells(mask)
+
+  var cells = List<Cell>()
+  cells.reserve_exact(frame_size)
+  for slot, at in ones(mask) {
+    invariant slot <= bits_of(mask).size and _rest.remaining() == bits_of(mask)[slot..]
+    invariant cells == mask_cells(mask)[..slot]
+
+    cells.push(Cell { x: at % frame_side, y: at / frame_side })
+  }
+
+  cells
+}
 
 // An empty cell holds item 0, so that equal grids have equal frames.
 pub data Frame { items: [Item; frame_size] = [Item(0); frame_size], filled: Mask = 0 }
@@ -138,6 +169,13 @@ pub spec fn comes_before(a: Cell, b: Cell) -> Bool { a.y < b.y or (a.y == b.y an
 pub spec fn in_reading_order(cells: [Cell]) -> Bool {
   every later in 0..cells.size {
     every earlier in 0..later { comes_before(cells[earlier], cells[later]) }
+  }
+}
+
+// The second list is the first one, moved.
+pub spec fn same_shape(a: [Cell], b: [Cell]) -> Bool {
+  a.size == b.size and every at in 0..a.size {
+    a[at].x - a[0].x == b[at].x - b[0].x and a[at].y - a[0].y == b[at].y - b[0].y
   }
 }
 

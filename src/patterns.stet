@@ -1,11 +1,11 @@
 // The recipes in compiled form: a record of numbers for each way to lay one out, best rank first.
 
-import ./grid { Cell, Item, Mask, frame_cells, frame_side, frame_size }
+import ./grid { Item, Mask, frame_side, frame_size }
 import ./ingredients { Classes, Ingredient }
 import ./numbering { Id, Numbering, nothing }
 import ./ones { ones }
-import ./recipes { Match, Recipe, layouts, pushed_to_corner }
-import ./shapes { Shape, Shapes, no_shape }
+import ./recipes { Match, Recipe, layouts }
+import ./shapes { Shape, Shapes }
 
 // Where a pattern's record starts. A lower one belongs to a better recipe, or to the same one,
 // whose mirror image comes right after it.
@@ -101,7 +101,7 @@ inline fn Draft.use(edit self, ingredient: Ingredient) -> Id? {
 
 // Does what `layouts` does, for a pattern that lies in the frame.
 fn Draft.add_small(edit self, made: Match, filled: Mask, ids: [Id], has_mirror: Bool) {
-  shape = @small_shape(filled)
+  shape = @shapes.add_mask(filled)
   @push(made, shape, ids)
   if not has_mirror { return }
 
@@ -112,7 +112,7 @@ fn Draft.add_small(edit self, made: Match, filled: Mask, ids: [Id], has_mirror: 
     flipped |= u16(1) << opposite
   }
 
-  mirror_shape = @small_shape(flipped)
+  mirror_shape = @shapes.add_mask(flipped)
   var is_different = mirror_shape != shape
   for slot, at in ones(flipped) {
     slots[slot] = frame[at]
@@ -120,15 +120,6 @@ fn Draft.add_small(edit self, made: Match, filled: Mask, ids: [Id], has_mirror: 
   }
 
   if is_different { @push(made, mirror_shape, slots[..ids.size]) }
-}
-
-fn Draft.small_shape(edit self, filled: Mask) -> Shape {
-  known = @shapes.of_mask(filled)
-  if known != no_shape { known } else { @shapes.add(corner_cells(filled)) }
-}
-
-fn corner_cells(filled: Mask) -> List<Cell> {
-  pushed_to_corner(ones(filled).map(at => frame_cells[at]))
 }
 
 fn Draft.push(edit self, made: Match, shape: Shape, slots: [Id]) {

@@ -1,3 +1,4 @@
+import ./grid { Cell }
 import ./recipes { Pattern }
 
 fn compiled(all: [Pattern]) -> Patterns {

@@ -1,7 +1,9 @@
 // Recipes as a game declares them, and the normal form of their patterns.
 
-import ./grid { Cell, Item }
+import ./grid { Cell, Item, in_reading_order, same_shape }
 import ./ingredients { Ingredient }
+import ./rules { Place, wanted_at }
+import ./ways { any_corner_will_do, layout_can_move, lays_out, place_of }
 
 pub type Pattern =
   // Rows from top to bottom, in which none is a cell that has to stay empty. The pattern's
@@ -32,6 +34,12 @@ pub fn Pattern.ingredients(self) -> List<Ingredient> {
 
 // Returns a pattern's different layouts. A symmetric pattern has one, and a shapeless one has none.
 pub fn layouts(pattern: Pattern) -> List<Layout> {
+  claim if pattern is :shaped(rows) | :unmirrored(rows) {
+    1 <= result.size <= 2
+      and result[0].is_of(rows, false)
+      and result[result.size - 1].is_of(rows, pattern is :shaped(_))
+  }
+
   match pattern {
     :shapeless(_) => []
     :unmirrored(rows) => [layout(rows, is_mirrored: false)]
@@ -43,10 +51,28 @@ pub fn layouts(pattern: Pattern) -> List<Layout> {
   }
 }
 
+pub spec fn Layout.is_of(self, rows: [List<Ingredient?>], is_mirrored: Bool) -> Bool {
+  lays_out(rows, is_mirrored, @cells, @ingredients)
+    and in_reading_order(@cells)
+    and @cells.size == @ingredients.size
+}
+
 fn layout(rows: [List<Ingredient?>], is_mirrored: Bool) -> Layout {
+  claim result.is_of(rows, is_mirrored)
+
   var cells = List<Cell>(), ingredients = List<Ingredient>()
   for y, row in rows {
+    invariant are_listed(rows, is_mirrored, Place { x: -(1 << 60), y }, cells, ingredients)
+
     for step in 0..row.size {
+      invariant are_listed(
+        rows,
+        is_mirrored,
+        Place { x: if is_mirrored { step + 1 - row.size } else { step }, y },
+        cells,
+        ingredients,
+      )
+
       x = if is_mirrored { row.size - 1 - step } else { step }
       ingredient = row[x] else continue
       cells.push(Cell { x: if is_mirrored { -x } else { x }, y })
@@ -54,10 +80,38 @@ fn layout(rows: [List<Ingredient?>], is_mirrored: Bool) -> Layout {
     }
   }
 
-  Layout { cells: pushed_to_corner(cells), ingredients }
+  pushed = pushed_to_corner(cells)
+  proof any_corner_will_do(rows, is_mirrored, Place { x: 0, y: 0 }, cells, ingredients)
+  proof layout_can_move(rows, is_mirrored, cells, pushed, ingredients)
+  Layout { cells: pushed, ingredients }
+}
+
+// These are the pattern's cells that come before `end`, in reading order.
+spec fn are_listed(
+  rows: [List<Ingredient?>],
+  is_mirrored: Bool,
+  end: Place,
+  cells: [Cell],
+  ingredients: [Ingredient],
+) -> Bool {
+  corner = Place { x: 0, y: 0 }
+  cells.size == ingredients.size
+    and in_reading_order(cells)
+    and (every at, cell in cells {
+      wanted_at(rows, is_mirrored, corner, place_of(cell)) == ingredients[at]
+        and (cell.y < end.y or (cell.y == end.y and cell.x < end.x))
+    })
+    and every place: Place {
+      if wanted_at(rows, is_mirrored, corner, place) is not none
+          and (place.y < end.y or (place.y == end.y and place.x < end.x)) {
+        any cell in cells { cell.x == place.x and cell.y == place.y }
+      }
+    }
 }
 
 pub fn pushed_to_corner(cells: [Cell]) -> List<Cell> {
+  claim same_shape(result, cells) and in_reading_order(result) == in_reading_order(cells)
+
   leftmost = cells.min_by(cell => cell.x) else return []
   cells.map(cell => Cell { x: cell.x - leftmost.x, y: cell.y - cells[0].y })
 }

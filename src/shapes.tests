@@ -13,7 +13,7 @@ test "a 3 by 3 grid has 400 shapes, and each is found wherever it's moved" {
   for mask in 1..512 {
     shape = shapes.add(cells_of(mask))
     expect shapes.find(cells_of(mask, left: 70, top: 5)) == shape
-    expect shapes.of_mask(u16(mask)) == shape
+    expect shapes.add_mask(u16(mask)) == shape and shapes.of_mask(u16(mask)) == shape
   }
 
   expect shapes.count() - 1 == 400

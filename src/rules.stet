@@ -1,0 +1,90 @@
+// What it means for a recipe to accept a grid, and to outrank another. This is only for claims, and
+// knows nothing of how a book is compiled.
+
+import ./grid { Cell, Grid, Item, in_reading_order }
+import ./ingredients { Classes, Ingredient }
+import ./matching { can_pair }
+import ./recipes { Pattern, Recipe }
+
+pub spec fn accepts(classes: Classes, pattern: Pattern, grid: Grid) -> Bool {
+  opaque
+
+  match pattern {
+    :shaped(rows) => lies_on(classes, rows, false, grid) or lies_on(classes, rows, true, grid)
+    :unmirrored(rows) => lies_on(classes, rows, false, grid)
+    :shapeless(ingredients) => any cells: List<Cell> {
+      any items: List<Item> {
+        grid.holds(cells, items)
+          and in_reading_order(cells)
+          and gives_each(classes, ingredients, items)
+      }
+    }
+  }
+}
+
+// Each ingredient can have an item of its own that will do for it, and no item is left over.
+pub spec fn gives_each(classes: Classes, ingredients: [Ingredient], items: [Item]) -> Bool {
+  opaque
+
+  ingredients.size == items.size
+    and can_pair(items.size, (slot, at) => will_do(classes, ingredients.get(slot), items.get(at)))
+}
+
+pub spec fn will_do(classes: Classes, ingredient: Ingredient?, item: Item?) -> Bool {
+  ingredient is some(wanted) and item is some(held) and classes.accepts(wanted, held)
+}
+
+// A position on the grid, or any distance beyond its edges.
+pub spec data Place { x: Int, y: Int }
+
+pub spec fn lies_on(
+  classes: Classes,
+  rows: [List<Ingredient?>],
+  is_mirrored: Bool,
+  grid: Grid,
+) -> Bool {
+  any corner: Place { lies_at(classes, rows, is_mirrored, corner, grid) }
+}
+
+// Wherever the pattern wants an item, there's one that will do, and there's none anywhere else.
+pub spec fn lies_at(
+  classes: Classes,
+  rows: [List<Ingredient?>],
+  is_mirrored: Bool,
+  corner: Place,
+  grid: Grid,
+) -> Bool {
+  every place: Place {
+    (wanted, held) = (wanted_at(rows, is_mirrored, corner, place), held_at(grid, place))
+    (wanted is none and held is none) or will_do(classes, wanted, held)
+  }
+}
+
+// What a pattern wants in a place, if its first row starts at `corner`. A mirror image's rows run
+// to the left.
+pub spec fn wanted_at(
+  rows: [List<Ingredient?>],
+  is_mirrored: Bool,
+  corner: Place,
+  place: Place,
+) -> Ingredient? {
+  opaque
+
+  x = if is_mirrored { corner.x - place.x } else { place.x - corner.x }
+  y = place.y - corner.y
+  if 0 <= y < rows.size and 0 <= x < rows[y].size { rows[y][x] } else { none }
+}
+
+pub spec fn held_at(grid: Grid, place: Place) -> Item? {
+  opaque
+
+  grid.at(place.x, place.y)
+}
+
+// The first of these positions has the higher priority, or else was declared first.
+pub spec fn outranks(recipes: [Recipe], a: Int, b: Int) -> Bool {
+  0 <= a < recipes.size
+    and 0 <= b < recipes.size
+    and (recipes[a].priority > recipes[b].priority
+      or (recipes[a].priority == recipes[b].priority and a < b))
+}

@@ -1,0 +1,431 @@
+// Proves that comparing two lists in reading order, as the package does, is all that rules.stet
+// asks. A *way* to make a recipe is its pattern or its mirror image, as such a list.
+
+import ./grid { Cell, Grid, Item, in_reading_order, same_shape }
+import ./ingredients { Classes, Ingredient }
+import ./matching { can_pair, is_one_to_one }
+import ./recipes { Pattern }
+import ./rules { Place, accepts, gives_each, held_at, lies_at, lies_on, wanted_at, will_do }
+
+// A shapeless way's cells mean nothing.
+pub data Way { is_shapeless: Bool, cells: List<Cell>, ingredients: List<Ingredient> }
+
+pub spec fn Way.is_of(self, pattern: Pattern, is_mirrored: Bool) -> Bool {
+  opaque
+
+  match pattern {
+    :shapeless(ingredients) =>
+      @is_shapeless and not is_mirrored and is_permutation(@ingredients, ingredients)
+    :shaped(rows) => not @is_shapeless and lays_out(rows, is_mirrored, @cells, @ingredients)
+    :unmirrored(rows) =>
+      not @is_shapeless and not is_mirrored and lays_out(rows, false, @cells, @ingredients)
+  }
+}
+
+pub spec fn Way.takes(self, classes: Classes, cells: [Cell], items: [Item]) -> Bool {
+  if @is_shapeless { return gives_each(classes, @ingredients, items) }
+  same_shape(@cells, cells)
+    and @ingredients.size == items.size
+    and every at, item in items { classes.accepts(@ingredients[at], item) }
+}
+
+pub spec fn place_of(cell: Cell) -> Place { Place { x: cell.x, y: cell.y } }
+
+pub spec fn lays_out(
+  rows: [List<Ingredient?>],
+  is_mirrored: Bool,
+  cells: [Cell],
+  ingredients: [Ingredient],
+) -> Bool {
+  opaque
+
+  any corner: Place { lays_out_at(rows, is_mirrored, corner, cells, ingredients) }
+}
+
+// These are all of the pattern's cells, in reading order, with what it wants in each.
+pub spec fn lays_out_at(
+  rows: [List<Ingredient?>],
+  is_mirrored: Bool,
+  corner: Place,
+  cells: [Cell],
+  ingredients: [Ingredient],
+) -> Bool {
+  cells.size == ingredients.size
+    and in_reading_order(cells)
+    and (every at, cell in cells {
+      wanted_at(rows, is_mirrored, corner, place_of(cell)) == ingredients[at]
+    })
+    and every place: Place {
+      wanted_at(rows, is_mirrored, corner, place) is none
+        or any cell in cells { cell.x == place.x and cell.y == place.y }
+    }
+}
+
+spec fn shifted(place: Place, across: Int, down: Int) -> Place {
+  Place { x: place.x + across, y: place.y + down }
+}
+
+pub proof fn any_corner_will_do(
+  rows: [List<Ingredient?>],
+  is_mirrored: Bool,
+  corner: Place,
+  cells: [Cell],
+  ingredients: [Ingredient],
+) {
+  claim if lays_out_at(rows, is_mirrored, corner, cells, ingredients) {
+    lays_out(rows, is_mirrored, cells, ingredients)
+  }
+}
+
+pub proof fn layout_can_move(
+  rows: [List<Ingredient?>],
+  is_mirrored: Bool,
+  from: [Cell],
+  to: [Cell],
+  ingredients: [Ingredient],
+) {
+  require lays_out(rows, is_mirrored, from, ingredients), same_shape(from, to)
+
+  claim lays_out(rows, is_mirrored, to, ingredients)
+
+  unfold lays_out(rows, is_mirrored, from, ingredients)
+  across = if to.size > 0 { to[0].x - from[0].x } else { 0 }
+  down = if to.size > 0 { to[0].y - from[0].y } else { 0 }
+  prove every corner: Place {
+    if lays_out_at(rows, is_mirrored, corner, from, ingredients) {
+      lays_out(rows, is_mirrored, to, ingredients)
+    }
+  } by {
+    moved = shifted(corner, across, down)
+    prove every place: Place {
+      wanted_at(rows, is_mirrored, moved, place)
+        == wanted_at(rows, is_mirrored, corner, shifted(place, -across, -down))
+    }
+
+    prove every at, cell in to {
+      shifted(place_of(cell), -across, -down) == place_of(from[at])
+    }
+
+    prove in_reading_order(to)
+    prove lays_out_at(rows, is_mirrored, moved, to, ingredients)
+    any_corner_will_do(rows, is_mirrored, moved, to, ingredients)
+  }
+}
+
+// Two lists in reading order that have the same cells, but for a move, have them in the same order.
+pub proof fn same_places(a: [Cell], b: [Cell], across: Int, down: Int) {
+  require in_reading_order(a), in_reading_order(b)
+  require every from in a {
+    any to in b { to.x == from.x + across and to.y == from.y + down }
+  }
+
+  require every to in b {
+    any from in a { to.x == from.x + across and to.y == from.y + down }
+  }
+
+  decreases a.size
+
+  claim a.size == b.size
+    and every at, from in a { b[at].x == from.x + across and b[at].y == from.y + down }
+
+  if a.size > 0 {
+    (last_a, last_b) = (a[a.size - 1], b[b.size - 1])
+    prove last_b.x == last_a.x + across and last_b.y == last_a.y + down
+    same_places(a[..a.size - 1], b[..b.size - 1], across, down)
+  } else {
+    prove b.first() is none
+  }
+}
+
+// A grid's list, in terms of places.
+proof fn holds_everywhere(grid: Grid, cells: [Cell], items: [Item]) {
+  require grid.holds(cells, items)
+
+  claim every at, cell in cells { held_at(grid, place_of(cell)) == items[at] }
+  claim every place: Place {
+    held_at(grid, place) is none or any cell in cells { cell.x == place.x and cell.y == place.y }
+  }
+}
+
+proof fn layout_lies_on(
+  classes: Classes,
+  rows: [List<Ingredient?>],
+  is_mirrored: Bool,
+  way: Way,
+  grid: Grid,
+  cells: [Cell],
+  items: [Item],
+) {
+  require lays_out(rows, is_mirrored, way.cells, way.ingredients), not way.is_shapeless
+  require grid.holds(cells, items), way.takes(classes, cells, items)
+
+  claim lies_on(classes, rows, is_mirrored, grid)
+
+  layout_can_move(rows, is_mirrored, way.cells, cells, way.ingredients)
+  holds_everywhere(grid, cells, items)
+  unfold lays_out(rows, is_mirrored, cells, way.ingredients)
+  prove every corner: Place {
+    if lays_out_at(rows, is_mirrored, corner, cells, way.ingredients) {
+      lies_at(classes, rows, is_mirrored, corner, grid)
+    }
+  }
+}
+
+proof fn layout_takes(
+  classes: Classes,
+  rows: [List<Ingredient?>],
+  is_mirrored: Bool,
+  way: Way,
+  grid: Grid,
+  cells: [Cell],
+  items: [Item],
+) {
+  require lays_out(rows, is_mirrored, way.cells, way.ingredients), not way.is_shapeless
+  require grid.holds(cells, items),
+    in_reading_order(cells),
+    lies_on(classes, rows, is_mirrored, grid)
+
+  claim way.takes(classes, cells, items)
+
+  unfold lays_out(rows, is_mirrored, way.cells, way.ingredients)
+  prove every own: Place {
+    every corner: Place {
+      if lays_out_at(rows, is_mirrored, own, way.cells, way.ingredients)
+          and lies_at(classes, rows, is_mirrored, corner, grid) {
+        way.takes(classes, cells, items)
+      }
+    }
+  } by {
+    layout_takes_at(classes, rows, is_mirrored, own, corner, way, grid, cells, items)
+  }
+}
+
+proof fn layout_takes_at(
+  classes: Classes,
+  rows: [List<Ingredient?>],
+  is_mirrored: Bool,
+  own: Place,
+  corner: Place,
+  way: Way,
+  grid: Grid,
+  cells: [Cell],
+  items: [Item],
+) {
+  require lays_out_at(rows, is_mirrored, own, way.cells, way.ingredients), not way.is_shapeless
+  require grid.holds(cells, items),
+    in_reading_order(cells),
+    lies_at(classes, rows, is_mirrored, corner, grid)
+
+  claim way.takes(classes, cells, items)
+
+  (across, down) = (corner.x - own.x, corner.y - own.y)
+  holds_everywhere(grid, cells, items)
+  prove every at, cell in way.cells {
+    wanted_at(rows, is_mirrored, corner, shifted(place_of(cell), across, down))
+      == way.ingredients[at]
+  }
+
+  prove every at, cell in way.cells {
+    will_do(classes, way.ingredients[at], held_at(grid, shifted(place_of(cell), across, down)))
+  }
+
+  prove every cell in cells {
+    wanted_at(rows, is_mirrored, corner, place_of(cell)) is not none
+  }
+
+  prove every cell in cells {
+    wanted_at(rows, is_mirrored, own, shifted(place_of(cell), -across, -down)) is not none
+  }
+
+  same_places(way.cells, cells, across, down)
+  prove every at, cell in cells {
+    place_of(cell) == shifted(place_of(way.cells[at]), across, down)
+  }
+}
+
+pub proof fn pairs_carry_over(
+  count: Int,
+  fits: pure fn(Int, Int) -> Bool,
+  also_fits: pure fn(Int, Int) -> Bool,
+) {
+  require every slot: Size {
+    every item: Size {
+      if slot < count and item < count and fits(slot, item) { also_fits(slot, item) }
+    }
+  }
+
+  claim if can_pair(count, fits) { can_pair(count, also_fits) }
+
+  prove every item_of: List<Size> {
+    if item_of.size == count and is_one_to_one(item_of, fits) { is_one_to_one(item_of, also_fits) }
+  }
+}
+
+// Where each of the first list's ingredients is in the second.
+spec fn positions(a: [Ingredient], b: [Ingredient]) -> [Int] {
+  opaque
+
+  require is_permutation(a, b)
+  decreases a.size
+
+  claim a.size == b.size and result.size == a.size
+  claim every slot, at in result {
+    0 <= at < b.size and b[at] == a[slot] and every other in 0..slot { result[other] != at }
+  }
+
+  last = a.last() else return []
+  at = b.find(last) else 0
+  prove b.get(at) == last
+  prove is_permutation(a[..a.size - 1], b.without(at))
+  positions(a[..a.size - 1], b.without(at)).map(other => other + Int(other >= at)) + [at]
+}
+
+pub proof fn any_order_will_do(classes: Classes, a: [Ingredient], b: [Ingredient], items: [Item]) {
+  require is_permutation(a, b), gives_each(classes, b, items)
+
+  claim gives_each(classes, a, items)
+
+  unfold gives_each(classes, b, items)
+  prove every item_of: List<Size> {
+    if item_of.size == items.size
+        and is_one_to_one(item_of, (slot, at) => will_do(classes, b.get(slot), items.get(at))) {
+      gives_each(classes, a, items)
+    }
+  } by {
+    is_paired_by(classes, a, items, positions(a, b).map(slot => item_of.get(slot) else 0))
+  }
+}
+
+pub proof fn is_paired_by(
+  classes: Classes,
+  ingredients: [Ingredient],
+  items: [Item],
+  item_of: [Size],
+) {
+  require ingredients.size == items.size, item_of.size == items.size, items.size <= 1 << 48
+  require every slot, at in item_of {
+    at < items.size
+      and classes.accepts(ingredients[slot], items[at])
+      and every other in 0..slot { item_of[other] != at }
+  }
+
+  claim gives_each(classes, ingredients, items)
+
+  unfold gives_each(classes, ingredients, items)
+  prove is_one_to_one(item_of, (slot, at) => will_do(classes, ingredients.get(slot), items.get(at)))
+}
+
+// If one of a recipe's ways takes the grid's items, the recipe accepts the grid.
+pub proof fn way_is_enough(
+  classes: Classes,
+  pattern: Pattern,
+  is_mirrored: Bool,
+  way: Way,
+  grid: Grid,
+  cells: List<Cell>,
+  items: List<Item>,
+) {
+  require way.is_of(pattern, is_mirrored),
+    grid.holds(cells, items),
+    in_reading_order(cells),
+    cells.size <= 1 << 48
+  require way.takes(classes, cells, items)
+
+  claim accepts(classes, pattern, grid)
+
+  unfold way.is_of(pattern, is_mirrored)
+  unfold accepts(classes, pattern, grid)
+  if pattern is :shapeless(ingredients) {
+    any_order_will_do(classes, ingredients, way.ingredients, items)
+  }
+
+  if pattern is :shaped(rows) | :unmirrored(rows) {
+    layout_lies_on(classes, rows, is_mirrored, way, grid, cells, items)
+  }
+}
+
+// If a recipe accepts a grid, one of its ways takes the items. With no mirror image, pass one
+// twice.
+pub proof fn some_way_takes(
+  classes: Classes,
+  pattern: Pattern,
+  straight: Way,
+  mirrored: Way,
+  grid: Grid,
+  cells: [Cell],
+  items: [Item],
+) {
+  require straight.is_of(pattern, false), mirrored.is_of(pattern, pattern is :shaped(_))
+  require grid.holds(cells, items), in_reading_order(cells), accepts(classes, pattern, grid)
+
+  claim straight.takes(classes, cells, items) or mirrored.takes(classes, cells, items)
+
+  unfold straight.is_of(pattern, false)
+  unfold mirrored.is_of(pattern, pattern is :shaped(_))
+  unfold accepts(classes, pattern, grid)
+  if pattern is :shapeless(ingredients) {
+    prove every other_cells: List<Cell> {
+      every other_items: List<Item> {
+        if grid.holds(other_cells, other_items) and in_reading_order(other_cells) {
+          other_items == items
+        }
+      }
+    } by {
+      holds_everywhere(grid, cells, items)
+      holds_everywhere(grid, other_cells, other_items)
+      same_places(cells, other_cells, 0, 0)
+    }
+
+    any_order_will_do(classes, straight.ingredients, ingredients, items)
+  }
+
+  if pattern is :shaped(rows) | :unmirrored(rows) {
+    if lies_on(classes, rows, false, grid) {
+      layout_takes(classes, rows, false, straight, grid, cells, items)
+    } else {
+      layout_takes(classes, rows, true, mirrored, grid, cells, items)
+    }
+  }
+}
+
+// The pattern has this ingredient somewhere.
+pub spec fn needs(pattern: Pattern, ingredient: Ingredient) -> Bool {
+  match pattern {
+    :shapeless(ingredients) => ingredients.has(ingredient)
+    :shaped(rows) | :unmirrored(rows) => any row in rows { row.has(some(ingredient)) }
+  }
+}
+
+// No item will do for one of the pattern's ingredients.
+pub spec fn is_hopeless(classes: Classes, pattern: Pattern) -> Bool {
+  opaque
+
+  any ingredient: Ingredient {
+    needs(pattern, ingredient) and not classes.can_supply(ingredient)
+  }
+}
+
+pub proof fn hopeless_accepts_nothing(classes: Classes, pattern: Pattern, grid: Grid) {
+  require is_hopeless(classes, pattern)
+
+  claim not accepts(classes, pattern, grid)
+
+  unfold is_hopeless(classes, pattern)
+  unfold accepts(classes, pattern, grid)
+  if pattern is :shapeless(ingredients) {
+    prove every items: List<Item> { not gives_each(classes, ingredients, items) } by {
+      unfold gives_each(classes, ingredients, items)
+    }
+  }
+
+  if pattern is :shaped(rows) | :unmirrored(rows) {
+    prove every y, row in rows {
+      every x, cell in row {
+        cell is not some(ingredient) or classes.can_supply(ingredient) or every corner: Place {
+          wanted_at(rows, false, corner, shifted(corner, x, y)) == cell
+            and wanted_at(rows, true, corner, shifted(corner, -x, y)) == cell
+        }
+      }
+    }
+  }
+}
