@@ -6,7 +6,8 @@ import ./kinds { Kinds, mark_count, rare_mark, rare_marks }
 import ./lists { Lists }
 import ./numbering { Id }
 import ./ones { ones }
-import ./patterns { PatternId, Patterns }
+import ./patterns { Patterns }
+import ./records { PatternId }
 import ./shapes { Shape, Shapes }
 
 // This many of a list's entries are tested at once.

@@ -8,7 +8,8 @@ import ./grid { frame_size }
 import ./kinds { Kind, Kinds, max_kinds }
 import ./lists { Lists }
 import ./numbering { Id }
-import ./patterns { PatternId, Patterns, no_pattern }
+import ./patterns { Patterns }
+import ./records { PatternId, no_pattern }
 import ./shapes { Shape }
 
 // A search intersects at most this many words at once.

@@ -6,7 +6,8 @@ import ./grid { Grid }
 import ./hints { Hint, find_hints }
 import ./index { Index }
 import ./ingredients { Class, Classes }
-import ./patterns { Patterns, no_pattern }
+import ./patterns { Patterns, is_ranking }
+import ./records { no_pattern }
 import ./recipes { Match, Recipe }
 
 // Why recipes were refused. The Size is the faulty recipe's position in the list.
@@ -80,6 +81,8 @@ fn ranked(recipes: [Recipe]) -> List<Match> {
     recipes[better].priority > recipes[worse].priority
       or (recipes[better].priority == recipes[worse].priority and better < worse)
   }
+
+  claim is_ranking(result, recipes)
 
   recipes
     .sorted_indexes((a, b) => a.priority > b.priority)

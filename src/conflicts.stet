@@ -10,7 +10,8 @@ import ./numbering { Id }
 import ./ones { ones }
 import ./overlaps { Overlaps }
 import ./pairing { Pairing, pair_up }
-import ./patterns { PatternId, Patterns }
+import ./patterns { Patterns }
+import ./records { PatternId }
 import ./shapes { Shape }
 
 const block_words = 8

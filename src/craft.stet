@@ -7,7 +7,7 @@ import ./grid { Grid, frame_of, occupied }
 import ./numbering { Id }
 import ./ones { ones }
 import ./pairing { pair_up }
-import ./patterns { PatternId, no_pattern }
+import ./records { PatternId, no_pattern }
 import ./shapes { Shape, no_shape }
 
 // Returns `no_pattern` if none does.

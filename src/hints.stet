@@ -11,7 +11,7 @@ import ./grid {
 import ./index { Arrangement, Index }
 import ./ingredients { Ingredient }
 import ./pairing { pair_up }
-import ./patterns { PatternId, no_pattern }
+import ./records { PatternId, no_pattern }
 import ./recipes { Match }
 import ./shapes { Shape, no_shape }
 

@@ -7,7 +7,8 @@ import ./ingredients { Ingredient }
 import ./kinds { Kind, Kinds, max_kinds }
 import ./lists { Lists }
 import ./numbering { Id, nothing }
-import ./patterns { PatternId, Patterns, no_pattern }
+import ./patterns { Patterns }
+import ./records { PatternId, no_pattern }
 import ./profiles { Profile, Profiles, class_lanes }
 import ./recipes { Match }
 import ./shapes { Shape }

@@ -1,145 +1,148 @@
 // The recipes in compiled form: a record of numbers for each way to lay one out, best rank first.
+// So a lower PatternId belongs to a better recipe, or to the same one, whose mirror image comes
+// right after it.
 
-import ./grid { Item, Mask, frame_side, frame_size }
+import ./draft { Draft, has_every_way, is_numbered }
+import ./grid { Cell, Grid, Item, in_reading_order }
 import ./ingredients { Classes, Ingredient }
+import ./matching { can_pair }
 import ./numbering { Id, Numbering, nothing }
-import ./ones { ones }
-import ./recipes { Match, Recipe, layouts }
+import ./recipes { Match, Recipe }
+import ./records { PatternId, Record, Records, no_pattern }
+import ./rules { accepts, gives_each, outranks, will_do }
 import ./shapes { Shape, Shapes }
-
-// Where a pattern's record starts. A lower one belongs to a better recipe, or to the same one,
-// whose mirror image comes right after it.
-pub type PatternId = u32
-
-// Comes after every pattern.
-pub const no_pattern: PatternId = u32.max_value()
-
-// A record has its recipe's position, its product and its shape, and then an Id for each slot.
-const header_size = 3
+import ./ways {
+  any_order_will_do, hopeless_accepts_nothing, is_hopeless, pairs_carry_over, some_way_takes,
+  way_is_enough,
+}
 
 pub type Patterns {
   pub readonly numbering: Numbering,
   pub readonly shapes: Shapes,
   // How many times the recipes ask for each ingredient.
   pub readonly uses: List<u32>,
-  records: List<u32>,
+  pub readonly records: Records,
+  pub readonly recipes: ProofOnly<List<Recipe>>,
 }
-  claim @numbering.is_finished()
+  claim @numbering.is_finished() and @shapes.is_finished() and @uses.size >= @numbering.count()
+  claim every pattern: PatternId {
+    if @records.all.get(pattern) is some(record) {
+      is_numbered(record, @numbering, @shapes)
+        and every id in record.slots { @numbering.is_listed(id) }
+    }
+  }
+  claim are_compiled(@records.all, @recipes, @numbering.declared)
 
-// The patterns while recipes are still being added.
-type Draft {
-  numbering: Numbering,
-  shapes: Shapes = Shapes.new(),
-  uses: List<u32> = [],
-  records: List<u32> = [],
+// The records are the ways to make the recipes, all of them and no others, best recipe first.
+spec fn are_compiled(all: SpecMap<PatternId, Record>, recipes: [Recipe], classes: Classes) -> Bool {
+  opaque
+
+  are_true(all, recipes) and are_in_order(all, recipes) and every position, recipe in recipes {
+    is_hopeless(classes, recipe.pattern) or has_every_way(all, position, recipe.pattern)
+  }
+}
+
+spec fn are_true(all: SpecMap<PatternId, Record>, recipes: [Recipe]) -> Bool {
+  every pattern: PatternId {
+    if all.get(pattern) is some(record) {
+      recipes.get(record.made.recipe) is some(recipe)
+        and recipe.product == record.made.product
+        and (record.way.is_of(recipe.pattern, false) or record.way.is_of(recipe.pattern, true))
+    }
+  }
+}
+
+spec fn are_in_order(all: SpecMap<PatternId, Record>, recipes: [Recipe]) -> Bool {
+  every a: PatternId {
+    every b: PatternId {
+      if a < b and all.get(a) is some(first) and all.get(b) is some(second) {
+        not outranks(recipes, second.made.recipe, first.made.recipe)
+      }
+    }
+  }
+}
+
+// Every recipe is in the list with its product, and outranks those that come after it.
+pub spec fn is_ranking(by_rank: [Match], recipes: [Recipe]) -> Bool {
+  (every made in by_rank {
+    recipes.get(made.recipe) is some(recipe) and recipe.product == made.product
+  })
+    and (every position in 0..recipes.size {
+      any made in by_rank { made.recipe == position }
+    })
+    and every later in 0..by_rank.size {
+      every earlier in 0..later {
+        outranks(recipes, by_rank[earlier].recipe, by_rank[later].recipe)
+      }
+    }
 }
 
 // Returns none if a recipe has no ingredients, or uses a class that wasn't declared.
 pub fn Patterns.new(recipes: [Recipe], by_rank: [Match], classes: Classes) -> Patterns? {
-  var draft = Draft { numbering: Numbering.new(classes, 256 + 4 * recipes.size) }
-  var scratch = List<Id>()
-  for made in by_rank {
-    invariant identical(draft.numbering.declared, classes) and draft.numbering.members.count() == 0
+  proved require is_ranking(by_rank, recipes)
 
-    try draft.add(made, recipes[made.recipe], edit scratch)
+  claim if result is some(patterns) {
+    patterns.recipes == recipes and identical(patterns.numbering.declared, classes)
   }
 
-  draft.numbering.finish(classes, id => (draft.uses.get(id) else 0) > 0)
-  draft.uses.grow_to(draft.numbering.count(), 0)
-  draft.shapes.finish()
-  draft.records.shrink_to_fit()
-  Draft { numbering, shapes, uses, records } = take draft
-  var patterns = Patterns { numbering, shapes, uses, records }
+  draft = try draft_of(recipes, by_rank, classes)
+  var (numbering, shapes, uses, records) = draft.into_parts()
+  numbering.finish(classes, id => (uses.get(id) else 0) > 0)
+  uses.grow_to(numbering.count(), 0)
+  shapes.finish()
+  records.shrink_to_fit()
+  var patterns = Patterns { numbering, shapes, uses, records, recipes: proof_only(recipes) }
   patterns.sort_shapeless_slots()
   patterns
 }
 
-fn Draft.add(edit self, made: Match, recipe: Recipe, edit ids: List<Id>) -> ()? {
-  ids.clear()
-  var mask: Mask? = none
-  match recipe.pattern {
-    :shapeless(ingredients) => for ingredient in ingredients { ids.push(try @use(ingredient)) }
-    :shaped(rows) | :unmirrored(rows) => {
-      var filled = 0, is_in_frame = true
-      for y, row in rows {
-        for x, cell in row {
-          ids.push(try @use(cell else continue))
-          is_in_frame = is_in_frame and x < frame_side and y < frame_side
-          if is_in_frame { filled |= 1 << (y * frame_side + x) }
+fn draft_of(recipes: [Recipe], by_rank: [Match], classes: Classes) -> Draft? {
+  proved require is_ranking(by_rank, recipes)
+
+  claim if result is some(draft) {
+    are_compiled(draft.records.all, recipes, classes)
+      and identical(draft.numbering.declared, classes)
+  }
+
+  var draft = Draft.new(classes, recipes.size), scratch = List<Id>()
+  for rank, made in by_rank {
+    invariant identical(draft.numbering.declared, classes)
+    invariant are_true(draft.records.all, recipes) and are_in_order(draft.records.all, recipes)
+    invariant every pattern: PatternId {
+      if draft.records.all.get(pattern) is some(record) {
+        every later in rank..by_rank.size {
+          outranks(recipes, record.made.recipe, by_rank[later].recipe)
         }
       }
-
-      if is_in_frame { mask = u16(filled) }
     }
-  }
 
-  if ids.is_empty() { return none }
-
-  // A recipe that needs an empty class is left out, since nobody can make it.
-  if ids.has(nothing) { return () }
-
-  if recipe.pattern is :shapeless(_) {
-    @push(made, @shapes.add_shapeless(ids.size), ids)
-  } else if mask is some(filled) {
-    @add_small(made, filled, ids, has_mirror: recipe.pattern is :shaped(_))
-  } else {
-    for layout in layouts(recipe.pattern) {
-      slots = layout.ingredients.filter_map(ingredient => @numbering.find(ingredient))
-      @push(made, @shapes.add(layout.cells), slots)
+    invariant every done in 0..rank {
+      pattern = recipes[by_rank[done].recipe].pattern
+      is_hopeless(classes, pattern)
+        or has_every_way(draft.records.all, by_rank[done].recipe, pattern)
     }
+
+    try draft.add(made, recipes[made.recipe].pattern, edit scratch)
   }
 
-  ()
-}
-
-inline fn Draft.use(edit self, ingredient: Ingredient) -> Id? {
-  id = try @numbering.add(ingredient)
-  if id >= @uses.size { @uses.grow_to(@numbering.count(), 0) }
-  @uses[id] += 1
-  id
-}
-
-// Does what `layouts` does, for a pattern that lies in the frame.
-fn Draft.add_small(edit self, made: Match, filled: Mask, ids: [Id], has_mirror: Bool) {
-  shape = @shapes.add_mask(filled)
-  @push(made, shape, ids)
-  if not has_mirror { return }
-
-  var frame = [nothing; frame_size], flipped: Mask = 0, slots = [nothing; frame_size]
-  for slot, at in ones(filled) {
-    opposite = [2, 1, 0, 5, 4, 3, 8, 7, 6][at]
-    frame[opposite] = ids[slot]
-    flipped |= u16(1) << opposite
-  }
-
-  mirror_shape = @shapes.add_mask(flipped)
-  var is_different = mirror_shape != shape
-  for slot, at in ones(flipped) {
-    slots[slot] = frame[at]
-    is_different |= frame[at] != ids[slot]
-  }
-
-  if is_different { @push(made, mirror_shape, slots[..ids.size]) }
-}
-
-fn Draft.push(edit self, made: Match, shape: Shape, slots: [Id]) {
-  @records.extend([u32(made.recipe), u32(made.product), shape])
-  @records.extend(slots)
+  proof unfold are_compiled(draft.records.all, recipes, classes)
+  draft
 }
 
 // Puts each shapeless pattern's least popular ingredient first. Items are paired in this order, so
 // it also decides which hint or example is given where several would be right.
 fn Patterns.sort_shapeless_slots(edit self) {
-  popularity = @popularity()
-  var start = 0
-  while start < @records.size {
-    shape = @shape(u32(start))
-    end = start + header_size + @shapes.size(shape)
-    if @shapes.is_shapeless(shape) {
-      @records[start + header_size..end].sort_by(id => popularity[id])
-    }
+  claim identical(self, Patterns { ..old self, records: @records })
 
-    start = end
+  popularity = @popularity()
+  var pattern: PatternId = 0
+  while pattern < @end() {
+    invariant @is_start(pattern) and identical(@records.all, (old @records).all)
+
+    shape = @shape(pattern)
+    size = @shapes.size(shape)
+    if @shapes.is_shapeless(shape) { @records.sort_slots(pattern, size, popularity) }
+    pattern = @records.after(pattern, size)
   }
 }
 
@@ -158,16 +161,22 @@ fn Patterns.popularity(self) -> List<Int> {
   popularity
 }
 
-pub fn Patterns.made_by(self, pattern: PatternId) -> Match {
-  Match { recipe: @records[pattern], product: Item(@records[Int(pattern) + 1]) }
+pub spec fn Patterns.has(self, pattern: PatternId) -> Bool { @records.all.has(pattern) }
+
+// A pattern starts here, unless this is the end.
+pub spec fn Patterns.is_start(self, pattern: PatternId) -> Bool {
+  @has(pattern) or pattern == @end()
 }
 
-pub fn Patterns.shape(self, pattern: PatternId) -> Shape { @records[Int(pattern) + 2] }
+pub fn Patterns.end(self) -> PatternId { @records.end() }
+
+pub fn Patterns.made_by(self, pattern: PatternId) -> Match { @records.made_by(pattern) }
+
+pub fn Patterns.shape(self, pattern: PatternId) -> Shape { @records.shape(pattern) }
 
 // Returns a pattern's ingredients, given how many its shape has.
 pub inline fn Patterns.slots(self, pattern: PatternId, size: Size) -> [Id] {
-  start = Int(pattern) + header_size
-  @records[start..start + size]
+  @records.slots(pattern, size)
 }
 
 pub fn Patterns.prefetch(self, pattern: PatternId) { @records.prefetch(pattern) }
@@ -175,10 +184,12 @@ pub fn Patterns.prefetch(self, pattern: PatternId) { @records.prefetch(pattern) 
 // Visits the patterns in order, each with its shape and its ingredients.
 pub fn Patterns.each(self, visit: fn(PatternId, Shape, [Id])) {
   var pattern: PatternId = 0
-  while pattern < @records.size {
+  while pattern < @end() {
+    invariant @is_start(pattern)
+
     shape = @shape(pattern)
     slots = @slots(pattern, @shapes.size(shape))
     visit(pattern, shape, slots)
-    pattern += u32(header_size + slots.size)
+    pattern = @records.after(pattern, slots.size)
   }
 }

@@ -1,5 +1,4 @@
-import ./grid { Cell }
-import ./recipes { Pattern }
+import ./recipes { Pattern, layouts }
 
 fn compiled(all: [Pattern]) -> Patterns {
   recipes = all.map(pattern => Recipe { product: 5, pattern })

@@ -1,0 +1,464 @@
+// Turns recipes into patterns, one recipe at a time.
+
+import ./grid { Cell, Item, Mask, frame_side, frame_size, mask_cells, same_shape }
+import ./ingredients { Classes, Ingredient }
+import ./numbering { Id, Numbering, nothing }
+import ./ones { bits_of, ones }
+import ./recipes { Layout, Match, Pattern, Recipe, layouts }
+import ./records { PatternId, Record, Records }
+import ./rules { Place, wanted_at }
+import ./shapes { Shape, Shapes }
+import ./ways {
+  Way, any_corner_will_do, is_hopeless, layout_can_move, lays_out, lays_out_at, needs, place_of,
+}
+
+pub type Draft {
+  pub readonly numbering: Numbering,
+  pub readonly shapes: Shapes = Shapes.new(),
+  // How many times the recipes ask for each ingredient.
+  pub readonly uses: List<u32> = [],
+  pub readonly records: Records = Records.new(),
+}
+  claim @numbering.members.count() == 0
+  claim every pattern: PatternId {
+    if @records.all.get(pattern) is some(record) {
+      is_numbered(record, @numbering, @shapes) and are_used(record.slots, @uses)
+    }
+  }
+
+// A record's numbers stand for the shape and the ingredients of its way.
+pub spec fn is_numbered(record: Record, numbering: Numbering, shapes: Shapes) -> Bool {
+  way = record.way
+  record.slots.size == shapes.cells_of(record.shape).size
+    and stand_for(record.slots, way.ingredients, numbering)
+    and if way.is_shapeless {
+      shapes.is_free(record.shape)
+    } else {
+      shapes.is_shape_of(record.shape, way.cells)
+    }
+}
+
+pub spec fn stand_for(ids: [Id], ingredients: [Ingredient], numbering: Numbering) -> Bool {
+  ids.size == ingredients.size and every at, id in ids { numbering.original(id) == ingredients[at] }
+}
+
+pub spec fn are_used(ids: [Id], uses: [u32]) -> Bool {
+  every id in ids { id < uses.size and uses[id] > 0 }
+}
+
+// One of the records is this way to make the recipe.
+pub spec fn has_way(
+  all: SpecMap<PatternId, Record>,
+  recipe: Int,
+  pattern: Pattern,
+  is_mirrored: Bool,
+) -> Bool {
+  any id: PatternId {
+    all.get(id) is some(record)
+      and record.made.recipe == recipe
+      and record.way.is_of(pattern, is_mirrored)
+  }
+}
+
+pub spec fn has_every_way(all: SpecMap<PatternId, Record>, recipe: Int, pattern: Pattern) -> Bool {
+  has_way(all, recipe, pattern, false) and has_way(all, recipe, pattern, pattern is :shaped(_))
+}
+
+// Any record that wasn't there before comes last, and is a way to make this recipe.
+pub spec fn Draft.adds_to(self, before: Draft, made: Match, pattern: Pattern) -> Bool {
+  identical(@numbering.declared, before.numbering.declared)
+    and @records.end() >= before.records.end()
+    and every id: PatternId {
+      if id < before.records.end() {
+        @records.all.get(id) == before.records.all.get(id)
+      } else {
+        @records.all.get(id) is not some(record)
+          or (record.made == made
+            and (record.way.is_of(pattern, false) or record.way.is_of(pattern, true)))
+      }
+    }
+}
+
+pub fn Draft.new(classes: Classes, recipe_count: Size) -> Draft {
+  claim identical(result.numbering.declared, classes) and result.records.end() == 0
+
+  Draft { numbering: Numbering.new(classes, 256 + 4 * recipe_count) }
+}
+
+pub fn Draft.into_parts(take self) -> (Numbering, Shapes, List<u32>, Records) {
+  Draft { numbering, shapes, uses, records } = take self
+  (numbering, shapes, uses, records)
+}
+
+// Returns none if the pattern has no ingredients, or uses a class that wasn't declared. One that
+// needs an empty class is left out, since nobody can make it. `ids` is scratch space.
+pub fn Draft.add(edit self, made: Match, pattern: Pattern, edit ids: List<Id>) -> ()? {
+  claim @adds_to(old self, made, pattern)
+  claim result is none
+    or has_every_way(@records.all, made.recipe, pattern)
+    or is_hopeless(@numbering.declared, pattern)
+
+  match pattern {
+    :shapeless(ingredients) => {
+      try @use_all(ingredients, edit ids)
+      if ids.is_empty() { return none }
+      if ids.has(nothing) {
+        prove is_hopeless(@numbering.declared, pattern) by {
+          unfold is_hopeless(@numbering.declared, pattern)
+        }
+
+        return ()
+      }
+
+      shape = @shapes.add_shapeless(ids.size)
+      @push(
+        made,
+        shape,
+        ids,
+        proof_only(Way { is_shapeless: true, cells: [], ingredients }),
+        proof_only(pattern),
+      )
+    }
+    :shaped(rows) | :unmirrored(rows) => match try @use_rows(rows) {
+      :empty => return none
+      :hopeless => {
+        prove is_hopeless(@numbering.declared, pattern) by {
+          unfold is_hopeless(@numbering.declared, pattern)
+        }
+      }
+      :small(picture) => @add_small(made, pattern, picture)
+      :large => @add_large(made, pattern)
+    }
+  }
+
+  ()
+}
+
+// Nothing has changed, except that more ingredients may be in use.
+spec fn Draft.only_uses_more(self, before: Draft) -> Bool {
+  identical(@records, before.records)
+    and identical(@shapes, before.shapes)
+    and @numbering.extends(before.numbering)
+    and @uses.size >= before.uses.size
+    and every id, count in before.uses { @uses[id] >= count }
+}
+
+spec fn Draft.is_in_use(self, id: Id, ingredient: Ingredient) -> Bool {
+  id < @uses.size
+    and @uses[id] > 0
+    and if id == nothing {
+      not @numbering.declared.can_supply(ingredient)
+    } else {
+      @numbering.original(id) == ingredient
+    }
+}
+
+inline fn Draft.use(edit self, ingredient: Ingredient) -> Id? {
+  claim @only_uses_more(old self) and if result is some(id) { @is_in_use(id, ingredient) }
+
+  id = try @numbering.add(ingredient)
+  if id >= @uses.size { @uses.grow_to(@numbering.count(), 0) }
+  @uses[id] += 1
+  id
+}
+
+inline fn Draft.use_all(edit self, ingredients: [Ingredient], edit ids: List<Id>) -> ()? {
+  claim @only_uses_more(old self)
+  claim result is none
+    or (ids.size == ingredients.size and every at, id in ids { @is_in_use(id, ingredients[at]) })
+
+  ids.clear()
+  for done, ingredient in ingredients {
+    invariant @only_uses_more(old self) and ids.size == done
+    invariant every at, id in ids { @is_in_use(id, ingredients[at]) }
+
+    ids.push(try @use(ingredient))
+  }
+
+  ()
+}
+
+// A pattern that lies in the frame, with an Id in each cell that it fills.
+type Picture { ids: [Id; frame_size] = [nothing; frame_size], filled: Mask = 0 }
+
+type Rows = empty | hopeless | small(Picture) | large
+
+spec fn Picture.at(self, x: Int, y: Int) -> Id? {
+  if 0 <= x < frame_side and 0 <= y < frame_side and has_bit(@filled, y * frame_side + x) {
+    @ids[y * frame_side + x]
+  } else {
+    none
+  }
+}
+
+// The picture has what the pattern wants in each place, and nothing else.
+spec fn Draft.shows(self, picture: Picture, rows: [List<Ingredient?>], is_mirrored: Bool) -> Bool {
+  every place: Place {
+    match (
+      picture.at(place.x, place.y),
+      wanted_at(rows, is_mirrored, corner_of(is_mirrored), place),
+    ) {
+      (some(id), some(ingredient)) => id != nothing and @is_in_use(id, ingredient)
+      (id, ingredient) => id is none and ingredient is none
+    }
+  }
+}
+
+spec fn corner_of(is_mirrored: Bool) -> Place {
+  Place { x: if is_mirrored { frame_side - 1 } else { 0 }, y: 0 }
+}
+
+inline fn Draft.use_rows(edit self, rows: [List<Ingredient?>]) -> Rows? {
+  claim @only_uses_more(old self)
+  claim if result is some(:hopeless) { has_unsupplied(@numbering.declared, rows) }
+  claim if result is some(:small(picture)) { @shows(picture, rows, false) }
+
+  var picture = Picture {}, is_empty = true, is_hopeless = false, is_small = true
+  for y, row in rows {
+    invariant @only_uses_more(old self)
+    invariant if is_hopeless {
+      has_unsupplied(@numbering.declared, rows)
+    } else {
+      not is_small or @shows_before(0, y, picture, rows)
+    }
+
+    for x, cell in row {
+      invariant @only_uses_more(old self)
+      invariant if is_hopeless {
+        has_unsupplied(@numbering.declared, rows)
+      } else {
+        not is_small or @shows_before(x, y, picture, rows)
+      }
+
+      id = try @use(cell else continue)
+      is_empty = false
+      is_hopeless |= id == nothing
+      is_small = is_small and x < frame_side and y < frame_side
+      if is_small { picture.put(x, y, id) }
+    }
+  }
+
+  if is_empty {
+    :empty
+  } else if is_hopeless {
+    :hopeless
+  } else if is_small {
+    :small(picture)
+  } else {
+    :large
+  }
+}
+
+spec fn has_unsupplied(classes: Classes, rows: [List<Ingredient?>]) -> Bool {
+  any row in rows {
+    any cell in row {
+      cell is some(ingredient) and not classes.can_supply(ingredient)
+    }
+  }
+}
+
+spec fn Draft.shows_before(
+  self,
+  end_x: Int,
+  end_y: Int,
+  picture: Picture,
+  rows: [List<Ingredient?>],
+) -> Bool {
+  every place: Place {
+    is_read = place.y < end_y or (place.y == end_y and place.x < end_x)
+    match (picture.at(place.x, place.y), wanted_at(rows, false, corner_of(false), place)) {
+      (some(id), some(ingredient)) => is_read and id != nothing and @is_in_use(id, ingredient)
+      (id, ingredient) => id is none and (ingredient is none or not is_read)
+    }
+  }
+}
+
+inline fn Picture.put(edit self, x: Size, y: Size, id: Id) {
+  require x < frame_side and y < frame_side
+
+  claim every place: Place {
+    @at(place.x, place.y)
+      == if place.x == x and place.y == y { some(id) } else { (old self).at(place.x, place.y) }
+  }
+
+  @ids[y * frame_side + x] = id
+  @filled |= u16(1) << (y * frame_side + x)
+}
+
+inline fn Picture.flipped(self) -> Picture {
+  claim every place: Place {
+    result.at(place.x, place.y) == @at(frame_side - 1 - place.x, place.y)
+  }
+
+  ids = @ids
+  filled =
+    ((@filled & 0b001_001_001) << 2) | (@filled & 0b010_010_010) | ((@filled & 0b100_100_100) >> 2)
+  prove every y in 0..3 {
+    every x in 0..3 {
+      has_bit(filled, y * 3 + x) == has_bit(@filled, y * 3 + 2 - x)
+    }
+  } by bits
+
+  Picture { ids: [ids[2], ids[1], ids[0], ids[5], ids[4], ids[3], ids[8], ids[7], ids[6]], filled }
+}
+
+// Returns the picture's Ids in reading order, and then some that mean nothing.
+inline fn Picture.slots(self) -> [Id; frame_size] {
+  claim bits_of(@filled).size <= frame_size
+    and every slot, at in bits_of(@filled) { at < frame_size and result[slot] == @ids[at] }
+
+  var slots = [nothing; frame_size]
+  for slot, at in ones(@filled) {
+    invariant slot <= min(bits_of(@filled).size, frame_size)
+      and _rest.remaining() == bits_of(@filled)[slot..]
+    invariant every done in 0..slot {
+      bits_of(@filled)[done] < frame_size and slots[done] == @ids[bits_of(@filled)[done]]
+    }
+
+    slots[slot] = @ids[at]
+  }
+
+  slots
+}
+
+spec fn Draft.way_of(self, picture: Picture) -> Way {
+  opaque
+
+  claim not result.is_shapeless
+    and result.cells == mask_cells(picture.filled)
+    and result.ingredients.size == result.cells.size
+  claim every slot, cell in result.cells {
+    result.ingredients[slot]
+      == (@numbering.original(picture.at(cell.x, cell.y) else nothing) else Ingredient.item(0))
+  }
+
+  cells = mask_cells(picture.filled)
+  Way {
+    is_shapeless: false,
+    cells,
+    ingredients: cells.map(
+      cell => @numbering.original(picture.at(cell.x, cell.y) else nothing) else Ingredient.item(0)
+    ),
+  }
+}
+
+proof fn picture_is_a_way(
+  draft: Draft,
+  picture: Picture,
+  rows: [List<Ingredient?>],
+  is_mirrored: Bool,
+  slots: [Id],
+) {
+  require draft.shows(picture, rows, is_mirrored), slots.size == bits_of(picture.filled).size
+  require every slot, at in bits_of(picture.filled) {
+    at < frame_size and slots[slot] == picture.ids[at]
+  }
+
+  way = draft.way_of(picture)
+
+  claim lays_out(rows, is_mirrored, way.cells, way.ingredients)
+  claim stand_for(slots, way.ingredients, draft.numbering) and are_used(slots, draft.uses)
+
+  prove every slot, cell in way.cells {
+    picture.at(cell.x, cell.y) == slots[slot]
+      and wanted_at(rows, is_mirrored, corner_of(is_mirrored), place_of(cell))
+        == way.ingredients[slot]
+  }
+
+  prove every place: Place {
+    picture.at(place.x, place.y) is none
+      or bits_of(picture.filled).has(place.y * frame_side + place.x)
+  }
+
+  prove lays_out_at(rows, is_mirrored, corner_of(is_mirrored), way.cells, way.ingredients)
+  any_corner_will_do(rows, is_mirrored, corner_of(is_mirrored), way.cells, way.ingredients)
+}
+
+// Does what `add_large` does, without allocating.
+fn Draft.add_small(edit self, made: Match, pattern: Pattern, picture: Picture) {
+  proved require pattern is :shaped(rows) | :unmirrored(rows) and @shows(picture, rows, false)
+
+  claim @adds_to(old self, made, pattern) and has_every_way(@records.all, made.recipe, pattern)
+
+  spec rows = rows_of(pattern)
+  spec way = @way_of(picture)
+  (slots, size) = (picture.slots(), picture.filled.count_ones())
+  proof picture_is_a_way(self, picture, rows, false, slots[..size])
+  prove way.is_of(pattern, false)
+  shape = @shapes.add_mask(picture.filled)
+  @push(made, shape, slots[..size], proof_only(way), proof_only(pattern))
+  if pattern is not :shaped(_) { return }
+
+  flipped = picture.flipped()
+  prove every place: Place {
+    wanted_at(rows, true, corner_of(true), place)
+      == wanted_at(rows, false, corner_of(false), Place { x: frame_side - 1 - place.x, y: place.y })
+  }
+
+  spec mirror = @way_of(flipped)
+  (mirror_slots, mirror_size) = (flipped.slots(), flipped.filled.count_ones())
+  proof picture_is_a_way(self, flipped, rows, true, mirror_slots[..mirror_size])
+  prove mirror.is_of(pattern, true)
+  mirror_shape = @shapes.add_mask(flipped.filled)
+  if mirror_shape != shape or mirror_slots != slots {
+    @push(made, mirror_shape, mirror_slots[..mirror_size], proof_only(mirror), proof_only(pattern))
+  } else {
+    prove same_shape(mirror.cells, way.cells) and mirror.ingredients == way.ingredients
+    proof layout_can_move(rows, true, mirror.cells, way.cells, mirror.ingredients)
+    prove way.is_of(pattern, true)
+  }
+}
+
+spec fn rows_of(pattern: Pattern) -> [List<Ingredient?>] {
+  if pattern is :shaped(rows) | :unmirrored(rows) { rows } else { [] }
+}
+
+fn Draft.add_large(edit self, made: Match, pattern: Pattern) {
+  proved require pattern is not :shapeless(_)
+
+  claim @adds_to(old self, made, pattern) and has_every_way(@records.all, made.recipe, pattern)
+
+  all = layouts(pattern)
+  for done, layout in all {
+    invariant @adds_to(old self, made, pattern)
+    invariant done < 1 or has_way(@records.all, made.recipe, pattern, false)
+    invariant done < all.size or has_way(@records.all, made.recipe, pattern, pattern is :shaped(_))
+
+    spec way = Way { is_shapeless: false, cells: layout.cells, ingredients: layout.ingredients }
+    prove done > 0 or way.is_of(pattern, false)
+    prove done < all.size - 1 or way.is_of(pattern, pattern is :shaped(_))
+    slots = layout.ingredients.map(ingredient => @used_id(ingredient))
+    shape = @shapes.add(layout.cells)
+    @push(made, shape, slots, proof_only(way), proof_only(pattern))
+  }
+}
+
+fn Draft.used_id(self, ingredient: Ingredient) -> Id {
+  claim result != nothing and @is_in_use(result, ingredient)
+
+  id = @numbering.find(ingredient) else nothing
+  if id == nothing or @uses[id] == 0 { panic("a layout has only its pattern's ingredients") }
+  id
+}
+
+inline fn Draft.push(
+  edit self,
+  made: Match,
+  shape: Shape,
+  slots: [Id],
+  way: ProofOnly<Way>,
+  pattern: ProofOnly<Pattern>,
+) {
+  proved require is_numbered(Record { made, shape, slots, way }, @numbering, @shapes)
+    and are_used(slots, @uses)
+  proved require way.is_of(pattern, false) or way.is_of(pattern, true)
+
+  claim @adds_to(old self, made, pattern)
+    and identical(self, Draft { ..old self, records: @records })
+  claim @records.end() > (old @records).end()
+  claim @records.all.get((old @records).end()) is some(record)
+    and record.made == made
+    and record.way == way
+
+  @records.push(made, shape, slots, way)
+}
