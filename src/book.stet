@@ -9,6 +9,7 @@ import ./ingredients { Class, Classes }
 import ./patterns { Patterns, is_ranking }
 import ./records { no_pattern }
 import ./recipes { Match, Recipe }
+import ./rules { accepts, outranks }
 
 // Why recipes were refused. The Size is the faulty recipe's position in the list.
 pub type Problem = no_ingredients(Size) | unknown_class(Size, Class)
@@ -24,8 +25,21 @@ Problem is Shown {
 
 pub type Book { index: Index }
 
+// The recipes and the classes that a book was made from.
+pub spec fn Book.recipes(self) -> [Recipe] { @index.patterns.recipes }
+pub spec fn Book.classes(self) -> Classes { @index.patterns.numbering.declared }
+
+// The recipe at this position accepts the grid, as rules.stet defines that.
+pub spec fn Book.accepts(self, recipe: Int, grid: Grid) -> Bool {
+  @recipes().get(recipe) is some(declared) and accepts(@classes(), declared.pattern, grid)
+}
+
 // Compiles recipes. One Book serves grids of every size, and never changes.
 pub fn Book.new(recipes: [Recipe], classes: Classes = Classes.new()) -> Book fails Problem {
+  claim if succeeds {
+    result.recipes() == recipes and identical(result.classes(), classes)
+  }
+
   patterns = Patterns.new(recipes, ranked(recipes), classes) else {
     // The first faulty recipe by rank may not be the first in the list.
     for position, recipe in recipes { check_recipe(recipe, position, classes) }
@@ -49,7 +63,16 @@ pub fn Book.hints(self, grid: Grid, limit: Size? = none) -> List<Hint> {
 }
 
 // Returns every conflict once, in order of the winner's position, and then the loser's.
-pub fn Book.conflicts(self) -> List<Conflict> { conflicts.all_conflicts(@index.patterns) }
+pub fn Book.conflicts(self) -> List<Conflict> {
+  // Every reported conflict comes with a grid that both recipes really accept.
+  claim every conflict in result {
+    @accepts(conflict.winner, conflict.grid) and @accepts(conflict.loser, conflict.grid)
+  }
+
+  claim every conflict in result { outranks(@recipes(), conflict.winner, conflict.loser) }
+
+  conflicts.all_conflicts(@index.patterns)
+}
 
 // Visits every conflict once, in no particular order, and stops if `visit` fails. This suits
 // recipes that nobody has vetted, since a thousand that are alike have half a million conflicts.

@@ -5,14 +5,16 @@
 
 import parallel
 import ./grid { Grid, Item, smallest_grid }
-import ./lists { Lists }
-import ./numbering { Id }
+import ./lists { Lists, group_has }
+import ./matching { inverse }
+import ./numbering { Id, one_order_is_enough }
 import ./ones { ones }
 import ./overlaps { Overlaps }
 import ./pairing { Pairing, pair_up }
-import ./patterns { Patterns }
+import ./patterns { Patterns, lower_is_no_worse, match_is_accepted, slots_are_listed }
 import ./records { PatternId }
-import ./shapes { Shape }
+import ./rules { outranks }
+import ./shapes { Shape, no_shape }
 
 const block_words = 8
 const block_size = 64 * block_words
@@ -29,43 +31,108 @@ const shapeless_words = (1 + screened_ingredients) * block_words
 // loser, though a third recipe may outrank both.
 pub data Conflict { winner: Size, loser: Size, grid: Grid }
 
+// Both recipes accept the conflict's grid, and the winner outranks the loser.
+pub spec fn is_real(conflict: Conflict, patterns: Patterns) -> Bool {
+  opaque
+
+  patterns.accepts(conflict.winner, conflict.grid)
+    and patterns.accepts(conflict.loser, conflict.grid)
+    and outranks(patterns.recipes, conflict.winner, conflict.loser)
+}
+
 // A conflict that has no example yet, which is a fifth of the size. `rival` is the pattern that was
 // in the block, and `probe` the one that was looked up there.
 type Meeting { winner: u32, loser: u32, probe: PatternId, rival: PatternId }
 
+// The two patterns have the same shape, or else the same size and the rival is shapeless.
+spec fn Meeting.is_in(self, patterns: Patterns) -> Bool {
+  opaque
+
+  (shape, rival_shape) = (patterns.shape_of(@probe), patterns.shape_of(@rival))
+  patterns.has(@probe)
+    and patterns.has(@rival)
+    and can_meet(patterns, shape, rival_shape)
+    and @winner == patterns.recipe_of(min(@probe, @rival))
+    and @loser == patterns.recipe_of(max(@probe, @rival))
+}
+
+spec fn can_meet(patterns: Patterns, shape: Shape, rival: Shape) -> Bool {
+  shapes = patterns.shapes
+  shape == rival
+    or (shapes.is_free(rival) and shapes.cells_of(shape).size == shapes.cells_of(rival).size)
+}
+
 // Returns every conflict once, in order. A large book's work is shared out among the cores.
 pub fn all_conflicts(patterns: Patterns) -> List<Conflict> {
+  claim every conflict in result { is_real(conflict, patterns) }
+
   overlaps = Overlaps.new(patterns.numbering)
   meetings = all_meetings(patterns, overlaps)
   var all = List.filled(meetings.size, Conflict { winner: 0, loser: 0, grid: Grid.new(0, 0) })
   all.parallel_chunks(min_batch_size, (start, edit chunk) => {
-    var items = List<Item>()
-    for at, edit conflict in chunk {
-      if meetings.get(start + at + 8) is some(later) { patterns.prefetch(later.rival) }
-      conflict = with_example(patterns, overlaps, meetings[start + at], edit items)
-    }
+    invariant every done in 0..start { is_real(all[done], patterns) }
+
+    add_examples(patterns, overlaps, meetings[start..start + chunk.size], edit chunk)
   })
 
   all
 }
 
+fn add_examples(
+  patterns: Patterns,
+  overlaps: Overlaps,
+  meetings: [Meeting],
+  edit conflicts: [Conflict],
+) {
+  proved require identical(overlaps.numbering, patterns.numbering)
+    and every meeting in meetings { meeting.is_in(patterns) }
+
+  claim every conflict in conflicts { is_real(conflict, patterns) }
+
+  var items = List<Item>()
+  for at, edit conflict in conflicts {
+    invariant every done in 0..at { is_real(conflicts[done], patterns) }
+
+    if meetings.get(at + 8) is some(later) { patterns.prefetch(later.rival) }
+    conflict = with_example(patterns, overlaps, meetings[at], edit items)
+  }
+}
+
 fn all_meetings(patterns: Patterns, overlaps: Overlaps) -> List<Meeting> {
+  proved require identical(overlaps.numbering, patterns.numbering)
+
+  claim every meeting in result { meeting.is_in(patterns) }
+
   var meetings = Search.new(patterns, overlaps).run_in_batches().flatten()
   meetings.sort_by_int(meeting => (Int(meeting.winner) << 32) | meeting.loser)
   meetings
 }
 
 fn Search.run_in_batches(self) -> List<List<Meeting>> {
+  claim every batch in result {
+    every meeting in batch { meeting.is_in(@patterns) }
+  }
+
   blocks = @blocks()
   batch_count = min(@by_shape.items.size.ceil_div(min_batch_size), max_batches)
-  parallel.filled_by(batch_count, batch => {
-    var tables = @new_tables(), found = List<Meeting>()
-    for at in batch..blocks.size by batch_count {
-      @run(blocks[at], edit tables, meeting => found.push(meeting))
-    }
+  parallel.filled_by(batch_count, batch => @run_batch(blocks, batch, batch_count))
+}
 
-    found
-  })
+fn Search.run_batch(self, blocks: [Block], batch: Int, batch_count: Int) -> List<Meeting> {
+  claim every meeting in result { meeting.is_in(@patterns) }
+
+  var tables = @new_tables(), found = List<Meeting>()
+  for at in batch..blocks.size by batch_count {
+    invariant every meeting in found { meeting.is_in(@patterns) }
+
+    @run(blocks[at], edit tables, meeting => {
+      invariant every earlier in found { earlier.is_in(@patterns) }
+
+      found.push(meeting)
+    })
+  }
+
+  found
 }
 
 // Visits every conflict once, and stops if `visit` fails.
@@ -77,9 +144,16 @@ pub fn each_conflict<E>(patterns: Patterns, visit: fn(Conflict) fails E) fails E
     search.run(
       block,
       edit tables,
-      meeting => visit(with_example(patterns, overlaps, meeting, edit items)),
+      meeting => report(patterns, with_example(patterns, overlaps, meeting, edit items), visit),
     )
   }
+}
+
+// This is the only way that `each_conflict` calls its visitor.
+inline fn report<E>(patterns: Patterns, conflict: Conflict, visit: fn(Conflict) fails E) fails E {
+  proved require is_real(conflict, patterns)
+
+  visit(conflict)
 }
 
 // `items` is scratch space.
@@ -89,29 +163,98 @@ fn with_example(
   meeting: Meeting,
   edit items: List<Item>,
 ) -> Conflict {
+  require meeting.winner != meeting.loser
+  proved require meeting.is_in(patterns) and identical(overlaps.numbering, patterns.numbering)
+
+  claim is_real(result, patterns)
+
   shape = patterns.shape(meeting.probe)
   size = patterns.shapes.size(shape)
   (slots, others) = (patterns.slots(meeting.probe, size), patterns.slots(meeting.rival, size))
-  items.clear()
-  items.grow_by(size, Item(0))
+  proof slots_are_listed(patterns, meeting.probe)
+  proof slots_are_listed(patterns, meeting.rival)
   if patterns.shapes.is_shapeless(patterns.shape(meeting.rival)) {
-    pairing =
-      pair_slots(overlaps, slots, others, is_listed: true) else panic("the search paired them")
-    for slot, other in pairing.listed {
-      partner = other else panic("every slot has a partner")
-      items[slot] = common_item(patterns, overlaps, slots[slot], others[partner])
-    }
+    pair_off(overlaps, slots, others, edit items)
   } else {
-    for slot, id in slots {
-      items[slot] = common_item(patterns, overlaps, id, others[slot])
-    }
+    line_up(overlaps, slots, others, edit items)
   }
 
-  Conflict {
-    winner: meeting.winner,
-    loser: meeting.loser,
-    grid: smallest_grid(patterns.shapes.cells(shape), items),
+  cells = patterns.shapes.cells(shape)
+  grid = smallest_grid(cells, items)
+  proof {
+    ids = items.map(item => patterns.numbering.id_of(item))
+    one_order_is_enough(patterns.numbering, slots, ids, range_list(0, size))
+    match_is_accepted(patterns, meeting.probe, shape, grid, cells, items, ids)
+    match_is_accepted(patterns, meeting.rival, shape, grid, cells, items, ids)
+    lower_is_no_worse(
+      patterns,
+      min(meeting.probe, meeting.rival),
+      max(meeting.probe, meeting.rival),
+    )
   }
+
+  Conflict { winner: meeting.winner, loser: meeting.loser, grid }
+}
+
+spec fn are_listed(overlaps: Overlaps, slots: [Id]) -> Bool {
+  every id in slots { overlaps.numbering.is_listed(id) }
+}
+
+// Chooses an item for each slot that the other pattern takes in the same place.
+inline fn line_up(overlaps: Overlaps, slots: [Id], others: [Id], edit items: List<Item>) {
+  proved require slots.size == others.size
+    and are_listed(overlaps, slots)
+    and are_listed(overlaps, others)
+
+  spec numbering = overlaps.numbering
+
+  claim numbering.take_in_place(slots, items.map(item => numbering.id_of(item)))
+  claim numbering.take_in_place(others, items.map(item => numbering.id_of(item)))
+
+  items.clear()
+  for slot, id in slots {
+    invariant items.size == slot
+    invariant every at, item in items {
+      numbering.takes(slots[at], item) and numbering.takes(others[at], item)
+    }
+
+    items.push(common_item(overlaps, id, others[slot]))
+  }
+}
+
+// Chooses an item for each slot that a slot of the other pattern takes too, and no two the same.
+inline fn pair_off(overlaps: Overlaps, slots: [Id], others: [Id], edit items: List<Item>) {
+  proved require slots.size == others.size
+    and are_listed(overlaps, slots)
+    and are_listed(overlaps, others)
+
+  spec numbering = overlaps.numbering
+
+  claim numbering.take_in_place(slots, items.map(item => numbering.id_of(item)))
+  claim numbering.take_in_any_order(others, items.map(item => numbering.id_of(item)))
+
+  pairing =
+    pair_slots(overlaps, slots, others, is_listed: true) else panic("the search paired them")
+  spec partners = pairing.listed.map(other => other else 0)
+  items.clear()
+  for slot, other in pairing.listed {
+    invariant items.size == slot
+    invariant every at, item in items {
+      pairing.listed[at] is some(partner)
+        and numbering.takes(slots[at], item)
+        and numbering.takes(others[partner], item)
+    }
+
+    partner = other else panic("every slot has a partner")
+    items.push(common_item(overlaps, slots[slot], others[partner]))
+  }
+
+  proof one_order_is_enough(
+    numbering,
+    others,
+    items.map(item => numbering.id_of(item)),
+    inverse(partners),
+  )
 }
 
 // Gives every slot a partner that it overlaps, if that can be done.
@@ -130,9 +273,11 @@ inline fn pair_slots(
   )
 }
 
-fn common_item(patterns: Patterns, overlaps: Overlaps, a: Id, b: Id) -> Item {
+fn common_item(overlaps: Overlaps, a: Id, b: Id) -> Item {
+  claim overlaps.numbering.takes(a, result) and overlaps.numbering.takes(b, result)
+
   common = overlaps.common_item(a, b) else panic("the search found an overlap")
-  :item(item) = patterns.numbering.originals[common] else panic("every member is an item")
+  :item(item) = overlaps.numbering.originals[common] else panic("every member is an item")
   item
 }
 
@@ -142,6 +287,21 @@ type Search {
   by_shape: Lists<Member>,
   // One pattern for each recipe, by the shape of the shapeless patterns of its size.
   by_size: Lists<PatternId>,
+}
+  claim every shape: Shape {
+    every member in @by_shape.list(shape) { has_shape(@patterns, member.pattern, shape) }
+  }
+  claim every shape: Shape {
+    every pattern in @by_size.list(shape) { has_size_of(@patterns, pattern, shape) }
+  }
+
+spec fn has_shape(patterns: Patterns, pattern: PatternId, shape: Shape) -> Bool {
+  patterns.has(pattern) and patterns.shape_of(pattern) == shape
+}
+
+spec fn has_size_of(patterns: Patterns, pattern: PatternId, shape: Shape) -> Bool {
+  patterns.has(pattern)
+    and (shape == no_shape or can_meet(patterns, patterns.shape_of(pattern), shape))
 }
 
 // A pattern, and its recipe's other one. That's the same pattern if it has no other.
@@ -156,26 +316,41 @@ type Probe { member: Member, rivals: Bits }
 type Bits = [u64; block_words]
 
 fn Search.new(patterns: Patterns, overlaps: Overlaps) -> Search {
+  claim identical(result.patterns, patterns)
+
   var members = List<(Shape, Member)>(), sized = List<(Shape, PatternId)>()
   patterns.each((pattern, shape, slots) => {
+    invariant every entry in members { has_shape(patterns, entry.1.pattern, entry.0) }
+    invariant every entry in sized { has_size_of(patterns, entry.1, entry.0) }
+
     var twin = pattern
+    entry = (patterns.shapes.shapeless(slots.size), pattern)
     if edit members.last() is some(last)
         and patterns.made_by(last.1.pattern) == patterns.made_by(pattern) {
       twin = replace(edit last.1.twin, pattern)
-      if shape < last.0 { sized[sized.size - 1].1 = pattern }
+      if shape < last.0 { sized[sized.size - 1] = entry }
     } else {
-      sized.push((patterns.shapes.shapeless(slots.size), pattern))
+      sized.push(entry)
     }
 
     members.push((shape, Member { pattern, twin }))
   })
 
-  Search {
-    patterns,
-    overlaps,
-    by_shape: Lists<Member>.grouped(patterns.shapes.count(), members),
-    by_size: Lists<PatternId>.grouped(patterns.shapes.count(), sized),
+  by_shape = Lists<Member>.grouped(patterns.shapes.count(), members)
+  by_size = Lists<PatternId>.grouped(patterns.shapes.count(), sized)
+  prove every shape: Shape {
+    every member in by_shape.list(shape) { has_shape(patterns, member.pattern, shape) }
+  } by {
+    group_has(members, shape)
   }
+
+  prove every shape: Shape {
+    every pattern in by_size.list(shape) { has_size_of(patterns, pattern, shape) }
+  } by {
+    group_has(sized, shape)
+  }
+
+  Search { patterns, overlaps, by_shape, by_size }
 }
 
 type Tables { shaped: Columns<block_words>, shapeless: Columns<shapeless_words> }
@@ -252,10 +427,14 @@ fn Search.is_first_meeting(self, a: Member, b: Member, size: Size) -> Bool {
 
 // Returns the patterns of a block's shape, each with those after it that overlap it in every slot.
 simd fn Search.sift_shaped(self, block: Block, edit columns: Columns<block_words>) -> List<Probe> {
+  claim every probe in result { has_shape(@patterns, probe.member.pattern, block.shape) }
+
   members = @by_shape.at(block.shape)[..block.end]
   size = @patterns.shapes.size(block.shape)
   var probes = List<Probe>(), wanted = all_from(0)
   for slot in 0..size {
+    invariant every probe in probes { has_shape(@patterns, probe.member.pattern, block.shape) }
+
     columns.clear()
     for at, member in members[block.start..] {
       if ((wanted[at / 64] >> (at % 64)) & 1) == 1 {
@@ -267,6 +446,8 @@ simd fn Search.sift_shaped(self, block: Block, edit columns: Columns<block_words
     wanted = [0; block_words]
     var kept = 0
     for at in 0..(if slot == 0 { block.end - 1 } else { probes.size }) {
+      invariant every probe in probes { has_shape(@patterns, probe.member.pattern, block.shape) }
+
       member = if slot == 0 { members[at] } else { probes[at].member }
       before = if slot == 0 { all_from(at + 1 - block.start) } else { probes[at].rivals }
       var rivals = columns.overlapping(@overlaps, @patterns.slots(member.pattern, size)[slot])
@@ -294,6 +475,8 @@ simd fn Search.sift_shapeless(
   block: Block,
   edit columns: Columns<shapeless_words>,
 ) -> List<Probe> {
+  claim every probe in result { has_size_of(@patterns, probe.member.pattern, block.shape) }
+
   size = @patterns.shapes.size(block.shape)
   columns.clear()
   for at, member in @by_shape.at(block.shape)[block.start..block.end] {
@@ -309,6 +492,8 @@ simd fn Search.sift_shapeless(
   var probes = List<Probe>(), shapeless_count = 0
   sized = @by_size.at(block.shape)
   for at, pattern in sized {
+    invariant every probe in probes { has_size_of(@patterns, probe.member.pattern, block.shape) }
+
     @patterns.prefetch(sized.get(at + 8) else pattern)
     is_shapeless = @patterns.shape(pattern) == block.shape
     shapeless_count += Int(is_shapeless)

@@ -31,6 +31,8 @@ pub data Index {
 pub data Swap { pattern: PatternId, id: Id, made: Match, ingredient: Ingredient }
 
 pub fn Index.new(take patterns: Patterns) -> Index {
+  claim identical(result.patterns, patterns)
+
   accepted_as = patterns.numbering.accepted_as()
   kinds = Kinds.new(patterns.numbering, patterns.uses, accepted_as)
   var exact = List<(Shape, PatternId)>(), near = List<(Shape, PatternId)>()

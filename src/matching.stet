@@ -28,6 +28,22 @@ pub proof fn no_item_is_left_over(item_of: [Size], fits: pure fn(Int, Int) -> Bo
   if is_one_to_one(item_of, fits) { pigeonhole_in_range(item_of, item => item, 0, item_of.size) }
 }
 
+// For each item, the slot that has it.
+pub spec fn inverse(item_of: [Size]) -> [Size] {
+  opaque
+
+  require item_of.size <= 1 << 48
+  require every slot, item in item_of {
+    item < item_of.size and every other in 0..slot { item_of[other] != item }
+  }
+
+  claim result.size == item_of.size
+  claim every item, slot in result { slot < item_of.size and item_of[slot] == item }
+
+  pigeonhole_in_range(item_of, item => item, 0, item_of.size)
+  range_list(0, item_of.size).map(item => item_of.find(item) else 0)
+}
+
 // A slot has no item, and every item that a chain from it could reach is held by another slot.
 pub spec fn is_dead_end(
   item_of: [Size?],

@@ -3,10 +3,10 @@
 // right after it.
 
 import ./draft { Draft, has_every_way, is_numbered }
-import ./grid { Cell, Grid, Item, in_reading_order }
+import ./grid { Cell, Grid, Item, in_reading_order, same_shape }
 import ./ingredients { Classes, Ingredient }
 import ./matching { can_pair }
-import ./numbering { Id, Numbering, nothing }
+import ./numbering { Id, Numbering, member_is_taken, nothing }
 import ./recipes { Match, Recipe }
 import ./records { PatternId, Record, Records, no_pattern }
 import ./rules { accepts, gives_each, outranks, will_do }
@@ -166,6 +166,153 @@ pub spec fn Patterns.has(self, pattern: PatternId) -> Bool { @records.all.has(pa
 // A pattern starts here, unless this is the end.
 pub spec fn Patterns.is_start(self, pattern: PatternId) -> Bool {
   @has(pattern) or pattern == @end()
+}
+
+pub spec fn Patterns.shape_of(self, pattern: PatternId) -> Shape {
+  @records.all.get(pattern)?.shape else 0
+}
+
+pub spec fn Patterns.recipe_of(self, pattern: PatternId) -> Int {
+  @records.all.get(pattern)?.made.recipe else 0
+}
+
+pub spec fn Patterns.slots_of(self, pattern: PatternId) -> [Id] { @records.slots_of(pattern) }
+
+// The pattern takes these items, which lie in this shape.
+pub spec fn Patterns.matches(self, pattern: PatternId, shape: Shape, items: [Id]) -> Bool {
+  @has(pattern)
+    and if @shapes.is_free(@shape_of(pattern)) {
+      @numbering.take_in_any_order(@slots_of(pattern), items)
+    } else {
+      @shape_of(pattern) == shape and @numbering.take_in_place(@slots_of(pattern), items)
+    }
+}
+
+// By the game's own recipes and classes, the recipe at this position accepts the grid.
+pub spec fn Patterns.accepts(self, recipe: Int, grid: Grid) -> Bool {
+  @recipes.get(recipe) is some(declared) and accepts(@numbering.declared, declared.pattern, grid)
+}
+
+pub proof fn slots_are_listed(patterns: Patterns, pattern: PatternId) {
+  claim if patterns.has(pattern) {
+    every id in patterns.slots_of(pattern) {
+      nothing < id < patterns.numbering.count() and patterns.numbering.is_listed(id)
+    }
+  }
+
+  if patterns.records.all.get(pattern) is some(record) {
+    permutation_has_same_items(patterns.slots_of(pattern), record.slots)
+  }
+}
+
+// Ids give the same answer as the ingredients and items that they stand for.
+proof fn way_takes_if_matched(
+  patterns: Patterns,
+  pattern: PatternId,
+  record: Record,
+  shape: Shape,
+  cells: [Cell],
+  items: [Item],
+  ids: [Id],
+) {
+  require patterns.records.all.get(pattern) == record, patterns.numbering.are_ids_of(ids, items)
+  require record.way.is_shapeless or patterns.shapes.is_found_as(cells, shape)
+
+  claim patterns.matches(pattern, shape, ids)
+    == record.way.takes(patterns.numbering.declared, cells, items)
+
+  (numbering, slots) = (patterns.numbering, patterns.slots_of(pattern))
+  slots_are_listed(patterns, pattern)
+  prove every id in slots {
+    every at, item in items {
+      numbering.has_member(id, ids[at]) == numbering.takes(id, item)
+    }
+  } by {
+    member_is_taken(numbering, id, item)
+  }
+
+  if record.way.is_shapeless {
+    classes = numbering.declared
+    wanted = slots.map(id => numbering.original(id) else Ingredient.item(0))
+    permutation_map(slots, record.slots, id => numbering.original(id) else Ingredient.item(0))
+    prove record.slots.map(id => numbering.original(id) else Ingredient.item(0))
+      == record.way.ingredients
+    if slots.size == items.size {
+      pairs_carry_over(
+        items.size,
+        (slot, at) => numbering.takes_at(slots, ids, slot, at),
+        (slot, at) => will_do(classes, wanted.get(slot), items.get(at)),
+      )
+      pairs_carry_over(
+        items.size,
+        (slot, at) => will_do(classes, wanted.get(slot), items.get(at)),
+        (slot, at) => numbering.takes_at(slots, ids, slot, at),
+      )
+    }
+
+    prove numbering.take_in_any_order(slots, ids) == gives_each(classes, wanted, items) by {
+      unfold numbering.take_in_any_order(slots, ids)
+      unfold gives_each(classes, wanted, items)
+    }
+
+    if gives_each(classes, wanted, items) {
+      any_order_will_do(classes, record.way.ingredients, wanted, items)
+    }
+
+    if gives_each(classes, record.way.ingredients, items) {
+      any_order_will_do(classes, wanted, record.way.ingredients, items)
+    }
+  } else {
+    prove same_shape(record.way.cells, cells) == patterns.shapes.is_shape_of(record.shape, cells)
+  }
+}
+
+// If a pattern takes the grid's items, its recipe accepts the grid.
+pub proof fn match_is_accepted(
+  patterns: Patterns,
+  pattern: PatternId,
+  shape: Shape,
+  grid: Grid,
+  cells: List<Cell>,
+  items: List<Item>,
+  ids: [Id],
+) {
+  require grid.holds(cells, items),
+    in_reading_order(cells),
+    patterns.numbering.are_ids_of(ids, items),
+    cells.size <= 1 << 48
+  require patterns.matches(pattern, shape, ids)
+  require patterns.shapes.is_free(patterns.shape_of(pattern))
+    or patterns.shapes.is_found_as(cells, shape)
+
+  claim patterns.accepts(patterns.recipe_of(pattern), grid)
+  claim patterns.records.all.get(pattern)?.made.product
+    == patterns.recipes[patterns.recipe_of(pattern)].product
+
+  unfold are_compiled(patterns.records.all, patterns.recipes, patterns.numbering.declared)
+  if patterns.records.all.get(pattern) is some(record) {
+    way_takes_if_matched(patterns, pattern, record, shape, cells, items, ids)
+    declared = patterns.recipes[record.made.recipe].pattern
+    way_is_enough(
+      patterns.numbering.declared,
+      declared,
+      not record.way.is_of(declared, false),
+      record.way,
+      grid,
+      cells,
+      items,
+    )
+  }
+}
+
+pub proof fn lower_is_no_worse(patterns: Patterns, low: PatternId, high: PatternId) {
+  require patterns.has(low), patterns.has(high), low <= high
+
+  (better, worse) = (patterns.recipe_of(low), patterns.recipe_of(high))
+
+  claim better == worse or outranks(patterns.recipes, better, worse)
+
+  unfold are_compiled(patterns.records.all, patterns.recipes, patterns.numbering.declared)
 }
 
 pub fn Patterns.end(self) -> PatternId { @records.end() }
