@@ -52,7 +52,7 @@ pub fn Index.new(take patterns: Patterns) -> Index {
   })
 
   Index {
-    profiles: Profiles.new(patterns.numbering.first_item, kinds, accepted_as),
+    profiles: Profiles.new(patterns.numbering, kinds, accepted_as),
     exact: Bitsets.new(patterns, kinds, Lists<PatternId>.grouped(patterns.shapes.count(), exact)),
     near: Bitsets.new(patterns, kinds, Lists<PatternId>.grouped(patterns.shapes.count(), near)),
     anchors: Anchors.new(patterns, kinds),

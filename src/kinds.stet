@@ -41,7 +41,35 @@ pub type Kinds {
   sizes: List<Int>,
 }
 
+pub spec fn Kinds.kind_of(self, item: Id) -> Kind { @of_item.get(item) else 0 }
+pub spec fn Kinds.is_rare(self, id: Id) -> Bool { @is_common.get(id) != true }
+pub spec fn Kinds.mark_of(self, id: Id) -> Int { @marks.get(id) else id % rare_marks }
+pub spec fn Kinds.takes(self, id: Id, kind: Kind) -> Bool { @taken_by.list(id).has(kind) }
+
+// This is all that a search relies on. It doesn't matter how well the kinds were chosen.
+pub spec fn Kinds.are_for(self, numbering: Numbering) -> Bool {
+  @are_marked()
+    and (every id: Id { @takes(id, @plain) == (@takes_plain.get(id) == true) })
+    and every id: Id {
+      every item: Id {
+        if numbering.has_member(id, item) and not (@is_rare(id) and @is_rare(item)) {
+          @takes(id, @kind_of(item))
+        }
+      }
+    }
+}
+
+pub spec fn Kinds.are_marked(self) -> Bool {
+  @marks.size == @is_common.size and every id, mark in @marks {
+    mark < mark_count and (@is_common[id] or mark == id % rare_marks)
+  }
+}
+
 pub fn Kinds.new(numbering: Numbering, uses: [u32], accepted_as: Lists<Id>) -> Kinds {
+  proved require uses.size >= numbering.members.count()
+
+  claim result.are_for(numbering)
+
   var kinds = Kinds {
     marks: List.filled_by(uses.size, id => rare_mark(u32(id))),
     of_item: List<Kind>.filled(uses.size, 0),
@@ -61,6 +89,8 @@ pub fn Kinds.new(numbering: Numbering, uses: [u32], accepted_as: Lists<Id>) -> K
 
   var common_count = 0
   for (saving, id) in candidates.sorted_by(candidate => -candidate.0) {
+    invariant kinds.are_marked() and kinds.marks.size == uses.size
+
     room = (saving / min_saving).to_int_clamped(0, max_kinds - kinds.count())
     if not kinds.split_off(numbering.members.at(id), room) { continue }
     kinds.is_common[id] = true
@@ -70,10 +100,27 @@ pub fn Kinds.new(numbering: Numbering, uses: [u32], accepted_as: Lists<Id>) -> K
 
   kinds.plain = u8(kinds.sizes.find_max_by(size => size) else 0)
   var taken = List<Kind>()
-  for id, is_common in kinds.is_common {
+  for id in 0..uses.size {
+    invariant kinds.taken_by.count() == id and kinds.takes_plain.size == id
+    invariant every done in 0..id {
+      kinds.takes_plain[done] == kinds.taken_by.list(done).has(kinds.plain)
+    }
+
+    invariant every done in 0..id {
+      every item in numbering.members.list(done) {
+        (not kinds.is_common[done] and kinds.is_rare(item))
+          or kinds.taken_by.list(done).has(kinds.kind_of(item))
+      }
+    }
+
     taken.clear()
-    for item in numbering.members.at(id) {
-      if is_common or kinds.is_common[item] { taken.push_unique(kinds.of_item[item]) }
+    members = numbering.members.at(id)
+    for at, item in members {
+      invariant every earlier in members[..at] {
+        (not kinds.is_common[id] and kinds.is_rare(earlier)) or taken.has(kinds.kind_of(earlier))
+      }
+
+      if kinds.is_common[id] or kinds.is_common[item] { taken.push_unique(kinds.of_item[item]) }
     }
 
     kinds.taken_by.push(taken)
@@ -101,6 +148,8 @@ fn frequencies(numbering: Numbering, uses: [u32]) -> List<F64> {
 
 // Moves these items out of any kind that has others, unless that needs more than `room` new kinds.
 fn Kinds.split_off(edit self, items: [Id], room: Int) -> Bool {
+  claim identical(self, Kinds { ..old self, of_item: @of_item, sizes: @sizes })
+
   var counts = List.filled(@count(), 0)
   for item in items { counts[@of_item[item]] += 1 }
   var new_kind = List<Kind>.filled_by(@count(), kind => u8(kind))
@@ -119,3 +168,5 @@ fn Kinds.split_off(edit self, items: [Id], room: Int) -> Bool {
 
 // Returns whether the ingredient takes no kind whole, so that the bitsets can't tell what fits it.
 pub fn Kinds.is_blind_to(self, id: Id) -> Bool { @taken_by.at(id).is_empty() }
+
+pub spec fn Kinds.is_blind(self, id: Id) -> Bool { @taken_by.list(id).size == 0 }

@@ -1,6 +1,5 @@
 import ./grid { Item }
 import ./ingredients { Class, Classes }
-import ./numbering { Numbering }
 
 test "a profile knows what accepts its item, however many classes that's in" {
   var classes = Classes.new()
@@ -13,7 +12,7 @@ test "a profile knows what accepts its item, however many classes that's in" {
   uses = List.filled_by(numbering.count(), id => u32(if id % 7 == 3 { 1000 } else { 0 }))
   accepted_as = numbering.accepted_as()
   kinds = Kinds.new(numbering, uses, accepted_as)
-  profiles = Profiles.new(numbering.first_item, kinds, accepted_as)
+  profiles = Profiles.new(numbering, kinds, accepted_as)
   for number in 0..=2 * class_lanes {
     item = Item(u32(number))
     profile = profiles.of(numbering.id_of(item))
