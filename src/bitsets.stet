@@ -6,8 +6,9 @@
 
 import ./grid { frame_size }
 import ./kinds { Kind, Kinds, max_kinds }
-import ./lists { Lists }
+import ./lists { Lists, is_rising }
 import ./numbering { Id }
+import ./ones { without_lowest_bit }
 import ./patterns { Patterns }
 import ./records { PatternId, no_pattern }
 import ./shapes { Shape }
@@ -22,11 +23,29 @@ pub const max_repeats = frame_size - 1
 const few = 4
 
 pub type Bitsets {
-  members: List<PatternId>,
+  members: Lists<PatternId>,
   groups: List<Group>,
   // It starts with a row of ones, and ends with enough room for a search to read past any row.
   bytes: List<u8>,
+  pub readonly patterns: ProofOnly<Patterns>,
+  pub readonly kinds: ProofOnly<Kinds>,
 }
+  claim @groups.size == @members.count() and are_grouped(@members, @patterns)
+  claim every shape, group in @groups {
+    group.spans(@members, shape)
+      and is_built(@bytes, group, @members.list(shape), @patterns, @kinds)
+  }
+
+// Each shape's list has patterns of that shape, best first.
+pub spec fn are_grouped(members: Lists<PatternId>, patterns: Patterns) -> Bool {
+  every shape: Shape {
+    is_rising(members.list(shape)) and every pattern in members.list(shape) {
+      patterns.has(pattern) and patterns.shape_of(pattern) == shape
+    }
+  }
+}
+
+pub spec fn Bitsets.members_of(self, shape: Shape) -> [PatternId] { @members.list(shape) }
 
 // The number of bytes in a row.
 type Stride = u32 where it <= 1 << 29
@@ -41,6 +60,86 @@ type Group {
   plain_room: u32 = 0,
 }
 
+spec fn Group.spans(self, members: Lists<PatternId>, shape: Int) -> Bool {
+  members.starts.get(shape) == @first_member
+    and @count == members.list(shape).size
+    and (@stride > 0 or (@start == 0 and @count <= few))
+}
+
+// A row has the bit of a group's member. A stray bit would only give a search one more candidate.
+spec fn has_member(bytes: [u8], start: Int, stride: Int, row: Int, at: Int) -> Bool {
+  opaque
+
+  at >= 0 and bytes.get(start + row * stride + at / 8) is some(byte) and has_bit(byte, at % 8)
+}
+
+// No bit has been cleared.
+spec fn covers(bytes: [u8], before: [u8]) -> Bool {
+  bytes.size == before.size and every at, byte in before { (bytes[at] & byte) == byte }
+}
+
+spec fn is_built(
+  bytes: [u8],
+  group: Group,
+  members: [PatternId],
+  patterns: Patterns,
+  kinds: Kinds,
+) -> Bool {
+  opaque
+
+  every at, pattern in members { is_added(bytes, group, at, pattern, patterns, kinds) }
+}
+
+spec fn is_added(
+  bytes: [u8],
+  group: Group,
+  at: Int,
+  pattern: PatternId,
+  patterns: Patterns,
+  kinds: Kinds,
+) -> Bool {
+  slots = patterns.slots_of(pattern)
+  slots.count(id => kinds.takes(id, kinds.plain)) <= group.plain_room and every row: u32 {
+    if is_in_row(kinds, slots, patterns.shapes.is_free(patterns.shape_of(pattern)), row) {
+      has_member(bytes, group.start, group.stride, row, at)
+    }
+  }
+}
+
+// The rows that have to have a pattern.
+pub spec fn is_in_row(kinds: Kinds, slots: [Id], is_shapeless: Bool, row: Int) -> Bool {
+  opaque
+
+  if not is_shapeless {
+    return any slot, id in slots {
+      any kind in kinds.taken_by.list(id) { row == row_of(kind, slot, slots.size) }
+    }
+  }
+
+  (row == 0 and has_wildcard(kinds, slots)) or any kind: Kind {
+    any column in 0..min(room_for(kinds, slots, kind), max_repeats + 1) {
+      row == row_of(kind, column, min(slots.size, max_repeats) + 1)
+    }
+  }
+}
+
+// An ingredient that takes most kinds would seem to have room for one of each. So it's left out as
+// a *wildcard*, and a row has the patterns that may miss once more for that reason.
+pub spec fn has_wildcard(kinds: Kinds, slots: [Id]) -> Bool {
+  slots.last() is some(id) and 2 * kinds.taken_by.list(id).size > kinds.count()
+}
+
+// How many of a shapeless pattern's slots take a kind, apart from any wildcard.
+pub spec fn room_for(kinds: Kinds, slots: [Id], kind: Kind) -> Int {
+  slots[..slots.size - Int(has_wildcard(kinds, slots))].count(id => kinds.takes(id, kind))
+}
+
+pub spec fn row_of(kind: Kind, column: Int, columns: Int) -> Int {
+  opaque
+
+  1 + kind * columns + column
+}
+
 // Returns the number of columns in a group whose patterns have this many slots.
 pub inline fn column_count(size: Int, is_shapeless: Bool) -> Int {
   if is_shapeless { min(size, max_repeats) + 1 } else { size }
@@ -48,13 +147,22 @@ pub inline fn column_count(size: Int, is_shapeless: Bool) -> Int {
 
 // Row 0 is kept for a shapeless group's wildcards.
 pub inline fn row_for(kind: Kind, column: Int, columns: Int) -> u32 {
+  claim result == row_of(kind, column, columns)
+
   u32(1 + Int(kind) * columns + column)
 }
 
 // `members` has the patterns to index, by shape.
 pub fn Bitsets.new(patterns: Patterns, kinds: Kinds, take members: Lists<PatternId>) -> Bitsets {
+  proved require are_grouped(members, patterns) and kinds.are_for(patterns.numbering)
+
+  claim identical(result.patterns, patterns) and identical(result.kinds, kinds)
+  claim every shape: Shape { result.members_of(shape) == members.list(shape) }
+
   var groups = List<Group>(), end = 1
   for shape in 0..members.count() {
+    invariant groups.size == shape and every done, group in groups { group.spans(members, done) }
+
     columns =
       column_count(patterns.shapes.size(u32(shape)), patterns.shapes.is_shapeless(u32(shape)))
     count = u32(members.at(shape).size)
@@ -66,130 +174,491 @@ pub fn Bitsets.new(patterns: Patterns, kinds: Kinds, take members: Lists<Pattern
 
   var bytes = List.filled(end + 8 * max_lanes, u8(0))
   bytes[0] = 0xff
-  for shape, edit group in groups {
-    size = patterns.shapes.size(u32(shape))
-    for at, pattern in members.at(shape) {
-      patterns.prefetch(members.items.get(group.first_member + at + 8) else pattern)
-      slots = patterns.slots(pattern, size)
-      group.plain_room = max(group.plain_room, u32(slots.count(id => kinds.takes_plain[id])))
-      if group.stride == 0 { continue }
-      each_row(kinds, slots, patterns.shapes.is_shapeless(u32(shape)), row => {
-        bytes[group.start + Int(row) * group.stride + at / 8] |= u8(1) << (at % 8)
-      })
+  for shape in 0..groups.size {
+    invariant groups.size == members.count()
+      and bytes.get(0) == 0xff
+      and every other, group in groups { group.spans(members, other) }
+    invariant every done in 0..shape {
+      is_built(bytes, groups[done], members.list(done), patterns, kinds)
+    }
+
+    spec before = bytes
+    groups[shape].build(edit bytes, patterns, kinds, u32(shape), members.at(shape))
+    prove every done in 0..shape {
+      is_built(bytes, groups[done], members.list(done), patterns, kinds)
+    } by {
+      bits_stay(bytes, before)
+      unfold is_built(before, groups[done], members.list(done), patterns, kinds)
+      unfold is_built(bytes, groups[done], members.list(done), patterns, kinds)
     }
   }
 
-  Bitsets { members: members.items, groups, bytes }
+  Bitsets { members, groups, bytes, patterns: proof_only(patterns), kinds: proof_only(kinds) }
 }
 
-// Visits the rows that have a pattern.
-fn each_row(kinds: Kinds, slots: [Id], is_shapeless: Bool, visit: fn(u32)) {
-  columns = column_count(slots.size, is_shapeless)
-  if not is_shapeless {
-    for slot, id in slots {
-      for kind in kinds.taken_by.at(id) { visit(row_for(kind, slot, columns)) }
-    }
+proof fn bits_stay(bytes: [u8], before: [u8]) {
+  require covers(bytes, before)
 
-    return
+  claim every start: Size {
+    every stride: u32 {
+      every row: u32 {
+        every at: Size {
+          if has_member(before, start, stride, row, at) {
+            has_member(bytes, start, stride, row, at)
+          }
+        }
+      }
+    }
   }
 
-  // An ingredient that takes most kinds would seem to have room for one of each. So it's left out
-  // as a *wildcard*, and a row has the patterns that may miss once more for that reason.
-  has_wildcard = 2 * kinds.taken_by.at(slots[slots.size - 1]).size > kinds.count()
-  if has_wildcard { visit(0) }
+  claim before.get(0) != 0xff or bytes.get(0) == 0xff
+}
+
+fn Group.build(
+  edit self,
+  edit bytes: [u8],
+  patterns: Patterns,
+  kinds: Kinds,
+  shape: Shape,
+  members: [PatternId],
+) {
+  proved require kinds.are_for(patterns.numbering)
+    and bytes.get(0) == 0xff
+    and (@stride > 0 or (@start == 0 and members.size <= few))
+  proved require every pattern in members {
+    patterns.has(pattern) and patterns.shape_of(pattern) == shape
+  }
+
+  claim self == Group { ..old self, plain_room: @plain_room }
+  claim covers(bytes, old bytes) and is_built(bytes, self, members, patterns, kinds)
+
+  size = patterns.shapes.size(shape)
+  for at, pattern in members {
+    invariant self == Group { ..old self, plain_room: @plain_room } and covers(bytes, old bytes)
+    invariant every done in 0..at { is_added(bytes, self, done, members[done], patterns, kinds) }
+
+    patterns.prefetch(members.get(at + 8) else pattern)
+    slots = patterns.slots(pattern, size)
+    @plain_room = max(@plain_room, u32(slots.count(id => kinds.takes_plain[id])))
+    prove slots.count(id => kinds.takes(id, kinds.plain)) <= @plain_room
+    spec before = bytes
+    if @stride == 0 {
+      prove bytes[0] == 0xff
+      prove every row: u32 { has_member(bytes, @start, @stride, row, at) }
+    } else if patterns.shapes.is_shapeless(shape) {
+      @add_shapeless(edit bytes, kinds, slots, at)
+    } else {
+      @add_shaped(edit bytes, kinds, slots, at)
+    }
+
+    proof bits_stay(bytes, before)
+  }
+
+  proof unfold is_built(bytes, self, members, patterns, kinds)
+}
+
+inline fn Group.add_shaped(self, edit bytes: [u8], kinds: Kinds, slots: [Id], at: Size) {
+  claim covers(bytes, old bytes)
+  claim every row: u32 {
+    if is_in_row(kinds, slots, false, row) { has_member(bytes, @start, @stride, row, at) }
+  }
+
+  for slot, id in slots {
+    invariant covers(bytes, old bytes)
+    invariant every done in 0..slot {
+      every kind in kinds.taken_by.list(slots[done]) {
+        @has(bytes, row_of(kind, done, slots.size), at)
+      }
+    }
+
+    taken = kinds.taken_by.at(id)
+    for nth, kind in taken {
+      invariant covers(bytes, old bytes)
+      invariant every done in 0..slot {
+        every other in kinds.taken_by.list(slots[done]) {
+          @has(bytes, row_of(other, done, slots.size), at)
+        }
+      }
+
+      invariant every other in taken[..nth] { @has(bytes, row_of(other, slot, slots.size), at) }
+
+      @add(edit bytes, row_for(kind, slot, slots.size), at)
+    }
+  }
+}
+
+inline fn Group.add_shapeless(self, edit bytes: [u8], kinds: Kinds, slots: [Id], at: Size) {
+  claim covers(bytes, old bytes)
+  claim every row: u32 {
+    if is_in_row(kinds, slots, true, row) { has_member(bytes, @start, @stride, row, at) }
+  }
+
+  columns = column_count(slots.size, is_shapeless: true)
+  wildcards = Int(2 * kinds.taken_by.at(slots[slots.size - 1]).size > kinds.count())
+  if wildcards == 1 { @add(edit bytes, 0, at) }
   var repeats = [u8(0); max_kinds]
-  for id in slots[..slots.size - Int(has_wildcard)] {
-    for kind in kinds.taken_by.at(id) {
-      visit(row_for(kind, repeats[kind], columns))
+  for slot, id in slots[..slots.size - wildcards] {
+    invariant covers(bytes, old bytes) and (wildcards == 0 or @has(bytes, 0, at))
+    invariant every kind: Kind {
+      @has_columns(
+        bytes,
+        kind,
+        repeats[kind],
+        slots[..slot].count(other => kinds.takes(other, kind)),
+        columns,
+        at,
+      )
+    }
+
+    taken = kinds.taken_by.at(id)
+    for nth, kind in taken {
+      invariant covers(bytes, old bytes) and (wildcards == 0 or @has(bytes, 0, at))
+      invariant every any_kind: Kind {
+        count = slots[..slot].count(other => kinds.takes(other, any_kind))
+          + Int(taken[..nth].has(any_kind))
+        @has_columns(bytes, any_kind, repeats[any_kind], count, columns, at)
+      }
+
+      @add(edit bytes, row_for(kind, repeats[kind], columns), at)
       repeats[kind] = min(repeats[kind] + 1, max_repeats)
     }
   }
+
+  prove every kind: Kind {
+    @has_columns(bytes, kind, repeats[kind], room_for(kinds, slots, kind), columns, at)
+  }
 }
 
-// Returns whether a search of this shape's group rules any of its patterns out.
-pub fn Bitsets.has_rows(self, shape: Shape) -> Bool { @groups[shape].stride > 0 }
+// The member is in a kind's rows for all the columns before `next`, which is enough for `count`
+// items.
+spec fn Group.has_columns(
+  self,
+  bytes: [u8],
+  kind: Kind,
+  next: Int,
+  count: Int,
+  columns: Int,
+  at: Int,
+) -> Bool {
+  min(count, max_repeats) <= next <= max_repeats and every column in 0..max_repeats + 1 {
+    column >= max(next, count) or @has(bytes, row_of(kind, column, columns), at)
+  }
+}
+
+spec fn Group.has(self, bytes: [u8], row: Int, at: Int) -> Bool {
+  0 <= row <= u32.max_value() and has_member(bytes, @start, @stride, row, at)
+}
+
+inline fn Group.add(self, edit bytes: [u8], row: u32, at: Size) {
+  claim covers(bytes, old bytes) and @has(bytes, row, at)
+  claim every other: u32 {
+    if has_member(old bytes, @start, @stride, other, at) {
+      has_member(bytes, @start, @stride, other, at)
+    }
+  }
+
+  bytes[@start + Int(row) * @stride + at / 8] |= u8(1) << (at % 8)
+  proof bits_stay(bytes, old bytes)
+}
 
 // How many columns a pattern may fail in, and still be found.
 pub type Misses = Int where 0 <= it <= 1
 
 // How far a search of one group has got: the words that it has read, and what's left of the last.
 pub type Cursor { pub readonly shape: Shape, words_read: u32 = 0, bits: u64 = 0 }
+  claim @bits == 0 or @words_read > 0
 
-pub fn Cursor.new(shape: Shape) -> Cursor { Cursor { shape } }
+pub fn Cursor.new(shape: Shape) -> Cursor {
+  claim result.shape == shape and every at: Size { result.is_before(at) }
+
+  Cursor { shape }
+}
 
 pub fn Cursor.is_drained(self) -> Bool { @bits == 0 }
 
+// The cursor hasn't passed over this member of its group.
+pub spec fn Cursor.is_before(self, at: Int) -> Bool {
+  at >= 64 * @words_read or has_bit(@bits, at - 64 * (@words_read - 1))
+}
+
 // Returns whether any of a shape's patterns could take this many items of the plain kind.
 pub inline fn Bitsets.has_room(self, shape: Shape, plain_count: Int) -> Bool {
+  claim every pattern in @members_of(shape) {
+    result or @patterns.slots_of(pattern).count(id => @kinds.takes(id, @kinds.plain)) < plain_count
+  }
+
+  proof if shape < @groups.size {
+    unfold is_built(@bytes, @groups[shape], @members.list(shape), @patterns, @kinds)
+  }
+
   (@groups[shape].count > 0) & (plain_count <= @groups[shape].plain_room)
 }
 
+// A pattern should be in all of these rows, or in all but one if it has a wildcard.
+pub spec fn is_candidate(kinds: Kinds, slots: [Id], is_shapeless: Bool, rows: [u32]) -> Bool {
+  opaque
+
+  rows.count(row => not is_in_row(kinds, slots, is_shapeless, row))
+    <= Int(is_shapeless and is_in_row(kinds, slots, true, 0))
+}
+
+spec fn Bitsets.miss_count(self, group: Group, rows: [u32], at: Int) -> Int {
+  opaque
+
+  claim result >= 0
+
+  last = rows.last() else return 0
+  @miss_count(group, rows[..rows.size - 1], at)
+    + Int(not has_member(@bytes, group.start, group.stride, last, at))
+}
+
+spec fn Bitsets.is_in_rows(self, group: Group, rows: [u32], is_shapeless: Bool, at: Int) -> Bool {
+  @miss_count(group, rows, at)
+    <= Int(is_shapeless and has_member(@bytes, group.start, group.stride, 0, at))
+}
+
+proof fn candidate_is_in_rows(bitsets: Bitsets, shape: Shape, rows: [u32], at: Size) {
+  require shape < bitsets.groups.size, at < bitsets.members_of(shape).size
+
+  (group, kinds) = (bitsets.groups[shape], bitsets.kinds)
+  (slots, is_shapeless) = (
+    bitsets.patterns.slots_of(bitsets.members_of(shape)[at]),
+    bitsets.patterns.shapes.is_free(shape),
+  )
+
+  claim if is_candidate(kinds, slots, is_shapeless, rows) {
+    bitsets.is_in_rows(group, rows, is_shapeless, at)
+  }
+
+  unfold is_built(bitsets.bytes, group, bitsets.members.list(shape), bitsets.patterns, kinds)
+  unfold is_candidate(kinds, slots, is_shapeless, rows)
+  prove is_added(bitsets.bytes, group, at, bitsets.members_of(shape)[at], bitsets.patterns, kinds)
+  prove every size in 0..rows.size + 1 {
+    bitsets.miss_count(group, rows[..size], at)
+      <= rows[..size].count(row => not is_in_row(kinds, slots, is_shapeless, row))
+  } by {
+    unfold bitsets.miss_count(group, rows[..size], at)
+  }
+}
+
 // Moves a drained cursor on to the next word that has patterns which are in all of these rows, but
-// for `misses`. It reads `lanes` words of each row at a time.
+// for `misses`. It reads `lanes` words of each row at a time. To have the claim, list the rows.
 pub inline fn Bitsets.search<lanes>(
   self,
   edit cursor: Cursor,
   row_count: Int,
   misses: Misses,
   is_shapeless: Bool,
-  row_at: fn(Int) -> u32,
+  row_at: pure fn(Int) -> u32,
+  rows: ProofOnly<List<u32>?> = unlisted(),
 ) {
+  proved require rows is not some(listed)
+    or (misses == 0
+      and is_shapeless == @patterns.shapes.is_free(cursor.shape)
+      and are_rows(listed, row_count, row_at))
+
+  claim cursor.shape == old cursor.shape
+
+  // No candidate is passed over.
+  claim if rows is some(listed) {
+    every at, pattern in @members_of(cursor.shape) {
+      if (old cursor).is_before(at)
+          and is_candidate(@kinds, @patterns.slots_of(pattern), is_shapeless, listed) {
+        cursor.is_before(at) and not cursor.is_drained()
+      }
+    }
+  }
+
   if not cursor.is_drained() { return }
 
   group = @groups[cursor.shape]
-  for word in Int(cursor.words_read)..(Int(group.count) + 63) / 64 by lanes {
-    // These have the patterns that have missed no more than never, once and twice.
-    var perfect = [u64.max_value(); lanes]
-    var once = [u64.max_value(); lanes]
-    var twice = [u64.max_value(); lanes]
-    start = group.start + 8 * word
-    for at in 0..row_count {
-      row = @load<lanes>(start + Int(row_at(at)) * group.stride)
-      for k in 0..lanes {
-        if is_shapeless { twice[k] = (twice[k] & row[k]) | once[k] }
-        if is_shapeless or misses == 1 { once[k] = (once[k] & row[k]) | perfect[k] }
-        perfect[k] &= row[k]
-      }
+  spec listed = rows else []
+  prove every at, pattern in @members_of(cursor.shape) {
+    if rows is not none
+        and is_candidate(@kinds, @patterns.slots_of(pattern), is_shapeless, listed) {
+      @is_in_rows(group, listed, is_shapeless, at)
+    }
+  } by {
+    candidate_is_in_rows(self, cursor.shape, listed, at)
+  }
+
+  var word = Int(cursor.words_read)
+  while 64 * word < group.count {
+    invariant cursor == old cursor and word >= cursor.words_read
+    invariant rows is none or every at in 64 * cursor.words_read..64 * word {
+      not @is_in_rows(group, listed, is_shapeless, at)
     }
 
-    var found = [u64(0); lanes], filled: u32 = 0
-    for k in 0..lanes {
-      found[k] = if misses == 0 { perfect[k] } else { once[k] }
+    found = @intersect<lanes>(group, word, row_count, misses, is_shapeless, row_at, rows)
+    prove rows is none or every at in 64 * word..64 * (word + lanes) {
+      if @is_in_rows(group, listed, is_shapeless, at) { has_bit(found[at / 64 - word], at % 64) }
     }
 
-    if is_shapeless {
-      wildcards = @load<lanes>(start)
-      for k in 0..lanes {
-        found[k] |= wildcards[k] & (if misses == 0 { once[k] } else { twice[k] })
-      }
-    }
-
-    for k in 0..lanes {
-      filled |= if found[k] != 0 { u32(1) << k } else { 0 }
-    }
-
-    if filled != 0 {
-      cursor.bits = found[filled.trailing_zeros()]
-      cursor.words_read = u32(word + filled.trailing_zeros() + 1)
+    k = first_filled<lanes>(found)
+    if k < lanes {
+      (cursor.bits, cursor.words_read) = (found[k], u32(word + k + 1))
       return
     }
+
+    word += lanes
   }
+}
+
+pub inline fn unlisted() -> ProofOnly<List<u32>?> { proof_only(none) }
+
+spec fn are_rows(rows: [u32], row_count: Int, row_at: pure fn(Int) -> u32) -> Bool {
+  rows.size == row_count and every at: Size { at >= row_count or rows[at] == row_at(at) }
+}
+
+// Returns the position of the first word that isn't 0, or one past the end.
+inline fn first_filled<lanes>(words: [u64; lanes]) -> Int {
+  claim result >= 0
+    and (result >= lanes or words[result] != 0)
+    and every k in 0..min(result, lanes) { words[k] == 0 }
+
+  var filled: u32 = 0
+  for k in 0..lanes {
+    invariant every lane in 0..32 { has_bit(filled, lane) == (lane < k and words[lane] != 0) }
+
+    filled |= if words[k] != 0 { u32(1) << k } else { 0 }
+  }
+
+  filled.trailing_zeros()
+}
+
+// Returns some words of the patterns that are in all of these rows, but for `misses`.
+inline fn Bitsets.intersect<lanes>(
+  self,
+  group: Group,
+  word: Size,
+  row_count: Int,
+  misses: Misses,
+  is_shapeless: Bool,
+  row_at: pure fn(Int) -> u32,
+  rows: ProofOnly<List<u32>?>,
+) -> [u64; lanes] {
+  proved require rows is not some(listed) or (misses == 0 and are_rows(listed, row_count, row_at))
+
+  claim if rows is some(listed) {
+    every at in 64 * word..64 * (word + lanes) {
+      if @is_in_rows(group, listed, is_shapeless, at) { has_at<lanes>(result, word, at) }
+    }
+  }
+
+  // These have the patterns that have missed no more than never, once and twice.
+  var perfect = [u64.max_value(); lanes]
+  var once = [u64.max_value(); lanes]
+  var twice = [u64.max_value(); lanes]
+  for nth in 0..row_count {
+    invariant if rows is some(listed) {
+      every at in 64 * word..64 * (word + lanes) {
+        missed = @miss_count(group, listed[..nth], at)
+        (missed > 0 or has_at<lanes>(perfect, word, at))
+          and (missed > 1 or not is_shapeless or has_at<lanes>(once, word, at))
+      }
+    }
+
+    row = @load<lanes>(group, row_at(nth), word)
+    if is_shapeless { twice = either<lanes>(both<lanes>(twice, row), once) }
+    if is_shapeless or misses == 1 { once = either<lanes>(both<lanes>(once, row), perfect) }
+    perfect = both<lanes>(perfect, row)
+    prove if rows is some(listed) {
+      every at in 64 * word..64 * (word + lanes) {
+        @miss_count(group, listed[..nth + 1], at)
+          == @miss_count(group, listed[..nth], at)
+            + Int(not has_member(@bytes, group.start, group.stride, listed[nth], at))
+      }
+    }
+  }
+
+  found = if misses == 0 { perfect } else { once }
+  if not is_shapeless { return found }
+  either<lanes>(
+    found,
+    both<lanes>(@load<lanes>(group, 0, word), if misses == 0 { once } else { twice }),
+  )
+}
+
+// These words, of which the first is number `word` in its row, have this member's bit.
+spec fn has_at<lanes>(words: [u64; lanes], word: Int, at: Int) -> Bool {
+  at >= 0 and 0 <= at / 64 - word < lanes and has_bit(words[at / 64 - word], at % 64)
+}
+
+inline fn both<lanes>(a: [u64; lanes], b: [u64; lanes]) -> [u64; lanes] {
+  claim every k in 0..lanes {
+    every bit in 0..64 {
+      has_bit(result[k], bit) == (has_bit(a[k], bit) and has_bit(b[k], bit))
+    }
+  }
+
+  var words = [u64(0); lanes]
+  for k in 0..lanes { words[k] = a[k] & b[k] }
+  words
+}
+
+inline fn either<lanes>(a: [u64; lanes], b: [u64; lanes]) -> [u64; lanes] {
+  claim every k in 0..lanes {
+    every bit in 0..64 {
+      has_bit(result[k], bit) == (has_bit(a[k], bit) or has_bit(b[k], bit))
+    }
+  }
+
+  var words = [u64(0); lanes]
+  for k in 0..lanes { words[k] = a[k] | b[k] }
+  words
 }
 
 // Takes the cursor's next pattern, or returns `no_pattern` if it's drained.
 pub inline fn Bitsets.pop(self, edit cursor: Cursor) -> PatternId {
+  claim cursor.shape == old cursor.shape
+    and (result == no_pattern or @members_of(cursor.shape).has(result))
+  claim every at, pattern in @members_of(cursor.shape) {
+    if (old cursor).is_before(at) and not (old cursor).is_drained() {
+      result == pattern or (result < pattern and cursor.is_before(at))
+    }
+  }
+
   if cursor.is_drained() { return no_pattern }
 
   // The bits after the last member's belong to the next row.
   group = @groups[cursor.shape]
-  at = 64 * (Int(cursor.words_read) - 1) + cursor.bits.trailing_zeros()
+  next = 64 * (Int(cursor.words_read) - 1) + cursor.bits.trailing_zeros()
+  proof without_lowest_bit(cursor.bits)
   cursor.bits &= cursor.bits - 1
-  if at < group.count { @members[group.first_member + at] } else { no_pattern }
+  prove next >= group.count
+    or @members.items[group.first_member + next] == @members_of(cursor.shape)[next]
+  if next < group.count { @members.items[group.first_member + next] } else { no_pattern }
 }
 
-inline fn Bitsets.load<lanes>(self, start: Int) -> [u64; lanes] {
+inline fn Bitsets.load<lanes>(self, group: Group, row: u32, word: Size) -> [u64; lanes] {
+  claim every at in 64 * word..64 * (word + lanes) {
+    if has_member(@bytes, group.start, group.stride, row, at) { has_at<lanes>(result, word, at) }
+  }
+
+  start = group.start + 8 * word + Int(row) * group.stride
   bytes = @bytes[start..start + 8 * lanes]
   var words = [u64(0); lanes]
-  for k in 0..lanes { words[k] = bytes.load_le64(8 * k) }
+  for k in 0..lanes {
+    invariant every done in 0..k { words[done] == bytes.load_le64(8 * done) }
+
+    words[k] = bytes.load_le64(8 * k)
+  }
+
+  prove every at in 64 * word..64 * (word + lanes) {
+    if has_member(@bytes, group.start, group.stride, row, at) { has_at<lanes>(words, word, at) }
+  } by {
+    unfold has_member(@bytes, group.start, group.stride, row, at)
+    word_has_bits(bytes, 8 * (at / 64 - word), at % 64)
+    prove 8 * (at / 64 - word) + at % 64 / 8 == at / 8 - 8 * word and at % 64 % 8 == at % 8
+  }
+
   words
+}
+
+proof fn word_has_bits(bytes: [u8], start: Int, bit: Int) {
+  require 0 <= start, start + 8 <= bytes.size, bytes.size <= 64, 0 <= bit < 64
+
+  claim has_bit(bytes.load_le64(start), bit) == has_bit(bytes[start + bit / 8], bit % 8)
+
+  cases bit / 8
 }

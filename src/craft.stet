@@ -71,9 +71,7 @@ inline fn best_shaped(index: Index, placed: Arrangement, shape: Shape) -> Patter
       at => row_for(items[at].kind, at, items.size),
     )
     found = index.exact.pop(edit cursor)
-    if found == no_pattern or index.exact.has_rows(shape) or fits_in_place(index, found, placed) {
-      return found
-    }
+    if found == no_pattern or fits_in_place(index, found, placed) { return found }
   }
 }
 

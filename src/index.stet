@@ -1,11 +1,11 @@
 // The patterns with their indexes, and a grid's items in the form that those are searched by.
 
 import ./anchors { Anchors, Tally }
-import ./bitsets { Bitsets, max_repeats }
+import ./bitsets { Bitsets, are_grouped, max_repeats }
 import ./grid { Frame, Item, frame_size }
 import ./ingredients { Ingredient }
 import ./kinds { Kind, Kinds, max_kinds }
-import ./lists { Lists }
+import ./lists { Lists, are_rising, group_has, group_is_rising, is_rising }
 import ./numbering { Id, nothing }
 import ./patterns { Patterns }
 import ./records { PatternId, no_pattern }
@@ -37,7 +37,16 @@ pub fn Index.new(take patterns: Patterns) -> Index {
   kinds = Kinds.new(patterns.numbering, patterns.uses, accepted_as)
   var exact = List<(Shape, PatternId)>(), near = List<(Shape, PatternId)>()
   var single = List.filled(accepted_as.count(), no_pattern), swaps = List<Swap>()
-  patterns.each((pattern, shape, slots) => {
+  var pattern: PatternId = 0
+  while pattern < patterns.end() {
+    invariant patterns.is_start(pattern)
+      and are_entries(exact, patterns)
+      and are_entries(near, patterns)
+    invariant (every entry in exact { entry.1 < pattern })
+      and every entry in near { entry.1 < pattern }
+
+    shape = patterns.shape(pattern)
+    slots = patterns.slots(pattern, patterns.shapes.size(shape))
     if slots is [id] {
       single[id] = min(single[id], pattern)
       ingredient = patterns.numbering.originals[id]
@@ -49,18 +58,45 @@ pub fn Index.new(take patterns: Patterns) -> Index {
     blind_count = slots.count(id => kinds.is_blind_to(id))
     if blind_count == 0 { exact.push((shape, pattern)) }
     if blind_count <= 1 { near.push((shape, pattern)) }
-  })
+    pattern = patterns.records.after(pattern, slots.size)
+  }
 
   Index {
     profiles: Profiles.new(patterns.numbering, kinds, accepted_as),
-    exact: Bitsets.new(patterns, kinds, Lists<PatternId>.grouped(patterns.shapes.count(), exact)),
-    near: Bitsets.new(patterns, kinds, Lists<PatternId>.grouped(patterns.shapes.count(), near)),
+    exact: Bitsets.new(patterns, kinds, by_shape(patterns, exact)),
+    near: Bitsets.new(patterns, kinds, by_shape(patterns, near)),
     anchors: Anchors.new(patterns, kinds),
     plain: kinds.plain,
     alone: List.filled_by(single.size, item => lowest(single, accepted_as.at(item))),
     swaps,
     patterns,
   }
+}
+
+// Each entry is a pattern and its shape, and they're in order.
+spec fn are_entries(entries: [(Shape, PatternId)], patterns: Patterns) -> Bool {
+  are_rising(entries) and every entry in entries {
+    patterns.has(entry.1) and patterns.shape_of(entry.1) == entry.0
+  }
+}
+
+fn by_shape(patterns: Patterns, entries: [(Shape, PatternId)]) -> Lists<PatternId> {
+  proved require are_entries(entries, patterns)
+
+  claim are_grouped(result, patterns)
+    and every entry in entries { result.list(entry.0).has(entry.1) }
+
+  lists = Lists<PatternId>.grouped(patterns.shapes.count(), entries)
+  prove every shape: Shape { is_rising(lists.list(shape)) } by { group_is_rising(entries, shape) }
+  prove every shape: Shape {
+    every pattern: PatternId {
+      lists.list(shape).has(pattern) == entries.has((shape, pattern))
+    }
+  } by {
+    group_has(entries, shape)
+  }
+
+  lists
 }
 
 fn lowest(patterns: [PatternId], ids: [Id]) -> PatternId {

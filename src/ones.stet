@@ -22,7 +22,7 @@ pub spec fn bits_of(word: u64) -> [Int] {
   [word.trailing_zeros()] + bits_of(word & (word - 1))
 }
 
-proof fn without_lowest_bit(word: u64) {
+pub proof fn without_lowest_bit(word: u64) {
   require word != 0
 
   claim (word & (word - 1)).count_ones() == word.count_ones() - 1
