@@ -107,15 +107,11 @@ simd fn best_anchored(
   shapes: (Shape, Shape),
   to_beat: PatternId,
 ) -> PatternId {
-  var best = to_beat
-  index.anchors.each_match(anchor, placed.items.size, placed.tally, shapes, pattern => {
-    if pattern >= best { return }
+  index.anchors.best_match(anchor, placed.items.size, placed.tally, shapes, to_beat, pattern => {
     shape = index.patterns.shape(pattern)
-    if shape == shapes.0 and fits_in_place(index, pattern, placed) { best = pattern }
-    if shape == shapes.1 and fits_in_any_order(index, pattern, placed) { best = pattern }
+    (shape == shapes.0 and fits_in_place(index, pattern, placed))
+      or (shape == shapes.1 and fits_in_any_order(index, pattern, placed))
   })
-
-  best
 }
 
 simd fn fits_in_place(index: Index, pattern: PatternId, placed: Arrangement) -> Bool {

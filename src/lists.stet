@@ -1,7 +1,7 @@
 // Many short lists, stored end to end.
 
 pub type Lists<T: Plain> { pub readonly starts: List<u32>, pub readonly items: List<T> }
-  claim @starts.size > 0 and @starts[@starts.size - 1] == @items.size and is_rising(@starts)
+  claim @starts.get(0) == 0 and @starts[@starts.size - 1] == @items.size and is_rising(@starts)
 
 pub spec fn is_rising(numbers: [u32]) -> Bool {
   every later in 0..numbers.size {
