@@ -38,7 +38,7 @@ fn Book.largest_group(self, is_shapeless: Bool) -> Int {
 fn Book.anchor_count(self, grid: Grid) -> Int {
   count = @index.arrange(occupied(grid).1, placed => placed.anchors.size)
   frame = frame_of(grid) else return count
-  @index.arrange_frame(frame, frame.filled.count_ones(), placed => placed.anchors.size) else count
+  @index.arrange_frame(frame, placed => placed.anchors.size) else count
 }
 
 test "a book with several blocks of one shape" {

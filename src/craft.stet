@@ -19,7 +19,7 @@ pub simd fn best_pattern(index: Index, grid: Grid) -> PatternId {
   }
 
   shape = index.patterns.shapes.of_mask(frame.filled)
-  best = index.arrange_frame(frame, count, placed => best_for(index, placed, shape))
+  best = index.arrange_frame(frame, placed => best_for(index, placed, shape))
   best else best_on_any_grid(index, grid)
 }
 

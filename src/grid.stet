@@ -51,6 +51,16 @@ pub fn cells_in(mask: Mask) -> List<Cell> {
 // An empty cell holds item 0, so that equal grids have equal frames.
 pub data Frame { items: [Item; frame_size] = [Item(0); frame_size], filled: Mask = 0 }
 
+// A frame's items, in reading order.
+pub spec fn Frame.item_list(self) -> [Item] {
+  opaque
+
+  claim result.size == bits_of(@filled).size and result.size <= frame_size
+  claim every slot, at in bits_of(@filled) { at < frame_size and result[slot] == @items[at] }
+
+  bits_of(@filled).map(at => @items.get(at) else Item(0))
+}
+
 // Only a grid that's too large for the frame allocates memory.
 pub type Grid {
   pub readonly width: Size,
@@ -136,6 +146,14 @@ pub fn Grid.set(edit self, cell: Cell, item: Item?) {
 
 // Returns what a small grid holds, or none for a large one.
 pub fn frame_of(grid: Grid) -> read Frame? {
+  claim if result is some(frame) { grid.holds(mask_cells(frame.filled), frame.item_list()) }
+
+  prove grid.large is not none or every y in 0..grid.height {
+    every x in 0..grid.width {
+      grid.at(x, y) is none or bits_of(grid.frame.filled).has(y * frame_side + x)
+    }
+  }
+
   if grid.large is none { grid.frame } else { none }
 }
 

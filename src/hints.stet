@@ -74,7 +74,7 @@ pub simd fn find_hints(index: Index, grid: Grid, limit: Size) -> List<Hint> {
   })
 
   if count == 0 { return [] }
-  found = index.arrange_frame(frame, item_count, placed => {
+  found = index.arrange_frame(frame, placed => {
     Query { index, placed, cells: cells[..item_count], empty_cell }.run(
       edit sources[..count],
       limit,

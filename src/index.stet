@@ -7,23 +7,58 @@ import ./ingredients { Ingredient }
 import ./kinds { Kind, Kinds, max_kinds }
 import ./lists { Lists, are_rising, group_has, group_is_rising, is_rising }
 import ./numbering { Id, nothing }
+import ./ones { bits_of, ones }
 import ./patterns { Patterns }
 import ./records { PatternId, no_pattern }
 import ./profiles { Profile, Profiles, class_lanes }
 import ./recipes { Match }
 import ./shapes { Shape }
 
-pub data Index {
-  patterns: Patterns,
-  profiles: Profiles,
+pub type Index {
+  pub readonly patterns: Patterns,
+  pub readonly profiles: Profiles,
   // The patterns with no slot that the bitsets are blind to, and those with at most one.
-  exact: Bitsets,
-  near: Bitsets,
-  anchors: Anchors,
-  plain: Kind,
+  pub readonly exact: Bitsets,
+  pub readonly near: Bitsets,
+  pub readonly anchors: Anchors,
+  pub readonly plain: Kind,
   // The best pattern for each item when it's alone on the grid.
-  alone: List<PatternId>,
-  swaps: List<Swap>,
+  pub readonly alone: List<PatternId>,
+  pub readonly swaps: List<Swap>,
+  pub readonly kinds: ProofOnly<Kinds>,
+}
+  // All the parts are for the same patterns and kinds.
+  claim @kinds.are_for(@patterns.numbering) and @plain == @kinds.plain
+  claim identical(@profiles.numbering, @patterns.numbering) and identical(@profiles.kinds, @kinds)
+  claim identical(@exact.patterns, @patterns) and identical(@exact.kinds, @kinds)
+  claim identical(@anchors.patterns, @patterns) and identical(@anchors.kinds, @kinds)
+  // No pattern is left out.
+  claim every pattern: PatternId {
+    if @patterns.has(pattern) {
+      @anchors.cover(pattern)
+        and (has_blind_slot(@patterns, @kinds, pattern)
+          or @exact.members_of(@patterns.shape_of(pattern)).has(pattern))
+    }
+  }
+  claim every item, best in @alone { is_best_alone(@patterns, item, best) }
+
+pub spec fn has_blind_slot(patterns: Patterns, kinds: Kinds, pattern: PatternId) -> Bool {
+  any id in patterns.slots_of(pattern) { kinds.is_blind(id) }
+}
+
+pub spec fn is_best_alone(patterns: Patterns, item: Int, best: PatternId) -> Bool {
+  opaque
+
+  (best == no_pattern or takes_alone(patterns, best, item)) and every pattern: PatternId {
+    if takes_alone(patterns, pattern, item) { best <= pattern }
+  }
+}
+
+pub spec fn takes_alone(patterns: Patterns, pattern: PatternId, item: Int) -> Bool {
+  0 <= item <= u32.max_value()
+    and patterns.has(pattern)
+    and patterns.slots_of(pattern) is [id]
+    and patterns.numbering.has_member(id, u32(item))
 }
 
 // A shapeless pattern with one ingredient, which any lone item can be swapped for. Those are most
@@ -35,8 +70,38 @@ pub fn Index.new(take patterns: Patterns) -> Index {
 
   accepted_as = patterns.numbering.accepted_as()
   kinds = Kinds.new(patterns.numbering, patterns.uses, accepted_as)
+  (exact, near) = sort_by_blindness(patterns, kinds)
+  (single, swaps) = single_slots(patterns)
+  Index {
+    profiles: Profiles.new(patterns.numbering, kinds, accepted_as),
+    exact: Bitsets.new(patterns, kinds, by_shape(patterns, exact)),
+    near: Bitsets.new(patterns, kinds, by_shape(patterns, near)),
+    anchors: Anchors.new(patterns, kinds),
+    plain: kinds.plain,
+    alone: List.filled_by(
+      single.size,
+      item => best_alone(patterns, single, accepted_as, u32(item)),
+    ),
+    swaps,
+    kinds: proof_only(kinds),
+    patterns,
+  }
+}
+
+// Returns the patterns with no blind slot, and those with at most one.
+fn sort_by_blindness(
+  patterns: Patterns,
+  kinds: Kinds,
+) -> (List<(Shape, PatternId)>, List<(Shape, PatternId)>) {
+  claim are_entries(result.0, patterns) and are_entries(result.1, patterns)
+  claim every pattern: PatternId {
+    if patterns.has(pattern) {
+      has_blind_slot(patterns, kinds, pattern)
+        or result.0.has((patterns.shape_of(pattern), pattern))
+    }
+  }
+
   var exact = List<(Shape, PatternId)>(), near = List<(Shape, PatternId)>()
-  var single = List.filled(accepted_as.count(), no_pattern), swaps = List<Swap>()
   var pattern: PatternId = 0
   while pattern < patterns.end() {
     invariant patterns.is_start(pattern)
@@ -44,6 +109,45 @@ pub fn Index.new(take patterns: Patterns) -> Index {
       and are_entries(near, patterns)
     invariant (every entry in exact { entry.1 < pattern })
       and every entry in near { entry.1 < pattern }
+    invariant every done: PatternId {
+      if done < pattern and patterns.has(done) {
+        has_blind_slot(patterns, kinds, done) or exact.has((patterns.shape_of(done), done))
+      }
+    }
+
+    shape = patterns.shape(pattern)
+    slots = patterns.slots(pattern, patterns.shapes.size(shape))
+    blind_count = slots.count(id => kinds.is_blind_to(id))
+    if blind_count == 0 { exact.push((shape, pattern)) }
+    if blind_count <= 1 { near.push((shape, pattern)) }
+    pattern = patterns.records.after(pattern, slots.size)
+  }
+
+  (exact, near)
+}
+
+// For each ingredient, this has the best pattern before `end` that asks for nothing else.
+spec fn are_singles(single: [PatternId], patterns: Patterns, end: Int) -> Bool {
+  single.size == patterns.numbering.count()
+    and (every id, best in single {
+      best == no_pattern
+        or (patterns.has(best) and patterns.slots_of(best) is [only] and only == id)
+    })
+    and every pattern: PatternId {
+      if pattern < end and patterns.has(pattern) and patterns.slots_of(pattern) is [id] {
+        single.get(id) is some(best) and best <= pattern
+      }
+    }
+}
+
+// Returns each ingredient's best pattern among those with one slot, and all the shapeless ones.
+fn single_slots(patterns: Patterns) -> (List<PatternId>, List<Swap>) {
+  claim are_singles(result.0, patterns, patterns.end())
+
+  var single = List.filled(patterns.numbering.count(), no_pattern), swaps = List<Swap>()
+  var pattern: PatternId = 0
+  while pattern < patterns.end() {
+    invariant patterns.is_start(pattern) and are_singles(single, patterns, pattern)
 
     shape = patterns.shape(pattern)
     slots = patterns.slots(pattern, patterns.shapes.size(shape))
@@ -55,22 +159,34 @@ pub fn Index.new(take patterns: Patterns) -> Index {
       }
     }
 
-    blind_count = slots.count(id => kinds.is_blind_to(id))
-    if blind_count == 0 { exact.push((shape, pattern)) }
-    if blind_count <= 1 { near.push((shape, pattern)) }
     pattern = patterns.records.after(pattern, slots.size)
   }
 
-  Index {
-    profiles: Profiles.new(patterns.numbering, kinds, accepted_as),
-    exact: Bitsets.new(patterns, kinds, by_shape(patterns, exact)),
-    near: Bitsets.new(patterns, kinds, by_shape(patterns, near)),
-    anchors: Anchors.new(patterns, kinds),
-    plain: kinds.plain,
-    alone: List.filled_by(single.size, item => lowest(single, accepted_as.at(item))),
-    swaps,
-    patterns,
+  (single, swaps)
+}
+
+fn best_alone(
+  patterns: Patterns,
+  single: [PatternId],
+  accepted_as: Lists<Id>,
+  item: Id,
+) -> PatternId {
+  proved require are_singles(single, patterns, patterns.end())
+    and patterns.numbering.is_turned_around(accepted_as)
+
+  claim is_best_alone(patterns, item, result)
+
+  var best = no_pattern
+  ids = accepted_as.at(item)
+  for at, id in ids {
+    invariant best == no_pattern or takes_alone(patterns, best, item)
+    invariant every done in ids[..at] { single.get(done) is some(other) and best <= other }
+
+    best = min(best, single[id])
   }
+
+  proof unfold is_best_alone(patterns, item, best)
+  best
 }
 
 // Each entry is a pattern and its shape, and they're in order.
@@ -99,12 +215,6 @@ fn by_shape(patterns: Patterns, entries: [(Shape, PatternId)]) -> Lists<PatternI
   lists
 }
 
-fn lowest(patterns: [PatternId], ids: [Id]) -> PatternId {
-  var best = no_pattern
-  for id in ids { best = min(best, patterns[id]) }
-  best
-}
-
 // An item on a grid. `repeats` is its column in a shapeless group.
 pub data Placed { item: Profile = Profile {}, kind: Kind = 0, repeats: u8 = 0 }
 
@@ -112,9 +222,81 @@ pub data Placed { item: Profile = Profile {}, kind: Kind = 0, repeats: u8 = 0 }
 // more than once.
 pub data Arrangement { items: [Placed], anchors: [Id], tally: Tally, plain_count: u8 }
 
-// Counts another item of a kind, and returns how many came before it.
-inline fn count_repeat(edit counts: [u8; max_kinds], kind: Kind) -> u8 {
-  replace(edit counts[kind], counts[kind] + u8(Int(counts[kind] < max_repeats)))
+pub spec fn ids_of(items: [Placed]) -> [Id] {
+  opaque
+
+  claim result.size == items.size and every at, placed in items { result[at] == placed.item.id }
+
+  items.map(placed => placed.item.id)
+}
+
+// All that the arrangement says of its items is true, and it leaves out no mark and no anchor.
+pub spec fn Index.has_arranged(self, placed: Arrangement) -> Bool {
+  @are_placed(placed.items, placed.tally)
+    and placed.plain_count <= kind_count(placed.items, @plain)
+    and every item in placed.items { @has_anchors(placed.anchors, item.item.id) }
+}
+
+pub spec fn Index.are_placed(self, items: [Placed], tally: Tally) -> Bool {
+  every at, placed in items {
+    @profiles.has(placed.item)
+      and placed.kind == @kinds.kind_of(placed.item.id)
+      and placed.repeats <= min(kind_count(items[..at], placed.kind), max_repeats)
+      and @has_marks(tally, placed.item.id)
+  }
+}
+
+pub spec fn kind_count(items: [Placed], kind: Kind) -> Int {
+  items.count(placed => placed.kind == kind)
+}
+
+pub spec fn Index.has_marks(self, tally: Tally, item: Id) -> Bool {
+  every id: Id {
+    if @patterns.numbering.has_member(id, item) { has_bit(tally.once, @kinds.mark_of(id)) }
+  }
+}
+
+pub spec fn Index.has_anchors(self, anchors: [Id], item: Id) -> Bool {
+  every id: Id {
+    if @patterns.numbering.has_member(id, item) and @kinds.is_rare(id) and @kinds.is_rare(item) {
+      anchors.has(id)
+    }
+  }
+}
+
+// What's known of the items so far. `recent` has some whose anchors are already listed.
+type Census {
+  counts: [u8; max_kinds] = [0; max_kinds],
+  recent: [Id; 8] = [nothing; 8],
+  tally: Tally = Tally {},
+}
+
+spec fn Census.is_of(self, index: Index, items: [Placed]) -> Bool {
+  index.are_placed(items, @tally)
+    and every kind: Kind { @counts[kind] <= min(kind_count(items, kind), max_repeats) }
+}
+
+spec fn Census.has_anchors(self, index: Index, items: [Placed], anchors: [Id]) -> Bool {
+  (every placed in items { index.has_anchors(anchors, placed.item.id) })
+    and every id in @recent { index.has_anchors(anchors, id) }
+}
+
+inline fn Census.add(
+  edit self,
+  index: Index,
+  item: Profile,
+  earlier: ProofOnly<List<Placed>>,
+) -> Placed {
+  proved require @is_of(index, earlier) and index.profiles.has(item)
+
+  claim result.item == item and @is_of(index, earlier + [result]) and @recent == old @recent
+
+  (kind, marks) = index.profiles.summary(item)
+  @tally.add(marks)
+  repeats = replace(edit @counts[kind], @counts[kind] + u8(Int(@counts[kind] < max_repeats)))
+  placed = Placed { item, kind, repeats }
+  prove every at in 0..earlier.size + 1 { (earlier + [placed])[..at] == earlier[..at] }
+  placed
 }
 
 // Runs a search on a small grid's items, without allocating. It returns none if one of them is in
@@ -122,57 +304,76 @@ inline fn count_repeat(edit counts: [u8; max_kinds], kind: Kind) -> u8 {
 pub inline fn Index.arrange_frame<T: Owned>(
   self,
   frame: Frame,
-  count: Int,
   search: fn(Arrangement) -> T,
 ) -> T? {
-  var items = [Placed {}; frame_size], tally = Tally {}
-  var anchors = [nothing; frame_size * (1 + class_lanes)], anchor_count = 0
-  var counts = [u8(0); max_kinds], recent = [nothing; 8], rest = u64(frame.filled)
-  for at in 0..count {
-    item = @profile_of(frame.items[rest.trailing_zeros()])
-    rest &= rest -% 1
+  var items = [Placed {}; frame_size], census = Census {}
+  var anchors = [nothing; frame_size * (1 + class_lanes)], anchor_count = 0, count = 0
+  for cell in ones(frame.filled) {
+    invariant 0 <= count <= frame.item_list().size
+      and _rest.remaining() == bits_of(frame.filled)[count..]
+      and 0 <= anchor_count <= anchors.size
+    invariant every at in 0..count {
+      items[at].item.id == @patterns.numbering.id_of(frame.item_list()[at])
+    }
+
+    invariant census.is_of(self, items[..count])
+      and census.has_anchors(self, items[..count], anchors[..anchor_count])
+
+    item = @profile_of(frame.items[cell])
     rare_count = @profiles.rare_count(item)
     if rare_count > 1 + class_lanes { return none }
-    (kind, marks) = @profiles.summary(item)
-    items[at] = Placed { item, kind, repeats: count_repeat(edit counts, kind) }
-    tally.add(marks)
+    spec (earlier, listed) = (items[..count], anchors[..anchor_count])
+    items[count] = census.add(self, item, proof_only(earlier))
+    count += 1
+    prove items[..count] == earlier + [items[count - 1]]
 
     // Writing them all, and then keeping those that count, saves unpredictable branches.
-    is_new = replace(edit recent[item.id % 8], item.id) != item.id
+    is_new = replace(edit census.recent[item.id % 8], item.id) != item.id
     anchors[anchor_count] = item.id
     anchors[anchor_count + 1..anchor_count + 1 + class_lanes].copy_from(
       @profiles.first_classes(item)
     )
     anchor_count += Int(is_new) * rare_count
+    prove anchors[..anchor_count]
+      == if is_new and rare_count > 0 {
+        listed + [item.id] + @profiles.rare_of(item)
+      } else {
+        listed
+      }
   }
 
   search(Arrangement {
     items: items[..count],
     anchors: anchors[..anchor_count],
-    tally,
-    plain_count: counts[@plain],
+    tally: census.tally,
+    plain_count: census.counts[@plain],
   })
 }
 
 // Runs a search on any items.
-pub inline fn Index.arrange<T: Owned>(self, placed: [Item], search: fn(Arrangement) -> T) -> T {
-  var counts = [u8(0); max_kinds], recent = [nothing; 8], anchors = List<Id>(), tally = Tally {}
-  anchors.reserve(2 * placed.size)
-  items = placed.map(given => {
-    item = @profile_of(given)
-    (kind, marks) = @profiles.summary(item)
-    tally.add(marks)
-    if @profiles.rare_count(item) > 0 and replace(edit recent[item.id % 8], item.id) != item.id {
+pub inline fn Index.arrange<T: Owned>(self, given: [Item], search: fn(Arrangement) -> T) -> T {
+  var items = List<Placed>(), census = Census {}, anchors = List<Id>()
+  items.reserve_exact(given.size)
+  anchors.reserve(2 * given.size)
+  for count, next in given {
+    invariant items.size == count
+      and every at in 0..count { items[at].item.id == @patterns.numbering.id_of(given[at]) }
+    invariant census.is_of(self, items) and census.has_anchors(self, items, anchors)
+
+    item = @profile_of(next)
+    items.push(census.add(self, item, proof_only(items)))
+    if @profiles.rare_count(item) > 0
+        and replace(edit census.recent[item.id % 8], item.id) != item.id {
       anchors.push(item.id)
-      for class in @profiles.rare_classes(item) { anchors.push(class) }
+      anchors.extend(@profiles.rare_classes(item))
     }
+  }
 
-    Placed { item, kind, repeats: count_repeat(edit counts, kind) }
-  })
-
-  search(Arrangement { items, anchors, tally, plain_count: counts[@plain] })
+  search(Arrangement { items, anchors, tally: census.tally, plain_count: census.counts[@plain] })
 }
 
 inline fn Index.profile_of(self, item: Item) -> Profile {
+  claim @profiles.has(result) and result.id == @patterns.numbering.id_of(item)
+
   @profiles.of(@patterns.numbering.id_of(item))
 }
