@@ -580,33 +580,38 @@ pub inline fn Anchors.best_match(
   to_beat: PatternId,
   fits: pure fn(PatternId) -> Bool,
 ) -> PatternId {
-  claim result == to_beat or (result < to_beat and @patterns.is_start(result) and fits(result))
+  claim result == to_beat
+    or (result < to_beat and @patterns.is_start(result) and answer(fits, result) == true)
   claim every pattern: PatternId {
-    if @offer(pattern, anchor, item_count, items, shapes) and fits(pattern) { result <= pattern }
+    if @offer(pattern, anchor, item_count, items, shapes) and answer(fits, pattern) != false {
+      result <= pattern
+    }
   }
 
   head = @heads[@list_for(anchor, item_count)]
   var best = to_beat, start = Int(head.start)
   while start < head.hints_start {
     invariant start >= head.start
-      and (best == to_beat or (best < to_beat and @patterns.is_start(best) and fits(best)))
+      and (best == to_beat
+        or (best < to_beat and @patterns.is_start(best) and answer(fits, best) == true))
     invariant every at in head.start..min(start, head.hints_start) {
       @entries.get(at) is some(entry)
         and (best <= pattern_in(entry)
           or not may_take(entry, items, shapes)
-          or not fits(pattern_in(entry)))
+          or answer(fits, pattern_in(entry)) == false)
     }
 
     entries = @entries[start..start + lanes]
     passed = passing(entries, entry => may_take(entry, items, shapes))
     for k in ones(passed) {
-      invariant best == to_beat or (best < to_beat and @patterns.is_start(best) and fits(best))
+      invariant best == to_beat
+        or (best < to_beat and @patterns.is_start(best) and answer(fits, best) == true)
       invariant every at in head.start..min(start + lanes, head.hints_start) {
         @entries.get(at) is some(entry)
           and (has_bit(_rest.rest, at - start)
             or best <= pattern_in(entry)
             or not may_take(entry, items, shapes)
-            or not fits(pattern_in(entry)))
+            or answer(fits, pattern_in(entry)) == false)
       }
 
       pattern = pattern_in(entries[k])
@@ -617,7 +622,9 @@ pub inline fn Anchors.best_match(
   }
 
   prove every pattern: PatternId {
-    if @offer(pattern, anchor, item_count, items, shapes) and fits(pattern) { best <= pattern }
+    if @offer(pattern, anchor, item_count, items, shapes) and answer(fits, pattern) != false {
+      best <= pattern
+    }
   } by {
     unfold @has(pattern, anchor)
     prove every entry in @entries {
@@ -634,6 +641,9 @@ pub inline fn Anchors.best_match(
 
   best
 }
+
+// A test of fitting is code, which might panic. To a proof, its answer is then none.
+fn answer(fits: pure fn(PatternId) -> Bool, pattern: PatternId) -> Bool? { fits(pattern) }
 
 inline fn may_take(entry: u64, items: Tally, shapes: (Shape, Shape)) -> Bool {
   claim result

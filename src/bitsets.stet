@@ -137,6 +137,8 @@ pub spec fn room_for(kinds: Kinds, slots: [Id], kind: Kind) -> Int {
 pub spec fn row_of(kind: Kind, column: Int, columns: Int) -> Int {
   opaque
 
+  claim if 0 <= column <= 1 << 48 and 0 <= columns <= 1 << 48 { 0 < result < 1 << 56 }
+
   1 + kind * columns + column
 }
 
@@ -383,6 +385,7 @@ pub spec fn Cursor.is_before(self, at: Int) -> Bool {
 
 // Returns whether any of a shape's patterns could take this many items of the plain kind.
 pub inline fn Bitsets.has_room(self, shape: Shape, plain_count: Int) -> Bool {
+  claim if result { @members_of(shape).size > 0 }
   claim every pattern in @members_of(shape) {
     result or @patterns.slots_of(pattern).count(id => @kinds.takes(id, @kinds.plain)) < plain_count
   }
@@ -395,29 +398,32 @@ pub inline fn Bitsets.has_room(self, shape: Shape, plain_count: Int) -> Bool {
 }
 
 // A pattern should be in all of these rows, or in all but one if it has a wildcard.
-pub spec fn is_candidate(kinds: Kinds, slots: [Id], is_shapeless: Bool, rows: [u32]) -> Bool {
+pub spec fn is_candidate(kinds: Kinds, slots: [Id], is_shapeless: Bool, rows: [Int]) -> Bool {
   opaque
 
   rows.count(row => not is_in_row(kinds, slots, is_shapeless, row))
     <= Int(is_shapeless and is_in_row(kinds, slots, true, 0))
 }
 
-spec fn Bitsets.miss_count(self, group: Group, rows: [u32], at: Int) -> Int {
+spec fn Bitsets.misses(self, group: Group, row: Int, at: Int) -> Bool {
+  0 <= row <= u32.max_value() and not has_member(@bytes, group.start, group.stride, row, at)
+}
+
+spec fn Bitsets.miss_count(self, group: Group, rows: [Int], at: Int) -> Int {
   opaque
 
   claim result >= 0
 
   last = rows.last() else return 0
-  @miss_count(group, rows[..rows.size - 1], at)
-    + Int(not has_member(@bytes, group.start, group.stride, last, at))
+  @miss_count(group, rows[..rows.size - 1], at) + Int(@misses(group, last, at))
 }
 
-spec fn Bitsets.is_in_rows(self, group: Group, rows: [u32], is_shapeless: Bool, at: Int) -> Bool {
+spec fn Bitsets.is_in_rows(self, group: Group, rows: [Int], is_shapeless: Bool, at: Int) -> Bool {
   @miss_count(group, rows, at)
     <= Int(is_shapeless and has_member(@bytes, group.start, group.stride, 0, at))
 }
 
-proof fn candidate_is_in_rows(bitsets: Bitsets, shape: Shape, rows: [u32], at: Size) {
+proof fn candidate_is_in_rows(bitsets: Bitsets, shape: Shape, rows: [Int], at: Size) {
   require shape < bitsets.groups.size, at < bitsets.members_of(shape).size
 
   (group, kinds) = (bitsets.groups[shape], bitsets.kinds)
@@ -450,20 +456,19 @@ pub inline fn Bitsets.search<lanes>(
   misses: Misses,
   is_shapeless: Bool,
   row_at: pure fn(Int) -> u32,
-  rows: ProofOnly<List<u32>?> = unlisted(),
+  rows: ProofOnly<List<Int>> = unlisted(),
 ) {
-  proved require rows is not some(listed)
-    or (misses == 0
-      and is_shapeless == @patterns.shapes.is_free(cursor.shape)
-      and are_rows(listed, row_count, row_at))
+  spec is_exact = misses == 0
+    and is_shapeless == @patterns.shapes.is_free(old cursor.shape)
+    and are_rows(rows, row_count, row_at)
 
   claim cursor.shape == old cursor.shape
 
   // No candidate is passed over.
-  claim if rows is some(listed) {
+  claim if is_exact {
     every at, pattern in @members_of(cursor.shape) {
       if (old cursor).is_before(at)
-          and is_candidate(@kinds, @patterns.slots_of(pattern), is_shapeless, listed) {
+          and is_candidate(@kinds, @patterns.slots_of(pattern), is_shapeless, rows) {
         cursor.is_before(at) and not cursor.is_drained()
       }
     }
@@ -472,26 +477,24 @@ pub inline fn Bitsets.search<lanes>(
   if not cursor.is_drained() { return }
 
   group = @groups[cursor.shape]
-  spec listed = rows else []
   prove every at, pattern in @members_of(cursor.shape) {
-    if rows is not none
-        and is_candidate(@kinds, @patterns.slots_of(pattern), is_shapeless, listed) {
-      @is_in_rows(group, listed, is_shapeless, at)
+    if is_exact and is_candidate(@kinds, @patterns.slots_of(pattern), is_shapeless, rows) {
+      @is_in_rows(group, rows, is_shapeless, at)
     }
   } by {
-    candidate_is_in_rows(self, cursor.shape, listed, at)
+    candidate_is_in_rows(self, cursor.shape, rows, at)
   }
 
   var word = Int(cursor.words_read)
   while 64 * word < group.count {
     invariant cursor == old cursor and word >= cursor.words_read
-    invariant rows is none or every at in 64 * cursor.words_read..64 * word {
-      not @is_in_rows(group, listed, is_shapeless, at)
+    invariant not is_exact or every at in 64 * cursor.words_read..64 * word {
+      not @is_in_rows(group, rows, is_shapeless, at)
     }
 
     found = @intersect<lanes>(group, word, row_count, misses, is_shapeless, row_at, rows)
-    prove rows is none or every at in 64 * word..64 * (word + lanes) {
-      if @is_in_rows(group, listed, is_shapeless, at) { has_bit(found[at / 64 - word], at % 64) }
+    prove not is_exact or every at in 64 * word..64 * (word + lanes) {
+      if @is_in_rows(group, rows, is_shapeless, at) { has_bit(found[at / 64 - word], at % 64) }
     }
 
     k = first_filled<lanes>(found)
@@ -504,10 +507,15 @@ pub inline fn Bitsets.search<lanes>(
   }
 }
 
-pub inline fn unlisted() -> ProofOnly<List<u32>?> { proof_only(none) }
+pub inline fn unlisted() -> ProofOnly<List<Int>> { proof_only([]) }
 
-spec fn are_rows(rows: [u32], row_count: Int, row_at: pure fn(Int) -> u32) -> Bool {
-  rows.size == row_count and every at: Size { at >= row_count or rows[at] == row_at(at) }
+// `row_at` is code, which might panic. To a proof, its answer is then none.
+fn answer(row_at: pure fn(Int) -> u32, at: Int) -> u32? { row_at(at) }
+
+spec fn are_rows(rows: [Int], row_count: Int, row_at: pure fn(Int) -> u32) -> Bool {
+  rows.size == row_count and every at: Size {
+    if at < row_count and answer(row_at, at) is some(row) { rows[at] == row }
+  }
 }
 
 // Returns the position of the first word that isn't 0, or one past the end.
@@ -535,13 +543,13 @@ inline fn Bitsets.intersect<lanes>(
   misses: Misses,
   is_shapeless: Bool,
   row_at: pure fn(Int) -> u32,
-  rows: ProofOnly<List<u32>?>,
+  rows: ProofOnly<List<Int>>,
 ) -> [u64; lanes] {
-  proved require rows is not some(listed) or (misses == 0 and are_rows(listed, row_count, row_at))
+  spec is_exact = misses == 0 and are_rows(rows, row_count, row_at)
 
-  claim if rows is some(listed) {
+  claim if is_exact {
     every at in 64 * word..64 * (word + lanes) {
-      if @is_in_rows(group, listed, is_shapeless, at) { has_at<lanes>(result, word, at) }
+      if @is_in_rows(group, rows, is_shapeless, at) { has_at<lanes>(result, word, at) }
     }
   }
 
@@ -550,9 +558,9 @@ inline fn Bitsets.intersect<lanes>(
   var once = [u64.max_value(); lanes]
   var twice = [u64.max_value(); lanes]
   for nth in 0..row_count {
-    invariant if rows is some(listed) {
+    invariant if is_exact {
       every at in 64 * word..64 * (word + lanes) {
-        missed = @miss_count(group, listed[..nth], at)
+        missed = @miss_count(group, rows[..nth], at)
         (missed > 0 or has_at<lanes>(perfect, word, at))
           and (missed > 1 or not is_shapeless or has_at<lanes>(once, word, at))
       }
@@ -562,11 +570,10 @@ inline fn Bitsets.intersect<lanes>(
     if is_shapeless { twice = either<lanes>(both<lanes>(twice, row), once) }
     if is_shapeless or misses == 1 { once = either<lanes>(both<lanes>(once, row), perfect) }
     perfect = both<lanes>(perfect, row)
-    prove if rows is some(listed) {
+    prove if is_exact {
       every at in 64 * word..64 * (word + lanes) {
-        @miss_count(group, listed[..nth + 1], at)
-          == @miss_count(group, listed[..nth], at)
-            + Int(not has_member(@bytes, group.start, group.stride, listed[nth], at))
+        @miss_count(group, rows[..nth + 1], at)
+          == @miss_count(group, rows[..nth], at) + Int(@misses(group, rows[nth], at))
       }
     }
   }

@@ -51,7 +51,21 @@ pub fn Book.new(recipes: [Recipe], classes: Classes = Classes.new()) -> Book fai
 
 // Returns what the grid makes, or none if no recipe accepts it.
 pub fn Book.craft(self, grid: Grid) -> Match? {
+  // There's a product exactly when some recipe accepts the grid.
+  claim (result is none) == every recipe in 0..@recipes().size { not @accepts(recipe, grid) }
+  claim if result is some(made) {
+    @accepts(made.recipe, grid) and made.product == @recipes()[made.recipe].product
+  }
+
+  // When several recipes match, the declared priority decides.
+  claim if result is some(made) {
+    every other in 0..@recipes().size {
+      if other != made.recipe and @accepts(other, grid) { outranks(@recipes(), made.recipe, other) }
+    }
+  }
+
   best = best_pattern(@index, grid)
+  proof unfold @index.patterns.wins(best, grid)
   if best == no_pattern { none } else { @index.patterns.made_by(best) }
 }
 

@@ -7,6 +7,7 @@ import ../tests/odd
 import ../tests/skewed { World }
 import ../tests/worlds { compiled }
 import ./grid { Item, frame_of, occupied }
+import ./index { Tray }
 import ./ingredients { Ingredient }
 import ./kinds { max_kinds }
 
@@ -36,9 +37,12 @@ fn Book.largest_group(self, is_shapeless: Bool) -> Int {
 }
 
 fn Book.anchor_count(self, grid: Grid) -> Int {
-  count = @index.arrange(occupied(grid).1, placed => placed.anchors.size)
-  frame = frame_of(grid) else return count
-  @index.arrange_frame(frame, placed => placed.anchors.size) else count
+  var tray = Tray.new()
+  if frame_of(grid) is some(frame) and @index.arrange_frame(frame, edit tray) {
+    return tray.placed().anchors.size
+  }
+
+  @index.arrange(occupied(grid).1).placed().anchors.size
 }
 
 test "a book with several blocks of one shape" {

@@ -2,134 +2,364 @@
 
 import ./anchors { Clues }
 import ./bitsets { Cursor, column_count, row_for }
-import ./index { Arrangement, Index }
-import ./grid { Grid, frame_of, occupied }
-import ./numbering { Id }
-import ./ones { ones }
+import ./candidates { is_in_bitsets, match_is_offered, rows_for }
+import ./grid { Cell, Frame, Grid, Item, frame_of, mask_cells, occupied }
+import ./index { Arrangement, Index, Placed, Tray, ids_of, is_best_alone, takes_alone }
+import ./matching { is_paired_by }
+import ./numbering { Id, nothing, one_order_is_enough }
+import ./ones { bits_of, ones }
 import ./pairing { pair_up }
+import ./patterns { first_match_wins, slots_are_listed }
 import ./records { PatternId, no_pattern }
 import ./shapes { Shape, no_shape }
 
 // Returns `no_pattern` if none does.
 pub simd fn best_pattern(index: Index, grid: Grid) -> PatternId {
+  claim index.patterns.wins(result, grid)
+
   frame = frame_of(grid) else return best_on_any_grid(index, grid)
-  count = frame.filled.count_ones()
-  if count == 1 {
-    return index.alone[index.patterns.numbering.id_of(frame.items[frame.filled.trailing_zeros()])]
+  shape = index.patterns.shapes.of_mask(frame.filled)
+  best = best_in_frame(index, frame, shape) else return best_on_any_grid(index, grid)
+  proof first_match_wins(
+    index.patterns,
+    best,
+    shape,
+    grid,
+    mask_cells(frame.filled),
+    frame.item_list(),
+    ids_for(index, frame.item_list()),
+  )
+  best
+}
+
+spec fn ids_for(index: Index, items: [Item]) -> [Id] {
+  items.map(item => index.patterns.numbering.id_of(item))
+}
+
+// Returns none if an item is in too many classes for this way of searching.
+inline fn best_in_frame(index: Index, frame: Frame, shape: Shape) -> PatternId? {
+  proved require index.patterns.shapes.is_found_as(mask_cells(frame.filled), shape)
+
+  claim if result is some(best) {
+    index.patterns.is_first_match(best, shape, ids_for(index, frame.item_list()))
   }
 
-  shape = index.patterns.shapes.of_mask(frame.filled)
-  best = index.arrange_frame(frame, placed => best_for(index, placed, shape))
-  best else best_on_any_grid(index, grid)
+  if frame.filled.count_ones() == 1 {
+    item = index.patterns.numbering.id_of(frame.items[frame.filled.trailing_zeros()])
+    prove ids_for(index, frame.item_list()) == [item] by { unfold bits_of(frame.filled) }
+    prove every pattern: PatternId {
+      index.patterns.matches(pattern, shape, [item]) == takes_alone(index.patterns, pattern, item)
+    } by {
+      lone_item_has_no_order(index, pattern, shape, mask_cells(frame.filled), item)
+    }
+
+    best = index.alone[item]
+    proof unfold is_best_alone(index.patterns, item, best)
+    return best
+  }
+
+  var tray = Tray.new()
+  if not index.arrange_frame(frame, edit tray) { return none }
+  placed = tray.placed()
+  prove ids_of(placed.items) == ids_for(index, frame.item_list())
+  Search.new(index, placed, shape).best()
+}
+
+proof fn lone_item_has_no_order(
+  index: Index,
+  pattern: PatternId,
+  shape: Shape,
+  cells: [Cell],
+  item: Id,
+) {
+  require cells.size == 1, index.patterns.shapes.is_found_as(cells, shape)
+
+  claim index.patterns.matches(pattern, shape, [item]) == takes_alone(index.patterns, pattern, item)
+
+  (numbering, slots) = (index.patterns.numbering, index.patterns.slots_of(pattern))
+  unfold index.patterns.matches(pattern, shape, [item])
+  unfold numbering.take_in_any_order(slots, [item])
+  if takes_alone(index.patterns, pattern, item) {
+    one_order_is_enough(numbering, slots, [item], [0])
+  }
 }
 
 simd fn best_on_any_grid(index: Index, grid: Grid) -> PatternId {
+  claim index.patterns.wins(result, grid)
+
   (cells, items) = occupied(grid)
   shape = index.patterns.shapes.find(cells)
+  best = best_of_any(index, items, shape)
+  proof first_match_wins(index.patterns, best, shape, grid, cells, items, ids_for(index, items))
+  best
+}
+
+inline fn best_of_any(index: Index, items: [Item], shape: Shape) -> PatternId {
+  proved require has_size(index, shape, items.size)
+
+  claim index.patterns.is_first_match(result, shape, ids_for(index, items))
+
   if shape == no_shape and index.patterns.shapes.shapeless(items.size) == no_shape {
     return no_pattern
   }
 
-  index.arrange(items, placed => best_for(index, placed, shape))
+  crate = index.arrange(items)
+  placed = crate.placed()
+  prove ids_of(placed.items) == ids_for(index, items)
+  Search.new(index, placed, shape).best()
 }
 
-inline fn best_for(index: Index, placed: Arrangement, shape: Shape) -> PatternId {
-  count = placed.items.size
-  shapeless = index.patterns.shapes.shapeless(count)
-  clues = Clues.of_grid(count, placed.tally, shape)
+spec fn has_size(index: Index, shape: Shape, size: Int) -> Bool {
+  shapes = index.patterns.shapes
+  shape == no_shape or (shapes.is_shaped(shape) and shapes.cells_of(shape).size == size)
+}
+
+// `shape` is the grid's own, and `shapeless` is that of the shapeless patterns of its size.
+type Search { index: read Index, placed: read Arrangement, shape: Shape, shapeless: Shape }
+  claim @index.has_arranged(@placed) and has_size(@index, @shape, @placed.items.size)
+  claim @shapeless == @index.patterns.shapes.shapeless(@placed.items.size)
+
+inline fn Search.new(index: Index, placed: Arrangement, shape: Shape) -> Search {
+  proved require index.has_arranged(placed) and has_size(index, shape, placed.items.size)
+
+  Search { index, placed, shape, shapeless: index.patterns.shapes.shapeless(placed.items.size) }
+}
+
+spec fn Search.is_match(self, pattern: PatternId) -> Bool {
+  @index.patterns.matches(pattern, @shape, ids_of(@placed.items))
+}
+
+spec fn Search.is_match_in_bitsets(self, pattern: PatternId) -> Bool {
+  @is_match(pattern) and is_in_bitsets(@index, @placed, pattern)
+}
+
+// No better pattern on this anchor takes the items.
+spec fn Search.beats_anchor(self, best: PatternId, anchor: Id) -> Bool {
+  every pattern: PatternId {
+    if @is_match(pattern)
+        and @index.anchors.offer(
+          pattern,
+          anchor,
+          @placed.items.size,
+          @placed.tally,
+          (@shape, @shapeless),
+        ) {
+      best <= pattern
+    }
+  }
+}
+
+inline fn Search.best(self) -> PatternId {
+  claim @index.patterns.is_first_match(result, @shape, ids_of(@placed.items))
 
   // The first anchors are screened now, so that their lists arrive while the bitsets are searched.
-  screened = placed.anchors.first_items(64)
-  var promising: u64 = 0
-  for at, anchor in screened {
-    promising |= u64(Int(index.anchors.may_match(anchor, count, clues))) << at
-  }
-
-  var best = best_shapeless(index, placed, shapeless, best_shaped(index, placed, shape))
+  screened = @placed.anchors.first_items(64)
+  promising = @screen(screened)
+  var best = @best_shapeless(@best_shaped())
+  spec from_bitsets = best
   for at in ones(promising) {
-    best = best_anchored(index, placed, screened[at], (shape, shapeless), best)
+    invariant best <= from_bitsets and (best == no_pattern or @is_match(best))
+    invariant every done, anchor in screened {
+      has_bit(_rest.rest, done) or @beats_anchor(best, anchor)
+    }
+
+    best = @best_anchored(screened[at], best)
   }
 
-  for anchor in placed.anchors[screened.size..] {
-    best = best_anchored(index, placed, anchor, (shape, shapeless), best)
+  for at in screened.size..@placed.anchors.size {
+    invariant best <= from_bitsets and (best == no_pattern or @is_match(best))
+    invariant every done in 0..at { @beats_anchor(best, @placed.anchors[done]) }
+
+    best = @best_anchored(@placed.anchors[at], best)
+  }
+
+  prove every pattern: PatternId {
+    if @is_match(pattern) { best <= pattern }
+  } by {
+    match_is_offered(@index, @placed, (@shape, @shapeless), pattern)
   }
 
   best
 }
 
-inline fn best_shaped(index: Index, placed: Arrangement, shape: Shape) -> PatternId {
-  if not index.exact.has_room(shape, placed.plain_count) { return no_pattern }
+// Returns a bit for each of these anchors that might have a match.
+inline fn Search.screen(self, anchors: [Id]) -> u64 {
+  proved require anchors.size <= 64
 
-  items = placed.items
-  var cursor = Cursor.new(shape)
+  claim every at, anchor in anchors { has_bit(result, at) or @beats_anchor(no_pattern, anchor) }
+
+  clues = Clues.of_grid(@placed.items.size, @placed.tally, @shape)
+  var promising: u64 = 0
+  for at, anchor in anchors {
+    invariant every done in 0..at {
+      has_bit(promising, done) or @beats_anchor(no_pattern, anchors[done])
+    }
+
+    promising |= u64(Int(@index.anchors.may_match(anchor, @placed.items.size, clues))) << at
+  }
+
+  promising
+}
+
+inline fn Search.best_shaped(self) -> PatternId {
+  claim result == no_pattern or @is_match(result)
+  claim every pattern in @index.exact.members_of(@shape) {
+    if @is_match_in_bitsets(pattern) { result <= pattern }
+  }
+
+  if not @index.exact.has_room(@shape, @placed.plain_count) { return no_pattern }
+
+  items = @placed.items
+  var cursor = Cursor.new(@shape)
   loop {
-    index.exact.search<4>(
+    invariant cursor.shape == @shape
+    invariant every at, pattern in @index.exact.members_of(@shape) {
+      if @is_match_in_bitsets(pattern) { cursor.is_before(at) }
+    }
+
+    spec rows = rows_for(items, false)
+    @index.exact.search<4>(
       edit cursor,
       items.size,
       0,
       false,
-      at => row_for(items[at].kind, at, items.size),
+      at => shaped_row(items, at),
+      proof_only(rows),
     )
-    found = index.exact.pop(edit cursor)
-    if found == no_pattern or fits_in_place(index, found, placed) { return found }
+    found = @index.exact.pop(edit cursor)
+    if found == no_pattern or @fits_in_place(found) { return found }
   }
 }
 
-inline fn best_shapeless(
-  index: Index,
-  placed: Arrangement,
-  shape: Shape,
-  to_beat: PatternId,
-) -> PatternId {
-  if not index.exact.has_room(shape, placed.plain_count) { return to_beat }
+inline fn shaped_row(items: [Placed], at: Int) -> u32 {
+  claim rows_for(items, false).get(at) == Int(result)
 
-  items = placed.items
-  columns = column_count(items.size, is_shapeless: true)
-  var cursor = Cursor.new(shape)
+  row_for(items[at].kind, at, items.size)
+}
+
+inline fn Search.best_shapeless(self, to_beat: PatternId) -> PatternId {
+  claim result == to_beat or (result < to_beat and @is_match(result))
+  claim every pattern in @index.exact.members_of(@shapeless) {
+    if @is_match_in_bitsets(pattern) { result <= pattern }
+  }
+
+  if not @index.exact.has_room(@shapeless, @placed.plain_count) { return to_beat }
+
+  items = @placed.items
+  var cursor = Cursor.new(@shapeless)
   loop {
-    index.exact.search<8>(
+    invariant cursor.shape == @shapeless and @shapeless != no_shape
+    invariant every at, pattern in @index.exact.members_of(@shapeless) {
+      if @is_match_in_bitsets(pattern) { cursor.is_before(at) }
+    }
+
+    spec rows = rows_for(items, true)
+    @index.exact.search<8>(
       edit cursor,
       items.size,
       0,
       true,
-      at => row_for(items[at].kind, items[at].repeats, columns),
+      at => shapeless_row(items, at),
+      proof_only(rows),
     )
-    found = index.exact.pop(edit cursor)
+    found = @index.exact.pop(edit cursor)
     if found >= to_beat { return to_beat }
-    if fits_in_any_order(index, found, placed) { return found }
+    if @fits_in_any_order(found) { return found }
   }
 }
 
-simd fn best_anchored(
-  index: Index,
-  placed: Arrangement,
-  anchor: Id,
-  shapes: (Shape, Shape),
-  to_beat: PatternId,
-) -> PatternId {
-  index.anchors.best_match(anchor, placed.items.size, placed.tally, shapes, to_beat, pattern => {
-    shape = index.patterns.shape(pattern)
-    (shape == shapes.0 and fits_in_place(index, pattern, placed))
-      or (shape == shapes.1 and fits_in_any_order(index, pattern, placed))
-  })
+inline fn shapeless_row(items: [Placed], at: Int) -> u32 {
+  claim rows_for(items, true).get(at) == Int(result)
+
+  row_for(items[at].kind, items[at].repeats, column_count(items.size, is_shapeless: true))
 }
 
-simd fn fits_in_place(index: Index, pattern: PatternId, placed: Arrangement) -> Bool {
-  for slot, id in index.patterns.slots(pattern, placed.items.size) {
-    if not index.profiles.accepts(id, placed.items[slot].item) { return false }
+simd fn Search.best_anchored(self, anchor: Id, to_beat: PatternId) -> PatternId {
+  claim result == to_beat or (result < to_beat and @is_match(result))
+  claim @beats_anchor(result, anchor)
+
+  @index.anchors.best_match(
+    anchor,
+    @placed.items.size,
+    @placed.tally,
+    (@shape, @shapeless),
+    to_beat,
+    pattern => @fits(pattern),
+  )
+}
+
+inline fn Search.fits(self, pattern: PatternId) -> Bool {
+  claim if @index.patterns.is_start(pattern) { result == @is_match(pattern) }
+
+  shape = @index.patterns.shape(pattern)
+  if shape == @shape { return @fits_in_place(pattern) }
+  shape == @shapeless and @fits_in_any_order(pattern)
+}
+
+spec fn Search.has_size_of(self, pattern: PatternId) -> Bool {
+  @index.patterns.has(pattern) and @index.patterns.slots_of(pattern).size == @placed.items.size
+}
+
+simd fn Search.fits_in_place(self, pattern: PatternId) -> Bool {
+  spec numbering = @index.patterns.numbering
+  spec ids = ids_of(@placed.items)
+
+  claim if @has_size_of(pattern) {
+    result == numbering.take_in_place(@index.patterns.slots_of(pattern), ids)
+  }
+
+  proof slots_are_listed(@index.patterns, pattern)
+  slots = @index.patterns.slots(pattern, @placed.items.size)
+  for slot, id in slots {
+    invariant if @has_size_of(pattern) {
+      every done in 0..slot { numbering.has_member(slots[done], ids[done]) }
+    }
+
+    if not @takes(id, slot) { return false }
   }
 
   true
 }
 
-simd fn fits_in_any_order(index: Index, pattern: PatternId, placed: Arrangement) -> Bool {
-  slots = index.patterns.slots(pattern, placed.items.size)
-  pairing = pair_up(
-    slots.size,
-    slots.size,
-    0,
-    (slot, at) => index.profiles.accepts(slots[slot], placed.items[at].item),
-  )
+simd fn Search.fits_in_any_order(self, pattern: PatternId) -> Bool {
+  spec numbering = @index.patterns.numbering
+  spec ids = ids_of(@placed.items)
+
+  // It's true just when each ingredient can have an item of its own that it accepts.
+  claim if @has_size_of(pattern) {
+    result == numbering.take_in_any_order(@index.patterns.slots_of(pattern), ids)
+  }
+
+  slots = @index.patterns.slots(pattern, @placed.items.size)
+  pairing = pair_up(slots.size, slots.size, 0, (slot, at) => @takes(slots[slot], at))
+  proof if @has_size_of(pattern) {
+    slots_are_listed(@index.patterns, pattern)
+    if pairing is some(made) {
+      prove every held in made.item_of { held is not none }
+      one_order_is_enough(numbering, slots, ids, made.item_of.map(held => held else 0))
+    } else {
+      unfold numbering.take_in_any_order(slots, ids)
+      prove every item_of: List<Size> {
+        if numbering.take_by(slots, ids, item_of) {
+          is_paired_by(item_of, (slot, at) => @takes(slots[slot], at))
+        }
+      }
+    }
+  }
 
   pairing is not none
+}
+
+// Returns whether the item at this position will do for the ingredient.
+inline fn Search.takes(self, id: Id, at: Int) -> Bool {
+  require 0 <= at < @placed.items.size
+
+  claim if id != nothing {
+    result == @index.patterns.numbering.has_member(id, ids_of(@placed.items)[at])
+  }
+
+  claim never panics
+  claim terminates
+
+  @index.profiles.accepts(id, @placed.items[at].item)
 }

@@ -8,7 +8,7 @@ import ./bitsets { Cursor, column_count, row_for }
 import ./grid {
   Cell, Grid, Item, extent, first_empty_cell, frame_cells, frame_of, frame_size, occupied,
 }
-import ./index { Arrangement, Index }
+import ./index { Arrangement, Index, Tray }
 import ./ingredients { Ingredient }
 import ./pairing { pair_up }
 import ./records { PatternId, no_pattern }
@@ -44,6 +44,7 @@ fn Source.new(
 }
 
 type Query { index: read Index, placed: read Arrangement, cells: [Cell], empty_cell: Cell? }
+  claim every one in @placed.items { @index.profiles.has(one.item) }
 
 pub simd fn find_hints(index: Index, grid: Grid, limit: Size) -> List<Hint> {
   if limit == 0 { return [] }
@@ -74,14 +75,10 @@ pub simd fn find_hints(index: Index, grid: Grid, limit: Size) -> List<Hint> {
   })
 
   if count == 0 { return [] }
-  found = index.arrange_frame(frame, placed => {
-    Query { index, placed, cells: cells[..item_count], empty_cell }.run(
-      edit sources[..count],
-      limit,
-    )
-  })
-
-  found else hints_on_any_grid(index, grid, limit)
+  var tray = Tray.new()
+  if not index.arrange_frame(frame, edit tray) { return hints_on_any_grid(index, grid, limit) }
+  placed = tray.placed()
+  Query { index, placed, cells: cells[..item_count], empty_cell }.run(edit sources[..count], limit)
 }
 
 fn hints_on_any_grid(index: Index, grid: Grid, limit: Size) -> List<Hint> {
@@ -105,10 +102,9 @@ fn hints_on_any_grid(index: Index, grid: Grid, limit: Size) -> List<Hint> {
     (shape, at) => sources.push(Source.new(shape, :smaller, at, cells[at])),
   )
   if sources.is_empty() { return [] }
-  index.arrange(
-    items,
-    placed => Query { index, placed, cells, empty_cell }.run(edit sources, limit),
-  )
+  crate = index.arrange(items)
+  placed = crate.placed()
+  Query { index, placed, cells, empty_cell }.run(edit sources, limit)
 }
 
 // Visits the grid's own shape, and the sizes of shapeless pattern that one change could reach.
@@ -384,12 +380,7 @@ inline fn Query.leftovers(
 ) -> (Cell, Change)? {
   slots = @index.patterns.slots(pattern, size)
   pairs = max(size, item_count) - 1
-  pairing = try pair_up(
-    size,
-    item_count,
-    size - pairs,
-    (slot, at) => @index.profiles.accepts(slots[slot], @placed.items[at].item),
-  )
+  pairing = try pair_up(size, item_count, size - pairs, (slot, at) => @takes(slots[slot], at))
 
   if pairing.count != pairs { return none }
   match (pairing.unmet, pairing.unused) {
@@ -398,6 +389,10 @@ inline fn Query.leftovers(
     (none, some(at)) => (@cells[at], :remove)
     (none, none) => panic("a recipe that's one item away leaves something over")
   }
+}
+
+inline fn Query.takes(self, id: u32, at: Int) -> Bool {
+  @index.profiles.accepts(id, @placed.items[at].item)
 }
 
 fn Query.original(self, id: u32) -> Ingredient { @index.patterns.numbering.originals[id] }

@@ -299,42 +299,66 @@ inline fn Census.add(
   placed
 }
 
-// Runs a search on a small grid's items, without allocating. It returns none if one of them is in
-// too many classes for that.
-pub inline fn Index.arrange_frame<T: Owned>(
-  self,
-  frame: Frame,
-  search: fn(Arrangement) -> T,
-) -> T? {
-  var items = [Placed {}; frame_size], census = Census {}
-  var anchors = [nothing; frame_size * (1 + class_lanes)], anchor_count = 0, count = 0
+// The arrangement is true, and is of these items.
+pub spec fn Index.is_arranged(self, placed: Arrangement, items: [Item]) -> Bool {
+  @has_arranged(placed) and @patterns.numbering.are_ids_of(ids_of(placed.items), items)
+}
+
+// Holds a small grid's arrangement, and needs no allocation.
+pub type Tray {
+  items: [Placed; frame_size] = [Placed {}; frame_size],
+  anchors: [Id; tray_anchors] = [nothing; tray_anchors],
+  count: Size = 0,
+  anchor_count: Size = 0,
+  tally: Tally = Tally {},
+  plain_count: u8 = 0,
+} where count <= frame_size and anchor_count <= tray_anchors
+
+const tray_anchors = frame_size * (1 + class_lanes)
+
+pub inline fn Tray.new() -> Tray { Tray {} }
+
+pub inline fn Tray.placed(self) -> Arrangement {
+  Arrangement {
+    items: @items[..@count],
+    anchors: @anchors[..@anchor_count],
+    tally: @tally,
+    plain_count: @plain_count,
+  }
+}
+
+// Returns false if one of the items is in too many classes for a tray.
+pub inline fn Index.arrange_frame(self, frame: Frame, edit tray: Tray) -> Bool {
+  claim if result { @is_arranged(tray.placed(), frame.item_list()) }
+
+  var census = Census {}, anchor_count = 0, count = 0
   for cell in ones(frame.filled) {
     invariant 0 <= count <= frame.item_list().size
       and _rest.remaining() == bits_of(frame.filled)[count..]
-      and 0 <= anchor_count <= anchors.size
+      and 0 <= anchor_count <= tray_anchors
     invariant every at in 0..count {
-      items[at].item.id == @patterns.numbering.id_of(frame.item_list()[at])
+      tray.items[at].item.id == @patterns.numbering.id_of(frame.item_list()[at])
     }
 
-    invariant census.is_of(self, items[..count])
-      and census.has_anchors(self, items[..count], anchors[..anchor_count])
+    invariant census.is_of(self, tray.items[..count])
+      and census.has_anchors(self, tray.items[..count], tray.anchors[..anchor_count])
 
     item = @profile_of(frame.items[cell])
     rare_count = @profiles.rare_count(item)
-    if rare_count > 1 + class_lanes { return none }
-    spec (earlier, listed) = (items[..count], anchors[..anchor_count])
-    items[count] = census.add(self, item, proof_only(earlier))
+    if rare_count > 1 + class_lanes { return false }
+    spec (earlier, listed) = (tray.items[..count], tray.anchors[..anchor_count])
+    tray.items[count] = census.add(self, item, proof_only(earlier))
     count += 1
-    prove items[..count] == earlier + [items[count - 1]]
+    prove tray.items[..count] == earlier + [tray.items[count - 1]]
 
     // Writing them all, and then keeping those that count, saves unpredictable branches.
     is_new = replace(edit census.recent[item.id % 8], item.id) != item.id
-    anchors[anchor_count] = item.id
-    anchors[anchor_count + 1..anchor_count + 1 + class_lanes].copy_from(
+    tray.anchors[anchor_count] = item.id
+    tray.anchors[anchor_count + 1..anchor_count + 1 + class_lanes].copy_from(
       @profiles.first_classes(item)
     )
     anchor_count += Int(is_new) * rare_count
-    prove anchors[..anchor_count]
+    prove tray.anchors[..anchor_count]
       == if is_new and rare_count > 0 {
         listed + [item.id] + @profiles.rare_of(item)
       } else {
@@ -342,16 +366,21 @@ pub inline fn Index.arrange_frame<T: Owned>(
       }
   }
 
-  search(Arrangement {
-    items: items[..count],
-    anchors: anchors[..anchor_count],
-    tally: census.tally,
-    plain_count: census.counts[@plain],
-  })
+  (tray.count, tray.anchor_count) = (count, anchor_count)
+  (tray.tally, tray.plain_count) = (census.tally, census.counts[@plain])
+  true
 }
 
-// Runs a search on any items.
-pub inline fn Index.arrange<T: Owned>(self, given: [Item], search: fn(Arrangement) -> T) -> T {
+// Holds any arrangement.
+pub type Crate { items: List<Placed>, anchors: List<Id>, tally: Tally, plain_count: u8 }
+
+pub inline fn Crate.placed(self) -> Arrangement {
+  Arrangement { items: @items, anchors: @anchors, tally: @tally, plain_count: @plain_count }
+}
+
+pub inline fn Index.arrange(self, given: [Item]) -> Crate {
+  claim @is_arranged(result.placed(), given)
+
   var items = List<Placed>(), census = Census {}, anchors = List<Id>()
   items.reserve_exact(given.size)
   anchors.reserve(2 * given.size)
@@ -369,7 +398,7 @@ pub inline fn Index.arrange<T: Owned>(self, given: [Item], search: fn(Arrangemen
     }
   }
 
-  search(Arrangement { items, anchors, tally: census.tally, plain_count: census.counts[@plain] })
+  Crate { items, anchors, tally: census.tally, plain_count: census.counts[@plain] }
 }
 
 inline fn Index.profile_of(self, item: Item) -> Profile {

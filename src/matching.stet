@@ -4,28 +4,20 @@
 // slot needs. So a slot that finds no free item looks for a chain of slots that can each move on to
 // another one.
 
-// Each slot has an item that fits it, and no item is in two slots.
-pub spec fn is_one_to_one(item_of: [Size], fits: pure fn(Int, Int) -> Bool) -> Bool {
-  every slot: Size {
-    if slot < item_of.size {
-      item_of[slot] < item_of.size
-        and fits(slot, item_of[slot])
-        and every other in 0..slot { item_of[other] != item_of[slot] }
-    }
+// The list has each of its own positions once.
+pub spec fn is_shuffle(item_of: [Size]) -> Bool {
+  every slot, item in item_of {
+    item < item_of.size and every other in 0..slot { item_of[other] != item }
   }
+}
+
+pub spec fn is_paired_by(item_of: [Size], fits: pure fn(Int, Int) -> Bool) -> Bool {
+  is_shuffle(item_of) and every slot: Size { slot >= item_of.size or fits(slot, item_of[slot]) }
 }
 
 // There's some way to give this many slots an item each, out of as many items.
 pub spec fn can_pair(count: Int, fits: pure fn(Int, Int) -> Bool) -> Bool {
-  any item_of: List<Size> { item_of.size == count and is_one_to_one(item_of, fits) }
-}
-
-pub proof fn no_item_is_left_over(item_of: [Size], fits: pure fn(Int, Int) -> Bool) {
-  claim if is_one_to_one(item_of, fits) {
-    every item in 0..item_of.size { item_of.has(item) }
-  }
-
-  if is_one_to_one(item_of, fits) { pigeonhole_in_range(item_of, item => item, 0, item_of.size) }
+  any item_of: List<Size> { item_of.size == count and is_paired_by(item_of, fits) }
 }
 
 // For each item, the slot that has it.
@@ -33,9 +25,7 @@ pub spec fn inverse(item_of: [Size]) -> [Size] {
   opaque
 
   require item_of.size <= 1 << 48
-  require every slot, item in item_of {
-    item < item_of.size and every other in 0..slot { item_of[other] != item }
-  }
+  require is_shuffle(item_of)
 
   claim result.size == item_of.size
   claim every item, slot in result { slot < item_of.size and item_of[slot] == item }
@@ -80,7 +70,7 @@ pub proof fn dead_end_is_final(
   claim not can_pair(item_of.size, fits)
 
   prove every full: List<Size> {
-    if full.size == item_of.size and is_one_to_one(full, fits) { false }
+    if full.size == item_of.size and is_paired_by(full, fits) { false }
   } by {
     is_stuck = range_list(0, full.size).map(slot => is_in_chain(item_of, start, reached, slot))
     holders = full.map(item => item_of.find(some(item)) else -1)

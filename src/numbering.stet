@@ -2,7 +2,6 @@
 
 import ./grid { Item }
 import ./ingredients { Class, Classes, Ingredient, declared_classes }
-import ./matching { can_pair, is_one_to_one }
 import ./lists { Lists, are_rising, group_has, group_is_rising, is_rising }
 
 // Classes have the lowest ids, and items come after them.
@@ -89,10 +88,6 @@ pub spec fn Numbering.are_ids_of(self, ids: [Id], items: [Item]) -> Bool {
   ids.size == items.size and every at, item in items { ids[at] == @id_of(item) }
 }
 
-pub spec fn Numbering.takes_at(self, slots: [Id], items: [Id], slot: Int, at: Int) -> Bool {
-  0 <= slot < slots.size and 0 <= at < items.size and @has_member(slots[slot], items[at])
-}
-
 // Each slot takes the item that has the same position.
 pub spec fn Numbering.take_in_place(self, slots: [Id], items: [Id]) -> Bool {
   slots.size == items.size and every slot, id in slots { @has_member(id, items[slot]) }
@@ -102,13 +97,17 @@ pub spec fn Numbering.take_in_place(self, slots: [Id], items: [Id]) -> Bool {
 pub spec fn Numbering.take_in_any_order(self, slots: [Id], items: [Id]) -> Bool {
   opaque
 
-  slots.size == items.size and can_pair(items.size, (slot, at) => @takes_at(slots, items, slot, at))
+  claim if result { slots.size == items.size }
+
+  any item_of: List<Size> { @take_by(slots, items, item_of) }
 }
 
 // Each slot takes the item at the position that `item_of` gives, and no two have the same one.
 pub spec fn Numbering.take_by(self, slots: [Id], items: [Id], item_of: [Size]) -> Bool {
   slots.size == items.size and item_of.size == items.size and every slot, at in item_of {
-    @takes_at(slots, items, slot, at) and every other in 0..slot { item_of[other] != at }
+    at < items.size
+      and @has_member(slots[slot], items[at])
+      and every other in 0..slot { item_of[other] != at }
   }
 }
 
@@ -118,7 +117,6 @@ pub proof fn one_order_is_enough(numbering: Numbering, slots: [Id], items: [Id],
   claim numbering.take_in_any_order(slots, items)
 
   unfold numbering.take_in_any_order(slots, items)
-  prove is_one_to_one(item_of, (slot, at) => numbering.takes_at(slots, items, slot, at))
 }
 
 // Nothing has changed, except that more items may have ids.

@@ -1,8 +1,6 @@
 // Pairs slots with items just as Matching does, but in bit masks whenever they fit.
 
-import ./matching {
-  Matching, can_pair, dead_end_is_final, is_in_chain, is_one_to_one, no_item_is_left_over,
-}
+import ./matching { Matching, dead_end_is_final, inverse, is_in_chain, can_pair, is_paired_by }
 import ./ones { ones }
 
 const mask_size = 16
@@ -483,10 +481,10 @@ proof fn nobody_is_alone(count: Size, fits: pure fn(Int, Int) -> Bool) {
   }
 
   prove every item_of: List<Size> {
-    if item_of.size == count and is_one_to_one(item_of, fits) {
+    if item_of.size == count and is_paired_by(item_of, fits) {
       every item in 0..count { item_of.has(item) }
     }
   } by {
-    no_item_is_left_over(item_of, fits)
+    prove every item in 0..count { item_of[inverse(item_of)[item]] == item }
   }
 }

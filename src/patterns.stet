@@ -5,15 +5,13 @@
 import ./draft { Draft, has_every_way, is_numbered }
 import ./grid { Cell, Grid, Item, in_reading_order, same_shape }
 import ./ingredients { Classes, Ingredient }
-import ./matching { can_pair }
 import ./numbering { Id, Numbering, member_is_taken, nothing }
 import ./recipes { Match, Recipe }
 import ./records { PatternId, Record, Records, no_pattern }
-import ./rules { accepts, gives_each, outranks, will_do }
+import ./rules { accepts, gives_by, gives_each, outranks }
 import ./shapes { Shape, Shapes }
 import ./ways {
-  any_order_will_do, hopeless_accepts_nothing, is_hopeless, pairs_carry_over, some_way_takes,
-  way_is_enough,
+  any_order_will_do, hopeless_accepts_nothing, is_hopeless, some_way_takes, way_is_enough,
 }
 
 pub type Patterns {
@@ -180,6 +178,10 @@ pub spec fn Patterns.slots_of(self, pattern: PatternId) -> [Id] { @records.slots
 
 // The pattern takes these items, which lie in this shape.
 pub spec fn Patterns.matches(self, pattern: PatternId, shape: Shape, items: [Id]) -> Bool {
+  claim if result {
+    @has(pattern) and pattern < no_pattern and @slots_of(pattern).size == items.size
+  }
+
   @has(pattern)
     and if @shapes.is_free(@shape_of(pattern)) {
       @numbering.take_in_any_order(@slots_of(pattern), items)
@@ -237,17 +239,8 @@ proof fn way_takes_if_matched(
     permutation_map(slots, record.slots, id => numbering.original(id) else Ingredient.item(0))
     prove record.slots.map(id => numbering.original(id) else Ingredient.item(0))
       == record.way.ingredients
-    if slots.size == items.size {
-      pairs_carry_over(
-        items.size,
-        (slot, at) => numbering.takes_at(slots, ids, slot, at),
-        (slot, at) => will_do(classes, wanted.get(slot), items.get(at)),
-      )
-      pairs_carry_over(
-        items.size,
-        (slot, at) => will_do(classes, wanted.get(slot), items.get(at)),
-        (slot, at) => numbering.takes_at(slots, ids, slot, at),
-      )
+    prove every item_of: List<Size> {
+      numbering.take_by(slots, ids, item_of) == gives_by(classes, wanted, items, item_of)
     }
 
     prove numbering.take_in_any_order(slots, ids) == gives_each(classes, wanted, items) by {
@@ -302,6 +295,113 @@ pub proof fn match_is_accepted(
       cells,
       items,
     )
+  }
+}
+
+// If a recipe accepts the grid, one of its patterns takes the items.
+proof fn accepted_has_match(
+  patterns: Patterns,
+  recipe: Int,
+  shape: Shape,
+  grid: Grid,
+  cells: [Cell],
+  items: [Item],
+  ids: [Id],
+) {
+  require grid.holds(cells, items),
+    in_reading_order(cells),
+    patterns.numbering.are_ids_of(ids, items)
+  require patterns.shapes.is_found_as(cells, shape), patterns.accepts(recipe, grid)
+
+  claim any pattern: PatternId {
+    patterns.matches(pattern, shape, ids) and patterns.recipe_of(pattern) == recipe
+  }
+
+  (all, classes, declared) =
+    (patterns.records.all, patterns.numbering.declared, patterns.recipes[recipe].pattern)
+  unfold are_compiled(all, patterns.recipes, classes)
+  if is_hopeless(classes, declared) { hopeless_accepts_nothing(classes, declared, grid) }
+  prove every a: PatternId {
+    every b: PatternId {
+      if all.get(a) is some(straight)
+          and all.get(b) is some(mirrored)
+          and straight.way.is_of(declared, false)
+          and mirrored.way.is_of(declared, declared is :shaped(_)) {
+        patterns.matches(a, shape, ids) or patterns.matches(b, shape, ids)
+      }
+    }
+  } by {
+    if all.get(a) is some(first) and all.get(b) is some(second) {
+      some_way_takes(classes, declared, first.way, second.way, grid, cells, items)
+      way_takes_if_matched(patterns, a, first, shape, cells, items, ids)
+      way_takes_if_matched(patterns, b, second, shape, cells, items, ids)
+    }
+  }
+}
+
+// This is the first pattern that takes the items, or `no_pattern` if none does.
+pub spec fn Patterns.is_first_match(self, first: PatternId, shape: Shape, items: [Id]) -> Bool {
+  (first == no_pattern or @matches(first, shape, items)) and every pattern: PatternId {
+    if @matches(pattern, shape, items) { first <= pattern }
+  }
+}
+
+// The pattern's recipe outranks all the others that accept the grid. With `no_pattern`, none does.
+pub spec fn Patterns.wins(self, pattern: PatternId, grid: Grid) -> Bool {
+  opaque
+
+  if pattern == no_pattern {
+    return every recipe in 0..@recipes.size { not @accepts(recipe, grid) }
+  }
+
+  @records.all.get(pattern) is some(record)
+    and @accepts(record.made.recipe, grid)
+    and record.made.product == @recipes[record.made.recipe].product
+    and every other in 0..@recipes.size {
+      other == record.made.recipe
+        or not @accepts(other, grid)
+        or outranks(@recipes, record.made.recipe, other)
+    }
+}
+
+pub proof fn first_match_wins(
+  patterns: Patterns,
+  first: PatternId,
+  shape: Shape,
+  grid: Grid,
+  cells: List<Cell>,
+  items: List<Item>,
+  ids: [Id],
+) {
+  require grid.holds(cells, items),
+    in_reading_order(cells),
+    patterns.numbering.are_ids_of(ids, items),
+    cells.size <= 1 << 48
+  require patterns.shapes.is_found_as(cells, shape), patterns.is_first_match(first, shape, ids)
+
+  claim patterns.wins(first, grid)
+
+  unfold patterns.wins(first, grid)
+  winner = patterns.recipe_of(first)
+  if first != no_pattern {
+    match_is_accepted(patterns, first, shape, grid, cells, items, ids)
+  }
+
+  prove every other in 0..patterns.recipes.size {
+    if patterns.accepts(other, grid) {
+      first != no_pattern and (other == winner or outranks(patterns.recipes, winner, other))
+    }
+  } by {
+    accepted_has_match(patterns, other, shape, grid, cells, items, ids)
+    prove every pattern: PatternId {
+      if patterns.matches(pattern, shape, ids) {
+        first != no_pattern
+          and (patterns.recipe_of(pattern) == winner
+            or outranks(patterns.recipes, winner, patterns.recipe_of(pattern)))
+      }
+    } by {
+      lower_is_no_worse(patterns, first, pattern)
+    }
   }
 }
 

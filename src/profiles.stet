@@ -27,6 +27,7 @@ pub type Profiles {
 }
   claim @numbering.is_finished() and @first_item == @numbering.first_item and @kinds.are_marked()
   claim @all.size == @record_of.size and @record_of.size == @numbering.count()
+  claim every start in @record_of { start + header_size + class_lanes <= @records.size }
   claim every item, record in @all {
     is_at(@records, @record_of[item], record) and describes(record, @numbering, @kinds, u32(item))
   }
@@ -103,6 +104,10 @@ pub fn Profiles.new(numbering: Numbering, kinds: Kinds, accepted_as: Lists<Id>) 
     record_of.push(u32(records.size))
     known[record] = u32(records.size)
     records.extend(record)
+  }
+
+  prove every item, other in all { other.size >= header_size } by {
+    unfold describes(other, numbering, kinds, u32(item))
   }
 
   records.grow_by(class_lanes, nothing)
@@ -299,9 +304,13 @@ pub inline fn Profiles.first_classes(self, item: Profile) -> [Id] {
 
 // Returns whether the item will do for the ingredient.
 pub inline fn Profiles.accepts(self, id: Id, item: Profile) -> Bool {
-  claim if @has(item) and id != nothing { result == @numbering.has_member(id, item.id) }
+  proved require @has(item)
 
-  proof if @has(item) { unfold describes(@all[item.id], @numbering, @kinds, item.id) }
+  claim if id != nothing { result == @numbering.has_member(id, item.id) }
+  claim never panics
+  claim terminates
+
+  proof unfold describes(@all[item.id], @numbering, @kinds, item.id)
   head = @head(item)
   class_count = head[3]
   if class_count > class_lanes { return @search(id, item) }
@@ -327,10 +336,16 @@ pub inline fn Profiles.accepts(self, id: Id, item: Profile) -> Bool {
 }
 
 fn Profiles.search(self, id: Id, item: Profile) -> Bool {
-  claim if @has(item) and id != nothing { result == @numbering.has_member(id, item.id) }
+  proved require @has(item)
 
-  proof if @has(item) { unfold describes(@all[item.id], @numbering, @kinds, item.id) }
+  claim if id != nothing { result == @numbering.has_member(id, item.id) }
+  claim never panics
+  claim terminates
+
+  proof unfold describes(@all[item.id], @numbering, @kinds, item.id)
   proof unfold @rare_of(item)
+  prove @records[item.start + 2] == @all[item.id][2]
+    and @records[item.start + 3] == @all[item.id][3]
   if id >= @first_item { return id == item.id }
   rare = @rare_classes(item)
   others = @records[Int(item.start) + header_size..][rare.size..@head(item)[3]]

@@ -3,7 +3,6 @@
 
 import ./grid { Cell, Grid, Item, in_reading_order }
 import ./ingredients { Classes, Ingredient }
-import ./matching { can_pair }
 import ./recipes { Pattern, Recipe }
 
 pub spec fn accepts(classes: Classes, pattern: Pattern, grid: Grid) -> Bool {
@@ -26,8 +25,22 @@ pub spec fn accepts(classes: Classes, pattern: Pattern, grid: Grid) -> Bool {
 pub spec fn gives_each(classes: Classes, ingredients: [Ingredient], items: [Item]) -> Bool {
   opaque
 
-  ingredients.size == items.size
-    and can_pair(items.size, (slot, at) => will_do(classes, ingredients.get(slot), items.get(at)))
+  any item_of: List<Size> { gives_by(classes, ingredients, items, item_of) }
+}
+
+// `item_of` has the position of each ingredient's item.
+pub spec fn gives_by(
+  classes: Classes,
+  ingredients: [Ingredient],
+  items: [Item],
+  item_of: [Size],
+) -> Bool {
+  ingredients.size == items.size and item_of.size == items.size and every slot, at in item_of {
+    // One item never satisfies two ingredients.
+    (every other in 0..slot { item_of[other] != at })
+      and at < items.size
+      and classes.accepts(ingredients[slot], items[at])
+  }
 }
 
 pub spec fn will_do(classes: Classes, ingredient: Ingredient?, item: Item?) -> Bool {

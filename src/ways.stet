@@ -3,9 +3,10 @@
 
 import ./grid { Cell, Grid, Item, in_reading_order, same_shape }
 import ./ingredients { Classes, Ingredient }
-import ./matching { can_pair, is_one_to_one }
 import ./recipes { Pattern }
-import ./rules { Place, accepts, gives_each, held_at, lies_at, lies_on, wanted_at, will_do }
+import ./rules {
+  Place, accepts, gives_by, gives_each, held_at, lies_at, lies_on, wanted_at, will_do,
+}
 
 // A shapeless way's cells mean nothing.
 pub data Way { is_shapeless: Bool, cells: List<Cell>, ingredients: List<Ingredient> }
@@ -243,24 +244,6 @@ proof fn layout_takes_at(
   }
 }
 
-pub proof fn pairs_carry_over(
-  count: Int,
-  fits: pure fn(Int, Int) -> Bool,
-  also_fits: pure fn(Int, Int) -> Bool,
-) {
-  require every slot: Size {
-    every item: Size {
-      if slot < count and item < count and fits(slot, item) { also_fits(slot, item) }
-    }
-  }
-
-  claim if can_pair(count, fits) { can_pair(count, also_fits) }
-
-  prove every item_of: List<Size> {
-    if item_of.size == count and is_one_to_one(item_of, fits) { is_one_to_one(item_of, also_fits) }
-  }
-}
-
 // Where each of the first list's ingredients is in the second.
 spec fn positions(a: [Ingredient], b: [Ingredient]) -> [Int] {
   opaque
@@ -287,32 +270,18 @@ pub proof fn any_order_will_do(classes: Classes, a: [Ingredient], b: [Ingredient
 
   unfold gives_each(classes, b, items)
   prove every item_of: List<Size> {
-    if item_of.size == items.size
-        and is_one_to_one(item_of, (slot, at) => will_do(classes, b.get(slot), items.get(at))) {
-      gives_each(classes, a, items)
-    }
+    if gives_by(classes, b, items, item_of) { gives_each(classes, a, items) }
   } by {
     is_paired_by(classes, a, items, positions(a, b).map(slot => item_of.get(slot) else 0))
   }
 }
 
-pub proof fn is_paired_by(
-  classes: Classes,
-  ingredients: [Ingredient],
-  items: [Item],
-  item_of: [Size],
-) {
-  require ingredients.size == items.size, item_of.size == items.size, items.size <= 1 << 48
-  require every slot, at in item_of {
-    at < items.size
-      and classes.accepts(ingredients[slot], items[at])
-      and every other in 0..slot { item_of[other] != at }
-  }
+proof fn is_paired_by(classes: Classes, ingredients: [Ingredient], items: [Item], item_of: [Size]) {
+  require gives_by(classes, ingredients, items, item_of), items.size <= 1 << 48
 
   claim gives_each(classes, ingredients, items)
 
   unfold gives_each(classes, ingredients, items)
-  prove is_one_to_one(item_of, (slot, at) => will_do(classes, ingredients.get(slot), items.get(at)))
 }
 
 // If one of a recipe's ways takes the grid's items, the recipe accepts the grid.
