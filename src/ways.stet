@@ -62,7 +62,7 @@ pub spec fn lays_out_at(
     }
 }
 
-spec fn shifted(place: Place, across: Int, down: Int) -> Place {
+pub spec fn shifted(place: Place, across: Int, down: Int) -> Place {
   Place { x: place.x + across, y: place.y + down }
 }
 
@@ -139,7 +139,7 @@ pub proof fn same_places(a: [Cell], b: [Cell], across: Int, down: Int) {
 }
 
 // A grid's list, in terms of places.
-proof fn holds_everywhere(grid: Grid, cells: [Cell], items: [Item]) {
+pub proof fn holds_everywhere(grid: Grid, cells: [Cell], items: [Item]) {
   require grid.holds(cells, items)
 
   claim every at, cell in cells { held_at(grid, place_of(cell)) == items[at] }

@@ -1,0 +1,134 @@
+// Rules that take more than one call to state.
+
+import ./src/book { Book }
+import ./src/grid { Cell, Grid, Item, in_reading_order }
+import ./src/ingredients { Classes, Ingredient }
+import ./src/recipes { Pattern }
+import ./src/rules { Place, accepts, gives_each, held_at, lies_at, lies_on, wanted_at }
+import ./src/ways { holds_everywhere, place_of, shifted }
+
+// The second grid has just what the first one has, moved by this much. Their sizes may differ.
+pub spec fn is_moved(from: Grid, to: Grid, across: Int, down: Int) -> Bool {
+  every place: Place {
+    held_at(to, shifted(place, across, down)) == held_at(from, place)
+  }
+}
+
+// Moving an arrangement never changes its product.
+pub proof fn moving_keeps_the_product(book: Book, from: Grid, to: Grid, across: Int, down: Int) {
+  require is_moved(from, to, across, down)
+
+  claim if book.craft(from) returns before and book.craft(to) returns after { before == after }
+
+  prove is_moved(to, from, -across, -down) by {
+    prove every place: Place {
+      shifted(shifted(place, -across, -down), across, down) == place
+    }
+  }
+
+  prove every recipe in 0..book.recipes().size {
+    book.accepts(recipe, from) == book.accepts(recipe, to)
+  } by {
+    moved_is_accepted(book.classes(), book.recipes()[recipe].pattern, from, to, across, down)
+    moved_is_accepted(book.classes(), book.recipes()[recipe].pattern, to, from, -across, -down)
+  }
+}
+
+proof fn moved_is_accepted(
+  classes: Classes,
+  pattern: Pattern,
+  from: Grid,
+  to: Grid,
+  across: Int,
+  down: Int,
+) {
+  require is_moved(from, to, across, down)
+
+  claim if accepts(classes, pattern, from) { accepts(classes, pattern, to) }
+
+  unfold accepts(classes, pattern, from)
+  unfold accepts(classes, pattern, to)
+  if pattern is :shaped(rows) | :unmirrored(rows) {
+    moved_lies_on(classes, rows, false, from, to, across, down)
+    moved_lies_on(classes, rows, true, from, to, across, down)
+  }
+
+  prove every cells: List<Cell> {
+    every items: List<Item> {
+      if from.holds(cells, items) and in_reading_order(cells) {
+        any moved: List<Cell> { to.holds(moved, items) and in_reading_order(moved) }
+      }
+    }
+  } by {
+    moved_holds(from, to, across, down, cells, items)
+  }
+}
+
+proof fn moved_lies_on(
+  classes: Classes,
+  rows: [List<Ingredient?>],
+  is_mirrored: Bool,
+  from: Grid,
+  to: Grid,
+  across: Int,
+  down: Int,
+) {
+  require is_moved(from, to, across, down)
+
+  claim if lies_on(classes, rows, is_mirrored, from) { lies_on(classes, rows, is_mirrored, to) }
+
+  prove every corner: Place {
+    if lies_at(classes, rows, is_mirrored, corner, from) {
+      lies_at(classes, rows, is_mirrored, shifted(corner, across, down), to)
+    }
+  } by {
+    prove every place: Place {
+      back = shifted(place, -across, -down)
+      shifted(back, across, down) == place
+        and held_at(to, place) == held_at(from, back)
+        and wanted_at(rows, is_mirrored, shifted(corner, across, down), place)
+          == wanted_at(rows, is_mirrored, corner, back)
+    }
+  }
+}
+
+proof fn moved_holds(
+  from: Grid,
+  to: Grid,
+  across: Int,
+  down: Int,
+  cells: List<Cell>,
+  items: [Item],
+) {
+  require is_moved(from, to, across, down),
+    from.holds(cells, items),
+    in_reading_order(cells),
+    cells.size <= 1 << 48
+
+  claim any moved: List<Cell> { to.holds(moved, items) and in_reading_order(moved) }
+
+  holds_everywhere(from, cells, items)
+  prove every at, cell in cells {
+    held_at(to, shifted(place_of(cell), across, down)) == items[at]
+  }
+
+  prove every at, cell in cells { to.at(cell.x + across, cell.y + down) == items[at] }
+  moved = cells.map(cell => Cell {
+    x: min(max(cell.x + across, 0), to.width),
+    y: min(max(cell.y + down, 0), to.height),
+  })
+
+  prove every at, cell in cells {
+    moved[at].x == cell.x + across and moved[at].y == cell.y + down
+  }
+
+  prove every y in 0..to.height {
+    every x in 0..to.width {
+      to.at(x, y) == held_at(from, Place { x: x - across, y: y - down })
+    }
+  } by {
+    prove held_at(to, shifted(Place { x: x - across, y: y - down }, across, down)) == to.at(x, y)
+  }
+
+  prove to.holds(moved, items) and in_reading_order(moved)
+}
