@@ -9,7 +9,7 @@ import ./ingredients { Class, Classes }
 import ./patterns { Patterns, is_ranking }
 import ./records { no_pattern }
 import ./recipes { Match, Recipe }
-import ./rules { accepts, outranks }
+import ./rules { accepts, can_follow, follows, outranks }
 
 // Why recipes were refused. The Size is the faulty recipe's position in the list.
 pub type Problem = no_ingredients(Size) | unknown_class(Size, Class)
@@ -73,6 +73,17 @@ pub fn Book.craft(self, grid: Grid) -> Match? {
 // They're in order of priority. A nearly empty grid can have thousands, so it's quicker to ask for
 // only the first few, with `limit`.
 pub fn Book.hints(self, grid: Grid, limit: Size? = none) -> List<Hint> {
+  claim limit is not some(most) or result.size <= most
+
+  // If I follow a hint, its recipe accepts my grid.
+  claim every hint in result {
+    can_follow(hint.cell, hint.change, grid) and every after: Grid {
+      if follows(@classes(), hint.cell, hint.change, grid, after) { @accepts(hint.recipe, after) }
+    }
+  }
+
+  claim every hint in result { @recipes().get(hint.recipe)?.product == hint.product }
+
   find_hints(@index, grid, limit else Size.largest())
 }
 

@@ -16,8 +16,7 @@ pub const frame_size = frame_side * frame_side
 // A set of the frame's cells, with a bit for each.
 pub type Mask = u16 where it < 1 << frame_size
 
-pub const frame_cells: List<Cell> =
-  List.filled_by(frame_size, at => Cell { x: at % frame_side, y: at / frame_side })
+pub inline fn frame_cell(at: Int) -> Cell { Cell { x: at % frame_side, y: at / frame_side } }
 
 pub spec fn mask_cells(mask: Mask) -> [Cell] {
   opaque
@@ -42,7 +41,7 @@ pub fn cells_in(mask: Mask) -> List<Cell> {
     invariant slot <= bits_of(mask).size and _rest.remaining() == bits_of(mask)[slot..]
     invariant cells == mask_cells(mask)[..slot]
 
-    cells.push(Cell { x: at % frame_side, y: at / frame_side })
+    cells.push(frame_cell(at))
   }
 
   cells
@@ -144,9 +143,13 @@ pub fn Grid.set(edit self, cell: Cell, item: Item?) {
   @frame.filled = (@frame.filled & ~(u16(1) << at)) | (u16(Int(item is not none)) << at)
 }
 
+pub spec fn Grid.is_small(self) -> Bool { @width <= frame_side and @height <= frame_side }
+
 // Returns what a small grid holds, or none for a large one.
 pub fn frame_of(grid: Grid) -> read Frame? {
-  claim if result is some(frame) { grid.holds(mask_cells(frame.filled), frame.item_list()) }
+  claim if result is some(frame) {
+    grid.is_small() and grid.holds(mask_cells(frame.filled), frame.item_list())
+  }
 
   prove grid.large is not none or every y in 0..grid.height {
     every x in 0..grid.width {
@@ -159,13 +162,25 @@ pub fn frame_of(grid: Grid) -> read Frame? {
 
 // Returns the cells of the frame that a small grid has.
 pub fn extent(grid: Grid) -> Mask {
+  claim every at in 0..frame_size {
+    if grid.is_small() and has_bit(result, at) { grid.contains(frame_cell(at)) }
+  }
+
+  proof if grid.is_small() { cases grid.width, grid.height }
   row = (1 << grid.width) - 1
   u16((row * 0b001_001_001) & ((1 << (frame_side * grid.height)) - 1))
 }
 
 pub fn first_empty_cell(grid: Grid) -> Cell? {
-  contents =
-    grid.large else return frame_cells.get((extent(grid) & ~grid.frame.filled).trailing_zeros())
+  claim if result is some(cell) { grid.contains(cell) and grid.at(cell.x, cell.y) is none }
+
+  contents = grid.large else {
+    empty = extent(grid) & ~grid.frame.filled
+    prove empty == 0
+      or (has_bit(extent(grid), empty.trailing_zeros())
+        and not has_bit(grid.frame.filled, empty.trailing_zeros()))
+    return if empty == 0 { none } else { frame_cell(empty.trailing_zeros()) }
+  }
 
   at = try contents.value.find_where(item => item is none)
   Cell { x: at % grid.width, y: at / grid.width }

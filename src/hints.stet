@@ -6,14 +6,19 @@
 import ./anchors { Tags }
 import ./bitsets { Cursor, column_count, row_for }
 import ./grid {
-  Cell, Grid, Item, extent, first_empty_cell, frame_cells, frame_of, frame_size, occupied,
+  Cell, Frame, Grid, Item, Mask, extent, first_empty_cell, frame_cell, frame_of, frame_size,
+  in_reading_order, mask_cells, occupied, same_shape,
 }
-import ./index { Arrangement, Index, Tray }
+import ./index { Arrangement, Index, Tray, ids_of }
 import ./ingredients { Ingredient }
+import ./numbering { Id, nothing }
+import ./ones { bits_are_these, bits_of }
 import ./pairing { pair_up }
+import ./patterns { Patterns, slots_are_listed }
 import ./records { PatternId, no_pattern }
 import ./recipes { Match }
 import ./shapes { Shape, no_shape }
+import ./steps { Step, mended_pairing_works, position_for, step_works, works }
 
 // What to do to a cell. Any item that will do for the ingredient completes the recipe.
 pub type Change = add(Ingredient) | replace(Ingredient) | remove
@@ -43,68 +48,243 @@ fn Source.new(
   Source { cursor: Cursor.new(shape), relation, at, cell }
 }
 
-type Query { index: read Index, placed: read Arrangement, cells: [Cell], empty_cell: Cell? }
-  claim every one in @placed.items { @index.profiles.has(one.item) }
+// The source's shape differs from the grid's just as it says, and so does its next pattern's.
+spec fn Source.is_true(self, patterns: Patterns, grid: Grid, cells: [Cell]) -> Bool {
+  (@next == no_pattern or (patterns.has(@next) and patterns.shape_of(@next) == @cursor.shape))
+    and is_related(patterns, grid, cells, @cursor.shape, @relation, @at, @cell)
+}
+
+spec fn is_related(
+  patterns: Patterns,
+  grid: Grid,
+  cells: [Cell],
+  shape: Shape,
+  relation: Relation,
+  at: Size,
+  cell: Cell,
+) -> Bool {
+  opaque
+
+  own = patterns.shapes.cells_of(shape)
+  match relation {
+    :same => same_shape(own, cells)
+    :larger => at <= cells.size
+      and grid.contains(cell)
+      and same_shape(own, cells[..at] + [cell] + cells[at..])
+    :smaller => cells.get(at) == cell and same_shape(own, cells.without(at))
+    :shapeless =>
+      patterns.shapes.is_free(shape) and own.size == at and cells.size - 1 <= at <= cells.size + 1
+  }
+}
+
+spec fn are_true(sources: [Source], patterns: Patterns, grid: Grid, cells: [Cell]) -> Bool {
+  every source in sources { source.is_true(patterns, grid, cells) }
+}
+
+// The hints all work, and there are no more than were asked for.
+pub spec fn are_good(hints: [Hint], patterns: Patterns, grid: Grid, limit: Size) -> Bool {
+  hints.size <= limit and every hint in hints { works(hint, patterns, grid) }
+}
+
+type Query {
+  index: read Index,
+  placed: read Arrangement,
+  cells: [Cell],
+  empty_cell: Cell?,
+  grid: ProofOnly<Grid>,
+  items: ProofOnly<List<Item>>,
+}
+  claim @grid.holds(@cells, @items)
+    and in_reading_order(@cells)
+    and @index.is_arranged(@placed, @items)
+  claim if @empty_cell is some(cell) { @grid.contains(cell) and @grid.at(cell.x, cell.y) is none }
+
+spec fn Query.has(self, source: Source) -> Bool { source.is_true(@index.patterns, @grid, @cells) }
+
+spec fn Query.has_all(self, sources: [Source]) -> Bool {
+  are_true(sources, @index.patterns, @grid, @cells)
+}
+
+spec fn Query.is_good(self, list: Shortlist) -> Bool {
+  list.limit > 0 and are_good(list.hints, @index.patterns, @grid, list.limit)
+}
+
+// The list is still good, and has the limit that it had.
+spec fn Query.keeps(self, list: Shortlist, before: Shortlist) -> Bool {
+  @is_good(list) and list.limit == before.limit
+}
 
 pub simd fn find_hints(index: Index, grid: Grid, limit: Size) -> List<Hint> {
+  claim are_good(result, index.patterns, grid, limit)
+
   if limit == 0 { return [] }
 
   frame = frame_of(grid) else return hints_on_any_grid(index, grid, limit)
-  shapes = index.patterns.shapes
   item_count = frame.filled.count_ones()
   empty_cell = first_empty_cell(grid)
-  var sources = [Source.new(no_shape, :same); frame_size + 4], count = 0
-  var cells = [Cell { x: 0, y: 0 }; frame_size], earlier = 0
+  var sources = [Source.new(no_shape, :same); max_sources]
+  var cells = [Cell { x: 0, y: 0 }; frame_size]
+  var count = list_neighbors(index.patterns, grid, frame, edit sources, edit cells)
+  each_other_source(
+    index,
+    index.patterns.shapes.of_mask(frame.filled),
+    item_count,
+    empty_cell,
+    source => {
+      invariant 0 <= count <= max_sources
+        and are_true(sources[..count], index.patterns, grid, mask_cells(frame.filled))
 
-  // On an empty grid every cell is as good as the first.
-  usable = if item_count == 0 { extent(grid) & 1 } else { extent(grid) }
-  for at in 0..frame_size {
-    bit = u16(1) << at
-    shape = shapes.of_mask(frame.filled ^ bit)
-    is_filled = (frame.filled & bit) != 0
-    sources[count] =
-      Source.new(shape, if is_filled { :smaller } else { :larger }, earlier, frame_cells[at])
-    count += Int((shape != no_shape) & ((usable & bit) != 0))
-    cells[earlier] = frame_cells[at]
-    earlier += Int(is_filled)
-  }
-
-  each_other_source(index, shapes.of_mask(frame.filled), item_count, empty_cell, source => {
-    sources[count] = source
-    count += 1
-  })
+      sources[count] = source
+      count += 1
+    },
+  )
 
   if count == 0 { return [] }
   var tray = Tray.new()
   if not index.arrange_frame(frame, edit tray) { return hints_on_any_grid(index, grid, limit) }
   placed = tray.placed()
-  Query { index, placed, cells: cells[..item_count], empty_cell }.run(edit sources[..count], limit)
+  query = Query {
+    index,
+    placed,
+    cells: cells[..item_count],
+    empty_cell,
+    grid: proof_only(grid),
+    items: proof_only(frame.item_list()),
+  }
+
+  query.run(edit sources[..count], limit)
+}
+
+// A small grid has one for each cell, one for its own shape, and three shapeless ones.
+const max_sources = frame_size + 4
+
+// Lists a small grid's filled cells, and the shapes that filling or emptying one would make.
+// Returns how many of those there are.
+inline fn list_neighbors(
+  patterns: Patterns,
+  grid: Grid,
+  frame: Frame,
+  edit sources: [Source; max_sources],
+  edit cells: [Cell; frame_size],
+) -> Int {
+  proved require grid.is_small()
+
+  spec filled = mask_cells(frame.filled)
+  spec bits = bits_of(frame.filled)
+
+  claim 0 <= result <= frame_size and are_true(sources[..result], patterns, grid, filled)
+  claim filled.size <= frame_size and cells[..filled.size] == filled
+
+  // On an empty grid every cell is as good as the first.
+  usable = if frame.filled == 0 { extent(grid) & 1 } else { extent(grid) }
+  var count = 0, earlier = 0
+  for at in 0..frame_size {
+    invariant 0 <= count <= at and are_true(sources[..count], patterns, grid, filled)
+    invariant 0 <= earlier <= min(at, bits.size)
+      and every slot, bit in bits { (slot < earlier) == (bit < at) }
+    invariant every slot in 0..earlier { cells[slot] == filled[slot] }
+
+    bit = u16(1) << at
+    shape = patterns.shapes.of_mask(frame.filled ^ bit)
+    is_filled = (frame.filled & bit) != 0
+    prove is_filled == has_bit(frame.filled, at)
+      and ((usable & bit) == 0 or has_bit(extent(grid), at))
+    proof toggling(frame.filled, at, earlier)
+    source = Source.new(shape, if is_filled { :smaller } else { :larger }, earlier, frame_cell(at))
+    is_wanted = (shape != no_shape) & ((usable & bit) != 0)
+    prove not is_wanted or source.is_true(patterns, grid, filled)
+    sources[count] = source
+    count += Int(is_wanted)
+    cells[earlier] = frame_cell(at)
+    earlier += Int(is_filled)
+  }
+
+  count
+}
+
+// What filling or emptying one of the frame's cells does to the list of them.
+proof fn toggling(mask: Mask, at: Int, earlier: Int) {
+  (cells, bits) = (mask_cells(mask), bits_of(mask))
+
+  require 0 <= at < frame_size,
+    0 <= earlier <= bits.size,
+    every slot, bit in bits { (slot < earlier) == (bit < at) }
+
+  toggled = mask ^ (u16(1) <<% at)
+
+  claim (bits.get(earlier) == at) == has_bit(mask, at)
+  claim if has_bit(mask, at) {
+    cells[earlier] == frame_cell(at) and mask_cells(toggled) == cells.without(earlier)
+  } else {
+    mask_cells(toggled) == cells[..earlier] + [frame_cell(at)] + cells[earlier..]
+  }
+
+  prove (bits.get(earlier) == at) == has_bit(mask, at)
+  prove every bit in 0..64 { has_bit(toggled, bit) == (has_bit(mask, bit) != (bit == at)) }
+  expected = if has_bit(mask, at) {
+    bits.without(earlier)
+  } else {
+    bits[..earlier] + [at] + bits[earlier..]
+  }
+
+  prove every slot, bit in bits {
+    bit == at
+      or expected[
+        if slot < earlier { slot } else if has_bit(mask, at) { slot - 1 } else { slot + 1 }
+      ] == bit
+  }
+
+  prove has_bit(mask, at) or expected[earlier] == at
+  bits_are_these(toggled, expected)
 }
 
 fn hints_on_any_grid(index: Index, grid: Grid, limit: Size) -> List<Hint> {
-  (cells, items) = occupied(grid)
-  shapes = index.patterns.shapes
-  empty_cell = first_empty_cell(grid)
-  var sources = List<Source>()
-  each_other_source(
-    index,
-    shapes.find(cells),
-    items.size,
-    empty_cell,
-    source => sources.push(source),
-  )
-  shapes.each_larger(cells, (shape, slot, cell) => {
-    if grid.contains(cell) { sources.push(Source.new(shape, :larger, slot, cell)) }
-  })
+  proved require limit > 0
 
-  shapes.each_smaller(
-    cells,
-    (shape, at) => sources.push(Source.new(shape, :smaller, at, cells[at])),
-  )
+  claim are_good(result, index.patterns, grid, limit)
+
+  (cells, items) = occupied(grid)
+  empty_cell = first_empty_cell(grid)
+  var sources = list_sources(index, grid, cells, empty_cell)
   if sources.is_empty() { return [] }
   crate = index.arrange(items)
   placed = crate.placed()
-  Query { index, placed, cells, empty_cell }.run(edit sources, limit)
+  query = Query {
+    index,
+    placed,
+    cells,
+    empty_cell,
+    grid: proof_only(grid),
+    items: proof_only(items),
+  }
+
+  query.run(edit sources, limit)
+}
+
+fn list_sources(index: Index, grid: Grid, cells: [Cell], empty_cell: Cell?) -> List<Source> {
+  claim are_true(result, index.patterns, grid, cells)
+
+  shapes = index.patterns.shapes
+  var sources = List<Source>()
+  each_other_source(index, shapes.find(cells), cells.size, empty_cell, source => {
+    invariant are_true(sources, index.patterns, grid, cells)
+
+    sources.push(source)
+  })
+
+  shapes.each_larger(cells, (shape, slot, cell) => {
+    invariant are_true(sources, index.patterns, grid, cells)
+
+    if grid.contains(cell) { sources.push(Source.new(shape, :larger, slot, cell)) }
+  })
+
+  shapes.each_smaller(cells, (shape, at) => {
+    invariant are_true(sources, index.patterns, grid, cells)
+
+    sources.push(Source.new(shape, :smaller, at, cells[at]))
+  })
+
+  sources
 }
 
 // Visits the grid's own shape, and the sizes of shapeless pattern that one change could reach.
@@ -123,6 +303,10 @@ inline fn each_other_source(
 }
 
 simd fn Query.run(self, edit sources: [Source], limit: Size) -> List<Hint> {
+  proved require @has_all(sources) and limit > 0
+
+  claim are_good(result, @index.patterns, @grid, limit)
+
   var anchored = @anchored(sources), live = 0, list = Shortlist { limit }
   if @cells.size == 1 {
     swaps = @index.swaps.size
@@ -130,6 +314,8 @@ simd fn Query.run(self, edit sources: [Source], limit: Size) -> List<Hint> {
   }
 
   for at in 0..sources.size {
+    invariant @has_all(sources)
+
     if not @index.near.has_room(
       sources[at].cursor.shape,
       @placed.plain_count - Int(@may_leave_item(sources[at])),
@@ -145,6 +331,9 @@ simd fn Query.run(self, edit sources: [Source], limit: Size) -> List<Hint> {
   }
 
   loop {
+    invariant @has_all(sources) and @is_good(list) and list.limit == limit
+    invariant every pattern in anchored { @index.patterns.is_start(pattern) }
+
     // Finds the source with the best candidate, and how far it can go before another has a better.
     var lead = 0, best = no_pattern, second = no_pattern
     for at, source in sources[..live] {
@@ -153,6 +342,9 @@ simd fn Query.run(self, edit sources: [Source], limit: Size) -> List<Hint> {
     }
 
     while anchored.last() is some(pattern) and pattern <= best {
+      invariant @has_all(sources) and @is_good(list) and list.limit == limit
+      invariant every other in anchored { @index.patterns.is_start(other) }
+
       if not @offer_anchored(edit list, sources, pattern) { return list.hints }
       anchored.pop()
     }
@@ -171,13 +363,19 @@ inline fn Query.offer_up_to(
   edit source: Source,
   last: PatternId,
 ) -> Bool {
+  proved require @has(source) and @is_good(list)
+
+  claim @has(source) and @keeps(list, old list)
+
   if source.relation is :shapeless and source.at == 1 and @cells.size == 1 {
     return @offer_swaps(edit list, edit source, last)
   }
 
   while source.next <= last {
+    invariant @has(source) and @keeps(list, old list)
+
     has_room = if source.relation is :shapeless {
-      @offer_shapeless(edit list, source.next, source.at)
+      @offer_shapeless(edit list, source.next, source)
     } else {
       @offer_shaped(edit list, source.next, source)
     }
@@ -195,17 +393,51 @@ simd fn Query.offer_swaps(
   edit source: Source,
   last: PatternId,
 ) -> Bool {
+  proved require @has(source)
+    and @is_good(list)
+    and source.relation is :shapeless
+    and source.at == 1
+    and @cells.size == 1
+
+  claim @has(source) and @keeps(list, old list)
+
   (item, cell) = (@placed.items[0].item, @cells[0])
   rest = @index.swaps[list.swaps_offered..]
   var count = 0
   for swap in rest {
+    invariant @keeps(list, old list)
+
     if swap.pattern > last or list.hints.size == list.limit { break }
     count += 1
     if @index.profiles.accepts(swap.id, item) { continue }
+    proof unfold swap.is_of(@index.patterns)
+    proof mended_pairing_works(
+      Step { at: 0, cell, change: :replace(swap.ingredient) },
+      Hint {
+        recipe: swap.made.recipe,
+        product: swap.made.product,
+        cell,
+        change: :replace(swap.ingredient),
+      },
+      @index.patterns,
+      swap.pattern,
+      @grid,
+      @cells,
+      @items,
+      ids_of(@placed.items),
+      [none],
+    )
     list.push(swap.made, cell, :replace(swap.ingredient))
   }
 
   list.swaps_offered += count
+  proof if rest.get(count) is some(next) {
+    unfold next.is_of(@index.patterns)
+    unfold is_related(
+      @index.patterns, @grid, @cells, source.cursor.shape, source.relation, source.at, source.cell,
+    )
+  }
+
   source.next = rest.get(count)?.pattern else no_pattern
   list.hints.size < list.limit
 }
@@ -216,10 +448,16 @@ inline fn Query.offer_anchored(
   sources: [Source],
   pattern: PatternId,
 ) -> Bool {
+  proved require @has_all(sources) and @is_good(list) and @index.patterns.is_start(pattern)
+
+  claim @keeps(list, old list)
+
   shape = @index.patterns.shape(pattern)
   for source in sources {
+    invariant @keeps(list, old list)
+
     if source.cursor.shape != shape { continue }
-    if source.relation is :shapeless { return @offer_shapeless(edit list, pattern, source.at) }
+    if source.relation is :shapeless { return @offer_shapeless(edit list, pattern, source) }
     if not @offer_shaped(edit list, pattern, source) { return false }
 
     // Only a larger or a smaller shape can line up with the grid in several ways.
@@ -231,11 +469,17 @@ inline fn Query.offer_anchored(
 
 // Returns the anchored candidates, best last.
 inline fn Query.anchored(self, sources: [Source]) -> List<PatternId> {
+  claim every pattern in result { @index.patterns.is_start(pattern) }
+
   var tags = Tags.new(), found = List<PatternId>()
   for anchor in @placed.anchors { @index.anchors.prefetch_near(anchor, @cells.size) }
   for source in sources { tags.add(source.cursor.shape) }
   for anchor in @placed.anchors {
+    invariant every other in found { @index.patterns.is_start(other) }
+
     @index.anchors.each_near(anchor, @cells.size, @placed.tally, tags, pattern => {
+      invariant every other in found { @index.patterns.is_start(other) }
+
       @index.patterns.prefetch(pattern)
       found.push(pattern)
     })
@@ -246,12 +490,17 @@ inline fn Query.anchored(self, sources: [Source]) -> List<PatternId> {
 }
 
 inline fn Query.advance(self, edit source: Source) {
+  claim if @has(old source) { @has(source) }
+
   if source.cursor.is_drained() { @search(edit source) }
   source.next = @index.near.pop(edit source.cursor)
   @index.patterns.prefetch(source.next)
 }
 
 simd fn Query.search(self, edit source: Source) {
+  claim source == Source { ..old source, cursor: source.cursor }
+    and source.cursor.shape == old source.cursor.shape
+
   near = @index.near
   items = @placed.items
   gap = source.at
@@ -310,9 +559,31 @@ inline fn Shortlist.push(edit self, made: Match, cell: Cell, change: Change) {
   @hints.push(Hint { recipe: made.recipe, product: made.product, cell, change })
 }
 
+// The pattern, if it is one, has the source's shape.
+spec fn Query.is_from(self, pattern: PatternId, source: Source) -> Bool {
+  @has(source)
+    and (pattern >= @index.patterns.end()
+      or (@index.patterns.has(pattern)
+        and @index.patterns.shape_of(pattern) == source.cursor.shape))
+}
+
+spec fn Query.hint_for(self, pattern: PatternId, cell: Cell, change: Change) -> Hint {
+  made = @index.patterns.records.all.get(pattern)?.made else Match { recipe: 0, product: 0 }
+  Hint { recipe: made.recipe, product: made.product, cell, change }
+}
+
+// This change to this cell finishes the pattern's recipe.
+spec fn Query.finishes(self, pattern: PatternId, cell: Cell, change: Change) -> Bool {
+  works(@hint_for(pattern, cell, change), @index.patterns, @grid)
+}
+
 // A recipe may come again, in another place or mirrored, so its hint isn't final until the next
 // one.
 simd fn Query.offer_shaped(self, edit list: Shortlist, pattern: PatternId, source: Source) -> Bool {
+  proved require @is_from(pattern, source) and source.relation is not :shapeless and @is_good(list)
+
+  claim @keeps(list, old list)
+
   made = @index.patterns.made_by(pattern)
   if list.hints.size == list.limit and made.recipe != list.recipe { return false }
 
@@ -328,43 +599,140 @@ simd fn Query.offer_shaped(self, edit list: Shortlist, pattern: PatternId, sourc
 }
 
 inline fn Query.shaped_change(self, pattern: PatternId, source: Source) -> (Order, Cell, Change)? {
+  proved require @is_from(pattern, source)
+    and @index.patterns.has(pattern)
+    and source.relation is not :shapeless
+
+  claim if result is some((_, cell, change)) { @finishes(pattern, cell, change) }
+
+  proof unfold is_related(
+    @index.patterns, @grid, @cells, source.cursor.shape, source.relation, source.at, source.cell,
+  )
+  proof slots_are_listed(@index.patterns, pattern)
   (is_larger, is_smaller) = (source.relation is :larger, source.relation is :smaller)
   slots = @index.patterns.slots(pattern, @cells.size + Int(is_larger) - Int(is_smaller))
   var misses = 0, wrong = 0
   for at in 0..@cells.size - Int(is_smaller) {
+    invariant 0 <= misses <= Int(source.relation is :same) and 0 <= wrong
+    invariant every done in 0..at {
+      (misses == 1 and done == wrong) or @lines_up(slots, source, done)
+    }
+
     is_after = at >= source.at
-    fits = @index.profiles.accepts(
-      slots[at + Int(is_after & is_larger)],
-      @placed.items[at + Int(is_after & is_smaller)].item,
-    )
+    fits = @takes(slots[at + Int(is_after & is_larger)], at + Int(is_after & is_smaller))
+    prove fits == @lines_up(slots, source, at)
     misses += Int(not fits)
     wrong = if fits { wrong } else { at }
     if misses > Int(source.relation is :same) { return none }
   }
 
-  if is_smaller { return (source.at, source.cell, :remove) }
-  if is_larger {
-    return (
+  (order, cell, change) = if is_smaller {
+    (source.at, source.cell, Change.remove)
+  } else if is_larger {
+    (
       Int(source.cursor.shape) * slots.size + source.at,
       source.cell,
-      :add(@original(slots[source.at])),
+      Change.add(@original(slots[source.at])),
     )
+  } else {
+    (if misses == 0 { accepted } else { 0 }, @cells[wrong], Change.replace(@original(slots[wrong])))
   }
 
-  (if misses == 0 { accepted } else { 0 }, @cells[wrong], :replace(@original(slots[wrong])))
+  proof lined_up_works(self, pattern, source, Step {
+    at: if source.relation is :same { wrong } else { source.at },
+    cell,
+    change,
+  })
+
+  (order, cell, change)
+}
+
+// One of the items that stay on the grid fits its slot.
+spec fn Query.lines_up(self, slots: [Id], source: Source, at: Int) -> Bool {
+  opaque
+
+  is_after = at >= source.at
+  slots.get(at + Int(is_after and source.relation is :larger)) is some(id)
+    and ids_of(@placed.items).get(at + Int(is_after and source.relation is :smaller)) is some(item)
+    and @index.patterns.numbering.has_member(id, item)
+}
+
+proof fn lined_up_works(query: Query, pattern: PatternId, source: Source, step: Step) {
+  (patterns, cells) = (query.index.patterns, query.cells)
+  slots = patterns.slots_of(pattern)
+
+  require query.is_from(pattern, source), patterns.has(pattern), step.is_within(cells.size)
+  require match step.change {
+    :add(wanted) => source.relation is :larger
+      and slots.get(step.at) is some(id)
+      and patterns.numbering.original(id) == wanted
+    :replace(wanted) => source.relation is :same
+      and slots.get(step.at) is some(id)
+      and patterns.numbering.original(id) == wanted
+    :remove => source.relation is :smaller
+  }
+
+  require if source.relation is :same {
+    cells[step.at] == step.cell
+  } else {
+    step.at == source.at and step.cell == source.cell
+  }
+
+  require every at in 0..cells.size - Int(source.relation is :smaller) {
+    (source.relation is :same and at == step.at) or query.lines_up(slots, source, at)
+  }
+
+  claim query.finishes(pattern, step.cell, step.change)
+
+  (own, ids) = (patterns.shapes.cells_of(source.cursor.shape), ids_of(query.placed.items))
+  unfold is_related(
+    patterns, query.grid, cells, source.cursor.shape, source.relation, source.at, source.cell,
+  )
+  unfold step.applied(cells, step.cell)
+  prove same_shape(own, step.applied(cells, step.cell))
+  prove in_reading_order(step.applied(cells, step.cell))
+  prove every slot, id in slots {
+    step.puts_at(slot) or patterns.numbering.has_member(id, ids[step.source_of(slot)])
+  } by {
+    unfold query.lines_up(slots, source, slot - Int(source.relation is :larger and slot > step.at))
+  }
+
+  step_works(
+    step,
+    query.hint_for(pattern, step.cell, step.change),
+    patterns,
+    pattern,
+    query.grid,
+    cells,
+    query.items,
+    ids,
+    range_list(0, slots.size),
+  )
 }
 
 // Most candidates are for the smallest grids, so those get their own copies of the code.
-simd fn Query.offer_shapeless(self, edit list: Shortlist, pattern: PatternId, size: Size) -> Bool {
+simd fn Query.offer_shapeless(
+  self,
+  edit list: Shortlist,
+  pattern: PatternId,
+  source: Source,
+) -> Bool {
+  proved require @is_from(pattern, source) and source.relation is :shapeless and @is_good(list)
+
+  claim @keeps(list, old list)
+
   if list.hints.size == list.limit { return false }
   if replace(edit list.last_shapeless, pattern) == pattern { return true }
 
-  found = match (size, @cells.size) {
+  proof unfold is_related(
+    @index.patterns, @grid, @cells, source.cursor.shape, source.relation, source.at, source.cell,
+  )
+  found = match (source.at, @cells.size) {
     (2, 1) => @leftovers(pattern, 2, 1)
     (1, 2) => @leftovers(pattern, 1, 2)
     (2, 2) => @leftovers(pattern, 2, 2)
     (3, 3) => @leftovers(pattern, 3, 3)
-    else => @leftovers(pattern, size, @cells.size)
+    else => @leftovers(pattern, source.at, @cells.size)
   }
 
   if found is some((cell, change)) { list.push(@index.patterns.made_by(pattern), cell, change) }
@@ -378,21 +746,88 @@ inline fn Query.leftovers(
   size: Size,
   item_count: Size,
 ) -> (Cell, Change)? {
+  proved require item_count == @cells.size and item_count - 1 <= size <= item_count + 1
+
+  claim if @is_shapeless(pattern, size) and result is some((cell, change)) {
+    @finishes(pattern, cell, change)
+  }
+
   slots = @index.patterns.slots(pattern, size)
   pairs = max(size, item_count) - 1
   pairing = try pair_up(size, item_count, size - pairs, (slot, at) => @takes(slots[slot], at))
-
   if pairing.count != pairs { return none }
-  match (pairing.unmet, pairing.unused) {
-    (some(slot), some(at)) => (@cells[at], :replace(@original(slots[slot])))
-    (some(slot), none) => (try @empty_cell, :add(@original(slots[slot])))
-    (none, some(at)) => (@cells[at], :remove)
-    (none, none) => panic("a recipe that's one item away leaves something over")
+
+  // This is the item to take off the grid, unless one is only to be added.
+  at = if size > item_count { 0 } else { pairing.unused else panic("an item is left over") }
+  cell = if size > item_count { try @empty_cell } else { @cells[at] }
+  change: Change = if size < item_count {
+    :remove
+  } else {
+    wanted = @original(slots[pairing.unmet else panic("a slot is left over")])
+    if size > item_count { :add(wanted) } else { :replace(wanted) }
   }
+
+  proof if @is_shapeless(pattern, size) {
+    (patterns, ids) = (@index.patterns, ids_of(@placed.items))
+    step = Step {
+      at: if size > item_count { position_for(@cells, cell) } else { at },
+      cell,
+      change,
+    }
+
+    slots_are_listed(patterns, pattern)
+    prove pairing.item_of.count(held => held is none) == Int(size >= item_count)
+    if size >= item_count { is_the_only_gap(pairing.item_of, pairing.unmet else 0) }
+    prove every slot, held in pairing.item_of {
+      held is not some(item) or patterns.numbering.has_member(slots[slot], ids[item])
+    }
+
+    prove step.mends(patterns, slots, ids, pairing.item_of)
+    prove step.is_on(@grid, @cells)
+    mended_pairing_works(
+      step,
+      @hint_for(pattern, cell, change),
+      patterns,
+      pattern,
+      @grid,
+      @cells,
+      @items,
+      ids,
+      pairing.item_of,
+    )
+  }
+
+  (cell, change)
 }
 
-inline fn Query.takes(self, id: u32, at: Int) -> Bool {
+spec fn Query.is_shapeless(self, pattern: PatternId, size: Size) -> Bool {
+  patterns = @index.patterns
+  patterns.has(pattern)
+    and patterns.shapes.is_free(patterns.shape_of(pattern))
+    and patterns.slots_of(pattern).size == size
+}
+
+proof fn is_the_only_gap(item_of: [Size?], gap: Size) {
+  require item_of.count(held => held is none) == 1, item_of.get(gap) is some(none)
+
+  claim every slot, held in item_of { slot == gap or held is not none }
+
+  prove item_of.with_item_at(gap, some(0)).count(held => held is none) == 0
+  prove every slot in 0..item_of.size { item_of.with_item_at(gap, some(0))[slot] is not none }
+}
+
+// Returns whether the item at this position will do for the ingredient.
+inline fn Query.takes(self, id: Id, at: Int) -> Bool {
+  require 0 <= at < @placed.items.size
+
+  claim if id != nothing {
+    result == @index.patterns.numbering.has_member(id, ids_of(@placed.items)[at])
+  }
+
+  claim never panics
+  claim terminates
+
   @index.profiles.accepts(id, @placed.items[at].item)
 }
 
-fn Query.original(self, id: u32) -> Ingredient { @index.patterns.numbering.originals[id] }
+fn Query.original(self, id: Id) -> Ingredient { @index.patterns.numbering.originals[id] }

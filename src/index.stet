@@ -8,7 +8,7 @@ import ./kinds { Kind, Kinds, max_kinds }
 import ./lists { Lists, are_rising, group_has, group_is_rising, is_rising }
 import ./numbering { Id, nothing }
 import ./ones { bits_of, ones }
-import ./patterns { Patterns }
+import ./patterns { Patterns, slots_are_listed }
 import ./records { PatternId, no_pattern }
 import ./profiles { Profile, Profiles, class_lanes }
 import ./recipes { Match }
@@ -31,6 +31,7 @@ pub type Index {
   claim @kinds.are_for(@patterns.numbering) and @plain == @kinds.plain
   claim identical(@profiles.numbering, @patterns.numbering) and identical(@profiles.kinds, @kinds)
   claim identical(@exact.patterns, @patterns) and identical(@exact.kinds, @kinds)
+  claim identical(@near.patterns, @patterns)
   claim identical(@anchors.patterns, @patterns) and identical(@anchors.kinds, @kinds)
   // No pattern is left out.
   claim every pattern: PatternId {
@@ -40,6 +41,7 @@ pub type Index {
           or @exact.members_of(@patterns.shape_of(pattern)).has(pattern))
     }
   }
+  claim every swap in @swaps { swap.is_of(@patterns) }
   claim every item, best in @alone { is_best_alone(@patterns, item, best) }
 
 pub spec fn has_blind_slot(patterns: Patterns, kinds: Kinds, pattern: PatternId) -> Bool {
@@ -64,6 +66,16 @@ pub spec fn takes_alone(patterns: Patterns, pattern: PatternId, item: Int) -> Bo
 // A shapeless pattern with one ingredient, which any lone item can be swapped for. Those are most
 // of all hints, so all that they need is kept together, in order.
 pub data Swap { pattern: PatternId, id: Id, made: Match, ingredient: Ingredient }
+
+pub spec fn Swap.is_of(self, patterns: Patterns) -> Bool {
+  opaque
+
+  patterns.records.all.get(@pattern) is some(record)
+    and record.made == @made
+    and patterns.shapes.is_free(record.shape)
+    and patterns.slots_of(@pattern) == [@id]
+    and patterns.numbering.original(@id) == @ingredient
+}
 
 pub fn Index.new(take patterns: Patterns) -> Index {
   claim identical(result.patterns, patterns)
@@ -143,14 +155,17 @@ spec fn are_singles(single: [PatternId], patterns: Patterns, end: Int) -> Bool {
 // Returns each ingredient's best pattern among those with one slot, and all the shapeless ones.
 fn single_slots(patterns: Patterns) -> (List<PatternId>, List<Swap>) {
   claim are_singles(result.0, patterns, patterns.end())
+  claim every swap in result.1 { swap.is_of(patterns) }
 
   var single = List.filled(patterns.numbering.count(), no_pattern), swaps = List<Swap>()
   var pattern: PatternId = 0
   while pattern < patterns.end() {
     invariant patterns.is_start(pattern) and are_singles(single, patterns, pattern)
+    invariant every swap in swaps { swap.is_of(patterns) }
 
     shape = patterns.shape(pattern)
     slots = patterns.slots(pattern, patterns.shapes.size(shape))
+    proof slots_are_listed(patterns, pattern)
     if slots is [id] {
       single[id] = min(single[id], pattern)
       ingredient = patterns.numbering.originals[id]

@@ -34,6 +34,28 @@ pub proof fn without_lowest_bit(word: u64) {
   claim every at in 0..64 { not has_bit(word, at) or at >= word.trailing_zeros() }
 }
 
+pub proof fn bits_are_these(word: u64, bits: [Int]) {
+  require every later in 0..bits.size {
+    every earlier in 0..later { bits[earlier] < bits[later] }
+  }
+
+  require (every at in bits { has_bit(word, at) })
+    and every at in 0..64 { not has_bit(word, at) or bits.has(at) }
+  decreases word
+
+  claim bits_of(word) == bits
+
+  unfold bits_of(word)
+  if word != 0 {
+    without_lowest_bit(word)
+    prove bits.has(word.trailing_zeros())
+    prove bits[0] == word.trailing_zeros()
+    bits_are_these(word & (word - 1), bits[1..])
+  } else {
+    prove bits.first() is none
+  }
+}
+
 pub spec fn Ones.remaining(self) -> [Int] { bits_of(@rest) }
 
 pub Ones is Iterator {

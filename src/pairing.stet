@@ -35,7 +35,7 @@ pub inline fn pair_up(
 ) -> Pairing? {
   // One item never satisfies two ingredients.
   claim if result is some(pairing) { is_pairing(pairing.item_of, item_count, fits) }
-  claim if result is some(pairing) { pairing.is_for(slot_count, spare, is_listed) }
+  claim if result is some(pairing) { pairing.is_for(slot_count, item_count, spare, is_listed) }
   claim if slot_count == item_count and spare == 0 and can_pair(slot_count, fits) {
     result is not none
   }
@@ -49,6 +49,7 @@ pub inline fn pair_up(
     invariant masks.agree(slot_count, item_count) and 0 <= unmet_count <= spare
     invariant every later in slot..slot_count { masks.item_of[later] is none }
     invariant masks.item_of.count(item => item is not none) == slot - unmet_count
+    invariant unmet is not some(earlier) or (earlier < slot and masks.item_of[earlier] is none)
     invariant every earlier in 0..slot {
       every item in 0..mask_size {
         has_bit(masks.fitting[earlier], item) == (item < item_count and fits(earlier, item))
@@ -86,6 +87,7 @@ pub inline fn pair_up(
     }
   }
 
+  prove masks.free == 0 or has_bit(masks.free, masks.free.trailing_zeros())
   Pairing {
     count: slot_count - unmet_count,
     unmet,
@@ -96,10 +98,18 @@ pub inline fn pair_up(
 }
 
 // The count is right, and leaves no more than `spare` of the slots without an item.
-pub spec fn Pairing.is_for(self, slot_count: Int, spare: Int, is_listed: Bool) -> Bool {
+pub spec fn Pairing.is_for(
+  self,
+  slot_count: Int,
+  item_count: Int,
+  spare: Int,
+  is_listed: Bool,
+) -> Bool {
   @item_of.size == slot_count
     and @count == @item_of.count(item => item is not none)
     and slot_count - @count <= spare
+    and (@unmet is not some(slot) or @item_of.get(slot) is some(none))
+    and (@unused is not some(item) or (item < item_count and not @item_of.has(some(item))))
     and (not is_listed or @listed == @item_of)
 }
 
@@ -398,7 +408,7 @@ fn pair_many(
   is_listed: Bool,
 ) -> Pairing? {
   claim if result is some(pairing) { is_pairing(pairing.item_of, item_count, fits) }
-  claim if result is some(pairing) { pairing.is_for(slot_count, spare, is_listed) }
+  claim if result is some(pairing) { pairing.is_for(slot_count, item_count, spare, is_listed) }
   claim if slot_count == item_count and spare == 0 and can_pair(slot_count, fits) {
     result is not none
   }

@@ -276,7 +276,7 @@ pub proof fn match_is_accepted(
     cells.size <= 1 << 48
   require patterns.matches(pattern, shape, ids)
   require patterns.shapes.is_free(patterns.shape_of(pattern))
-    or patterns.shapes.is_found_as(cells, shape)
+    or patterns.shapes.is_shape_of(shape, cells)
 
   claim patterns.accepts(patterns.recipe_of(pattern), grid)
   claim patterns.records.all.get(pattern)?.made.product
@@ -403,6 +403,15 @@ pub proof fn first_match_wins(
       lower_is_no_worse(patterns, first, pattern)
     }
   }
+}
+
+pub proof fn has_its_product(patterns: Patterns, pattern: PatternId) {
+  claim if patterns.records.all.get(pattern) is some(record) {
+    patterns.recipes.get(record.made.recipe) is some(recipe)
+      and recipe.product == record.made.product
+  }
+
+  unfold are_compiled(patterns.records.all, patterns.recipes, patterns.numbering.declared)
 }
 
 pub proof fn lower_is_no_worse(patterns: Patterns, low: PatternId, high: PatternId) {

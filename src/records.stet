@@ -137,7 +137,7 @@ pub inline fn Records.after(self, pattern: PatternId, size: Size) -> PatternId {
 }
 
 pub fn Records.made_by(self, pattern: PatternId) -> Match {
-  claim if @all.get(pattern) is some(record) { result == record.made }
+  claim pattern < @end() and if @all.get(pattern) is some(record) { result == record.made }
 
   Match { recipe: @words[pattern], product: Item(@words[Int(pattern) + 1]) }
 }

@@ -2,6 +2,7 @@
 // knows nothing of how a book is compiled.
 
 import ./grid { Cell, Grid, Item, in_reading_order }
+import ./hints { Change }
 import ./ingredients { Classes, Ingredient }
 import ./recipes { Pattern, Recipe }
 
@@ -92,6 +93,23 @@ pub spec fn held_at(grid: Grid, place: Place) -> Item? {
   opaque
 
   grid.at(place.x, place.y)
+}
+
+// The cell is on the grid, and is empty just if the change adds an item.
+pub spec fn can_follow(cell: Cell, change: Change, grid: Grid) -> Bool {
+  grid.contains(cell) and (grid.at(cell.x, cell.y) is none) == (change is :add(_))
+}
+
+// The second grid is the first one after this change, with any item that will do.
+pub spec fn follows(classes: Classes, cell: Cell, change: Change, grid: Grid, after: Grid) -> Bool {
+  changed = Place { x: cell.x, y: cell.y }
+  (every place: Place {
+    place == changed or held_at(after, place) == held_at(grid, place)
+  })
+    and match change {
+      :add(wanted) | :replace(wanted) => will_do(classes, wanted, held_at(after, changed))
+      :remove => held_at(after, changed) is none
+    }
 }
 
 // The first of these positions has the higher priority, or else was declared first.

@@ -239,11 +239,23 @@ pub fn Shapes.each_smaller(self, cells: [Cell], visit: fn(Shape, Size)) {
 
 // If `rest` has the shape of `whole` without the cell in `slot`, returns where that cell would go.
 fn missing_cell(whole: [Cell], slot: Size, rest: [Cell]) -> Cell? {
-  if whole.size != rest.size + 1 { return none }
+  claim if result is some(cell) {
+    slot < whole.size
+      and same_shape(whole.without(slot), rest)
+      and slot <= rest.size
+      and same_shape(whole, rest[..slot] + [cell] + rest[slot..])
+  }
+
+  if whole.size != rest.size + 1 or slot >= whole.size { return none }
   if rest.is_empty() { return Cell { x: 0, y: 0 } }
 
   first = whole[skipping(slot, 0)]
   for at in 1..rest.size {
+    invariant every done in 0..at {
+      whole.without(slot)[done].x - first.x == rest[done].x - rest[0].x
+        and whole.without(slot)[done].y - first.y == rest[done].y - rest[0].y
+    }
+
     if offset(first, whole[skipping(slot, at)]) != offset(rest[0], rest[at]) { return none }
   }
 
