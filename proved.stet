@@ -5,7 +5,7 @@ import ./src/grid { Cell, Grid, Item, in_reading_order }
 import ./src/ingredients { Classes, Ingredient }
 import ./src/recipes { Pattern }
 import ./src/rules { Place, accepts, gives_each, held_at, lies_at, lies_on, wanted_at }
-import ./src/ways { holds_everywhere, place_of, shifted }
+import ./src/proofs/ways { holds_everywhere, place_of, shifted }
 
 // The second grid has just what the first one has, moved by this much. Their sizes may differ.
 pub spec fn is_moved(from: Grid, to: Grid, across: Int, down: Int) -> Bool {

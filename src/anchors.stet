@@ -1,6 +1,8 @@
 // The sparse part of the index. A rare ingredient's bitset would be nearly all zeros, so it has a
 // list of the patterns that are *anchored* to it, each with a word that sums up what it needs.
 
+part proofs/anchors
+
 import ./grid { frame_size }
 import ./kinds { Kinds, mark_count, rare_mark, rare_marks }
 import ./lists { Lists, group, group_has }
@@ -222,10 +224,6 @@ pub fn Anchors.new(patterns: Patterns, kinds: Kinds) -> Anchors {
 // number.
 type Draft { heads: List<Head>, entries: List<(u32, u64)> = [] }
 
-spec fn Draft.has_true_entries(self, patterns: Patterns) -> Bool {
-  every entry in @entries { patterns.is_start(pattern_in(entry.1)) }
-}
-
 spec fn Draft.has(self, pattern: PatternId, anchor: Id, patterns: Patterns, kinds: Kinds) -> Bool {
   list = list_number(patterns.numbering.first_item, anchor, patterns.slots_of(pattern).size)
   @heads.get(list) is some(head)
@@ -239,14 +237,6 @@ spec fn Draft.cover(self, pattern: PatternId, patterns: Patterns, kinds: Kinds) 
   slots = patterns.slots_of(pattern)
   (any id in slots { kinds.is_blind(id) and @has(pattern, id, patterns, kinds) })
     or every id in slots { not kinds.is_rare(id) or @has(pattern, id, patterns, kinds) }
-}
-
-spec fn Draft.keeps(self, before: Draft, patterns: Patterns, kinds: Kinds) -> Bool {
-  @has_true_entries(patterns) and every pattern: PatternId {
-    every id: Id {
-      if before.has(pattern, id, patterns, kinds) { @has(pattern, id, patterns, kinds) }
-    }
-  }
 }
 
 // `chosen` is scratch space.
@@ -359,38 +349,6 @@ fn Draft.finish(take self, patterns: Patterns, kinds: Kinds, list_count: Size) -
   }
 
   anchors
-}
-
-proof fn entries_are_kept(lists: Lists<u64>, entries: [(u32, u64)]) {
-  require every entry in entries { entry.0 < lists.count() }
-  require every number in 0..lists.count() { lists.list(number) == group(entries, number) }
-
-  claim every entry in entries {
-    any at in lists.starts[entry.0]..lists.starts[entry.0 + 1] { lists.items[at] == entry.1 }
-  }
-
-  claim every item in lists.items {
-    any entry in entries { entry.1 == item }
-  }
-
-  prove every entry in entries {
-    any at in lists.starts[entry.0]..lists.starts[entry.0 + 1] { lists.items[at] == entry.1 }
-  } by {
-    group_has(entries, entry.0)
-    unfold lists.list(entry.0)
-    prove lists.list(entry.0).has(entry.1)
-  }
-
-  prove every number in 0..lists.count() + 1 {
-    every at in 0..lists.starts[number] {
-      any entry in entries { entry.1 == lists.items[at] }
-    }
-  } by {
-    group_has(entries, number - 1)
-    unfold lists.list(number - 1)
-    prove at < lists.starts[number - 1]
-      or lists.list(number - 1)[at - lists.starts[number - 1]] == lists.items[at]
-  }
 }
 
 fn needs_of(kinds: Kinds, slots: [Id], missing: Id?) -> Tally {

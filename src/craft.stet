@@ -1,8 +1,10 @@
 // Finds the best pattern that accepts a grid.
 
+part proofs/craft
+
 import ./anchors { Clues }
 import ./bitsets { Cursor, column_count, row_for }
-import ./candidates { is_in_bitsets, match_is_offered, rows_for }
+import ./proofs/candidates { is_in_bitsets, match_is_offered, rows_for }
 import ./grid { Cell, Frame, Grid, Item, frame_of, mask_cells, occupied }
 import ./index { Arrangement, Index, Placed, Tray, ids_of, is_best_alone, takes_alone }
 import ./matching { is_paired_by }
@@ -32,10 +34,6 @@ pub simd fn best_pattern(index: Index, grid: Grid) -> PatternId {
   best
 }
 
-spec fn ids_for(index: Index, items: [Item]) -> [Id] {
-  items.map(item => index.patterns.numbering.id_of(item))
-}
-
 // Returns none if an item is in too many classes for this way of searching.
 inline fn best_in_frame(index: Index, frame: Frame, shape: Shape) -> PatternId? {
   proved require index.patterns.shapes.is_found_as(mask_cells(frame.filled), shape)
@@ -63,25 +61,6 @@ inline fn best_in_frame(index: Index, frame: Frame, shape: Shape) -> PatternId? 
   placed = tray.placed()
   prove ids_of(placed.items) == ids_for(index, frame.item_list())
   Search.new(index, placed, shape).best()
-}
-
-proof fn lone_item_has_no_order(
-  index: Index,
-  pattern: PatternId,
-  shape: Shape,
-  cells: [Cell],
-  item: Id,
-) {
-  require cells.size == 1, index.patterns.shapes.is_found_as(cells, shape)
-
-  claim index.patterns.matches(pattern, shape, [item]) == takes_alone(index.patterns, pattern, item)
-
-  (numbering, slots) = (index.patterns.numbering, index.patterns.slots_of(pattern))
-  unfold index.patterns.matches(pattern, shape, [item])
-  unfold numbering.take_in_any_order(slots, [item])
-  if takes_alone(index.patterns, pattern, item) {
-    one_order_is_enough(numbering, slots, [item], [0])
-  }
 }
 
 simd fn best_on_any_grid(index: Index, grid: Grid) -> PatternId {
@@ -123,30 +102,6 @@ inline fn Search.new(index: Index, placed: Arrangement, shape: Shape) -> Search 
   proved require index.has_arranged(placed) and has_size(index, shape, placed.items.size)
 
   Search { index, placed, shape, shapeless: index.patterns.shapes.shapeless(placed.items.size) }
-}
-
-spec fn Search.is_match(self, pattern: PatternId) -> Bool {
-  @index.patterns.matches(pattern, @shape, ids_of(@placed.items))
-}
-
-spec fn Search.is_match_in_bitsets(self, pattern: PatternId) -> Bool {
-  @is_match(pattern) and is_in_bitsets(@index, @placed, pattern)
-}
-
-// No better pattern on this anchor takes the items.
-spec fn Search.beats_anchor(self, best: PatternId, anchor: Id) -> Bool {
-  every pattern: PatternId {
-    if @is_match(pattern)
-        and @index.anchors.offer(
-          pattern,
-          anchor,
-          @placed.items.size,
-          @placed.tally,
-          (@shape, @shapeless),
-        ) {
-      best <= pattern
-    }
-  }
 }
 
 inline fn Search.best(self) -> PatternId {
@@ -294,10 +249,6 @@ inline fn Search.fits(self, pattern: PatternId) -> Bool {
   shape = @index.patterns.shape(pattern)
   if shape == @shape { return @fits_in_place(pattern) }
   shape == @shapeless and @fits_in_any_order(pattern)
-}
-
-spec fn Search.has_size_of(self, pattern: PatternId) -> Bool {
-  @index.patterns.has(pattern) and @index.patterns.slots_of(pattern).size == @placed.items.size
 }
 
 simd fn Search.fits_in_place(self, pattern: PatternId) -> Bool {

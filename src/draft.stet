@@ -1,5 +1,7 @@
 // Turns recipes into patterns, one recipe at a time.
 
+part proofs/draft
+
 import ./grid { Cell, Item, Mask, frame_side, frame_size, mask_cells, same_shape }
 import ./ingredients { Classes, Ingredient }
 import ./numbering { Id, Numbering, nothing }
@@ -8,7 +10,7 @@ import ./recipes { Layout, Match, Pattern, Recipe, layouts }
 import ./records { PatternId, Record, Records }
 import ./rules { Place, wanted_at }
 import ./shapes { Shape, Shapes }
-import ./ways {
+import ./proofs/ways {
   Way, any_corner_will_do, is_hopeless, layout_can_move, lays_out, lays_out_at, needs, place_of,
 }
 
@@ -134,25 +136,6 @@ pub fn Draft.add(edit self, made: Match, pattern: Pattern, edit ids: List<Id>) -
   ()
 }
 
-// Nothing has changed, except that more ingredients may be in use.
-spec fn Draft.only_uses_more(self, before: Draft) -> Bool {
-  identical(@records, before.records)
-    and identical(@shapes, before.shapes)
-    and @numbering.extends(before.numbering)
-    and @uses.size >= before.uses.size
-    and every id, count in before.uses { @uses[id] >= count }
-}
-
-spec fn Draft.is_in_use(self, id: Id, ingredient: Ingredient) -> Bool {
-  id < @uses.size
-    and @uses[id] > 0
-    and if id == nothing {
-      not @numbering.declared.can_supply(ingredient)
-    } else {
-      @numbering.original(id) == ingredient
-    }
-}
-
 inline fn Draft.use(edit self, ingredient: Ingredient) -> Id? {
   claim @only_uses_more(old self) and if result is some(id) { @is_in_use(id, ingredient) }
 
@@ -182,31 +165,6 @@ inline fn Draft.use_all(edit self, ingredients: [Ingredient], edit ids: List<Id>
 type Picture { ids: [Id; frame_size] = [nothing; frame_size], filled: Mask = 0 }
 
 type Rows = empty | hopeless | small(Picture) | large
-
-spec fn Picture.at(self, x: Int, y: Int) -> Id? {
-  if 0 <= x < frame_side and 0 <= y < frame_side and has_bit(@filled, y * frame_side + x) {
-    @ids[y * frame_side + x]
-  } else {
-    none
-  }
-}
-
-// The picture has what the pattern wants in each place, and nothing else.
-spec fn Draft.shows(self, picture: Picture, rows: [List<Ingredient?>], is_mirrored: Bool) -> Bool {
-  every place: Place {
-    match (
-      picture.at(place.x, place.y),
-      wanted_at(rows, is_mirrored, corner_of(is_mirrored), place),
-    ) {
-      (some(id), some(ingredient)) => id != nothing and @is_in_use(id, ingredient)
-      (id, ingredient) => id is none and ingredient is none
-    }
-  }
-}
-
-spec fn corner_of(is_mirrored: Bool) -> Place {
-  Place { x: if is_mirrored { frame_side - 1 } else { 0 }, y: 0 }
-}
 
 inline fn Draft.use_rows(edit self, rows: [List<Ingredient?>]) -> Rows? {
   claim @only_uses_more(old self)
@@ -246,30 +204,6 @@ inline fn Draft.use_rows(edit self, rows: [List<Ingredient?>]) -> Rows? {
     :small(picture)
   } else {
     :large
-  }
-}
-
-spec fn has_unsupplied(classes: Classes, rows: [List<Ingredient?>]) -> Bool {
-  any row in rows {
-    any cell in row {
-      cell is some(ingredient) and not classes.can_supply(ingredient)
-    }
-  }
-}
-
-spec fn Draft.shows_before(
-  self,
-  end_x: Int,
-  end_y: Int,
-  picture: Picture,
-  rows: [List<Ingredient?>],
-) -> Bool {
-  every place: Place {
-    is_read = place.y < end_y or (place.y == end_y and place.x < end_x)
-    match (picture.at(place.x, place.y), wanted_at(rows, false, corner_of(false), place)) {
-      (some(id), some(ingredient)) => is_read and id != nothing and @is_in_use(id, ingredient)
-      (id, ingredient) => id is none and (ingredient is none or not is_read)
-    }
   }
 }
 
@@ -321,59 +255,6 @@ inline fn Picture.slots(self) -> [Id; frame_size] {
   slots
 }
 
-spec fn Draft.way_of(self, picture: Picture) -> Way {
-  opaque
-
-  claim not result.is_shapeless
-    and result.cells == mask_cells(picture.filled)
-    and result.ingredients.size == result.cells.size
-  claim every slot, cell in result.cells {
-    result.ingredients[slot]
-      == (@numbering.original(picture.at(cell.x, cell.y) else nothing) else Ingredient.item(0))
-  }
-
-  cells = mask_cells(picture.filled)
-  Way {
-    is_shapeless: false,
-    cells,
-    ingredients: cells.map(
-      cell => @numbering.original(picture.at(cell.x, cell.y) else nothing) else Ingredient.item(0)
-    ),
-  }
-}
-
-proof fn picture_is_a_way(
-  draft: Draft,
-  picture: Picture,
-  rows: [List<Ingredient?>],
-  is_mirrored: Bool,
-  slots: [Id],
-) {
-  require draft.shows(picture, rows, is_mirrored), slots.size == bits_of(picture.filled).size
-  require every slot, at in bits_of(picture.filled) {
-    at < frame_size and slots[slot] == picture.ids[at]
-  }
-
-  way = draft.way_of(picture)
-
-  claim lays_out(rows, is_mirrored, way.cells, way.ingredients)
-  claim stand_for(slots, way.ingredients, draft.numbering) and are_used(slots, draft.uses)
-
-  prove every slot, cell in way.cells {
-    picture.at(cell.x, cell.y) == slots[slot]
-      and wanted_at(rows, is_mirrored, corner_of(is_mirrored), place_of(cell))
-        == way.ingredients[slot]
-  }
-
-  prove every place: Place {
-    picture.at(place.x, place.y) is none
-      or bits_of(picture.filled).has(place.y * frame_side + place.x)
-  }
-
-  prove lays_out_at(rows, is_mirrored, corner_of(is_mirrored), way.cells, way.ingredients)
-  any_corner_will_do(rows, is_mirrored, corner_of(is_mirrored), way.cells, way.ingredients)
-}
-
 // Does what `add_large` does, without allocating.
 fn Draft.add_small(edit self, made: Match, pattern: Pattern, picture: Picture) {
   proved require pattern is :shaped(rows) | :unmirrored(rows) and @shows(picture, rows, false)
@@ -407,10 +288,6 @@ fn Draft.add_small(edit self, made: Match, pattern: Pattern, picture: Picture) {
     proof layout_can_move(rows, true, mirror.cells, way.cells, mirror.ingredients)
     prove way.is_of(pattern, true)
   }
-}
-
-spec fn rows_of(pattern: Pattern) -> [List<Ingredient?>] {
-  if pattern is :shaped(rows) | :unmirrored(rows) { rows } else { [] }
 }
 
 fn Draft.add_large(edit self, made: Match, pattern: Pattern) {

@@ -1,5 +1,7 @@
 // Many short lists, stored end to end.
 
+part proofs/lists
+
 pub type Lists<T: Plain> { pub readonly starts: List<u32>, pub readonly items: List<T> }
   claim @starts.get(0) == 0 and @starts[@starts.size - 1] == @items.size and is_rising(@starts)
 
@@ -25,14 +27,6 @@ pub fn Lists.new() -> Lists<T> {
 // The items of the entries that have this number, in order.
 pub spec fn group<T: Exact>(entries: [(u32, T)], number: Int) -> [T] {
   entries.filter(entry => entry.0 == number).map(entry => entry.1)
-}
-
-spec fn count_below<T: Exact>(entries: [(u32, T)], number: Int) -> Int {
-  entries.count(entry => entry.0 < number)
-}
-
-spec fn count_at<T: Exact>(entries: [(u32, T)], number: Int) -> Int {
-  entries.count(entry => entry.0 == number)
 }
 
 // Returns `count` lists. Each entry is a list's number and an item for it, and they keep their
@@ -77,73 +71,6 @@ pub fn Lists.grouped(count: Size, entries: [(u32, T)]) -> Lists<T> {
 
   prove every n in 0..=count { starts[n] == count_below(entries, n) }
   Lists { starts, items }
-}
-
-// A list's place is filled from `start` on, with its entries from `at` on.
-spec fn is_filled<T: Exact>(
-  items: [T],
-  start: Int,
-  entries: [(u32, T)],
-  at: Int,
-  number: Int,
-) -> Bool {
-  0 <= at <= entries.size
-    and start == count_below(entries, number) + count_at(entries[..at], number)
-    and 0 <= start <= count_below(entries, number + 1) <= items.size
-    and identical(items[start..count_below(entries, number + 1)], group(entries[at..], number))
-}
-
-proof fn counts_add_up<T: Exact>(entries: [(u32, T)], count: Int) {
-  claim every n in 0..=count {
-    count_below(entries, n + 1) == count_below(entries, n) + count_at(entries, n)
-  }
-
-  claim every n in 0..=count + 1 {
-    every m in 0..n { count_below(entries, m) <= count_below(entries, n) }
-  }
-}
-
-proof fn fill_one<T: Exact>(
-  items: [T],
-  own_start: Int,
-  start: Int,
-  entries: [(u32, T)],
-  at: Int,
-  number: Int,
-) {
-  require 0 <= at < entries.size, 0 <= number
-  require is_filled(items, own_start, entries, at + 1, entries[at].0),
-    is_filled(items, start, entries, at + 1, number)
-
-  claim 0 < own_start <= items.size
-    and is_filled(
-      items.with_item_at(own_start - 1, entries[at].1),
-      start - Int(number == entries[at].0),
-      entries,
-      at,
-      number,
-    )
-
-  counts_add_up(entries, max(number, entries[at].0) + 1)
-  prove identical(entries[at..], [entries[at]] + entries[at + 1..])
-  prove identical(entries[..at + 1], entries[..at] + [entries[at]])
-  cases number < entries[at].0, number > entries[at].0
-}
-
-pub proof fn group_has<T: Exact>(entries: [(u32, T)], number: Int) {
-  claim every entry in entries {
-    entry.0 != number or any item in group(entries, number) { identical(item, entry.1) }
-  }
-
-  claim every item in group(entries, number) {
-    any entry in entries { entry.0 == number and identical(item, entry.1) }
-  }
-}
-
-pub proof fn group_is_rising(entries: [(u32, u32)], number: Int) {
-  require are_rising(entries)
-
-  claim is_rising(group(entries, number))
 }
 
 pub spec fn are_rising(entries: [(u32, u32)]) -> Bool {

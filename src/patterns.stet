@@ -2,6 +2,8 @@
 // So a lower PatternId belongs to a better recipe, or to the same one, whose mirror image comes
 // right after it.
 
+part proofs/patterns
+
 import ./draft { Draft, has_every_way, is_numbered }
 import ./grid { Cell, Grid, Item, in_reading_order, same_shape }
 import ./ingredients { Classes, Ingredient }
@@ -10,7 +12,7 @@ import ./recipes { Match, Recipe }
 import ./records { PatternId, Record, Records, no_pattern }
 import ./rules { accepts, gives_by, gives_each, outranks }
 import ./shapes { Shape, Shapes }
-import ./ways {
+import ./proofs/ways {
   any_order_will_do, hopeless_accepts_nothing, is_hopeless, some_way_takes, way_is_enough,
 }
 
@@ -195,150 +197,6 @@ pub spec fn Patterns.accepts(self, recipe: Int, grid: Grid) -> Bool {
   @recipes.get(recipe) is some(declared) and accepts(@numbering.declared, declared.pattern, grid)
 }
 
-pub proof fn slots_are_listed(patterns: Patterns, pattern: PatternId) {
-  claim if patterns.has(pattern) {
-    every id in patterns.slots_of(pattern) {
-      nothing < id < patterns.numbering.count() and patterns.numbering.is_listed(id)
-    }
-  }
-
-  if patterns.records.all.get(pattern) is some(record) {
-    permutation_has_same_items(patterns.slots_of(pattern), record.slots)
-  }
-}
-
-// Ids give the same answer as the ingredients and items that they stand for.
-proof fn way_takes_if_matched(
-  patterns: Patterns,
-  pattern: PatternId,
-  record: Record,
-  shape: Shape,
-  cells: [Cell],
-  items: [Item],
-  ids: [Id],
-) {
-  require patterns.records.all.get(pattern) == record, patterns.numbering.are_ids_of(ids, items)
-  require record.way.is_shapeless or patterns.shapes.is_found_as(cells, shape)
-
-  claim patterns.matches(pattern, shape, ids)
-    == record.way.takes(patterns.numbering.declared, cells, items)
-
-  (numbering, slots) = (patterns.numbering, patterns.slots_of(pattern))
-  slots_are_listed(patterns, pattern)
-  prove every id in slots {
-    every at, item in items {
-      numbering.has_member(id, ids[at]) == numbering.takes(id, item)
-    }
-  } by {
-    member_is_taken(numbering, id, item)
-  }
-
-  if record.way.is_shapeless {
-    classes = numbering.declared
-    wanted = slots.map(id => numbering.original(id) else Ingredient.item(0))
-    permutation_map(slots, record.slots, id => numbering.original(id) else Ingredient.item(0))
-    prove record.slots.map(id => numbering.original(id) else Ingredient.item(0))
-      == record.way.ingredients
-    prove every item_of: List<Size> {
-      numbering.take_by(slots, ids, item_of) == gives_by(classes, wanted, items, item_of)
-    }
-
-    prove numbering.take_in_any_order(slots, ids) == gives_each(classes, wanted, items) by {
-      unfold numbering.take_in_any_order(slots, ids)
-      unfold gives_each(classes, wanted, items)
-    }
-
-    if gives_each(classes, wanted, items) {
-      any_order_will_do(classes, record.way.ingredients, wanted, items)
-    }
-
-    if gives_each(classes, record.way.ingredients, items) {
-      any_order_will_do(classes, wanted, record.way.ingredients, items)
-    }
-  } else {
-    prove same_shape(record.way.cells, cells) == patterns.shapes.is_shape_of(record.shape, cells)
-  }
-}
-
-// If a pattern takes the grid's items, its recipe accepts the grid.
-pub proof fn match_is_accepted(
-  patterns: Patterns,
-  pattern: PatternId,
-  shape: Shape,
-  grid: Grid,
-  cells: List<Cell>,
-  items: List<Item>,
-  ids: [Id],
-) {
-  require grid.holds(cells, items),
-    in_reading_order(cells),
-    patterns.numbering.are_ids_of(ids, items),
-    cells.size <= 1 << 48
-  require patterns.matches(pattern, shape, ids)
-  require patterns.shapes.is_free(patterns.shape_of(pattern))
-    or patterns.shapes.is_shape_of(shape, cells)
-
-  claim patterns.accepts(patterns.recipe_of(pattern), grid)
-  claim patterns.records.all.get(pattern)?.made.product
-    == patterns.recipes[patterns.recipe_of(pattern)].product
-
-  unfold are_compiled(patterns.records.all, patterns.recipes, patterns.numbering.declared)
-  if patterns.records.all.get(pattern) is some(record) {
-    way_takes_if_matched(patterns, pattern, record, shape, cells, items, ids)
-    declared = patterns.recipes[record.made.recipe].pattern
-    way_is_enough(
-      patterns.numbering.declared,
-      declared,
-      not record.way.is_of(declared, false),
-      record.way,
-      grid,
-      cells,
-      items,
-    )
-  }
-}
-
-// If a recipe accepts the grid, one of its patterns takes the items.
-proof fn accepted_has_match(
-  patterns: Patterns,
-  recipe: Int,
-  shape: Shape,
-  grid: Grid,
-  cells: [Cell],
-  items: [Item],
-  ids: [Id],
-) {
-  require grid.holds(cells, items),
-    in_reading_order(cells),
-    patterns.numbering.are_ids_of(ids, items)
-  require patterns.shapes.is_found_as(cells, shape), patterns.accepts(recipe, grid)
-
-  claim any pattern: PatternId {
-    patterns.matches(pattern, shape, ids) and patterns.recipe_of(pattern) == recipe
-  }
-
-  (all, classes, declared) =
-    (patterns.records.all, patterns.numbering.declared, patterns.recipes[recipe].pattern)
-  unfold are_compiled(all, patterns.recipes, classes)
-  if is_hopeless(classes, declared) { hopeless_accepts_nothing(classes, declared, grid) }
-  prove every a: PatternId {
-    every b: PatternId {
-      if all.get(a) is some(straight)
-          and all.get(b) is some(mirrored)
-          and straight.way.is_of(declared, false)
-          and mirrored.way.is_of(declared, declared is :shaped(_)) {
-        patterns.matches(a, shape, ids) or patterns.matches(b, shape, ids)
-      }
-    }
-  } by {
-    if all.get(a) is some(first) and all.get(b) is some(second) {
-      some_way_takes(classes, declared, first.way, second.way, grid, cells, items)
-      way_takes_if_matched(patterns, a, first, shape, cells, items, ids)
-      way_takes_if_matched(patterns, b, second, shape, cells, items, ids)
-    }
-  }
-}
-
 // This is the first pattern that takes the items, or `no_pattern` if none does.
 pub spec fn Patterns.is_first_match(self, first: PatternId, shape: Shape, items: [Id]) -> Bool {
   (first == no_pattern or @matches(first, shape, items)) and every pattern: PatternId {
@@ -362,66 +220,6 @@ pub spec fn Patterns.wins(self, pattern: PatternId, grid: Grid) -> Bool {
         or not @accepts(other, grid)
         or outranks(@recipes, record.made.recipe, other)
     }
-}
-
-pub proof fn first_match_wins(
-  patterns: Patterns,
-  first: PatternId,
-  shape: Shape,
-  grid: Grid,
-  cells: List<Cell>,
-  items: List<Item>,
-  ids: [Id],
-) {
-  require grid.holds(cells, items),
-    in_reading_order(cells),
-    patterns.numbering.are_ids_of(ids, items),
-    cells.size <= 1 << 48
-  require patterns.shapes.is_found_as(cells, shape), patterns.is_first_match(first, shape, ids)
-
-  claim patterns.wins(first, grid)
-
-  unfold patterns.wins(first, grid)
-  winner = patterns.recipe_of(first)
-  if first != no_pattern {
-    match_is_accepted(patterns, first, shape, grid, cells, items, ids)
-  }
-
-  prove every other in 0..patterns.recipes.size {
-    if patterns.accepts(other, grid) {
-      first != no_pattern and (other == winner or outranks(patterns.recipes, winner, other))
-    }
-  } by {
-    accepted_has_match(patterns, other, shape, grid, cells, items, ids)
-    prove every pattern: PatternId {
-      if patterns.matches(pattern, shape, ids) {
-        first != no_pattern
-          and (patterns.recipe_of(pattern) == winner
-            or outranks(patterns.recipes, winner, patterns.recipe_of(pattern)))
-      }
-    } by {
-      lower_is_no_worse(patterns, first, pattern)
-    }
-  }
-}
-
-pub proof fn has_its_product(patterns: Patterns, pattern: PatternId) {
-  claim if patterns.records.all.get(pattern) is some(record) {
-    patterns.recipes.get(record.made.recipe) is some(recipe)
-      and recipe.product == record.made.product
-  }
-
-  unfold are_compiled(patterns.records.all, patterns.recipes, patterns.numbering.declared)
-}
-
-pub proof fn lower_is_no_worse(patterns: Patterns, low: PatternId, high: PatternId) {
-  require patterns.has(low), patterns.has(high), low <= high
-
-  (better, worse) = (patterns.recipe_of(low), patterns.recipe_of(high))
-
-  claim better == worse or outranks(patterns.recipes, better, worse)
-
-  unfold are_compiled(patterns.records.all, patterns.recipes, patterns.numbering.declared)
 }
 
 pub fn Patterns.end(self) -> PatternId { @records.end() }

@@ -3,7 +3,7 @@
 import ./grid { Cell, Item, in_reading_order, same_shape }
 import ./ingredients { Ingredient }
 import ./rules { Place, wanted_at }
-import ./ways { any_corner_will_do, layout_can_move, lays_out, place_of }
+import ./proofs/ways { any_corner_will_do, layout_can_move, lays_out, place_of }
 
 pub type Pattern =
   // Rows from top to bottom, in which none is a cell that has to stay empty. The pattern's

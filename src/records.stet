@@ -4,7 +4,7 @@ import ./grid { Item }
 import ./numbering { Id }
 import ./recipes { Match }
 import ./shapes { Shape }
-import ./ways { Way }
+import ./proofs/ways { Way }
 
 // Where a pattern's record starts.
 pub type PatternId = u32

@@ -1,12 +1,12 @@
 // Proves that a change to one cell finishes a recipe, from what it does to the grid's lists.
 
-import ./grid { Cell, Grid, Item, comes_before, in_reading_order, same_shape }
-import ./hints { Change, Hint }
-import ./matching { is_shuffle }
-import ./numbering { Id, member_is_taken, one_order_is_enough }
-import ./patterns { Patterns, has_its_product, match_is_accepted, slots_are_listed }
-import ./records { PatternId }
-import ./rules { Place, can_follow, follows, held_at }
+import ../grid { Cell, Grid, Item, comes_before, in_reading_order, same_shape }
+import ../hints { Change, Hint }
+import ../matching { is_shuffle }
+import ../numbering { Id, member_is_taken, one_order_is_enough }
+import ../patterns { Patterns, has_its_product, match_is_accepted, slots_are_listed }
+import ../records { PatternId }
+import ../rules { Place, can_follow, follows, held_at }
 import ./ways { holds_everywhere, place_of }
 
 // The hint can be followed, and its recipe then accepts the grid.

@@ -3,13 +3,13 @@
 // If one of the items and its slot are both rare, the pattern is on one of the grid's anchors.
 // Otherwise each item's kind tells that its slot takes it, so the pattern is in the bitsets' rows.
 
-import ./bitsets { has_wildcard, is_candidate, is_in_row, max_repeats, room_for, row_of }
-import ./index { Arrangement, Index, Placed, has_blind_slot, ids_of, kind_count }
-import ./kinds { Kind, Kinds }
-import ./matching { inverse }
-import ./numbering { Id }
-import ./records { PatternId }
-import ./shapes { Shape }
+import ../bitsets { has_wildcard, is_candidate, is_in_row, max_repeats, room_for, row_of }
+import ../index { Arrangement, Index, Placed, has_blind_slot, ids_of, kind_count }
+import ../kinds { Kind, Kinds }
+import ../matching { inverse }
+import ../numbering { Id }
+import ../records { PatternId }
+import ../shapes { Shape }
 
 // The row that a search reads for each item.
 pub spec fn rows_for(items: [Placed], is_shapeless: Bool) -> [Int] {

@@ -1,10 +1,10 @@
 // Proves that comparing two lists in reading order, as the package does, is all that rules.stet
 // asks. A *way* to make a recipe is its pattern or its mirror image, as such a list.
 
-import ./grid { Cell, Grid, Item, in_reading_order, same_shape }
-import ./ingredients { Classes, Ingredient }
-import ./recipes { Pattern }
-import ./rules {
+import ../grid { Cell, Grid, Item, in_reading_order, same_shape }
+import ../ingredients { Classes, Ingredient }
+import ../recipes { Pattern }
+import ../rules {
   Place, accepts, gives_by, gives_each, held_at, lies_at, lies_on, wanted_at, will_do,
 }
 
