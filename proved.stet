@@ -20,12 +20,6 @@ pub proof fn moving_keeps_the_product(book: Book, from: Grid, to: Grid, across: 
 
   claim if book.craft(from) returns before and book.craft(to) returns after { before == after }
 
-  prove is_moved(to, from, -across, -down) by {
-    prove every place: Place {
-      shifted(shifted(place, -across, -down), across, down) == place
-    }
-  }
-
   prove every recipe in 0..book.recipes().size {
     book.accepts(recipe, from) == book.accepts(recipe, to)
   } by {
@@ -46,8 +40,6 @@ proof fn moved_is_accepted(
 
   claim if accepts(classes, pattern, from) { accepts(classes, pattern, to) }
 
-  unfold accepts(classes, pattern, from)
-  unfold accepts(classes, pattern, to)
   if pattern is :shaped(rows) | :unmirrored(rows) {
     moved_lies_on(classes, rows, false, from, to, across, down)
     moved_lies_on(classes, rows, true, from, to, across, down)
@@ -118,16 +110,10 @@ proof fn moved_holds(
     y: min(max(cell.y + down, 0), to.height),
   })
 
-  prove every at, cell in cells {
-    moved[at].x == cell.x + across and moved[at].y == cell.y + down
-  }
-
   prove every y in 0..to.height {
     every x in 0..to.width {
       to.at(x, y) == held_at(from, Place { x: x - across, y: y - down })
     }
-  } by {
-    prove held_at(to, shifted(Place { x: x - across, y: y - down }, across, down)) == to.at(x, y)
   }
 
   prove to.holds(moved, items) and in_reading_order(moved)

@@ -203,7 +203,6 @@ pub fn Anchors.new(patterns: Patterns, kinds: Kinds) -> Anchors {
   var draft = Draft { heads: List.filled(list_count + 1, Head { start: 0 }) }
   var pattern: PatternId = 0, chosen = List<Id>()
   while pattern < patterns.end() {
-    invariant patterns.is_start(pattern) and draft.has_true_entries(patterns)
     invariant every done: PatternId {
       if done < pattern and patterns.has(done) { draft.cover(done, patterns, kinds) }
     }
@@ -258,7 +257,6 @@ inline fn Draft.add(
 
   key = choose_anchors(edit chosen, kinds, slots)
   for at, id in chosen {
-    invariant @keeps(old self, patterns, kinds)
     invariant every done in chosen[..at] {
       (key is some(other) and other != done) or @has(pattern, done, patterns, kinds)
     }
@@ -269,9 +267,7 @@ inline fn Draft.add(
     // none.
     needs = needs_of(kinds, slots, missing: if is_for_hints { key } else { none })
     entry = entry_for(pattern, shape, needs, id)
-    prove is_for_hints or is_entry(entry, pattern, patterns, kinds) by {
-      unfold is_entry(entry, pattern, patterns, kinds)
-    }
+    prove is_for_hints or is_entry(entry, pattern, patterns, kinds)
 
     @push(patterns, kinds, entry, id, is_for_hints)
   }
@@ -297,12 +293,9 @@ inline fn Draft.push(
   shape = patterns.shape(pattern_in(entry))
   list = list_for(patterns.numbering.first_item, anchor, patterns.shapes.size(shape))
   @entries.push((u32(2 * list + Int(is_for_hints)), entry))
-  prove every at, earlier in old @entries { @entries[at] == earlier }
   if not is_for_hints {
     proof unfold is_entry(entry, pattern, patterns, kinds)
-    prove has_mark(kinds, patterns.slots_of(pattern), mark_in(entry, 0))
     @heads[list].clues.add(entry, patterns.shapes, shape)
-    prove @entries[@entries.size - 1].1 == entry
   }
 }
 
@@ -332,23 +325,13 @@ fn Draft.finish(take self, patterns: Patterns, kinds: Kinds, list_count: Size) -
   }
 
   proof entries_are_kept(lists, entries)
-  anchors = Anchors {
+  Anchors {
     first_item: patterns.numbering.first_item,
     heads,
     entries: lists.items,
     patterns: proof_only(patterns),
     kinds: proof_only(kinds),
   }
-
-  prove every pattern: PatternId {
-    every id: Id {
-      if drafted.has(pattern, id, patterns, kinds) { anchors.has(pattern, id) }
-    }
-  } by {
-    unfold anchors.has(pattern, id)
-  }
-
-  anchors
 }
 
 fn needs_of(kinds: Kinds, slots: [Id], missing: Id?) -> Tally {
@@ -360,12 +343,6 @@ fn needs_of(kinds: Kinds, slots: [Id], missing: Id?) -> Tally {
 
   var needs = Tally {}
   for id in slots {
-    invariant if missing is none {
-      every mark in 0..64 {
-        not has_bit(needs.once, mark) or has_mark(kinds, slots, mark)
-      }
-    }
-
     needs.add(bit_for(if id == missing { missing_mark } else { kinds.marks[id] }))
   }
 
@@ -400,7 +377,6 @@ fn entry_for(pattern: PatternId, shape: Shape, needs: Tally, anchor: Id) -> u64 
     flags |= ((needs.twice >> mark) & u64(Int(mark != own))) << field
   }
 
-  prove marks[0] < 64 and marks[1] < 64 and marks[2] < 64
   packed(pattern, shape, marks, flags)
 }
 

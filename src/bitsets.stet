@@ -187,8 +187,6 @@ pub fn Bitsets.new(patterns: Patterns, kinds: Kinds, take members: Lists<Pattern
       is_built(bytes, groups[done], members.list(done), patterns, kinds)
     } by {
       bits_stay(bytes, before)
-      unfold is_built(before, groups[done], members.list(done), patterns, kinds)
-      unfold is_built(bytes, groups[done], members.list(done), patterns, kinds)
     }
   }
 
@@ -224,7 +222,6 @@ fn Group.build(
     prove slots.count(id => kinds.takes(id, kinds.plain)) <= @plain_room
     spec before = bytes
     if @stride == 0 {
-      prove bytes[0] == 0xff
       prove every row: u32 { has_member(bytes, @start, @stride, row, at) }
     } else if patterns.shapes.is_shapeless(shape) {
       @add_shapeless(edit bytes, kinds, slots, at)
@@ -234,8 +231,6 @@ fn Group.build(
 
     proof bits_stay(bytes, before)
   }
-
-  proof unfold is_built(bytes, self, members, patterns, kinds)
 }
 
 inline fn Group.add_shaped(self, edit bytes: [u8], kinds: Kinds, slots: [Id], at: Size) {
@@ -245,16 +240,8 @@ inline fn Group.add_shaped(self, edit bytes: [u8], kinds: Kinds, slots: [Id], at
   }
 
   for slot, id in slots {
-    invariant covers(bytes, old bytes)
-    invariant every done in 0..slot {
-      every kind in kinds.taken_by.list(slots[done]) {
-        @has(bytes, row_of(kind, done, slots.size), at)
-      }
-    }
-
     taken = kinds.taken_by.at(id)
     for nth, kind in taken {
-      invariant covers(bytes, old bytes)
       invariant every done in 0..slot {
         every other in kinds.taken_by.list(slots[done]) {
           @has(bytes, row_of(other, done, slots.size), at)
@@ -293,7 +280,6 @@ inline fn Group.add_shapeless(self, edit bytes: [u8], kinds: Kinds, slots: [Id],
 
     taken = kinds.taken_by.at(id)
     for nth, kind in taken {
-      invariant covers(bytes, old bytes) and (wildcards == 0 or @has(bytes, 0, at))
       invariant every any_kind: Kind {
         count = slots[..slot].count(other => kinds.takes(other, any_kind))
           + Int(taken[..nth].has(any_kind))
@@ -323,7 +309,6 @@ inline fn Group.add(self, edit bytes: [u8], row: u32, at: Size) {
   }
 
   bytes[@start + Int(row) * @stride + at / 8] |= u8(1) << (at % 8)
-  proof bits_stay(bytes, old bytes)
 }
 
 // How many columns a pattern may fail in, and still be found.
@@ -561,18 +546,12 @@ inline fn Bitsets.load<lanes>(self, group: Group, row: u32, word: Size) -> [u64;
   start = group.start + 8 * word + Int(row) * group.stride
   bytes = @bytes[start..start + 8 * lanes]
   var words = [u64(0); lanes]
-  for k in 0..lanes {
-    invariant every done in 0..k { words[done] == bytes.load_le64(8 * done) }
-
-    words[k] = bytes.load_le64(8 * k)
-  }
+  for k in 0..lanes { words[k] = bytes.load_le64(8 * k) }
 
   prove every at in 64 * word..64 * (word + lanes) {
     if has_member(@bytes, group.start, group.stride, row, at) { has_at<lanes>(words, word, at) }
   } by {
-    unfold has_member(@bytes, group.start, group.stride, row, at)
     word_has_bits(bytes, 8 * (at / 64 - word), at % 64)
-    prove 8 * (at / 64 - word) + at % 64 / 8 == at / 8 - 8 * word and at % 64 % 8 == at % 8
   }
 
   words

@@ -65,7 +65,6 @@ pub fn Book.craft(self, grid: Grid) -> Match? {
   }
 
   best = best_pattern(@index, grid)
-  proof unfold @index.patterns.wins(best, grid)
   if best == no_pattern { none } else { @index.patterns.made_by(best) }
 }
 

@@ -70,8 +70,6 @@ pub fn all_conflicts(patterns: Patterns) -> List<Conflict> {
   meetings = all_meetings(patterns, overlaps)
   var all = List.filled(meetings.size, Conflict { winner: 0, loser: 0, grid: Grid.new(0, 0) })
   all.parallel_chunks(min_batch_size, (start, edit chunk) => {
-    invariant every done in 0..start { is_real(all[done], patterns) }
-
     add_examples(patterns, overlaps, meetings[start..start + chunk.size], edit chunk)
   })
 
@@ -91,8 +89,6 @@ fn add_examples(
 
   var items = List<Item>()
   for at, edit conflict in conflicts {
-    invariant every done in 0..at { is_real(conflicts[done], patterns) }
-
     if meetings.get(at + 8) is some(later) { patterns.prefetch(later.rival) }
     conflict = with_example(patterns, overlaps, meetings[at], edit items)
   }
@@ -212,14 +208,7 @@ inline fn line_up(overlaps: Overlaps, slots: [Id], others: [Id], edit items: Lis
   claim numbering.take_in_place(others, items.map(item => numbering.id_of(item)))
 
   items.clear()
-  for slot, id in slots {
-    invariant items.size == slot
-    invariant every at, item in items {
-      numbering.takes(slots[at], item) and numbering.takes(others[at], item)
-    }
-
-    items.push(common_item(overlaps, id, others[slot]))
-  }
+  for slot, id in slots { items.push(common_item(overlaps, id, others[slot])) }
 }
 
 // Chooses an item for each slot that a slot of the other pattern takes too, and no two the same.
@@ -238,7 +227,6 @@ inline fn pair_off(overlaps: Overlaps, slots: [Id], others: [Id], edit items: Li
   spec partners = pairing.listed.map(other => other else 0)
   items.clear()
   for slot, other in pairing.listed {
-    invariant items.size == slot
     invariant every at, item in items {
       pairing.listed[at] is some(partner)
         and numbering.takes(slots[at], item)
@@ -340,14 +328,10 @@ fn Search.new(patterns: Patterns, overlaps: Overlaps) -> Search {
   by_size = Lists<PatternId>.grouped(patterns.shapes.count(), sized)
   prove every shape: Shape {
     every member in by_shape.list(shape) { has_shape(patterns, member.pattern, shape) }
-  } by {
-    group_has(members, shape)
   }
 
   prove every shape: Shape {
     every pattern in by_size.list(shape) { has_size_of(patterns, pattern, shape) }
-  } by {
-    group_has(sized, shape)
   }
 
   Search { patterns, overlaps, by_shape, by_size }
@@ -446,8 +430,6 @@ simd fn Search.sift_shaped(self, block: Block, edit columns: Columns<block_words
     wanted = [0; block_words]
     var kept = 0
     for at in 0..(if slot == 0 { block.end - 1 } else { probes.size }) {
-      invariant every probe in probes { has_shape(@patterns, probe.member.pattern, block.shape) }
-
       member = if slot == 0 { members[at] } else { probes[at].member }
       before = if slot == 0 { all_from(at + 1 - block.start) } else { probes[at].rivals }
       var rivals = columns.overlapping(@overlaps, @patterns.slots(member.pattern, size)[slot])

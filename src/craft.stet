@@ -44,7 +44,7 @@ inline fn best_in_frame(index: Index, frame: Frame, shape: Shape) -> PatternId? 
 
   if frame.filled.count_ones() == 1 {
     item = index.patterns.numbering.id_of(frame.items[frame.filled.trailing_zeros()])
-    prove ids_for(index, frame.item_list()) == [item] by { unfold bits_of(frame.filled) }
+    prove ids_for(index, frame.item_list()) == [item]
     prove every pattern: PatternId {
       index.patterns.matches(pattern, shape, [item]) == takes_alone(index.patterns, pattern, item)
     } by {
@@ -262,10 +262,6 @@ simd fn Search.fits_in_place(self, pattern: PatternId) -> Bool {
   proof slots_are_listed(@index.patterns, pattern)
   slots = @index.patterns.slots(pattern, @placed.items.size)
   for slot, id in slots {
-    invariant if @has_size_of(pattern) {
-      every done in 0..slot { numbering.has_member(slots[done], ids[done]) }
-    }
-
     if not @takes(id, slot) { return false }
   }
 
@@ -286,15 +282,9 @@ simd fn Search.fits_in_any_order(self, pattern: PatternId) -> Bool {
   proof if @has_size_of(pattern) {
     slots_are_listed(@index.patterns, pattern)
     if pairing is some(made) {
-      prove every held in made.item_of { held is not none }
       one_order_is_enough(numbering, slots, ids, made.item_of.map(held => held else 0))
     } else {
       unfold numbering.take_in_any_order(slots, ids)
-      prove every item_of: List<Size> {
-        if numbering.take_by(slots, ids, item_of) {
-          is_paired_by(item_of, (slot, at) => @takes(slots[slot], at))
-        }
-      }
     }
   }
 

@@ -104,13 +104,7 @@ pub fn Draft.add(edit self, made: Match, pattern: Pattern, edit ids: List<Id>) -
     :shapeless(ingredients) => {
       try @use_all(ingredients, edit ids)
       if ids.is_empty() { return none }
-      if ids.has(nothing) {
-        prove is_hopeless(@numbering.declared, pattern) by {
-          unfold is_hopeless(@numbering.declared, pattern)
-        }
-
-        return ()
-      }
+      if ids.has(nothing) { return () }
 
       shape = @shapes.add_shapeless(ids.size)
       @push(
@@ -123,11 +117,7 @@ pub fn Draft.add(edit self, made: Match, pattern: Pattern, edit ids: List<Id>) -
     }
     :shaped(rows) | :unmirrored(rows) => match try @use_rows(rows) {
       :empty => return none
-      :hopeless => {
-        prove is_hopeless(@numbering.declared, pattern) by {
-          unfold is_hopeless(@numbering.declared, pattern)
-        }
-      }
+      :hopeless => {}
       :small(picture) => @add_small(made, pattern, picture)
       :large => @add_large(made, pattern)
     }
@@ -153,7 +143,6 @@ inline fn Draft.use_all(edit self, ingredients: [Ingredient], edit ids: List<Id>
   ids.clear()
   for done, ingredient in ingredients {
     invariant @only_uses_more(old self) and ids.size == done
-    invariant every at, id in ids { @is_in_use(id, ingredients[at]) }
 
     ids.push(try @use(ingredient))
   }
@@ -173,7 +162,6 @@ inline fn Draft.use_rows(edit self, rows: [List<Ingredient?>]) -> Rows? {
 
   var picture = Picture {}, is_empty = true, is_hopeless = false, is_small = true
   for y, row in rows {
-    invariant @only_uses_more(old self)
     invariant if is_hopeless {
       has_unsupplied(@numbering.declared, rows)
     } else {
@@ -181,7 +169,6 @@ inline fn Draft.use_rows(edit self, rows: [List<Ingredient?>]) -> Rows? {
     }
 
     for x, cell in row {
-      invariant @only_uses_more(old self)
       invariant if is_hopeless {
         has_unsupplied(@numbering.declared, rows)
       } else {
@@ -227,11 +214,6 @@ inline fn Picture.flipped(self) -> Picture {
   ids = @ids
   filled =
     ((@filled & 0b001_001_001) << 2) | (@filled & 0b010_010_010) | ((@filled & 0b100_100_100) >> 2)
-  prove every y in 0..3 {
-    every x in 0..3 {
-      has_bit(filled, y * 3 + x) == has_bit(@filled, y * 3 + 2 - x)
-    }
-  } by bits
 
   Picture { ids: [ids[2], ids[1], ids[0], ids[5], ids[4], ids[3], ids[8], ids[7], ids[6]], filled }
 }

@@ -166,7 +166,6 @@ pub fn extent(grid: Grid) -> Mask {
     if grid.is_small() and has_bit(result, at) { grid.contains(frame_cell(at)) }
   }
 
-  proof if grid.is_small() { cases grid.width, grid.height }
   row = (1 << grid.width) - 1
   u16((row * 0b001_001_001) & ((1 << (frame_side * grid.height)) - 1))
 }
@@ -176,9 +175,6 @@ pub fn first_empty_cell(grid: Grid) -> Cell? {
 
   contents = grid.large else {
     empty = extent(grid) & ~grid.frame.filled
-    prove empty == 0
-      or (has_bit(extent(grid), empty.trailing_zeros())
-        and not has_bit(grid.frame.filled, empty.trailing_zeros()))
     return if empty == 0 { none } else { frame_cell(empty.trailing_zeros()) }
   }
 
@@ -260,8 +256,6 @@ fn occupied_in_frame(grid: Grid) -> (List<Cell>, List<Item>) {
 
   var cells = List<Cell>(), items = List<Item>()
   for y in 0..grid.height {
-    invariant cells.size == items.size and grid.is_listed_before(0, y, cells, items, cells.size)
-
     for x in 0..grid.width {
       invariant cells.size == items.size and grid.is_listed_before(x, y, cells, items, cells.size)
 

@@ -232,8 +232,6 @@ simd fn Query.run(self, edit sources: [Source], limit: Size) -> List<Hint> {
   }
 
   for at in 0..sources.size {
-    invariant @has_all(sources)
-
     if not @index.near.has_room(
       sources[at].cursor.shape,
       @placed.plain_count - Int(@may_leave_item(sources[at])),
@@ -260,9 +258,6 @@ simd fn Query.run(self, edit sources: [Source], limit: Size) -> List<Hint> {
     }
 
     while anchored.last() is some(pattern) and pattern <= best {
-      invariant @has_all(sources) and @is_good(list) and list.limit == limit
-      invariant every other in anchored { @index.patterns.is_start(other) }
-
       if not @offer_anchored(edit list, sources, pattern) { return list.hints }
       anchored.pop()
     }
@@ -290,8 +285,6 @@ inline fn Query.offer_up_to(
   }
 
   while source.next <= last {
-    invariant @has(source) and @keeps(list, old list)
-
     has_room = if source.relation is :shapeless {
       @offer_shapeless(edit list, source.next, source)
     } else {
@@ -372,8 +365,6 @@ inline fn Query.offer_anchored(
 
   shape = @index.patterns.shape(pattern)
   for source in sources {
-    invariant @keeps(list, old list)
-
     if source.cursor.shape != shape { continue }
     if source.relation is :shapeless { return @offer_shapeless(edit list, pattern, source) }
     if not @offer_shaped(edit list, pattern, source) { return false }
@@ -396,8 +387,6 @@ inline fn Query.anchored(self, sources: [Source]) -> List<PatternId> {
     invariant every other in found { @index.patterns.is_start(other) }
 
     @index.anchors.each_near(anchor, @cells.size, @placed.tally, tags, pattern => {
-      invariant every other in found { @index.patterns.is_start(other) }
-
       @index.patterns.prefetch(pattern)
       found.push(pattern)
     })
@@ -613,11 +602,7 @@ inline fn Query.leftovers(
     }
 
     slots_are_listed(patterns, pattern)
-    prove pairing.item_of.count(held => held is none) == Int(size >= item_count)
     if size >= item_count { is_the_only_gap(pairing.item_of, pairing.unmet else 0) }
-    prove every slot, held in pairing.item_of {
-      held is not some(item) or patterns.numbering.has_member(slots[slot], ids[item])
-    }
 
     prove step.mends(patterns, slots, ids, pairing.item_of)
     prove step.is_on(@grid, @cells)

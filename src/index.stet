@@ -200,7 +200,6 @@ fn best_alone(
     best = min(best, single[id])
   }
 
-  proof unfold is_best_alone(patterns, item, best)
   best
 }
 
@@ -310,7 +309,6 @@ inline fn Census.add(
   @tally.add(marks)
   repeats = replace(edit @counts[kind], @counts[kind] + u8(Int(@counts[kind] < max_repeats)))
   placed = Placed { item, kind, repeats }
-  prove every at in 0..earlier.size + 1 { (earlier + [placed])[..at] == earlier[..at] }
   placed
 }
 

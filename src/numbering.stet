@@ -115,8 +115,6 @@ pub proof fn one_order_is_enough(numbering: Numbering, slots: [Id], items: [Id],
   require numbering.take_by(slots, items, item_of), items.size <= 1 << 48
 
   claim numbering.take_in_any_order(slots, items)
-
-  unfold numbering.take_in_any_order(slots, items)
 }
 
 // Nothing has changed, except that more items may have ids.
@@ -137,15 +135,6 @@ pub fn Numbering.new(classes: Classes, direct_limit: Int) -> Numbering {
 
   var originals: List<Ingredient> = [:item(0)], ids = Map<Class, Id>()
   for class in declared_classes(classes) {
-    invariant originals.size > 0
-    invariant every known, id in ids {
-      if id == nothing {
-        not classes.can_supply(:class(known))
-      } else {
-        id < originals.size and originals[id] == :class(known)
-      }
-    }
-
     if classes.can_supply(:class(class)) {
       ids[class] = u32(originals.size)
       originals.push(:class(class))
@@ -216,15 +205,7 @@ fn Numbering.add_new_item(edit self, item: Item) -> Id {
 
   if @scattered.is_empty() and Int(item) < @direct_limit {
     id = @first_item + u32(item)
-    for number in Int(@direct_count)..Int(item) + 1 {
-      invariant @originals.size == @first_item + number
-      invariant every earlier, ingredient in old @originals { @originals[earlier] == ingredient }
-      invariant every earlier in 0..number {
-        @originals[@first_item + earlier] == :item(Item(u32(earlier)))
-      }
-
-      @originals.push(:item(Item(u32(number))))
-    }
+    for number in Int(@direct_count)..Int(item) + 1 { @originals.push(:item(Item(u32(number)))) }
 
     @direct_count = u32(item) + 1
     return id
@@ -285,9 +266,6 @@ fn Numbering.list_members(edit self, items: [Item]) {
   ids.reserve_exact(items.size)
   for at, item in items {
     invariant @extends(old self) and identical(@members, old @members) and ids.size == at
-    invariant every earlier in 0..at {
-      ids[earlier] == @id_of(items[earlier]) and ids[earlier] != nothing
-    }
 
     ids.push(@add_item(item))
   }
@@ -314,9 +292,6 @@ pub fn Numbering.accepted_as(self) -> Lists<Id> {
   for id in 0..@count() {
     invariant are_rising(entries)
       and every entry in entries { entry.1 < id and @has_member(entry.1, entry.0) }
-    invariant every done in 0..id {
-      every item in @members.list(done) { entries.has((item, u32(done))) }
-    }
 
     for at, item in @members.at(id) {
       invariant are_rising(entries)
@@ -332,11 +307,8 @@ pub fn Numbering.accepted_as(self) -> Lists<Id> {
   }
 
   lists = Lists<Id>.grouped(@count(), entries)
-  prove every item: Id { is_rising(lists.list(item)) } by { group_is_rising(entries, item) }
   prove every item: Id {
     every id: Id { lists.list(item).has(id) == entries.has((item, id)) }
-  } by {
-    group_has(entries, item)
   }
 
   lists

@@ -45,14 +45,11 @@ pub proof fn bits_are_these(word: u64, bits: [Int]) {
 
   claim bits_of(word) == bits
 
-  unfold bits_of(word)
   if word != 0 {
     without_lowest_bit(word)
     prove bits.has(word.trailing_zeros())
     prove bits[0] == word.trailing_zeros()
     bits_are_these(word & (word - 1), bits[1..])
-  } else {
-    prove bits.first() is none
   }
 }
 

@@ -214,6 +214,7 @@ fn Masks.make_room(edit self, start: Size, item_count: ProofOnly<Size>) -> Bool 
   var chains = Chains { start }, reached: u16 = 0
   var queue = [u8(start); mask_size], next = 0, end = 1
   while next < end {
+    // Nothing moves until a whole chain has been found, and every slot in the queue is on one.
     invariant identical(self, old self) and chains.start == start and 0 <= next <= end <= mask_size
     invariant chains.lead_back(self, end)
       and every at in 0..end { chains.reach(self, queue[at], end) }
@@ -226,10 +227,8 @@ fn Masks.make_room(edit self, start: Size, item_count: ProofOnly<Size>) -> Bool 
     slot = queue[next]
     next += 1
     for item in ones(@fitting[slot] & ~reached) {
-      invariant identical(self, old self) and chains.start == start and next <= end <= mask_size
       invariant chains.lead_back(self, end)
         and every at in 0..end { chains.reach(self, queue[at], end) }
-      invariant chains.reach(self, slot, end)
       invariant every k in 0..64 {
         if has_bit(_rest.rest, k) { has_bit(@fitting[slot], k) and not has_bit(reached, k) }
       }
@@ -239,10 +238,6 @@ fn Masks.make_room(edit self, start: Size, item_count: ProofOnly<Size>) -> Bool 
           and (chains.order[k] > 0)
             == (has_bit(reached, k) or (has_bit(@fitting[slot], k) and not has_bit(_rest.rest, k)))
       }
-
-      invariant chains.are_queued(self, queue, end)
-        and @are_reached(queue, next - 1, reached)
-        and queue[next - 1] == slot
 
       chains.wanted_by[item] = slot
       chains.order = proof_only(chains.order.with_item_at(item, end))
@@ -288,8 +283,6 @@ inline fn Masks.shift_chain(
     invariant chains.order[moved] > 0
       and chains.order[moved] <= chains.order[free_item]
       and @fitting == old @fitting
-    invariant @item_of.count(item => item is not none)
-      == (old @item_of).count(item => item is not none)
     invariant every slot, held in @item_of {
       (held is none) == ((old @item_of)[slot] is none)
         and (held == (old @item_of)[slot]

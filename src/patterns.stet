@@ -106,7 +106,6 @@ fn draft_of(recipes: [Recipe], by_rank: [Match], classes: Classes) -> Draft? {
 
   var draft = Draft.new(classes, recipes.size), scratch = List<Id>()
   for rank, made in by_rank {
-    invariant identical(draft.numbering.declared, classes)
     invariant are_true(draft.records.all, recipes) and are_in_order(draft.records.all, recipes)
     invariant every pattern: PatternId {
       if draft.records.all.get(pattern) is some(record) {
@@ -125,7 +124,6 @@ fn draft_of(recipes: [Recipe], by_rank: [Match], classes: Classes) -> Draft? {
     try draft.add(made, recipes[made.recipe].pattern, edit scratch)
   }
 
-  proof unfold are_compiled(draft.records.all, recipes, classes)
   draft
 }
 

@@ -106,10 +106,6 @@ pub fn Profiles.new(numbering: Numbering, kinds: Kinds, accepted_as: Lists<Id>) 
     records.extend(record)
   }
 
-  prove every item, other in all { other.size >= header_size } by {
-    unfold describes(other, numbering, kinds, u32(item))
-  }
-
   records.grow_by(class_lanes, nothing)
   records.shrink_to_fit()
   Profiles {
@@ -139,8 +135,6 @@ fn write_record(
     id == item or (id < numbering.first_item and numbering.first_item <= item < numbering.count())
   }
 
-  prove accepted_as.size == 0 or accepted_as.has(item)
-  prove accepted_as.size == 0 or accepted_as[accepted_as.size - 1] == item
   summary = summary_of(kinds, item, classes)
   record.clear()
   record.grow_by(header_size, 0)
@@ -149,7 +143,6 @@ fn write_record(
   rare_count = u32(record.size - header_size + Int(not kinds.is_common[item]))
   push_classes(edit record, kinds, item, classes, are_rare: false)
   spec listed = record[header_size..]
-  prove listed[..rare.size] == rare and rare.size == max(rare_count - 1, 0)
   prove are_classes_of(listed, rare.size, numbering, kinds, item)
   record[..header_size].copy_from([
     u32.wrap(summary),
@@ -157,10 +150,6 @@ fn write_record(
     rare_count,
     u32(record.size - header_size),
   ])
-
-  prove record[header_size..] == listed
-  prove ((u64(record[1]) << 32) | record[0]) == summary
-  proof unfold describes(record, numbering, kinds, item)
 }
 
 inline fn summary_of(kinds: Kinds, item: Id, classes: [Id]) -> u64 {
@@ -172,10 +161,9 @@ inline fn summary_of(kinds: Kinds, item: Id, classes: [Id]) -> u64 {
 
   var summary = u64(kinds.of_item[item]) << mark_count
   if kinds.is_common[item] { summary = with_mark(summary, kinds.marks[item]) }
-  for at, class in classes {
+  for class in classes {
     invariant (summary >> mark_count) == kinds.kind_of(item)
       and (kinds.is_rare(item) or has_bit(summary, kinds.mark_of(item)))
-    invariant every earlier in classes[..at] { has_bit(summary, kinds.mark_of(earlier)) }
 
     summary = with_mark(summary, kinds.marks[class])
   }
@@ -208,21 +196,9 @@ inline fn push_classes(
       == (classes.has(id) and are_rare == (kinds.is_rare(item) and kinds.is_rare(id)))
   }
 
-  spec var added = List<u32>()
-  for at, class in classes {
-    invariant record == old record + added and is_rising(added)
-    invariant every id: Id {
-      added.has(id)
-        == (classes[..at].has(id) and are_rare == (kinds.is_rare(item) and kinds.is_rare(id)))
-    }
-
-    if are_rare != (kinds.is_common[item] or kinds.is_common[class]) {
-      record.push(class)
-      spec added = added + [class]
-    }
+  for class in classes {
+    if are_rare != (kinds.is_common[item] or kinds.is_common[class]) { record.push(class) }
   }
-
-  prove record[start..] == added
 }
 
 // The profile is the one that `of` returns for an item's id.
@@ -248,11 +224,9 @@ pub inline fn Profiles.summary(self, item: Profile) -> (Kind, u64) {
     if @has(item) and @numbering.has_member(id, item.id) { has_bit(result.1, @kinds.mark_of(id)) }
   }
 
-  proof if @has(item) { unfold describes(@all[item.id], @numbering, @kinds, item.id) }
   head = @head(item)
   summary = (u64(head[1]) << 32) | head[0]
   marks = summary & ((1 << mark_count) - 1)
-  prove every k in 0..mark_count { has_bit(marks, k) == has_bit(summary, k) }
   (u8(summary >> mark_count), with_mark(marks, rare_mark(item.id)))
 }
 
@@ -261,7 +235,6 @@ pub inline fn Profiles.rare_count(self, item: Profile) -> u32 {
     result == @rare_of(item).size + 1 or (result == 0 and not @kinds.is_rare(item.id))
   }
 
-  proof if @has(item) { unfold describes(@all[item.id], @numbering, @kinds, item.id) }
   @head(item)[2]
 }
 
@@ -287,8 +260,6 @@ pub spec fn Profiles.rare_of(self, item: Profile) -> [Id] {
 pub inline fn Profiles.rare_classes(self, item: Profile) -> [Id] {
   claim if @has(item) { result == @rare_of(item) }
 
-  proof if @has(item) { unfold describes(@all[item.id], @numbering, @kinds, item.id) }
-  proof unfold @rare_of(item)
   @records[Int(item.start) + header_size..][..max(Int(@rare_count(item)) - 1, 0)]
 }
 
@@ -297,8 +268,6 @@ pub inline fn Profiles.first_classes(self, item: Profile) -> [Id] {
   claim result.size == class_lanes
   claim every at, class in @rare_of(item) { at >= class_lanes or result[at] == class }
 
-  proof if @has(item) { unfold describes(@all[item.id], @numbering, @kinds, item.id) }
-  proof unfold @rare_of(item)
   @head(item)[header_size..]
 }
 
@@ -326,11 +295,6 @@ pub inline fn Profiles.accepts(self, id: Id, item: Profile) -> Bool {
 
   prove (found.trailing_zeros() < class_count)
     == any lane in 0..class_count { has_bit(found, lane) }
-  prove if @has(item) {
-    every lane in 0..class_count {
-      head[header_size + lane] == @all[item.id][header_size..][lane]
-    }
-  }
 
   (found.trailing_zeros() < class_count) | (id == item.id)
 }
@@ -343,12 +307,8 @@ fn Profiles.search(self, id: Id, item: Profile) -> Bool {
   claim terminates
 
   proof unfold describes(@all[item.id], @numbering, @kinds, item.id)
-  proof unfold @rare_of(item)
-  prove @records[item.start + 2] == @all[item.id][2]
-    and @records[item.start + 3] == @all[item.id][3]
   if id >= @first_item { return id == item.id }
   rare = @rare_classes(item)
   others = @records[Int(item.start) + header_size..][rare.size..@head(item)[3]]
-  prove if @has(item) { others == @all[item.id][header_size..][rare.size..] }
   has_sorted(rare, id) or has_sorted(others, id)
 }

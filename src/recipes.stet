@@ -62,8 +62,6 @@ fn layout(rows: [List<Ingredient?>], is_mirrored: Bool) -> Layout {
 
   var cells = List<Cell>(), ingredients = List<Ingredient>()
   for y, row in rows {
-    invariant are_listed(rows, is_mirrored, Place { x: -(1 << 60), y }, cells, ingredients)
-
     for step in 0..row.size {
       invariant are_listed(
         rows,
@@ -81,7 +79,6 @@ fn layout(rows: [List<Ingredient?>], is_mirrored: Bool) -> Layout {
   }
 
   pushed = pushed_to_corner(cells)
-  proof any_corner_will_do(rows, is_mirrored, Place { x: 0, y: 0 }, cells, ingredients)
   proof layout_can_move(rows, is_mirrored, cells, pushed, ingredients)
   Layout { cells: pushed, ingredients }
 }

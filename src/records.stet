@@ -89,12 +89,6 @@ pub fn Records.push(edit self, made: Match, shape: Shape, slots: [Id], way: Proo
   @words.extend([u32(made.recipe), u32(made.product), shape])
   @words.extend(slots)
   @all = proof_only(@all.with_entry(pattern, Record { made, shape, slots, way }))
-  prove every earlier: PatternId {
-    if (old @all).get(earlier) is some(record) {
-      @words[earlier + header_size..end_of(earlier, record)]
-        == (old @words)[earlier + header_size..end_of(earlier, record)]
-    }
-  }
 }
 
 // Sorts a shapeless pattern's slots by their keys.
@@ -108,12 +102,6 @@ pub fn Records.sort_slots(edit self, pattern: PatternId, size: Size, keys: [Int]
   start = Int(pattern) + header_size
   @words[start..start + size].sort_by(id => keys[id])
   prove is_permutation(@words[start..start + size], (old @words)[start..start + size])
-  prove every other: PatternId {
-    if other != pattern and @all.get(other) is some(record) {
-      @words[other + header_size..end_of(other, record)]
-        == (old @words)[other + header_size..end_of(other, record)]
-    }
-  }
 }
 
 pub fn Records.shrink_to_fit(edit self) {

@@ -251,11 +251,6 @@ fn missing_cell(whole: [Cell], slot: Size, rest: [Cell]) -> Cell? {
 
   first = whole[skipping(slot, 0)]
   for at in 1..rest.size {
-    invariant every done in 0..at {
-      whole.without(slot)[done].x - first.x == rest[done].x - rest[0].x
-        and whole.without(slot)[done].y - first.y == rest[done].y - rest[0].y
-    }
-
     if offset(first, whole[skipping(slot, at)]) != offset(rest[0], rest[at]) { return none }
   }
 
@@ -285,11 +280,7 @@ fn hash(cells: [Cell]) -> u64 {
   claim result == hash_of(cells)
 
   var sum: u64 = 0
-  for at, cell in cells {
-    invariant sum == hash_of(cells[..at])
-
-    sum = sum +% hash_term(cells[0], cell)
-  }
+  for cell in cells { sum = sum +% hash_term(cells[0], cell) }
 
   sum
 }

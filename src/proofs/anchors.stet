@@ -26,22 +26,11 @@ proof fn entries_are_kept(lists: Lists<u64>, entries: [(u32, u64)]) {
     any entry in entries { entry.1 == item }
   }
 
-  prove every entry in entries {
-    any at in lists.starts[entry.0]..lists.starts[entry.0 + 1] { lists.items[at] == entry.1 }
-  } by {
-    group_has(entries, entry.0)
-    unfold lists.list(entry.0)
-    prove lists.list(entry.0).has(entry.1)
-  }
-
   prove every number in 0..lists.count() + 1 {
     every at in 0..lists.starts[number] {
       any entry in entries { entry.1 == lists.items[at] }
     }
   } by {
     group_has(entries, number - 1)
-    unfold lists.list(number - 1)
-    prove at < lists.starts[number - 1]
-      or lists.list(number - 1)[at - lists.starts[number - 1]] == lists.items[at]
   }
 }

@@ -92,6 +92,4 @@ proof fn word_has_bits(bytes: [u8], start: Int, bit: Int) {
   require 0 <= start, start + 8 <= bytes.size, bytes.size <= 64, 0 <= bit < 64
 
   claim has_bit(bytes.load_le64(start), bit) == has_bit(bytes[start + bit / 8], bit % 8)
-
-  cases bit / 8
 }

@@ -70,6 +70,8 @@ pub proof fn match_is_offered(
     (index.patterns.numbering, index.patterns.slots_of(pattern), ids_of(placed.items))
   if index.patterns.shapes.is_free(index.patterns.shape_of(pattern)) {
     unfold numbering.take_in_any_order(slots, ids)
+
+    // Any pairing will do, and needn't be the one that the search would find.
     prove every item_of: List<Size> {
       if numbering.take_by(slots, ids, item_of) {
         is_in_bitsets(index, placed, pattern) or is_on_anchor(index, placed, shapes, pattern)
@@ -122,7 +124,6 @@ proof fn pairing_is_offered(
     }
 
     prove any id in slots { index.anchors.has(pattern, id) and placed.anchors.has(id) }
-    prove is_on_anchor(index, placed, shapes, pattern)
   }
 }
 
@@ -142,13 +143,6 @@ proof fn never_misses(kinds: Kinds, slots: [Id], items: [Placed]) {
   require slots.size == items.size, every slot, id in slots { kinds.takes(id, items[slot].kind) }
 
   claim is_candidate(kinds, slots, false, rows_for(items, false))
-
-  prove every at, row in rows_for(items, false) { is_in_row(kinds, slots, false, row) } by {
-    unfold is_in_row(kinds, slots, false, row)
-    prove kinds.taken_by.list(slots[at]).has(items[at].kind)
-  }
-
-  unfold is_candidate(kinds, slots, false, rows_for(items, false))
 }
 
 // There are slots for all the items of a kind. Without the last slot, only its own item lacks one.
@@ -162,7 +156,6 @@ proof fn kinds_have_room(kinds: Kinds, slots: [Id], items: [Placed], item_of: [S
 
   paired = item_of.map(at => items.get(at) else Placed {})
   is_reordered(items, item_of)
-  prove kind_count(paired, kind) == kind_count(items, kind)
   prove every size in 0..slots.size + 1 {
     kind_count(paired[..size], kind) <= slots[..size].count(id => kinds.takes(id, kind))
   }
@@ -178,14 +171,10 @@ proof fn is_reordered(items: [Placed], item_of: [Size]) {
 
   positions: [Size] = range_list(0, items.size)
   prove every at in 0..items.size { item_of[inverse(item_of)[at]] == at }
-  prove every at in item_of { item_of.count_of(at) == 1 }
-  prove every at in positions { positions.count_of(at) == 1 }
   prove every at in item_of { positions[at] == at }
   prove every at in item_of + positions { item_of.has(at) and positions.has(at) }
-  prove every at in item_of + positions { item_of.count_of(at) == positions.count_of(at) }
-  prove is_permutation(item_of, positions) by { unfold is_permutation(item_of, positions) }
+  prove is_permutation(item_of, positions)
   permutation_map(item_of, positions, at => items.get(at) else Placed {})
-  prove positions.map(at => items.get(at) else Placed {}) == items
 }
 
 // Only the last item of the wildcard's kind can find its row without the pattern.

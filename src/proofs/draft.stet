@@ -120,7 +120,6 @@ proof fn picture_is_a_way(
   }
 
   prove lays_out_at(rows, is_mirrored, corner_of(is_mirrored), way.cells, way.ingredients)
-  any_corner_will_do(rows, is_mirrored, corner_of(is_mirrored), way.cells, way.ingredients)
 }
 
 spec fn rows_of(pattern: Pattern) -> [List<Ingredient?>] {

@@ -178,7 +178,4 @@ proof fn is_the_only_gap(item_of: [Size?], gap: Size) {
   require item_of.count(held => held is none) == 1, item_of.get(gap) is some(none)
 
   claim every slot, held in item_of { slot == gap or held is not none }
-
-  prove item_of.with_item_at(gap, some(0)).count(held => held is none) == 0
-  prove every slot in 0..item_of.size { item_of.with_item_at(gap, some(0))[slot] is not none }
 }

@@ -55,9 +55,8 @@ proof fn fill_one<T: Exact>(
       number,
     )
 
-  counts_add_up(entries, max(number, entries[at].0) + 1)
-  prove identical(entries[at..], [entries[at]] + entries[at + 1..])
   prove identical(entries[..at + 1], entries[..at] + [entries[at]])
+
   cases number < entries[at].0, number > entries[at].0
 }
 

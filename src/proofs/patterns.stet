@@ -36,8 +36,6 @@ proof fn way_takes_if_matched(
     every at, item in items {
       numbering.has_member(id, ids[at]) == numbering.takes(id, item)
     }
-  } by {
-    member_is_taken(numbering, id, item)
   }
 
   if record.way.is_shapeless {
@@ -50,17 +48,8 @@ proof fn way_takes_if_matched(
       numbering.take_by(slots, ids, item_of) == gives_by(classes, wanted, items, item_of)
     }
 
-    prove numbering.take_in_any_order(slots, ids) == gives_each(classes, wanted, items) by {
-      unfold numbering.take_in_any_order(slots, ids)
-      unfold gives_each(classes, wanted, items)
-    }
-
     if gives_each(classes, wanted, items) {
       any_order_will_do(classes, record.way.ingredients, wanted, items)
-    }
-
-    if gives_each(classes, record.way.ingredients, items) {
-      any_order_will_do(classes, wanted, record.way.ingredients, items)
     }
   } else {
     prove same_shape(record.way.cells, cells) == patterns.shapes.is_shape_of(record.shape, cells)
@@ -126,7 +115,6 @@ proof fn accepted_has_match(
 
   (all, classes, declared) =
     (patterns.records.all, patterns.numbering.declared, patterns.recipes[recipe].pattern)
-  unfold are_compiled(all, patterns.recipes, classes)
   if is_hopeless(classes, declared) { hopeless_accepts_nothing(classes, declared, grid) }
   prove every a: PatternId {
     every b: PatternId {
@@ -163,7 +151,6 @@ pub proof fn first_match_wins(
 
   claim patterns.wins(first, grid)
 
-  unfold patterns.wins(first, grid)
   winner = patterns.recipe_of(first)
   if first != no_pattern {
     match_is_accepted(patterns, first, shape, grid, cells, items, ids)
@@ -175,6 +162,8 @@ pub proof fn first_match_wins(
     }
   } by {
     accepted_has_match(patterns, other, shape, grid, cells, items, ids)
+
+    // That match comes no earlier than the first one, and the patterns are in order of rank.
     prove every pattern: PatternId {
       if patterns.matches(pattern, shape, ids) {
         first != no_pattern
@@ -192,8 +181,6 @@ pub proof fn has_its_product(patterns: Patterns, pattern: PatternId) {
     patterns.recipes.get(record.made.recipe) is some(recipe)
       and recipe.product == record.made.product
   }
-
-  unfold are_compiled(patterns.records.all, patterns.recipes, patterns.numbering.declared)
 }
 
 pub proof fn lower_is_no_worse(patterns: Patterns, low: PatternId, high: PatternId) {
@@ -202,6 +189,4 @@ pub proof fn lower_is_no_worse(patterns: Patterns, low: PatternId, high: Pattern
   (better, worse) = (patterns.recipe_of(low), patterns.recipe_of(high))
 
   claim better == worse or outranks(patterns.recipes, better, worse)
-
-  unfold are_compiled(patterns.records.all, patterns.recipes, patterns.numbering.declared)
 }

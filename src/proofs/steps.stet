@@ -99,15 +99,7 @@ proof fn step_keeps_lists(step: Step, grid: Grid, after: Grid, cells: [Cell], it
   claim after.holds(new_cells, new_items) and in_reading_order(new_cells)
 
   holds_everywhere(grid, cells, items)
-  prove in_reading_order(new_cells)
-  prove every at, cell in new_cells { step.puts_at(at) == (cell == step.cell) }
-  prove every at, cell in new_cells { held_at(after, place_of(cell)) == new_items[at] }
-  prove every at, cell in new_cells { after.at(cell.x, cell.y) == new_items[at] }
-  prove every at, cell in cells {
-    cell == step.cell or new_cells[if at < step.at { at } else { at + step.growth() }] == cell
-  }
 
-  prove step.change is :remove or new_cells[step.at] == step.cell
   prove every y in 0..after.height {
     every x in 0..after.width {
       after.at(x, y) is none or any cell in new_cells { cell.x == x and cell.y == y }
@@ -226,15 +218,6 @@ pub proof fn mended_pairing_works(
       ids.size,
     )
   )
-  prove every slot, at in moved {
-    at < moved.size
-      and if step.puts_at(at) {
-        item_of[slot] is none
-      } else {
-        item_of[slot] is some(before) and before == step.source_of(at)
-      }
-  }
 
-  prove is_shuffle(moved)
   step_works(step, hint, patterns, pattern, grid, cells, items, ids, moved)
 }

@@ -89,7 +89,6 @@ pub proof fn layout_can_move(
 
   claim lays_out(rows, is_mirrored, to, ingredients)
 
-  unfold lays_out(rows, is_mirrored, from, ingredients)
   across = if to.size > 0 { to[0].x - from[0].x } else { 0 }
   down = if to.size > 0 { to[0].y - from[0].y } else { 0 }
   prove every corner: Place {
@@ -103,13 +102,7 @@ pub proof fn layout_can_move(
         == wanted_at(rows, is_mirrored, corner, shifted(place, -across, -down))
     }
 
-    prove every at, cell in to {
-      shifted(place_of(cell), -across, -down) == place_of(from[at])
-    }
-
-    prove in_reading_order(to)
     prove lays_out_at(rows, is_mirrored, moved, to, ingredients)
-    any_corner_will_do(rows, is_mirrored, moved, to, ingredients)
   }
 }
 
@@ -129,13 +122,7 @@ pub proof fn same_places(a: [Cell], b: [Cell], across: Int, down: Int) {
   claim a.size == b.size
     and every at, from in a { b[at].x == from.x + across and b[at].y == from.y + down }
 
-  if a.size > 0 {
-    (last_a, last_b) = (a[a.size - 1], b[b.size - 1])
-    prove last_b.x == last_a.x + across and last_b.y == last_a.y + down
-    same_places(a[..a.size - 1], b[..b.size - 1], across, down)
-  } else {
-    prove b.first() is none
-  }
+  if a.size > 0 { same_places(a[..a.size - 1], b[..b.size - 1], across, down) }
 }
 
 // A grid's list, in terms of places.
@@ -165,11 +152,6 @@ proof fn layout_lies_on(
   layout_can_move(rows, is_mirrored, way.cells, cells, way.ingredients)
   holds_everywhere(grid, cells, items)
   unfold lays_out(rows, is_mirrored, cells, way.ingredients)
-  prove every corner: Place {
-    if lays_out_at(rows, is_mirrored, corner, cells, way.ingredients) {
-      lies_at(classes, rows, is_mirrored, corner, grid)
-    }
-  }
 }
 
 proof fn layout_takes(
@@ -188,7 +170,6 @@ proof fn layout_takes(
 
   claim way.takes(classes, cells, items)
 
-  unfold lays_out(rows, is_mirrored, way.cells, way.ingredients)
   prove every own: Place {
     every corner: Place {
       if lays_out_at(rows, is_mirrored, own, way.cells, way.ingredients)
@@ -220,18 +201,9 @@ proof fn layout_takes_at(
   claim way.takes(classes, cells, items)
 
   (across, down) = (corner.x - own.x, corner.y - own.y)
-  holds_everywhere(grid, cells, items)
   prove every at, cell in way.cells {
     wanted_at(rows, is_mirrored, corner, shifted(place_of(cell), across, down))
       == way.ingredients[at]
-  }
-
-  prove every at, cell in way.cells {
-    will_do(classes, way.ingredients[at], held_at(grid, shifted(place_of(cell), across, down)))
-  }
-
-  prove every cell in cells {
-    wanted_at(rows, is_mirrored, corner, place_of(cell)) is not none
   }
 
   prove every cell in cells {
@@ -239,9 +211,6 @@ proof fn layout_takes_at(
   }
 
   same_places(way.cells, cells, across, down)
-  prove every at, cell in cells {
-    place_of(cell) == shifted(place_of(way.cells[at]), across, down)
-  }
 }
 
 // Where each of the first list's ingredients is in the second.
@@ -268,7 +237,6 @@ pub proof fn any_order_will_do(classes: Classes, a: [Ingredient], b: [Ingredient
 
   claim gives_each(classes, a, items)
 
-  unfold gives_each(classes, b, items)
   prove every item_of: List<Size> {
     if gives_by(classes, b, items, item_of) { gives_each(classes, a, items) }
   } by {
@@ -280,8 +248,6 @@ proof fn is_paired_by(classes: Classes, ingredients: [Ingredient], items: [Item]
   require gives_by(classes, ingredients, items, item_of), items.size <= 1 << 48
 
   claim gives_each(classes, ingredients, items)
-
-  unfold gives_each(classes, ingredients, items)
 }
 
 // If one of a recipe's ways takes the grid's items, the recipe accepts the grid.
@@ -302,8 +268,6 @@ pub proof fn way_is_enough(
 
   claim accepts(classes, pattern, grid)
 
-  unfold way.is_of(pattern, is_mirrored)
-  unfold accepts(classes, pattern, grid)
   if pattern is :shapeless(ingredients) {
     any_order_will_do(classes, ingredients, way.ingredients, items)
   }
@@ -329,9 +293,6 @@ pub proof fn some_way_takes(
 
   claim straight.takes(classes, cells, items) or mirrored.takes(classes, cells, items)
 
-  unfold straight.is_of(pattern, false)
-  unfold mirrored.is_of(pattern, pattern is :shaped(_))
-  unfold accepts(classes, pattern, grid)
   if pattern is :shapeless(ingredients) {
     prove every other_cells: List<Cell> {
       every other_items: List<Item> {
@@ -340,8 +301,6 @@ pub proof fn some_way_takes(
         }
       }
     } by {
-      holds_everywhere(grid, cells, items)
-      holds_everywhere(grid, other_cells, other_items)
       same_places(cells, other_cells, 0, 0)
     }
 
@@ -378,14 +337,6 @@ pub proof fn hopeless_accepts_nothing(classes: Classes, pattern: Pattern, grid: 
   require is_hopeless(classes, pattern)
 
   claim not accepts(classes, pattern, grid)
-
-  unfold is_hopeless(classes, pattern)
-  unfold accepts(classes, pattern, grid)
-  if pattern is :shapeless(ingredients) {
-    prove every items: List<Item> { not gives_each(classes, ingredients, items) } by {
-      unfold gives_each(classes, ingredients, items)
-    }
-  }
 
   if pattern is :shaped(rows) | :unmirrored(rows) {
     prove every y, row in rows {
