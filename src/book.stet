@@ -9,7 +9,7 @@ import ./ingredients { Class, Classes }
 import ./patterns { Patterns, is_ranking }
 import ./records { no_pattern }
 import ./recipes { Match, Recipe }
-import ./rules { accepts, can_follow, follows, outranks }
+import ./rules { accepts, asks_for, asks_for_nothing, can_follow, follows, outranks }
 
 // Why recipes were refused. The Size is the faulty recipe's position in the list.
 pub type Problem = no_ingredients(Size) | unknown_class(Size, Class)
@@ -38,6 +38,14 @@ pub spec fn Book.accepts(self, recipe: Int, grid: Grid) -> Bool {
 pub fn Book.new(recipes: [Recipe], classes: Classes = Classes.new()) -> Book fails Problem {
   claim if succeeds {
     result.recipes() == recipes and identical(result.classes(), classes)
+  }
+
+  // Recipes are only refused for a fault that's really there.
+  claim if fails :no_ingredients(at) { at < recipes.size and asks_for_nothing(recipes[at].pattern) }
+  claim if fails :unknown_class(at, class) {
+    at < recipes.size
+      and asks_for(recipes[at].pattern, :class(class))
+      and not classes.is_declared(class)
   }
 
   patterns = Patterns.new(recipes, ranked(recipes), classes) else {
@@ -107,6 +115,11 @@ pub fn Book.each_conflict<E>(self, visit: fn(Conflict) fails E) fails E {
 // A recipe with no ingredients would make something from nothing, and one with a mistyped class
 // would silently never match.
 fn check_recipe(recipe: Recipe, position: Size, classes: Classes) fails Problem {
+  claim if fails :no_ingredients(at) { at == position and asks_for_nothing(recipe.pattern) }
+  claim if fails :unknown_class(at, class) {
+    at == position and asks_for(recipe.pattern, :class(class)) and not classes.is_declared(class)
+  }
+
   ingredients = recipe.pattern.ingredients()
   if ingredients.is_empty() { fail :no_ingredients(position) }
   for ingredient in ingredients {

@@ -101,12 +101,33 @@ pub fn Grid.new(width: Size, height: Size) -> Grid {
 
 // Returns a grid that's as wide as the longest row. Shorter rows end in empty cells.
 pub fn Grid.of_rows(rows: [List<Item?>]) -> Grid {
-  var grid = Grid.new(rows.map(row => row.size).max() else 0, rows.size)
+  claim result.height == rows.size and every row in rows { row.size <= result.width }
+  claim result.width == 0 or any row in rows { row.size == result.width }
+  claim result.shows_before(0, rows.size, rows)
+
+  width = rows.map(row => row.size).max() else 0
+  var grid = Grid.new(width, rows.size)
   for y, row in rows {
-    for x, item in row { grid.set(Cell { x, y }, item) }
+    invariant grid.width == width and grid.height == rows.size and grid.shows_before(0, y, rows)
+
+    for x, item in row {
+      invariant grid.width == width and grid.height == rows.size and grid.shows_before(x, y, rows)
+
+      grid.set(Cell { x, y }, item)
+    }
   }
 
   grid
+}
+
+// The cells before this one, in reading order, have what the rows say. The rest are empty.
+pub spec fn Grid.shows_before(self, end_x: Int, end_y: Int, rows: [List<Item?>]) -> Bool {
+  every y in 0..min(@height, rows.size) {
+    every x in 0..@width {
+      is_done = y < end_y or (y == end_y and x < end_x)
+      @at(x, y) == if is_done and x < rows[y].size { rows[y][x] } else { none }
+    }
+  }
 }
 
 pub fn Grid.contains(self, cell: Cell) -> Bool { 0 <= cell.x < @width and 0 <= cell.y < @height }

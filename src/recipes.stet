@@ -2,7 +2,7 @@
 
 import ./grid { Cell, Item, in_reading_order, same_shape }
 import ./ingredients { Ingredient }
-import ./rules { Place, wanted_at }
+import ./rules { Place, asks_for, wanted_at }
 import ./proofs/ways { any_corner_will_do, layout_can_move, lays_out, place_of }
 
 pub type Pattern =
@@ -26,6 +26,8 @@ pub data Layout { cells: List<Cell>, ingredients: List<Ingredient> }
 
 // Returns an ingredient for each item that the pattern uses up, in reading order.
 pub fn Pattern.ingredients(self) -> List<Ingredient> {
+  claim every ingredient: Ingredient { result.has(ingredient) == asks_for(self, ingredient) }
+
   match self {
     :shaped(rows) | :unmirrored(rows) => rows.flatten().filter_map(cell => cell)
     :shapeless(ingredients) => ingredients

@@ -119,3 +119,14 @@ pub spec fn outranks(recipes: [Recipe], a: Int, b: Int) -> Bool {
     and (recipes[a].priority > recipes[b].priority
       or (recipes[a].priority == recipes[b].priority and a < b))
 }
+
+pub spec fn asks_for(pattern: Pattern, ingredient: Ingredient) -> Bool {
+  match pattern {
+    :shaped(rows) | :unmirrored(rows) => any row in rows { row.has(ingredient) }
+    :shapeless(ingredients) => ingredients.has(ingredient)
+  }
+}
+
+pub spec fn asks_for_nothing(pattern: Pattern) -> Bool {
+  every ingredient: Ingredient { not asks_for(pattern, ingredient) }
+}
