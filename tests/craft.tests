@@ -81,6 +81,13 @@ test "a faulty recipe is refused by its position" {
   expect "{crafting.Problem.unknown_class(2, 5)}" == "recipe 2 uses class 5, which wasn't declared"
 }
 
+test "of several faulty recipes, the first in the list is named, whatever its priority" {
+  expect Book.new([
+    Recipe { product: 0, pattern: :shapeless([:class(5)]), priority: each(-1, 0, 1) },
+    Recipe { product: 0, pattern: :shapeless([]) },
+  ]) fails :unknown_class(0, 5)
+}
+
 test "a book may be empty" { expect Book.new([]).craft(grid(each("", "..", "o"))) is none }
 
 test "crafting agrees with the plain matcher" (seed: u32) {

@@ -200,6 +200,11 @@ pub fn Judge.check_conflicts(self, conflicts: [Conflict]) {
     expect (Int(conflict.winner), Int(conflict.loser)) == expected.get(at)
     held = picture_of(conflict.grid)
     expect @accepts_picture(conflict.winner, held) and @accepts_picture(conflict.loser, held)
+
+    // The example has no empty margin.
+    (xs, ys) = (held.keys().map(cell => cell.x), held.keys().map(cell => cell.y))
+    expect xs.min() == 0 and xs.max() == conflict.grid.width - 1
+    expect ys.min() == 0 and ys.max() == conflict.grid.height - 1
   }
 
   expect expected.get(conflicts.size) is none
