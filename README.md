@@ -76,9 +76,34 @@ Other books are slower:
 - Conflicts take seconds or more if thousands of shapeless recipes each have a class of all items, since the bitsets then rule out few of them.
 
 ## What's proved
-These hold for every call that returns:
-- Recipes are ranked by priority, and then by their order in the list. That a search returns the best-ranked match is only tested.
-- When a shapeless recipe or its grid has more than 16 ingredients or items, the matcher that pairs them gives no item to two ingredients, and gives each only to one that passed the test of fitting. That test, and that the pairing is as large as possible, are only tested. Smaller recipes, which include all for a 3 by 3 grid, use a faster matcher. It isn't proved, and is tested to make the same pairs.
-- `Classes.common_item` returns an item that does for both ingredients, and finds one whenever there is one. A conflict's example is made by a faster version, which is only tested to choose the same item.
+These hold for every book and every grid, of any size, in each call that returns. They're claims on the calls themselves (src/book.stet, src/grid.stet and proved.stet), so they cover the tuned code that those run.
+- **The product is right.** `craft` returns a product exactly when some recipe accepts the grid. It's that of the recipe with the highest priority among those that do, and then the earliest.
+- **One item never satisfies two ingredients,** in a product, a hint or a conflict's grid. A shapeless recipe accepts a grid only if each ingredient has an item of its own that will do, with none left over. If there's such a pairing, `craft` finds it. That goes both for the bit masks that pair up to 16 ingredients, and for the matcher of larger recipes.
+- **Moving an arrangement never changes its product,** within one grid or onto a grid of another size.
+- **Every hint works.** Its cell is on the grid, and is empty just if the hint adds an item. After the change, with any item that will do, the hint's recipe accepts the grid. The product is that recipe's, and there are no more hints than the limit.
+- **Every conflict is real.** Both recipes accept its grid, and the winner outranks the loser. The helper that chooses the example's items finds one that does for two ingredients whenever there is one, as does `Classes.common_item`.
+- **A grid holds what was put in it.** A large one stores exactly width times height cells, and a small one has no item beyond its edge. `set` changes just one cell, `get` returns it, and `of_rows` has just the rows' items.
+- **A book is made of the recipes and classes that it was given.** If `Book.new` fails, the recipe that it names really has that fault.
 
-The rest is tested against a slow, plain matcher (tests/plain.tests), on random books and on one of 30,000 recipes: that the product is right, that moving an arrangement never changes it, that every hint works and none is missing, and that every conflict is real and none is missing. Where several hints or examples would be right, tests/answers.tests checks that the same one is still chosen. Indexes and sums that aren't proved safe are checked at run time.
+### Where the proofs stop
+- What "accepts" and "outranks" mean is written in src/rules.stet, in terms of the recipes as you declared them, and of `Classes.accepts`. No proof can show that this is what you meant. The tests compare `craft` with a plain matcher that doesn't use that file.
+- Nothing proves that a call returns. The loops aren't proved to end, and the prover assumes that code which a claim calls returns too.
+- The claims on `hints` and `conflicts` would hold of empty lists. That none is missing is only tested.
+- `each_conflict` gives its visitor each conflict through one helper, and those are proved real too. No claim says that it calls the visitor in no other way.
+
+### Checked at run time
+Each of these panics if it's wrong, and so never gives a bad answer:
+- The two recipes of a conflict are different, and do have items in common. The search for such pairs isn't proved, but making the example checks each one.
+- A few steps that should always find something: an ingredient's number in a large pattern, the leftover of a shapeless hint, the next link in a large pairing, and the faulty recipe in a refused list.
+- Indexes and sums that aren't proved safe.
+
+### Only tested
+- No hint is missing. They're best first, with one for each recipe, and none for a recipe that already accepts the grid or that nobody can make. A limit keeps the first ones.
+- No conflict is missing or listed twice, they're in order, and an example has no empty margin. `each_conflict` visits the same ones.
+- `Book.new` refuses every faulty list, and names its first faulty recipe.
+
+Small random books are compared with a slow, plain matcher (tests/plain.tests). Larger ones have a judge (tests/judge.tests), which also works out every product, hint and conflict from the recipes alone, and is itself compared with the plain matcher. It checks all the conflicts of a book, and the product and all the hints of some grids:
+- on books of 30,000, 20,000 and 1,000 recipes (tests/large.tests);
+- on odd books, which have several blocks of one shape, over 1,024 shapes, over 64 anchors on a grid, too many kinds of item, or over 16 shapeless ingredients (src/book.tests). Each of those tests also checks that its book reaches that case.
+
+Where several hints or examples would be right, digests in tests/answers.tests check that the same one is still chosen. Whether an answer is right doesn't rest on them, since the judge checks the same books.
