@@ -87,3 +87,26 @@ test "twins are found across blocks" {
 
   expect book.hints(Grid.of_rows([[Item(10_000), Item(10_999)]])).size == 10_000
 }
+
+// Each class has nearly every item, as when add-ons each declare their own "any block". Only
+// recipes n and n + 25,000 have the same two items.
+test "conflicts are found in seconds when many classes are broad" {
+  set_time_limit(30s)
+  (class_count, item_count, half) = (25, 20_000, 25_000)
+  var classes = Classes.new()
+  for class in 0..class_count {
+    classes.add(Class(u32(class)), List.filled_by(item_count - class, n => Item(u32(n))))
+  }
+
+  recipes = List.filled_by(2 * half, n => Recipe {
+    product: 0,
+    pattern: :unmirrored([
+      [:class(Class(u32(n / 7 % class_count)))],
+      [:item(Item(u32(n % half / 200))), :item(Item(u32(n % 200)))],
+    ]),
+  })
+
+  conflicts = Book.new(recipes, classes).conflicts()
+  expect conflicts.map(conflict => (Int(conflict.winner), Int(conflict.loser)))
+    == List.filled_by(half, n => (n, n + half))
+}
