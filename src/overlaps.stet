@@ -12,6 +12,11 @@ import ./numbering { Id, Numbering }
 // each other's reach would take the square of their number.
 const max_classes = 24
 
+// A class with many hubs would have to read all their rows in each lookup. So the classes with the
+// most are *broad*: they read only their reach, which is written through hubs too. To limit those
+// writes, a class with n hubs is only broad if it's among the first n times this many.
+const broad_per_hub = 4
+
 pub type Row = u32
 
 pub type Overlaps {
@@ -29,6 +34,8 @@ pub fn Overlaps.new(numbering: Numbering) -> Overlaps {
   claim identical(result.numbering, numbering)
 
   var overlaps = Overlaps { numbering, accepted_as: numbering.accepted_as() }
+  is_broad = overlaps.broad_classes()
+  reached = overlaps.reached_classes(is_broad)
   var reads = List<Row>(), writes = List<Row>()
   var last_writer = List.filled(numbering.first_item, -1)
   for number in 0..numbering.count() {
@@ -39,14 +46,14 @@ pub fn Overlaps.new(numbering: Numbering) -> Overlaps {
     if numbering.is_item(id) {
       if overlaps.is_hub(id) { reads.push(id) } else { reads.extend(overlaps.accepted_as.at(id)) }
     } else {
+      hubs = numbering.members.at(id).filter(item => overlaps.is_hub(item))
+      writes.extend(hubs)
       reads.push(overlaps.reach(id))
-      reads.append(numbering.members.at(id).filter(item => overlaps.is_hub(item)))
-      writes.extend(reads[1..])
+      if not is_broad[id] { reads.extend(hubs) }
     }
 
     for item in numbering.members.at(id) {
-      if overlaps.is_hub(item) { continue }
-      for class in overlaps.classes_of(item) {
+      for class in reached.at(item) {
         if replace(edit last_writer[class], number) != number { writes.push(overlaps.reach(class)) }
       }
     }
@@ -57,6 +64,31 @@ pub fn Overlaps.new(numbering: Numbering) -> Overlaps {
   }
 
   overlaps
+}
+
+// Returns whether each class is broad.
+fn Overlaps.broad_classes(self) -> List<Bool> {
+  hub_counts = List.filled_by(@numbering.first_item, class => {
+    @numbering.members.at(class).count(item => @is_hub(item))
+  })
+
+  var is_broad = List.filled(hub_counts.size, false)
+  for rank, class in hub_counts.sorted_indexes((a, b) => a > b) {
+    is_broad[class] = rank < broad_per_hub * hub_counts[class]
+  }
+
+  is_broad
+}
+
+// Returns, for each item, the classes whose reach is written by all that accepts it.
+fn Overlaps.reached_classes(self, is_broad: [Bool]) -> Lists<Id> {
+  var reached = Lists<Id>.grouped(@numbering.first_item, [])
+  for item in @numbering.first_item..@numbering.count() {
+    is_hub = @is_hub(u32(item))
+    reached.push(@classes_of(u32(item)).filter(class => not is_hub or is_broad[class]))
+  }
+
+  reached
 }
 
 pub fn Overlaps.row_count(self) -> Int { @numbering.count() + @numbering.first_item }
