@@ -110,3 +110,20 @@ test "conflicts are found in seconds when many classes are broad" {
   expect conflicts.map(conflict => (Int(conflict.winner), Int(conflict.loser)))
     == List.filled_by(half, n => (n, n + half))
 }
+
+// Class n has items n and n + 1, so each recipe conflicts with the next, and with no other.
+test "neighbors are found at every place in a block, and across its ends" {
+  set_time_limit(120s)
+  (count, shaped_every) = (each(1024, 1025, 1026), each(1, 2, 2000))
+  var classes = Classes.new()
+  for n in 0..count { classes.add(Class(u32(n)), [Item(u32(n)), Item(u32(n + 1))]) }
+  recipes = List.filled_by(count, n => {
+    own = Ingredient.class(Class(u32(n)))
+    is_shaped = (n + 1) % shaped_every == 0
+    Recipe { product: 0, pattern: if is_shaped { :shaped([[own]]) } else { :shapeless([own]) } }
+  })
+
+  conflicts = Book.new(recipes, classes).conflicts()
+  expect conflicts.map(conflict => (Int(conflict.winner), Int(conflict.loser)))
+    == List.filled_by(count - 1, n => (n, n + 1))
+}
