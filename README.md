@@ -83,7 +83,7 @@ These hold for every book and every grid, of any size, in each call that returns
 - **Every hint works.** Its cell is on the grid, and is empty just if the hint adds an item. After the change, with any item that will do, the hint's recipe accepts the grid. The product is that recipe's, and there are no more hints than the limit.
 - **Every conflict is real.** Both recipes accept its grid, and the winner outranks the loser. The helper that chooses the example's items finds one that does for two ingredients whenever there is one, as does `Classes.common_item`.
 - **A grid holds what was put in it.** A large one stores exactly width times height cells, and a small one has no item beyond its edge. `set` changes just one cell, `get` returns it, and `of_rows` has just the rows' items.
-- **A book is made of the recipes and classes that it was given.** If `Book.new` fails, the recipe that it names really has that fault.
+- **A book is made of the recipes and classes that it was given.** `Book.new` fails exactly when a recipe has no ingredients or uses an undeclared class. It names the first such recipe, and a fault that it really has.
 
 ### Where the proofs stop
 - What "accepts" and "outranks" mean is written in src/rules.stet, in terms of the recipes as you declared them, and of `Classes.accepts`. No proof can show that this is what you meant. The tests compare `craft` with a plain matcher that doesn't use that file.
@@ -100,7 +100,6 @@ Each of these panics if it's wrong, and so never gives a bad answer:
 ### Only tested
 - No hint is missing. They're best first, with one for each recipe, and none for a recipe that already accepts the grid or that nobody can make. A limit keeps the first ones.
 - No conflict is missing or listed twice, they're in order, and an example has no empty margin. `each_conflict` visits the same ones.
-- `Book.new` refuses every faulty list, and names its first faulty recipe.
 
 Small random books are compared with a slow, plain matcher (tests/plain.tests). Larger ones have a judge (tests/judge.tests), which also works out every product, hint and conflict from the recipes alone, and is itself compared with the plain matcher. It checks all the conflicts of a book, and the product and all the hints of some grids:
 - on books of 30,000, 20,000 and 1,000 recipes (tests/large.tests);

@@ -9,7 +9,7 @@ import ./ingredients { Class, Classes }
 import ./patterns { Patterns, is_ranking }
 import ./records { no_pattern }
 import ./recipes { Match, Recipe }
-import ./rules { accepts, asks_for, asks_for_nothing, can_follow, follows, outranks }
+import ./rules { accepts, asks_for, asks_for_nothing, can_follow, follows, is_faulty, outranks }
 
 // Why recipes were refused. The Size is the faulty recipe's position in the list.
 pub type Problem = no_ingredients(Size) | unknown_class(Size, Class)
@@ -46,6 +46,12 @@ pub fn Book.new(recipes: [Recipe], classes: Classes = Classes.new()) -> Book fai
     at < recipes.size
       and asks_for(recipes[at].pattern, :class(class))
       and not classes.is_declared(class)
+  }
+
+  // No faulty recipe gets into a book, and the first one is named.
+  claim fails == any recipe in recipes { is_faulty(classes, recipe.pattern) }
+  claim if fails :no_ingredients(at) | :unknown_class(at, _) {
+    every earlier in 0..at { not is_faulty(classes, recipes[earlier].pattern) }
   }
 
   patterns = Patterns.new(recipes, ranked(recipes), classes) else {
@@ -115,6 +121,7 @@ pub fn Book.each_conflict<E>(self, visit: fn(Conflict) fails E) fails E {
 // A recipe with no ingredients would make something from nothing, and one with a mistyped class
 // would silently never match.
 fn check_recipe(recipe: Recipe, position: Size, classes: Classes) fails Problem {
+  claim fails == is_faulty(classes, recipe.pattern)
   claim if fails :no_ingredients(at) { at == position and asks_for_nothing(recipe.pattern) }
   claim if fails :unknown_class(at, class) {
     at == position and asks_for(recipe.pattern, :class(class)) and not classes.is_declared(class)

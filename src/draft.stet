@@ -8,7 +8,7 @@ import ./numbering { Id, Numbering, nothing }
 import ./ones { bits_of, ones }
 import ./recipes { Layout, Match, Pattern, Recipe, layouts }
 import ./records { PatternId, Record, Records }
-import ./rules { Place, wanted_at }
+import ./rules { Place, asks_for, is_faulty, is_known, wanted_at }
 import ./shapes { Shape, Shapes }
 import ./proofs/ways {
   Way, any_corner_will_do, is_hopeless, layout_can_move, lays_out, lays_out_at, needs, place_of,
@@ -99,11 +99,14 @@ pub fn Draft.add(edit self, made: Match, pattern: Pattern, edit ids: List<Id>) -
   claim result is none
     or has_every_way(@records.all, made.recipe, pattern)
     or is_hopeless(@numbering.declared, pattern)
+  claim result is none or not is_faulty(@numbering.declared, pattern)
 
+  proof unfold is_faulty(@numbering.declared, pattern)
   match pattern {
     :shapeless(ingredients) => {
       try @use_all(ingredients, edit ids)
       if ids.is_empty() { return none }
+      prove asks_for(pattern, ingredients[0])
       if ids.has(nothing) { return () }
 
       shape = @shapes.add_shapeless(ids.size)
@@ -128,6 +131,7 @@ pub fn Draft.add(edit self, made: Match, pattern: Pattern, edit ids: List<Id>) -
 
 inline fn Draft.use(edit self, ingredient: Ingredient) -> Id? {
   claim @only_uses_more(old self) and if result is some(id) { @is_in_use(id, ingredient) }
+  claim result is none or is_known(@numbering.declared, ingredient)
 
   id = try @numbering.add(ingredient)
   if id >= @uses.size { @uses.grow_to(@numbering.count(), 0) }
@@ -139,10 +143,12 @@ inline fn Draft.use_all(edit self, ingredients: [Ingredient], edit ids: List<Id>
   claim @only_uses_more(old self)
   claim result is none
     or (ids.size == ingredients.size and every at, id in ids { @is_in_use(id, ingredients[at]) })
+  claim result is none or every wanted in ingredients { is_known(@numbering.declared, wanted) }
 
   ids.clear()
   for done, ingredient in ingredients {
     invariant @only_uses_more(old self) and ids.size == done
+    invariant every at in 0..done { is_known(@numbering.declared, ingredients[at]) }
 
     ids.push(try @use(ingredient))
   }
@@ -159,9 +165,13 @@ inline fn Draft.use_rows(edit self, rows: [List<Ingredient?>]) -> Rows? {
   claim @only_uses_more(old self)
   claim if result is some(:hopeless) { has_unsupplied(@numbering.declared, rows) }
   claim if result is some(:small(picture)) { @shows(picture, rows, false) }
+  claim result is none or every row in rows { are_known(@numbering.declared, row) }
+  claim result is none or result is some(:empty) or has_ingredient(rows)
 
   var picture = Picture {}, is_empty = true, is_hopeless = false, is_small = true
   for y, row in rows {
+    invariant is_empty or has_ingredient(rows)
+    invariant every done in 0..y { are_known(@numbering.declared, rows[done]) }
     invariant if is_hopeless {
       has_unsupplied(@numbering.declared, rows)
     } else {
@@ -169,6 +179,8 @@ inline fn Draft.use_rows(edit self, rows: [List<Ingredient?>]) -> Rows? {
     }
 
     for x, cell in row {
+      invariant is_empty or has_ingredient(rows)
+      invariant are_known(@numbering.declared, row[..x])
       invariant if is_hopeless {
         has_unsupplied(@numbering.declared, rows)
       } else {

@@ -3,6 +3,7 @@
 import ./grid { Item }
 import ./ingredients { Class, Classes, Ingredient, declared_classes }
 import ./lists { Lists, are_rising, group_has, group_is_rising, is_rising }
+import ./rules { is_known }
 
 // Classes have the lowest ids, and items come after them.
 pub type Id = u32
@@ -44,6 +45,7 @@ pub type Numbering {
       id < @first_item and @originals[id] == :class(class)
     }
   }
+  claim every class, _ in @classes { @declared.is_declared(class) }
 
 // The ingredient that an id stands for.
 pub spec fn Numbering.original(self, id: Int) -> Ingredient? {
@@ -178,6 +180,7 @@ pub inline fn Numbering.find(self, ingredient: Ingredient) -> Id? {
 pub inline fn Numbering.add(edit self, ingredient: Ingredient) -> Id? {
   claim @extends(old self) and identical(@members, old @members) and result == @find(ingredient)
   claim if result == nothing { not @declared.can_supply(ingredient) }
+  claim result is none or is_known(@declared, ingredient)
 
   match ingredient {
     :item(item) => @add_item(item)

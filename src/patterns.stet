@@ -10,7 +10,7 @@ import ./ingredients { Classes, Ingredient }
 import ./numbering { Id, Numbering, member_is_taken, nothing }
 import ./recipes { Match, Recipe }
 import ./records { PatternId, Record, Records, no_pattern }
-import ./rules { accepts, gives_by, gives_each, outranks }
+import ./rules { accepts, gives_by, gives_each, is_faulty, outranks }
 import ./shapes { Shape, Shapes }
 import ./proofs/ways {
   any_order_will_do, hopeless_accepts_nothing, is_hopeless, some_way_takes, way_is_enough,
@@ -85,6 +85,8 @@ pub fn Patterns.new(recipes: [Recipe], by_rank: [Match], classes: Classes) -> Pa
     patterns.recipes == recipes and identical(patterns.numbering.declared, classes)
   }
 
+  claim result is none or every recipe in recipes { not is_faulty(classes, recipe.pattern) }
+
   draft = try draft_of(recipes, by_rank, classes)
   var (numbering, shapes, uses, records) = draft.into_parts()
   numbering.finish(classes, id => (uses.get(id) else 0) > 0)
@@ -104,6 +106,8 @@ fn draft_of(recipes: [Recipe], by_rank: [Match], classes: Classes) -> Draft? {
       and identical(draft.numbering.declared, classes)
   }
 
+  claim result is none or every recipe in recipes { not is_faulty(classes, recipe.pattern) }
+
   var draft = Draft.new(classes, recipes.size), scratch = List<Id>()
   for rank, made in by_rank {
     invariant are_true(draft.records.all, recipes) and are_in_order(draft.records.all, recipes)
@@ -119,6 +123,10 @@ fn draft_of(recipes: [Recipe], by_rank: [Match], classes: Classes) -> Draft? {
       pattern = recipes[by_rank[done].recipe].pattern
       is_hopeless(classes, pattern)
         or has_every_way(draft.records.all, by_rank[done].recipe, pattern)
+    }
+
+    invariant every done in 0..rank {
+      not is_faulty(classes, recipes[by_rank[done].recipe].pattern)
     }
 
     try draft.add(made, recipes[made.recipe].pattern, edit scratch)

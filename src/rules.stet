@@ -130,3 +130,16 @@ pub spec fn asks_for(pattern: Pattern, ingredient: Ingredient) -> Bool {
 pub spec fn asks_for_nothing(pattern: Pattern) -> Bool {
   every ingredient: Ingredient { not asks_for(pattern, ingredient) }
 }
+
+// The pattern has no ingredients, or uses a class that wasn't declared.
+pub spec fn is_faulty(classes: Classes, pattern: Pattern) -> Bool {
+  opaque
+
+  asks_for_nothing(pattern) or any ingredient: Ingredient {
+    asks_for(pattern, ingredient) and not is_known(classes, ingredient)
+  }
+}
+
+pub spec fn is_known(classes: Classes, ingredient: Ingredient) -> Bool {
+  ingredient is not :class(class) or classes.is_declared(class)
+}

@@ -1,6 +1,6 @@
 import crafting { Book, Cell, Grid, Match, Pattern, Recipe }
 import random
-import ./pictures { book_of, classes, grid, rows, shapeless }
+import ./pictures { book_of, classes, grid, ingredient, rows, shapeless }
 import ./plain { all_cells }
 import ./worlds { any_grid, any_model, compiled }
 
@@ -79,6 +79,17 @@ test "a faulty recipe is refused by its position" {
   ]) fails :no_ingredients(1)
   expect book_of([fine, fine, :shaped([[:class(5)]])]) fails :unknown_class(2, 5)
   expect "{crafting.Problem.unknown_class(2, 5)}" == "recipe 2 uses class 5, which wasn't declared"
+}
+
+test "an unknown class is refused in any sort of pattern, even after an empty class" {
+  first = ingredient(each('o', 'E')) else panic("not a letter")
+  expect book_of([
+    each(
+      Pattern.shapeless([first, :class(5)]),
+      :shaped([[first, :class(5)]]),
+      :unmirrored([[first], [], [], [:class(5)]]),
+    ),
+  ]) fails :unknown_class(0, 5)
 }
 
 test "of several faulty recipes, the first in the list is named, whatever its priority" {

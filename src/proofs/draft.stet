@@ -54,6 +54,18 @@ spec fn has_unsupplied(classes: Classes, rows: [List<Ingredient?>]) -> Bool {
   }
 }
 
+spec fn has_ingredient(rows: [List<Ingredient?>]) -> Bool {
+  any row in rows {
+    any cell in row { cell is not none }
+  }
+}
+
+spec fn are_known(classes: Classes, cells: [Ingredient?]) -> Bool {
+  every cell in cells {
+    cell is not some(ingredient) or is_known(classes, ingredient)
+  }
+}
+
 spec fn Draft.shows_before(
   self,
   end_x: Int,
