@@ -80,7 +80,7 @@ These hold for every book and every grid, of any size, in each call that returns
 - **The product is right.** `craft` returns a product exactly when some recipe accepts the grid. It's that of the recipe with the highest priority among those that do, and then the earliest.
 - **One item never satisfies two ingredients,** in a product, a hint or a conflict's grid. A shapeless recipe accepts a grid only if each ingredient has an item of its own that will do, with none left over. If there's such a pairing, `craft` finds it. That goes both for the bit masks that pair up to 16 ingredients, and for the matcher of larger recipes.
 - **Moving an arrangement never changes its product,** within one grid or onto a grid of another size.
-- **Every hint works.** Its cell is on the grid, and is empty just if the hint adds an item. After the change, with any item that will do, the hint's recipe accepts the grid. The product is that recipe's, and there are no more hints than the limit.
+- **Every hint works.** Its cell is on the grid, and is empty just if the hint adds an item. If it asks for an item, there's one that will do. After the change, with any such item, the hint's recipe accepts the grid. The product is that recipe's, and there are no more hints than the limit.
 - **Every conflict is real.** Both recipes accept its grid, and the winner outranks the loser. The helper that chooses the example's items finds one that does for two ingredients whenever there is one, as does `Classes.common_item`.
 - **A grid holds what was put in it.** A large one stores exactly width times height cells, and a small one has no item beyond its edge. `set` changes just one cell, `get` returns it, and `of_rows` has just the rows' items.
 - **A book is made of the recipes and classes that it was given.** `Book.new` fails exactly when a recipe has no ingredients or uses an undeclared class. It names the first such recipe, and a fault that it really has.

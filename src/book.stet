@@ -90,7 +90,7 @@ pub fn Book.hints(self, grid: Grid, limit: Size? = none) -> List<Hint> {
 
   // If I follow a hint, its recipe accepts my grid.
   claim every hint in result {
-    can_follow(hint.cell, hint.change, grid) and every after: Grid {
+    can_follow(@classes(), hint.cell, hint.change, grid) and every after: Grid {
       if follows(@classes(), hint.cell, hint.change, grid, after) { @accepts(hint.recipe, after) }
     }
   }

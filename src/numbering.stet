@@ -46,6 +46,7 @@ pub type Numbering {
     }
   }
   claim every class, _ in @classes { @declared.is_declared(class) }
+  claim every id in 1..@first_item { @declared.can_supply(@originals[id]) }
 
 // The ingredient that an id stands for.
 pub spec fn Numbering.original(self, id: Int) -> Ingredient? {

@@ -95,9 +95,12 @@ pub spec fn held_at(grid: Grid, place: Place) -> Item? {
   grid.at(place.x, place.y)
 }
 
-// The cell is on the grid, and is empty just if the change adds an item.
-pub spec fn can_follow(cell: Cell, change: Change, grid: Grid) -> Bool {
-  grid.contains(cell) and (grid.at(cell.x, cell.y) is none) == (change is :add(_))
+// The cell is on the grid, and is empty just if the change adds an item. If the change needs an
+// item, there's one that will do.
+pub spec fn can_follow(classes: Classes, cell: Cell, change: Change, grid: Grid) -> Bool {
+  grid.contains(cell)
+    and (grid.at(cell.x, cell.y) is none) == (change is :add(_))
+    and (change is not :add(wanted) | :replace(wanted) or classes.can_supply(wanted))
 }
 
 // The second grid is the first one after this change, with any item that will do.

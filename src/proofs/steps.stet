@@ -2,7 +2,7 @@
 
 import ../grid { Cell, Grid, Item, comes_before, in_reading_order, same_shape }
 import ../hints { Change, Hint }
-import ../matching { is_shuffle }
+import ../matching { inverse, is_shuffle }
 import ../numbering { Id, member_is_taken, one_order_is_enough }
 import ../patterns { Patterns, has_its_product, match_is_accepted, slots_are_listed }
 import ../records { PatternId }
@@ -15,7 +15,7 @@ pub spec fn works(hint: Hint, patterns: Patterns, grid: Grid) -> Bool {
 
   patterns.recipes.get(hint.recipe) is some(recipe)
     and recipe.product == hint.product
-    and can_follow(hint.cell, hint.change, grid)
+    and can_follow(patterns.numbering.declared, hint.cell, hint.change, grid)
     and every after: Grid {
       if follows(patterns.numbering.declared, hint.cell, hint.change, grid, after) {
         patterns.accepts(hint.recipe, after)
@@ -109,6 +109,19 @@ proof fn step_keeps_lists(step: Step, grid: Grid, after: Grid, cells: [Cell], it
   }
 }
 
+// What a step asks for is one of the slots' ingredients, and none of those is an empty class.
+proof fn step_is_supplied(step: Step, patterns: Patterns, slots: [Id], ids: [Id], item_of: [Size]) {
+  require step.completes(patterns, slots, ids, item_of), slots.size <= 1 << 48
+
+  claim if step.change is :add(wanted) | :replace(wanted) {
+    patterns.numbering.declared.can_supply(wanted)
+  }
+
+  if step.change is :add(wanted) | :replace(wanted) {
+    prove patterns.numbering.original(slots[inverse(item_of)[step.at]]) == wanted
+  }
+}
+
 pub proof fn step_works(
   step: Step,
   hint: Hint,
@@ -145,7 +158,8 @@ pub proof fn step_works(
     new_cells[if at < step.at { at } else { at + 1 }] == cell and new_cells[step.at] == step.cell
   }
 
-  prove can_follow(hint.cell, hint.change, grid)
+  step_is_supplied(step, patterns, slots, ids, item_of)
+  prove can_follow(numbering.declared, hint.cell, hint.change, grid)
   prove every after: Grid {
     if follows(numbering.declared, hint.cell, hint.change, grid, after) {
       patterns.accepts(hint.recipe, after)
