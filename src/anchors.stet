@@ -213,9 +213,7 @@ pub fn Anchors.new(patterns: Patterns, kinds: Kinds) -> Anchors {
     pattern = patterns.records.after(pattern, slots.size)
   }
 
-  spec drafted = draft
   draft.entries.grow_by(lanes, (u32(2 * list_count), 0))
-  prove every at, entry in drafted.entries { draft.entries[at] == entry }
   draft.finish(patterns, kinds, list_count)
 }
 

@@ -174,9 +174,6 @@ pub fn Bitsets.new(patterns: Patterns, kinds: Kinds, take members: Lists<Pattern
   var bytes = List.filled(end + 8 * max_lanes, u8(0))
   bytes[0] = 0xff
   for shape in 0..groups.size {
-    invariant groups.size == members.count()
-      and bytes.get(0) == 0xff
-      and every other, group in groups { group.spans(members, other) }
     invariant every done in 0..shape {
       is_built(bytes, groups[done], members.list(done), patterns, kinds)
     }
@@ -241,14 +238,12 @@ inline fn Group.add_shaped(self, edit bytes: [u8], kinds: Kinds, slots: [Id], at
 
   for slot, id in slots {
     taken = kinds.taken_by.at(id)
-    for nth, kind in taken {
+    for kind in taken {
       invariant every done in 0..slot {
         every other in kinds.taken_by.list(slots[done]) {
           @has(bytes, row_of(other, done, slots.size), at)
         }
       }
-
-      invariant every other in taken[..nth] { @has(bytes, row_of(other, slot, slots.size), at) }
 
       @add(edit bytes, row_for(kind, slot, slots.size), at)
     }
@@ -289,10 +284,6 @@ inline fn Group.add_shapeless(self, edit bytes: [u8], kinds: Kinds, slots: [Id],
       @add(edit bytes, row_for(kind, repeats[kind], columns), at)
       repeats[kind] = min(repeats[kind] + 1, max_repeats)
     }
-  }
-
-  prove every kind: Kind {
-    @has_columns(bytes, kind, repeats[kind], room_for(kinds, slots, kind), columns, at)
   }
 }
 

@@ -44,7 +44,6 @@ inline fn best_in_frame(index: Index, frame: Frame, shape: Shape) -> PatternId? 
 
   if frame.filled.count_ones() == 1 {
     item = index.patterns.numbering.id_of(frame.items[frame.filled.trailing_zeros()])
-    prove ids_for(index, frame.item_list()) == [item]
     prove every pattern: PatternId {
       index.patterns.matches(pattern, shape, [item]) == takes_alone(index.patterns, pattern, item)
     } by {

@@ -101,7 +101,6 @@ pub fn Draft.add(edit self, made: Match, pattern: Pattern, edit ids: List<Id>) -
     or is_hopeless(@numbering.declared, pattern)
   claim result is none or not is_faulty(@numbering.declared, pattern)
 
-  proof unfold is_faulty(@numbering.declared, pattern)
   match pattern {
     :shapeless(ingredients) => {
       try @use_all(ingredients, edit ids)
@@ -148,7 +147,6 @@ inline fn Draft.use_all(edit self, ingredients: [Ingredient], edit ids: List<Id>
   ids.clear()
   for done, ingredient in ingredients {
     invariant @only_uses_more(old self) and ids.size == done
-    invariant every at in 0..done { is_known(@numbering.declared, ingredients[at]) }
 
     ids.push(try @use(ingredient))
   }
@@ -171,7 +169,6 @@ inline fn Draft.use_rows(edit self, rows: [List<Ingredient?>]) -> Rows? {
   var picture = Picture {}, is_empty = true, is_hopeless = false, is_small = true
   for y, row in rows {
     invariant is_empty or has_ingredient(rows)
-    invariant every done in 0..y { are_known(@numbering.declared, rows[done]) }
     invariant if is_hopeless {
       has_unsupplied(@numbering.declared, rows)
     } else {
@@ -179,7 +176,6 @@ inline fn Draft.use_rows(edit self, rows: [List<Ingredient?>]) -> Rows? {
     }
 
     for x, cell in row {
-      invariant is_empty or has_ingredient(rows)
       invariant are_known(@numbering.declared, row[..x])
       invariant if is_hopeless {
         has_unsupplied(@numbering.declared, rows)

@@ -108,8 +108,6 @@ pub fn Grid.of_rows(rows: [List<Item?>]) -> Grid {
   width = rows.map(row => row.size).max() else 0
   var grid = Grid.new(width, rows.size)
   for y, row in rows {
-    invariant grid.width == width and grid.height == rows.size and grid.shows_before(0, y, rows)
-
     for x, item in row {
       invariant grid.width == width and grid.height == rows.size and grid.shows_before(x, y, rows)
 

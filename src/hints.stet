@@ -604,7 +604,6 @@ inline fn Query.leftovers(
     slots_are_listed(patterns, pattern)
     if size >= item_count { is_the_only_gap(pairing.item_of, pairing.unmet else 0) }
 
-    prove step.mends(patterns, slots, ids, pairing.item_of)
     prove step.is_on(@grid, @cells)
     mended_pairing_works(
       step,

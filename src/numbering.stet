@@ -298,8 +298,6 @@ pub fn Numbering.accepted_as(self) -> Lists<Id> {
       and every entry in entries { entry.1 < id and @has_member(entry.1, entry.0) }
 
     for at, item in @members.at(id) {
-      invariant are_rising(entries)
-        and every entry in entries { entry.1 <= id and @has_member(entry.1, entry.0) }
       invariant every done in 0..id {
         every other in @members.list(done) { entries.has((other, u32(done))) }
       }

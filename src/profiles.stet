@@ -161,12 +161,7 @@ inline fn summary_of(kinds: Kinds, item: Id, classes: [Id]) -> u64 {
 
   var summary = u64(kinds.of_item[item]) << mark_count
   if kinds.is_common[item] { summary = with_mark(summary, kinds.marks[item]) }
-  for class in classes {
-    invariant (summary >> mark_count) == kinds.kind_of(item)
-      and (kinds.is_rare(item) or has_bit(summary, kinds.mark_of(item)))
-
-    summary = with_mark(summary, kinds.marks[class])
-  }
+  for class in classes { summary = with_mark(summary, kinds.marks[class]) }
 
   summary
 }

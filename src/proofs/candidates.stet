@@ -77,6 +77,7 @@ pub proof fn match_is_offered(
         is_in_bitsets(index, placed, pattern) or is_on_anchor(index, placed, shapes, pattern)
       }
     } by {
+      // Any pairing of the items with the slots will do to show it.
       pairing_is_offered(index, placed, shapes, pattern, item_of)
     }
   } else {

@@ -56,8 +56,6 @@ proof fn fill_one<T: Exact>(
     )
 
   prove identical(entries[..at + 1], entries[..at] + [entries[at]])
-
-  cases number < entries[at].0, number > entries[at].0
 }
 
 pub proof fn group_has<T: Exact>(entries: [(u32, T)], number: Int) {

@@ -171,6 +171,7 @@ pub proof fn first_match_wins(
             or outranks(patterns.recipes, winner, patterns.recipe_of(pattern)))
       }
     } by {
+      // The patterns are stored best first.
       lower_is_no_worse(patterns, first, pattern)
     }
   }

@@ -101,8 +101,6 @@ pub proof fn layout_can_move(
       wanted_at(rows, is_mirrored, moved, place)
         == wanted_at(rows, is_mirrored, corner, shifted(place, -across, -down))
     }
-
-    prove lays_out_at(rows, is_mirrored, moved, to, ingredients)
   }
 }
 
@@ -151,7 +149,6 @@ proof fn layout_lies_on(
 
   layout_can_move(rows, is_mirrored, way.cells, cells, way.ingredients)
   holds_everywhere(grid, cells, items)
-  unfold lays_out(rows, is_mirrored, cells, way.ingredients)
 }
 
 proof fn layout_takes(
