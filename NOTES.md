@@ -6,6 +6,8 @@ SPEC.md leaves these open. Each is followed by what the package does today.
 - **Who wins when priorities tie?** The recipe that was declared first. Otherwise the higher number wins.
 - **Which mirror images count?** Left to right only, and a recipe can opt out. A pattern never matches upside down or rotated.
 - **Which conflicts are accidents?** The package can't tell, so it lists every pair that shares a grid, even if their priorities differ or their products are the same.
+- **Does "within microseconds" cover large shapeless recipes?** The spec speaks of small patterns, so there's no limit on a recipe's size, and no promise of speed for large ones. Many that differ only in their amounts, such as alloys on a 9 by 9 grid, take milliseconds. README.md has the times.
+- **How long may listing the conflicts take?** Usually well under a second. But shapeless recipes that have a class of all items, or that differ only in their amounts, are compared pair by pair, so twice as many take four times as long. README.md has the times.
 
 ## Rules that must always hold
 1. I get a product exactly when my grid holds some recipe's ingredients, laid out as it asks, and nothing else.

@@ -73,7 +73,9 @@ That book takes under 10 MB, and listing its conflicts about as much again.
 Other books are slower:
 - If item numbers are far apart, and not counted up from near 0, a craft takes up to twice as long.
 - If hundreds of items are each fairly popular, a craft takes about 1 µs and ten hints 15 µs. If all 50,000 recipes are also for a 9 by 9 grid, those are 8 µs and 60 µs. bench/main.stet times such books.
-- Conflicts take seconds or more if thousands of shapeless recipes each have a class of all items, since the bitsets then rule out few of them.
+- If large classes have many of the same items, conflicts take from 0.3 s to a few seconds.
+- If shapeless recipes each have a class of all items, every pair of them is compared. Conflicts take 0.1 s for 5,000 of those, and from 7 to 35 s for 50,000 recipes that all have such a class.
+- Large shapeless recipes that have the same few ingredients, in different amounts, are tried one at a time. With 100 of those that fill a 9 by 9 grid, a craft takes 0.6 ms and hints 3 ms. With 1,000, those are 5 ms and 23 ms, and conflicts take 11 s.
 
 ## What's proved
 These hold for every book and every grid, of any size, in each call that returns. They're claims on the calls themselves (src/book.stet, src/grid.stet and proved.stet), so they cover the tuned code that those run.
