@@ -1,13 +1,7 @@
 # Notes
 
 ## Open questions
-SPEC.md leaves these open. Each is followed by what the package does today.
-- **What is "one item away"?** Adding, removing or replacing the item in one cell. Moving an item changes two cells, so it doesn't count. Nor does a recipe whose missing cell lies beyond the grid's edge.
-- **Who wins when priorities tie?** The recipe that was declared first. Otherwise the higher number wins.
-- **Which mirror images count?** Left to right only, and a recipe can opt out. A pattern never matches upside down or rotated.
-- **Which conflicts are accidents?** The package can't tell, so it lists every pair that shares a grid, even if their priorities differ or their products are the same.
-- **Does "within microseconds" cover large shapeless recipes?** The spec speaks of small patterns, so there's no limit on a recipe's size, and no promise of speed for large ones. Many that differ only in their amounts, such as alloys on a 9 by 9 grid, take milliseconds. README.md has the times.
-- **How long may listing the conflicts take?** Usually well under a second. But shapeless recipes that have a class of all items, or that differ only in their amounts, are compared pair by pair, so twice as many take four times as long. README.md has the times.
+None.
 
 ## Rules that must always hold
 1. I get a product exactly when my grid holds some recipe's ingredients, laid out as it asks, and nothing else.
@@ -16,8 +10,17 @@ SPEC.md leaves these open. Each is followed by what the package does today.
 4. When several recipes match, the declared priority decides.
 5. If I follow a hint, its recipe accepts my grid, and no recipe that's one item away is left out.
 6. Every reported conflict comes with a grid that both recipes really accept, and no conflict is left out.
+7. If the audit calls a recipe craftable, then laying out its example on my grid crafts that very recipe.
+8. If the audit says that a recipe can't be crafted, or that a product is lost, then no grid of that size makes it.
+9. Every grid that a taken recipe accepts is won by one of its takers, and each taker wins at least one.
 
 ## Other rules
+- "One item away" means adding, removing or replacing the item in one cell. Moving an item changes two cells, so it doesn't count. Nor does a recipe whose missing cell lies beyond the grid's edge.
+- The higher priority wins, and a tie goes to the recipe that was declared first.
+- Only the left-to-right mirror image counts, and a recipe can opt out. A pattern never matches upside down or rotated.
+- Every pair of recipes that shares a grid is a conflict, even if their priorities differ or their products are the same.
+- Microseconds are promised only for small patterns. There's no limit on a recipe's size.
+- An extreme book may take seconds to list its conflicts.
 - A cell holds one item or none. Stack sizes are the game's business.
 - Empty rows and columns around a pattern mean nothing. Those inside it have to stay empty.
 - A row that's shorter than the others ends in empty cells, in a pattern and in a grid.
@@ -25,3 +28,11 @@ SPEC.md leaves these open. Each is followed by what the package does today.
 - A recipe gets one hint, even if there are several ways to finish it, and none if it already accepts the grid. After a hint is followed, another recipe may still outrank the hinted one.
 - A hint that adds an item to a shapeless recipe, or to an empty grid, names the first empty cell.
 - A pair of recipes is one conflict, however many grids they share. Its example has no empty margin, and for two shapeless recipes it fits any square grid that has enough cells.
+- An audit gives each recipe the first verdict that applies: missing class, too large, craftable or taken. Where its bounded work doesn't settle one of the last two, with all the takers, the verdict is undecided. It never guesses.
+- The missing class is the first empty one, reading the recipe as declared, row by row.
+- A pattern is too large if it's wider or taller than the grid, without its empty margins, and a shapeless one if it has more ingredients than the grid has cells. Nothing fits a grid with no cells.
+- A craftable recipe's example is any arrangement that it wins, has no empty margin, and fits the grid.
+- A taken recipe's takers are those that win a grid that it accepts, each once, best-ranked first. That's harmless just if they all have its product.
+- A product is lost if none of its recipes is craftable or undecided. Each is listed once, in order of item number.
+- Large classes alone, or many copies of one recipe, never leave a recipe undecided.
+- The same book and size give the same audit on any machine.
