@@ -1,11 +1,12 @@
 // Recognizes recipes on a crafting grid, and finds recipes that accept the same arrangement.
 //
 // Compile a list of Recipes once, with `Book.new`. Then `book.craft(grid)` returns the product,
-// `book.hints(grid)` the recipes that are one item away, and `book.conflicts()` the pairs of
-// recipes that share a grid.
+// `book.hints(grid)` the recipes that are one item away, `book.conflicts()` the pairs of recipes
+// that share a grid, and `book.audit(width, height)` the recipes that nobody can craft.
 
 pub module
 
+import ./src/audit
 import ./src/book
 import ./src/conflicts
 import ./src/grid as grids
@@ -54,3 +55,12 @@ pub type Change = hints.Change
 
 // Two recipes, and a grid that both accept.
 pub type Conflict = conflicts.Conflict
+
+// A verdict for each recipe, and the products that nobody can craft.
+pub type Audit = audit.Audit
+
+// Whether a recipe can be crafted on a grid of some size, and if not, why.
+pub type Verdict = audit.Verdict
+
+// The recipes that win all the grids of another.
+pub type Takers = audit.Takers

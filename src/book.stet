@@ -1,5 +1,7 @@
 // A compiled set of recipes.
 
+import ./audit as audits { Audit }
+import ./board { Board }
 import ./conflicts { Conflict }
 import ./craft { best_pattern }
 import ./grid { Grid }
@@ -9,6 +11,7 @@ import ./ingredients { Class, Classes }
 import ./patterns { Patterns, is_ranking }
 import ./records { no_pattern }
 import ./recipes { Match, Recipe }
+import ./roster { Roster }
 import ./rules { accepts, asks_for, asks_for_nothing, can_follow, follows, is_faulty, outranks }
 
 // Why recipes were refused. The Size is the faulty recipe's position in the list.
@@ -23,7 +26,7 @@ Problem is Shown {
   }
 }
 
-pub type Book { index: Index }
+pub type Book { index: Index, roster: Roster }
 
 // The recipes and the classes that a book was made from.
 pub spec fn Book.recipes(self) -> [Recipe] { @index.patterns.recipes }
@@ -60,7 +63,7 @@ pub fn Book.new(recipes: [Recipe], classes: Classes = Classes.new()) -> Book fai
     panic("a recipe is faulty")
   }
 
-  Book { index: Index.new(patterns) }
+  Book { roster: Roster.new(recipes, classes, patterns), index: Index.new(patterns) }
 }
 
 // Returns what the grid makes, or none if no recipe accepts it.
@@ -116,6 +119,11 @@ pub fn Book.conflicts(self) -> List<Conflict> {
 // recipes that nobody has vetted, since a thousand that are alike have half a million conflicts.
 pub fn Book.each_conflict<E>(self, visit: fn(Conflict) fails E) fails E {
   conflicts.each_conflict(@index.patterns, visit)
+}
+
+// Tells which recipes can be crafted on a grid of this size, and why the others can't.
+pub fn Book.audit(self, width: Size, height: Size) -> Audit {
+  audits.audit(@index, @roster, Board { width, height })
 }
 
 // A recipe with no ingredients would make something from nothing, and one with a mistyped class
