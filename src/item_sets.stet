@@ -51,14 +51,24 @@ inline fn ItemSet.seek(self, at: Int, edit next: Int) -> u64 {
   0
 }
 
-pub fn ItemSet.meets(self, other: ItemSet) -> Bool {
-  if other.words.size < @words.size { return other.meets(self) }
+// Visits the words that two sets have in common, in order, until `visit` returns false.
+inline fn each_common(a: ItemSet, b: ItemSet, visit: fn(Int, u64) -> Bool) {
+  shorter = if a.words.size <= b.words.size { a } else { b }
+  longer = if a.words.size <= b.words.size { b } else { a }
   var next = 0
-  for word in @words {
-    if (word.bits & other.seek(word.at, edit next)) != 0 { return true }
+  for word in shorter.words {
+    if not visit(word.at, word.bits & longer.seek(word.at, edit next)) { return }
   }
+}
 
-  false
+pub fn ItemSet.meets(self, other: ItemSet) -> Bool {
+  var is_met = false
+  each_common(self, other, (_, bits) => {
+    is_met = bits != 0
+    not is_met
+  })
+
+  is_met
 }
 
 pub fn ItemSet.is_within(self, other: ItemSet) -> Bool {
@@ -72,21 +82,21 @@ pub fn ItemSet.is_within(self, other: ItemSet) -> Bool {
 }
 
 pub fn ItemSet.common_count(self, other: ItemSet) -> Int {
-  if other.words.size < @words.size { return other.common_count(self) }
-  var count = 0, next = 0
-  for word in @words {
-    count += (word.bits & other.seek(word.at, edit next)).count_ones()
-  }
+  var count = 0
+  each_common(self, other, (_, bits) => {
+    count += bits.count_ones()
+    true
+  })
 
   count
 }
 
 pub fn ItemSet.intersection(self, other: ItemSet) -> ItemSet {
-  if other.words.size < @words.size { return other.intersection(self) }
-  var set = ItemSet {}, next = 0
-  for word in @words {
-    set.push(word.at, word.bits & other.seek(word.at, edit next))
-  }
+  var set = ItemSet {}
+  each_common(self, other, (at, bits) => {
+    set.push(at, bits)
+    true
+  })
 
   set
 }

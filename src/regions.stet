@@ -1,0 +1,110 @@
+// Many arrangements of one shape at once: each cell has a set of items, and may hold any of them.
+
+import random { Rng }
+import ./grid { Item }
+import ./item_sets { ItemSet, Stock }
+import ./numbering { Id }
+import ./pairing { pair_up }
+
+// What a pattern asks of a region, which has a cell for each slot.
+pub data Demand { slots: [Id], is_shapeless: Bool }
+
+// How many of a region's arrangements a pattern accepts. A shapeless one that accepts them all, but
+// not all by the same pairing, only counts as accepting some.
+pub type Fit = misses | covers | cuts(Cut)
+
+// The pattern would cover the region if `open_count` of the cells were narrowed. This cell is the
+// one that would lose the most, to this ingredient. The higher `rarity` is, the less is left.
+pub data Cut { cell: Size, ingredient: Id, open_count: Int, rarity: Int }
+
+// No cell's set is empty.
+pub type Region { stock: read Stock, pub readonly cells: List<Frozen<ItemSet>> }
+
+// Returns the arrangements that have an item for each slot, in order.
+pub fn Region.of(stock: Stock, slots: [Id]) -> Region {
+  Region { stock, cells: slots.map(id => stock.sets[id]) }
+}
+
+// Returns a region that has those arrangements in every order, and may have others too.
+pub fn Region.around(stock: Stock, slots: [Id]) -> Region {
+  members = Set.of(slots).keys().flat_map(id => stock.sets[id].members())
+  Region { stock, cells: List.filled(slots.size, Frozen.of(ItemSet.of(members))) }
+}
+
+pub fn Region.meets(self, cell: Int, id: Id) -> Bool { @cells[cell].meets(@stock.sets[id]) }
+
+pub fn Region.is_within(self, cell: Int, id: Id) -> Bool { @cells[cell].is_within(@stock.sets[id]) }
+
+// Leaves a cell just the items that will do for an ingredient.
+pub fn Region.keep(edit self, cell: Int, id: Id) {
+  if not @is_within(cell, id) { @narrow(cell, @cells[cell].intersection(@stock.sets[id])) }
+}
+
+// Leaves a cell just the items that won't.
+pub fn Region.drop(edit self, cell: Int, id: Id) {
+  @narrow(cell, @cells[cell].difference(@stock.sets[id]))
+}
+
+fn Region.narrow(edit self, cell: Int, take set: ItemSet) {
+  require set.size > 0
+
+  @cells[cell] = Frozen.of(set)
+}
+
+pub fn Region.fit(self, demand: Demand) -> Fit {
+  cell_of = @pairing(demand) else return :misses
+  var cut = Cut { cell: 0, ingredient: 0, open_count: 0, rarity: 0 }, highest = 0
+  for slot, ingredient in demand.slots {
+    cell = cell_of[slot]
+    (size, common) = (@cells[cell].size, @cells[cell].common_count(@stock.sets[ingredient]))
+    if common == size { continue }
+    rarity = u64(size / common).bit_width()
+    if rarity > highest {
+      (cut.cell, cut.ingredient, highest) = (cell, ingredient, rarity)
+    }
+
+    cut.open_count += 1
+    cut.rarity += rarity
+  }
+
+  if cut.open_count == 0 { :covers } else { :cuts(cut) }
+}
+
+// Returns a part that the pattern covers, or none if it misses the region. For a shaped pattern,
+// that's all that it accepts.
+pub fn Region.part_for(take self, demand: Demand) -> Region? {
+  cell_of = try @pairing(demand)
+  for slot, id in demand.slots { @keep(cell_of[slot], id) }
+  self
+}
+
+// Gives each slot a cell that has an item for it, and prefers those that have no other items.
+fn Region.pairing(self, demand: Demand) -> List<Size>? {
+  slots = demand.slots
+  if not demand.is_shapeless {
+    for cell, id in slots {
+      if not @meets(cell, id) { return none }
+    }
+
+    return List.filled_by(slots.size, slot => slot)
+  }
+
+  loose = try pair(slots.size, 0, (slot, cell) => @meets(cell, slots[slot]))
+  sure = try pair(slots.size, slots.size, (slot, cell) => @is_within(cell, slots[slot]))
+  completed = pair(slots.size, 0, (slot, cell) => {
+    if sure[slot] is some(own) { cell == own } else { @meets(cell, slots[slot]) }
+  })
+
+  (completed else loose).map(cell => cell else panic("no slot is spare"))
+}
+
+fn pair(count: Size, spare: Size, fits: pure fn(Int, Int) -> Bool) -> List<Size?>? {
+  pair_up(count, count, spare, fits, is_listed: true)?.listed
+}
+
+// Returns the arrangement of each cell's least wanted item.
+pub fn Region.least_wanted(self) -> List<Item> { @cells.map(set => @stock.items[set.lowest()]) }
+
+pub fn Region.draw(self, edit rng: Rng) -> List<Item> {
+  @cells.map(set => @stock.items[set.draw(edit rng)])
+}
