@@ -1,0 +1,43 @@
+import random
+import ../tests/skewed { any_world }
+import ./conflicts { all_conflicts }
+import ./ingredients { Classes }
+import ./recipes { Match, Recipe }
+
+fn in_list_order(recipes: [Recipe], classes: Classes) -> Patterns {
+  ranking = List.filled_by(recipes.size, n => Match { recipe: n, product: recipes[n].product })
+  Patterns.new(recipes.map(recipe => Recipe { ..recipe, priority: 0 }), ranking, classes)
+    else panic("the recipes are valid")
+}
+
+test "a pattern's rivals are those that it conflicts with, up to one that covers it" (seed: u32) {
+  set_time_limit(120s)
+  var rng = random.new(seed), classes = Classes.new()
+  model = any_world(edit rng, 150).model
+  for class, members in model.classes { classes.add(class, members) }
+  patterns = in_list_order(model.recipes, classes)
+  stock = Stock.new(patterns)
+  var contenders = Contenders.new(patterns), all = List<PatternId>()
+  var found = Set<(Int, Int)>(), last_rival = Map<Int, Int>()
+  patterns.each((pattern, _, _) => all.push(pattern))
+  for ways in all.chunks_by(pattern => patterns.made_by(pattern).recipe) {
+    for own in ways {
+      (loser, rivals) = (patterns.made_by(own).recipe, contenders.rivals_of(stock, own))
+      expect rivals.is_sorted()
+      for rival in rivals { found.add((patterns.made_by(rival).recipe, loser)) }
+      last = rivals.last() else continue
+      if Region.of(stock, demand_of(patterns, own).slots).fit(demand_of(patterns, last))
+          is :covers {
+        last_rival[loser] = min(patterns.made_by(last).recipe, last_rival.get(loser) else loser)
+      }
+    }
+
+    for own in ways { contenders.add(own) }
+  }
+
+  pairs = Set.of(all_conflicts(patterns).map(pair => (Int(pair.winner), Int(pair.loser))))
+  expect pairs.has_all(found)
+  for (winner, loser) in pairs.difference(found) {
+    expect last_rival.get(loser) is some(last) and last < winner
+  }
+}
