@@ -1,9 +1,14 @@
 // Tells which recipes can be crafted on a grid of some size, and why the others can't.
 
 import ./board { Board }
+import ./contest { Contest }
+import ./escape { Effort, OutOfSteps, steps_for }
 import ./grid { Grid, Item }
 import ./index { Index }
 import ./ingredients { Class }
+import ./item_sets { Stock }
+import ./records { PatternId }
+import ./rivals { Contenders, demand_of }
 import ./roster { Roster }
 
 // A recipe's verdict is the first of these that applies.
@@ -27,17 +32,66 @@ pub data Takers { recipes: List<Size>, is_harmless: Bool }
 // craftable or undecided, and those are in order of item number.
 pub data Audit { verdicts: List<Verdict>, lost_products: List<Item> }
 
-pub fn audit(index: Index, roster: Roster, board: Board) -> Audit {
+// Each recipe gets this many steps, and enough more to go over its rivals this many times.
+pub data Limit { steps: Int = 20_000_000, passes: Int = 100 }
+
+pub fn audit(index: Index, roster: Roster, board: Board, limit: Limit = Limit {}) -> Audit {
   patterns = index.patterns
   var verdicts = List.filled(roster.products.size, Verdict.undecided)
   for shortage in roster.shortages { verdicts[shortage.recipe] = :missing_class(shortage.class) }
-  patterns.each((pattern, shape, _) => {
-    if not board.has_room(patterns.shapes, shape) {
-      verdicts[patterns.made_by(pattern).recipe] = :too_large
-    }
-  })
+
+  var ranked = List<PatternId>()
+  patterns.each((pattern, _, _) => ranked.push(pattern))
+  stock = Stock.new(patterns)
+  var auditor = Auditor { index, stock, board, limit, contenders: Contenders.new(patterns) }
+  for ways in ranked.chunks_by(pattern => patterns.made_by(pattern).recipe) {
+    fits = board.has_room(patterns.shapes, patterns.shape(ways[0]))
+    verdicts[patterns.made_by(ways[0]).recipe] = if fits { auditor.judge(ways) } else { :too_large }
+  }
 
   Audit { lost_products: lost_products(roster.products, verdicts), verdicts }
+}
+
+// Judges the recipes that fit the board, best first.
+type Auditor {
+  index: read Index,
+  stock: read Stock,
+  board: Board,
+  limit: Limit,
+  contenders: Contenders,
+}
+
+// `ways` has a recipe's pattern, and its mirror image if that's different.
+fn Auditor.judge(edit self, ways: [PatternId]) -> Verdict {
+  contests = ways.map(own => {
+    Contest.new(@index, @stock, @board, own, @contenders.rivals_of(@stock, own))
+  })
+
+  var effort = Effort.new(@steps_for(contests))
+  example = find_example(contests, edit effort) catch _ {
+    for own in ways { @contenders.add(own) }
+    return :undecided
+  }
+
+  grid = example else return :undecided
+  for own in ways { @contenders.add(own) }
+  :craftable(grid)
+}
+
+fn Auditor.steps_for(self, contests: [Contest]) -> Int {
+  pass = contests.sum(contest => {
+    (contest.rivals + [contest.own]).sum(pattern => steps_for(demand_of(@index.patterns, pattern)))
+  })
+
+  @limit.steps + @limit.passes * pass
+}
+
+fn find_example(contests: [Contest], edit effort: Effort) -> Grid? fails OutOfSteps {
+  for contest in contests {
+    if contest.grid_won_by(contest.own, edit effort) is some(grid) { return grid }
+  }
+
+  none
 }
 
 fn lost_products(products: [Item], verdicts: [Verdict]) -> List<Item> {

@@ -9,6 +9,11 @@ import ./pairing { pair_up }
 // What a pattern asks of a region, which has a cell for each slot.
 pub data Demand { slots: [Id], is_shapeless: Bool }
 
+// Returns the ingredients that might be paired with a cell.
+fn Demand.slots_for(self, cell: Int) -> [Id] {
+  if @is_shapeless { @slots } else { @slots[cell..cell + 1] }
+}
+
 // How many of a region's arrangements a pattern accepts. A shapeless one that accepts them all, but
 // not all by the same pairing, only counts as accepting some.
 pub type Fit = misses | covers | cuts(Cut)
@@ -31,9 +36,9 @@ pub fn Region.around(stock: Stock, slots: [Id]) -> Region {
   Region { stock, cells: List.filled(slots.size, Frozen.of(ItemSet.of(members))) }
 }
 
-pub fn Region.meets(self, cell: Int, id: Id) -> Bool { @cells[cell].meets(@stock.sets[id]) }
+fn Region.meets(self, cell: Int, id: Id) -> Bool { @cells[cell].meets(@stock.sets[id]) }
 
-pub fn Region.is_within(self, cell: Int, id: Id) -> Bool { @cells[cell].is_within(@stock.sets[id]) }
+fn Region.is_within(self, cell: Int, id: Id) -> Bool { @cells[cell].is_within(@stock.sets[id]) }
 
 // Leaves a cell just the items that will do for an ingredient.
 pub fn Region.keep(edit self, cell: Int, id: Id) {
@@ -49,6 +54,41 @@ fn Region.narrow(edit self, cell: Int, take set: ItemSet) {
   require set.size > 0
 
   @cells[cell] = Frozen.of(set)
+}
+
+// An item is safe in a cell if putting it in place of another never upsets a needed pattern, and
+// never helps a rival. A cell that has safe items needs no others, so this takes those out, and
+// returns whether there were any.
+pub fn Region.keep_safe_items(edit self, needed: [Demand], rivals: [Demand]) -> Bool {
+  var is_narrowed = false
+  for cell in 0..@cells.size {
+    safe = @safe_items(cell, needed, rivals)
+    if 0 < safe.size < @cells[cell].size {
+      @narrow(cell, safe)
+      is_narrowed = true
+    }
+  }
+
+  is_narrowed
+}
+
+fn Region.safe_items(self, cell: Int, needed: [Demand], rivals: [Demand]) -> ItemSet {
+  var safe = copy @cells[cell].value
+  for demand in needed {
+    for id in demand.slots_for(cell) {
+      if @meets(cell, id) { safe = safe.intersection(@stock.sets[id]) }
+    }
+  }
+
+  for rival in rivals {
+    if safe.size == 0 { break }
+    for id in rival.slots_for(cell) {
+      set = @stock.sets[id]
+      if safe.meets(set) and not @is_within(cell, id) { safe = safe.difference(set) }
+    }
+  }
+
+  safe
 }
 
 pub fn Region.fit(self, demand: Demand) -> Fit {

@@ -1,5 +1,5 @@
 import crafting { Audit, Book, Class, Item, Pattern, Recipe, Verdict }
-import ./pictures { classes, rows, shapeless }
+import ./pictures { classes, grid, rows, shapeless }
 
 const gem = Class('E')
 
@@ -22,7 +22,7 @@ test "a recipe may miss a class, or be too large" {
   ]
 
   small = audit(recipes, 2, 2)
-  expect small.verdicts[..3] == [:missing_class(gem), :too_large, :too_large]
+  expect small.verdicts == [:missing_class(gem), :too_large, :too_large, :craftable(grid("b"))]
   expect small.lost_products == [11, 13]
   expect audit(recipes, 0, 3) == Audit {
     verdicts: [:missing_class(gem), :too_large, :too_large, :too_large],
@@ -53,4 +53,29 @@ test "a pattern has to fit without its margins, and a shapeless one needs a cell
 
 test "an empty book has an empty audit" {
   expect audit([]) == Audit { verdicts: [], lost_products: [] }
+}
+
+test "a class is craftable with the item that a better recipe leaves" {
+  found = audit([makes(10, shaped("o/s")), makes(11, shaped("W/s"))])
+  expect found.verdicts == [:craftable(grid("o/s")), :craftable(grid("b/s"))]
+  expect found.lost_products.is_empty()
+}
+
+test "a recipe may be craftable only as its mirror image" {
+  expect audit([makes(10, :unmirrored(rows("os"))), makes(11, shaped("os"))]).verdicts[1]
+    == :craftable(grid("so"))
+}
+
+test "a shapeless recipe may be craftable only in an odd placing" {
+  recipes = [makes(10, shaped("os")), makes(11, shapeless("os"))]
+  expect audit(recipes, 3, 1).verdicts[1] is :craftable(example)
+    and [grid("o.s"), grid("s.o")].has(example)
+
+  upright = audit(recipes, 1, 2)
+  expect upright.verdicts is [:too_large, :craftable(_)] and upright.lost_products == [10]
+}
+
+test "one item doesn't count twice for a rival" {
+  expect audit([makes(10, shapeless("Wo")), makes(11, shapeless("WW"))]).verdicts[1]
+    == :craftable(grid("bb"))
 }

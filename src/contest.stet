@@ -1,0 +1,123 @@
+// Works out who wins the grids that a pattern accepts.
+
+import ./board { Board }
+import ./escape { Branch, Effort, Goal, OutOfSteps }
+import ./grid { Cell, Grid }
+import ./index { Index }
+import ./item_sets { Stock }
+import ./records { PatternId }
+import ./regions { Demand, Region }
+import ./rivals { demand_of }
+import ./shapes { Shape, no_shape }
+
+// A pattern that fits the board, and its rivals there, in order.
+pub type Contest {
+  index: read Index,
+  stock: read Stock,
+  pub readonly own: PatternId,
+  pub readonly rivals: List<PatternId>,
+  by_shape: Map<Shape, List<PatternId>>,
+  // Where to put the items. If the pattern is shapeless, no shaped rival has these cells, unless
+  // it's crowded: then they have every shape on the board.
+  cells: List<Cell>,
+  is_crowded: Bool,
+}
+
+pub fn Contest.new(
+  index: Index,
+  stock: Stock,
+  board: Board,
+  own: PatternId,
+  take rivals: List<PatternId>,
+) -> Contest {
+  (shape, shapes) = (index.patterns.shape(own), index.patterns.shapes)
+  by_shape = rivals.group_by(rival => index.patterns.shape(rival))
+  var cells = copy shapes.cells(shape), is_crowded = false
+  if shapes.is_shapeless(shape) {
+    free = board.find_shape(cells.size, found => not by_shape.has(shapes.find(found)))
+    is_crowded = free is none
+    cells = free else board.find_shape(cells.size, _ => true) else panic("the pattern fits")
+  }
+
+  Contest { index, stock, own, rivals, by_shape, cells, is_crowded }
+}
+
+// Returns a grid that the pattern accepts and that the winner's recipe wins. The winner is the
+// pattern itself or a rival. None means that the winner's pattern wins no such grid.
+pub fn Contest.grid_won_by(self, winner: PatternId, edit effort: Effort) -> Grid? fails OutOfSteps {
+  (own, other) = (@demand(@own), @demand(winner))
+  shaped = [@own, winner].first_where(pattern => not @demand(pattern).is_shapeless)
+  shape = shaped.map(pattern => @index.patterns.shape(pattern))
+  goal = @goal(winner, shape)
+
+  // Guessing is worth a fraction of what it costs just to look at the rivals.
+  shared = Region.of(@stock, @demand(shaped else @own).slots).part_for(own)?.part_for(other)
+  region = shared else panic("a rival shares a grid with the pattern")
+  if goal.guess(region, 3 + @rivals.size / 8, edit effort) is some(grid) { return grid }
+
+  // Shapeless rivals take no notice of the order, so one order is enough to test them.
+  if own.is_shapeless {
+    unordered = Branch {
+      region: Region.of(@stock, own.slots),
+      needed: [Demand { slots: other.slots, is_shapeless: true }],
+      rivals: @better_than(winner, no_shape),
+    }
+
+    match goal.search(unordered, edit effort) {
+      :won(grid) => return grid
+      :lost => return none
+      :outranked => if shape is none and not @is_crowded { panic("no rival has a free shape") }
+    }
+  }
+
+  if shape is some(only) { return @search_shape(winner, only, edit effort) }
+  for each_shape, _ in @by_shape {
+    if @index.patterns.shapes.is_shapeless(each_shape) { continue }
+    if @search_shape(winner, each_shape, edit effort) is some(grid) { return grid }
+  }
+
+  none
+}
+
+fn Contest.search_shape(
+  self,
+  winner: PatternId,
+  shape: Shape,
+  edit effort: Effort,
+) -> Grid? fails OutOfSteps {
+  var region = Region.around(@stock, @demand(@own).slots), needed = List<Demand>()
+  for pattern in Set.of([@own, winner]) {
+    demand = @demand(pattern)
+    if demand.is_shapeless { needed.push(demand) } else { region = try region.part_for(demand) }
+  }
+
+  branch = Branch { region, needed, rivals: @better_than(winner, shape) }
+  match @goal(winner, shape).search(branch, edit effort) {
+    :won(grid) => grid
+    :lost => none
+    :outranked => panic("the search had every rival")
+  }
+}
+
+fn Contest.demand(self, pattern: PatternId) -> Demand { demand_of(@index.patterns, pattern) }
+
+fn Contest.goal(self, winner: PatternId, shape: Shape?) -> Goal {
+  Goal {
+    index: @index,
+    recipe: @index.patterns.made_by(winner).recipe,
+    cells: if shape is some(given) { @index.patterns.shapes.cells(given) } else { @cells },
+  }
+}
+
+// Returns the rivals that come before a pattern, and are shapeless or have this shape.
+fn Contest.better_than(self, pattern: PatternId, shape: Shape) -> List<Demand> {
+  var better = List<Demand>()
+  for group in [@index.patterns.shapes.shapeless(@cells.size), shape] {
+    for rival in @by_shape.get(group) else continue {
+      if rival >= pattern { break }
+      better.push(@demand(rival))
+    }
+  }
+
+  better
+}
