@@ -7,6 +7,8 @@ import ./grid { Grid, Item }
 import ./index { Index }
 import ./ingredients { Class }
 import ./item_sets { Stock }
+import ./patterns { Patterns }
+import ./recipes { Match }
 import ./records { PatternId }
 import ./rivals { Contenders, demand_of }
 import ./roster { Roster }
@@ -73,9 +75,17 @@ fn Auditor.judge(edit self, ways: [PatternId]) -> Verdict {
     return :undecided
   }
 
-  grid = example else return :undecided
-  for own in ways { @contenders.add(own) }
-  :craftable(grid)
+  if example is some(grid) {
+    for own in ways { @contenders.add(own) }
+    return :craftable(grid)
+  }
+
+  takers = find_takers(@index.patterns, contests, edit effort) catch _ { return :undecided }
+  product = @index.patterns.made_by(ways[0]).product
+  :taken(Takers {
+    recipes: takers.map(taker => taker.recipe),
+    is_harmless: takers.all(taker => taker.product == product),
+  })
 }
 
 fn Auditor.steps_for(self, contests: [Contest]) -> Int {
@@ -92,6 +102,25 @@ fn find_example(contests: [Contest], edit effort: Effort) -> Grid? fails OutOfSt
   }
 
   none
+}
+
+// Returns the rivals that win one of a recipe's grids, best first.
+fn find_takers(
+  patterns: Patterns,
+  contests: [Contest],
+  edit effort: Effort,
+) -> List<Match> fails OutOfSteps {
+  var winners = Map<Size, PatternId>()
+  for contest in contests {
+    for rival in contest.rivals {
+      recipe = patterns.made_by(rival).recipe
+      if not winners.has(recipe) and contest.grid_won_by(rival, edit effort) is not none {
+        winners[recipe] = rival
+      }
+    }
+  }
+
+  winners.values().sorted().map(pattern => patterns.made_by(pattern))
 }
 
 fn lost_products(products: [Item], verdicts: [Verdict]) -> List<Item> {

@@ -1,4 +1,6 @@
-import crafting { Audit, Book, Class, Item, Pattern, Recipe, Verdict }
+import crafting {
+  Audit, Book, Cell, Class, Classes, Ingredient, Item, Pattern, Recipe, Takers, Verdict,
+}
 import ./pictures { classes, grid, rows, shapeless }
 
 const gem = Class('E')
@@ -11,6 +13,10 @@ fn makes(product: Item, take pattern: Pattern, priority: Int = 0) -> Recipe {
 
 fn audit(recipes: [Recipe], width: Size = 3, height: Size = 3) -> Audit {
   Book.new(recipes, classes()).audit(width, height)
+}
+
+fn taken(take recipes: List<Size>, is_harmless: Bool = false) -> Verdict {
+  :taken(Takers { recipes, is_harmless })
 }
 
 test "a recipe may miss a class, or be too large" {
@@ -78,4 +84,76 @@ test "a shapeless recipe may be craftable only in an odd placing" {
 test "one item doesn't count twice for a rival" {
   expect audit([makes(10, shapeless("Wo")), makes(11, shapeless("WW"))]).verdicts[1]
     == :craftable(grid("bb"))
+}
+
+test "a higher priority takes an earlier recipe" {
+  found = audit([makes(10, shaped("o/s")), makes(11, shaped("W/s"), priority: 1)])
+  expect found.verdicts[0] == taken([1]) and found.lost_products == [10]
+}
+
+test "takers are those that win, best first, and are harmless if they make the same" {
+  found = audit([
+    makes(10, shaped("o")),
+    makes(11, shaped("o")),
+    makes(10, shapeless("o")),
+    makes(12, shaped("b"), priority: 5),
+    makes(10, shapeless("W")),
+  ])
+
+  expect found.verdicts
+    == [:craftable(grid("o")), taken([0]), taken([0], true), :craftable(grid("b")), taken([3, 0])]
+  expect found.lost_products == [11]
+}
+
+test "two recipes may take a mirror image each" {
+  found = audit([
+    makes(10, :unmirrored(rows("os"))),
+    makes(11, shaped("os")),
+    makes(12, :unmirrored(rows("so")), priority: 1),
+  ])
+
+  expect found.verdicts[1] == taken([2, 0])
+}
+
+test "a shapeless recipe is taken if the grid has no room for another placing" {
+  found = audit([makes(10, shaped("os")), makes(11, shapeless("os"))], 2, 1)
+  expect found.verdicts[1] == taken([0]) and found.lost_products == [11]
+}
+
+test "two shapeless recipes may swallow a third" {
+  found = audit([
+    makes(10, shapeless("Wo")),
+    makes(11, shapeless("WW")),
+    makes(12, shapeless("bb"), priority: 1),
+  ])
+
+  expect found.verdicts[1] == taken([2, 0])
+}
+
+// B is any block, and L and H are the low and the high ones.
+fn blocks(last_high: Int = 1000) -> Classes {
+  var all = Classes.new()
+  for (name, first, last) in [('B', 1, 1000), ('L', 1, 500), ('H', 501, last_high)] {
+    all.add(Class(u32(name)), List.filled_by(last - first + 1, n => Item(u32(first + n))))
+  }
+
+  all
+}
+
+test "two halves of a large class take it, unless they leave an item" {
+  recipes = [
+    makes(10, shaped("BBB/BLB/BBB")),
+    makes(11, shaped("BBB/BHB/BBB")),
+    makes(12, each(shaped("BBB/BBB/BBB"), shapeless("BBBBBBBBB"))),
+  ]
+
+  expect Book.new(recipes, blocks()).audit(3, 3).verdicts[2] == taken([0, 1])
+  expect Book.new(recipes, blocks(999)).audit(3, 3).verdicts[2] is :craftable(example)
+    and example.get(Cell { x: 1, y: 1 }) == 1000
+}
+
+test "the first of many copies takes the others" {
+  found = Book.new(List.filled(2000, makes(10, shapeless("BBBBBBBBB"))), blocks()).audit(3, 3)
+  expect found.verdicts[0] is :craftable(_) and found.lost_products.is_empty()
+  expect found.verdicts[1..] == List.filled(1999, taken([0], true))
 }
