@@ -83,8 +83,8 @@ pub fn Goal.search(self, take start: Branch, edit effort: Effort) -> Outcome fai
 }
 
 // Takes out the arrangements that a rival accepts, where that needs no choice, and forgets the
-// patterns that no longer matter. Returns none if nothing is left, and otherwise the ways to cut what
-// is, best first.
+// patterns that no longer matter. Returns none if nothing is left, and otherwise the ways to cut
+// what is, best first.
 fn Branch.narrow(edit self, edit effort: Effort) -> List<Cut>? fails OutOfSteps {
   loop {
     var cuts = List<Cut>(), is_narrowed = false
@@ -131,7 +131,8 @@ fn Branch.needed_part(self) -> Region? {
 // In the first half the cell has an item for the ingredient, and in the second it doesn't. Nor do
 // its twins there, since swapping the two would give an arrangement in the first half.
 fn Branch.halves(take self, cut: Cut) -> List<Branch> {
-  twins = List.filled_by(@region.cells.size, cell => cell).filter(cell => @are_twins(cell, cut.cell))
+  twins =
+    List.filled_by(@region.cells.size, cell => cell).filter(cell => @are_twins(cell, cut.cell))
   var inside = copy self
   inside.region.keep(cut.cell, cut.ingredient)
   for cell in twins { @region.drop(cell, cut.ingredient) }
