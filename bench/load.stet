@@ -43,6 +43,10 @@ fn play_round(edit parts: Map<Text, Part>, made_up: Game, moves: [Move]) {
   })
 
   time(edit parts, "conflicts", () => book.conflicts().size)
+  time(edit parts, "audit, undecided", () => {
+    book.audit(3, 3).verdicts.count(verdict => verdict is :undecided)
+  })
+
   time(edit parts, "craft", () => total(moves, grid => Int(book.craft(grid) is not none)))
   time(edit parts, "first ten hints", () => {
     total(moves[..first_hints_count], grid => book.hints(grid, limit: 10).size)

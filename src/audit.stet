@@ -1,16 +1,13 @@
 // Tells which recipes can be crafted on a grid of some size, and why the others can't.
 
+import ./auditor { Auditor, Limit }
 import ./board { Board }
-import ./contest { Contest }
-import ./escape { Effort, OutOfSteps, steps_for }
+import ./craft { best_pattern }
 import ./grid { Grid, Item }
 import ./index { Index }
 import ./ingredients { Class }
-import ./item_sets { Stock }
-import ./patterns { Patterns }
 import ./recipes { Match }
 import ./records { PatternId }
-import ./rivals { Contenders, demand_of }
 import ./roster { Roster }
 
 // A recipe's verdict is the first of these that applies.
@@ -34,93 +31,36 @@ pub data Takers { recipes: List<Size>, is_harmless: Bool }
 // craftable or undecided, and those are in order of item number.
 pub data Audit { verdicts: List<Verdict>, lost_products: List<Item> }
 
-// Each recipe gets this many steps, and enough more to go over its rivals this many times.
-pub data Limit { steps: Int = 20_000_000, passes: Int = 100 }
-
 pub fn audit(index: Index, roster: Roster, board: Board, limit: Limit = Limit {}) -> Audit {
   patterns = index.patterns
   var verdicts = List.filled(roster.products.size, Verdict.undecided)
   for shortage in roster.shortages { verdicts[shortage.recipe] = :missing_class(shortage.class) }
 
-  var ranked = List<PatternId>()
+  var ranked = List<PatternId>(), auditor = Auditor.new(index, board, limit)
   patterns.each((pattern, _, _) => ranked.push(pattern))
-  stock = Stock.new(patterns)
-  var auditor = Auditor { index, stock, board, limit, contenders: Contenders.new(patterns) }
   for ways in ranked.chunks_by(pattern => patterns.made_by(pattern).recipe) {
-    fits = board.has_room(patterns.shapes, patterns.shape(ways[0]))
-    verdicts[patterns.made_by(ways[0]).recipe] = if fits { auditor.judge(ways) } else { :too_large }
+    made = patterns.made_by(ways[0])
+    verdicts[made.recipe] = if board.has_room(patterns.shapes, patterns.shape(ways[0])) {
+      match auditor.examine(ways) {
+        :wins(grid) => :craftable(grid)
+        :loses(grids) => :taken(takers_of(index, made, grids))
+        :unknown | :loses_to_unknown => :undecided
+      }
+    } else {
+      :too_large
+    }
   }
 
   Audit { lost_products: lost_products(roster.products, verdicts), verdicts }
 }
 
-// Judges the recipes that fit the board, best first.
-type Auditor {
-  index: read Index,
-  stock: read Stock,
-  board: Board,
-  limit: Limit,
-  contenders: Contenders,
-}
-
-// `ways` has a recipe's pattern, and its mirror image if that's different.
-fn Auditor.judge(edit self, ways: [PatternId]) -> Verdict {
-  contests = ways.map(own => {
-    Contest.new(@index, @stock, @board, own, @contenders.rivals_of(@stock, own))
-  })
-
-  var effort = Effort.new(@steps_for(contests))
-  example = find_example(contests, edit effort) catch _ {
-    for own in ways { @contenders.add(own) }
-    return :undecided
-  }
-
-  if example is some(grid) {
-    for own in ways { @contenders.add(own) }
-    return :craftable(grid)
-  }
-
-  takers = find_takers(@index.patterns, contests, edit effort) catch _ { return :undecided }
-  product = @index.patterns.made_by(ways[0]).product
-  :taken(Takers {
+fn takers_of(index: Index, taken: Match, grids: [Grid]) -> Takers {
+  winners = grids.map(grid => best_pattern(index, grid)).sorted()
+  takers = winners.map(pattern => index.patterns.made_by(pattern))
+  Takers {
     recipes: takers.map(taker => taker.recipe),
-    is_harmless: takers.all(taker => taker.product == product),
-  })
-}
-
-fn Auditor.steps_for(self, contests: [Contest]) -> Int {
-  pass = contests.sum(contest => {
-    (contest.rivals + [contest.own]).sum(pattern => steps_for(demand_of(@index.patterns, pattern)))
-  })
-
-  @limit.steps + @limit.passes * pass
-}
-
-fn find_example(contests: [Contest], edit effort: Effort) -> Grid? fails OutOfSteps {
-  for contest in contests {
-    if contest.grid_won_by(contest.own, edit effort) is some(grid) { return grid }
+    is_harmless: takers.all(taker => taker.product == taken.product),
   }
-
-  none
-}
-
-// Returns the rivals that win one of a recipe's grids, best first.
-fn find_takers(
-  patterns: Patterns,
-  contests: [Contest],
-  edit effort: Effort,
-) -> List<Match> fails OutOfSteps {
-  var winners = Map<Size, PatternId>()
-  for contest in contests {
-    for rival in contest.rivals {
-      recipe = patterns.made_by(rival).recipe
-      if not winners.has(recipe) and contest.grid_won_by(rival, edit effort) is not none {
-        winners[recipe] = rival
-      }
-    }
-  }
-
-  winners.values().sorted().map(pattern => patterns.made_by(pattern))
 }
 
 fn lost_products(products: [Item], verdicts: [Verdict]) -> List<Item> {

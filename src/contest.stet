@@ -1,7 +1,7 @@
 // Works out who wins the grids that a pattern accepts.
 
 import ./board { Board }
-import ./escape { Branch, Effort, Goal, OutOfSteps }
+import ./escape { Branch, Effort, Goal, OutOfSteps, steps_for }
 import ./grid { Cell, Grid }
 import ./index { Index }
 import ./item_sets { Stock }
@@ -42,18 +42,23 @@ pub fn Contest.new(
   Contest { index, stock, own, rivals, by_shape, cells, is_crowded }
 }
 
+// Returns the steps that it takes to compare the pattern and each of its rivals with a region.
+pub fn Contest.steps_per_pass(self) -> Int {
+  steps_for(@demand(@own)) + @rivals.sum(rival => steps_for(@demand(rival)))
+}
+
+// Does what `grid_won_by` does, but only by a few guesses, so none means nothing.
+pub fn Contest.guess(self, winner: PatternId, edit effort: Effort) -> Grid? fails OutOfSteps {
+  start = @branch(winner, is_any_order: false)
+  @goal(winner, @fixed_shape(winner)).guess(start, 4 + @rivals.size / 64, edit effort)
+}
+
 // Returns a grid that the pattern accepts and that the winner's recipe wins. The winner is the
 // pattern itself or a rival. None means that the winner's pattern wins no such grid.
 pub fn Contest.grid_won_by(self, winner: PatternId, edit effort: Effort) -> Grid? fails OutOfSteps {
+  if @guess(winner, edit effort) is some(grid) { return grid }
   (own, other) = (@demand(@own), @demand(winner))
-  shaped = [@own, winner].first_where(pattern => not @demand(pattern).is_shapeless)
-  shape = shaped.map(pattern => @index.patterns.shape(pattern))
-  goal = @goal(winner, shape)
-
-  // Guessing is worth a fraction of what it costs just to look at the rivals.
-  shared = Region.of(@stock, @demand(shaped else @own).slots).part_for(own)?.part_for(other)
-  region = shared else panic("a rival shares a grid with the pattern")
-  if goal.guess(region, 3 + @rivals.size / 8, edit effort) is some(grid) { return grid }
+  shape = @fixed_shape(winner)
 
   // Shapeless rivals take no notice of the order, so one order is enough to test them.
   if own.is_shapeless {
@@ -63,7 +68,7 @@ pub fn Contest.grid_won_by(self, winner: PatternId, edit effort: Effort) -> Grid
       rivals: @better_than(winner, no_shape),
     }
 
-    match goal.search(unordered, edit effort) {
+    match @goal(winner, shape).search(unordered, edit effort) {
       :won(grid) => return grid
       :lost => return none
       :outranked => if shape is none and not @is_crowded { panic("no rival has a free shape") }
@@ -79,24 +84,41 @@ pub fn Contest.grid_won_by(self, winner: PatternId, edit effort: Effort) -> Grid
   none
 }
 
-fn Contest.search_shape(
-  self,
-  winner: PatternId,
-  shape: Shape,
-  edit effort: Effort,
-) -> Grid? fails OutOfSteps {
-  var region = Region.around(@stock, @demand(@own).slots), needed = List<Demand>()
-  for pattern in Set.of([@own, winner]) {
-    demand = @demand(pattern)
-    if demand.is_shapeless { needed.push(demand) } else { region = try region.part_for(demand) }
-  }
-
-  branch = Branch { region, needed, rivals: @better_than(winner, shape) }
+fn Contest.search_shape(self, winner: PatternId, shape: Shape, edit effort: Effort) -> Grid?
+    fails OutOfSteps {
+  var branch = @branch(winner, is_any_order: true)
+  branch.rivals = @better_than(winner, shape)
   match @goal(winner, shape).search(branch, edit effort) {
     :won(grid) => grid
     :lost => none
     :outranked => panic("the search had every rival")
   }
+}
+
+// Returns arrangements that both the pattern and the winner accept, with no rivals yet. If both are
+// shapeless, `is_any_order` says whether to have the pattern's items in every order, or only one.
+fn Contest.branch(self, winner: PatternId, is_any_order: Bool) -> Branch {
+  (own, other) = (@demand(@own), @demand(winner))
+  if own.is_shapeless and other.is_shapeless and is_any_order {
+    needed: List<Demand> = if winner == @own { [own] } else { [own, other] }
+    return Branch { region: Region.around(@stock, own.slots), needed, rivals: [] }
+  }
+
+  (first, second) = if other.is_shapeless { (own, other) } else { (other, own) }
+  region = Region.of(@stock, first.slots)
+  if second.is_shapeless and winner != @own {
+    return Branch { region, needed: [second], rivals: [] }
+  }
+
+  shared = region.part_for(second) else panic("a rival shares a grid with the pattern")
+  Branch { region: shared, needed: [], rivals: [] }
+}
+
+// Returns the shape that the pattern or the winner asks for, if either does.
+fn Contest.fixed_shape(self, winner: PatternId) -> Shape? {
+  [@own, winner]
+    .map(pattern => @index.patterns.shape(pattern))
+    .first_where(shape => not @index.patterns.shapes.is_shapeless(shape))
 }
 
 fn Contest.demand(self, pattern: PatternId) -> Demand { demand_of(@index.patterns, pattern) }

@@ -72,6 +72,13 @@ simd fn best_on_any_grid(index: Index, grid: Grid) -> PatternId {
   best
 }
 
+// Returns whether a pattern accepts the grid, whatever its rank.
+pub fn pattern_accepts(index: Index, pattern: PatternId, grid: Grid) -> Bool {
+  (cells, items) = occupied(grid)
+  crate = index.arrange(items)
+  Search.new(index, crate.placed(), index.patterns.shapes.find(cells)).fits(pattern)
+}
+
 inline fn best_of_any(index: Index, items: [Item], shape: Shape) -> PatternId {
   proved require has_size(index, shape, items.size)
 

@@ -17,6 +17,8 @@ pub type Effort { steps_left: Int, rng: Rng }
 
 pub fn Effort.new(steps: Int) -> Effort { Effort { steps_left: steps, rng: random.new(0) } }
 
+pub fn Effort.allow(edit self, steps: Int) { @steps_left += steps }
+
 fn Effort.spend(edit self, steps: Int) fails OutOfSteps {
   if steps > @steps_left { fail OutOfSteps {} }
   @steps_left -= steps
@@ -49,11 +51,14 @@ pub type Outcome =
   // An arrangement escapes the rivals that were given, but some other one wins it.
   | outranked
 
-// Crafts the region's least wanted items, and then this many random arrangements.
-pub fn Goal.guess(self, region: Region, draws: Int, edit effort: Effort) -> Grid? fails OutOfSteps {
-  for attempt in 0..=draws {
-    effort.spend(@cells.size)
-    items = if attempt == 0 { region.least_wanted() } else { region.draw(edit effort.rng) }
+// Crafts some of a branch's arrangements, in the hope that the rivals needn't be looked at. The
+// attempts take turns between the least wanted items and random ones.
+pub fn Goal.guess(self, branch: Branch, attempts: Int, edit effort: Effort) -> Grid?
+    fails OutOfSteps {
+  for attempt in 0..attempts {
+    effort.spend(@cells.size + branch.needed.sum(demand => steps_for(demand)))
+    part = branch.needed_part(edit effort.rng) else continue
+    items = if attempt % 2 == 0 { part.least_wanted() } else { part.draw(edit effort.rng) }
     grid = smallest_grid(@cells, items)
     best = best_pattern(@index, grid)
     if best != no_pattern and @index.patterns.made_by(best).recipe == @recipe { return grid }
@@ -67,15 +72,12 @@ pub fn Goal.search(self, take start: Branch, edit effort: Effort) -> Outcome fai
   while pending.pop() is some(next) {
     var branch = take next
     cuts = branch.narrow(edit effort) else continue
-    if branch.needed_part() is some(part) {
-      if @guess(part, 1, edit effort) is some(grid) { return :won(grid) }
-      if branch.rivals.is_empty() { return :outranked }
-    }
-
+    if @guess(branch, 1, edit effort) is some(grid) { return :won(grid) }
+    if cuts.is_empty() { return :outranked }
     if branch.region.keep_safe_items(branch.needed, branch.rivals) {
       pending.push(branch)
     } else {
-      pending.append(branch.halves(cuts.first() else panic("a rival or a needed pattern is left")))
+      pending.append(branch.halves(cuts[0]))
     }
   }
 
@@ -121,10 +123,15 @@ fn Branch.narrow(edit self, edit effort: Effort) -> List<Cut>? fails OutOfSteps 
   }
 }
 
-// Returns a part of the region that all the needed patterns accept. With two, it may miss one.
-fn Branch.needed_part(self) -> Region? {
+// Returns a random part of the region that all the needed patterns accept. With two of those, it
+// may find none though there is one.
+fn Branch.needed_part(self, edit rng: Rng) -> Region? {
   var part = copy @region
-  for demand in @needed { part = try part.part_for(demand) }
+  for demand in @needed {
+    slots = rng.sample(demand.slots, demand.slots.size)
+    part = try part.part_for(Demand { slots, is_shapeless: true })
+  }
+
   part
 }
 

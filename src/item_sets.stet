@@ -123,7 +123,8 @@ pub fn ItemSet.draw(self, edit rng: Rng) -> Int {
 // Each ingredient's set, and the item that each member stands for.
 //
 // Items that no recipe tells apart are one member, so a class's size alone costs nothing. The items
-// that the fewest recipes accept come first, since those are the likeliest to escape a rival.
+// that the fewest and worst recipes accept come first, since those are the likeliest to escape a
+// rival.
 pub type Stock { pub readonly sets: List<Frozen<ItemSet>>, pub readonly items: List<Item> }
 
 pub fn Stock.new(patterns: Patterns) -> Stock {
@@ -135,8 +136,13 @@ pub fn Stock.new(patterns: Patterns) -> Stock {
     _ = kinds.get_or_insert(accepted_as.at(id).filter(ingredient => uses[ingredient] > 0), item)
   }
 
+  var weights = List.filled(numbering.count(), 0)
+  patterns.each((pattern, _, slots) => {
+    for id in slots { weights[id] += patterns.end() - pattern }
+  })
+
   entries = kinds.entry_list()
-  popularity = entries.map(entry => entry.key.sum(ingredient => Int(uses[ingredient])))
+  popularity = entries.map(entry => entry.key.sum(ingredient => weights[ingredient]))
   order = popularity.sorted_indexes((a, b) => a < b)
   var members = List<(Id, Int)>()
   for member, at in order {

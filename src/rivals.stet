@@ -77,10 +77,10 @@ pub fn Contenders.rivals_of(self, stock: Stock, pattern: PatternId) -> List<Patt
 fn Contenders.candidates(self, slots: [Id]) -> List<PatternId> {
   all = @by_size.get(slots.size) else return []
   rarest = slots.min_by(id => @overlapping_uses(id)) else panic("no pattern is empty")
-  if @overlapping_uses(rarest) >= all.size { return all }
-
-  var found = List<PatternId>()
+  var found = List<PatternId>(), lookups = 0
   for row in @overlaps.reads.at(rarest) {
+    lookups += @writers.at(row).size
+    if lookups + found.size > all.size { return all }
     for id in @writers.at(row) {
       found.extend(@by_ingredient.get((slots.size, id)) else continue)
     }

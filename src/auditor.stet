@@ -1,0 +1,88 @@
+// Finds who wins each recipe's grids, with a limit on the work for each.
+
+import ./board { Board }
+import ./contest { Contest }
+import ./craft { pattern_accepts }
+import ./escape { Effort, OutOfSteps }
+import ./grid { Grid }
+import ./index { Index }
+import ./item_sets { Stock }
+import ./records { PatternId }
+import ./rivals { Contenders }
+
+// Each recipe gets this many steps, and enough more to go over its rivals this many times.
+pub data Limit { steps: Int = 20_000_000, passes: Int = 100 }
+
+pub type Finding =
+  | wins(Grid)
+  // The recipe wins nothing. For each recipe that wins any of its grids, this has one of those.
+  | loses(List<Grid>)
+  // It wins nothing, but the steps ran out before all of those were found.
+  | loses_to_unknown
+  | unknown
+
+pub type Auditor {
+  index: read Index,
+  board: Board,
+  limit: Limit,
+  stock: Stock,
+  contenders: Contenders,
+  // A grid that each recipe wins, if one was found.
+  examples: Map<Size, Grid> = Map(),
+}
+
+pub fn Auditor.new(index: Index, board: Board, limit: Limit) -> Auditor {
+  patterns = index.patterns
+  Auditor { index, board, limit, stock: Stock.new(patterns), contenders: Contenders.new(patterns) }
+}
+
+// Call this for each recipe that fits the board, best first. `ways` has its pattern, and its mirror
+// image if that's different.
+pub fn Auditor.examine(edit self, ways: [PatternId]) -> Finding {
+  finding = @search(ways) catch _ { Finding.unknown }
+  if finding is :wins(grid) { @examples[@recipe_of(ways[0])] = grid }
+  if finding is :wins(_) | :unknown {
+    for own in ways { @contenders.add(own) }
+  }
+
+  finding
+}
+
+fn Auditor.search(self, ways: [PatternId]) -> Finding fails OutOfSteps {
+  var effort = Effort.new(@limit.steps), contests = List<Contest>()
+
+  // Most recipes win the first grid that's tried, and then their rivals needn't be found.
+  alone = Contest.new(@index, @stock, @board, ways[0], [])
+  effort.allow(@limit.passes * alone.steps_per_pass())
+  if alone.guess(ways[0], edit effort) is some(grid) { return :wins(grid) }
+
+  for own in ways {
+    contest = Contest.new(@index, @stock, @board, own, @contenders.rivals_of(@stock, own))
+    effort.allow(@limit.passes * contest.steps_per_pass())
+    if contest.grid_won_by(own, edit effort) is some(grid) { return :wins(grid) }
+    contests.push(contest)
+  }
+
+  grids = @lost_grids(contests, edit effort) catch _ { return :loses_to_unknown }
+  :loses(grids)
+}
+
+fn Auditor.lost_grids(self, contests: [Contest], edit effort: Effort) -> List<Grid>
+    fails OutOfSteps {
+  var by_winner = Map<Size, Grid>()
+  for contest in contests {
+    for rival in contest.rivals {
+      recipe = @recipe_of(rival)
+      if by_winner.has(recipe) { continue }
+      if @examples.get(recipe) is some(grid) and pattern_accepts(@index, contest.own, grid) {
+        by_winner[recipe] = grid
+      } else if contest.grid_won_by(rival, edit effort) is some(grid) {
+        by_winner[recipe] = grid
+      }
+    }
+  }
+
+  by_winner.values()
+}
+
+fn Auditor.recipe_of(self, pattern: PatternId) -> Size { @index.patterns.made_by(pattern).recipe }

@@ -1,0 +1,123 @@
+// Audits of books that are large, or have large classes, in which nothing may be undecided.
+
+import crafting { Book, Class, Classes, Grid, Ingredient, Item, Pattern, Recipe, Takers, Verdict }
+import random
+import ../bench/game { Game, replay }
+
+const block = Ingredient.class(0)
+const low = Ingredient.class(1)
+const high = Ingredient.class(2)
+
+fn items(count: Int, first: Int = 0) -> List<Item> {
+  List.filled_by(count, n => Item(u32(first + n)))
+}
+
+// Low and high each have half of the blocks.
+fn blocks(count: Int) -> Classes {
+  var classes = Classes.new()
+  classes.add(0, items(count))
+  classes.add(1, items(count / 2))
+  classes.add(2, items(count / 2, first: count / 2))
+  classes
+}
+
+fn square(cells: [Ingredient]) -> Pattern {
+  :unmirrored(cells.chunks(cells.size.isqrt()).map(row => row.map(cell => some(cell))))
+}
+
+fn verdicts(patterns: [Pattern], classes: Classes, side: Size = 3) -> List<Verdict> {
+  book = Book.new(patterns.map(pattern => Recipe { product: 0, pattern }), classes)
+  all = book.audit(side, side).verdicts
+  expect all.all(verdict => verdict is not :undecided)
+  all
+}
+
+fn without(patterns: [Pattern], at: Int) -> List<Pattern> { patterns[..at] + patterns[at + 1..] }
+
+fn taken_by_first(count: Int) -> Verdict {
+  :taken(Takers { recipes: List.filled_by(count, n => Size(n)), is_harmless: true })
+}
+
+test "the made-up game is audited in full, and its players agree" {
+  set_time_limit(120s)
+  var rng = random.new(1)
+  made_up = Game.new(edit rng, 50_000)
+  book = Book.new(made_up.recipes, made_up.classes)
+  found = book.audit(3, 3)
+  expect found == book.audit(3, 3)
+  for recipe, verdict in found.verdicts {
+    expect verdict is not :undecided
+    if verdict is :craftable(example) { expect book.craft(example)?.recipe == recipe }
+  }
+
+  // Whoever wins a grid that a taken recipe accepts is one of its takers.
+  for conflict in book.conflicts() {
+    if conflict.grid.width > 3 or conflict.grid.height > 3 { continue }
+    winner = book.craft(conflict.grid)?.recipe else panic("two recipes accept it")
+    for recipe in [conflict.winner, conflict.loser] {
+      expect found.verdicts[recipe] is :craftable(_)
+        or (found.verdicts[recipe] is :taken(takers) and takers.recipes.has(winner))
+    }
+  }
+
+  replay(made_up.any_moves(edit rng, 100_000), grid => {
+    if grid.width == 3 and book.craft(grid) is some(made) {
+      expect found.verdicts[made.recipe] is :craftable(_)
+    }
+  })
+}
+
+test "a class is taken by a recipe for each of its items, unless one is left" {
+  set_time_limit(120s)
+  (count, size, is_shapeless) = (2000, each(1, 4, 9), each(false, true))
+  patterns = List.filled_by(count + 1, n => {
+    cells =
+      [if n < count { Ingredient.item(Item(u32(n))) } else { block }] + List.filled(size - 1, block)
+    if is_shapeless { Pattern.shapeless(cells) } else { square(cells) }
+  })
+
+  expect verdicts(patterns, blocks(count))[count] == taken_by_first(count)
+  expect verdicts(without(patterns, 700), blocks(count))[count - 1] is :craftable(_)
+}
+
+test "every layout of two halves is needed to take a shapeless recipe" {
+  set_time_limit(120s)
+  layouts = List.filled_by(512, n => square(List.filled_by(9, at => [low, high][(n >> at) & 1])))
+  all = layouts + [Pattern.shapeless(List.filled(9, block))]
+  expect verdicts(all, blocks(100_000))[512] == taken_by_first(512)
+  expect verdicts(without(all, 300), blocks(100_000))[511] is :craftable(_)
+}
+
+test "every alloy of two halves is needed to take a large recipe" {
+  set_time_limit(120s)
+  alloys =
+    List.filled_by(26, n => Pattern.shapeless(List.filled(n, low) + List.filled(25 - n, high)))
+  all = alloys + [Pattern.shapeless(List.filled(25, block))]
+  expect verdicts(all, blocks(1000), side: 5)[26] == taken_by_first(26)
+  expect verdicts(without(all, 2), blocks(1000), side: 5)[25] is :craftable(_)
+}
+
+test "a few broad takers are found among many narrow ones" {
+  set_time_limit(120s)
+  var rng = random.new(1)
+  narrow = List.filled_by(300, n => {
+    var cells = List.filled(9, block)
+    for at in rng.sample([0, 1, 2, 3, 4, 5, 6, 7, 8], 2) { cells[at] = :item(Item(u32(3 * n))) }
+    square(cells)
+  })
+
+  broad = List.filled_by(8, n => {
+    square(List.filled_by(9, at => if at < 3 { [low, high][(n >> at) & 1] } else { block }))
+  })
+
+  last = each(square(List.filled(9, block)), Pattern.shapeless(List.filled(9, block)))
+  expect verdicts(narrow + broad + [last], blocks(1000))[308] == taken_by_first(308)
+}
+
+test "a huge grid has room for a shapeless recipe to escape" {
+  pair = Pattern.shaped([[block, block]])
+  expect verdicts([pair, :shapeless([low, high])], blocks(2), side: Size.largest())[1]
+      is :craftable(example)
+    and example.width == 3
+    and example.height == 1
+}
