@@ -7,8 +7,10 @@ import ./escape { Effort, OutOfSteps }
 import ./grid { Grid }
 import ./index { Index }
 import ./item_sets { Stock }
+import ./numbering { Id }
 import ./records { PatternId }
-import ./rivals { Contenders }
+import ./rivals { Contenders, demand_of }
+import ./shapes { Shape }
 
 // Each recipe gets this many steps, and enough more to go over its rivals this many times.
 pub data Limit { steps: Int = 20_000_000, passes: Int = 100 }
@@ -29,7 +31,12 @@ pub type Auditor {
   contenders: Contenders,
   // A grid that each recipe wins, if one was found.
   examples: Map<Size, Grid> = Map(),
+  // The findings for recipes that win nothing, which hold for their later copies too.
+  losers: Map<Form, Finding> = Map(),
 }
+
+// A recipe's shapes and slots, in an order that doesn't depend on how it was written.
+type Form = List<(Shape, List<Id>)>
 
 pub fn Auditor.new(index: Index, board: Board, limit: Limit) -> Auditor {
   patterns = index.patterns
@@ -39,13 +46,26 @@ pub fn Auditor.new(index: Index, board: Board, limit: Limit) -> Auditor {
 // Call this for each recipe that fits the board, best first. `ways` has its pattern, and its mirror
 // image if that's different.
 pub fn Auditor.examine(edit self, ways: [PatternId]) -> Finding {
+  form = @form_of(ways)
+  if @losers.get(form) is some(known) { return known }
+
   finding = @search(ways) catch _ { Finding.unknown }
   if finding is :wins(grid) { @examples[@recipe_of(ways[0])] = grid }
-  if finding is :wins(_) | :unknown {
-    for own in ways { @contenders.add(own) }
+  match finding {
+    :wins(_) | :unknown => for own in ways { @contenders.add(own) }
+    :loses(_) | :loses_to_unknown => @losers[form] = finding
   }
 
   finding
+}
+
+fn Auditor.form_of(self, ways: [PatternId]) -> Form {
+  form = ways.map(own => {
+    demand = demand_of(@index.patterns, own)
+    (@index.patterns.shape(own), if demand.is_shapeless { demand.slots.sorted() } else { demand.slots.list() })
+  })
+
+  form.sorted()
 }
 
 fn Auditor.search(self, ways: [PatternId]) -> Finding fails OutOfSteps {

@@ -121,3 +121,13 @@ test "a huge grid has room for a shapeless recipe to escape" {
     and example.width == 3
     and example.height == 1
 }
+
+test "many copies are taken by the first, in whatever order they list their ingredients" {
+  set_time_limit(120s)
+  var rng = random.new(1)
+  (count, side) = each((50_000, 3), (500, 9))
+  ingredients = List.filled_by(side * side, at => [block, low, high][at % 3])
+  copies = List.filled_by(count, _ => Pattern.shapeless(rng.sample(ingredients, ingredients.size)))
+  expect verdicts(copies, blocks(20_000), Size(side))[1..]
+    == List.filled(count - 1, taken_by_first(1))
+}
