@@ -28,6 +28,34 @@ pub proof fn moving_keeps_the_product(book: Book, from: Grid, to: Grid, across: 
   }
 }
 
+// If the audit calls a recipe craftable, laying out its example anywhere crafts that very recipe.
+pub proof fn examples_craft_their_recipes(
+  book: Book,
+  width: Size,
+  height: Size,
+  recipe: Int,
+  example: Grid,
+  laid_out: Grid,
+  across: Int,
+  down: Int,
+) {
+  require is_moved(example, laid_out, across, down)
+
+  claim if book.audit(width, height) returns audit and book.craft(laid_out) returns made {
+    if audit.verdicts.get(recipe) is some(:craftable(given)) and identical(given, example) {
+      made is some(found) and found.recipe == recipe
+    }
+  }
+
+  prove every other in 0..book.recipes().size {
+    book.accepts(other, example) == book.accepts(other, laid_out)
+  } by {
+    pattern = book.recipes()[other].pattern
+    moved_is_accepted(book.classes(), pattern, example, laid_out, across, down)
+    moved_is_accepted(book.classes(), pattern, laid_out, example, -across, -down)
+  }
+}
+
 proof fn moved_is_accepted(
   classes: Classes,
   pattern: Pattern,

@@ -1,14 +1,19 @@
 // Tells which recipes can be crafted on a grid of some size, and why the others can't.
 
+part proofs/audit
+
 import ./auditor { Auditor, Limit }
 import ./board { Board }
-import ./craft { best_pattern }
-import ./grid { Grid, Item }
+import ./craft { best_pattern, pattern_accepts }
+import ./grid { Cell, Grid, Item, in_reading_order }
 import ./index { Index }
-import ./ingredients { Class }
-import ./recipes { Match }
-import ./records { PatternId }
+import ./ingredients { Class, Classes, Ingredient }
+import ./patterns { Patterns, has_its_product, has_its_way }
+import ./records { PatternId, no_pattern }
 import ./roster { Roster }
+import ./recipes { Pattern }
+import ./rules { Place, accepts, gives_each, held_at, lacks, lies_at, lies_on, outranks, wanted_at }
+import ./proofs/ways { Way, hopeless_accepts_nothing, is_hopeless, lays_out, lays_out_at, shifted }
 
 // A recipe's verdict is the first of these that applies.
 pub type Verdict =
@@ -32,40 +37,124 @@ pub data Takers { recipes: List<Size>, is_harmless: Bool }
 pub data Audit { verdicts: List<Verdict>, lost_products: List<Item> }
 
 pub fn audit(index: Index, roster: Roster, board: Board, limit: Limit = Limit {}) -> Audit {
+  proved require roster.is_of(index.patterns.recipes, index.patterns.numbering.declared)
+
+  claim result.verdicts.size == roster.products.size
+  claim are_borne_out(result.verdicts, index.patterns, board)
+  claim are_lost(result.lost_products, roster.products, result.verdicts)
+
   patterns = index.patterns
   var verdicts = List.filled(roster.products.size, Verdict.undecided)
-  for shortage in roster.shortages { verdicts[shortage.recipe] = :missing_class(shortage.class) }
+  for shortage in roster.shortages {
+    invariant verdicts.size == roster.products.size and are_borne_out(verdicts, patterns, board)
 
-  var ranked = List<PatternId>(), auditor = Auditor.new(index, board, limit)
-  patterns.each((pattern, _, _) => ranked.push(pattern))
-  for ways in ranked.chunks_by(pattern => patterns.made_by(pattern).recipe) {
-    made = patterns.made_by(ways[0])
-    verdicts[made.recipe] = if board.has_room(patterns.shapes, patterns.shape(ways[0])) {
-      match auditor.examine(ways) {
-        :wins(grid) => :craftable(grid)
-        :loses(grids) => :taken(takers_of(index, made, grids))
-        :unknown | :loses_to_unknown => :undecided
-      }
-    } else {
-      :too_large
-    }
+    proof lacking_accepts_nothing(patterns, shortage.recipe, shortage.class, board)
+    verdicts[shortage.recipe] = :missing_class(shortage.class)
+  }
+
+  var auditor = Auditor.new(index, board, limit)
+  for ways in by_recipe(patterns) {
+    invariant verdicts.size == roster.products.size and are_borne_out(verdicts, patterns, board)
+
+    verdicts[patterns.made_by(ways[0]).recipe] = judge(index, board, ways, edit auditor)
   }
 
   Audit { lost_products: lost_products(roster.products, verdicts), verdicts }
 }
 
-fn takers_of(index: Index, taken: Match, grids: [Grid]) -> Takers {
-  winners = grids.map(grid => best_pattern(index, grid)).sorted()
-  takers = winners.map(pattern => index.patterns.made_by(pattern))
-  Takers {
-    recipes: takers.map(taker => taker.recipe),
-    is_harmless: takers.all(taker => taker.product == taken.product),
+// Returns each recipe's pattern, with its mirror image if that's different, best recipe first.
+fn by_recipe(patterns: Patterns) -> List<List<PatternId>> {
+  claim every ways in result { are_ways(ways, patterns) }
+
+  var all = List<List<PatternId>>()
+  patterns.each((pattern, _, _) => {
+    invariant every ways in all { are_ways(ways, patterns) }
+
+    if edit all.last() is some(ways) and patterns.made_by(ways[0]) == patterns.made_by(pattern) {
+      ways.push(pattern)
+    } else {
+      all.push([pattern])
+    }
+  })
+
+  all
+}
+
+// The auditor's search isn't proved, so the grids that it finds are checked here.
+fn judge(index: Index, board: Board, ways: [PatternId], edit auditor: Auditor) -> Verdict {
+  proved require are_ways(ways, index.patterns)
+
+  claim is_borne_out(result, index.patterns, index.patterns.recipe_of(ways[0]), board)
+
+  patterns = index.patterns
+  own = patterns.made_by(ways[0])
+  if not board.has_room(patterns.shapes, patterns.shape(ways[0])) {
+    proof too_large_accepts_nothing(patterns, ways[0], board)
+    return :too_large
+  }
+
+  match auditor.examine(ways) {
+    :wins(grid) => {
+      winner = patterns.made_by(winner_of(index, board, grid))
+      if winner.recipe != own.recipe { panic("the search found a grid that the recipe wins") }
+      :craftable(grid)
+    }
+    :loses(grids) => {
+      winners = grids.map(grid => taker_of(index, board, ways, grid)).sorted()
+      takers = winners.map(pattern => patterns.made_by(pattern))
+      proof has_its_product(patterns, ways[0])
+      prove every at, pattern in winners {
+        patterns.recipes.get(takers[at].recipe)?.product == takers[at].product
+      } by {
+        has_its_product(patterns, pattern)
+      }
+
+      :taken(Takers {
+        recipes: takers.map(taker => taker.recipe),
+        is_harmless: takers.all(taker => taker.product == own.product),
+      })
+    }
+    :unknown | :loses_to_unknown => :undecided
   }
 }
 
+fn winner_of(index: Index, board: Board, grid: Grid) -> PatternId {
+  claim board.holds(grid) and index.patterns.has(result)
+  claim is_won_by(index.patterns, index.patterns.recipe_of(result), grid)
+
+  winner = best_pattern(index, grid)
+  if winner == no_pattern or not board.holds(grid) { panic("the search found a grid to craft") }
+  winner
+}
+
+fn taker_of(index: Index, board: Board, ways: [PatternId], grid: Grid) -> PatternId {
+  proved require are_ways(ways, index.patterns)
+
+  spec patterns = index.patterns
+
+  claim patterns.has(result)
+  claim takes_from(patterns, patterns.recipe_of(result), patterns.recipe_of(ways[0]), board)
+
+  winner = winner_of(index, board, grid)
+  is_own = index.patterns.made_by(winner).recipe == index.patterns.made_by(ways[0]).recipe
+  for own in ways {
+    if not is_own and pattern_accepts(index, own, grid) { return winner }
+  }
+
+  panic("the search found a grid that the recipe accepts and loses")
+}
+
 fn lost_products(products: [Item], verdicts: [Verdict]) -> List<Item> {
+  proved require products.size == verdicts.size
+
+  claim are_lost(result, products, verdicts)
+
   var kept = Set<Item>()
   for recipe, verdict in verdicts {
+    invariant every item: Item {
+      kept.has(item) == is_kept(item, products, verdicts[..recipe])
+    }
+
     if verdict is :craftable(_) | :undecided { kept.add(products[recipe]) }
   }
 

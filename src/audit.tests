@@ -3,9 +3,7 @@
 import random
 import ../tests/exhaustive { any_board, check_audit, crowded_model, true_verdicts }
 import ./book { Book }
-import ./ingredients { Classes, Ingredient }
-import ./patterns { Patterns }
-import ./recipes { Recipe }
+import ./recipes { Match, Recipe }
 
 // The recipes all have the same priority.
 fn audit_within(recipes: [Recipe], classes: Classes, board: Board, limit: Limit) -> Audit {

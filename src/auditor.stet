@@ -62,7 +62,10 @@ pub fn Auditor.examine(edit self, ways: [PatternId]) -> Finding {
 fn Auditor.form_of(self, ways: [PatternId]) -> Form {
   form = ways.map(own => {
     demand = demand_of(@index.patterns, own)
-    (@index.patterns.shape(own), if demand.is_shapeless { demand.slots.sorted() } else { demand.slots.list() })
+    (
+      @index.patterns.shape(own),
+      if demand.is_shapeless { demand.slots.sorted() } else { demand.slots.list() },
+    )
   })
 
   form.sorted()

@@ -1,13 +1,26 @@
 // The size of the game's grid, and the shapes that fit on it.
 
-import ./grid { Cell }
+import ./grid { Cell, Grid }
 import ./recipes { pushed_to_corner }
 import ./shapes { Shape, Shapes }
 
 pub data Board { width: Size, height: Size }
 
+pub fn Board.holds(self, grid: Grid) -> Bool { grid.width <= @width and grid.height <= @height }
+
+// There are more items than cells, or two of a shape's cells are too far apart.
+pub spec fn Board.is_too_small(self, shapes: Shapes, shape: Shape) -> Bool {
+  cells = shapes.cells_of(shape)
+  if shapes.is_free(shape) { return cells.size > @width * @height }
+  any a in cells {
+    any b in cells { a.x - b.x >= @width or a.y - b.y >= @height }
+  }
+}
+
 // Returns whether a pattern of this shape can be laid out.
 pub fn Board.has_room(self, shapes: Shapes, shape: Shape) -> Bool {
+  claim result or @is_too_small(shapes, shape)
+
   cells = shapes.cells(shape)
   if shapes.is_shapeless(shape) { cells.size <= @area() } else { @spans(cells) }
 }

@@ -4,7 +4,7 @@ import ./audit as audits { Audit }
 import ./board { Board }
 import ./conflicts { Conflict }
 import ./craft { best_pattern }
-import ./grid { Grid }
+import ./grid { Grid, Item }
 import ./hints { Hint, find_hints }
 import ./index { Index }
 import ./ingredients { Class, Classes }
@@ -12,7 +12,9 @@ import ./patterns { Patterns, is_ranking }
 import ./records { no_pattern }
 import ./recipes { Match, Recipe }
 import ./roster { Roster }
-import ./rules { accepts, asks_for, asks_for_nothing, can_follow, follows, is_faulty, outranks }
+import ./rules {
+  accepts, asks_for, asks_for_nothing, can_follow, follows, is_faulty, lacks, outranks,
+}
 
 // Why recipes were refused. The Size is the faulty recipe's position in the list.
 pub type Problem = no_ingredients(Size) | unknown_class(Size, Class)
@@ -27,6 +29,7 @@ Problem is Shown {
 }
 
 pub type Book { index: Index, roster: Roster }
+  claim @roster.is_of(@index.patterns.recipes, @index.patterns.numbering.declared)
 
 // The recipes and the classes that a book was made from.
 pub spec fn Book.recipes(self) -> [Recipe] { @index.patterns.recipes }
@@ -35,6 +38,13 @@ pub spec fn Book.classes(self) -> Classes { @index.patterns.numbering.declared }
 // The recipe at this position accepts the grid, as rules.stet defines that.
 pub spec fn Book.accepts(self, recipe: Int, grid: Grid) -> Bool {
   @recipes().get(recipe) is some(declared) and accepts(@classes(), declared.pattern, grid)
+}
+
+// The recipe accepts the grid, and outranks all the others that do.
+pub spec fn Book.wins(self, recipe: Int, grid: Grid) -> Bool {
+  @accepts(recipe, grid) and every other in 0..@recipes().size {
+    other == recipe or not @accepts(other, grid) or outranks(@recipes(), recipe, other)
+  }
 }
 
 // Compiles recipes. One Book serves grids of every size, and never changes.
@@ -123,6 +133,54 @@ pub fn Book.each_conflict<E>(self, visit: fn(Conflict) fails E) fails E {
 
 // Tells which recipes can be crafted on a grid of this size, and why the others can't.
 pub fn Book.audit(self, width: Size, height: Size) -> Audit {
+  spec board = Board { width, height }
+
+  claim result.verdicts.size == @recipes().size
+
+  // A craftable recipe wins its example, which fits the grid.
+  claim every recipe, verdict in result.verdicts {
+    if verdict is :craftable(example) { board.holds(example) and @wins(recipe, example) }
+  }
+
+  // A recipe that misses a class, or is too large, accepts no grid of that size.
+  claim every recipe, verdict in result.verdicts {
+    if verdict is :missing_class(_) | :too_large {
+      every grid: Grid { not (board.holds(grid) and @accepts(recipe, grid)) }
+    }
+  }
+
+  claim every recipe, verdict in result.verdicts {
+    if verdict is :missing_class(class) { lacks(@classes(), @recipes()[recipe].pattern, class) }
+  }
+
+  // Each taker wins a grid that the taken recipe accepts.
+  claim every recipe, verdict in result.verdicts {
+    if verdict is :taken(takers) {
+      every taker in takers.recipes {
+        taker != recipe and any grid: Grid {
+          board.holds(grid) and @accepts(recipe, grid) and @wins(taker, grid)
+        }
+      }
+    }
+  }
+
+  claim every recipe, verdict in result.verdicts {
+    if verdict is :taken(takers) {
+      takers.is_harmless == every taker in takers.recipes {
+        @recipes().get(taker)?.product == @recipes()[recipe].product
+      }
+    }
+  }
+
+  // A product of the book is lost just if none of its recipes is craftable or undecided.
+  claim every item: Item {
+    result.lost_products.has(item)
+      == ((any recipe in @recipes() { recipe.product == item })
+        and every recipe, verdict in result.verdicts {
+          @recipes()[recipe].product != item or verdict is not :craftable(_) | :undecided
+        })
+  }
+
   audits.audit(@index, @roster, Board { width, height })
 }
 

@@ -11,7 +11,7 @@ import ./matching { is_paired_by }
 import ./numbering { Id, nothing, one_order_is_enough }
 import ./ones { bits_of, ones }
 import ./pairing { pair_up }
-import ./patterns { first_match_wins, slots_are_listed }
+import ./patterns { first_match_wins, match_is_accepted, slots_are_listed }
 import ./records { PatternId, no_pattern }
 import ./shapes { Shape, no_shape }
 
@@ -74,9 +74,20 @@ simd fn best_on_any_grid(index: Index, grid: Grid) -> PatternId {
 
 // Returns whether a pattern accepts the grid, whatever its rank.
 pub fn pattern_accepts(index: Index, pattern: PatternId, grid: Grid) -> Bool {
+  claim if result and index.patterns.has(pattern) {
+    index.patterns.accepts(index.patterns.recipe_of(pattern), grid)
+  }
+
   (cells, items) = occupied(grid)
+  shape = index.patterns.shapes.find(cells)
   crate = index.arrange(items)
-  Search.new(index, crate.placed(), index.patterns.shapes.find(cells)).fits(pattern)
+  placed = crate.placed()
+  is_accepted = Search.new(index, placed, shape).fits(pattern)
+  proof if is_accepted and index.patterns.has(pattern) {
+    match_is_accepted(index.patterns, pattern, shape, grid, cells, items, ids_of(placed.items))
+  }
+
+  is_accepted
 }
 
 inline fn best_of_any(index: Index, items: [Item], shape: Shape) -> PatternId {

@@ -3,7 +3,7 @@
 
 import ./grid { Cell, Grid, Item, in_reading_order }
 import ./hints { Change }
-import ./ingredients { Classes, Ingredient }
+import ./ingredients { Class, Classes, Ingredient }
 import ./recipes { Pattern, Recipe }
 
 pub spec fn accepts(classes: Classes, pattern: Pattern, grid: Grid) -> Bool {
@@ -132,6 +132,11 @@ pub spec fn asks_for(pattern: Pattern, ingredient: Ingredient) -> Bool {
 
 pub spec fn asks_for_nothing(pattern: Pattern) -> Bool {
   every ingredient: Ingredient { not asks_for(pattern, ingredient) }
+}
+
+// The pattern needs this class, and it's empty.
+pub spec fn lacks(classes: Classes, pattern: Pattern, class: Class) -> Bool {
+  asks_for(pattern, :class(class)) and not classes.can_supply(:class(class))
 }
 
 // The pattern has no ingredients, or uses a class that wasn't declared.
