@@ -8,7 +8,7 @@ import ./craft { best_pattern, pattern_accepts }
 import ./grid { Cell, Grid, Item, in_reading_order }
 import ./index { Index }
 import ./ingredients { Class, Classes, Ingredient }
-import ./patterns { Patterns, has_its_product, has_its_way }
+import ./patterns { Patterns, has_its_product }
 import ./records { PatternId, no_pattern }
 import ./roster { Roster }
 import ./recipes { Pattern }
@@ -68,8 +68,6 @@ fn by_recipe(patterns: Patterns) -> List<List<PatternId>> {
 
   var all = List<List<PatternId>>()
   patterns.each((pattern, _, _) => {
-    invariant every ways in all { are_ways(ways, patterns) }
-
     if edit all.last() is some(ways) and patterns.made_by(ways[0]) == patterns.made_by(pattern) {
       ways.push(pattern)
     } else {

@@ -66,7 +66,6 @@ proof fn lacking_accepts_nothing(patterns: Patterns, recipe: Int, class: Class, 
   claim accepts_nothing(patterns, recipe, board)
 
   (classes, pattern) = (patterns.numbering.declared, patterns.recipes[recipe].pattern)
-  prove is_hopeless(classes, pattern)
   prove every grid: Grid { not patterns.accepts(recipe, grid) } by {
     hopeless_accepts_nothing(classes, pattern, grid)
   }
@@ -77,7 +76,6 @@ proof fn too_large_accepts_nothing(patterns: Patterns, pattern: PatternId, board
 
   claim accepts_nothing(patterns, patterns.recipe_of(pattern), board)
 
-  has_its_way(patterns, pattern)
   if patterns.records.all.get(pattern) is some(record) {
     prove every grid: Grid {
       if patterns.accepts(record.made.recipe, grid) { not board.holds(grid) }
@@ -136,8 +134,6 @@ proof fn cells_fit(grid: Grid, cells: [Cell], items: [Item]) {
   require grid.holds(cells, items), in_reading_order(cells)
 
   claim cells.size <= grid.width * grid.height
-
-  prove every cell in cells { 0 <= cell.x < grid.width and 0 <= cell.y < grid.height }
 
   pigeonhole_in_range(cells, cell => cell.y * grid.width + cell.x, 0, grid.width * grid.height)
 }

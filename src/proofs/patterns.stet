@@ -184,13 +184,6 @@ pub proof fn has_its_product(patterns: Patterns, pattern: PatternId) {
   }
 }
 
-pub proof fn has_its_way(patterns: Patterns, pattern: PatternId) {
-  claim if patterns.records.all.get(pattern) is some(record) {
-    patterns.recipes.get(record.made.recipe) is some(recipe)
-      and (record.way.is_of(recipe.pattern, false) or record.way.is_of(recipe.pattern, true))
-  }
-}
-
 pub proof fn lower_is_no_worse(patterns: Patterns, low: PatternId, high: PatternId) {
   require patterns.has(low), patterns.has(high), low <= high
 
