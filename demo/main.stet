@@ -1,8 +1,8 @@
-// A tiny game that crafts, gives hints, and checks its add-ons for conflicts.
+// A tiny game that crafts, gives hints, and checks its add-ons for conflicts and dead recipes.
 
 import crafting { Book, Cell, Class, Classes, Grid, Ingredient, Item, Recipe }
 
-type Thing = oak | birch | coal | iron | stick | axe | torch | shovel | campfire
+type Thing = oak | birch | coal | iron | stick | axe | torch | shovel | campfire | paddle
 type Family = wood | fuel
 
 // The package knows items and classes by number, and here those are the positions of their cases.
@@ -12,6 +12,7 @@ fn Family.class(self) -> Class { Class(u32(Int(self))) }
 fn name_of(item: Item) -> Str { Thing.all[Int(item)].name }
 
 fn recipes() -> List<Recipe> {
+  oak = Ingredient.item(Thing.oak.item())
   stick = Ingredient.item(Thing.stick.item())
   wood = Ingredient.class(Family.wood.class())
   fuel = Ingredient.class(Family.fuel.class())
@@ -23,6 +24,7 @@ fn recipes() -> List<Recipe> {
     Recipe { product: Thing.torch.item(), pattern: :shapeless([fuel, stick]) },
     Recipe { product: Thing.shovel.item(), pattern: :shaped([[wood], [stick]]), priority: 1 },
     Recipe { product: Thing.campfire.item(), pattern: :shapeless([wood, fuel, stick]) },
+    Recipe { product: Thing.paddle.item(), pattern: :shaped([[oak], [stick]]) },
   ]
 }
 
@@ -43,6 +45,34 @@ fn main() {
     draw(conflict.grid)
     Console.print("Conflict: {winner} beats {loser} on this grid.")
   }
+
+  show_audit(book, declared, 2, 2)
+}
+
+fn show_audit(book: Book, declared: [Recipe], width: Size, height: Size) {
+  Console.print("\nAudit for a grid of {width} by {height}:")
+  audit = book.audit(width, height)
+  for position, verdict in audit.verdicts {
+    name = name_of(declared[position].product)
+    match verdict {
+      :missing_class(class) =>
+        Console.print("{name} needs {describe(:class(class))}, and there's none.")
+      :too_large => Console.print("{name} is too large.")
+      :craftable(example) => {
+        Console.print("{name} is craftable, like this:")
+        draw(example)
+      }
+      :taken(takers) => {
+        names = takers.recipes.map(taker => name_of(declared[taker].product)).join(" and ")
+        Console.print(
+          "{name} is taken by {names}{if takers.is_harmless { ", harmlessly" } else { "" }}."
+        )
+      }
+      :undecided => Console.print("{name} is undecided.")
+    }
+  }
+
+  Console.print("Nobody can craft: {audit.lost_products.map(item => name_of(item)).join(", ")}.")
 }
 
 fn inspect(book: Book, rows: [List<Thing?>]) {

@@ -1,6 +1,6 @@
 import system { FakeLog, FakeStdout }
 
-test "the demo crafts, hints and finds its conflict" {
+test "the demo crafts, hints, finds its conflicts and audits its book" {
   var stdout = FakeStdout.new()
   code = with Console = edit stdout, Log = FakeLog.new() { main() }
   expect code == 0
@@ -25,6 +25,22 @@ test "the demo crafts, hints and finds its conflict" {
     [birch]
     [stick]
     Conflict: shovel beats torch on this grid.
+    [oak  ]
+    [stick]
+    Conflict: shovel beats paddle on this grid.
+
+    Audit for a grid of 2 by 2:
+    axe is too large.
+    torch is craftable, like this:
+    [stick][coal ]
+    shovel is craftable, like this:
+    [oak  ]
+    [stick]
+    campfire is craftable, like this:
+    [stick][coal ]
+    [oak  ][     ]
+    paddle is taken by shovel.
+    Nobody can craft: axe, paddle.
 
     """
 }
