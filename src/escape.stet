@@ -95,7 +95,7 @@ fn Branch.narrow(edit self, edit effort: Effort) -> List<Cut>? fails OutOfSteps 
         :misses => continue
         :covers => return none
         :cuts(cut) if cut.open_count == 1 => {
-          @region.drop(cut.cell, cut.ingredient)
+          for cell in twins_of(cut.cell, @region, [rival]) { @region.drop(cell, cut.ingredient) }
           is_narrowed = true
         }
         :cuts(cut) => cuts.push(cut)
@@ -138,16 +138,17 @@ fn Branch.needed_part(self, edit rng: Rng) -> Region? {
 // In the first half the cell has an item for the ingredient, and in the second it doesn't. Nor do
 // its twins there, since swapping the two would give an arrangement in the first half.
 fn Branch.halves(take self, cut: Cut) -> List<Branch> {
-  twins =
-    List.filled_by(@region.cells.size, cell => cell).filter(cell => @are_twins(cell, cut.cell))
+  twins = twins_of(cut.cell, @region, @rivals)
   var inside = copy self
   inside.region.keep(cut.cell, cut.ingredient)
   for cell in twins { @region.drop(cell, cut.ingredient) }
   [inside, self]
 }
 
-// Swapping these cells' items makes no difference to any pattern.
-fn Branch.are_twins(self, a: Int, b: Int) -> Bool {
-  @region.cells[a] == @region.cells[b]
-    and @rivals.all(rival => rival.is_shapeless or rival.slots[a] == rival.slots[b])
+// Returns a cell, and those whose items can be swapped with its own without these rivals noticing.
+fn twins_of(cell: Int, region: Region, rivals: [Demand]) -> List<Int> {
+  List.filled_by(region.cells.size, other => other).filter(other => {
+    region.cells[other] == region.cells[cell]
+      and rivals.all(rival => rival.is_shapeless or rival.slots[other] == rival.slots[cell])
+  })
 }

@@ -131,3 +131,14 @@ test "many copies are taken by the first, in whatever order they list their ingr
   expect verdicts(copies, blocks(20_000), Size(side))[1..]
     == List.filled(count - 1, taken_by_first(1))
 }
+
+test "a very large recipe is taken by one with a low block, and one with none" {
+  set_time_limit(120s)
+  patterns: List<Pattern> = [
+    :shapeless([low] + List.filled(399, block)),
+    :shapeless(List.filled(400, high)),
+    :shapeless(List.filled(400, block)),
+  ]
+
+  expect verdicts(patterns, blocks(1000), side: 20)[2] == taken_by_first(2)
+}
