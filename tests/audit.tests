@@ -157,3 +157,9 @@ test "the first of many copies takes the others" {
   expect found.verdicts[0] is :craftable(_) and found.lost_products.is_empty()
   expect found.verdicts[1..] == List.filled(1999, taken([0], true))
 }
+
+test "a recipe that may be mirrored is no copy of one that may not" {
+  one_way = makes(10, :unmirrored(rows("os")))
+  expect audit([one_way, one_way, makes(10, shaped("os"))]).verdicts[1..]
+    == [taken([0], true), :craftable(grid("so"))]
+}
