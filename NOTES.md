@@ -33,6 +33,7 @@ None.
 - A pattern is too large if it's wider or taller than the grid, without its empty margins, and a shapeless one if it has more ingredients than the grid has cells. Nothing fits a grid with no cells.
 - A craftable recipe's example is any arrangement that it wins, has no empty margin, and fits the grid.
 - A taken recipe's takers are those that win a grid that it accepts, each once, best-ranked first. That's harmless just if they all have its product.
+- An undecided recipe can still be named as another's taker, if that one's search found a grid that it wins.
 - A product is lost if none of its recipes is craftable or undecided. Each is listed once, in order of item number.
 - Large classes alone, or many copies of one recipe, never leave a recipe undecided.
 - The same book and size give the same audit on any machine.

@@ -1,5 +1,5 @@
 # crafting
-A Stet package that recognizes recipes on a crafting grid, even among tens of thousands. Give it a grid, and it returns the product, or the recipes that are one item away. It also lists the recipes that conflict, each pair with a grid that both accept.
+A Stet package that recognizes recipes on a crafting grid, even among tens of thousands. Give it a grid, and it returns the product, or the recipes that are one item away. It also lists the recipes that conflict, each pair with a grid that both accept, and audits a book for recipes that nobody can craft.
 
 Add it to your program with `stet add PATH/TO/THIS/FOLDER games/crafting`. It uses no ports.
 
@@ -27,12 +27,14 @@ fn main() {
   if book.craft(grid) is some(made) { Console.print("makes item {made.product}") }
   for hint in book.hints(grid) { Console.print("item {hint.product} is one item away") }
   for pair in book.conflicts() { Console.print("recipe {pair.winner} beats recipe {pair.loser}") }
+  for item in book.audit(2, 1).lost_products { Console.print("item {item} is lost on 2 by 1") }
 }
 ```
 ```text
 makes item 4
 item 5 is one item away
 recipe 0 beats recipe 1
+item 4 is lost on 2 by 1
 ```
 demo/main.stet is a fuller program to start from: `stet build demo/main.stet -o tmp/demo && tmp/demo`.
 
@@ -44,6 +46,7 @@ demo/main.stet is a fuller program to start from: `stet build demo/main.stet -o 
 | `book.hints(grid)` | Lists the recipes that adding, replacing or removing one item would satisfy, best first, each with the cell and the change. Pass `limit: 10` for only the first ten. |
 | `book.conflicts()` | Lists each pair of recipes that accept the same grid, with an example. For thousands of recipes, it uses several cores. |
 | `book.each_conflict(visit)` | Gives those one at a time, on one core, and stops if `visit` fails. Use it if there may be millions. |
+| `book.audit(width, height)` | Gives each recipe a verdict for a grid of that size, and lists the products that nobody can craft there. |
 | `Grid.new(width, height)`, `Grid.of_rows(rows)` | Make a grid. `get` and `set` take a `Cell`, and panic if it's off the grid, which `contains` tests. |
 
 Answers name a recipe by its position in your list, so you can keep its name or its yield beside it.
@@ -54,8 +57,32 @@ Answers name a recipe by its position in your list, so you can keep its name or 
 | `:unmirrored(rows)` | That layout alone, anywhere on the grid. |
 | `:shapeless(ingredients)` | One item for each ingredient, in any cells. |
 
+## Auditing a book
+`book.audit(width, height)` returns `verdicts`, with one for each recipe in the order of your list. Each is the first of these that applies.
+
+| Verdict | What it means |
+|-|-|
+| `:missing_class(class)` | The recipe needs this class, which is empty. If there are several, it's the first, reading row by row. |
+| `:too_large` | Its pattern, without empty margins, is wider or taller than the grid. Or it's shapeless, and has more ingredients than the grid has cells. |
+| `:craftable(example)` | It wins this arrangement, which fits the grid and has no empty margin. |
+| `:taken(takers)` | Other recipes win every grid that it accepts. `takers.recipes` has exactly those that win one, best-ranked first, and `takers.is_harmless` says whether they all have its product. |
+| `:undecided` | The limit below was reached before it was found craftable, or before all its takers were found. |
+
+`lost_products` has each product for which no recipe is craftable or undecided, in order of item number. The same book and size give the same report on any machine.
+
+### The limit
+A recipe gets 20,000,000 steps, plus enough to go over its rivals 100 times. Its rivals are the better recipes that share a grid with it, less those that are known to win nothing. A step compares one ingredient with one cell, and counts the same however large the class is. Copies of a recipe that wins nothing are worked out once.
+
+It takes a book that amounts to a logic puzzle to reach that limit. These do:
+- Many shapeless recipes that each have a different mix of classes, where those classes all overlap in irregular ways. With 100 recipes of nine ingredients, over 40 classes that each have a random half of the items, 6 were undecided. Listing a recipe's takers is harder than finding its example, so a second copy can be undecided there when the first is craftable. That happened with as few as six such recipes, though rarely.
+- Recipes that only swallow another by a counting argument. With 15 items on a 4 by 4 grid, and a recipe for each way to have one item in two cells, 226 of 1,801 were undecided. The same puzzle on 3 by 3 is solved.
+
+Each undecided recipe took about a second in the second book, and about 6 s in the first, whose classes tell 20,000 items apart.
+
 ## How it works
 Shaped patterns are trimmed, mirrored and grouped by the cells that they fill, and shapeless ones by their number of ingredients. Items are sorted into at most 128 kinds, by which of the book's common ingredients take them. For each cell and kind, a bitset has the group's patterns that accept it there, in order of priority. A lookup intersects those, and a hint may miss in one of them. A rare ingredient's bitset would be nearly empty, so it has a short list of patterns instead. Shapeless candidates then go through bipartite matching. To find conflicts, each pattern is looked up in bitsets of the others, 512 at a time.
+
+An audit takes the recipes best first, and begins each by crafting a few likely grids, which settles most. Otherwise it gives each cell the set of items that it may hold, and narrows and splits those sets until a grid escapes the rivals or none is left. To list the takers, it asks the same of each rival, within the recipe's grids.
 
 ## Speed
 These times are for a made-up game of 50,000 recipes over 20,000 items and 500 classes, nearly all for a 3 by 3 grid, whose players lay out recipes one item at a time. They're from a shared Xeon server, where they vary by half or more. To repeat them, run `stet build bench/load.stet -o tmp/load && tmp/load 5`.
@@ -64,6 +91,7 @@ These times are for a made-up game of 50,000 recipes over 20,000 items and 500 c
 |-|-|-|
 | Compiling | 30 ms | |
 | All 46,000 `conflicts` | 30 ms on four cores, 70 ms on one | |
+| `audit(3, 3)`, with none undecided | 200 ms | |
 | `craft`, for 2,000,000 grids | 340 ms | 0.17 µs |
 | First ten `hints`, for 200,000 | 230 ms | 1.2 µs |
 | All `hints`, for 20,000 | 70 ms | 3.6 µs |
@@ -76,6 +104,7 @@ Other books are slower:
 - If large classes have many of the same items, conflicts take from 0.3 s to a few seconds.
 - If shapeless recipes each have a class of all items, every pair of them is compared. Conflicts take 0.1 s for 5,000 of those, and from 7 to 35 s for 50,000 recipes that all have such a class.
 - Large shapeless recipes that have the same few ingredients, in different amounts, are tried one at a time. With 100 of those that fill a 9 by 9 grid, a craft takes 0.6 ms and hints 3 ms. With 1,000, those are 5 ms and 23 ms, and conflicts take 11 s.
+- An audit spends its time on the recipes that are taken. With every recipe of the made-up game declared twice, it takes 2.5 s. A game of a million recipes takes 41 s, with none undecided.
 
 ## What's proved
 These hold for every book and every grid, of any size, in each call that returns. They're claims on the calls themselves (src/book.stet, src/grid.stet and proved.stet), so they cover the tuned code that those run.
@@ -84,6 +113,10 @@ These hold for every book and every grid, of any size, in each call that returns
 - **Moving an arrangement never changes its product,** within one grid or onto a grid of another size.
 - **Every hint works.** Its cell is on the grid, and is empty just if the hint adds an item. If it asks for an item, there's one that will do. After the change, with any such item, the hint's recipe accepts the grid. The product is that recipe's, and there are no more hints than the limit.
 - **Every conflict is real.** Both recipes accept its grid, and the winner outranks the loser. The helper that chooses the example's items finds one that does for two ingredients whenever there is one, as does `Classes.common_item`.
+- **A craftable recipe's example crafts it.** The example fits the grid, and wherever you lay it out, `craft` returns that very recipe. This rests on a check at run time: each example is crafted before it's returned.
+- **Each taker wins a grid that the taken recipe accepts,** and that fits the grid's size. That's checked on every call in the same way. The verdict is harmless exactly when the listed takers all have the recipe's product.
+- **A recipe that's said to miss a class, or to be too large, accepts no grid of that size.** The class that's named is empty, and the recipe needs it.
+- **The lost products follow from the verdicts.** There's a verdict for each recipe, and a product of the book is listed exactly when none of its recipes is called craftable or undecided.
 - **A grid holds what was put in it.** A large one stores exactly width times height cells, and a small one has no item beyond its edge. `set` changes just one cell, `get` returns it, and `of_rows` has just the rows' items.
 - **A book is made of the recipes and classes that it was given.** `Book.new` fails exactly when a recipe has no ingredients or uses an undeclared class. It names the first such recipe, and a fault that it really has.
 
@@ -91,20 +124,25 @@ These hold for every book and every grid, of any size, in each call that returns
 - What "accepts" and "outranks" mean is written in src/rules.stet, in terms of the recipes as you declared them, and of `Classes.accepts`. No proof can show that this is what you meant. The tests compare `craft` with a plain matcher that doesn't use that file.
 - Nothing proves that a call returns. The loops aren't proved to end, and the prover assumes that code which a claim calls returns too.
 - The claims on `hints` and `conflicts` would hold of empty lists. That none is missing is only tested.
+- That a taken recipe wins no grid, and that no taker is missing, is only tested. So it's only tested that no grid makes a lost product, if one of its recipes is taken. The claims on `audit` would also hold if every verdict were undecided.
 - `each_conflict` gives its visitor each conflict through one helper, and those are proved real too. No claim says that it calls the visitor in no other way.
 
 ### Checked at run time
 Each of these panics if it's wrong, and so never gives a bad answer:
 - The two recipes of a conflict are different, and do have items in common. The search for such pairs isn't proved, but making the example checks each one.
+- Each grid that the audit's search finds fits, and is won by the recipe itself if it's an example, or else is accepted by it and won by another.
 - A few steps that should always find something: an ingredient's number in a large pattern, the leftover of a shapeless hint, the next link in a large pairing, and the faulty recipe in a refused list.
 - Indexes and sums that aren't proved safe.
 
 ### Only tested
 - No hint is missing. They're best first, with one for each recipe, and none for a recipe that already accepts the grid or that nobody can make. A limit keeps the first ones.
 - No conflict is missing or listed twice, they're in order, and an example has no empty margin. `each_conflict` visits the same ones.
+- Other recipes win all of a taken recipe's grids, and its takers are complete, listed once and in order. A verdict is the first that applies, the missing class is the first, an example has no empty margin, and the lost products are in order. Large classes and copies leave nothing undecided, and a report is repeatable.
 
 Small random books are compared with a slow, plain matcher (tests/plain.tests). Larger ones have a judge (tests/judge.tests), which also works out every product, hint and conflict from the recipes alone, and is itself compared with the plain matcher. It checks all the conflicts of a book, and the product and all the hints of some grids:
 - on books of 30,000, 20,000 and 1,000 recipes (tests/large.tests);
 - on odd books, which have several blocks of one shape, over 1,024 shapes, over 64 anchors on a grid, too many kinds of item, or over 16 shapeless ingredients (src/book.tests). Each of those tests also checks that its book reaches that case.
+
+Audits of small random books are compared with trying every grid (tests/exhaustive.tests), also with so few steps that they run out (src/audit.tests). The search is tested alone too, where no guess can help it (src/escape.tests). Large books have known answers, or are checked against their conflicts and their players' grids (tests/large_audits.tests).
 
 Where several hints or examples would be right, digests in tests/answers.tests check that the same one is still chosen. Whether an answer is right doesn't rest on them, since the judge checks the same books.
