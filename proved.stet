@@ -3,7 +3,7 @@
 import ./src/book { Book }
 import ./src/grid { Cell, Grid, Item, in_reading_order }
 import ./src/ingredients { Classes, Ingredient }
-import ./src/recipes { Pattern }
+import ./src/recipes { Pattern, Pose }
 import ./src/rules { Place, accepts, gives_each, held_at, lies_at, lies_on, wanted_at }
 import ./src/proofs/ways { holds_everywhere, place_of, shifted }
 
@@ -69,8 +69,11 @@ proof fn moved_is_accepted(
   claim if accepts(classes, pattern, from) { accepts(classes, pattern, to) }
 
   if pattern is :shaped(rows) | :unmirrored(rows) {
-    moved_lies_on(classes, rows, false, from, to, across, down)
-    moved_lies_on(classes, rows, true, from, to, across, down)
+    prove every pose: Pose {
+      if lies_on(classes, rows, pose, from) { lies_on(classes, rows, pose, to) }
+    } by {
+      moved_lies_on(classes, rows, pose, from, to, across, down)
+    }
   }
 
   prove every cells: List<Cell> {
@@ -87,7 +90,7 @@ proof fn moved_is_accepted(
 proof fn moved_lies_on(
   classes: Classes,
   rows: [List<Ingredient?>],
-  is_mirrored: Bool,
+  pose: Pose,
   from: Grid,
   to: Grid,
   across: Int,
@@ -95,19 +98,19 @@ proof fn moved_lies_on(
 ) {
   require is_moved(from, to, across, down)
 
-  claim if lies_on(classes, rows, is_mirrored, from) { lies_on(classes, rows, is_mirrored, to) }
+  claim if lies_on(classes, rows, pose, from) { lies_on(classes, rows, pose, to) }
 
   prove every corner: Place {
-    if lies_at(classes, rows, is_mirrored, corner, from) {
-      lies_at(classes, rows, is_mirrored, shifted(corner, across, down), to)
+    if lies_at(classes, rows, pose, corner, from) {
+      lies_at(classes, rows, pose, shifted(corner, across, down), to)
     }
   } by {
     prove every place: Place {
       back = shifted(place, -across, -down)
       shifted(back, across, down) == place
         and held_at(to, place) == held_at(from, back)
-        and wanted_at(rows, is_mirrored, shifted(corner, across, down), place)
-          == wanted_at(rows, is_mirrored, corner, back)
+        and wanted_at(rows, pose, shifted(corner, across, down), place)
+          == wanted_at(rows, pose, corner, back)
     }
   }
 }

@@ -8,12 +8,14 @@ import ./craft { best_pattern, pattern_accepts }
 import ./grid { Cell, Grid, Item, in_reading_order }
 import ./index { Index }
 import ./ingredients { Class, Classes, Ingredient }
-import ./patterns { Patterns, has_its_product }
+import ./patterns { Patterns, has_its_product, has_the_pose, lower_is_no_worse }
 import ./records { PatternId, no_pattern }
 import ./roster { Roster }
-import ./recipes { Pattern }
+import ./recipes { Pattern, Pose }
 import ./rules { Place, accepts, gives_each, held_at, lacks, lies_at, lies_on, outranks, wanted_at }
-import ./proofs/ways { Way, hopeless_accepts_nothing, is_hopeless, lays_out, lays_out_at, shifted }
+import ./proofs/ways {
+  Way, accepts_in, hopeless_accepts_nothing, is_hopeless, lays_out, lays_out_at, shifted,
+}
 
 // A recipe's verdict is the first of these that applies.
 pub type Verdict =
@@ -62,9 +64,9 @@ pub fn audit(index: Index, roster: Roster, board: Board, limit: Limit = Limit {}
   Audit { lost_products: lost_products(roster.products, verdicts), verdicts }
 }
 
-// Returns each recipe's pattern, with its mirror image if that's different, best recipe first.
+// Returns each recipe's patterns, best recipe first.
 fn by_recipe(patterns: Patterns) -> List<List<PatternId>> {
-  claim every ways in result { are_ways(ways, patterns) }
+  claim every ways in result { are_all_ways(ways, patterns) }
 
   var all = List<List<PatternId>>()
   patterns.each((pattern, _, _) => {
@@ -79,15 +81,16 @@ fn by_recipe(patterns: Patterns) -> List<List<PatternId>> {
 }
 
 // The auditor's search isn't proved, so the grids that it finds are checked here.
-fn judge(index: Index, board: Board, ways: [PatternId], edit auditor: Auditor) -> Verdict {
-  proved require are_ways(ways, index.patterns)
+fn judge(index: Index, board: Board, all_ways: [PatternId], edit auditor: Auditor) -> Verdict {
+  proved require are_all_ways(all_ways, index.patterns)
 
-  claim is_borne_out(result, index.patterns, index.patterns.recipe_of(ways[0]), board)
+  claim is_borne_out(result, index.patterns, index.patterns.recipe_of(all_ways[0]), board)
 
   patterns = index.patterns
-  own = patterns.made_by(ways[0])
-  if not board.has_room(patterns.shapes, patterns.shape(ways[0])) {
-    proof too_large_accepts_nothing(patterns, ways[0], board)
+  own = patterns.made_by(all_ways[0])
+  ways = all_ways.filter(way => board.has_room(patterns.shapes, patterns.shape(way)))
+  if ways.is_empty() {
+    proof too_large_accepts_nothing(patterns, all_ways, board)
     return :too_large
   }
 

@@ -43,8 +43,8 @@ pub fn Auditor.new(index: Index, board: Board, limit: Limit) -> Auditor {
   Auditor { index, board, limit, stock: Stock.new(patterns), contenders: Contenders.new(patterns) }
 }
 
-// Call this for each recipe that fits the board, best first. `ways` has its pattern, and its mirror
-// image if that's different.
+// Call this for each recipe that fits the board, best first. `ways` has those of its patterns that
+// do, so no other is ever a rival.
 pub fn Auditor.examine(edit self, ways: [PatternId]) -> Finding {
   form = @form_of(ways)
   if @losers.get(form) is some(known) { return known }

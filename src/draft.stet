@@ -6,9 +6,9 @@ import ./grid { Cell, Item, Mask, frame_side, frame_size, mask_cells, same_shape
 import ./ingredients { Classes, Ingredient }
 import ./numbering { Id, Numbering, nothing }
 import ./ones { bits_of, ones }
-import ./recipes { Layout, Match, Pattern, Recipe, layouts }
+import ./recipes { Layout, Match, Pattern, Pose, Recipe, layouts, upright }
 import ./records { PatternId, Record, Records }
-import ./rules { Place, asks_for, is_faulty, is_known, wanted_at }
+import ./rules { Place, allows, asks_for, is_faulty, is_known, wanted_at }
 import ./shapes { Shape, Shapes }
 import ./proofs/ways {
   Way, any_corner_will_do, is_hopeless, layout_can_move, lays_out, lays_out_at, needs, place_of,
@@ -53,17 +53,17 @@ pub spec fn has_way(
   all: SpecMap<PatternId, Record>,
   recipe: Int,
   pattern: Pattern,
-  is_mirrored: Bool,
+  pose: Pose,
 ) -> Bool {
   any id: PatternId {
-    all.get(id) is some(record)
-      and record.made.recipe == recipe
-      and record.way.is_of(pattern, is_mirrored)
+    all.get(id) is some(record) and record.made.recipe == recipe and record.way.is_of(pattern, pose)
   }
 }
 
 pub spec fn has_every_way(all: SpecMap<PatternId, Record>, recipe: Int, pattern: Pattern) -> Bool {
-  has_way(all, recipe, pattern, false) and has_way(all, recipe, pattern, pattern is :shaped(_))
+  every pose: Pose {
+    if allows(pattern, pose) { has_way(all, recipe, pattern, pose) }
+  }
 }
 
 // Any record that wasn't there before comes last, and is a way to make this recipe.
@@ -75,8 +75,7 @@ pub spec fn Draft.adds_to(self, before: Draft, made: Match, pattern: Pattern) ->
         @records.all.get(id) == before.records.all.get(id)
       } else {
         @records.all.get(id) is not some(record)
-          or (record.made == made
-            and (record.way.is_of(pattern, false) or record.way.is_of(pattern, true)))
+          or (record.made == made and record.way.is_for(pattern))
       }
     }
 }
@@ -255,28 +254,31 @@ fn Draft.add_small(edit self, made: Match, pattern: Pattern, picture: Picture) {
   spec way = @way_of(picture)
   (slots, size) = (picture.slots(), picture.filled.count_ones())
   proof picture_is_a_way(self, picture, rows, false, slots[..size])
-  prove way.is_of(pattern, false)
+  prove way.is_of(pattern, upright(false))
   shape = @shapes.add_mask(picture.filled)
   @push(made, shape, slots[..size], proof_only(way), proof_only(pattern))
   if pattern is not :shaped(_) { return }
 
   flipped = picture.flipped()
   prove every place: Place {
-    wanted_at(rows, true, corner_of(true), place)
-      == wanted_at(rows, false, corner_of(false), Place { x: frame_side - 1 - place.x, y: place.y })
+    wanted_at(rows, upright(true), corner_of(true), place)
+      == wanted_at(rows, upright(false), corner_of(false), Place {
+        x: frame_side - 1 - place.x,
+        y: place.y,
+      })
   }
 
   spec mirror = @way_of(flipped)
   (mirror_slots, mirror_size) = (flipped.slots(), flipped.filled.count_ones())
   proof picture_is_a_way(self, flipped, rows, true, mirror_slots[..mirror_size])
-  prove mirror.is_of(pattern, true)
+  prove mirror.is_of(pattern, upright(true))
   mirror_shape = @shapes.add_mask(flipped.filled)
   if mirror_shape != shape or mirror_slots != slots {
     @push(made, mirror_shape, mirror_slots[..mirror_size], proof_only(mirror), proof_only(pattern))
   } else {
     prove same_shape(mirror.cells, way.cells) and mirror.ingredients == way.ingredients
-    proof layout_can_move(rows, true, mirror.cells, way.cells, mirror.ingredients)
-    prove way.is_of(pattern, true)
+    proof layout_can_move(rows, upright(true), mirror.cells, way.cells, mirror.ingredients)
+    prove way.is_of(pattern, upright(true))
   }
 }
 
@@ -288,12 +290,17 @@ fn Draft.add_large(edit self, made: Match, pattern: Pattern) {
   all = layouts(pattern)
   for done, layout in all {
     invariant @adds_to(old self, made, pattern)
-    invariant done < 1 or has_way(@records.all, made.recipe, pattern, false)
-    invariant done < all.size or has_way(@records.all, made.recipe, pattern, pattern is :shaped(_))
+    invariant every pose: Pose {
+      if allows(pattern, pose) and all[..done].any(one => one.is_of(rows_of(pattern), pose)) {
+        has_way(@records.all, made.recipe, pattern, pose)
+      }
+    }
 
     spec way = Way { is_shapeless: false, cells: layout.cells, ingredients: layout.ingredients }
-    prove done > 0 or way.is_of(pattern, false)
-    prove done < all.size - 1 or way.is_of(pattern, pattern is :shaped(_))
+    prove every pose: Pose {
+      way.is_of(pattern, pose) == (allows(pattern, pose) and layout.is_of(rows_of(pattern), pose))
+    }
+
     slots = layout.ingredients.map(ingredient => @used_id(ingredient))
     shape = @shapes.add(layout.cells)
     @push(made, shape, slots, proof_only(way), proof_only(pattern))
@@ -318,7 +325,7 @@ inline fn Draft.push(
 ) {
   proved require is_numbered(Record { made, shape, slots, way }, @numbering, @shapes)
     and are_used(slots, @uses)
-  proved require way.is_of(pattern, false) or way.is_of(pattern, true)
+  proved require way.is_for(pattern)
 
   claim @adds_to(old self, made, pattern)
     and identical(self, Draft { ..old self, records: @records })

@@ -4,16 +4,17 @@
 
 part proofs/patterns
 
-import ./draft { Draft, has_every_way, is_numbered }
+import ./draft { Draft, has_every_way, has_way, is_numbered }
 import ./grid { Cell, Grid, Item, in_reading_order, same_shape }
 import ./ingredients { Classes, Ingredient }
 import ./numbering { Id, Numbering, member_is_taken, nothing }
-import ./recipes { Match, Recipe }
+import ./recipes { Match, Pose, Recipe, upright }
 import ./records { PatternId, Record, Records, no_pattern }
 import ./rules { accepts, gives_by, gives_each, is_faulty, outranks }
 import ./shapes { Shape, Shapes }
 import ./proofs/ways {
-  any_order_will_do, hopeless_accepts_nothing, is_hopeless, some_way_takes, way_is_enough,
+  accepts_in, any_order_will_do, hopeless_accepts_nothing, is_hopeless, its_way_takes,
+  way_is_enough,
 }
 
 pub type Patterns {
@@ -47,7 +48,7 @@ spec fn are_true(all: SpecMap<PatternId, Record>, recipes: [Recipe]) -> Bool {
     if all.get(pattern) is some(record) {
       recipes.get(record.made.recipe) is some(recipe)
         and recipe.product == record.made.product
-        and (record.way.is_of(recipe.pattern, false) or record.way.is_of(recipe.pattern, true))
+        and record.way.is_for(recipe.pattern)
     }
   }
 }

@@ -2,7 +2,7 @@
 
 import ./grid { Cell, Item, in_reading_order, same_shape }
 import ./ingredients { Ingredient }
-import ./rules { Place, asks_for, wanted_at }
+import ./rules { Place, allows, asks_for, wanted_at }
 import ./proofs/ways { any_corner_will_do, layout_can_move, lays_out, place_of }
 
 pub type Pattern =
@@ -19,6 +19,12 @@ pub data Recipe { product: Item, pattern: Pattern, priority: Int = 0 }
 
 // A recipe, by its position in the list that the Book was made from, and what it makes.
 pub data Match { recipe: Size, product: Item }
+
+// How a pattern lies: turned clockwise, and then perhaps mirrored from left to right.
+pub data Pose { turn: Turn, is_mirrored: Bool }
+pub type Turn = upright | quarter | half | three_quarters
+
+pub spec fn upright(is_mirrored: Bool) -> Pose { Pose { turn: :upright, is_mirrored } }
 
 // One way to lay out a shaped pattern. The cells are in reading order, and have been pushed
 // against the top and left edges.
@@ -37,9 +43,14 @@ pub fn Pattern.ingredients(self) -> List<Ingredient> {
 // Returns a pattern's different layouts. A symmetric pattern has one, and a shapeless one has none.
 pub fn layouts(pattern: Pattern) -> List<Layout> {
   claim if pattern is :shaped(rows) | :unmirrored(rows) {
-    1 <= result.size <= 2
-      and result[0].is_of(rows, false)
-      and result[result.size - 1].is_of(rows, pattern is :shaped(_))
+    (every one in result {
+      any pose: Pose { allows(pattern, pose) and one.is_of(rows, pose) }
+    })
+      and every pose: Pose {
+        if allows(pattern, pose) {
+          any one in result { one.is_of(rows, pose) }
+        }
+      }
   }
 
   match pattern {
@@ -53,14 +64,14 @@ pub fn layouts(pattern: Pattern) -> List<Layout> {
   }
 }
 
-pub spec fn Layout.is_of(self, rows: [List<Ingredient?>], is_mirrored: Bool) -> Bool {
-  lays_out(rows, is_mirrored, @cells, @ingredients)
+pub spec fn Layout.is_of(self, rows: [List<Ingredient?>], pose: Pose) -> Bool {
+  lays_out(rows, pose, @cells, @ingredients)
     and in_reading_order(@cells)
     and @cells.size == @ingredients.size
 }
 
 fn layout(rows: [List<Ingredient?>], is_mirrored: Bool) -> Layout {
-  claim result.is_of(rows, is_mirrored)
+  claim result.is_of(rows, upright(is_mirrored))
 
   var cells = List<Cell>(), ingredients = List<Ingredient>()
   for y, row in rows {
@@ -81,7 +92,7 @@ fn layout(rows: [List<Ingredient?>], is_mirrored: Bool) -> Layout {
   }
 
   pushed = pushed_to_corner(cells)
-  proof layout_can_move(rows, is_mirrored, cells, pushed, ingredients)
+  proof layout_can_move(rows, upright(is_mirrored), cells, pushed, ingredients)
   Layout { cells: pushed, ingredients }
 }
 
@@ -97,11 +108,11 @@ spec fn are_listed(
   cells.size == ingredients.size
     and in_reading_order(cells)
     and (every at, cell in cells {
-      wanted_at(rows, is_mirrored, corner, place_of(cell)) == ingredients[at]
+      wanted_at(rows, upright(is_mirrored), corner, place_of(cell)) == ingredients[at]
         and (cell.y < end.y or (cell.y == end.y and cell.x < end.x))
     })
     and every place: Place {
-      if wanted_at(rows, is_mirrored, corner, place) is not none
+      if wanted_at(rows, upright(is_mirrored), corner, place) is not none
           and (place.y < end.y or (place.y == end.y and place.x < end.x)) {
         any cell in cells { cell.x == place.x and cell.y == place.y }
       }

@@ -4,14 +4,15 @@
 import ./grid { Cell, Grid, Item, in_reading_order }
 import ./hints { Change }
 import ./ingredients { Class, Classes, Ingredient }
-import ./recipes { Pattern, Recipe }
+import ./recipes { Pattern, Pose, Recipe }
 
 pub spec fn accepts(classes: Classes, pattern: Pattern, grid: Grid) -> Bool {
   opaque
 
   match pattern {
-    :shaped(rows) => lies_on(classes, rows, false, grid) or lies_on(classes, rows, true, grid)
-    :unmirrored(rows) => lies_on(classes, rows, false, grid)
+    :shaped(rows) | :unmirrored(rows) => any pose: Pose {
+      allows(pattern, pose) and lies_on(classes, rows, pose, grid)
+    }
     :shapeless(ingredients) => any cells: List<Cell> {
       any items: List<Item> {
         grid.holds(cells, items)
@@ -19,6 +20,14 @@ pub spec fn accepts(classes: Classes, pattern: Pattern, grid: Grid) -> Bool {
           and gives_each(classes, ingredients, items)
       }
     }
+  }
+}
+
+// The pattern may lie in this pose. A shapeless one counts as having just one.
+pub spec fn allows(pattern: Pattern, pose: Pose) -> Bool {
+  match pattern {
+    :shaped(_) => pose.turn is :upright
+    :unmirrored(_) | :shapeless(_) => pose.turn is :upright and not pose.is_mirrored
   }
 }
 
@@ -51,41 +60,43 @@ pub spec fn will_do(classes: Classes, ingredient: Ingredient?, item: Item?) -> B
 // A position on the grid, or any distance beyond its edges.
 pub spec data Place { x: Int, y: Int }
 
-pub spec fn lies_on(
-  classes: Classes,
-  rows: [List<Ingredient?>],
-  is_mirrored: Bool,
-  grid: Grid,
-) -> Bool {
-  any corner: Place { lies_at(classes, rows, is_mirrored, corner, grid) }
+pub spec fn lies_on(classes: Classes, rows: [List<Ingredient?>], pose: Pose, grid: Grid) -> Bool {
+  any corner: Place { lies_at(classes, rows, pose, corner, grid) }
 }
 
 // Wherever the pattern wants an item, there's one that will do, and there's none anywhere else.
 pub spec fn lies_at(
   classes: Classes,
   rows: [List<Ingredient?>],
-  is_mirrored: Bool,
+  pose: Pose,
   corner: Place,
   grid: Grid,
 ) -> Bool {
   every place: Place {
-    (wanted, held) = (wanted_at(rows, is_mirrored, corner, place), held_at(grid, place))
+    (wanted, held) = (wanted_at(rows, pose, corner, place), held_at(grid, place))
     (wanted is none and held is none) or will_do(classes, wanted, held)
   }
 }
 
-// What a pattern wants in a place, if its first row starts at `corner`. A mirror image's rows run
-// to the left.
+// What a pattern wants in a place, if its first row starts at `corner`. It's turned and
+// mirrored about that corner, so this undoes both.
 pub spec fn wanted_at(
   rows: [List<Ingredient?>],
-  is_mirrored: Bool,
+  pose: Pose,
   corner: Place,
   place: Place,
 ) -> Ingredient? {
   opaque
 
-  x = if is_mirrored { corner.x - place.x } else { place.x - corner.x }
-  y = place.y - corner.y
+  across = if pose.is_mirrored { corner.x - place.x } else { place.x - corner.x }
+  down = place.y - corner.y
+  (x, y) = match pose.turn {
+    :upright => (across, down)
+    :quarter => (down, -across)
+    :half => (-across, -down)
+    :three_quarters => (-down, across)
+  }
+
   if 0 <= y < rows.size and 0 <= x < rows[y].size { rows[y][x] } else { none }
 }
 

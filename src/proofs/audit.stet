@@ -9,6 +9,15 @@ spec fn are_ways(ways: [PatternId], patterns: Patterns) -> Bool {
   }
 }
 
+// And that recipe has no others.
+spec fn are_all_ways(ways: [PatternId], patterns: Patterns) -> Bool {
+  are_ways(ways, patterns) and every other: PatternId {
+    if patterns.has(other) and patterns.recipe_of(other) == patterns.recipe_of(ways[0]) {
+      ways.has(other)
+    }
+  }
+}
+
 pub spec fn is_won_by(patterns: Patterns, recipe: Int, grid: Grid) -> Bool {
   patterns.accepts(recipe, grid) and every other in 0..patterns.recipes.size {
     other == recipe
@@ -71,29 +80,39 @@ proof fn lacking_accepts_nothing(patterns: Patterns, recipe: Int, class: Class, 
   }
 }
 
-proof fn too_large_accepts_nothing(patterns: Patterns, pattern: PatternId, board: Board) {
-  require patterns.has(pattern), board.is_too_small(patterns.shapes, patterns.shape_of(pattern))
+proof fn too_large_accepts_nothing(patterns: Patterns, ways: [PatternId], board: Board) {
+  require are_all_ways(ways, patterns)
+  require every way in ways { board.is_too_small(patterns.shapes, patterns.shape_of(way)) }
 
-  claim accepts_nothing(patterns, patterns.recipe_of(pattern), board)
+  recipe = patterns.recipe_of(ways[0])
 
-  if patterns.records.all.get(pattern) is some(record) {
-    prove every grid: Grid {
-      if patterns.accepts(record.made.recipe, grid) { not board.holds(grid) }
+  claim accepts_nothing(patterns, recipe, board)
+
+  prove every grid: Grid {
+    if patterns.accepts(recipe, grid) { not board.holds(grid) }
+  } by {
+    (classes, declared) = (patterns.numbering.declared, patterns.recipes[recipe].pattern)
+    has_the_pose(patterns, recipe, grid)
+    prove every pose: Pose {
+      every way in ways {
+        if accepts_in(classes, declared, pose, grid)
+            and patterns.records.all.get(way) is some(record)
+            and record.way.is_of(declared, pose) {
+          not board.holds(grid)
+        }
+      }
     } by {
-      way_fits(
-        patterns.numbering.declared,
-        patterns.recipes[record.made.recipe].pattern,
-        record.way,
-        grid,
-      )
-      prove if board.holds(grid) { grid.width * grid.height <= board.width * board.height }
+      if patterns.records.all.get(way) is some(record) {
+        way_fits(classes, declared, pose, record.way, grid)
+        prove if board.holds(grid) { grid.width * grid.height <= board.width * board.height }
+      }
     }
   }
 }
 
-// A grid that a recipe accepts has room for each of its ways.
-proof fn way_fits(classes: Classes, pattern: Pattern, way: Way, grid: Grid) {
-  require way.is_of(pattern, false) or way.is_of(pattern, true), accepts(classes, pattern, grid)
+// A grid that a recipe accepts in some pose has room for its way in that pose.
+proof fn way_fits(classes: Classes, pattern: Pattern, pose: Pose, way: Way, grid: Grid) {
+  require way.is_of(pattern, pose), accepts_in(classes, pattern, pose, grid)
 
   claim if way.is_shapeless {
     way.ingredients.size <= grid.width * grid.height
@@ -113,14 +132,7 @@ proof fn way_fits(classes: Classes, pattern: Pattern, way: Way, grid: Grid) {
     } by {
       cells_fit(grid, cells, items)
     }
-    :shaped(rows) | :unmirrored(rows) => layout_fits(
-      classes,
-      rows,
-      not way.is_of(pattern, false),
-      not lies_on(classes, rows, false, grid),
-      way,
-      grid,
-    )
+    :shaped(rows) | :unmirrored(rows) => layout_fits(classes, rows, pose, way, grid)
   }
 }
 
@@ -138,32 +150,29 @@ proof fn cells_fit(grid: Grid, cells: [Cell], items: [Item]) {
   pigeonhole_in_range(cells, cell => cell.y * grid.width + cell.x, 0, grid.width * grid.height)
 }
 
-// The way and the grid may each be the mirror image, which is just as wide.
 proof fn layout_fits(
   classes: Classes,
   rows: [List<Ingredient?>],
-  is_way_mirrored: Bool,
-  is_grid_mirrored: Bool,
+  pose: Pose,
   way: Way,
   grid: Grid,
 ) {
-  require lays_out(rows, is_way_mirrored, way.cells, way.ingredients)
-  require lies_on(classes, rows, is_grid_mirrored, grid)
+  require lays_out(rows, pose, way.cells, way.ingredients)
+  require lies_on(classes, rows, pose, grid)
 
   claim lie_within(way.cells, grid)
 
   prove every own: Place {
     every corner: Place {
-      if lays_out_at(rows, is_way_mirrored, own, way.cells, way.ingredients)
-          and lies_at(classes, rows, is_grid_mirrored, corner, grid) {
+      if lays_out_at(rows, pose, own, way.cells, way.ingredients)
+          and lies_at(classes, rows, pose, corner, grid) {
         lie_within(way.cells, grid)
       }
     }
   } by {
     prove every at, cell in way.cells {
-      across = if is_way_mirrored == is_grid_mirrored { cell.x - own.x } else { own.x - cell.x }
-      place = shifted(corner, across, cell.y - own.y)
-      wanted_at(rows, is_grid_mirrored, corner, place) == way.ingredients[at]
+      place = shifted(corner, cell.x - own.x, cell.y - own.y)
+      wanted_at(rows, pose, corner, place) == way.ingredients[at]
         and held_at(grid, place) is not none
         and 0 <= place.x < grid.width
         and 0 <= place.y < grid.height

@@ -34,7 +34,7 @@ spec fn Draft.shows(self, picture: Picture, rows: [List<Ingredient?>], is_mirror
   every place: Place {
     match (
       picture.at(place.x, place.y),
-      wanted_at(rows, is_mirrored, corner_of(is_mirrored), place),
+      wanted_at(rows, upright(is_mirrored), corner_of(is_mirrored), place),
     ) {
       (some(id), some(ingredient)) => id != nothing and @is_in_use(id, ingredient)
       (id, ingredient) => id is none and ingredient is none
@@ -75,7 +75,7 @@ spec fn Draft.shows_before(
 ) -> Bool {
   every place: Place {
     is_read = place.y < end_y or (place.y == end_y and place.x < end_x)
-    match (picture.at(place.x, place.y), wanted_at(rows, false, corner_of(false), place)) {
+    match (picture.at(place.x, place.y), wanted_at(rows, upright(false), corner_of(false), place)) {
       (some(id), some(ingredient)) => is_read and id != nothing and @is_in_use(id, ingredient)
       (id, ingredient) => id is none and (ingredient is none or not is_read)
     }
@@ -117,12 +117,12 @@ proof fn picture_is_a_way(
 
   way = draft.way_of(picture)
 
-  claim lays_out(rows, is_mirrored, way.cells, way.ingredients)
+  claim lays_out(rows, upright(is_mirrored), way.cells, way.ingredients)
   claim stand_for(slots, way.ingredients, draft.numbering) and are_used(slots, draft.uses)
 
   prove every slot, cell in way.cells {
     picture.at(cell.x, cell.y) == slots[slot]
-      and wanted_at(rows, is_mirrored, corner_of(is_mirrored), place_of(cell))
+      and wanted_at(rows, upright(is_mirrored), corner_of(is_mirrored), place_of(cell))
         == way.ingredients[slot]
   }
 
@@ -131,7 +131,7 @@ proof fn picture_is_a_way(
       or bits_of(picture.filled).has(place.y * frame_side + place.x)
   }
 
-  prove lays_out_at(rows, is_mirrored, corner_of(is_mirrored), way.cells, way.ingredients)
+  prove lays_out_at(rows, upright(is_mirrored), corner_of(is_mirrored), way.cells, way.ingredients)
 }
 
 spec fn rows_of(pattern: Pattern) -> [List<Ingredient?>] {

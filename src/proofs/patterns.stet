@@ -82,15 +82,7 @@ pub proof fn match_is_accepted(
   if patterns.records.all.get(pattern) is some(record) {
     way_takes_if_matched(patterns, pattern, record, shape, cells, items, ids)
     declared = patterns.recipes[record.made.recipe].pattern
-    way_is_enough(
-      patterns.numbering.declared,
-      declared,
-      not record.way.is_of(declared, false),
-      record.way,
-      grid,
-      cells,
-      items,
-    )
+    way_is_enough(patterns.numbering.declared, declared, record.way, grid, cells, items)
   }
 }
 
@@ -115,21 +107,19 @@ proof fn accepted_has_match(
 
   (all, classes, declared) =
     (patterns.records.all, patterns.numbering.declared, patterns.recipes[recipe].pattern)
-  if is_hopeless(classes, declared) { hopeless_accepts_nothing(classes, declared, grid) }
-  prove every a: PatternId {
-    every b: PatternId {
-      if all.get(a) is some(straight)
-          and all.get(b) is some(mirrored)
-          and straight.way.is_of(declared, false)
-          and mirrored.way.is_of(declared, declared is :shaped(_)) {
-        patterns.matches(a, shape, ids) or patterns.matches(b, shape, ids)
+  has_the_pose(patterns, recipe, grid)
+  prove every pose: Pose {
+    every pattern: PatternId {
+      if accepts_in(classes, declared, pose, grid)
+          and all.get(pattern) is some(record)
+          and record.way.is_of(declared, pose) {
+        patterns.matches(pattern, shape, ids)
       }
     }
   } by {
-    if all.get(a) is some(first) and all.get(b) is some(second) {
-      some_way_takes(classes, declared, first.way, second.way, grid, cells, items)
-      way_takes_if_matched(patterns, a, first, shape, cells, items, ids)
-      way_takes_if_matched(patterns, b, second, shape, cells, items, ids)
+    if all.get(pattern) is some(record) {
+      its_way_takes(classes, declared, pose, record.way, grid, cells, items)
+      way_takes_if_matched(patterns, pattern, record, shape, cells, items, ids)
     }
   }
 }
@@ -175,6 +165,22 @@ pub proof fn first_match_wins(
       lower_is_no_worse(patterns, first, pattern)
     }
   }
+}
+
+// If a recipe accepts a grid, it has a pattern for the pose that it does so in.
+pub proof fn has_the_pose(patterns: Patterns, recipe: Int, grid: Grid) {
+  require patterns.accepts(recipe, grid)
+
+  (classes, declared) = (patterns.numbering.declared, patterns.recipes[recipe].pattern)
+
+  claim any pose: Pose {
+    accepts_in(classes, declared, pose, grid)
+      and has_way(patterns.records.all, recipe, declared, pose)
+  }
+
+  unfold are_compiled(patterns.records.all, patterns.recipes, classes)
+  if is_hopeless(classes, declared) { hopeless_accepts_nothing(classes, declared, grid) }
+  if declared is :shapeless(_) { prove accepts_in(classes, declared, upright(false), grid) }
 }
 
 pub proof fn has_its_product(patterns: Patterns, pattern: PatternId) {

@@ -1,26 +1,28 @@
 // Proves that comparing two lists in reading order, as the package does, is all that rules.stet
-// asks. A *way* to make a recipe is its pattern or its mirror image, as such a list.
+// asks. A *way* to make a recipe is its pattern in one pose, as such a list.
 
 import ../grid { Cell, Grid, Item, in_reading_order, same_shape }
 import ../ingredients { Classes, Ingredient }
-import ../recipes { Pattern }
+import ../recipes { Pattern, Pose }
 import ../rules {
-  Place, accepts, gives_by, gives_each, held_at, lies_at, lies_on, wanted_at, will_do,
+  Place, accepts, allows, gives_by, gives_each, held_at, lies_at, lies_on, wanted_at, will_do,
 }
 
 // A shapeless way's cells mean nothing.
 pub data Way { is_shapeless: Bool, cells: List<Cell>, ingredients: List<Ingredient> }
 
-pub spec fn Way.is_of(self, pattern: Pattern, is_mirrored: Bool) -> Bool {
+pub spec fn Way.is_of(self, pattern: Pattern, pose: Pose) -> Bool {
   opaque
 
-  match pattern {
-    :shapeless(ingredients) =>
-      @is_shapeless and not is_mirrored and is_permutation(@ingredients, ingredients)
-    :shaped(rows) => not @is_shapeless and lays_out(rows, is_mirrored, @cells, @ingredients)
-    :unmirrored(rows) =>
-      not @is_shapeless and not is_mirrored and lays_out(rows, false, @cells, @ingredients)
+  allows(pattern, pose) and match pattern {
+    :shapeless(ingredients) => @is_shapeless and is_permutation(@ingredients, ingredients)
+    :shaped(rows) | :unmirrored(rows) =>
+      not @is_shapeless and lays_out(rows, pose, @cells, @ingredients)
   }
+}
+
+pub spec fn Way.is_for(self, pattern: Pattern) -> Bool {
+  any pose: Pose { @is_of(pattern, pose) }
 }
 
 pub spec fn Way.takes(self, classes: Classes, cells: [Cell], items: [Item]) -> Bool {
@@ -34,19 +36,19 @@ pub spec fn place_of(cell: Cell) -> Place { Place { x: cell.x, y: cell.y } }
 
 pub spec fn lays_out(
   rows: [List<Ingredient?>],
-  is_mirrored: Bool,
+  pose: Pose,
   cells: [Cell],
   ingredients: [Ingredient],
 ) -> Bool {
   opaque
 
-  any corner: Place { lays_out_at(rows, is_mirrored, corner, cells, ingredients) }
+  any corner: Place { lays_out_at(rows, pose, corner, cells, ingredients) }
 }
 
 // These are all of the pattern's cells, in reading order, with what it wants in each.
 pub spec fn lays_out_at(
   rows: [List<Ingredient?>],
-  is_mirrored: Bool,
+  pose: Pose,
   corner: Place,
   cells: [Cell],
   ingredients: [Ingredient],
@@ -54,10 +56,10 @@ pub spec fn lays_out_at(
   cells.size == ingredients.size
     and in_reading_order(cells)
     and (every at, cell in cells {
-      wanted_at(rows, is_mirrored, corner, place_of(cell)) == ingredients[at]
+      wanted_at(rows, pose, corner, place_of(cell)) == ingredients[at]
     })
     and every place: Place {
-      wanted_at(rows, is_mirrored, corner, place) is none
+      wanted_at(rows, pose, corner, place) is none
         or any cell in cells { cell.x == place.x and cell.y == place.y }
     }
 }
@@ -66,40 +68,50 @@ pub spec fn shifted(place: Place, across: Int, down: Int) -> Place {
   Place { x: place.x + across, y: place.y + down }
 }
 
+// Where a pattern's cell lies in this pose, if its first row starts at `corner`.
+pub spec fn posed(pose: Pose, corner: Place, x: Int, y: Int) -> Place {
+  (across, down) = match pose.turn {
+    :upright => (x, y)
+    :quarter => (-y, x)
+    :half => (-x, -y)
+    :three_quarters => (y, -x)
+  }
+
+  shifted(corner, if pose.is_mirrored { -across } else { across }, down)
+}
+
 pub proof fn any_corner_will_do(
   rows: [List<Ingredient?>],
-  is_mirrored: Bool,
+  pose: Pose,
   corner: Place,
   cells: [Cell],
   ingredients: [Ingredient],
 ) {
-  claim if lays_out_at(rows, is_mirrored, corner, cells, ingredients) {
-    lays_out(rows, is_mirrored, cells, ingredients)
+  claim if lays_out_at(rows, pose, corner, cells, ingredients) {
+    lays_out(rows, pose, cells, ingredients)
   }
 }
 
 pub proof fn layout_can_move(
   rows: [List<Ingredient?>],
-  is_mirrored: Bool,
+  pose: Pose,
   from: [Cell],
   to: [Cell],
   ingredients: [Ingredient],
 ) {
-  require lays_out(rows, is_mirrored, from, ingredients), same_shape(from, to)
+  require lays_out(rows, pose, from, ingredients), same_shape(from, to)
 
-  claim lays_out(rows, is_mirrored, to, ingredients)
+  claim lays_out(rows, pose, to, ingredients)
 
   across = if to.size > 0 { to[0].x - from[0].x } else { 0 }
   down = if to.size > 0 { to[0].y - from[0].y } else { 0 }
   prove every corner: Place {
-    if lays_out_at(rows, is_mirrored, corner, from, ingredients) {
-      lays_out(rows, is_mirrored, to, ingredients)
-    }
+    if lays_out_at(rows, pose, corner, from, ingredients) { lays_out(rows, pose, to, ingredients) }
   } by {
     moved = shifted(corner, across, down)
     prove every place: Place {
-      wanted_at(rows, is_mirrored, moved, place)
-        == wanted_at(rows, is_mirrored, corner, shifted(place, -across, -down))
+      wanted_at(rows, pose, moved, place)
+        == wanted_at(rows, pose, corner, shifted(place, -across, -down))
     }
   }
 }
@@ -136,53 +148,51 @@ pub proof fn holds_everywhere(grid: Grid, cells: [Cell], items: [Item]) {
 proof fn layout_lies_on(
   classes: Classes,
   rows: [List<Ingredient?>],
-  is_mirrored: Bool,
+  pose: Pose,
   way: Way,
   grid: Grid,
   cells: [Cell],
   items: [Item],
 ) {
-  require lays_out(rows, is_mirrored, way.cells, way.ingredients), not way.is_shapeless
+  require lays_out(rows, pose, way.cells, way.ingredients), not way.is_shapeless
   require grid.holds(cells, items), way.takes(classes, cells, items)
 
-  claim lies_on(classes, rows, is_mirrored, grid)
+  claim lies_on(classes, rows, pose, grid)
 
-  layout_can_move(rows, is_mirrored, way.cells, cells, way.ingredients)
+  layout_can_move(rows, pose, way.cells, cells, way.ingredients)
   holds_everywhere(grid, cells, items)
 }
 
 proof fn layout_takes(
   classes: Classes,
   rows: [List<Ingredient?>],
-  is_mirrored: Bool,
+  pose: Pose,
   way: Way,
   grid: Grid,
   cells: [Cell],
   items: [Item],
 ) {
-  require lays_out(rows, is_mirrored, way.cells, way.ingredients), not way.is_shapeless
-  require grid.holds(cells, items),
-    in_reading_order(cells),
-    lies_on(classes, rows, is_mirrored, grid)
+  require lays_out(rows, pose, way.cells, way.ingredients), not way.is_shapeless
+  require grid.holds(cells, items), in_reading_order(cells), lies_on(classes, rows, pose, grid)
 
   claim way.takes(classes, cells, items)
 
   prove every own: Place {
     every corner: Place {
-      if lays_out_at(rows, is_mirrored, own, way.cells, way.ingredients)
-          and lies_at(classes, rows, is_mirrored, corner, grid) {
+      if lays_out_at(rows, pose, own, way.cells, way.ingredients)
+          and lies_at(classes, rows, pose, corner, grid) {
         way.takes(classes, cells, items)
       }
     }
   } by {
-    layout_takes_at(classes, rows, is_mirrored, own, corner, way, grid, cells, items)
+    layout_takes_at(classes, rows, pose, own, corner, way, grid, cells, items)
   }
 }
 
 proof fn layout_takes_at(
   classes: Classes,
   rows: [List<Ingredient?>],
-  is_mirrored: Bool,
+  pose: Pose,
   own: Place,
   corner: Place,
   way: Way,
@@ -190,21 +200,20 @@ proof fn layout_takes_at(
   cells: [Cell],
   items: [Item],
 ) {
-  require lays_out_at(rows, is_mirrored, own, way.cells, way.ingredients), not way.is_shapeless
+  require lays_out_at(rows, pose, own, way.cells, way.ingredients), not way.is_shapeless
   require grid.holds(cells, items),
     in_reading_order(cells),
-    lies_at(classes, rows, is_mirrored, corner, grid)
+    lies_at(classes, rows, pose, corner, grid)
 
   claim way.takes(classes, cells, items)
 
   (across, down) = (corner.x - own.x, corner.y - own.y)
   prove every at, cell in way.cells {
-    wanted_at(rows, is_mirrored, corner, shifted(place_of(cell), across, down))
-      == way.ingredients[at]
+    wanted_at(rows, pose, corner, shifted(place_of(cell), across, down)) == way.ingredients[at]
   }
 
   prove every cell in cells {
-    wanted_at(rows, is_mirrored, own, shifted(place_of(cell), -across, -down)) is not none
+    wanted_at(rows, pose, own, shifted(place_of(cell), -across, -down)) is not none
   }
 
   same_places(way.cells, cells, across, down)
@@ -251,13 +260,12 @@ proof fn is_paired_by(classes: Classes, ingredients: [Ingredient], items: [Item]
 pub proof fn way_is_enough(
   classes: Classes,
   pattern: Pattern,
-  is_mirrored: Bool,
   way: Way,
   grid: Grid,
   cells: List<Cell>,
   items: List<Item>,
 ) {
-  require way.is_of(pattern, is_mirrored),
+  require way.is_for(pattern),
     grid.holds(cells, items),
     in_reading_order(cells),
     cells.size <= 1 << 48
@@ -270,25 +278,36 @@ pub proof fn way_is_enough(
   }
 
   if pattern is :shaped(rows) | :unmirrored(rows) {
-    layout_lies_on(classes, rows, is_mirrored, way, grid, cells, items)
+    prove every pose: Pose {
+      if way.is_of(pattern, pose) { allows(pattern, pose) and lies_on(classes, rows, pose, grid) }
+    } by {
+      layout_lies_on(classes, rows, pose, way, grid, cells, items)
+    }
   }
 }
 
-// If a recipe accepts a grid, one of its ways takes the items. With no mirror image, pass one
-// twice.
-pub proof fn some_way_takes(
+// The recipe accepts the grid, and does so in this pose.
+pub spec fn accepts_in(classes: Classes, pattern: Pattern, pose: Pose, grid: Grid) -> Bool {
+  allows(pattern, pose) and match pattern {
+    :shapeless(_) => accepts(classes, pattern, grid)
+    :shaped(rows) | :unmirrored(rows) => lies_on(classes, rows, pose, grid)
+  }
+}
+
+// If a recipe accepts a grid in some pose, its way for that pose takes the items.
+pub proof fn its_way_takes(
   classes: Classes,
   pattern: Pattern,
-  straight: Way,
-  mirrored: Way,
+  pose: Pose,
+  way: Way,
   grid: Grid,
   cells: [Cell],
   items: [Item],
 ) {
-  require straight.is_of(pattern, false), mirrored.is_of(pattern, pattern is :shaped(_))
-  require grid.holds(cells, items), in_reading_order(cells), accepts(classes, pattern, grid)
+  require way.is_of(pattern, pose), accepts_in(classes, pattern, pose, grid)
+  require grid.holds(cells, items), in_reading_order(cells)
 
-  claim straight.takes(classes, cells, items) or mirrored.takes(classes, cells, items)
+  claim way.takes(classes, cells, items)
 
   if pattern is :shapeless(ingredients) {
     prove every other_cells: List<Cell> {
@@ -301,15 +320,11 @@ pub proof fn some_way_takes(
       same_places(cells, other_cells, 0, 0)
     }
 
-    any_order_will_do(classes, straight.ingredients, ingredients, items)
+    any_order_will_do(classes, way.ingredients, ingredients, items)
   }
 
   if pattern is :shaped(rows) | :unmirrored(rows) {
-    if lies_on(classes, rows, false, grid) {
-      layout_takes(classes, rows, false, straight, grid, cells, items)
-    } else {
-      layout_takes(classes, rows, true, mirrored, grid, cells, items)
-    }
+    layout_takes(classes, rows, pose, way, grid, cells, items)
   }
 }
 
@@ -339,8 +354,9 @@ pub proof fn hopeless_accepts_nothing(classes: Classes, pattern: Pattern, grid: 
     prove every y, row in rows {
       every x, cell in row {
         cell is not some(ingredient) or classes.can_supply(ingredient) or every corner: Place {
-          wanted_at(rows, false, corner, shifted(corner, x, y)) == cell
-            and wanted_at(rows, true, corner, shifted(corner, -x, y)) == cell
+          every pose: Pose {
+            wanted_at(rows, pose, corner, posed(pose, corner, x, y)) == cell
+          }
         }
       }
     }
