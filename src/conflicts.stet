@@ -292,8 +292,8 @@ spec fn has_size_of(patterns: Patterns, pattern: PatternId, shape: Shape) -> Boo
     and (shape == no_shape or can_meet(patterns, patterns.shape_of(pattern), shape))
 }
 
-// A pattern, and its recipe's other one. That's the same pattern if it has no other.
-type Member { pattern: PatternId, twin: PatternId }
+// A pattern, and the first of its recipe's patterns.
+type Member { pattern: PatternId, first: PatternId }
 
 // Some of one shape's members.
 type Block { shape: Shape, start: Size, end: Size }
@@ -311,17 +311,17 @@ fn Search.new(patterns: Patterns, overlaps: Overlaps) -> Search {
     invariant every entry in members { has_shape(patterns, entry.1.pattern, entry.0) }
     invariant every entry in sized { has_size_of(patterns, entry.1, entry.0) }
 
-    var twin = pattern
+    var first = pattern
     entry = (patterns.shapes.shapeless(slots.size), pattern)
-    if edit members.last() is some(last)
-        and patterns.made_by(last.1.pattern) == patterns.made_by(pattern) {
-      twin = replace(edit last.1.twin, pattern)
-      if shape < last.0 { sized[sized.size - 1] = entry }
+    if members.last() is some((_, last))
+        and patterns.made_by(last.first) == patterns.made_by(pattern) {
+      first = last.first
+      if shape < patterns.shape(sized[sized.size - 1].1) { sized[sized.size - 1] = entry }
     } else {
       sized.push(entry)
     }
 
-    members.push((shape, Member { pattern, twin }))
+    members.push((shape, Member { pattern, first }))
   })
 
   by_shape = Lists<Member>.grouped(patterns.shapes.count(), members)
@@ -392,21 +392,36 @@ fn Search.run<E>(self, block: Block, edit tables: Tables, visit: fn(Meeting) fai
   }
 }
 
-// Mirror images can lead to the same two recipes again, so only their first meeting counts. A
+// Other poses can lead to the same two recipes again, so only their first meeting counts. A
 // recipe's meeting with itself never does.
 fn Search.is_first_meeting(self, a: Member, b: Member, size: Size) -> Bool {
-  if a.twin == b.pattern { return false }
-  [(a.pattern, b.twin), (a.twin, b.pattern), (a.twin, b.twin)].all(((first, second)) => {
-    shape = @patterns.shape(first)
-    if shape != @patterns.shape(second) { return true }
-    if (shape, first, second) >= (@patterns.shape(a.pattern), a.pattern, b.pattern) { return true }
-    others = @patterns.slots(second, size)
-    for slot, id in @patterns.slots(first, size) {
-      if not @overlaps.meet(id, others[slot]) { return true }
-    }
+  if a.first == b.first { return false }
+  this = (@patterns.shape(a.pattern), a.pattern, b.pattern)
+  not @any_way(a, size, own => @any_way(b, size, other => {
+    (@patterns.shape(own), own, other) < this and @meet_in_place(own, other, size)
+  }))
+}
 
-    false
-  })
+// Returns whether any pattern of the member's recipe passes the test.
+inline fn Search.any_way(self, member: Member, size: Size, test: fn(PatternId) -> Bool) -> Bool {
+  made = @patterns.made_by(member.first)
+  var way = member.first
+  while way < @patterns.end() and @patterns.made_by(way) == made {
+    if test(way) { return true }
+    way = @patterns.records.after(way, size)
+  }
+
+  false
+}
+
+fn Search.meet_in_place(self, a: PatternId, b: PatternId, size: Size) -> Bool {
+  if @patterns.shape(a) != @patterns.shape(b) { return false }
+  others = @patterns.slots(b, size)
+  for slot, id in @patterns.slots(a, size) {
+    if not @overlaps.meet(id, others[slot]) { return false }
+  }
+
+  true
 }
 
 // Returns the patterns of a block's shape, each with those after it that overlap it in every slot.
@@ -495,7 +510,7 @@ simd fn Search.sift_shapeless(
     }
 
     if not is_empty(rivals) {
-      probes.push(Probe { member: Member { pattern, twin: pattern }, rivals })
+      probes.push(Probe { member: Member { pattern, first: pattern }, rivals })
     }
   }
 
