@@ -68,7 +68,7 @@ proof fn moved_is_accepted(
 
   claim if accepts(classes, pattern, from) { accepts(classes, pattern, to) }
 
-  if pattern is :shaped(rows) | :unmirrored(rows) {
+  if pattern is :shaped(rows) | :unmirrored(rows) | :turnable(rows) {
     prove every pose: Pose {
       if lies_on(classes, rows, pose, from) { lies_on(classes, rows, pose, to) }
     } by {

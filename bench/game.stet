@@ -149,7 +149,7 @@ fn any_placement(edit rng: Rng, pattern: Pattern) -> (Int, List<(Cell, Ingredien
       if is_player { rng.shuffle(edit cells) }
       for at, ingredient in ingredients { places.push((cells[at], ingredient)) }
     }
-    :shaped(rows) | :unmirrored(rows) => {
+    :shaped(rows) | :unmirrored(rows) | :turnable(rows) => {
       side = max(side, rows.size)
       is_mirrored = pattern is :shaped(_) and rng.chance(0.5)
       for y, row in rows {

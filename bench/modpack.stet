@@ -61,7 +61,7 @@ fn any_pattern(edit rng: Rng, side: Size) -> Pattern {
 // Returns a grid that the recipe accepts.
 pub fn Modpack.grid_for(self, edit rng: Rng, recipe: Int) -> Grid {
   wanted: List<Ingredient?> = match @recipes[recipe].pattern {
-    :shaped(rows) | :unmirrored(rows) => rows.flatten()
+    :shaped(rows) | :unmirrored(rows) | :turnable(rows) => rows.flatten()
     :shapeless(ingredients) => ingredients.reversed().map(ingredient => some(ingredient))
   }
 

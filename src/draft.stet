@@ -116,11 +116,11 @@ pub fn Draft.add(edit self, made: Match, pattern: Pattern, edit ids: List<Id>) -
         proof_only(pattern),
       )
     }
-    :shaped(rows) | :unmirrored(rows) => match try @use_rows(rows) {
+    :shaped(rows) | :unmirrored(rows) | :turnable(rows) => match try @use_rows(rows) {
       :empty => return none
       :hopeless => {}
-      :small(picture) => @add_small(made, pattern, picture)
-      :large => @add_large(made, pattern)
+      :small(picture) if pattern is not :turnable(_) => @add_small(made, pattern, picture)
+      :small(_) | :large => @add_layouts(made, pattern)
     }
   }
 
@@ -244,7 +244,7 @@ inline fn Picture.slots(self) -> [Id; frame_size] {
   slots
 }
 
-// Does what `add_large` does, without allocating.
+// Does what `add_layouts` does for a pattern that doesn't turn, without allocating.
 fn Draft.add_small(edit self, made: Match, pattern: Pattern, picture: Picture) {
   proved require pattern is :shaped(rows) | :unmirrored(rows) and @shows(picture, rows, false)
 
@@ -282,7 +282,7 @@ fn Draft.add_small(edit self, made: Match, pattern: Pattern, picture: Picture) {
   }
 }
 
-fn Draft.add_large(edit self, made: Match, pattern: Pattern) {
+fn Draft.add_layouts(edit self, made: Match, pattern: Pattern) {
   proved require pattern is not :shapeless(_)
 
   claim @adds_to(old self, made, pattern) and has_every_way(@records.all, made.recipe, pattern)

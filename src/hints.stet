@@ -466,8 +466,7 @@ inline fn Shortlist.push(edit self, made: Match, cell: Cell, change: Change) {
   @hints.push(Hint { recipe: made.recipe, product: made.product, cell, change })
 }
 
-// A recipe may come again, in another place or mirrored, so its hint isn't final until the next
-// one.
+// A recipe may come again, in another place or pose, so its hint isn't final until the next one.
 simd fn Query.offer_shaped(self, edit list: Shortlist, pattern: PatternId, source: Source) -> Bool {
   proved require @is_from(pattern, source) and source.relation is not :shapeless and @is_good(list)
 

@@ -1,6 +1,6 @@
 // The recipes in compiled form: a record of numbers for each way to lay one out, best rank first.
-// So a lower PatternId belongs to a better recipe, or to the same one, whose mirror image comes
-// right after it.
+// So a lower PatternId belongs to a better recipe, or to the same one, whose patterns all come
+// together.
 
 part proofs/patterns
 

@@ -13,6 +13,8 @@ pub type Pattern =
   | unmirrored(List<List<Ingredient?>>)
   // Ingredients that may be anywhere on the grid. List one twice to ask for two items.
   | shapeless(List<Ingredient>)
+  // Rows, as in a shaped pattern, that match after any number of quarter turns, mirrored or not.
+  | turnable(List<List<Ingredient?>>)
 
 // If several recipes match, the one with the highest priority wins, and then the earliest.
 pub data Recipe { product: Item, pattern: Pattern, priority: Int = 0 }
@@ -35,14 +37,14 @@ pub fn Pattern.ingredients(self) -> List<Ingredient> {
   claim every ingredient: Ingredient { result.has(ingredient) == asks_for(self, ingredient) }
 
   match self {
-    :shaped(rows) | :unmirrored(rows) => rows.flatten().filter_map(cell => cell)
+    :shaped(rows) | :unmirrored(rows) | :turnable(rows) => rows.flatten().filter_map(cell => cell)
     :shapeless(ingredients) => ingredients
   }
 }
 
-// Returns a pattern's different layouts. A symmetric pattern has one, and a shapeless one has none.
+// Returns a pattern's different layouts. A symmetric pattern has fewer, and a shapeless one none.
 pub fn layouts(pattern: Pattern) -> List<Layout> {
-  claim if pattern is :shaped(rows) | :unmirrored(rows) {
+  claim if pattern is :shaped(rows) | :unmirrored(rows) | :turnable(rows) {
     (every one in result {
       any pose: Pose { allows(pattern, pose) and one.is_of(rows, pose) }
     })
@@ -61,7 +63,39 @@ pub fn layouts(pattern: Pattern) -> List<Layout> {
       mirrored = layout(rows, is_mirrored: true)
       if straight == mirrored { [straight] } else { [straight, mirrored] }
     }
+    :turnable(rows) => {
+      straight = layout(rows, is_mirrored: false)
+      var all = List<Layout>()
+      for turn in Turn.all {
+        for is_mirrored in [false, true] {
+          all.push_unique(straight.in_pose(Pose { turn, is_mirrored }))
+        }
+      }
+
+      all
+    }
   }
+}
+
+// Turns and mirrors a layout that lies as it was written.
+fn Layout.in_pose(self, pose: Pose) -> Layout {
+  cells = @cells.map(cell => pose.move(cell))
+  order = cells.sorted_indexes((a, b) => (a.y, a.x) < (b.y, b.x))
+  Layout {
+    cells: pushed_to_corner(order.map(at => cells[at])),
+    ingredients: order.map(at => @ingredients[at]),
+  }
+}
+
+fn Pose.move(self, cell: Cell) -> Cell {
+  (x, y) = match @turn {
+    :upright => (cell.x, cell.y)
+    :quarter => (-cell.y, cell.x)
+    :half => (-cell.x, -cell.y)
+    :three_quarters => (cell.y, -cell.x)
+  }
+
+  Cell { x: if @is_mirrored { -x } else { x }, y }
 }
 
 pub spec fn Layout.is_of(self, rows: [List<Ingredient?>], pose: Pose) -> Bool {

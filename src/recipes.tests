@@ -19,5 +19,9 @@ test "a short row is mirrored across the whole pattern" {
 
 expect layouts(:shaped([[iron, wood, iron]])).size == 1
 expect layouts(:shaped([[iron, wood]])).size == 2
+expect layouts(:turnable([[iron]])).size == 1
+expect layouts(:turnable([[iron, wood, iron]])).size == 2
+expect layouts(:turnable([[iron, wood]])).size == 4
+expect layouts(:turnable([[iron, wood], [iron]])).size == 8
 expect layouts(:shapeless([iron, wood])).is_empty()
 expect Pattern.shaped([[none, wood], [iron, wood]]).ingredients() == [wood, iron, wood]

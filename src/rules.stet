@@ -10,7 +10,7 @@ pub spec fn accepts(classes: Classes, pattern: Pattern, grid: Grid) -> Bool {
   opaque
 
   match pattern {
-    :shaped(rows) | :unmirrored(rows) => any pose: Pose {
+    :shaped(rows) | :unmirrored(rows) | :turnable(rows) => any pose: Pose {
       allows(pattern, pose) and lies_on(classes, rows, pose, grid)
     }
     :shapeless(ingredients) => any cells: List<Cell> {
@@ -26,6 +26,7 @@ pub spec fn accepts(classes: Classes, pattern: Pattern, grid: Grid) -> Bool {
 // The pattern may lie in this pose. A shapeless one counts as having just one.
 pub spec fn allows(pattern: Pattern, pose: Pose) -> Bool {
   match pattern {
+    :turnable(_) => true
     :shaped(_) => pose.turn is :upright
     :unmirrored(_) | :shapeless(_) => pose.turn is :upright and not pose.is_mirrored
   }
@@ -136,7 +137,7 @@ pub spec fn outranks(recipes: [Recipe], a: Int, b: Int) -> Bool {
 
 pub spec fn asks_for(pattern: Pattern, ingredient: Ingredient) -> Bool {
   match pattern {
-    :shaped(rows) | :unmirrored(rows) => any row in rows { row.has(ingredient) }
+    :shaped(rows) | :unmirrored(rows) | :turnable(rows) => any row in rows { row.has(ingredient) }
     :shapeless(ingredients) => ingredients.has(ingredient)
   }
 }

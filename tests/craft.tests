@@ -1,7 +1,7 @@
 import crafting { Book, Cell, Grid, Match, Pattern, Recipe }
 import random
 import ./pictures { book_of, classes, grid, ingredient, rows, shapeless }
-import ./plain { all_cells }
+import ./plain { all_cells, placements }
 import ./worlds { any_grid, any_model, compiled }
 
 fn accepts(pattern: Pattern, picture: Str) -> Bool {
@@ -75,7 +75,7 @@ test "a faulty recipe is refused by its position" {
   fine = Pattern.shaped(rows("o"))
   expect book_of([
     fine,
-    each(Pattern.shaped(rows("../..")), :unmirrored([]), :shapeless([])),
+    each(Pattern.shaped(rows("../..")), :unmirrored([]), :shapeless([]), :turnable(rows("../."))),
   ]) fails :no_ingredients(1)
   expect book_of([fine, fine, :shaped([[:class(5)]])]) fails :unknown_class(2, 5)
   expect "{crafting.Problem.unknown_class(2, 5)}" == "recipe 2 uses class 5, which wasn't declared"
@@ -88,6 +88,7 @@ test "an unknown class is refused in any sort of pattern, even after an empty cl
       Pattern.shapeless([first, :class(5)]),
       :shaped([[first, :class(5)]]),
       :unmirrored([[first], [], [], [:class(5)]]),
+      :turnable([[first, :class(5)]]),
     ),
   ]) fails :unknown_class(0, 5)
 }
@@ -126,22 +127,6 @@ test "moving an arrangement never changes its product" (seed: u32) {
       expect book.craft(moved) == book.craft(original)
     }
   }
-}
-
-// Returns every grid of this size that has the original's arrangement somewhere on it.
-fn placements(original: Grid, width: Size, height: Size) -> List<Grid> {
-  filled = all_cells(original).filter(cell => original.get(cell) is not none)
-  first = filled.first() else return [Grid.new(width, height)]
-  all_cells(Grid.new(width, height)).filter_map(target => {
-    var moved = Grid.new(width, height)
-    for cell in filled {
-      place = Cell { x: cell.x - first.x + target.x, y: cell.y - first.y + target.y }
-      if not moved.contains(place) { return none }
-      moved.set(place, original.get(cell))
-    }
-
-    some(moved)
-  })
 }
 
 // A grid of up to 3 by 3 is stored and searched in another way than a larger one.

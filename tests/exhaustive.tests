@@ -6,7 +6,7 @@ import ./plain { Model, all_cells }
 import ./worlds { any_model, compiled }
 
 // Returns every grid of this size that has only these items.
-fn all_grids(width: Size, height: Size, items: [Item]) -> List<Grid> {
+pub fn all_grids(width: Size, height: Size, items: [Item]) -> List<Grid> {
   var grids: List<Grid> = [Grid.new(width, height)]
   for cell in all_cells(grids[0]) {
     grids += grids.flat_map(grid => items.map(item => plain.changed(grid, cell, item)))
@@ -17,7 +17,7 @@ fn all_grids(width: Size, height: Size, items: [Item]) -> List<Grid> {
 
 fn first_empty_class(model: Model, pattern: Pattern) -> Class? {
   cells: List<Ingredient?> = match pattern {
-    :shaped(rows) | :unmirrored(rows) => rows.flatten()
+    :shaped(rows) | :unmirrored(rows) | :turnable(rows) => rows.flatten()
     :shapeless(ingredients) => ingredients.map(ingredient => some(ingredient))
   }
 

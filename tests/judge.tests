@@ -37,7 +37,7 @@ fn can_supply(model: Model, ingredient: Ingredient) -> Bool {
 fn form_of(pattern: Pattern) -> Form {
   match pattern {
     :shapeless(ingredients) => Form { ingredients, pictures: [] }
-    :shaped(rows) | :unmirrored(rows) => {
+    :shaped(rows) | :unmirrored(rows) | :turnable(rows) => {
       var straight = Picture(), mirrored = Picture()
       for y, row in rows {
         for x, cell in row {
@@ -47,12 +47,19 @@ fn form_of(pattern: Pattern) -> Form {
         }
       }
 
-      Form {
-        ingredients: straight.values(),
-        pictures: if pattern is :shaped(_) { [straight, mirrored] } else { [straight] },
+      var pictures: List<Picture> = [straight]
+      if pattern is not :unmirrored(_) { pictures.push(mirrored) }
+      if pattern is :turnable(_) {
+        for at in 0..6 { pictures.push(quarter_turned(pictures[at])) }
       }
+
+      Form { ingredients: straight.values(), pictures }
     }
   }
+}
+
+fn quarter_turned(picture: Picture) -> Picture {
+  Map.of_pairs(picture.map((cell, wanted) => (Cell { x: cell.y, y: -cell.x }, wanted)))
 }
 
 fn picture_of(grid: Grid) -> Picture {

@@ -38,7 +38,22 @@ pub fn Model.accepts(self, recipe: Int, grid: Grid) -> Bool {
     :unmirrored(rows) => @fits_somewhere(rows, grid, 1)
     :shapeless(ingredients) =>
       @uses_up(ingredients, all_cells(grid).filter_map(cell => grid.get(cell)))
+    :turnable(rows) => all_turns(rows).any(turned => {
+      @fits_somewhere(turned, grid, 1) or @fits_somewhere(turned, grid, -1)
+    })
   }
+}
+
+// Returns the rows as written, and after one, two and three quarter turns.
+pub fn all_turns(rows: [List<Ingredient?>]) -> List<List<List<Ingredient?>>> {
+  var all: List<List<List<Ingredient?>>> = [rows]
+  for at in 0..3 {
+    // Each column, read from the bottom up, becomes a row.
+    (last, width) = (all[at].reversed(), all[at].map(row => row.size).max() else 0)
+    all.push(List.filled_by(width, x => last.map(row => if x < row.size { row[x] } else { none })))
+  }
+
+  all
 }
 
 // Tries each item for the first ingredient, and takes it away before going on to the rest.
@@ -90,6 +105,22 @@ fn Model.fits_at(
   }
 
   true
+}
+
+// Returns every grid of this size that has the original's arrangement somewhere on it.
+pub fn placements(original: Grid, width: Size, height: Size) -> List<Grid> {
+  filled = all_cells(original).filter(cell => original.get(cell) is not none)
+  first = filled.first() else return [Grid.new(width, height)]
+  all_cells(Grid.new(width, height)).filter_map(target => {
+    var moved = Grid.new(width, height)
+    for cell in filled {
+      place = Cell { x: cell.x - first.x + target.x, y: cell.y - first.y + target.y }
+      if not moved.contains(place) { return none }
+      moved.set(place, original.get(cell))
+    }
+
+    some(moved)
+  })
 }
 
 pub fn changed(take original: Grid, cell: Cell, item: Item?) -> Grid {

@@ -66,7 +66,7 @@ fn World.any_pattern(self, edit rng: Rng) -> Pattern {
   var rows = List<List<Ingredient?>>()
   if rng.chance(0.4) and rng.choice(@model.recipes) is some(earlier) {
     rows = match earlier.pattern {
-      :shaped(same) | :unmirrored(same) => same
+      :shaped(same) | :unmirrored(same) | :turnable(same) => same
       :shapeless(wanted) => wanted.chunks(@max_side).map(row => row.map(cell => some(cell)))
     }
 
@@ -106,7 +106,7 @@ pub fn World.any_grid(self, edit rng: Rng) -> Grid {
 // Returns a grid that the recipe accepts.
 pub fn World.grid_for(self, edit rng: Rng, recipe: Int) -> Grid {
   rows: List<List<Ingredient?>> = match @model.recipes[recipe].pattern {
-    :shaped(same) | :unmirrored(same) => same
+    :shaped(same) | :unmirrored(same) | :turnable(same) => same
     :shapeless(wanted) =>
       rng.sample(wanted, wanted.size).chunks(@max_side).map(row => row.map(cell => some(cell)))
   }

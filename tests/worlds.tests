@@ -94,7 +94,7 @@ pub fn any_placement(edit rng: Rng, pattern: Pattern, grid: Grid) -> List<(Cell,
     ) {
       placement.push((cell, ingredients[at]))
     }
-    :shaped(rows) | :unmirrored(rows) => {
+    :shaped(rows) | :unmirrored(rows) | :turnable(rows) => {
       (left, top, is_mirrored) = (rng.below(2), rng.below(2), rng.chance(0.5))
       for y, row in rows {
         for x, wanted in row {

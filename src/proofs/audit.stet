@@ -132,7 +132,8 @@ proof fn way_fits(classes: Classes, pattern: Pattern, pose: Pose, way: Way, grid
     } by {
       cells_fit(grid, cells, items)
     }
-    :shaped(rows) | :unmirrored(rows) => layout_fits(classes, rows, pose, way, grid)
+    :shaped(rows) | :unmirrored(rows) | :turnable(rows) =>
+      layout_fits(classes, rows, pose, way, grid)
   }
 }
 

@@ -135,5 +135,5 @@ proof fn picture_is_a_way(
 }
 
 spec fn rows_of(pattern: Pattern) -> [List<Ingredient?>] {
-  if pattern is :shaped(rows) | :unmirrored(rows) { rows } else { [] }
+  if pattern is :shaped(rows) | :unmirrored(rows) | :turnable(rows) { rows } else { [] }
 }

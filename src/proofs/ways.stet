@@ -16,7 +16,7 @@ pub spec fn Way.is_of(self, pattern: Pattern, pose: Pose) -> Bool {
 
   allows(pattern, pose) and match pattern {
     :shapeless(ingredients) => @is_shapeless and is_permutation(@ingredients, ingredients)
-    :shaped(rows) | :unmirrored(rows) =>
+    :shaped(rows) | :unmirrored(rows) | :turnable(rows) =>
       not @is_shapeless and lays_out(rows, pose, @cells, @ingredients)
   }
 }
@@ -277,7 +277,7 @@ pub proof fn way_is_enough(
     any_order_will_do(classes, ingredients, way.ingredients, items)
   }
 
-  if pattern is :shaped(rows) | :unmirrored(rows) {
+  if pattern is :shaped(rows) | :unmirrored(rows) | :turnable(rows) {
     prove every pose: Pose {
       if way.is_of(pattern, pose) { allows(pattern, pose) and lies_on(classes, rows, pose, grid) }
     } by {
@@ -290,7 +290,7 @@ pub proof fn way_is_enough(
 pub spec fn accepts_in(classes: Classes, pattern: Pattern, pose: Pose, grid: Grid) -> Bool {
   allows(pattern, pose) and match pattern {
     :shapeless(_) => accepts(classes, pattern, grid)
-    :shaped(rows) | :unmirrored(rows) => lies_on(classes, rows, pose, grid)
+    :shaped(rows) | :unmirrored(rows) | :turnable(rows) => lies_on(classes, rows, pose, grid)
   }
 }
 
@@ -323,7 +323,7 @@ pub proof fn its_way_takes(
     any_order_will_do(classes, way.ingredients, ingredients, items)
   }
 
-  if pattern is :shaped(rows) | :unmirrored(rows) {
+  if pattern is :shaped(rows) | :unmirrored(rows) | :turnable(rows) {
     layout_takes(classes, rows, pose, way, grid, cells, items)
   }
 }
@@ -332,7 +332,9 @@ pub proof fn its_way_takes(
 pub spec fn needs(pattern: Pattern, ingredient: Ingredient) -> Bool {
   match pattern {
     :shapeless(ingredients) => ingredients.has(ingredient)
-    :shaped(rows) | :unmirrored(rows) => any row in rows { row.has(some(ingredient)) }
+    :shaped(rows) | :unmirrored(rows) | :turnable(rows) => any row in rows {
+      row.has(some(ingredient))
+    }
   }
 }
 
@@ -350,7 +352,7 @@ pub proof fn hopeless_accepts_nothing(classes: Classes, pattern: Pattern, grid: 
 
   claim not accepts(classes, pattern, grid)
 
-  if pattern is :shaped(rows) | :unmirrored(rows) {
+  if pattern is :shaped(rows) | :unmirrored(rows) | :turnable(rows) {
     prove every y, row in rows {
       every x, cell in row {
         cell is not some(ingredient) or classes.can_supply(ingredient) or every corner: Place {
