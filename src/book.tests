@@ -4,7 +4,7 @@
 import random { Rng }
 import ../tests/judge { Judge }
 import ../tests/odd
-import ../tests/skewed { World }
+import ../tests/skewed { World, any_world }
 import ../tests/worlds { compiled }
 import ./grid { Item, frame_of, occupied }
 import ./index { Tray }
@@ -114,4 +114,18 @@ test "a book of shapeless recipes with over 16 ingredients" {
   expect book.conflicts().any(conflict => large[conflict.winner] and large[conflict.loser])
   expect grids.any(grid => book.hints(grid).any(hint => large[hint.recipe]))
   check_answers(world, book, grids)
+}
+
+test "a book in which many recipes are turnable" {
+  set_time_limit(120s)
+  var rng = random.new(each(0..book_count))
+  var world = if each(false, true) { odd.crowded_world(edit rng) } else { any_world(edit rng, 700) }
+  world.model.recipes.truncate(1500)
+  for edit recipe in world.model.recipes {
+    if recipe.pattern is :shaped(rows) and rng.chance(0.5) { recipe.pattern = :turnable(rows) }
+  }
+
+  book = compiled(world.model)
+  expect world.model.recipes.size < 1500 or book.largest_group(is_shapeless: false) > 512
+  check_answers(world, book, any_grids(edit rng, world, 40))
 }

@@ -6,6 +6,7 @@ import ./pictures { classes, grid, rows, shapeless }
 const gem = Class('E')
 
 fn shaped(picture: Str) -> Pattern { :shaped(rows(picture)) }
+fn turnable(picture: Str) -> Pattern { :turnable(rows(picture)) }
 
 fn makes(product: Item, take pattern: Pattern, priority: Int = 0) -> Recipe {
   Recipe { product, pattern, priority }
@@ -162,4 +163,38 @@ test "a recipe that may be mirrored is no copy of one that may not" {
   one_way = makes(10, :unmirrored(rows("os")))
   expect audit([one_way, one_way, makes(10, shaped("os"))]).verdicts[1..]
     == [taken([0], true), :craftable(grid("so"))]
+}
+
+test "a turnable pattern is too large only if it fits neither way round" {
+  (width, height) = (each(0..6), each(0..6))
+  expect (audit([makes(1, turnable("...../.o..s/.b"))], width, height).verdicts[0] is :too_large)
+    == (min(width, height) < 2 or max(width, height) < 4)
+}
+
+test "a turnable recipe's missing class is the first as it was written" {
+  var declared = classes()
+  declared.add(Class('G'), [])
+  expect Book.new([makes(1, turnable(".E/G"))], declared).audit(1, 1).verdicts
+    == [:missing_class(gem)]
+}
+
+test "a turnable recipe is taken if it only fits the way that another wins" {
+  recipes = [makes(10, shaped("os")), makes(11, turnable(each("os", "s/o")))]
+  expect audit(recipes, 2, 1).verdicts[1] == taken([0])
+  expect audit(recipes, 2, 2).verdicts[1] is :craftable(example)
+    and [grid("o/s"), grid("s/o")].has(example)
+}
+
+test "a turnable recipe only takes grids in the ways that fit" {
+  recipes = [makes(10, shaped("os")), makes(11, turnable("o/s")), makes(12, shapeless("os"))]
+  expect audit(recipes, 2, 1).verdicts[2] == taken([0])
+  expect audit(recipes, 1, 2).verdicts[2] == taken([1])
+  expect audit(recipes, 2, 2).verdicts[2] is :craftable(_)
+}
+
+test "the copies that a turnable recipe replaces take it, and it takes them" {
+  copies = ["os", "o/s", "s/o"].map(picture => makes(10, shaped(picture)))
+  one = makes(10, turnable("os"))
+  expect audit(copies + [one]).verdicts[3] == taken([0, 1, 2], true)
+  expect audit([one] + copies).verdicts[1..] == List.filled(3, taken([0], true))
 }

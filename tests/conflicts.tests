@@ -24,6 +24,14 @@ test "a recipe doesn't conflict with its own mirror image" {
   expect book_of([:shaped(rows("Wo"))]).conflicts().is_empty()
 }
 
+test "a turnable recipe conflicts once with each that shares a grid, and never with itself" {
+  corner = Pattern.turnable(rows("Wo/b"))
+  expect book_of([corner]).conflicts().is_empty()
+  expect examples(corner, :unmirrored(rows(".o/bb"))) == [grid(".o/bb")]
+  expect examples(corner, each(corner, :turnable(rows(".W/WW")), shapeless("WWW"))).size == 1
+  expect examples(corner, each(Pattern.turnable(rows("Wob")), :shaped(rows("oo/o")))).is_empty()
+}
+
 test "a shapeless recipe conflicts with any shape of the same items" {
   expect examples(shapeless("sF"), :unmirrored(rows("W./.s"))) == [grid("b./.s")]
   expect examples(shapeless("Wos"), shapeless("sWF")) == [grid("so/b.")]

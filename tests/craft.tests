@@ -129,6 +129,39 @@ test "moving an arrangement never changes its product" (seed: u32) {
   }
 }
 
+fn quarter_turned(original: Grid) -> Grid {
+  var turned = Grid.new(original.height, original.width)
+  for cell in all_cells(original) {
+    turned.set(Cell { x: original.height - 1 - cell.y, y: cell.x }, original.get(cell))
+  }
+
+  turned
+}
+
+fn mirrored(original: Grid) -> Grid {
+  var image = copy original
+  for cell in all_cells(original) {
+    image.set(Cell { x: original.width - 1 - cell.x, y: cell.y }, original.get(cell))
+  }
+
+  image
+}
+
+test "where every shape is turnable, turning or mirroring never changes a product" (seed: u32) {
+  var rng = random.new(seed)
+  var model = any_model(edit rng, 30, max_side: 2 + rng.below(3))
+  for edit recipe in model.recipes {
+    if recipe.pattern is :shaped(same) | :unmirrored(same) { recipe.pattern = :turnable(same) }
+  }
+
+  book = compiled(model)
+  for _ in 0..30 {
+    original = any_grid(edit rng, model)
+    expect book.craft(quarter_turned(original)) == book.craft(original)
+    expect book.craft(mirrored(original)) == book.craft(original)
+  }
+}
+
 // A grid of up to 3 by 3 is stored and searched in another way than a larger one.
 test "an arrangement has one product, wherever it is on a grid of any size" (seed: u32) {
   set_time_limit(120s)

@@ -3,7 +3,7 @@
 import crafting { Audit, Class, Grid, Ingredient, Item, Pattern, Recipe, Takers, Verdict }
 import random { Rng }
 import ./plain { Model, all_cells }
-import ./worlds { any_model, compiled }
+import ./worlds { any_model, compiled, let_some_turn }
 
 // Returns every grid of this size that has only these items.
 pub fn all_grids(width: Size, height: Size, items: [Item]) -> List<Grid> {
@@ -123,6 +123,8 @@ pub fn crowded_model(edit rng: Rng, width: Size, height: Size, items: [Item]) ->
 
     model.recipes.push(Recipe { product: Item(u32(rng.below(4))), pattern, priority: rng.below(2) })
   }
+
+  let_some_turn(edit rng, edit model)
 
   // This one comes last, and has to find a gap among all the others.
   last = List.filled_by(count, _ => Ingredient.class(Class(u32(rng.below(6)))))

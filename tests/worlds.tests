@@ -2,7 +2,7 @@
 
 import crafting { Book, Cell, Class, Classes, Grid, Ingredient, Item, Pattern, Recipe }
 import random { Rng }
-import ./plain { Model, all_cells }
+import ./plain { Model, all_cells, all_turns }
 
 // No recipe accepts the last of these.
 pub const items: [Item; 5] = [0, 1, 2, 4_294_967_295, 77]
@@ -31,7 +31,18 @@ pub fn any_model(edit rng: Rng, recipe_count: Int, max_side: Int = 3) -> Model {
     })
   }
 
+  let_some_turn(edit rng, edit model)
   model
+}
+
+// Makes none, some or most of the patterns that have rows turnable.
+pub fn let_some_turn(edit rng: Rng, edit model: Model) {
+  share = [0.0, 0.2, 0.7][rng.below(3)]
+  for edit recipe in model.recipes {
+    if recipe.pattern is :shaped(rows) | :unmirrored(rows) and rng.chance(share) {
+      recipe.pattern = :turnable(rows)
+    }
+  }
 }
 
 // Large classes are indexed another way, so some are padded with items that nothing else uses.
@@ -96,7 +107,8 @@ pub fn any_placement(edit rng: Rng, pattern: Pattern, grid: Grid) -> List<(Cell,
     }
     :shaped(rows) | :unmirrored(rows) | :turnable(rows) => {
       (left, top, is_mirrored) = (rng.below(2), rng.below(2), rng.chance(0.5))
-      for y, row in rows {
+      turns = if pattern is :turnable(_) { rng.below(4) } else { 0 }
+      for y, row in all_turns(rows)[turns] {
         for x, wanted in row {
           column = if is_mirrored { grid.width - 1 - left - x } else { left + x }
           if wanted is some(ingredient) {
