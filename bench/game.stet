@@ -46,6 +46,13 @@ pub fn Game.new(edit rng: Rng, recipe_count: Size, is_scattered: Bool = false) -
   game
 }
 
+// Makes every shaped recipe turnable.
+pub fn Game.let_shapes_turn(edit self) {
+  for edit recipe in @recipes {
+    if recipe.pattern is :shaped(rows) { recipe.pattern = :turnable(rows) }
+  }
+}
+
 fn Game.any_item(self, edit rng: Rng) -> Item { @item_for(edit rng, :class(0)) }
 
 fn Game.item_for(self, edit rng: Rng, ingredient: Ingredient) -> Item {

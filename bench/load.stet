@@ -1,8 +1,8 @@
 // Times all that a large game asks of the package, and prints each part's best time.
 //
 // It takes the number of rounds, and then any of these words: `tiny` for 20 recipes, `huge` for a
-// million, `scattered` for item numbers that aren't consecutive, and `digest` for a digest of every
-// answer.
+// million, `scattered` for item numbers that aren't consecutive, `turnable` for shaped recipes that
+// all turn, and `digest` for a digest of every answer.
 
 import crafting { Book, Grid }
 import random
@@ -16,14 +16,15 @@ const all_hints_count = 20_000
 fn main() -> u8 {
   words = Env.args()
   rounds = words.first()?.to_int() else {
-    Log.line("usage: load ROUNDS [tiny] [huge] [scattered] [digest]")
+    Log.line("usage: load ROUNDS [tiny] [huge] [scattered] [turnable] [digest]")
     return 2
   }
 
   recipe_count = if words.has("tiny") { 20 } else if words.has("huge") { 1_000_000 } else { 50_000 }
   var rng = random.new(1), parts = Map<Text, Part>()
-  made_up = Game.new(edit rng, recipe_count, is_scattered: words.has("scattered"))
+  var made_up = Game.new(edit rng, recipe_count, is_scattered: words.has("scattered"))
   moves = made_up.any_moves(edit rng, craft_count)
+  if words.has("turnable") { made_up.let_shapes_turn() }
   for _ in 0..rounds { play_round(edit parts, made_up, moves) }
   for name, timed in parts {
     Console.print("{name}: {timed.best}, {timed.results} results")

@@ -57,6 +57,17 @@ test "a large game's answers agree with the judge" {
   replay(made_up.any_moves(edit rng, 150), grid => judge.check_grid(book, grid))
 }
 
+test "a large game of turnable recipes agrees with the judge" {
+  set_time_limit(120s)
+  var rng = random.new(3)
+  var made_up = Game.new(edit rng, 8000)
+  made_up.let_shapes_turn()
+  book = Book.new(made_up.recipes, made_up.classes)
+  judge = Judge.new(model_of(made_up.recipes, made_up.classes))
+  judge.check_conflicts(book.conflicts())
+  replay(made_up.any_moves(edit rng, 100), grid => judge.check_grid(book, grid))
+}
+
 // Recipes n and n + 5,000 both take item n, and anything from a large class.
 test "twins are found across blocks" {
   set_time_limit(120s)

@@ -3,6 +3,7 @@
 import crafting { Book, Class, Classes, Grid, Ingredient, Item, Pattern, Recipe, Takers, Verdict }
 import random
 import ../bench/game { Game, replay }
+import ./plain { all_turns }
 
 const block = Ingredient.class(0)
 const low = Ingredient.class(1)
@@ -25,6 +26,10 @@ fn square(cells: [Ingredient]) -> Pattern {
   :unmirrored(cells.chunks(cells.size.isqrt()).map(row => row.map(cell => some(cell))))
 }
 
+fn turning(pattern: Pattern) -> Pattern {
+  if pattern is :unmirrored(rows) { :turnable(rows) } else { pattern }
+}
+
 fn verdicts(patterns: [Pattern], classes: Classes, side: Size = 3) -> List<Verdict> {
   book = Book.new(patterns.map(pattern => Recipe { product: 0, pattern }), classes)
   all = book.audit(side, side).verdicts
@@ -41,7 +46,9 @@ fn taken_by_first(count: Int) -> Verdict {
 test "the made-up game is audited in full, and its players agree" {
   set_time_limit(120s)
   var rng = random.new(1)
-  made_up = Game.new(edit rng, 50_000)
+  (recipe_count, is_turnable) = each((50_000, false), (10_000, true))
+  var made_up = Game.new(edit rng, Size(recipe_count))
+  if is_turnable { made_up.let_shapes_turn() }
   book = Book.new(made_up.recipes, made_up.classes)
   found = book.audit(3, 3)
   expect found == book.audit(3, 3)
@@ -141,4 +148,41 @@ test "a very large recipe is taken by one with a low block, and one with none" {
   ]
 
   expect verdicts(patterns, blocks(1000), side: 20)[2] == taken_by_first(2)
+}
+
+test "a class is taken by a turnable recipe for each of its items, unless one is left" {
+  set_time_limit(120s)
+  (count, at) = (2000, each(0, 1))
+  patterns = List.filled_by(count + 1, n => {
+    var cells = List.filled(9, block)
+    if n < count { cells[at] = :item(Item(u32(n))) }
+    turning(square(cells))
+  })
+
+  expect verdicts(patterns, blocks(count))[count] == taken_by_first(count)
+  expect verdicts(without(patterns, 700), blocks(count))[count - 1] is :craftable(_)
+}
+
+// There are 102 ways to color a 3 by 3 square in two colors, if turns and mirror images are alike.
+test "of every layout of two halves, one turnable recipe wins for each that's really different" {
+  set_time_limit(120s)
+  layouts = List.filled_by(512, n => square(List.filled_by(9, at => [low, high][(n >> at) & 1])))
+  last = each(Pattern.shapeless(List.filled(9, block)), square(List.filled(9, block)))
+  all = verdicts((layouts + [last]).map(pattern => turning(pattern)), blocks(100_000))
+  expect all.count(verdict => verdict is :craftable(_)) == 102
+  expect all[512] is :taken(takers) and takers.recipes.size == 102
+}
+
+test "many turnable copies are taken by the first, whichever way round they're written" {
+  set_time_limit(120s)
+  var rng = random.new(1)
+  (count, side) = each((10_000, 3), (500, 9))
+  cells = List.filled_by(
+    side * side,
+    at => some(if at == 1 { low } else if at == 0 { high } else { block }),
+  )
+  turns = all_turns(cells.chunks(side).map(row => row.list()))
+  copies = List.filled_by(count, _ => Pattern.turnable(turns[rng.below(4)]))
+  expect verdicts(copies, blocks(20_000), Size(side))[1..]
+    == List.filled(count - 1, taken_by_first(1))
 }
