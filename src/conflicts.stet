@@ -292,8 +292,8 @@ spec fn has_size_of(patterns: Patterns, pattern: PatternId, shape: Shape) -> Boo
     and (shape == no_shape or can_meet(patterns, patterns.shape_of(pattern), shape))
 }
 
-// A pattern, and the first of its recipe's patterns.
-type Member { pattern: PatternId, first: PatternId }
+// A pattern, and the first and the last of its recipe's patterns.
+type Member { pattern: PatternId, first: PatternId, last: PatternId }
 
 // Some of one shape's members.
 type Block { shape: Shape, start: Size, end: Size }
@@ -311,17 +311,15 @@ fn Search.new(patterns: Patterns, overlaps: Overlaps) -> Search {
     invariant every entry in members { has_shape(patterns, entry.1.pattern, entry.0) }
     invariant every entry in sized { has_size_of(patterns, entry.1, entry.0) }
 
-    var first = pattern
     entry = (patterns.shapes.shapeless(slots.size), pattern)
-    if members.last() is some((_, last))
-        and patterns.made_by(last.first) == patterns.made_by(pattern) {
-      first = last.first
+    if members.last() is some((_, earlier)) and pattern <= earlier.last {
       if shape < patterns.shape(sized[sized.size - 1].1) { sized[sized.size - 1] = entry }
+      members.push((shape, Member { ..earlier, pattern }))
     } else {
       sized.push(entry)
+      last = last_of_recipe(patterns, pattern, slots.size)
+      members.push((shape, Member { pattern, first: pattern, last }))
     }
-
-    members.push((shape, Member { pattern, first }))
   })
 
   by_shape = Lists<Member>.grouped(patterns.shapes.count(), members)
@@ -335,6 +333,15 @@ fn Search.new(patterns: Patterns, overlaps: Overlaps) -> Search {
   }
 
   Search { patterns, overlaps, by_shape, by_size }
+}
+
+inline fn last_of_recipe(patterns: Patterns, first: PatternId, size: Size) -> PatternId {
+  var last = first
+  loop {
+    next = patterns.records.after(last, size)
+    if next == patterns.end() or patterns.made_by(next) != patterns.made_by(first) { return last }
+    last = next
+  }
 }
 
 type Tables { shaped: Columns<block_words>, shapeless: Columns<shapeless_words> }
@@ -396,26 +403,30 @@ fn Search.run<E>(self, block: Block, edit tables: Tables, visit: fn(Meeting) fai
 // recipe's meeting with itself never does.
 fn Search.is_first_meeting(self, a: Member, b: Member, size: Size) -> Bool {
   if a.first == b.first { return false }
-  this = (@patterns.shape(a.pattern), a.pattern, b.pattern)
-  not @any_way(a, size, own => @any_way(b, size, other => {
-    (@patterns.shape(own), own, other) < this and @meet_in_place(own, other, size)
-  }))
+  if a.first == a.last and b.first == b.last { return true }
+  shape = @patterns.shape(a.pattern)
+  not @any_way(a, size, own => {
+    own_shape = @patterns.shape(own)
+    own_shape <= shape and @any_way(b, size, other => {
+      @patterns.shape(other) == own_shape
+        and (own_shape, own, other) < (shape, a.pattern, b.pattern)
+        and @meet_in_place(own, other, size)
+    })
+  })
 }
 
 // Returns whether any pattern of the member's recipe passes the test.
 inline fn Search.any_way(self, member: Member, size: Size, test: fn(PatternId) -> Bool) -> Bool {
-  made = @patterns.made_by(member.first)
   var way = member.first
-  while way < @patterns.end() and @patterns.made_by(way) == made {
-    if test(way) { return true }
+  while not test(way) {
+    if way == member.last { return false }
     way = @patterns.records.after(way, size)
   }
 
-  false
+  true
 }
 
-fn Search.meet_in_place(self, a: PatternId, b: PatternId, size: Size) -> Bool {
-  if @patterns.shape(a) != @patterns.shape(b) { return false }
+inline fn Search.meet_in_place(self, a: PatternId, b: PatternId, size: Size) -> Bool {
   others = @patterns.slots(b, size)
   for slot, id in @patterns.slots(a, size) {
     if not @overlaps.meet(id, others[slot]) { return false }
@@ -510,7 +521,7 @@ simd fn Search.sift_shapeless(
     }
 
     if not is_empty(rivals) {
-      probes.push(Probe { member: Member { pattern, first: pattern }, rivals })
+      probes.push(Probe { member: Member { pattern, first: pattern, last: pattern }, rivals })
     }
   }
 
