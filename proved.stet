@@ -3,7 +3,7 @@
 import ./src/book { Book }
 import ./src/grid { Cell, Grid, Item, in_reading_order }
 import ./src/ingredients { Classes, Ingredient }
-import ./src/recipes { Pattern, Pose }
+import ./src/recipes { Pattern, Pose, Turn }
 import ./src/rules { Place, accepts, gives_each, held_at, lies_at, lies_on, wanted_at }
 import ./src/proofs/ways { holds_everywhere, place_of, shifted }
 
@@ -25,6 +25,50 @@ pub proof fn moving_keeps_the_product(book: Book, from: Grid, to: Grid, across: 
   } by {
     moved_is_accepted(book.classes(), book.recipes()[recipe].pattern, from, to, across, down)
     moved_is_accepted(book.classes(), book.recipes()[recipe].pattern, to, from, -across, -down)
+  }
+}
+
+// The second grid has just what the first one has, turned clockwise by a quarter. It may have been
+// moved too, by this much.
+pub spec fn is_turned(from: Grid, to: Grid, across: Int, down: Int) -> Bool {
+  every place: Place {
+    held_at(to, Place { x: across - place.y, y: down + place.x }) == held_at(from, place)
+  }
+}
+
+// The same, but mirrored from left to right.
+pub spec fn is_mirrored(from: Grid, to: Grid, across: Int, down: Int) -> Bool {
+  every place: Place {
+    held_at(to, Place { x: across - place.x, y: down + place.y }) == held_at(from, place)
+  }
+}
+
+// If a turnable recipe accepts an arrangement, it also accepts that arrangement turned or mirrored.
+pub proof fn turnable_accepts_any_way_round(
+  book: Book,
+  recipe: Int,
+  from: Grid,
+  to: Grid,
+  across: Int,
+  down: Int,
+) {
+  require is_turned(from, to, across, down) or is_mirrored(from, to, across, down)
+  require book.recipes().get(recipe)?.pattern is some(:turnable(_))
+
+  claim if book.accepts(recipe, from) { book.accepts(recipe, to) }
+
+  if book.recipes()[recipe].pattern is :turnable(rows) {
+    prove every pose: Pose {
+      every corner: Place {
+        if lies_at(book.classes(), rows, pose, corner, from) { book.accepts(recipe, to) }
+      }
+    } by {
+      if is_turned(from, to, across, down) {
+        turned_lies_on(book.classes(), rows, pose, corner, from, to, across, down)
+      } else {
+        mirrored_lies_on(book.classes(), rows, pose, corner, from, to, across, down)
+      }
+    }
   }
 }
 
@@ -113,6 +157,66 @@ proof fn moved_lies_on(
           == wanted_at(rows, pose, corner, back)
     }
   }
+}
+
+proof fn turned_lies_on(
+  classes: Classes,
+  rows: [List<Ingredient?>],
+  pose: Pose,
+  corner: Place,
+  from: Grid,
+  to: Grid,
+  across: Int,
+  down: Int,
+) {
+  require is_turned(from, to, across, down), lies_at(classes, rows, pose, corner, from)
+
+  claim any other: Pose { lies_on(classes, rows, other, to) }
+
+  // Turning a mirror image one way is like turning its original the other way.
+  turn: Turn = match pose.turn {
+    :upright => if pose.is_mirrored { :three_quarters } else { :quarter }
+    :quarter => if pose.is_mirrored { :upright } else { :half }
+    :half => if pose.is_mirrored { :quarter } else { :three_quarters }
+    :three_quarters => if pose.is_mirrored { :half } else { :upright }
+  }
+
+  turned = Pose { ..pose, turn }
+  moved = Place { x: across - corner.y, y: down + corner.x }
+  prove every place: Place {
+    back = Place { x: place.y - down, y: across - place.x }
+    held_at(to, place) == held_at(from, back)
+      and wanted_at(rows, turned, moved, place) == wanted_at(rows, pose, corner, back)
+  }
+
+  prove lies_at(classes, rows, turned, moved, to)
+  prove lies_on(classes, rows, turned, to)
+}
+
+proof fn mirrored_lies_on(
+  classes: Classes,
+  rows: [List<Ingredient?>],
+  pose: Pose,
+  corner: Place,
+  from: Grid,
+  to: Grid,
+  across: Int,
+  down: Int,
+) {
+  require is_mirrored(from, to, across, down), lies_at(classes, rows, pose, corner, from)
+
+  mirrored = Pose { ..pose, is_mirrored: not pose.is_mirrored }
+
+  claim lies_on(classes, rows, mirrored, to)
+
+  moved = Place { x: across - corner.x, y: down + corner.y }
+  prove every place: Place {
+    back = Place { x: across - place.x, y: place.y - down }
+    held_at(to, place) == held_at(from, back)
+      and wanted_at(rows, mirrored, moved, place) == wanted_at(rows, pose, corner, back)
+  }
+
+  prove lies_at(classes, rows, mirrored, moved, to)
 }
 
 proof fn moved_holds(

@@ -68,16 +68,36 @@ pub fn audit(index: Index, roster: Roster, board: Board, limit: Limit = Limit {}
 fn by_recipe(patterns: Patterns) -> List<List<PatternId>> {
   claim every ways in result { are_all_ways(ways, patterns) }
 
-  var all = List<List<PatternId>>()
-  patterns.each((pattern, _, _) => {
-    if edit all.last() is some(ways) and patterns.made_by(ways[0]) == patterns.made_by(pattern) {
-      ways.push(pattern)
-    } else {
-      all.push([pattern])
-    }
-  })
+  var all = List<List<PatternId>>(), next: PatternId = 0
+  while next < patterns.end() {
+    invariant starts_a_recipe(patterns, next) and every ways in all { are_all_ways(ways, patterns) }
+
+    all.push(take_ways(patterns, edit next))
+  }
 
   all
+}
+
+// Returns the patterns of the recipe that starts at `next`, and moves that past them.
+fn take_ways(patterns: Patterns, edit next: PatternId) -> List<PatternId> {
+  proved require patterns.has(next) and starts_a_recipe(patterns, next)
+
+  claim are_all_ways(result, patterns) and starts_a_recipe(patterns, next)
+
+  (first, recipe) = (next, patterns.made_by(next).recipe)
+  var ways = List<PatternId>()
+  while next < patterns.end() and patterns.made_by(next).recipe == recipe {
+    invariant patterns.is_start(next) and first <= next
+    invariant every way: PatternId { ways.has(way) == (patterns.has(way) and first <= way < next) }
+    invariant every way in ways { patterns.recipe_of(way) == recipe }
+
+    ways.push(next)
+    next = patterns.records.after(next, patterns.shapes.size(patterns.shape(next)))
+  }
+
+  prove ways.has(first)
+  proof ways_come_together(patterns)
+  ways
 }
 
 // The auditor's search isn't proved, so the grids that it finds are checked here.
@@ -94,6 +114,7 @@ fn judge(index: Index, board: Board, all_ways: [PatternId], edit auditor: Audito
     return :too_large
   }
 
+  prove are_ways(ways, patterns) and patterns.recipe_of(ways[0]) == own.recipe
   match auditor.examine(ways) {
     :wins(grid) => {
       winner = patterns.made_by(winner_of(index, board, grid))

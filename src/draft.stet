@@ -107,14 +107,10 @@ pub fn Draft.add(edit self, made: Match, pattern: Pattern, edit ids: List<Id>) -
       prove asks_for(pattern, ingredients[0])
       if ids.has(nothing) { return () }
 
+      spec way = Way { is_shapeless: true, cells: [], ingredients }
+      prove way.is_of(pattern, upright(false))
       shape = @shapes.add_shapeless(ids.size)
-      @push(
-        made,
-        shape,
-        ids,
-        proof_only(Way { is_shapeless: true, cells: [], ingredients }),
-        proof_only(pattern),
-      )
+      @push(made, shape, ids, proof_only(way), proof_only(pattern))
     }
     :shaped(rows) | :unmirrored(rows) | :turnable(rows) => match try @use_rows(rows) {
       :empty => return none
@@ -279,6 +275,12 @@ fn Draft.add_small(edit self, made: Match, pattern: Pattern, picture: Picture) {
     prove same_shape(mirror.cells, way.cells) and mirror.ingredients == way.ingredients
     proof layout_can_move(rows, upright(true), mirror.cells, way.cells, mirror.ingredients)
     prove way.is_of(pattern, upright(true))
+  }
+
+  prove has_way(@records.all, made.recipe, pattern, upright(false))
+  prove has_way(@records.all, made.recipe, pattern, upright(true))
+  prove every pose: Pose {
+    not allows(pattern, pose) or pose == upright(pose.is_mirrored)
   }
 }
 

@@ -3,7 +3,9 @@
 import ./grid { Cell, Item, in_reading_order, same_shape }
 import ./ingredients { Ingredient }
 import ./rules { Place, allows, asks_for, wanted_at }
-import ./proofs/ways { any_corner_will_do, layout_can_move, lays_out, place_of }
+import ./proofs/ways {
+  any_corner_will_do, layout_can_move, layout_can_turn, lays_out, place_of, posed,
+}
 
 pub type Pattern =
   // Rows from top to bottom, in which none is a cell that has to stay empty. The pattern's
@@ -25,6 +27,17 @@ pub data Match { recipe: Size, product: Item }
 // How a pattern lies: turned clockwise, and then perhaps mirrored from left to right.
 pub data Pose { turn: Turn, is_mirrored: Bool }
 pub type Turn = upright | quarter | half | three_quarters
+
+const all_poses: [Pose; 8] = [
+  Pose { turn: :upright, is_mirrored: false },
+  Pose { turn: :upright, is_mirrored: true },
+  Pose { turn: :quarter, is_mirrored: false },
+  Pose { turn: :quarter, is_mirrored: true },
+  Pose { turn: :half, is_mirrored: false },
+  Pose { turn: :half, is_mirrored: true },
+  Pose { turn: :three_quarters, is_mirrored: false },
+  Pose { turn: :three_quarters, is_mirrored: true },
+]
 
 pub spec fn upright(is_mirrored: Bool) -> Pose { Pose { turn: :upright, is_mirrored } }
 
@@ -66,10 +79,16 @@ pub fn layouts(pattern: Pattern) -> List<Layout> {
     :turnable(rows) => {
       straight = layout(rows, is_mirrored: false)
       var all = List<Layout>()
-      for turn in Turn.all {
-        for is_mirrored in [false, true] {
-          all.push_unique(straight.in_pose(Pose { turn, is_mirrored }))
+      for done, pose in all_poses {
+        invariant every one in all {
+          any some_pose: Pose { one.is_of(rows, some_pose) }
         }
+
+        invariant every earlier in all_poses[..done] {
+          any one in all { one.is_of(rows, earlier) }
+        }
+
+        all.push_unique(straight.in_pose(pose, proof_only(rows)))
       }
 
       all
@@ -78,16 +97,23 @@ pub fn layouts(pattern: Pattern) -> List<Layout> {
 }
 
 // Turns and mirrors a layout that lies as it was written.
-fn Layout.in_pose(self, pose: Pose) -> Layout {
-  cells = @cells.map(cell => pose.move(cell))
-  order = cells.sorted_indexes((a, b) => (a.y, a.x) < (b.y, b.x))
-  Layout {
-    cells: pushed_to_corner(order.map(at => cells[at])),
-    ingredients: order.map(at => @ingredients[at]),
-  }
+fn Layout.in_pose(self, pose: Pose, rows: ProofOnly<List<List<Ingredient?>>>) -> Layout {
+  proved require @is_of(rows, upright(false))
+
+  claim result.is_of(rows, pose)
+
+  moved = @cells.map(cell => pose.move(cell))
+  order = moved.sorted_indexes((a, b) => a.y < b.y or (a.y == b.y and a.x < b.x))
+  (cells, ingredients) = (order.map(at => moved[at]), order.map(at => @ingredients[at]))
+  proof layout_can_turn(rows, pose, @cells, @ingredients, order, cells, ingredients)
+  pushed = pushed_to_corner(cells)
+  proof layout_can_move(rows, pose, cells, pushed, ingredients)
+  Layout { cells: pushed, ingredients }
 }
 
 fn Pose.move(self, cell: Cell) -> Cell {
+  claim place_of(result) == posed(self, Place { x: 0, y: 0 }, cell.x, cell.y)
+
   (x, y) = match @turn {
     :upright => (cell.x, cell.y)
     :quarter => (-cell.y, cell.x)

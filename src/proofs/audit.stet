@@ -18,6 +18,33 @@ spec fn are_all_ways(ways: [PatternId], patterns: Patterns) -> Bool {
   }
 }
 
+// This is a recipe's first pattern, or the end, so no recipe has patterns on both sides of it.
+spec fn starts_a_recipe(patterns: Patterns, start: PatternId) -> Bool {
+  patterns.is_start(start) and every before: PatternId {
+    every after: PatternId {
+      if before < start <= after and patterns.has(before) and patterns.has(after) {
+        patterns.recipe_of(before) != patterns.recipe_of(after)
+      }
+    }
+  }
+}
+
+proof fn ways_come_together(patterns: Patterns) {
+  claim every a: PatternId {
+    every b: PatternId {
+      every c: PatternId {
+        if a <= b <= c and patterns.has(a) and patterns.has(b) and patterns.has(c) {
+          patterns.recipe_of(a) != patterns.recipe_of(c)
+            or patterns.recipe_of(a) == patterns.recipe_of(b)
+        }
+      }
+    }
+  } by {
+    lower_is_no_worse(patterns, a, b)
+    lower_is_no_worse(patterns, b, c)
+  }
+}
+
 pub spec fn is_won_by(patterns: Patterns, recipe: Int, grid: Grid) -> Bool {
   patterns.accepts(recipe, grid) and every other in 0..patterns.recipes.size {
     other == recipe

@@ -3,7 +3,7 @@
 
 import ../grid { Cell, Grid, Item, in_reading_order, same_shape }
 import ../ingredients { Classes, Ingredient }
-import ../recipes { Pattern, Pose }
+import ../recipes { Pattern, Pose, upright }
 import ../rules {
   Place, accepts, allows, gives_by, gives_each, held_at, lies_at, lies_on, wanted_at, will_do,
 }
@@ -113,6 +113,63 @@ pub proof fn layout_can_move(
       wanted_at(rows, pose, moved, place)
         == wanted_at(rows, pose, corner, shifted(place, -across, -down))
     }
+  }
+}
+
+// `to` has the cells of `from` in another pose, and `order` says which each one was.
+pub proof fn layout_can_turn(
+  rows: [List<Ingredient?>],
+  pose: Pose,
+  from: [Cell],
+  ingredients: [Ingredient],
+  order: [Int],
+  to: [Cell],
+  reordered: [Ingredient],
+) {
+  origin = Place { x: 0, y: 0 }
+
+  require lays_out(rows, upright(false), from, ingredients), in_reading_order(to)
+  require to.size == order.size, reordered.size == order.size, ingredients.size == from.size
+  require every was in 0..from.size { order.has(was) }
+  require every at, was in order {
+    0 <= was < from.size
+      and place_of(to[at]) == posed(pose, origin, from[was].x, from[was].y)
+      and reordered[at] == ingredients[was]
+  }
+
+  claim lays_out(rows, pose, to, reordered)
+
+  prove every own: Place {
+    if lays_out_at(rows, upright(false), own, from, ingredients) {
+      lays_out(rows, pose, to, reordered)
+    }
+  } by {
+    corner = posed(pose, origin, own.x, own.y)
+    prove every at, was in order {
+      wanted_at(rows, pose, corner, place_of(to[at]))
+        == wanted_at(rows, upright(false), own, place_of(from[was]))
+    }
+
+    prove every place: Place {
+      wanted_at(rows, pose, corner, place) is none or any cell in to { place_of(cell) == place }
+    } by {
+      was = unposed(pose, place)
+      prove wanted_at(rows, pose, corner, place) == wanted_at(rows, upright(false), own, was)
+      prove posed(pose, origin, was.x, was.y) == place
+    }
+
+    any_corner_will_do(rows, pose, corner, to, reordered)
+  }
+}
+
+// Undoes `posed`, for a corner at the origin.
+spec fn unposed(pose: Pose, place: Place) -> Place {
+  (x, y) = (if pose.is_mirrored { -place.x } else { place.x }, place.y)
+  match pose.turn {
+    :upright => Place { x, y }
+    :quarter => Place { x: y, y: -x }
+    :half => Place { x: -x, y: -y }
+    :three_quarters => Place { x: -y, y: x }
   }
 }
 
