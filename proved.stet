@@ -188,9 +188,6 @@ proof fn turned_lies_on(
     held_at(to, place) == held_at(from, back)
       and wanted_at(rows, turned, moved, place) == wanted_at(rows, pose, corner, back)
   }
-
-  prove lies_at(classes, rows, turned, moved, to)
-  prove lies_on(classes, rows, turned, to)
 }
 
 proof fn mirrored_lies_on(
@@ -215,8 +212,6 @@ proof fn mirrored_lies_on(
     held_at(to, place) == held_at(from, back)
       and wanted_at(rows, mirrored, moved, place) == wanted_at(rows, pose, corner, back)
   }
-
-  prove lies_at(classes, rows, mirrored, moved, to)
 }
 
 proof fn moved_holds(

@@ -70,6 +70,7 @@ fn by_recipe(patterns: Patterns) -> List<List<PatternId>> {
 
   var all = List<List<PatternId>>(), next: PatternId = 0
   while next < patterns.end() {
+    // Each pass takes one whole recipe, so a recipe is only too large if none of its ways fits.
     invariant starts_a_recipe(patterns, next) and every ways in all { are_all_ways(ways, patterns) }
 
     all.push(take_ways(patterns, edit next))

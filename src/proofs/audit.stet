@@ -41,7 +41,6 @@ proof fn ways_come_together(patterns: Patterns) {
     }
   } by {
     lower_is_no_worse(patterns, a, b)
-    lower_is_no_worse(patterns, b, c)
   }
 }
 

@@ -178,7 +178,6 @@ pub proof fn has_the_pose(patterns: Patterns, recipe: Int, grid: Grid) {
       and has_way(patterns.records.all, recipe, declared, pose)
   }
 
-  unfold are_compiled(patterns.records.all, patterns.recipes, classes)
   if is_hopeless(classes, declared) { hopeless_accepts_nothing(classes, declared, grid) }
   if declared is :shapeless(_) { prove accepts_in(classes, declared, upright(false), grid) }
 }

@@ -145,20 +145,12 @@ pub proof fn layout_can_turn(
     }
   } by {
     corner = posed(pose, origin, own.x, own.y)
-    prove every at, was in order {
-      wanted_at(rows, pose, corner, place_of(to[at]))
-        == wanted_at(rows, upright(false), own, place_of(from[was]))
-    }
-
     prove every place: Place {
       wanted_at(rows, pose, corner, place) is none or any cell in to { place_of(cell) == place }
     } by {
       was = unposed(pose, place)
       prove wanted_at(rows, pose, corner, place) == wanted_at(rows, upright(false), own, was)
-      prove posed(pose, origin, was.x, was.y) == place
     }
-
-    any_corner_will_do(rows, pose, corner, to, reordered)
   }
 }
 
