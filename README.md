@@ -56,6 +56,9 @@ Answers name a recipe by its position in your list, so you can keep its name or 
 | `:shaped(rows)` | That layout or its left-to-right mirror image, anywhere on the grid. `none` is an empty cell. |
 | `:unmirrored(rows)` | That layout alone, anywhere on the grid. |
 | `:shapeless(ingredients)` | One item for each ingredient, in any cells. |
+| `:turnable(rows)` | That layout as written or after one, two or three quarter turns, or the mirror image of any of those, anywhere on the grid. |
+
+Use a turnable pattern for a thing that has no right way up, such as a pipe or a corner piece. `:turnable([[:item(oak), :item(stick)]])` accepts oak with a stick on any of its four sides, but not diagonally. Empty rows and columns around the pattern mean nothing, those inside it turn with it, and a short row ends in empty cells. It's one recipe, so it gets at most one hint, and one conflict with each other recipe. Lying the way that it was written gives it no advantage. Shaped and unmirrored patterns never turn.
 
 ## Auditing a book
 `book.audit(width, height)` returns `verdicts`, with one for each recipe in the order of your list. Each is the first of these that applies.
@@ -63,10 +66,12 @@ Answers name a recipe by its position in your list, so you can keep its name or 
 | Verdict | What it means |
 |-|-|
 | `:missing_class(class)` | The recipe needs this class, which is empty. If there are several, it's the first, reading row by row. |
-| `:too_large` | Its pattern, without empty margins, is wider or taller than the grid. Or it's shapeless, and has more ingredients than the grid has cells. |
+| `:too_large` | Its pattern, without empty margins, is wider or taller than the grid, both ways round if it's turnable. Or it's shapeless, and has more ingredients than the grid has cells. |
 | `:craftable(example)` | It wins this arrangement, which fits the grid and has no empty margin. |
 | `:taken(takers)` | Other recipes win every grid that it accepts. `takers.recipes` has exactly those that win one, best-ranked first, and `takers.is_harmless` says whether they all have its product. |
 | `:undecided` | The limit below was reached before it was found craftable, or before all its takers were found. |
+
+A turnable recipe that only fits one way round is judged by the arrangements that fit.
 
 `lost_products` has each product for which no recipe is craftable or undecided, in order of item number. The same book and size give the same report on any machine.
 
@@ -79,8 +84,10 @@ It takes a book that amounts to a logic puzzle to reach that limit. These do:
 
 Each undecided recipe took about a second in the second book, and about 6 s in the first, whose classes tell 20,000 items apart.
 
+A taken recipe can also reach the limit if it has thousands of rivals that are craftable but win none of its grids, since each has to be ruled out. Turnable recipes get there sooner, because each way round is searched within the recipe's one limit. In two books with 2,000 such rivals, the recipe was undecided in one when all were shaped, and in both when all were turnable. With 200, none was.
+
 ## How it works
-Shaped patterns are trimmed, mirrored and grouped by the cells that they fill, and shapeless ones by their number of ingredients. Items are sorted into at most 128 kinds, by which of the book's common ingredients take them. For each cell and kind, a bitset has the group's patterns that accept it there, in order of priority. A lookup intersects those, and a hint may miss in one of them. A rare ingredient's bitset would be nearly empty, so it has a short list of patterns instead. Shapeless candidates then go through bipartite matching. To find conflicts, each pattern is looked up in bitsets of the others, 512 at a time.
+Shaped patterns are trimmed, mirrored, turned if they're turnable, and grouped by the cells that they fill, and shapeless ones by their number of ingredients. Items are sorted into at most 128 kinds, by which of the book's common ingredients take them. For each cell and kind, a bitset has the group's patterns that accept it there, in order of priority. A lookup intersects those, and a hint may miss in one of them. A rare ingredient's bitset would be nearly empty, so it has a short list of patterns instead. Shapeless candidates then go through bipartite matching. To find conflicts, each pattern is looked up in bitsets of the others, 512 at a time.
 
 An audit takes the recipes best first, and begins each by crafting a few likely grids, which settles most. Otherwise it gives each cell the set of items that it may hold, and narrows and splits those sets until a grid escapes the rivals or none is left. To list the takers, it asks the same of each rival, within the recipe's grids.
 
@@ -99,18 +106,20 @@ These times are for a made-up game of 50,000 recipes over 20,000 items and 500 c
 That book takes under 10 MB, and listing its conflicts about as much again.
 
 Other books are slower:
+- A turnable recipe is stored once for each different way that it can lie, which is up to eight. If all the made-up game's shaped recipes are turnable (`tmp/load 5 turnable`), compiling takes 100 ms, conflicts 60 ms and an audit 300 ms, and crafts and hints take about half as long again.
 - If item numbers are far apart, and not counted up from near 0, a craft takes up to twice as long.
 - If hundreds of items are each fairly popular, a craft takes about 1 µs and ten hints 15 µs. If all 50,000 recipes are also for a 9 by 9 grid, those are 8 µs and 60 µs. bench/main.stet times such books.
 - If large classes have many of the same items, conflicts take from 0.3 s to a few seconds.
 - If shapeless recipes each have a class of all items, every pair of them is compared. Conflicts take 0.1 s for 5,000 of those, and from 7 to 35 s for 50,000 recipes that all have such a class.
 - Large shapeless recipes that have the same few ingredients, in different amounts, are tried one at a time. With 100 of those that fill a 9 by 9 grid, a craft takes 0.6 ms and hints 3 ms. With 1,000, those are 5 ms and 23 ms, and conflicts take 11 s.
-- An audit spends its time on the recipes that are taken. With every recipe of the made-up game declared twice, it takes 2.5 s. A game of a million recipes takes 41 s, with none undecided.
+- An audit spends its time on the recipes that are taken. With every recipe of the made-up game declared twice, it takes 2.5 s. A game of a million recipes takes 41 s, or 140 s if its shaped recipes are turnable, with none undecided.
 
 ## What's proved
 These hold for every book and every grid, of any size, in each call that returns. They're claims on the calls themselves (src/book.stet, src/grid.stet and proved.stet), so they cover the tuned code that those run.
 - **The product is right.** `craft` returns a product exactly when some recipe accepts the grid. It's that of the recipe with the highest priority among those that do, and then the earliest.
 - **One item never satisfies two ingredients,** in a product, a hint or a conflict's grid. A shapeless recipe accepts a grid only if each ingredient has an item of its own that will do, with none left over. If there's such a pairing, `craft` finds it. That goes both for the bit masks that pair up to 16 ingredients, and for the matcher of larger recipes.
 - **Moving an arrangement never changes its product,** within one grid or onto a grid of another size.
+- **A turnable recipe that accepts an arrangement also accepts it turned or mirrored,** on a grid of any size that holds it. Another recipe may outrank it there.
 - **Every hint works.** Its cell is on the grid, and is empty just if the hint adds an item. If it asks for an item, there's one that will do. After the change, with any such item, the hint's recipe accepts the grid. The product is that recipe's, and there are no more hints than the limit.
 - **Every conflict is real.** Both recipes accept its grid, and the winner outranks the loser. The helper that chooses the example's items finds one that does for two ingredients whenever there is one, as does `Classes.common_item`.
 - **A craftable recipe's example crafts it.** The example fits the grid, and wherever you lay it out, `craft` returns that very recipe. This rests on a check at run time: each example is crafted before it's returned.
@@ -137,10 +146,10 @@ Each of these panics if it's wrong, and so never gives a bad answer:
 ### Only tested
 - No hint is missing. They're best first, with one for each recipe, and none for a recipe that already accepts the grid or that nobody can make. A limit keeps the first ones.
 - No conflict is missing or listed twice, they're in order, and an example has no empty margin. `each_conflict` visits the same ones.
-- Other recipes win all of a taken recipe's grids, and its takers are complete, listed once and in order. A verdict is the first that applies, the missing class is the first, an example has no empty margin, and the lost products are in order. Large classes and copies leave nothing undecided, and a report is repeatable.
+- Other recipes win all of a taken recipe's grids, and its takers are complete, listed once and in order. A verdict is the first that applies, the missing class is the first, an example has no empty margin, and the lost products are in order. Large classes and copies leave nothing undecided, but for the books under "The limit", and a report is repeatable.
 
-Small random books are compared with a slow, plain matcher (tests/plain.tests). Larger ones have a judge (tests/judge.tests), which also works out every product, hint and conflict from the recipes alone, and is itself compared with the plain matcher. It checks all the conflicts of a book, and the product and all the hints of some grids:
-- on books of 30,000, 20,000 and 1,000 recipes (tests/large.tests);
+Small random books, with all four kinds of pattern, are compared with a slow, plain matcher (tests/plain.tests). Larger ones have a judge (tests/judge.tests), which also works out every product, hint and conflict from the recipes alone, and is itself compared with the plain matcher. It checks all the conflicts of a book, and the product and all the hints of some grids:
+- on books of 30,000, 20,000 and 1,000 recipes, and one of 8,000 that are mostly turnable (tests/large.tests);
 - on odd books, which have several blocks of one shape, over 1,024 shapes, over 64 anchors on a grid, too many kinds of item, or over 16 shapeless ingredients (src/book.tests). Each of those tests also checks that its book reaches that case.
 
 Audits of small random books are compared with trying every grid (tests/exhaustive.tests), also with so few steps that they run out (src/audit.tests). The search is tested alone too, where no guess can help it (src/escape.tests). Large books have known answers, or are checked against their conflicts and their players' grids (tests/large_audits.tests).
