@@ -1,7 +1,7 @@
 # Notes
 
 ## Open questions
-None.
+- Is the audit's limit also acceptable for a taken recipe with thousands of rivals that are craftable, but win none of its grids? It can be undecided, and sooner if they're turnable. README.md didn't describe that when the limit was accepted. The limit stays as it is for now.
 
 ## Rules that must always hold
 1. I get a product exactly when my grid holds some recipe's ingredients, laid out as it asks, and nothing else.

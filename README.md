@@ -78,7 +78,7 @@ A turnable recipe that only fits one way round is judged by the arrangements tha
 ### The limit
 A recipe gets 20,000,000 steps, plus enough to go over its rivals 100 times. Its rivals are the better recipes that share a grid with it, less those that are known to win nothing. A step compares one ingredient with one cell, and counts the same however large the class is. Copies of a recipe that wins nothing are worked out once.
 
-It takes a book that amounts to a logic puzzle to reach that limit. These do:
+A book that amounts to a logic puzzle can reach that limit. These do:
 - Many shapeless recipes that each have a different mix of classes, where those classes all overlap in irregular ways. With 100 recipes of nine ingredients, over 40 classes that each have a random half of the items, 6 were undecided. Listing a recipe's takers is harder than finding its example, so a second copy can be undecided there when the first is craftable. That happened with as few as six such recipes, though rarely.
 - Recipes that only swallow another by a counting argument. With 15 items on a 4 by 4 grid, and a recipe for each way to have one item in two cells, 226 of 1,801 were undecided. The same puzzle on 3 by 3 is solved.
 
