@@ -117,24 +117,25 @@ Other books are slower:
 ## What's proved
 These hold for every book and every grid, of any size, in each call that returns. They're claims on the calls themselves (src/book.stet, src/grid.stet and proved.stet), so they cover the tuned code that those run.
 - **The product is right.** `craft` returns a product exactly when some recipe accepts the grid. It's that of the recipe with the highest priority among those that do, and then the earliest.
-- **One item never satisfies two ingredients,** in a product, a hint or a conflict's grid. A shapeless recipe accepts a grid only if each ingredient has an item of its own that will do, with none left over. If there's such a pairing, `craft` finds it. That goes both for the bit masks that pair up to 16 ingredients, and for the matcher of larger recipes.
+- **One item never satisfies two ingredients,** in a product, a hint or a conflict's grid. A shapeless recipe accepts a grid only if each ingredient has an item of its own that will do, with none left over. If there's such a pairing, `craft` finds it, however large the recipe is.
 - **Moving an arrangement never changes its product,** within one grid or onto a grid of another size.
 - **A turnable recipe that accepts an arrangement also accepts it turned or mirrored,** on a grid of any size that holds it. Another recipe may outrank it there.
-- **Every hint works.** Its cell is on the grid, and is empty just if the hint adds an item. If it asks for an item, there's one that will do. After the change, with any such item, the hint's recipe accepts the grid. The product is that recipe's, and there are no more hints than the limit.
-- **Every conflict is real.** Both recipes accept its grid, and the winner outranks the loser. The helper that chooses the example's items finds one that does for two ingredients whenever there is one, as does `Classes.common_item`.
-- **A craftable recipe's example crafts it.** The example fits the grid, and wherever you lay it out, `craft` returns that very recipe. This rests on a check at run time: each example is crafted before it's returned.
-- **Each taker wins a grid that the taken recipe accepts,** and that fits the grid's size. That's checked on every call in the same way. The verdict is harmless exactly when the listed takers all have the recipe's product.
+- **Every hint works.** Its cell is on the grid, and is empty just if the hint adds an item. If it asks for an item, there's one that will do. After the change, with any such item, the hint's recipe accepts the grid, though another may outrank it. The product is that recipe's, and there are no more hints than the limit.
+- **Every conflict is real.** Both recipes accept its grid, and the winner outranks the loser. A third recipe may outrank both there.
+- **A craftable recipe's example crafts it.** The example fits the grid, and wherever you lay it out, `craft` returns that very recipe. That's checked on every call, by crafting each example before it's returned.
+- **Each taker wins a grid that the taken recipe accepts,** within the size that you asked about. That's checked on every call too. The verdict is harmless exactly when the listed takers all have the recipe's product.
 - **A recipe that's said to miss a class, or to be too large, accepts no grid of that size.** The class that's named is empty, and the recipe needs it.
 - **The lost products follow from the verdicts.** There's a verdict for each recipe, and a product of the book is listed exactly when none of its recipes is called craftable or undecided.
-- **A grid holds what was put in it.** A large one stores exactly width times height cells, and a small one has no item beyond its edge. `set` changes just one cell, `get` returns it, and `of_rows` has just the rows' items.
+- **A grid holds what was put in it.** A new one is empty, `set` changes just one cell, `get` returns what's there, and `of_rows` has just the rows' items.
 - **A book is made of the recipes and classes that it was given.** `Book.new` fails exactly when a recipe has no ingredients or uses an undeclared class. It names the first such recipe, and a fault that it really has.
 
 ### Where the proofs stop
 - What "accepts" and "outranks" mean is written in src/rules.stet, in terms of the recipes as you declared them, and of `Classes.accepts`. No proof can show that this is what you meant. The tests compare `craft` with a plain matcher that doesn't use that file.
 - Nothing proves that a call returns. The loops aren't proved to end, and the prover assumes that code which a claim calls returns too.
-- The claims on `hints` and `conflicts` would hold of empty lists. That none is missing is only tested.
-- That a taken recipe wins no grid, and that no taker is missing, is only tested. So it's only tested that no grid makes a lost product, if one of its recipes is taken. The claims on `audit` would also hold if every verdict were undecided.
-- `each_conflict` gives its visitor each conflict through one helper, and those are proved real too. No claim says that it calls the visitor in no other way.
+- The hints, conflicts and takers that are listed are right. That none is missing is only tested.
+- That a taken recipe wins no grid is only tested. So where a recipe is taken, it's only tested that a lost product really can't be made, and that a harmless verdict really is harmless.
+- Nothing proves that an audit decides any recipe. An undecided one keeps its product out of `lost_products`, even if nobody can craft it.
+- The conflicts that `each_conflict` visits are proved real too, but by a claim on the helper that hands them over, and not on the call itself.
 
 ### Checked at run time
 Each of these panics if it's wrong, and so never gives a bad answer:
@@ -144,9 +145,11 @@ Each of these panics if it's wrong, and so never gives a bad answer:
 - Indexes and sums that aren't proved safe.
 
 ### Only tested
-- No hint is missing. They're best first, with one for each recipe, and none for a recipe that already accepts the grid or that nobody can make. A limit keeps the first ones.
-- No conflict is missing or listed twice, they're in order, and an example has no empty margin. `each_conflict` visits the same ones.
-- Other recipes win all of a taken recipe's grids, and its takers are complete, listed once and in order. A verdict is the first that applies, the missing class is the first, an example has no empty margin, and the lost products are in order. Large classes and copies leave nothing undecided, but for the books under "The limit", and a report is repeatable.
+Besides the gaps under "Where the proofs stop":
+- Hints are best first, with one for each recipe, and none for a recipe that already accepts the grid or that nobody can make. A limit keeps the first ones.
+- Conflicts are listed once and in order, and an example has no empty margin. `each_conflict` visits the same ones.
+- Takers are listed once and in order. A verdict is the first that applies, the missing class is the first, an example has no empty margin, and the lost products are in order. A report is repeatable.
+- Large classes and copies should leave nothing undecided, but for the books under "The limit". That holds for the tests' books, but REVIEWS.md has a small one in which a copy is undecided.
 
 Small random books, with all four kinds of pattern, are compared with a slow, plain matcher (tests/plain.tests). Larger ones have a judge (tests/judge.tests), which also works out every product, hint and conflict from the recipes alone, and is itself compared with the plain matcher. It checks all the conflicts of a book, and the product and all the hints of some grids:
 - on books of 30,000, 20,000 and 1,000 recipes, and one of 8,000 that are mostly turnable (tests/large.tests);
