@@ -46,3 +46,41 @@ I called an optimized build through the public calls, and compared it with a mod
 - **Should a product be lost if its recipe plainly wins nothing, but its takers weren't all found?** Today that recipe is undecided, as README.md says, so a game that reads only `lost_products` misses it.
 - **Are minutes acceptable where thousands of recipes each have thousands of takers?** Take a class of 4,000 items, and for each item a shapeless recipe of it and eight of the class. Declared once, they audit in 0.05 s. Declared twice they take 216 s, or 48 s if they're shaped. With 2,000 items, those are 27 s and 6 s.
 - **NOTES.md's open question,** on rivals that are craftable but win none of a recipe's grids, starts at fewer than "thousands". With shapeless recipes of nine ingredients, 1,000 takers and 1,000 such rivals left a recipe undecided, and 500 of each didn't.
+
+## 2027-01-08, at d0e6a07
+The code is the same as in the review above, so I looked where that one didn't. I found no wrong answer and no panic. Both bugs are in speed: where recipes use many overlapping classes, a lookup takes milliseconds, and an audit minutes.
+
+### What I tried
+I added the package to a new project as README.md says, and called an optimized build from there. README.md's example prints what it shows, and the demo runs. The answers were compared with a model of my own.
+- 20,000 audits, compared with trying every grid. They had up to 200 items and 120 classes, or recipes that fill grids of 16 to 20 cells, or hundreds of shaped recipes that crowd out a shapeless one. Every list of takers was exact, for over 2,000,000 taken recipes, and no recipe was undecided.
+- 3,000 books of near copies, with up to 300 overlapping classes and scattered item numbers, on grids up to 6 by 6 and 12 by 1. I compared 75,000 crafts, the recipes that their hints name, with and without a limit, and the conflicts of over half the books. Eight threads that shared a book agreed.
+- The times of crafts, hints, conflicts and audits, on about 60 large books. On this machine, bench/load.stet takes about half of README.md's times.
+
+Below, `draw(n)` sets x to `x * 48271 % 2147483647` and returns `x % n`. Each book starts with x at 1. Priorities are 0, and each product is its recipe's position. A lookup's time is the mean of 200 grids, each of which lays out one of the recipes with random members of its classes.
+
+### Bug 1: with 100 overlapping classes, a 3 by 3 lookup takes milliseconds, and an audit minutes
+**Input.** There are 5,000 items with ten tags each, such as a color and a material. For each item from 0, and each g from 0 to 9, add the item to class `10 * g + draw(10)`. Then declare 50,000 full 3 by 3 patterns, whose cells in reading order each have class `draw(100)`.
+
+**Right answer.** SPEC.md promises the product and the hints "within microseconds", for tens of thousands of small patterns that may include classes. NOTES.md excepts only large patterns. README.md's slowest times for shaped recipes are 8 µs and 60 µs, on 9 by 9, and it says that an audit spends its time on taken recipes. None is taken here, so that should take seconds.
+
+**What it did.** These grids have almost no hints, so the time isn't spent on listing them. Each audit found every recipe craftable.
+
+| Book | `craft` | `hints`, limit 10 | `audit(3, 3)` |
+|-|-|-|-|
+| 50,000 turnable | 3,400 µs | 25,000 µs | 311 s |
+| 50,000 shaped | 900 µs | 6,100 µs | 80 s |
+| The first 25,000, shaped | 460 µs | 3,100 µs | 15 s |
+| The first 10,000, shaped | 190 µs | 1,300 µs | 2 s |
+
+A recipe needn't have nine classes. With 50,000 shaped frames `a b a / b c b / a b a`, drawing a, b and c for each, a craft takes 570 µs and ten hints 2,500 µs.
+
+### Bug 2: the first ten hints take milliseconds where classes nest, as tiers do
+**Input.** For c from 0 to 199, class c has items `10 * c` to 1,999, as in "tier c or better". Recipe i, from 0 to 49,999, is a full shaped 3 by 3 pattern. Its center has item `2000 + i`, and its other cells in reading order each have class `draw(200)`. Call `hints(grid, limit: 10)`.
+
+**Right answer.** It should take microseconds, as in bug 1. With ten tiers over 100 items it takes 1 µs, though those grids have even more hints to choose from.
+
+**What it did.** It took 3,800 µs, while `craft` took 1 µs on the same grids.
+
+### For the owner to decide
+- **Is the audit's limit still acceptable if one audit takes over eight minutes?** Item i, from 0 to 9,599, has a color, a material and a form, which are the classes `i % 16`, `16 + i / 16 % 30` and `46 + i / 480`. Each of 20,000 shapeless recipes picks four classes by `draw(66)`, and then nine ingredients from those by `draw(4)`. `audit(3, 3)` took 515 s, with only 12 taken and 19 undecided. The first 5,000 took 9 s, with one undecided. README.md gives 1 to 6 s for each undecided recipe, and speaks of classes that overlap irregularly, which these don't.
+- **May a book with no conflicts take over a minute to say so?** For each of 5,000 items, take a class of all the others, and an unmirrored recipe of that item beside that class. It compiles in 0.7 s, but `conflicts` and `audit(3, 3)` each take 72 s. With 2,500 items they take 6 s. NOTES.md allows an extreme book "seconds".
