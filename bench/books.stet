@@ -1,0 +1,74 @@
+// Books that are hard to index or to audit. Each is the same on every run, and is for a 3 by 3
+// grid.
+
+import crafting { Class, Classes, Ingredient, Item, Pattern, Recipe }
+import ./modpack { Modpack }
+
+pub type Sort = shaped | turnable | shapeless
+
+// Returns the pattern that has these ingredients in reading order, three to a row.
+pub fn Sort.pattern(self, cells: [Ingredient]) -> Pattern {
+  rows = cells.chunks(3).map(row => row.map(cell => some(cell)))
+  match self {
+    :shaped => :shaped(rows)
+    :turnable => :turnable(rows)
+    :shapeless => :shapeless(cells)
+  }
+}
+
+// Each recipe's product is its position.
+pub fn pack_of(patterns: [Pattern], take classes: Classes = Classes.new()) -> Modpack {
+  recipes =
+    List.filled_by(patterns.size, at => Recipe { product: Item(u32(at)), pattern: patterns[at] })
+
+  Modpack { side: 3, recipes, classes }
+}
+
+pub fn item(number: Int) -> Ingredient { :item(Item(u32(number))) }
+
+pub fn class(number: Int) -> Ingredient { :class(Class(u32(number))) }
+
+// Returns the items from `first` up to `end`.
+pub fn items(first: Int, end: Int) -> List<Item> {
+  List.filled_by(end - first, n => Item(u32(first + n)))
+}
+
+// Random numbers that a bug report can repeat in any language.
+type Dice { x: Int = 1 }
+
+fn Dice.draw(edit self, count: Int) -> Int {
+  @x = @x * 48271 % 2147483647
+  @x % count
+}
+
+// Each of 5,000 items has one tag from each group, and each cell of a recipe asks for some tag.
+pub fn tags(sort: Sort, count: Int = 50_000, groups: Int = 10, group_size: Int = 10) -> Modpack {
+  var dice = Dice {}, classes = Classes.new()
+  for tag in 0..groups * group_size { classes.add(Class(u32(tag)), []) }
+  for member in items(0, 5000) {
+    for group in 0..groups {
+      classes.add(Class(u32(group_size * group + dice.draw(group_size))), [member])
+    }
+  }
+
+  patterns = List.filled_by(count, _ => {
+    sort.pattern(List.filled_by(9, _ => class(dice.draw(groups * group_size))))
+  })
+
+  pack_of(patterns, classes)
+}
+
+// There are ten items in each tier. A recipe has an item of its own at the center, and its other
+// cells each ask for some tier or better.
+pub fn tiers(sort: Sort, count: Int = 50_000, tier_count: Int = 200) -> Modpack {
+  var dice = Dice {}, classes = Classes.new()
+  end = 10 * tier_count
+  for tier in 0..tier_count { classes.add(Class(u32(tier)), items(10 * tier, end)) }
+  patterns = List.filled_by(count, n => {
+    sort.pattern(List.filled_by(9, at => {
+      if at == 4 { item(end + n) } else { class(dice.draw(tier_count)) }
+    }))
+  })
+
+  pack_of(patterns, classes)
+}
