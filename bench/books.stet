@@ -2,6 +2,7 @@
 // grid.
 
 import crafting { Class, Classes, Ingredient, Item, Pattern, Recipe }
+import random { Rng }
 import ./modpack { Modpack }
 
 pub type Sort = shaped | turnable | shapeless
@@ -71,4 +72,53 @@ pub fn tiers(sort: Sort, count: Int = 50_000, tier_count: Int = 200) -> Modpack 
   })
 
   pack_of(patterns, classes)
+}
+
+// Returns a book with hundreds or thousands of classes, which are tags, tiers and random sets of
+// items in any mix. Its recipes are shaped or shapeless, and may ask for some items too.
+pub fn any_classes(edit rng: Rng, count: Int, item_count: Int = 5000) -> Modpack {
+  var classes = Classes.new(), class_count = 0
+  all = items(0, item_count)
+  for _ in 0..rng.between(1, 3) {
+    for members in any_family(edit rng, all) {
+      classes.add(Class(u32(class_count)), members)
+      class_count += 1
+    }
+  }
+
+  item_share = [0.0, 0.0, 0.1, 0.3][rng.below(4)]
+  shapeless_share = [0.0, 0.0, 0.3, 1.0][rng.below(4)]
+  (palette_size, fewest) = ([3, 9, 100][rng.below(3)], [2, 9][rng.below(2)])
+  patterns = List.filled_by(count, _ => {
+    palette = List.filled_by(palette_size, _ => {
+      if rng.chance(item_share) {
+        item(rng.below(item_count))
+      } else {
+        class(rng.below(class_count))
+      }
+    })
+
+    sort: Sort = if rng.chance(shapeless_share) { :shapeless } else { :shaped }
+    sort.pattern(List.filled_by(rng.between(fewest, 9), _ => palette[rng.below(palette_size)]))
+  })
+
+  pack_of(patterns, classes)
+}
+
+fn any_family(edit rng: Rng, all: [Item]) -> List<List<Item>> {
+  count = [100, 200, 600][rng.below(3)]
+  size = all.size / [4, 10, 30, 100][rng.below(4)]
+  var family = List<List<Item>>()
+  match rng.below(3) {
+    0 => while family.size < count {
+      for tag in rng.sample(all, all.size).chunks(size) { family.push(tag.list()) }
+    }
+    1 => {
+      ranked = rng.sample(all, all.size)
+      for tier in 0..count { family.push(ranked[tier * all.size / count..].list()) }
+    }
+    else => for _ in 0..count { family.push(rng.sample(all, size)) }
+  }
+
+  family
 }
