@@ -457,6 +457,17 @@ spec fn list_number(first_item: Id, id: Id, size: Int) -> Int {
 
 inline fn Anchors.list_for(self, id: Id, size: Int) -> Int { list_for(@first_item, id, size) }
 
+// Returns how many entries an ingredient has, for patterns of any size.
+pub fn Anchors.entry_count(self, anchor: Id) -> Int {
+  @heads[@list_for(anchor, size_count) + 1].start - @heads[@list_for(anchor, 1)].start
+}
+
+// Returns how many of an anchor's entries a craft may have to try.
+pub inline fn Anchors.match_count(self, anchor: Id, item_count: Int) -> Int {
+  head = @heads[@list_for(anchor, item_count)]
+  head.hints_start - head.start
+}
+
 // Returns whether a grid with these clues might match a pattern on this anchor. If so, it starts to
 // fetch the list.
 pub inline fn Anchors.may_match(self, anchor: Id, item_count: Int, clues: Clues) -> Bool {
@@ -588,6 +599,12 @@ inline fn may_take(entry: u64, items: Tally, shapes: (Shape, Shape)) -> Bool {
   has_all = test_mark(once, entry, 0) & test_mark(once, entry, 1) & test_mark(once, entry, 2)
   tag = entry & tag_mask
   ((has_all & 1) == 1) & ((tag == tag_of(shapes.0)) | (tag == tag_of(shapes.1)))
+}
+
+// Returns how many of an anchor's entries a search for hints has to read.
+pub inline fn Anchors.near_count(self, anchor: Id, item_count: Int) -> Int {
+  @heads[@list_for(anchor, item_count + 1) + 1].start
+    - @heads[@list_for(anchor, item_count - 1)].start
 }
 
 pub inline fn Anchors.prefetch_near(self, anchor: Id, item_count: Int) {

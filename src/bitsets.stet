@@ -306,7 +306,7 @@ inline fn Group.add(self, edit bytes: [u8], row: u32, at: Size) {
 pub type Misses = Int where 0 <= it <= 1
 
 // How far a search of one group has got: the words that it has read, and what's left of the last.
-pub type Cursor { pub readonly shape: Shape, words_read: u32 = 0, bits: u64 = 0 }
+pub type Cursor { pub readonly shape: Shape, pub readonly words_read: u32 = 0, bits: u64 = 0 }
   claim @bits == 0 or @words_read > 0
 
 pub fn Cursor.new(shape: Shape) -> Cursor {
@@ -316,6 +316,21 @@ pub fn Cursor.new(shape: Shape) -> Cursor {
 }
 
 pub fn Cursor.is_drained(self) -> Bool { @bits == 0 }
+
+// Moves on to a word, which has these candidates.
+pub inline fn Cursor.fill(edit self, word: Int, bits: u64) {
+  (@bits, @words_read) = (bits, u32(word + 1))
+}
+
+// Takes the next candidate, and returns its position in the group.
+pub inline fn Cursor.pop(edit self) -> Int {
+  proved require not @is_drained()
+
+  next = 64 * (Int(@words_read) - 1) + @bits.trailing_zeros()
+  proof without_lowest_bit(@bits)
+  @bits &= @bits - 1
+  next
+}
 
 // The cursor hasn't passed over this member of its group.
 pub spec fn Cursor.is_before(self, at: Int) -> Bool {
@@ -396,7 +411,7 @@ pub inline fn Bitsets.search<lanes>(
 
     k = first_filled<lanes>(found)
     if k < lanes {
-      (cursor.bits, cursor.words_read) = (found[k], u32(word + k + 1))
+      cursor.fill(word + k, found[k])
       return
     }
 
@@ -521,9 +536,7 @@ pub inline fn Bitsets.pop(self, edit cursor: Cursor) -> PatternId {
 
   // The bits after the last member's belong to the next row.
   group = @groups[cursor.shape]
-  next = 64 * (Int(cursor.words_read) - 1) + cursor.bits.trailing_zeros()
-  proof without_lowest_bit(cursor.bits)
-  cursor.bits &= cursor.bits - 1
+  next = cursor.pop()
   prove next >= group.count
     or @members.items[group.first_member + next] == @members_of(cursor.shape)[next]
   if next < group.count { @members.items[group.first_member + next] } else { no_pattern }

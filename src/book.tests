@@ -90,7 +90,7 @@ test "grids with more anchors than are screened at once" {
   book = compiled(world.model)
   grids =
     List.filled_by(100, recipe => world.grid_for(edit rng, recipe)) + any_grids(edit rng, world, 20)
-  expect grids.any(grid => book.anchor_count(grid) > 64)
+  expect grids.any(grid => book.anchor_count(grid) > 64) and book.index.sieve is none
   check_answers(world, book, grids)
 }
 
@@ -102,6 +102,16 @@ test "a book that runs out of kinds" {
   ids = List.filled_by(book.index.patterns.numbering.count(), id => u32(id))
   expect ids.any(id => book.index.profiles.summary(book.index.profiles.of(id)).0 == max_kinds - 1)
   check_answers(world, book, any_grids(edit rng, world, 40))
+}
+
+test "a book that needs a sieve" {
+  set_time_limit(120s)
+  var rng = random.new(each(0..book_count))
+  world = odd.many_tags_world(edit rng)
+  book = compiled(world.model)
+  expect book.index.sieve is not none
+  judge = Judge.new(world.model)
+  for grid in any_grids(edit rng, world, 60) { judge.check_grid(book, grid) }
 }
 
 test "a book of shapeless recipes with over 16 ingredients" {

@@ -14,6 +14,7 @@ import ./pairing { pair_up }
 import ./patterns { first_match_wins, match_is_accepted, slots_are_listed }
 import ./records { PatternId, no_pattern }
 import ./shapes { Shape, no_shape }
+import ./sieve { CodeSet, Probe, Sieve }
 
 // Returns `no_pattern` if none does.
 pub simd fn best_pattern(index: Index, grid: Grid) -> PatternId {
@@ -124,6 +125,8 @@ inline fn Search.new(index: Index, placed: Arrangement, shape: Shape) -> Search 
 inline fn Search.best(self) -> PatternId {
   claim @index.patterns.is_first_match(result, @shape, ids_of(@placed.items))
 
+  if @index.sieve is some(sieve) and @is_crowded(sieve) { return @best_sifted(sieve) }
+
   // The first anchors are screened now, so that their lists arrive while the bitsets are searched.
   screened = @placed.anchors.first_items(64)
   promising = @screen(screened)
@@ -152,6 +155,33 @@ inline fn Search.best(self) -> PatternId {
   }
 
   best
+}
+
+// Returns whether the anchors would take longer than the sieve.
+fn Search.is_crowded(self, sieve: Sieve) -> Bool {
+  @placed.anchors.sum(anchor => @index.anchors.match_count(anchor, @placed.items.size))
+    > 2 * (sieve.cost(@shape) + sieve.cost(@shapeless))
+}
+
+fn Search.best_sifted(self, sieve: Sieve) -> PatternId {
+  sets = @index.codes_of(sieve, @placed.items)
+  shaped = @first_sifted(sieve, @shape, sets, no_pattern)
+  @first_sifted(sieve, @shapeless, sets, shaped)
+}
+
+fn Search.first_sifted(
+  self,
+  sieve: Sieve,
+  shape: Shape,
+  sets: [CodeSet],
+  to_beat: PatternId,
+) -> PatternId {
+  probe = Probe { sets, is_any_order: shape == @shapeless }
+  var cursor = Cursor.new(shape)
+  loop {
+    found = sieve.next(edit cursor, probe, to_beat)
+    if found == to_beat or @fits(found) { return found }
+  }
 }
 
 // Returns a bit for each of these anchors that might have a match.

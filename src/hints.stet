@@ -2,6 +2,7 @@
 //
 // Each shape that's within one cell of the grid's is searched, and gives its candidates best first.
 // Those are merged with the anchored ones and judged in that order, so a limit ends the work early.
+// If the anchors have too many, all the candidates come from the sieve instead.
 
 part proofs/hints
 
@@ -20,6 +21,7 @@ import ./patterns { Patterns, slots_are_listed }
 import ./records { PatternId, no_pattern }
 import ./recipes { Match }
 import ./shapes { Shape, no_shape }
+import ./sieve { CodeSet, Probe, Sieve, all_codes }
 import ./proofs/steps { Step, mended_pairing_works, position_for, step_works, works }
 
 // What to do to a cell. Any item that will do for the ingredient completes the recipe.
@@ -55,11 +57,15 @@ pub spec fn are_good(hints: [Hint], patterns: Patterns, grid: Grid, limit: Size)
   hints.size <= limit and every hint in hints { works(hint, patterns, grid) }
 }
 
+// The sieve, if that's what the sources read, and each item's codes there.
+type Sifting { sieve: read Sieve, codes: [CodeSet] }
+
 type Query {
   index: read Index,
   placed: read Arrangement,
   cells: [Cell],
   empty_cell: Cell?,
+  sifting: Sifting? = none,
   grid: ProofOnly<Grid>,
   items: ProofOnly<List<Item>>,
 }
@@ -220,22 +226,43 @@ inline fn each_other_source(
   }
 }
 
-simd fn Query.run(self, edit sources: [Source], limit: Size) -> List<Hint> {
+inline fn Query.run(self, edit sources: [Source], limit: Size) -> List<Hint> {
   proved require @has_all(sources) and limit > 0
 
   claim are_good(result, @index.patterns, @grid, limit)
 
-  var anchored = @anchored(sources), live = 0, list = Shortlist { limit }
+  if @index.sieve is some(sieve) and @is_crowded(sieve, sources) {
+    codes = @index.codes_of(sieve, @placed.items)
+    return Query { ..self, sifting: Sifting { sieve, codes } }.merge(edit sources, limit)
+  }
+
+  @merge(edit sources, limit)
+}
+
+// Returns whether the anchors would take longer than the sieve.
+fn Query.is_crowded(self, sieve: Sieve, sources: [Source]) -> Bool {
+  @placed.anchors.sum(anchor => @index.anchors.near_count(anchor, @cells.size))
+    > 4 * sources.sum(source => sieve.cost(source.cursor.shape))
+}
+
+simd fn Query.merge(self, edit sources: [Source], limit: Size) -> List<Hint> {
+  proved require @has_all(sources) and limit > 0
+
+  claim are_good(result, @index.patterns, @grid, limit)
+
+  var anchored = if @sifting is none { @anchored(sources) } else { [] }
+  var live = 0, list = Shortlist { limit }
   if @cells.size == 1 {
     swaps = @index.swaps.size
     list.hints.reserve_exact(min(limit, swaps + swaps / 4))
   }
 
   for at in 0..sources.size {
-    if not @index.near.has_room(
-      sources[at].cursor.shape,
-      @placed.plain_count - Int(@may_leave_item(sources[at])),
-    ) {
+    if @sifting is none
+        and not @index.near.has_room(
+          sources[at].cursor.shape,
+          @placed.plain_count - Int(@may_leave_item(sources[at])),
+        ) {
       continue
     }
 
@@ -399,9 +426,24 @@ inline fn Query.anchored(self, sources: [Source]) -> List<PatternId> {
 inline fn Query.advance(self, edit source: Source) {
   claim if @has(old source) { @has(source) }
 
+  if @sifting is some(sifting) { return sifting.advance(edit source) }
+
   if source.cursor.is_drained() { @search(edit source) }
   source.next = @index.near.pop(edit source.cursor)
   @index.patterns.prefetch(source.next)
+}
+
+fn Sifting.advance(self, edit source: Source) {
+  var sets = @codes.list()
+  if source.relation is :larger { sets.insert(source.at, all_codes) }
+  if source.relation is :smaller { sets.remove(source.at) }
+  probe = Probe {
+    sets,
+    is_any_order: source.relation is :shapeless,
+    misses: Int(source.relation is :same | :shapeless),
+  }
+
+  source.next = @sieve.next(edit source.cursor, probe, no_pattern)
 }
 
 simd fn Query.search(self, edit source: Source) {

@@ -13,6 +13,10 @@ import ./records { PatternId, no_pattern }
 import ./profiles { Profile, Profiles, class_lanes }
 import ./recipes { Match }
 import ./shapes { Shape }
+import ./sieve { CodeSet, Sieve, no_codes }
+
+// A sieve is worth its memory if a typical item brings more of the anchors' entries than this.
+const max_entries = 300.0
 
 pub type Index {
   pub readonly patterns: Patterns,
@@ -21,6 +25,9 @@ pub type Index {
   pub readonly exact: Bitsets,
   pub readonly near: Bitsets,
   pub readonly anchors: Anchors,
+  // Where classes overlap in too many ways for the kinds, popular ones are left to the anchors. A
+  // grid that would have many candidates there is looked up in this instead.
+  pub readonly sieve: Sieve?,
   pub readonly plain: Kind,
   // The best pattern for each item when it's alone on the grid.
   pub readonly alone: List<PatternId>,
@@ -84,11 +91,17 @@ pub fn Index.new(take patterns: Patterns) -> Index {
   kinds = Kinds.new(patterns.numbering, patterns.uses, accepted_as)
   (exact, near) = sort_by_blindness(patterns, kinds)
   (single, swaps) = single_slots(patterns)
+  anchors = Anchors.new(patterns, kinds)
   Index {
     profiles: Profiles.new(patterns.numbering, kinds, accepted_as),
     exact: Bitsets.new(patterns, kinds, by_shape(patterns, exact)),
     near: Bitsets.new(patterns, kinds, by_shape(patterns, near)),
-    anchors: Anchors.new(patterns, kinds),
+    sieve: if typical_entries(anchors, kinds, accepted_as) > max_entries {
+      Sieve.new(patterns)
+    } else {
+      none
+    },
+    anchors,
     plain: kinds.plain,
     alone: List.filled_by(
       single.size,
@@ -98,6 +111,21 @@ pub fn Index.new(take patterns: Patterns) -> Index {
     kinds: proof_only(kinds),
     patterns,
   }
+}
+
+// Returns how many entries the anchors of a cell's item typically have. That's a root mean square,
+// so that one add-on with many classes shows even in a large book.
+fn typical_entries(anchors: Anchors, kinds: Kinds, accepted_as: Lists<Id>) -> F64 {
+  var squares = 0.0, cell_count = 0.0
+  for item, frequency in kinds.frequency {
+    ids = accepted_as.at(item)
+    if ids.is_empty() { continue }
+    cell_count += frequency
+    if kinds.is_common[item] { continue }
+    squares += frequency * F64(ids.sum(id => anchors.entry_count(id))).powi(2)
+  }
+
+  (squares / max(cell_count, 1.0)).sqrt()
 }
 
 // Returns the patterns with no blind slot, and those with at most one.
@@ -412,6 +440,16 @@ pub inline fn Index.arrange(self, given: [Item]) -> Crate {
   }
 
   Crate { items, anchors, tally: census.tally, plain_count: census.counts[@plain] }
+}
+
+// Returns, for each item, a sieve's codes for the ingredients that accept it.
+pub fn Index.codes_of(self, sieve: Sieve, items: [Placed]) -> List<CodeSet> {
+  items.map(placed => {
+    var set = no_codes
+    sieve.add_codes(edit set, [placed.item.id])
+    sieve.add_codes(edit set, @profiles.classes(placed.item))
+    set
+  })
 }
 
 inline fn Index.profile_of(self, item: Item) -> Profile {

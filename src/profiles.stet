@@ -258,6 +258,11 @@ pub inline fn Profiles.rare_classes(self, item: Profile) -> [Id] {
   @records[Int(item.start) + header_size..][..max(Int(@rare_count(item)) - 1, 0)]
 }
 
+// Returns all of an item's classes.
+pub fn Profiles.classes(self, item: Profile) -> [Id] {
+  @records[Int(item.start) + header_size..][..@head(item)[3]]
+}
+
 // Returns `class_lanes` words that begin with an item's rare classes.
 pub inline fn Profiles.first_classes(self, item: Profile) -> [Id] {
   claim result.size == class_lanes

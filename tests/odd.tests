@@ -4,6 +4,7 @@
 import crafting { Class, Ingredient, Item, Recipe }
 import random { Rng }
 import ./skewed { World }
+import ./worlds { let_some_turn }
 
 // Thousands of patterns have the same few shapes.
 pub fn crowded_world(edit rng: Rng) -> World {
@@ -61,6 +62,16 @@ pub fn many_kinds_world(edit rng: Rng) -> World {
   }
 
   world.add_recipes(edit rng, 2000)
+  world
+}
+
+// Far more classes are popular than the kinds can tell apart, and most ingredients are classes.
+pub fn many_tags_world(edit rng: Rng) -> World {
+  var world = World { items: items(300), max_side: 3 + rng.below(2), skew: 1, max_palette: 9 }
+  world.item_share = 0.1
+  add_classes(edit world, edit rng, count: [60, 400][rng.below(2)], size: 100)
+  world.add_recipes(edit rng, 1000)
+  let_some_turn(edit rng, edit world.model)
   world
 }
 

@@ -14,6 +14,7 @@ pub data World {
   skew: Int,
   // The most different ingredients that a new pattern has.
   max_palette: Int = 4,
+  item_share: F64 = 0.6,
 }
 
 pub fn any_world(edit rng: Rng, recipe_count: Int) -> World {
@@ -55,7 +56,7 @@ fn World.mostly_low(self, edit rng: Rng, count: Int) -> Int {
 fn World.any_item(self, edit rng: Rng) -> Item { @items[@mostly_low(edit rng, @items.size)] }
 
 fn World.any_ingredient(self, edit rng: Rng) -> Ingredient {
-  if rng.chance(0.6) { return :item(@any_item(edit rng)) }
+  if rng.chance(@item_share) { return :item(@any_item(edit rng)) }
   :class(Class(u32(@mostly_low(edit rng, @model.classes.size))))
 }
 
