@@ -122,3 +122,17 @@ fn any_family(edit rng: Rng, all: [Item]) -> List<List<Item>> {
 
   family
 }
+
+// There's a recipe for each pair of 16 dyes and some blocks, and last one for any dye and any
+// block.
+pub fn dyed_blocks(sort: Sort, block_count: Int, has_first_pair: Bool = true) -> Modpack {
+  var classes = Classes.new(), patterns = List<Pattern>()
+  classes.add(0, items(0, 16))
+  classes.add(1, items(16, 16 + block_count))
+  for dye in 0..16 {
+    for block in 16..16 + block_count { patterns.push(sort.pattern([item(dye), item(block)])) }
+  }
+
+  patterns.push(sort.pattern([class(0), class(1)]))
+  pack_of(patterns[Int(not has_first_pair)..], classes)
+}
