@@ -135,14 +135,11 @@ fn Branch.needed_part(self, edit rng: Rng) -> Region? {
   part
 }
 
-// In the first half the cell has an item for the ingredient, and in the second it doesn't. Nor do
-// its twins there, since swapping the two would give an arrangement in the first half.
+// In the first half the cell has one of some items, and in the second it doesn't. Nor do its twins
+// there, since swapping the two would give an arrangement in the first half.
 fn Branch.halves(take self, cut: Cut) -> List<Branch> {
-  twins = twins_of(cut.cell, @region, @rivals)
-  var inside = copy self
-  inside.region.keep(cut.cell, cut.ingredient)
-  for cell in twins { @region.drop(cell, cut.ingredient) }
-  [inside, self]
+  inside = @region.split_off(cut, twins_of(cut.cell, @region, @rivals), @rivals)
+  [Branch { region: inside, needed: copy @needed, rivals: copy @rivals }, self]
 }
 
 // Returns a cell, and those whose items can be swapped with its own without these rivals noticing.

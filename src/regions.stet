@@ -6,6 +6,8 @@ import ./item_sets { ItemSet, Stock }
 import ./numbering { Id }
 import ./pairing { pair_up }
 
+const many_rivals = 64
+
 // What a pattern asks of a region, which has a cell for each slot.
 pub data Demand { slots: [Id], is_shapeless: Bool }
 
@@ -48,6 +50,39 @@ pub fn Region.keep(edit self, cell: Int, id: Id) {
 // Leaves a cell just the items that won't.
 pub fn Region.drop(edit self, cell: Int, id: Id) {
   @narrow(cell, @cells[cell].difference(@stock.sets[id]))
+}
+
+// Takes some of the items out of a cut's cell, and out of that cell's twins. Returns the
+// part of the region in which the cell had one of them.
+pub fn Region.split_off(edit self, cut: Cut, twins: [Int], rivals: [Demand]) -> Region {
+  taken = @items_to_split(cut, rivals)
+  var inside = copy self
+  inside.narrow(cut.cell, taken)
+  for cell in twins { @narrow(cell, @cells[cell].difference(taken)) }
+  inside
+}
+
+// Each split goes over all the rivals that are left, so with many of those it mustn't take off just
+// one small ingredient. It takes others too, up to half of the cell.
+fn Region.items_to_split(self, cut: Cut, rivals: [Demand]) -> ItemSet {
+  whole = @cells[cut.cell]
+  if rivals.size < many_rivals { return whole.intersection(@stock.sets[cut.ingredient]) }
+
+  // Splitting the cells alike keeps them twins.
+  for other in @cells {
+    if other.size < whole.size and other.is_within(whole) { return other.value }
+  }
+
+  var rest = whole.difference(@stock.sets[cut.ingredient]), seen = Set<Id>()
+  for rival in rivals {
+    for id in rival.slots_for(cut.cell) {
+      if 2 * rest.size <= whole.size { return whole.difference(rest) }
+      set = @stock.sets[id]
+      if 4 * set.size <= whole.size and seen.add(id) { rest = rest.difference(set) }
+    }
+  }
+
+  whole.difference(rest)
 }
 
 fn Region.narrow(edit self, cell: Int, take set: ItemSet) {
