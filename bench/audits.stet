@@ -1,13 +1,19 @@
 // Times books that are hard to audit, and fails if one is too slow or wrong. test/audits.sh runs
 // it.
 
-import crafting { Audit }
+import crafting { Audit, Takers }
 import random
-import ./books { any_fallback }
+import ./books { any_fallback, items, pack_of, scrambled }
 import ./stopwatch { Stopwatch }
 
 fn main() -> u8 {
   var watch = Stopwatch.new()
+  add_on = scrambled(:turnable, 25_000, 16)
+  watch.audit("loaded twice", pack_of(add_on + add_on), 10s, is_taken_by_its_first_half)
+  watch.audit("four items", pack_of(scrambled(:turnable, 50_000, 4)), 10s, found => {
+    found.verdicts.count(verdict => verdict is :craftable(_)) == 26_823
+      and found.verdicts.count(it => it is :taken(takers) and takers.recipes.size == 1) == 23_177
+  })
 
   // A fallback is decided, whatever its sort and size, and wherever its gap is.
   for seed in 0..40 {
@@ -18,6 +24,18 @@ fn main() -> u8 {
   }
 
   watch.exit_code()
+}
+
+fn is_taken_by_its_first_half(found: Audit) -> Bool {
+  half = found.verdicts.size / 2
+  for recipe in 0..half {
+    if found.verdicts[recipe] is not :craftable(_) { return false }
+    if found.verdicts[half + recipe] != :taken(Takers { recipes: [recipe], is_harmless: false }) {
+      return false
+    }
+  }
+
+  found.lost_products == items(half, 2 * half)
 }
 
 // The last recipe wins its gap, or else is taken by all of the craftable ones.

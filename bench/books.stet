@@ -211,3 +211,10 @@ fn choice_count(cell_classes: [Int], part_counts: [Int], sort: Sort) -> Int {
 
   count
 }
+
+// Returns full patterns over a few items. Recipe n has the digits of a multiple of n.
+pub fn scrambled(sort: Sort, count: Int, item_count: Int) -> List<Pattern> {
+  List.filled_by(count, n => {
+    sort.pattern(List.filled_by(9, at => item(n * 2654435761 / item_count.pow(at) % item_count)))
+  })
+}
