@@ -3,7 +3,7 @@
 
 import crafting { Audit, Takers }
 import random
-import ./books { any_fallback, items, pack_of, scrambled }
+import ./books { any_double, any_fallback, items, pack_of, scrambled }
 import ./stopwatch { Stopwatch }
 
 fn main() -> u8 {
@@ -14,6 +14,12 @@ fn main() -> u8 {
     found.verdicts.count(verdict => verdict is :craftable(_)) == 26_823
       and found.verdicts.count(it => it is :taken(takers) and takers.recipes.size == 1) == 23_177
   })
+
+  // Any add-on that's loaded twice takes seconds, however popular its ingredients are.
+  for seed in 0..12 {
+    var rng = random.new(seed)
+    watch.audit("double {seed}", any_double(edit rng, 50_000), 10s, has_every_copy_taken)
+  }
 
   // A fallback is decided, whatever its sort and size, and wherever its gap is.
   for seed in 0..40 {
@@ -36,6 +42,19 @@ fn is_taken_by_its_first_half(found: Audit) -> Bool {
   }
 
   found.lost_products == items(half, 2 * half)
+}
+
+// A copy goes to its original, among others, or else to just those that take the original.
+fn has_every_copy_taken(found: Audit) -> Bool {
+  half = found.verdicts.size / 2
+  List.filled_by(half, recipe => recipe).all(recipe => {
+    :taken(takers) = found.verdicts[half + recipe] else return false
+    match found.verdicts[recipe] {
+      :craftable(_) => takers.recipes.last() == recipe
+      :taken(same) => takers.recipes == same.recipes
+      else => false
+    }
+  })
 }
 
 // The last recipe wins its gap, or else is taken by all of the craftable ones.
