@@ -2,14 +2,15 @@
 
 import ./board { Board }
 import ./contest { Contest }
-import ./craft { pattern_accepts }
+import ./craft { best_pattern, pattern_accepts }
 import ./escape { Effort, OutOfSteps }
-import ./grid { Grid }
+import ./grid { Grid, smallest_grid }
 import ./index { Index }
 import ./item_sets { Stock }
 import ./numbering { Id }
 import ./records { PatternId }
-import ./rivals { Contenders, demand_of }
+import ./regions { Region }
+import ./rivals { Contenders, Rivals, demand_of }
 import ./shapes { Shape }
 
 // Each recipe gets this many steps, and enough more to go over its rivals this many times.
@@ -80,14 +81,30 @@ fn Auditor.search(self, ways: [PatternId]) -> Finding fails OutOfSteps {
   if alone.guess(ways[0], edit effort) is some(grid) { return :wins(grid) }
 
   for own in ways {
-    contest = Contest.new(@index, @stock, @board, own, @contenders.rivals_of(@stock, own))
+    rivals = @rivals_of(own)
+    contest = Contest.new(@index, @stock, @board, own, rivals.patterns)
     effort.allow(@limit.passes * contest.steps_per_pass())
-    if contest.grid_won_by(own, edit effort) is some(grid) { return :wins(grid) }
+    if not rivals.is_covered and contest.grid_won_by(own, edit effort) is some(grid) {
+      return :wins(grid)
+    }
+
     contests.push(contest)
   }
 
   grids = @lost_grids(contests, edit effort) catch _ { return :loses_to_unknown }
   :loses(grids)
+}
+
+// If a pattern accepts only one grid, then whatever that crafts is the only rival that matters.
+fn Auditor.rivals_of(self, own: PatternId) -> Rivals {
+  demand = demand_of(@index.patterns, own)
+  region = Region.of(@stock, demand.slots)
+  if demand.is_shapeless or region.has_choice() { return @contenders.rivals_of(@stock, own) }
+
+  cells = @index.patterns.shapes.cells(@index.patterns.shape(own))
+  winner = best_pattern(@index, smallest_grid(cells, region.least_wanted()))
+  is_covered = @recipe_of(winner) != @recipe_of(own)
+  Rivals { patterns: if is_covered { [winner] } else { [] }, is_covered }
 }
 
 fn Auditor.lost_grids(self, contests: [Contest], edit effort: Effort) -> List<Grid>

@@ -62,6 +62,7 @@ pub fn Goal.guess(self, branch: Branch, attempts: Int, edit effort: Effort) -> G
     grid = smallest_grid(@cells, items)
     best = best_pattern(@index, grid)
     if best != no_pattern and @index.patterns.made_by(best).recipe == @recipe { return grid }
+    if not branch.region.has_choice() { break }
   }
 
   none

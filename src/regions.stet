@@ -177,6 +177,9 @@ fn pair(count: Size, spare: Size, fits: pure fn(Int, Int) -> Bool) -> List<Size?
   pair_up(count, count, spare, fits, is_listed: true)?.listed
 }
 
+// Returns whether there's more than one arrangement.
+pub fn Region.has_choice(self) -> Bool { @cells.any(set => set.size > 1) }
+
 // Returns the arrangement of each cell's least wanted item.
 pub fn Region.least_wanted(self) -> List<Item> { @cells.map(set => @stock.items[set.lowest()]) }
 

@@ -22,7 +22,7 @@ test "a pattern's rivals are those that it conflicts with, up to one that covers
   patterns.each((pattern, _, _) => all.push(pattern))
   for ways in all.chunks_by(pattern => patterns.made_by(pattern).recipe) {
     for own in ways {
-      (loser, rivals) = (patterns.made_by(own).recipe, contenders.rivals_of(stock, own))
+      (loser, rivals) = (patterns.made_by(own).recipe, contenders.rivals_of(stock, own).patterns)
       expect rivals.is_sorted()
       for rival in rivals { found.add((patterns.made_by(rival).recipe, loser)) }
       last = rivals.last() else continue

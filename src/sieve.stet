@@ -85,6 +85,20 @@ pub fn Sieve.add_codes(self, edit set: CodeSet, ids: [Id]) {
   for id in ids { set[@code_of[id] >> 3] |= u8(1) << (@code_of[id] & 7) }
 }
 
+// Returns, for each ingredient, the codes of those that it has an item in common with.
+pub fn Sieve.overlapping_codes(self, numbering: Numbering) -> List<CodeSet> {
+  proved require numbering.is_finished()
+
+  accepted_as = numbering.accepted_as()
+  var sets = List.filled(numbering.count(), no_codes)
+  for item in numbering.first_item..sets.size { @add_codes(edit sets[item], accepted_as.at(item)) }
+  for class in 0..numbering.first_item {
+    for item in numbering.members.at(class) { sets[class] = either(sets[class], sets[item]) }
+  }
+
+  sets
+}
+
 // Takes the cursor's next pattern that might be what's looked for. If there's none before `end`, it
 // returns that.
 pub inline fn Sieve.next(self, edit cursor: Cursor, probe: Probe, end: PatternId) -> PatternId {
