@@ -1,6 +1,7 @@
 // Books whose audits once gave up. bench/audits.stet times larger ones.
 
-import crafting { Audit, Book, Class, Classes, Pattern, Takers }
+import crafting { Audit, Book, Class, Classes, Ingredient, Pattern, Takers }
+import random { Rng }
 import ../bench/books { class, dyed_blocks, item, items, pack_of }
 import ../bench/modpack { Modpack }
 import ./plain { all_cells }
@@ -49,4 +50,53 @@ test "a copy is taken among classes that nest" {
   expect found.verdicts[..7].all(verdict => verdict is :craftable(_))
   expect found.verdicts[7] == :taken(Takers { recipes: [0, 1, 2, 3, 4, 6], is_harmless: false })
   expect found.lost_products == [7]
+}
+
+// Returns a book for a square grid, whose classes only nest, and whose last recipe is a copy of a
+// turnable one. Some shapeless recipes share grids with those two, but win none of them, since an
+// earlier one accepts all that they share. Other recipes are there to get in the way.
+fn any_nested_copy(edit rng: Rng, side: Int) -> Modpack {
+  var classes = Classes.new(), patterns = List<Pattern>()
+  classes.add(0, items(0, 64))
+  for n in 0..4 { classes.add(Class(u32(1 + n)), items(16 * n, 16 * n + 16)) }
+  for n in 0..16 { classes.add(Class(u32(5 + n)), items(4 * n, 4 * n + 4)) }
+
+  // The copy needs a part of class 1, and the shapeless recipes need parts of the others.
+  copied = turnable(padded(edit rng, [class(5)], side), side)
+  var shadowed = List<Pattern>()
+  for _ in 0..2 {
+    wanted = List.filled_by(rng.between(3, 6), _ => class(rng.between(9, 20)))
+    patterns.push(:shapeless(padded(edit rng, wanted + [class(1)], side)))
+    shadowed.push(:shapeless(padded(edit rng, wanted, side)))
+  }
+
+  for _ in 0..4 {
+    wanted = List.filled_by(rng.between(2, 4), _ => class(rng.between(1, 20)))
+    patterns.push(:shapeless(padded(edit rng, wanted, side)))
+  }
+
+  patterns.push(turnable(padded(edit rng, List.filled(5, class(5)), side), side))
+  pack_of(patterns + shadowed + [copied, copied], classes)
+}
+
+// Fills a grid up with class 0, in any order.
+fn padded(edit rng: Rng, wanted: [Ingredient], side: Int) -> List<Ingredient> {
+  rng.sample(wanted + List.filled(side * side - wanted.size, class(0)), side * side)
+}
+
+fn turnable(cells: [Ingredient], side: Int) -> Pattern {
+  :turnable(cells.chunks(side).map(row => row.map(cell => some(cell))))
+}
+
+test "a copy is taken, and not by shapeless recipes that others shadow" {
+  set_time_limit(120s)
+  var rng = random.new(each(0..20))
+  side = each(3, 4, 5)
+  pack = any_nested_copy(edit rng, side)
+  found = Book.new(pack.recipes, pack.classes).audit(Size(side), Size(side))
+  expect found.verdicts.all(verdict => verdict is not :undecided)
+  expect found.verdicts[10] is :taken(takers)
+    and not takers.recipes.has(7)
+    and not takers.recipes.has(8)
+    and takers.recipes.has(9) == (found.verdicts[9] is :craftable(_))
 }
