@@ -60,12 +60,14 @@ pub fn Contest.grid_won_by(self, winner: PatternId, edit effort: Effort) -> Grid
   (own, other) = (@demand(@own), @demand(winner))
   shape = @fixed_shape(winner)
 
-  // Shapeless rivals take no notice of the order, so one order is enough to test them.
-  if own.is_shapeless {
+  // Shapeless rivals take no notice of the order, so one order is enough to test them. A shaped one
+  // would tell the cells apart, and then they'd have to be tested in every order.
+  shapeless = @better_than(winner, no_shape)
+  if own.is_shapeless or not shapeless.is_empty() {
     unordered = Branch {
       region: Region.of(@stock, own.slots),
       needed: [Demand { slots: other.slots, is_shapeless: true }],
-      rivals: @better_than(winner, no_shape),
+      rivals: shapeless,
     }
 
     match @goal(winner, shape).search(unordered, edit effort) {
