@@ -8,7 +8,7 @@ part proofs/bitsets
 
 import ./grid { frame_size }
 import ./kinds { Kind, Kinds, max_kinds }
-import ./lists { Lists, is_rising }
+import ./lists { Lists, are_rising, group_has, group_is_rising, is_rising }
 import ./numbering { Id }
 import ./ones { without_lowest_bit }
 import ./patterns { Patterns }
@@ -45,6 +45,32 @@ pub spec fn are_grouped(members: Lists<PatternId>, patterns: Patterns) -> Bool {
       patterns.has(pattern) and patterns.shape_of(pattern) == shape
     }
   }
+}
+
+// Each entry is a pattern and its shape, and they're in order.
+pub spec fn are_entries(entries: [(Shape, PatternId)], patterns: Patterns) -> Bool {
+  are_rising(entries) and every entry in entries {
+    patterns.has(entry.1) and patterns.shape_of(entry.1) == entry.0
+  }
+}
+
+pub fn by_shape(patterns: Patterns, entries: [(Shape, PatternId)]) -> Lists<PatternId> {
+  proved require are_entries(entries, patterns)
+
+  claim are_grouped(result, patterns)
+    and every entry in entries { result.list(entry.0).has(entry.1) }
+
+  lists = Lists<PatternId>.grouped(patterns.shapes.count(), entries)
+  prove every shape: Shape { is_rising(lists.list(shape)) } by { group_is_rising(entries, shape) }
+  prove every shape: Shape {
+    every pattern: PatternId {
+      lists.list(shape).has(pattern) == entries.has((shape, pattern))
+    }
+  } by {
+    group_has(entries, shape)
+  }
+
+  lists
 }
 
 pub spec fn Bitsets.members_of(self, shape: Shape) -> [PatternId] { @members.list(shape) }
@@ -318,13 +344,18 @@ pub fn Cursor.new(shape: Shape) -> Cursor {
 pub fn Cursor.is_drained(self) -> Bool { @bits == 0 }
 
 // Moves on to a word, which has these candidates.
-pub inline fn Cursor.fill(edit self, word: Int, bits: u64) {
+pub inline fn Cursor.fill(edit self, word: Size, bits: u64) {
   (@bits, @words_read) = (bits, u32(word + 1))
 }
 
 // Takes the next candidate, and returns its position in the group.
 pub inline fn Cursor.pop(edit self) -> Int {
   proved require not @is_drained()
+
+  claim @shape == old @shape and result >= 0
+  claim every at: Size {
+    if (old self).is_before(at) { result == at or (result < at and @is_before(at)) }
+  }
 
   next = 64 * (Int(@words_read) - 1) + @bits.trailing_zeros()
   proof without_lowest_bit(@bits)

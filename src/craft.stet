@@ -4,7 +4,7 @@ part proofs/craft
 
 import ./anchors { Clues }
 import ./bitsets { Cursor, column_count, row_for }
-import ./proofs/candidates { is_in_bitsets, match_is_offered, rows_for }
+import ./proofs/candidates { is_in_bitsets, match_is_offered, match_is_sifted, rows_for }
 import ./grid { Cell, Frame, Grid, Item, frame_of, mask_cells, occupied }
 import ./index { Arrangement, Index, Placed, Tray, ids_of, is_best_alone, takes_alone }
 import ./matching { is_paired_by }
@@ -164,6 +164,10 @@ fn Search.is_crowded(self, sieve: Sieve) -> Bool {
 }
 
 fn Search.best_sifted(self, sieve: Sieve) -> PatternId {
+  proved require identical(sieve.patterns, @index.patterns)
+
+  claim @index.patterns.is_first_match(result, @shape, ids_of(@placed.items))
+
   sets = @index.codes_of(sieve, @placed.items)
   shaped = @first_sifted(sieve, @shape, sets, no_pattern)
   @first_sifted(sieve, @shapeless, sets, shaped)
@@ -176,9 +180,28 @@ fn Search.first_sifted(
   sets: [CodeSet],
   to_beat: PatternId,
 ) -> PatternId {
-  probe = Probe { sets, is_any_order: shape == @shapeless }
+  proved require identical(sieve.patterns, @index.patterns)
+    and @index.are_codes_of(sets, sieve, @placed.items)
+
+  claim result == to_beat or (result < to_beat and @is_match(result))
+  claim every pattern in sieve.members_of(shape) {
+    if @is_match(pattern) { result <= pattern }
+  }
+
+  probe = Probe { sets, is_any_order: @index.patterns.shapes.is_shapeless(shape) }
+  prove every pattern in sieve.members_of(shape) {
+    if @is_match(pattern) { sieve.is_candidate(pattern, sets, probe.is_any_order) }
+  } by {
+    match_is_sifted(@index, sieve, @placed.items, sets, @shape, pattern)
+  }
+
   var cursor = Cursor.new(shape)
   loop {
+    invariant cursor.shape == shape
+    invariant every at, pattern in sieve.members_of(shape) {
+      if @is_match(pattern) and pattern < to_beat { cursor.is_before(at) }
+    }
+
     found = sieve.next(edit cursor, probe, to_beat)
     if found == to_beat or @fits(found) { return found }
   }

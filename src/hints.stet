@@ -69,6 +69,7 @@ type Query {
   grid: ProofOnly<Grid>,
   items: ProofOnly<List<Item>>,
 }
+  claim @sifting is not some(sifting) or identical(sifting.sieve.patterns, @index.patterns)
   claim @grid.holds(@cells, @items)
     and in_reading_order(@cells)
     and @index.is_arranged(@placed, @items)
@@ -434,6 +435,10 @@ inline fn Query.advance(self, edit source: Source) {
 }
 
 fn Sifting.advance(self, edit source: Source) {
+  claim source == Source { ..old source, cursor: source.cursor, next: source.next }
+    and source.cursor.shape == old source.cursor.shape
+  claim source.next == no_pattern or @sieve.members_of(source.cursor.shape).has(source.next)
+
   var sets = @codes.list()
   if source.relation is :larger { sets.insert(source.at, all_codes) }
   if source.relation is :smaller { sets.remove(source.at) }

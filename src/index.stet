@@ -1,11 +1,11 @@
 // The patterns with their indexes, and a grid's items in the form that those are searched by.
 
 import ./anchors { Anchors, Tally }
-import ./bitsets { Bitsets, are_grouped, max_repeats }
+import ./bitsets { Bitsets, are_entries, by_shape, max_repeats }
 import ./grid { Frame, Item, frame_size }
 import ./ingredients { Ingredient }
 import ./kinds { Kind, Kinds, max_kinds }
-import ./lists { Lists, are_rising, group_has, group_is_rising, is_rising }
+import ./lists { Lists }
 import ./numbering { Id, nothing }
 import ./ones { bits_of, ones }
 import ./patterns { Patterns, slots_are_listed }
@@ -40,6 +40,7 @@ pub type Index {
   claim identical(@exact.patterns, @patterns) and identical(@exact.kinds, @kinds)
   claim identical(@near.patterns, @patterns)
   claim identical(@anchors.patterns, @patterns) and identical(@anchors.kinds, @kinds)
+  claim @sieve is not some(sieve) or identical(sieve.patterns, @patterns)
   // No pattern is left out.
   claim every pattern: PatternId {
     if @patterns.has(pattern) {
@@ -231,32 +232,6 @@ fn best_alone(
   best
 }
 
-// Each entry is a pattern and its shape, and they're in order.
-spec fn are_entries(entries: [(Shape, PatternId)], patterns: Patterns) -> Bool {
-  are_rising(entries) and every entry in entries {
-    patterns.has(entry.1) and patterns.shape_of(entry.1) == entry.0
-  }
-}
-
-fn by_shape(patterns: Patterns, entries: [(Shape, PatternId)]) -> Lists<PatternId> {
-  proved require are_entries(entries, patterns)
-
-  claim are_grouped(result, patterns)
-    and every entry in entries { result.list(entry.0).has(entry.1) }
-
-  lists = Lists<PatternId>.grouped(patterns.shapes.count(), entries)
-  prove every shape: Shape { is_rising(lists.list(shape)) } by { group_is_rising(entries, shape) }
-  prove every shape: Shape {
-    every pattern: PatternId {
-      lists.list(shape).has(pattern) == entries.has((shape, pattern))
-    }
-  } by {
-    group_has(entries, shape)
-  }
-
-  lists
-}
-
 // An item on a grid. `repeats` is its column in a shapeless group.
 pub data Placed { item: Profile = Profile {}, kind: Kind = 0, repeats: u8 = 0 }
 
@@ -444,12 +419,32 @@ pub inline fn Index.arrange(self, given: [Item]) -> Crate {
 
 // Returns, for each item, a sieve's codes for the ingredients that accept it.
 pub fn Index.codes_of(self, sieve: Sieve, items: [Placed]) -> List<CodeSet> {
-  items.map(placed => {
-    var set = no_codes
-    sieve.add_codes(edit set, [placed.item.id])
-    sieve.add_codes(edit set, @profiles.classes(placed.item))
-    set
-  })
+  proved require every placed in items { @profiles.has(placed.item) }
+
+  claim @are_codes_of(result, sieve, items)
+
+  items.map(placed => @codes_for(sieve, placed.item))
+}
+
+pub spec fn Index.are_codes_of(self, sets: [CodeSet], sieve: Sieve, items: [Placed]) -> Bool {
+  sets.size == items.size and every at, placed in items {
+    every id: Id {
+      if @patterns.numbering.has_member(id, placed.item.id) { sieve.is_in(sets[at], id) }
+    }
+  }
+}
+
+fn Index.codes_for(self, sieve: Sieve, item: Profile) -> CodeSet {
+  claim every id: Id {
+    if @profiles.has(item) and @patterns.numbering.has_member(id, item.id) {
+      sieve.is_in(result, id)
+    }
+  }
+
+  var set = no_codes
+  sieve.add_codes(edit set, [item.id])
+  sieve.add_codes(edit set, @profiles.classes(item))
+  set
 }
 
 inline fn Index.profile_of(self, item: Item) -> Profile {

@@ -260,6 +260,11 @@ pub inline fn Profiles.rare_classes(self, item: Profile) -> [Id] {
 
 // Returns all of an item's classes.
 pub fn Profiles.classes(self, item: Profile) -> [Id] {
+  claim every id: Id {
+    if @has(item) and @numbering.has_member(id, item.id) { id == item.id or result.has(id) }
+  }
+
+  proof if @has(item) { unfold describes(@all[item.id], @numbering, @kinds, item.id) }
   @records[Int(item.start) + header_size..][..@head(item)[3]]
 }
 

@@ -2,6 +2,7 @@ import random { Rng }
 import ./grid { Item }
 import ./ingredients { Classes, Ingredient }
 import ./recipes { Match, Recipe }
+import ./records { no_pattern }
 
 // Each pattern is a row of this many items.
 fn any_patterns(edit rng: Rng, count: Int, size: Int, item_count: Int) -> Patterns {

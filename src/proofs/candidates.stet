@@ -2,6 +2,7 @@
 //
 // If one of the items and its slot are both rare, the pattern is on one of the grid's anchors.
 // Otherwise each item's kind tells that its slot takes it, so the pattern is in the bitsets' rows.
+// A sieve has every pattern, and an item's set has the code of each slot that takes it.
 
 import ../bitsets { has_wildcard, is_candidate, is_in_row, max_repeats, room_for, row_of }
 import ../index { Arrangement, Index, Placed, has_blind_slot, ids_of, kind_count }
@@ -10,6 +11,7 @@ import ../matching { inverse }
 import ../numbering { Id }
 import ../records { PatternId }
 import ../shapes { Shape }
+import ../sieve { CodeSet, Sieve }
 
 // The row that a search reads for each item.
 pub spec fn rows_for(items: [Placed], is_shapeless: Bool) -> [Int] {
@@ -125,6 +127,33 @@ proof fn pairing_is_offered(
     }
 
     prove any id in slots { index.anchors.has(pattern, id) and placed.anchors.has(id) }
+  }
+}
+
+pub proof fn match_is_sifted(
+  index: Index,
+  sieve: Sieve,
+  items: [Placed],
+  sets: [CodeSet],
+  shape: Shape,
+  pattern: PatternId,
+) {
+  (patterns, slots, ids) = (index.patterns, index.patterns.slots_of(pattern), ids_of(items))
+  is_shapeless = patterns.shapes.is_free(patterns.shape_of(pattern))
+
+  require identical(sieve.patterns, patterns), index.are_codes_of(sets, sieve, items)
+  require patterns.matches(pattern, shape, ids), items.size <= 1 << 48
+
+  claim sieve.is_candidate(pattern, sets, is_shapeless)
+
+  if is_shapeless {
+    unfold patterns.numbering.take_in_any_order(slots, ids)
+    prove every item_of: List<Size> {
+      if patterns.numbering.take_by(slots, ids, item_of) { sieve.is_candidate(pattern, sets, true) }
+    } by {
+      prove every slot, id in slots { sieve.is_in(sets[item_of[slot]], id) }
+      prove every at, set in sets { sieve.is_in(set, slots[inverse(item_of)[at]]) }
+    }
   }
 }
 
