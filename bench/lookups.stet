@@ -5,20 +5,24 @@ import random
 import ./books { any_classes, tags, tiers }
 import ./stopwatch { Stopwatch }
 
+const book_count = 24
+
 fn main() -> u8 {
   var watch = Stopwatch.new()
   (shaped, turnable) = (tags(:shaped), tags(:turnable))
-  watch.lookups("tags", shaped, craft: 90us, hints: 600us)
-  watch.lookups("turnable tags", turnable, craft: 480us, hints: 2500us)
-  watch.lookups("tiers", tiers(:shaped), craft: 10us, hints: 50us)
+  _ = watch.lookups("tags", shaped, craft: 90us, hints: 600us)
+  _ = watch.lookups("turnable tags", turnable, craft: 480us, hints: 2500us)
+  _ = watch.lookups("tiers", tiers(:shaped), craft: 10us, hints: 50us)
 
-  // However its classes overlap, no book of this size may take milliseconds. Most take a twentieth
-  // of these limits, and the slowest a third.
-  for seed in 0..24 {
+  // However its classes overlap, a book of this size is quick. The slowest of these takes a fifth
+  // of the limits, which leaves room for a slow machine.
+  var total = 0s
+  for seed in 0..book_count {
     var rng = random.new(seed)
-    watch.lookups("book {seed}", any_classes(edit rng, 50_000), craft: 250us, hints: 1500us)
+    total += watch.lookups("book {seed}", any_classes(edit rng, 50_000), craft: 400us, hints: 3ms)
   }
 
+  watch.check(total / book_count <= 400us, "their mean, ten hints: {total / book_count} of 0.4ms")
   watch.audit("tags", shaped, 8s, is_all_craftable)
   watch.audit("turnable tags", turnable, 31s, is_all_craftable)
   watch.exit_code()

@@ -17,11 +17,18 @@ pub fn Stopwatch.check(edit self, is_right: Bool, finding: Str) {
 pub fn Stopwatch.exit_code(self) -> u8 { u8(Int(@failures > 0)) }
 
 // Times a craft and the first ten hints, on 200 grids that each lay out one of the recipes.
-pub fn Stopwatch.lookups(edit self, name: Str, pack: Modpack, craft: Duration, hints: Duration) {
+// Returns the time of the hints.
+pub fn Stopwatch.lookups(
+  edit self,
+  name: Str,
+  pack: Modpack,
+  craft: Duration,
+  hints: Duration,
+) -> Duration {
   var rng = random.new(1)
   book = Book.new(pack.recipes, pack.classes)
   grids = List.filled_by(200, _ => pack.grid_for(edit rng, rng.below(pack.recipes.size)))
-  @each_grid("{name}, a craft", grids, craft, grid => Int(book.craft(grid) is not none))
+  _ = @each_grid("{name}, a craft", grids, craft, grid => Int(book.craft(grid) is not none))
   @each_grid("{name}, ten hints", grids, hints, grid => book.hints(grid, limit: 10).size)
 }
 
@@ -32,7 +39,7 @@ fn Stopwatch.each_grid(
   grids: [Grid],
   limit: Duration,
   count_results: fn(Grid) -> Int,
-) {
+) -> Duration {
   var best = 24h, results = 0
   for _ in 0..5 {
     started = Clock.monotonic()
@@ -41,6 +48,7 @@ fn Stopwatch.each_grid(
   }
 
   @check(best <= limit, "{name}: {best} of {limit}, {results} results")
+  best
 }
 
 // Times an audit, and checks that it passes a test.
