@@ -1,7 +1,7 @@
 # Notes
 
 ## Open questions
-- Is the audit's limit also acceptable for a taken recipe with thousands of rivals that are craftable, but win none of its grids? It can be undecided, and sooner if they're turnable. README.md didn't describe that when the limit was accepted. The limit stays as it is for now.
+None.
 
 ## Rules that must always hold
 1. I get a product exactly when my grid holds some recipe's ingredients, laid out as it asks, and nothing else.
@@ -22,8 +22,9 @@
 - A turnable pattern matches as written, after one, two or three quarter turns, and as the mirror image of any of those. There are no diagonal turns, and no turns without the mirror images.
 - A turnable recipe is one recipe, with one position, product and priority. Lying as it was written gives it no advantage, and it never conflicts with itself.
 - Every pair of recipes that shares a grid is a conflict, even if their priorities differ or their products are the same.
-- Microseconds are promised only for small patterns. There's no limit on a recipe's size.
-- An extreme book may take seconds to list its conflicts.
+- Microseconds are promised only for small patterns, but however their classes overlap or nest. There's no limit on a recipe's size.
+- An extreme book may take seconds to list its conflicts. Conflicts and audits may take minutes only in the books for which README.md says so, which the owner accepts.
+- An add-on of 25,000 recipes that's loaded twice is audited within ten seconds, if each copy has few rivals.
 - A cell holds one item or none. Stack sizes are the game's business.
 - Empty rows and columns around a pattern mean nothing. Those inside it turn with it, and have to stay empty.
 - A row that's shorter than the others ends in empty cells, in a pattern and in a grid.
@@ -37,6 +38,7 @@
 - A craftable recipe's example is any arrangement that it wins, has no empty margin, and fits the grid.
 - A taken recipe's takers are those that win a grid that it accepts, each once, best-ranked first. That's harmless just if they all have its product.
 - An undecided recipe can still be named as another's taker, if that one's search found a grid that it wins.
-- A product is lost if none of its recipes is craftable or undecided. Each is listed once, in order of item number.
-- Large classes alone, or many copies of one recipe, never leave a recipe undecided. Among classes that overlap irregularly a copy may be, though rarely. The owner accepts that, and the limit has no option.
+- A product is lost if none of its recipes is craftable or undecided, even if only the takers of an undecided one are unknown. Each is listed once, in order of item number.
+- Large classes alone never leave a recipe undecided, and more copies of a recipe make it no likelier. A plain fallback is decided in a book of up to 50,000 recipes.
+- A recipe may be undecided in the books that README.md lists under "The limit", which include a copy among nested classes. The owner accepts those, and the limit has no option.
 - The same book and size give the same audit on any machine.

@@ -78,18 +78,20 @@ A turnable recipe that only fits one way round is judged by the arrangements tha
 ### The limit
 A recipe gets 20,000,000 steps, plus enough to go over its rivals 100 times. Its rivals are the better recipes that share a grid with it, less those that are known to win nothing. A step compares one ingredient with one cell, and counts the same however large the class is. Copies of a recipe that wins nothing are worked out once.
 
-A book that amounts to a logic puzzle can reach that limit. These do:
-- Many shapeless recipes that each have a different mix of classes, where those classes all overlap in irregular ways. With 100 recipes of nine ingredients, over 40 classes that each have a random half of the items, 6 were undecided. Listing a recipe's takers is harder than finding its example, so a second copy can be undecided there when the first is craftable. That happened with as few as six such recipes, though rarely.
-- Recipes that only swallow another by a counting argument. With 15 items on a 4 by 4 grid, and a recipe for each way to have one item in two cells, 226 of 1,801 were undecided. The same puzzle on 3 by 3 is solved.
+A fallback such as `any dye, any block`, after a recipe for each pair or for nearly each, is decided in a book of up to 50,000 recipes. That takes about a second, and up to 20 s if it has nine ingredients.
 
-Each undecided recipe took about a second in the second book, and about 6 s in the first, whose classes tell 20,000 items apart.
+These can reach the limit, at a cost of one to several seconds for each undecided recipe:
+- **Shapeless recipes that each mix several classes which cut across one another.** With 20,000 recipes of nine ingredients, over 66 colors, materials and forms, 19 were undecided, and the audit took 9 minutes. With 6,000, one was, in 13 s. With 100 recipes over 40 classes that each have a random half of 2,000 items, 28 were, in 40 s.
+- **A copy, even among classes that only nest.** It wins nothing, but listing its takers can be a puzzle. Of small random books with nested classes and every recipe declared twice, 1 in 20,000 had an undecided recipe on 3 by 3, 2 in 500 on 4 by 4, and about 1 in 30 on 5 by 5 or 6 by 6. Among classes that overlap irregularly, 1 in 100 did on 3 by 3.
+- **A taken recipe with very many craftable rivals that win none of its grids,** since each has to be ruled out. With nine ingredients, and as many takers again, 500 turnable rivals or 700 shapeless ones left it undecided, in about a second. 400 of any sort didn't.
+- **A recipe that others only swallow by a counting argument.** With 15 items on a 4 by 4 grid, and a recipe for each way to have one item in two cells, the recipe that takes any items was undecided, in 5 s. The same puzzle on 3 by 3 is solved.
 
-A taken recipe can also reach the limit if it has thousands of rivals that are craftable but win none of its grids, since each has to be ruled out. Turnable recipes get there sooner, because each way round is searched within the recipe's one limit. In two books with 2,000 such rivals, the recipe was undecided in one when all were shaped, and in both when all were turnable. With 200, none was.
+An undecided recipe keeps its product out of `lost_products`, even if it's known to win nothing and only its takers are unknown.
 
 ## How it works
-Shaped patterns are trimmed, mirrored, turned if they're turnable, and grouped by the cells that they fill, and shapeless ones by their number of ingredients. Items are sorted into at most 128 kinds, by which of the book's common ingredients take them. For each cell and kind, a bitset has the group's patterns that accept it there, in order of priority. A lookup intersects those, and a hint may miss in one of them. A rare ingredient's bitset would be nearly empty, so it has a short list of patterns instead. Shapeless candidates then go through bipartite matching. To find conflicts, each pattern is looked up in bitsets of the others, 512 at a time.
+Shaped patterns are trimmed, mirrored, turned if they're turnable, and grouped by the cells that they fill, and shapeless ones by their number of ingredients. Items are sorted into at most 128 kinds, by which of the book's common ingredients take them. For each cell and kind, a bitset has the group's patterns that accept it there, in order of priority. A lookup intersects those, and a hint may miss in one of them. A rare ingredient's bitset would be nearly empty, so it has a short list of patterns instead. Shapeless candidates then go through bipartite matching. If classes overlap in more ways than the kinds can tell apart, those lists grow long, and the book also gets a *sieve*. That has a byte for each slot of every pattern, and vector instructions test 512 patterns at a time against the classes of the grid's items. Each lookup uses whichever has less to do. To find conflicts, each pattern is looked up in bitsets of the others, 512 at a time.
 
-An audit takes the recipes best first, and begins each by crafting a few likely grids, which settles most. Otherwise it gives each cell the set of items that it may hold, and narrows and splits those sets until a grid escapes the rivals or none is left. To list the takers, it asks the same of each rival, within the recipe's grids.
+An audit takes the recipes best first, and begins each by crafting a few likely grids, which settles most. Otherwise it finds the recipe's rivals, by its rarest ingredient or in a sieve. Then it gives each cell the set of items that it may hold, and narrows and splits those sets until a grid escapes the rivals or none is left. To list the takers, it asks the same of each rival, within the recipe's grids.
 
 ## Speed
 These times are for a made-up game of 50,000 recipes over 20,000 items and 500 classes, nearly all for a 3 by 3 grid, whose players lay out recipes one item at a time. They're from a shared Xeon server, where they vary by half or more. To repeat them, run `stet build bench/load.stet -o tmp/load && tmp/load 5`.
@@ -105,14 +107,27 @@ These times are for a made-up game of 50,000 recipes over 20,000 items and 500 c
 
 That book takes under 10 MB, and listing its conflicts about as much again.
 
-Other books are slower:
+Books of 50,000 recipes with many popular classes are slower, since a lookup scans the patterns of its shape. `sh test/lookups.sh` times these.
+
+| Book | `craft` | First ten `hints` | `audit(3, 3)` |
+|-|-|-|-|
+| 5,000 items with ten of 100 tags each, and shaped recipes that ask for nine tags | 10 µs | 30 µs | 1.3 s |
+| The same, turnable | 40 µs | 130 µs | 5 s |
+| 200 tiers, and shaped recipes that ask for eight tiers and one item | 2 µs | 7 µs | 0.4 s |
+| 24 random mixes of tags, tiers and other classes | up to 80 µs | 100 µs on average, and up to 0.8 ms | |
+
+The slowest of those has 600 classes, with each item in 150. Without AVX-512, a scan takes up to twice as long. A book whose lists are just too short to get a sieve can take 0.1 ms for a craft, and 0.5 ms for ten hints.
+
+These are slower too:
 - A turnable recipe is stored once for each different way that it can lie, which is up to eight. If all the made-up game's shaped recipes are turnable (`tmp/load 5 turnable`), compiling takes 100 ms, conflicts 60 ms and an audit 300 ms, and crafts and hints take about half as long again.
 - If item numbers are far apart, and not counted up from near 0, a craft takes up to twice as long.
 - If hundreds of items are each fairly popular, a craft takes about 1 µs and ten hints 15 µs. If all 50,000 recipes are also for a 9 by 9 grid, those are 8 µs and 60 µs. bench/main.stet times such books.
 - If large classes have many of the same items, conflicts take from 0.3 s to a few seconds.
 - If shapeless recipes each have a class of all items, every pair of them is compared. Conflicts take 0.1 s for 5,000 of those, and from 7 to 35 s for 50,000 recipes that all have such a class.
 - Large shapeless recipes that have the same few ingredients, in different amounts, are tried one at a time. With 100 of those that fill a 9 by 9 grid, a craft takes 0.6 ms and hints 3 ms. With 1,000, those are 5 ms and 23 ms, and conflicts take 11 s.
-- An audit spends its time on the recipes that are taken. With every recipe of the made-up game declared twice, it takes 2.5 s. A game of a million recipes takes 41 s, or 140 s if its shaped recipes are turnable, with none undecided.
+- An audit spends its time on the recipes that are taken. With every recipe of the made-up game declared twice, it takes 1.3 s. With 25,000 turnable recipes over 16 items declared twice, it takes 2 s, or 8 s if they ask for 16 classes whose items other recipes tell apart. `sh test/audits.sh` times such books. A game of a million recipes takes 43 s, or 85 s if its shaped recipes are turnable, with none undecided.
+- An audit takes minutes if thousands of recipes each have thousands of takers. With 4,000 shapeless recipes that all share grids, declared twice, it takes 160 s. It also does if many thousands of shapeless recipes each mix classes that cut across one another, as under "The limit".
+- Conflicts and audits take minutes if thousands of classes each have nearly every item. With 5,000 classes of "any other item", each takes from 70 to 170 s.
 
 ## What's proved
 These hold for every book and every grid, of any size, in each call that returns. They're claims on the calls themselves (src/book.stet, src/grid.stet and proved.stet), so they cover the tuned code that those run.
@@ -149,12 +164,13 @@ Besides the gaps under "Where the proofs stop":
 - Hints are best first, with one for each recipe, and none for a recipe that already accepts the grid or that nobody can make. A limit keeps the first ones.
 - Conflicts are listed once and in order, and an example has no empty margin. `each_conflict` visits the same ones.
 - Takers are listed once and in order. A verdict is the first that applies, the missing class is the first, an example has no empty margin, and the lost products are in order. A report is repeatable.
-- Large classes and copies should leave nothing undecided, but for the books under "The limit". That holds for the tests' books, but REVIEWS.md has a small one in which a copy is undecided.
+- Large classes, fallbacks and copies leave nothing undecided in the tests' books. Others may reach the limit, as "The limit" says.
+- The times. The scripts in test/ hold large books with many classes, fallbacks or copies to limits.
 
 Small random books, with all four kinds of pattern, are compared with a slow, plain matcher (tests/plain.tests). Larger ones have a judge (tests/judge.tests), which also works out every product, hint and conflict from the recipes alone, and is itself compared with the plain matcher. It checks all the conflicts of a book, and the product and all the hints of some grids:
 - on books of 30,000, 20,000 and 1,000 recipes, and one of 8,000 that are mostly turnable (tests/large.tests);
-- on odd books, which have several blocks of one shape, over 1,024 shapes, over 64 anchors on a grid, too many kinds of item, or over 16 shapeless ingredients (src/book.tests). Each of those tests also checks that its book reaches that case.
+- on odd books, which have several blocks of one shape, over 1,024 shapes, over 64 anchors on a grid, too many kinds of item, a sieve, or over 16 shapeless ingredients (src/book.tests). Each of those tests also checks that its book reaches that case.
 
-Audits of small random books are compared with trying every grid (tests/exhaustive.tests), also with so few steps that they run out (src/audit.tests). The search is tested alone too, where no guess can help it (src/escape.tests). Large books have known answers, or are checked against their conflicts and their players' grids (tests/large_audits.tests).
+Audits of small random books are compared with trying every grid (tests/exhaustive.tests), also with so few steps that they run out (src/audit.tests). The search is tested alone too, where no guess can help it (src/escape.tests). Large books have known answers, or are checked against their conflicts and their players' grids (tests/large_audits.tests, tests/hard_audits.tests and test/audits.sh).
 
 Where several hints or examples would be right, digests in tests/answers.tests check that the same one is still chosen. Whether an answer is right doesn't rest on them, since the judge checks the same books.
