@@ -358,7 +358,6 @@ pub inline fn Cursor.pop(edit self) -> Int {
   }
 
   next = 64 * (Int(@words_read) - 1) + @bits.trailing_zeros()
-  proof without_lowest_bit(@bits)
   @bits &= @bits - 1
   next
 }

@@ -197,7 +197,6 @@ fn Search.first_sifted(
 
   var cursor = Cursor.new(shape)
   loop {
-    invariant cursor.shape == shape
     invariant every at, pattern in sieve.members_of(shape) {
       if @is_match(pattern) and pattern < to_beat { cursor.is_before(at) }
     }

@@ -264,7 +264,6 @@ pub fn Profiles.classes(self, item: Profile) -> [Id] {
     if @has(item) and @numbering.has_member(id, item.id) { id == item.id or result.has(id) }
   }
 
-  proof if @has(item) { unfold describes(@all[item.id], @numbering, @kinds, item.id) }
   @records[Int(item.start) + header_size..][..@head(item)[3]]
 }
 

@@ -149,9 +149,6 @@ fn add_columns(
   for slot in 0..size {
     invariant columns.count() == first + slot
     invariant every earlier in 0..first { columns.list(earlier) == (old columns).list(earlier) }
-    invariant every done in 0..slot {
-      is_column(columns.list(first + done), code_of, members, patterns, done)
-    }
 
     columns.push(members.map(pattern => code_of[patterns.slots(pattern, size)[slot]]))
   }
@@ -183,13 +180,7 @@ pub fn Sieve.add_codes(self, edit set: CodeSet, ids: [Id]) {
     if ids.has(id) or @is_in(old set, id) { @is_in(set, id) }
   }
 
-  for at, id in ids {
-    invariant every done: Id {
-      if ids[..at].has(done) or @is_in(old set, done) { @is_in(set, done) }
-    }
-
-    add_code(edit set, @code_of[id])
-  }
+  for id in ids { add_code(edit set, @code_of[id]) }
 }
 
 inline fn add_code(edit set: CodeSet, code: u8) {
@@ -254,7 +245,6 @@ simd fn Sieve.search(self, edit cursor: Cursor, probe: Probe, end: PatternId) {
   pooled = if probe.is_any_order { pool(probe.sets) } else { no_codes }
   var word = Int(cursor.words_read)
   while 64 * word < members.size and members[64 * word] < end {
-    invariant cursor == old cursor and word >= cursor.words_read
     invariant every at, pattern in members {
       not (64 * cursor.words_read <= at < 64 * word
         and @is_candidate(pattern, probe.sets, probe.is_any_order))
@@ -262,7 +252,6 @@ simd fn Sieve.search(self, edit cursor: Cursor, probe: Probe, end: PatternId) {
 
     found = @sift_by_slots(shape, word, probe, pooled)
     for k in 0..block_words {
-      invariant cursor == old cursor
       invariant every at, pattern in members {
         not (64 * cursor.words_read <= at < 64 * (word + k)
           and @is_candidate(pattern, probe.sets, probe.is_any_order))
@@ -283,13 +272,7 @@ inline fn pool(sets: [CodeSet]) -> CodeSet {
   }
 
   var pooled = no_codes
-  for at, set in sets {
-    invariant every done in sets[..at] {
-      every code: u8 { not has_code(done, code) or has_code(pooled, code) }
-    }
-
-    pooled = union(pooled, set)
-  }
+  for set in sets { pooled = union(pooled, set) }
 
   pooled
 }

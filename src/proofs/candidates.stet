@@ -147,7 +147,6 @@ pub proof fn match_is_sifted(
   claim sieve.is_candidate(pattern, sets, is_shapeless)
 
   if is_shapeless {
-    unfold patterns.numbering.take_in_any_order(slots, ids)
     prove every item_of: List<Size> {
       if patterns.numbering.take_by(slots, ids, item_of) { sieve.is_candidate(pattern, sets, true) }
     } by {

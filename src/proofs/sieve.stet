@@ -57,11 +57,6 @@ proof fn code_is_stored(sieve: Sieve, shape: Shape, slot: Int, at: Size) {
       and sieve.code_of.get(id) == code
   }
 
-  unfold sieve.members.list(shape)
-  prove has_columns(
-    sieve.columns, sieve.first_columns, sieve.code_of, sieve.members, sieve.patterns, shape,
-  )
-  prove slots.size == sieve.patterns.shapes.cells_of(shape).size
   column = sieve.first_columns[shape] + slot
   unfold is_column(
     sieve.columns.list(column),
@@ -70,7 +65,6 @@ proof fn code_is_stored(sieve: Sieve, shape: Shape, slot: Int, at: Size) {
     sieve.patterns,
     slot,
   )
-  unfold sieve.columns.list(column)
 }
 
 // If these words, of which the first is number `word`, reach this member, then they have its bit.
