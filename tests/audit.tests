@@ -1,7 +1,5 @@
-import crafting {
-  Audit, Book, Cell, Class, Classes, Ingredient, Item, Pattern, Recipe, Takers, Verdict,
-}
-import ./pictures { classes, grid, rows, shapeless }
+import crafting { Audit, Book, Cell, Class, Classes, Ingredient, Item, Pattern, Recipe }
+import ./pictures { classes, grid, rows, shapeless, taken }
 
 const gem = Class('E')
 
@@ -14,10 +12,6 @@ fn makes(product: Item, take pattern: Pattern, priority: Int = 0) -> Recipe {
 
 fn audit(recipes: [Recipe], width: Size = 3, height: Size = 3) -> Audit {
   Book.new(recipes, classes()).audit(width, height)
-}
-
-fn taken(take recipes: List<Size>, is_harmless: Bool = false) -> Verdict {
-  :taken(Takers { recipes, is_harmless })
 }
 
 test "a recipe may miss a class, or be too large" {

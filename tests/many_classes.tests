@@ -4,8 +4,10 @@ import crafting { Book, Cell, Grid, Hint, Item }
 import ../bench/books { Sort, class, item, tags, tiers }
 
 // A number below 0 is an empty cell.
-fn grid_of(numbers: [Int]) -> Grid {
-  Grid.of_rows(numbers.chunks(3).map(row => row.map(number => u32.of(number).map(n => Item(n)))))
+fn grid_of(numbers: [Int], width: Int = 3) -> Grid {
+  Grid.of_rows(
+    numbers.chunks(width).map(row => row.map(number => u32.of(number).map(n => Item(n))))
+  )
 }
 
 const center = Cell { x: 1, y: 1 }
@@ -25,6 +27,19 @@ test "a recipe is found among 50,000 that ask for tags" {
     expect book.hints(ring)
       == [Hint { recipe: 49_999, product: 49_999, cell: center, change: :add(class(0)) }]
   }
+}
+
+test "a recipe that asks for tags is found mirrored and moved, on a larger grid" {
+  set_time_limit(120s)
+  pack = tags(:shaped)
+  book = Book.new(pack.recipes, pack.classes)
+  var grid = grid_of([-1, -1, -1, -1, -1, 0, 18, 1, -1, 6, 13, 5, -1, 11, 18, 0], width: 4)
+  expect book.craft(grid)?.product == 49_999 and book.hints(grid).is_empty()
+  corner = Cell { x: 0, y: 0 }
+  grid.set(corner, Item(7))
+  expect book.craft(grid) is none
+  expect book.hints(grid)
+    == [Hint { recipe: 49_999, product: 49_999, cell: corner, change: :remove }]
 }
 
 test "the first ten hints are found among 50,000 recipes that ask for tiers" {

@@ -1,9 +1,10 @@
 // Patterns and grids as short texts, for the tests that are written out by hand.
 
-import crafting { Book, Classes, Grid, Ingredient, Item, Pattern, Recipe }
+import crafting { Book, Classes, Grid, Ingredient, Item, Pattern, Recipe, Takers, Verdict }
 
-// In these pictures, / starts a row, a dot is an empty cell, and a small letter is an item.
-// W is any wood (o or b, for oak and birch), F is any fuel (b or c), and E is an empty class.
+// In these pictures, / starts a row, a dot is an empty cell, and a small letter is an item. A
+// digit is the item with that number. Capitals are classes: in `classes`, W is any wood (o or b,
+// for oak and birch), F is any fuel (b or c), and E is empty.
 pub fn rows(picture: Str) -> List<List<Ingredient?>> {
   picture.split('/').map(row => row.bytes.map(letter => ingredient(letter)))
 }
@@ -14,9 +15,8 @@ pub fn shapeless(letters: Str) -> Pattern {
 
 pub fn ingredient(letter: u8) -> Ingredient? {
   match letter {
-    '.' => none
     'A'..='Z' => :class(crafting.Class(u32(letter)))
-    else => :item(Item(u32(letter)))
+    else => :item(try item(letter))
   }
 }
 
@@ -25,7 +25,11 @@ pub fn grid(picture: Str) -> Grid {
 }
 
 fn item(letter: u8) -> Item? {
-  if letter == '.' { none } else { Item(u32(letter)) }
+  match letter {
+    '.' => none
+    '0'..='9' => Item(u32(letter - '0'))
+    else => Item(u32(letter))
+  }
 }
 
 pub fn classes() -> Classes {
@@ -39,4 +43,17 @@ pub fn classes() -> Classes {
 
 pub fn book_of(patterns: [Pattern]) -> Book {
   Book.new(patterns.map(pattern => Recipe { product: 0, pattern }), classes())
+}
+
+// Recipe n makes item 10 + n.
+pub fn numbered(patterns: [Pattern], last_priority: Int) -> List<Recipe> {
+  List.filled_by(patterns.size, n => Recipe {
+    product: Item(u32(10 + n)),
+    pattern: patterns[n],
+    priority: if n == patterns.size - 1 { last_priority } else { 0 },
+  })
+}
+
+pub fn taken(take recipes: List<Size>, is_harmless: Bool = false) -> Verdict {
+  :taken(Takers { recipes, is_harmless })
 }
