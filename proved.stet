@@ -4,7 +4,7 @@ import ./src/book { Book }
 import ./src/grid { Cell, Grid, Item, in_reading_order }
 import ./src/ingredients { Classes, Ingredient }
 import ./src/recipes { Pattern, Pose, Turn }
-import ./src/rules { Place, accepts, gives_each, held_at, lies_at, lies_on, wanted_at }
+import ./src/rules { Place, accepts, held_at, lies_at, lies_on, wanted_at }
 import ./src/proofs/ways { holds_everywhere, place_of, shifted }
 
 // The second grid has just what the first one has, moved by this much. Their sizes may differ.

@@ -13,9 +13,7 @@ import ./records { PatternId, no_pattern }
 import ./roster { Roster }
 import ./recipes { Pattern, Pose }
 import ./rules { Place, accepts, gives_each, held_at, lacks, lies_at, lies_on, outranks, wanted_at }
-import ./proofs/ways {
-  Way, accepts_in, hopeless_accepts_nothing, is_hopeless, lays_out, lays_out_at, shifted,
-}
+import ./proofs/ways { Way, accepts_in, hopeless_accepts_nothing, lays_out, lays_out_at, shifted }
 
 // A recipe's verdict is the first of these that applies.
 pub type Verdict =

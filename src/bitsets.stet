@@ -10,7 +10,6 @@ import ./grid { frame_size }
 import ./kinds { Kind, Kinds, max_kinds }
 import ./lists { Lists, are_rising, group_has, group_is_rising, is_rising }
 import ./numbering { Id }
-import ./ones { without_lowest_bit }
 import ./patterns { Patterns }
 import ./records { PatternId, no_pattern }
 import ./shapes { Shape }

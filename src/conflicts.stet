@@ -5,7 +5,7 @@
 
 import parallel
 import ./grid { Grid, Item, smallest_grid }
-import ./lists { Lists, group_has }
+import ./lists { Lists }
 import ./matching { inverse }
 import ./numbering { Id, one_order_is_enough }
 import ./ones { ones }

@@ -7,9 +7,8 @@ import ./bitsets { Cursor, column_count, row_for }
 import ./proofs/candidates { is_in_bitsets, match_is_offered, match_is_sifted, rows_for }
 import ./grid { Cell, Frame, Grid, Item, frame_of, mask_cells, occupied }
 import ./index { Arrangement, Index, Placed, Tray, ids_of, is_best_alone, takes_alone }
-import ./matching { is_paired_by }
 import ./numbering { Id, nothing, one_order_is_enough }
-import ./ones { bits_of, ones }
+import ./ones { ones }
 import ./pairing { pair_up }
 import ./patterns { first_match_wins, match_is_accepted, slots_are_listed }
 import ./records { PatternId, no_pattern }

@@ -2,17 +2,15 @@
 
 part proofs/draft
 
-import ./grid { Cell, Item, Mask, frame_side, frame_size, mask_cells, same_shape }
+import ./grid { Mask, frame_side, frame_size, mask_cells, same_shape }
 import ./ingredients { Classes, Ingredient }
 import ./numbering { Id, Numbering, nothing }
 import ./ones { bits_of, ones }
-import ./recipes { Layout, Match, Pattern, Pose, Recipe, layouts, upright }
+import ./recipes { Match, Pattern, Pose, layouts, upright }
 import ./records { PatternId, Record, Records }
 import ./rules { Place, allows, asks_for, is_faulty, is_known, wanted_at }
 import ./shapes { Shape, Shapes }
-import ./proofs/ways {
-  Way, any_corner_will_do, is_hopeless, layout_can_move, lays_out, lays_out_at, needs, place_of,
-}
+import ./proofs/ways { Way, is_hopeless, layout_can_move, lays_out, lays_out_at, place_of }
 
 pub type Draft {
   pub readonly numbering: Numbering,

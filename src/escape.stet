@@ -5,7 +5,7 @@
 
 import random { Rng }
 import ./craft { best_pattern }
-import ./grid { Cell, Grid, Item, smallest_grid }
+import ./grid { Cell, Grid, smallest_grid }
 import ./index { Index }
 import ./records { no_pattern }
 import ./regions { Cut, Demand, Fit, Region }

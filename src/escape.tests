@@ -1,4 +1,5 @@
 import random
+import ./grid { Item }
 import ./ingredients { Class, Classes }
 import ./item_sets { Stock }
 import ./numbering { Id }

@@ -2,7 +2,7 @@
 
 import ./grid { Item }
 import ./ingredients { Class, Classes, Ingredient, declared_classes }
-import ./lists { Lists, are_rising, group_has, group_is_rising, is_rising }
+import ./lists { Lists, are_rising, is_rising }
 import ./rules { is_known }
 
 // Classes have the lowest ids, and items come after them.

@@ -1,7 +1,7 @@
 // All that a search needs to know about each item. Items of one kind that are in the same classes
 // share a record, which keeps most of the lookups in the processor's cache.
 
-import ./kinds { Kind, Kinds, mark_count, max_kinds, rare_mark }
+import ./kinds { Kind, Kinds, mark_count, rare_mark }
 import ./lists { Lists, has_sorted, is_rising }
 import ./numbering { Id, Numbering, nothing }
 

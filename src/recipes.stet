@@ -3,9 +3,7 @@
 import ./grid { Cell, Item, in_reading_order, same_shape }
 import ./ingredients { Ingredient }
 import ./rules { Place, allows, asks_for, wanted_at }
-import ./proofs/ways {
-  any_corner_will_do, layout_can_move, layout_can_turn, lays_out, place_of, posed,
-}
+import ./proofs/ways { layout_can_move, layout_can_turn, lays_out, place_of, posed }
 
 pub type Pattern =
   // Rows from top to bottom, in which none is a cell that has to stay empty. The pattern's

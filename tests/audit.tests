@@ -1,4 +1,4 @@
-import crafting { Audit, Book, Cell, Class, Classes, Ingredient, Item, Pattern, Recipe }
+import crafting { Audit, Book, Cell, Class, Classes, Item, Pattern, Recipe }
 import ./pictures { classes, grid, rows, shapeless, taken }
 
 const gem = Class('E')

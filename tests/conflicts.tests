@@ -1,4 +1,4 @@
-import crafting { Book, Conflict, Grid, Item, Pattern, Recipe }
+import crafting { Grid, Pattern }
 import random
 import ./judge { Judge }
 import ./pictures { book_of, classes, grid, rows, shapeless }

@@ -1,4 +1,4 @@
-import crafting { Cell, Change, Grid, Hint, Item, Pattern }
+import crafting { Change, Grid, Pattern }
 import random
 import ./judge { Judge }
 import ./pictures { book_of, grid, ingredient, rows, shapeless }

@@ -1,6 +1,6 @@
 // Books of the size that the spec speaks of, whose groups span several blocks of the index.
 
-import crafting { Book, Class, Classes, Grid, Ingredient, Item, Match, Pattern, Recipe }
+import crafting { Book, Class, Classes, Grid, Ingredient, Item, Pattern, Recipe }
 import random
 import ../bench/game { Game, replay }
 import ../bench/modpack { Modpack }

@@ -1,6 +1,6 @@
 // Audits of books that are large, or have large classes, in which nothing may be undecided.
 
-import crafting { Book, Class, Classes, Grid, Ingredient, Item, Pattern, Recipe, Takers, Verdict }
+import crafting { Book, Classes, Ingredient, Item, Pattern, Recipe, Takers, Verdict }
 import random
 import ../bench/game { Game, replay }
 import ./plain { all_turns }

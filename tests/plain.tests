@@ -1,6 +1,6 @@
 // A slow and obvious matcher, written from the spec. It shares only the package's data types.
 
-import crafting { Cell, Class, Grid, Hint, Ingredient, Item, Match, Pattern, Recipe }
+import crafting { Cell, Class, Grid, Hint, Ingredient, Item, Match, Recipe }
 
 pub data Model { recipes: List<Recipe>, classes: Map<Class, List<Item>> }
 

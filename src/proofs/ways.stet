@@ -5,7 +5,7 @@ import ../grid { Cell, Grid, Item, in_reading_order, same_shape }
 import ../ingredients { Classes, Ingredient }
 import ../recipes { Pattern, Pose, upright }
 import ../rules {
-  Place, accepts, allows, gives_by, gives_each, held_at, lies_at, lies_on, wanted_at, will_do,
+  Place, accepts, allows, gives_by, gives_each, held_at, lies_at, lies_on, wanted_at,
 }
 
 // A shapeless way's cells mean nothing.
