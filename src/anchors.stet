@@ -18,14 +18,14 @@ const lanes = 4
 // A class has a list for each size of pattern up to this, and the last has the larger ones too.
 const size_count = frame_size + 1
 
-// From its lowest bit, an entry has a *tag*, which is the low bits of its shape's number, the marks
-// of three of the pattern's other ingredients, a flag for each of those and for the anchor that
-// says whether it's needed twice, and the PatternId.
-const tag_bits = 10
-const tag_mask: u64 = (1 << tag_bits) - 1
+// From its lowest bit, an entry has a *stamp*, which is the low bits of its shape's number, the
+// marks of three of the pattern's other ingredients, a flag for each of those and for the anchor
+// that says whether it's needed twice, and the PatternId.
+const stamp_bits = 10
+const stamp_mask: u64 = (1 << stamp_bits) - 1
 const mark_bits = 6
 const marks_per_entry = 3
-const first_flag = tag_bits + marks_per_entry * mark_bits
+const first_flag = stamp_bits + marks_per_entry * mark_bits
 
 // No item has this mark.
 const missing_mark: u8 = mark_count
@@ -42,19 +42,21 @@ pub fn Tally.add(edit self, marks: u64) {
   @once |= marks
 }
 
-fn tag_of(shape: Shape) -> u64 { u64(shape) & tag_mask }
+fn stamp_of(shape: Shape) -> u64 { u64(shape) & stamp_mask }
 
 // A rough set of shapes. `summary` has all of the words in one.
-pub type Tags { summary: u64 = 0, words: [u64; (1 << tag_bits) / 64] }
+pub type ShapeFilter { summary: u64 = 0, words: [u64; (1 << stamp_bits) / 64] }
 
-pub fn Tags.new() -> Tags { Tags { words: [0; (1 << tag_bits) / 64] } }
+pub fn ShapeFilter.new() -> ShapeFilter { ShapeFilter { words: [0; (1 << stamp_bits) / 64] } }
 
-pub fn Tags.add(edit self, shape: Shape) {
+pub fn ShapeFilter.add(edit self, shape: Shape) {
   @summary |= u64(1) << (shape % 64)
-  @words[Int(tag_of(shape) / 64)] |= u64(1) << (shape % 64)
+  @words[Int(stamp_of(shape) / 64)] |= u64(1) << (shape % 64)
 }
 
-fn Tags.has(self, tag: u64) -> Bool { ((@words[Int(tag / 64)] >> Int(tag % 64)) & 1) == 1 }
+fn ShapeFilter.has(self, stamp: u64) -> Bool {
+  ((@words[Int(stamp / 64)] >> Int(stamp % 64)) & 1) == 1
+}
 
 // The last list is padding, so that a search can read past the end of any other.
 pub type Anchors {
@@ -89,7 +91,7 @@ spec fn is_entry(entry: u64, pattern: PatternId, patterns: Patterns, kinds: Kind
   opaque
 
   pattern_in(entry) == pattern
-    and (entry & tag_mask) == tag_of(patterns.shape_of(pattern))
+    and (entry & stamp_mask) == stamp_of(patterns.shape_of(pattern))
     and every field in 0..marks_per_entry {
       has_mark(kinds, patterns.slots_of(pattern), mark_in(entry, field))
     }
@@ -117,7 +119,7 @@ pub type Clues { shaped: u32 = 0, shapeless: u32 = 0 }
 // These have a clue of the pattern's.
 spec fn Clues.tell_of(self, pattern: PatternId, patterns: Patterns, kinds: Kinds) -> Bool {
   (shape, slots) = (patterns.shape_of(pattern), patterns.slots_of(pattern))
-  if not patterns.shapes.is_free(shape) { return has_bit(@shaped, shape % 32) }
+  if not patterns.shapes.has_shapeless(shape) { return has_bit(@shaped, shape % 32) }
   any id in slots {
     has_bit(@shapeless, clue_number(kinds.mark_of(id), slots.size))
   }
@@ -126,7 +128,7 @@ spec fn Clues.tell_of(self, pattern: PatternId, patterns: Patterns, kinds: Kinds
 // These have all the clues that the pattern could have.
 pub spec fn Clues.allow(self, pattern: PatternId, patterns: Patterns, kinds: Kinds) -> Bool {
   (shape, slots) = (patterns.shape_of(pattern), patterns.slots_of(pattern))
-  if not patterns.shapes.is_free(shape) { return has_bit(@shaped, shape % 32) }
+  if not patterns.shapes.has_shapeless(shape) { return has_bit(@shaped, shape % 32) }
   every id in slots {
     has_bit(@shapeless, clue_number(kinds.mark_of(id), slots.size))
   }
@@ -173,7 +175,7 @@ inline fn turned(word: u32, count: Int) -> u32 {
 fn Clues.add(edit self, entry: u64, shapes: Shapes, shape: Shape) {
   claim every bit in 0..32 { not has_bit(old @shaped, bit) or has_bit(@shaped, bit) }
   claim every bit in 0..32 { not has_bit(old @shapeless, bit) or has_bit(@shapeless, bit) }
-  claim if shapes.is_free(shape) {
+  claim if shapes.has_shapeless(shape) {
     has_bit(@shapeless, clue_number(mark_in(entry, 0), shapes.cells_of(shape).size))
   } else {
     has_bit(@shaped, shape % 32)
@@ -200,28 +202,34 @@ pub fn Anchors.new(patterns: Patterns, kinds: Kinds) -> Anchors {
 
   first_item = patterns.numbering.first_item
   list_count = list_for(first_item, u32(patterns.numbering.count()), 1)
-  var draft = Draft { heads: List.filled(list_count + 1, Head { start: 0 }) }
+  var builder = Builder { heads: List.filled(list_count + 1, Head { start: 0 }) }
   var pattern: PatternId = 0, chosen = List<Id>()
   while pattern < patterns.end() {
     invariant every done: PatternId {
-      if done < pattern and patterns.has(done) { draft.cover(done, patterns, kinds) }
+      if done < pattern and patterns.has(done) { builder.cover(done, patterns, kinds) }
     }
 
     shape = patterns.shape(pattern)
     slots = patterns.slots(pattern, patterns.shapes.size(shape))
-    draft.add(patterns, kinds, pattern, shape, slots, edit chosen)
+    builder.add(patterns, kinds, pattern, shape, slots, edit chosen)
     pattern = patterns.records.after(pattern, slots.size)
   }
 
-  draft.entries.grow_by(lanes, (u32(2 * list_count), 0))
-  draft.finish(patterns, kinds, list_count)
+  builder.entries.grow_by(lanes, (u32(2 * list_count), 0))
+  builder.finish(patterns, kinds, list_count)
 }
 
 // The lists while they're being filled. Each list is in two parts, and each entry has its part's
 // number.
-type Draft { heads: List<Head>, entries: List<(u32, u64)> = [] }
+type Builder { heads: List<Head>, entries: List<(u32, u64)> = [] }
 
-spec fn Draft.has(self, pattern: PatternId, anchor: Id, patterns: Patterns, kinds: Kinds) -> Bool {
+spec fn Builder.has(
+  self,
+  pattern: PatternId,
+  anchor: Id,
+  patterns: Patterns,
+  kinds: Kinds,
+) -> Bool {
   list = list_number(patterns.numbering.first_item, anchor, patterns.slots_of(pattern).size)
   @heads.get(list) is some(head)
     and head.clues.tell_of(pattern, patterns, kinds)
@@ -230,14 +238,14 @@ spec fn Draft.has(self, pattern: PatternId, anchor: Id, patterns: Patterns, kind
     }
 }
 
-spec fn Draft.cover(self, pattern: PatternId, patterns: Patterns, kinds: Kinds) -> Bool {
+spec fn Builder.cover(self, pattern: PatternId, patterns: Patterns, kinds: Kinds) -> Bool {
   slots = patterns.slots_of(pattern)
   (any id in slots { kinds.is_blind(id) and @has(pattern, id, patterns, kinds) })
     or every id in slots { not kinds.is_rare(id) or @has(pattern, id, patterns, kinds) }
 }
 
 // `chosen` is scratch space.
-inline fn Draft.add(
+inline fn Builder.add(
   edit self,
   patterns: Patterns,
   kinds: Kinds,
@@ -271,7 +279,7 @@ inline fn Draft.add(
   }
 }
 
-inline fn Draft.push(
+inline fn Builder.push(
   edit self,
   patterns: Patterns,
   kinds: Kinds,
@@ -297,7 +305,7 @@ inline fn Draft.push(
   }
 }
 
-fn Draft.finish(take self, patterns: Patterns, kinds: Kinds, list_count: Size) -> Anchors {
+fn Builder.finish(take self, patterns: Patterns, kinds: Kinds, list_count: Size) -> Anchors {
   proved require kinds.are_marked() and @has_true_entries(patterns)
 
   claim identical(result.patterns, patterns) and identical(result.kinds, kinds)
@@ -307,13 +315,13 @@ fn Draft.finish(take self, patterns: Patterns, kinds: Kinds, list_count: Size) -
     }
   }
 
-  spec drafted = self
-  Draft { heads: unplaced, entries } = take self
+  spec built = self
+  Builder { heads: unplaced, entries } = take self
   lists = Lists<u64>.grouped(2 * list_count + 1, entries)
   var heads = take unplaced
   for list, edit head in heads {
-    invariant heads.size == drafted.heads.size and every at, other in heads {
-      other.clues == drafted.heads[at].clues
+    invariant heads.size == built.heads.size and every at, other in heads {
+      other.clues == built.heads[at].clues
         and (at >= list
           or (lists.starts.get(2 * at) == other.start
             and lists.starts.get(2 * at + 1) == other.hints_start))
@@ -355,7 +363,7 @@ inline fn bit_for(mark: Int) -> u64 {
 
 // Common marks rule out the most, and they're the highest. The anchor's own mark fills any gap.
 fn entry_for(pattern: PatternId, shape: Shape, needs: Tally, anchor: Id) -> u64 {
-  claim pattern_in(result) == pattern and (result & tag_mask) == tag_of(shape)
+  claim pattern_in(result) == pattern and (result & stamp_mask) == stamp_of(shape)
   claim every field in 0..marks_per_entry {
     mark_in(result, field) == rare_mark(anchor) or has_bit(needs.once, mark_in(result, field))
   }
@@ -386,20 +394,20 @@ inline fn packed(
 ) -> u64 {
   proved require marks[0] < 64 and marks[1] < 64 and marks[2] < 64 and flags < 16
 
-  claim pattern_in(result) == pattern and (result & tag_mask) == tag_of(shape)
+  claim pattern_in(result) == pattern and (result & stamp_mask) == stamp_of(shape)
   claim mark_in(result, 0) == marks[0]
     and mark_in(result, 1) == marks[1]
     and mark_in(result, 2) == marks[2]
 
   fields = u64(marks[0]) | (u64(marks[1]) << mark_bits) | (u64(marks[2]) << (2 * mark_bits))
-  (u64(pattern) << 32) | (flags << first_flag) | (fields << tag_bits) | tag_of(shape)
+  (u64(pattern) << 32) | (flags << first_flag) | (fields << stamp_bits) | stamp_of(shape)
 }
 
 // Returns a word whose lowest bit says whether one of the entry's marks is in the set.
 inline fn test_mark(marks: u64, entry: u64, field: Int) -> u64 { marks >> mark_in(entry, field) }
 
 inline fn mark_in(entry: u64, field: Int) -> Int {
-  Int((entry >> (tag_bits + field * mark_bits)) & ((1 << mark_bits) - 1))
+  Int((entry >> (stamp_bits + field * mark_bits)) & ((1 << mark_bits) - 1))
 }
 
 // A pattern with two slots that the bitsets are blind to is anchored to the rarest two, since a
@@ -593,12 +601,13 @@ inline fn may_take(entry: u64, items: Tally, shapes: (Shape, Shape)) -> Bool {
     == (has_bit(items.once, mark_in(entry, 0))
       and has_bit(items.once, mark_in(entry, 1))
       and has_bit(items.once, mark_in(entry, 2))
-      and ((entry & tag_mask) == tag_of(shapes.0) or (entry & tag_mask) == tag_of(shapes.1)))
+      and ((entry & stamp_mask) == stamp_of(shapes.0)
+        or (entry & stamp_mask) == stamp_of(shapes.1)))
 
   once = items.once
   has_all = test_mark(once, entry, 0) & test_mark(once, entry, 1) & test_mark(once, entry, 2)
-  tag = entry & tag_mask
-  ((has_all & 1) == 1) & ((tag == tag_of(shapes.0)) | (tag == tag_of(shapes.1)))
+  stamp = entry & stamp_mask
+  ((has_all & 1) == 1) & ((stamp == stamp_of(shapes.0)) | (stamp == stamp_of(shapes.1)))
 }
 
 // Returns how many of an anchor's entries a search for hints has to read.
@@ -618,7 +627,7 @@ pub inline fn Anchors.each_near(
   anchor: Id,
   item_count: Int,
   items: Tally,
-  shapes: Tags,
+  shapes: ShapeFilter,
   visit: fn(PatternId),
 ) {
   (absent, single, summary) = (~items.once, ~items.twice, shapes.summary)
@@ -634,7 +643,7 @@ pub inline fn Anchors.each_near(
       (lacking / 2 == 0) & (((summary >> Int(entry % 64)) & 1) == 1)
     },
     entry => {
-      if shapes.has(entry & tag_mask) { visit(pattern_in(entry)) }
+      if shapes.has(entry & stamp_mask) { visit(pattern_in(entry)) }
     },
   )
 }

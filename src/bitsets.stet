@@ -122,7 +122,7 @@ spec fn is_added(
 ) -> Bool {
   slots = patterns.slots_of(pattern)
   slots.count(id => kinds.takes(id, kinds.plain)) <= group.plain_room and every row: u32 {
-    if is_in_row(kinds, slots, patterns.shapes.is_free(patterns.shape_of(pattern)), row) {
+    if is_in_row(kinds, slots, patterns.shapes.has_shapeless(patterns.shape_of(pattern)), row) {
       has_member(bytes, group.start, group.stride, row, at)
     }
   }
@@ -400,7 +400,7 @@ pub inline fn Bitsets.search<lanes>(
   rows: ProofOnly<List<Int>> = unlisted(),
 ) {
   spec is_exact = misses == 0
-    and is_shapeless == @patterns.shapes.is_free(old cursor.shape)
+    and is_shapeless == @patterns.shapes.has_shapeless(old cursor.shape)
     and are_rows(rows, row_count, row_at)
 
   claim cursor.shape == old cursor.shape

@@ -11,7 +11,7 @@ pub fn Board.holds(self, grid: Grid) -> Bool { grid.width <= @width and grid.hei
 // There are more items than cells, or two of a shape's cells are too far apart.
 pub spec fn Board.is_too_small(self, shapes: Shapes, shape: Shape) -> Bool {
   cells = shapes.cells_of(shape)
-  if shapes.is_free(shape) { return cells.size > @width * @height }
+  if shapes.has_shapeless(shape) { return cells.size > @width * @height }
   any a in cells {
     any b in cells { a.x - b.x >= @width or a.y - b.y >= @height }
   }

@@ -55,7 +55,7 @@ test "a book with several blocks of one shape" {
   check_answers(world, book, any_grids(edit rng, world, 20))
 }
 
-test "a book with more shapes than there are tags" {
+test "a book with more shapes than there are stamps" {
   set_time_limit(120s)
   var rng = random.new(each(0..book_count))
   world = odd.many_shapes_world(edit rng)
@@ -64,8 +64,8 @@ test "a book with more shapes than there are tags" {
   check_answers(world, book, any_grids(edit rng, world, 60))
 }
 
-// Recipes n and n + 1,024 have the same two rare items and the same tag, in different shapes.
-test "a shape isn't mistaken for another that has the same tag" {
+// Recipes n and n + 1,024 have the same two rare items and the same stamp, in different shapes.
+test "a shape isn't mistaken for another that has the same stamp" {
   set_time_limit(120s)
   pictures = List.filled_by(1100, n => {
     var rows = List.filled(2 + n / 40, List<Item?>())

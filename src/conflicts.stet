@@ -41,25 +41,25 @@ pub spec fn is_real(conflict: Conflict, patterns: Patterns) -> Bool {
 }
 
 // A conflict that has no example yet, which is a fifth of the size. `rival` is the pattern that was
-// in the block, and `probe` the one that was looked up there.
-type Meeting { winner: u32, loser: u32, probe: PatternId, rival: PatternId }
+// in the block, and `challenger` the one that was looked up there.
+type Meeting { winner: u32, loser: u32, challenger: PatternId, rival: PatternId }
 
 // The two patterns have the same shape, or else the same size and the rival is shapeless.
 spec fn Meeting.is_in(self, patterns: Patterns) -> Bool {
   opaque
 
-  (shape, rival_shape) = (patterns.shape_of(@probe), patterns.shape_of(@rival))
-  patterns.has(@probe)
+  (shape, rival_shape) = (patterns.shape_of(@challenger), patterns.shape_of(@rival))
+  patterns.has(@challenger)
     and patterns.has(@rival)
     and can_meet(patterns, shape, rival_shape)
-    and @winner == patterns.recipe_of(min(@probe, @rival))
-    and @loser == patterns.recipe_of(max(@probe, @rival))
+    and @winner == patterns.recipe_of(min(@challenger, @rival))
+    and @loser == patterns.recipe_of(max(@challenger, @rival))
 }
 
 spec fn can_meet(patterns: Patterns, shape: Shape, rival: Shape) -> Bool {
   shapes = patterns.shapes
   shape == rival
-    or (shapes.is_free(rival) and shapes.cells_of(shape).size == shapes.cells_of(rival).size)
+    or (shapes.has_shapeless(rival) and shapes.cells_of(shape).size == shapes.cells_of(rival).size)
 }
 
 // Returns every conflict once, in order. A large book's work is shared out among the cores.
@@ -99,12 +99,12 @@ fn all_meetings(patterns: Patterns, overlaps: Overlaps) -> List<Meeting> {
 
   claim every meeting in result { meeting.is_in(patterns) }
 
-  var meetings = Search.new(patterns, overlaps).run_in_batches().flatten()
+  var meetings = Survey.new(patterns, overlaps).run_in_batches().flatten()
   meetings.sort_by_int(meeting => (Int(meeting.winner) << 32) | meeting.loser)
   meetings
 }
 
-fn Search.run_in_batches(self) -> List<List<Meeting>> {
+fn Survey.run_in_batches(self) -> List<List<Meeting>> {
   claim every batch in result {
     every meeting in batch { meeting.is_in(@patterns) }
   }
@@ -114,7 +114,7 @@ fn Search.run_in_batches(self) -> List<List<Meeting>> {
   parallel.filled_by(batch_count, batch => @run_batch(blocks, batch, batch_count))
 }
 
-fn Search.run_batch(self, blocks: [Block], batch: Int, batch_count: Int) -> List<Meeting> {
+fn Survey.run_batch(self, blocks: [Block], batch: Int, batch_count: Int) -> List<Meeting> {
   claim every meeting in result { meeting.is_in(@patterns) }
 
   var tables = @new_tables(), found = List<Meeting>()
@@ -134,10 +134,10 @@ fn Search.run_batch(self, blocks: [Block], batch: Int, batch_count: Int) -> List
 // Visits every conflict once, and stops if `visit` fails.
 pub fn each_conflict<E>(patterns: Patterns, visit: fn(Conflict) fails E) fails E {
   overlaps = Overlaps.new(patterns.numbering)
-  search = Search.new(patterns, overlaps)
-  var tables = search.new_tables(), items = List<Item>()
-  for block in search.blocks() {
-    search.run(
+  survey = Survey.new(patterns, overlaps)
+  var tables = survey.new_tables(), items = List<Item>()
+  for block in survey.blocks() {
+    survey.run(
       block,
       edit tables,
       meeting => report(patterns, with_example(patterns, overlaps, meeting, edit items), visit),
@@ -164,10 +164,10 @@ fn with_example(
 
   claim is_real(result, patterns)
 
-  shape = patterns.shape(meeting.probe)
+  shape = patterns.shape(meeting.challenger)
   size = patterns.shapes.size(shape)
-  (slots, others) = (patterns.slots(meeting.probe, size), patterns.slots(meeting.rival, size))
-  proof slots_are_listed(patterns, meeting.probe)
+  (slots, others) = (patterns.slots(meeting.challenger, size), patterns.slots(meeting.rival, size))
+  proof slots_are_listed(patterns, meeting.challenger)
   proof slots_are_listed(patterns, meeting.rival)
   if patterns.shapes.is_shapeless(patterns.shape(meeting.rival)) {
     pair_off(overlaps, slots, others, edit items)
@@ -180,12 +180,12 @@ fn with_example(
   proof {
     ids = items.map(item => patterns.numbering.id_of(item))
     one_order_is_enough(patterns.numbering, slots, ids, range_list(0, size))
-    match_is_accepted(patterns, meeting.probe, shape, grid, cells, items, ids)
+    match_is_accepted(patterns, meeting.challenger, shape, grid, cells, items, ids)
     match_is_accepted(patterns, meeting.rival, shape, grid, cells, items, ids)
     lower_is_no_worse(
       patterns,
-      min(meeting.probe, meeting.rival),
-      max(meeting.probe, meeting.rival),
+      min(meeting.challenger, meeting.rival),
+      max(meeting.challenger, meeting.rival),
     )
   }
 
@@ -269,7 +269,8 @@ fn common_item(overlaps: Overlaps, a: Id, b: Id) -> Item {
   item
 }
 
-type Search {
+// All of a book's patterns, grouped so that those which might conflict are together.
+type Survey {
   patterns: read Patterns,
   overlaps: read Overlaps,
   by_shape: Lists<Member>,
@@ -299,11 +300,11 @@ type Member { pattern: PatternId, first: PatternId, last: PatternId }
 type Block { shape: Shape, start: Size, end: Size }
 
 // A pattern, and the members of a block that it may still conflict with.
-type Probe { member: Member, rivals: Bits }
+type Challenger { member: Member, rivals: Bits }
 
 type Bits = [u64; block_words]
 
-fn Search.new(patterns: Patterns, overlaps: Overlaps) -> Search {
+fn Survey.new(patterns: Patterns, overlaps: Overlaps) -> Survey {
   claim identical(result.patterns, patterns)
 
   var members = List<(Shape, Member)>(), sized = List<(Shape, PatternId)>()
@@ -332,7 +333,7 @@ fn Search.new(patterns: Patterns, overlaps: Overlaps) -> Search {
     every pattern in by_size.list(shape) { has_size_of(patterns, pattern, shape) }
   }
 
-  Search { patterns, overlaps, by_shape, by_size }
+  Survey { patterns, overlaps, by_shape, by_size }
 }
 
 inline fn last_of_recipe(patterns: Patterns, first: PatternId, size: Size) -> PatternId {
@@ -346,14 +347,14 @@ inline fn last_of_recipe(patterns: Patterns, first: PatternId, size: Size) -> Pa
 
 type Tables { shaped: Columns<block_words>, shapeless: Columns<shapeless_words> }
 
-fn Search.new_tables(self) -> Tables {
+fn Survey.new_tables(self) -> Tables {
   Tables {
     shaped: Columns<block_words>.new(@overlaps),
     shapeless: Columns<shapeless_words>.new(@overlaps),
   }
 }
 
-fn Search.blocks(self) -> List<Block> {
+fn Survey.blocks(self) -> List<Block> {
   var blocks = List<Block>()
   for shape in 0..@by_shape.count() {
     count = @by_shape.at(shape).size
@@ -365,33 +366,33 @@ fn Search.blocks(self) -> List<Block> {
   blocks
 }
 
-fn Search.run<E>(self, block: Block, edit tables: Tables, visit: fn(Meeting) fails E) fails E {
+fn Survey.run<E>(self, block: Block, edit tables: Tables, visit: fn(Meeting) fails E) fails E {
   members = @by_shape.at(block.shape)[block.start..block.end]
   size = @patterns.shapes.size(block.shape)
   is_shapeless = @patterns.shapes.is_shapeless(block.shape)
-  probes = if is_shapeless {
+  challengers = if is_shapeless {
     @sift_shapeless(block, edit tables.shapeless)
   } else {
     @sift_shaped(block, edit tables.shaped)
   }
 
-  for probe in probes {
-    pattern = probe.member.pattern
+  for challenger in challengers {
+    pattern = challenger.member.pattern
     slots = @patterns.slots(pattern, size)
-    for word, bits in probe.rivals {
+    for word, bits in challenger.rivals {
       for bit in ones(bits) {
         rival = members[64 * word + bit]
         is_conflict = if is_shapeless {
           pair_slots(@overlaps, slots, @patterns.slots(rival.pattern, size)) is not none
         } else {
-          @is_first_meeting(probe.member, rival, size)
+          @is_first_meeting(challenger.member, rival, size)
         }
 
         if not is_conflict { continue }
         visit(Meeting {
           winner: u32(@patterns.made_by(min(pattern, rival.pattern)).recipe),
           loser: u32(@patterns.made_by(max(pattern, rival.pattern)).recipe),
-          probe: pattern,
+          challenger: pattern,
           rival: rival.pattern,
         })
       }
@@ -401,7 +402,7 @@ fn Search.run<E>(self, block: Block, edit tables: Tables, visit: fn(Meeting) fai
 
 // Other poses can lead to the same two recipes again, so only their first meeting counts. A
 // recipe's meeting with itself never does.
-fn Search.is_first_meeting(self, a: Member, b: Member, size: Size) -> Bool {
+fn Survey.is_first_meeting(self, a: Member, b: Member, size: Size) -> Bool {
   if a.first == b.first { return false }
   if a.first == a.last and b.first == b.last { return true }
   shape = @patterns.shape(a.pattern)
@@ -416,7 +417,7 @@ fn Search.is_first_meeting(self, a: Member, b: Member, size: Size) -> Bool {
 }
 
 // Returns whether any pattern of the member's recipe passes the test.
-inline fn Search.any_way(self, member: Member, size: Size, test: fn(PatternId) -> Bool) -> Bool {
+inline fn Survey.any_way(self, member: Member, size: Size, test: fn(PatternId) -> Bool) -> Bool {
   var way = member.first
   while not test(way) {
     if way == member.last { return false }
@@ -426,7 +427,7 @@ inline fn Search.any_way(self, member: Member, size: Size, test: fn(PatternId) -
   true
 }
 
-inline fn Search.meet_in_place(self, a: PatternId, b: PatternId, size: Size) -> Bool {
+inline fn Survey.meet_in_place(self, a: PatternId, b: PatternId, size: Size) -> Bool {
   others = @patterns.slots(b, size)
   for slot, id in @patterns.slots(a, size) {
     if not @overlaps.meet(id, others[slot]) { return false }
@@ -436,14 +437,20 @@ inline fn Search.meet_in_place(self, a: PatternId, b: PatternId, size: Size) -> 
 }
 
 // Returns the patterns of a block's shape, each with those after it that overlap it in every slot.
-simd fn Search.sift_shaped(self, block: Block, edit columns: Columns<block_words>) -> List<Probe> {
-  claim every probe in result { has_shape(@patterns, probe.member.pattern, block.shape) }
+simd fn Survey.sift_shaped(
+  self,
+  block: Block,
+  edit columns: Columns<block_words>,
+) -> List<Challenger> {
+  claim every challenger in result { has_shape(@patterns, challenger.member.pattern, block.shape) }
 
   members = @by_shape.at(block.shape)[..block.end]
   size = @patterns.shapes.size(block.shape)
-  var probes = List<Probe>(), wanted = all_from(0)
+  var challengers = List<Challenger>(), wanted = all_from(0)
   for slot in 0..size {
-    invariant every probe in probes { has_shape(@patterns, probe.member.pattern, block.shape) }
+    invariant every challenger in challengers {
+      has_shape(@patterns, challenger.member.pattern, block.shape)
+    }
 
     columns.clear()
     for at, member in members[block.start..] {
@@ -455,9 +462,9 @@ simd fn Search.sift_shaped(self, block: Block, edit columns: Columns<block_words
     columns.spread(@overlaps)
     wanted = [0; block_words]
     var kept = 0
-    for at in 0..(if slot == 0 { block.end - 1 } else { probes.size }) {
-      member = if slot == 0 { members[at] } else { probes[at].member }
-      before = if slot == 0 { all_from(at + 1 - block.start) } else { probes[at].rivals }
+    for at in 0..(if slot == 0 { block.end - 1 } else { challengers.size }) {
+      member = if slot == 0 { members[at] } else { challengers[at].member }
+      before = if slot == 0 { all_from(at + 1 - block.start) } else { challengers[at].rivals }
       var rivals = columns.overlapping(@overlaps, @patterns.slots(member.pattern, size)[slot])
       for k in 0..block_words {
         rivals[k] &= before[k]
@@ -465,25 +472,27 @@ simd fn Search.sift_shaped(self, block: Block, edit columns: Columns<block_words
       }
 
       if is_empty(rivals) { continue }
-      probe = Probe { member, rivals }
-      if slot == 0 { probes.push(probe) } else { probes[kept] = probe }
+      challenger = Challenger { member, rivals }
+      if slot == 0 { challengers.push(challenger) } else { challengers[kept] = challenger }
       kept += 1
     }
 
-    probes.truncate(kept)
+    challengers.truncate(kept)
     if kept == 0 { break }
   }
 
-  probes
+  challengers
 }
 
 // Returns the patterns of a shapeless block's size, each with the members that it might pair with.
-simd fn Search.sift_shapeless(
+simd fn Survey.sift_shapeless(
   self,
   block: Block,
   edit columns: Columns<shapeless_words>,
-) -> List<Probe> {
-  claim every probe in result { has_size_of(@patterns, probe.member.pattern, block.shape) }
+) -> List<Challenger> {
+  claim every challenger in result {
+    has_size_of(@patterns, challenger.member.pattern, block.shape)
+  }
 
   size = @patterns.shapes.size(block.shape)
   columns.clear()
@@ -497,10 +506,12 @@ simd fn Search.sift_shapeless(
   }
 
   columns.spread(@overlaps)
-  var probes = List<Probe>(), shapeless_count = 0
+  var challengers = List<Challenger>(), shapeless_count = 0
   sized = @by_size.at(block.shape)
   for at, pattern in sized {
-    invariant every probe in probes { has_size_of(@patterns, probe.member.pattern, block.shape) }
+    invariant every challenger in challengers {
+      has_size_of(@patterns, challenger.member.pattern, block.shape)
+    }
 
     @patterns.prefetch(sized.get(at + 8) else pattern)
     is_shapeless = @patterns.shape(pattern) == block.shape
@@ -508,7 +519,8 @@ simd fn Search.sift_shapeless(
     first = Int(is_shapeless) * shapeless_count
     if first >= block.end { continue }
 
-    // Each of the probe's ingredients has to overlap one of a rival's, and the other way around.
+    // Each of the challenger's ingredients has to overlap one of a rival's, and the other way
+    // around.
     var rivals = all_from(first - block.start), overlapped = [u64(0); shapeless_words]
     for id in @patterns.slots(pattern, size) {
       found = columns.overlapping(@overlaps, id)
@@ -521,11 +533,14 @@ simd fn Search.sift_shapeless(
     }
 
     if not is_empty(rivals) {
-      probes.push(Probe { member: Member { pattern, first: pattern, last: pattern }, rivals })
+      challengers.push(Challenger {
+        member: Member { pattern, first: pattern, last: pattern },
+        rivals,
+      })
     }
   }
 
-  probes
+  challengers
 }
 
 inline fn all_from(first: Int) -> Bits {

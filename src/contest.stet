@@ -18,9 +18,9 @@ pub type Contest {
   pub readonly rivals: List<PatternId>,
   by_shape: Map<Shape, List<PatternId>>,
   // Where to put the items. If the pattern is shapeless, no shaped rival has these cells, unless
-  // it's crowded: then they have every shape on the board.
+  // the rivals use every shape that fits the board.
   cells: List<Cell>,
-  is_crowded: Bool,
+  is_every_shape_used: Bool,
 }
 
 pub fn Contest.new(
@@ -32,14 +32,14 @@ pub fn Contest.new(
 ) -> Contest {
   (shape, shapes) = (index.patterns.shape(own), index.patterns.shapes)
   by_shape = rivals.group_by(rival => index.patterns.shape(rival))
-  var cells = copy shapes.cells(shape), is_crowded = false
+  var cells = copy shapes.cells(shape), is_every_shape_used = false
   if shapes.is_shapeless(shape) {
-    free = board.find_shape(cells.size, found => not by_shape.has(shapes.find(found)))
-    is_crowded = free is none
-    cells = free else board.find_shape(cells.size, _ => true) else panic("the pattern fits")
+    unused = board.find_shape(cells.size, found => not by_shape.has(shapes.find(found)))
+    is_every_shape_used = unused is none
+    cells = unused else board.find_shape(cells.size, _ => true) else panic("the pattern fits")
   }
 
-  Contest { index, stock, own, rivals, by_shape, cells, is_crowded }
+  Contest { index, stock, own, rivals, by_shape, cells, is_every_shape_used }
 }
 
 // Returns the steps that it takes to compare the pattern and each of its rivals with a region.
@@ -73,7 +73,9 @@ pub fn Contest.grid_won_by(self, winner: PatternId, edit effort: Effort) -> Grid
     match @goal(winner, shape).search(unordered, edit effort) {
       :won(grid) => return grid
       :lost => return none
-      :outranked => if shape is none and not @is_crowded { panic("no rival has a free shape") }
+      :outranked => if shape is none and not @is_every_shape_used {
+        panic("no rival has an unused shape")
+      }
     }
   }
 

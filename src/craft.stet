@@ -59,7 +59,7 @@ inline fn best_in_frame(index: Index, frame: Frame, shape: Shape) -> PatternId? 
   if not index.arrange_frame(frame, edit tray) { return none }
   placed = tray.placed()
   prove ids_of(placed.items) == ids_for(index, frame.item_list())
-  Search.new(index, placed, shape).best()
+  Lookup.new(index, placed, shape).best()
 }
 
 simd fn best_on_any_grid(index: Index, grid: Grid) -> PatternId {
@@ -82,7 +82,7 @@ pub fn pattern_accepts(index: Index, pattern: PatternId, grid: Grid) -> Bool {
   shape = index.patterns.shapes.find(cells)
   crate = index.arrange(items)
   placed = crate.placed()
-  is_accepted = Search.new(index, placed, shape).fits(pattern)
+  is_accepted = Lookup.new(index, placed, shape).fits(pattern)
   proof if is_accepted and index.patterns.has(pattern) {
     match_is_accepted(index.patterns, pattern, shape, grid, cells, items, ids_of(placed.items))
   }
@@ -102,7 +102,7 @@ inline fn best_of_any(index: Index, items: [Item], shape: Shape) -> PatternId {
   crate = index.arrange(items)
   placed = crate.placed()
   prove ids_of(placed.items) == ids_for(index, items)
-  Search.new(index, placed, shape).best()
+  Lookup.new(index, placed, shape).best()
 }
 
 spec fn has_size(index: Index, shape: Shape, size: Int) -> Bool {
@@ -110,18 +110,19 @@ spec fn has_size(index: Index, shape: Shape, size: Int) -> Bool {
   shape == no_shape or (shapes.is_shaped(shape) and shapes.cells_of(shape).size == size)
 }
 
-// `shape` is the grid's own, and `shapeless` is that of the shapeless patterns of its size.
-type Search { index: read Index, placed: read Arrangement, shape: Shape, shapeless: Shape }
+// One grid's lookup. `shape` is the grid's own, and `shapeless` is that of the shapeless patterns
+// of its size.
+type Lookup { index: read Index, placed: read Arrangement, shape: Shape, shapeless: Shape }
   claim @index.has_arranged(@placed) and has_size(@index, @shape, @placed.items.size)
   claim @shapeless == @index.patterns.shapes.shapeless(@placed.items.size)
 
-inline fn Search.new(index: Index, placed: Arrangement, shape: Shape) -> Search {
+inline fn Lookup.new(index: Index, placed: Arrangement, shape: Shape) -> Lookup {
   proved require index.has_arranged(placed) and has_size(index, shape, placed.items.size)
 
-  Search { index, placed, shape, shapeless: index.patterns.shapes.shapeless(placed.items.size) }
+  Lookup { index, placed, shape, shapeless: index.patterns.shapes.shapeless(placed.items.size) }
 }
 
-inline fn Search.best(self) -> PatternId {
+inline fn Lookup.best(self) -> PatternId {
   claim @index.patterns.is_first_match(result, @shape, ids_of(@placed.items))
 
   if @index.sieve is some(sieve) and @is_crowded(sieve) { return @best_sifted(sieve) }
@@ -157,12 +158,12 @@ inline fn Search.best(self) -> PatternId {
 }
 
 // Returns whether the anchors would take longer than the sieve.
-fn Search.is_crowded(self, sieve: Sieve) -> Bool {
+fn Lookup.is_crowded(self, sieve: Sieve) -> Bool {
   @placed.anchors.sum(anchor => @index.anchors.match_count(anchor, @placed.items.size))
     > 2 * (sieve.cost(@shape) + sieve.cost(@shapeless))
 }
 
-fn Search.best_sifted(self, sieve: Sieve) -> PatternId {
+fn Lookup.best_sifted(self, sieve: Sieve) -> PatternId {
   proved require identical(sieve.patterns, @index.patterns)
 
   claim @index.patterns.is_first_match(result, @shape, ids_of(@placed.items))
@@ -172,7 +173,7 @@ fn Search.best_sifted(self, sieve: Sieve) -> PatternId {
   @first_sifted(sieve, @shapeless, sets, shaped)
 }
 
-fn Search.first_sifted(
+fn Lookup.first_sifted(
   self,
   sieve: Sieve,
   shape: Shape,
@@ -206,7 +207,7 @@ fn Search.first_sifted(
 }
 
 // Returns a bit for each of these anchors that might have a match.
-inline fn Search.screen(self, anchors: [Id]) -> u64 {
+inline fn Lookup.screen(self, anchors: [Id]) -> u64 {
   proved require anchors.size <= 64
 
   claim every at, anchor in anchors { has_bit(result, at) or @beats_anchor(no_pattern, anchor) }
@@ -224,7 +225,7 @@ inline fn Search.screen(self, anchors: [Id]) -> u64 {
   promising
 }
 
-inline fn Search.best_shaped(self) -> PatternId {
+inline fn Lookup.best_shaped(self) -> PatternId {
   claim result == no_pattern or @is_match(result)
   claim every pattern in @index.exact.members_of(@shape) {
     if @is_match_in_bitsets(pattern) { result <= pattern }
@@ -260,7 +261,7 @@ inline fn shaped_row(items: [Placed], at: Int) -> u32 {
   row_for(items[at].kind, at, items.size)
 }
 
-inline fn Search.best_shapeless(self, to_beat: PatternId) -> PatternId {
+inline fn Lookup.best_shapeless(self, to_beat: PatternId) -> PatternId {
   claim result == to_beat or (result < to_beat and @is_match(result))
   claim every pattern in @index.exact.members_of(@shapeless) {
     if @is_match_in_bitsets(pattern) { result <= pattern }
@@ -297,7 +298,7 @@ inline fn shapeless_row(items: [Placed], at: Int) -> u32 {
   row_for(items[at].kind, items[at].repeats, column_count(items.size, is_shapeless: true))
 }
 
-simd fn Search.best_anchored(self, anchor: Id, to_beat: PatternId) -> PatternId {
+simd fn Lookup.best_anchored(self, anchor: Id, to_beat: PatternId) -> PatternId {
   claim result == to_beat or (result < to_beat and @is_match(result))
   claim @beats_anchor(result, anchor)
 
@@ -311,7 +312,7 @@ simd fn Search.best_anchored(self, anchor: Id, to_beat: PatternId) -> PatternId 
   )
 }
 
-inline fn Search.fits(self, pattern: PatternId) -> Bool {
+inline fn Lookup.fits(self, pattern: PatternId) -> Bool {
   claim if @index.patterns.is_start(pattern) { result == @is_match(pattern) }
 
   shape = @index.patterns.shape(pattern)
@@ -319,7 +320,7 @@ inline fn Search.fits(self, pattern: PatternId) -> Bool {
   shape == @shapeless and @fits_in_any_order(pattern)
 }
 
-simd fn Search.fits_in_place(self, pattern: PatternId) -> Bool {
+simd fn Lookup.fits_in_place(self, pattern: PatternId) -> Bool {
   spec numbering = @index.patterns.numbering
   spec ids = ids_of(@placed.items)
 
@@ -336,7 +337,7 @@ simd fn Search.fits_in_place(self, pattern: PatternId) -> Bool {
   true
 }
 
-simd fn Search.fits_in_any_order(self, pattern: PatternId) -> Bool {
+simd fn Lookup.fits_in_any_order(self, pattern: PatternId) -> Bool {
   spec numbering = @index.patterns.numbering
   spec ids = ids_of(@placed.items)
 
@@ -360,7 +361,7 @@ simd fn Search.fits_in_any_order(self, pattern: PatternId) -> Bool {
 }
 
 // Returns whether the item at this position will do for the ingredient.
-inline fn Search.takes(self, id: Id, at: Int) -> Bool {
+inline fn Lookup.takes(self, id: Id, at: Int) -> Bool {
   require 0 <= at < @placed.items.size
 
   claim if id != nothing {

@@ -32,7 +32,7 @@ pub spec fn is_numbered(record: Record, numbering: Numbering, shapes: Shapes) ->
   record.slots.size == shapes.cells_of(record.shape).size
     and stand_for(record.slots, way.ingredients, numbering)
     and if way.is_shapeless {
-      shapes.is_free(record.shape)
+      shapes.has_shapeless(record.shape)
     } else {
       shapes.is_shape_of(record.shape, way.cells)
     }

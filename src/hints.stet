@@ -6,7 +6,7 @@
 
 part proofs/hints
 
-import ./anchors { Tags }
+import ./anchors { ShapeFilter }
 import ./bitsets { Cursor, column_count, row_for }
 import ./grid {
   Cell, Frame, Grid, Item, Mask, extent, first_empty_cell, frame_cell, frame_of, frame_size,
@@ -408,13 +408,13 @@ inline fn Query.offer_anchored(
 inline fn Query.anchored(self, sources: [Source]) -> List<PatternId> {
   claim every pattern in result { @index.patterns.is_start(pattern) }
 
-  var tags = Tags.new(), found = List<PatternId>()
+  var shapes = ShapeFilter.new(), found = List<PatternId>()
   for anchor in @placed.anchors { @index.anchors.prefetch_near(anchor, @cells.size) }
-  for source in sources { tags.add(source.cursor.shape) }
+  for source in sources { shapes.add(source.cursor.shape) }
   for anchor in @placed.anchors {
     invariant every other in found { @index.patterns.is_start(other) }
 
-    @index.anchors.each_near(anchor, @cells.size, @placed.tally, tags, pattern => {
+    @index.anchors.each_near(anchor, @cells.size, @placed.tally, shapes, pattern => {
       @index.patterns.prefetch(pattern)
       found.push(pattern)
     })

@@ -80,7 +80,7 @@ pub spec fn Swap.is_of(self, patterns: Patterns) -> Bool {
 
   patterns.records.all.get(@pattern) is some(record)
     and record.made == @made
-    and patterns.shapes.is_free(record.shape)
+    and patterns.shapes.has_shapeless(record.shape)
     and patterns.slots_of(@pattern) == [@id]
     and patterns.numbering.original(@id) == @ingredient
 }

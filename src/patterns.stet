@@ -192,7 +192,7 @@ pub spec fn Patterns.matches(self, pattern: PatternId, shape: Shape, items: [Id]
   }
 
   @has(pattern)
-    and if @shapes.is_free(@shape_of(pattern)) {
+    and if @shapes.has_shapeless(@shape_of(pattern)) {
       @numbering.take_in_any_order(@slots_of(pattern), items)
     } else {
       @shape_of(pattern) == shape and @numbering.take_in_place(@slots_of(pattern), items)

@@ -81,7 +81,7 @@ pub data Rivals { patterns: List<PatternId>, is_covered: Bool }
 pub fn Contenders.rivals_of(self, stock: Stock, pattern: PatternId) -> Rivals {
   own = demand_of(@patterns, pattern)
   region = Region.of(stock, own.slots)
-  var search = Search { patterns: @patterns, pattern, region, last: pattern }
+  var comparison = Comparison { patterns: @patterns, pattern, region, last: pattern }
   shapes: List<Shape> = if own.is_shapeless {
     @shapes_by_size.get(own.slots.size)?.keys() else []
   } else {
@@ -90,24 +90,25 @@ pub fn Contenders.rivals_of(self, stock: Stock, pattern: PatternId) -> Rivals {
 
   if @candidates(own.slots, shapes.sum(shape => @sieve.cost(shape))) is some(listed) {
     for other in listed {
-      if other < search.last { search.compare(other) }
+      if other < comparison.last { comparison.add(other) }
     }
   } else {
     sets = own.slots.map(id => @overlapping_codes[id])
     for shape in shapes {
       is_any_order = own.is_shapeless or @patterns.shapes.is_shapeless(shape)
-      @sift(edit search, shape, Probe { sets, is_any_order })
+      @sift(edit comparison, shape, Probe { sets, is_any_order })
     }
   }
 
   Rivals {
-    patterns: search.found.filter(rival => rival <= search.last).sorted(),
-    is_covered: search.last != pattern,
+    patterns: comparison.found.filter(rival => rival <= comparison.last).sorted(),
+    is_covered: comparison.last != pattern,
   }
 }
 
-// `last` is the best rival so far that covers the pattern, or else the pattern itself.
-type Search {
+// Compares a pattern with others, and keeps those that are its rivals. `last` is the best rival so
+// far that covers the pattern, or else the pattern itself.
+type Comparison {
   patterns: read Patterns,
   pattern: PatternId,
   region: Region,
@@ -115,7 +116,7 @@ type Search {
   found: List<PatternId> = [],
 }
 
-fn Search.compare(edit self, other: PatternId) {
+fn Comparison.add(edit self, other: PatternId) {
   (own, demand) = (demand_of(@patterns, @pattern), demand_of(@patterns, other))
   is_any_order = own.is_shapeless or demand.is_shapeless
   if not is_any_order and @patterns.shape(other) != @patterns.shape(@pattern) { return }
@@ -125,12 +126,12 @@ fn Search.compare(edit self, other: PatternId) {
   if fit is :covers and (demand.is_shapeless or not own.is_shapeless) { @last = other }
 }
 
-fn Contenders.sift(self, edit search: Search, shape: Shape, probe: Probe) {
+fn Contenders.sift(self, edit comparison: Comparison, shape: Shape, probe: Probe) {
   var cursor = Cursor.new(shape)
   loop {
-    other = @sieve.next(edit cursor, probe, search.last)
-    if other == search.last { return }
-    if @is_contender[other] { search.compare(other) }
+    other = @sieve.next(edit cursor, probe, comparison.last)
+    if other == comparison.last { return }
+    if @is_contender[other] { comparison.add(other) }
   }
 }
 

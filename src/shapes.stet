@@ -63,7 +63,8 @@ pub spec fn Shapes.is_shaped(self, shape: Int) -> Bool {
   shape != no_shape and @shapeless_flags.get(shape) == false
 }
 
-pub spec fn Shapes.is_free(self, shape: Int) -> Bool { @shapeless_flags.get(shape) == true }
+// This is `is_shapeless` for claims, where the number may not be a shape's at all.
+pub spec fn Shapes.has_shapeless(self, shape: Int) -> Bool { @shapeless_flags.get(shape) == true }
 
 pub spec fn Shapes.is_shape_of(self, shape: Int, cells: [Cell]) -> Bool {
   @is_shaped(shape) and same_shape(@cells_of(shape), cells)
@@ -83,7 +84,8 @@ pub spec fn Shapes.is_finished(self) -> Bool {
 // Shapes may have been added, but those that were there are the same.
 pub spec fn Shapes.extends(self, before: Shapes) -> Bool {
   @count() >= before.count() and every shape in 0..before.count() {
-    @cells_of(shape) == before.cells_of(shape) and @is_free(shape) == before.is_free(shape)
+    @cells_of(shape) == before.cells_of(shape)
+      and @has_shapeless(shape) == before.has_shapeless(shape)
   }
 }
 
@@ -123,7 +125,7 @@ pub inline fn Shapes.add_mask(edit self, mask: Mask) -> Shape {
 pub fn Shapes.add_shapeless(edit self, size: Size) -> Shape {
   proved require size > 0
 
-  claim @extends(old self) and @is_free(result) and @cells_of(result).size == size
+  claim @extends(old self) and @has_shapeless(result) and @cells_of(result).size == size
 
   if @shapeless(size) == no_shape {
     (shape, cells) = (u32(@count()), square(size))
@@ -191,9 +193,9 @@ pub inline fn Shapes.size(self, shape: Shape) -> Size {
 pub fn Shapes.is_shapeless(self, shape: Shape) -> Bool { @shapeless_flags[shape] }
 
 pub fn Shapes.shapeless(self, size: Int) -> Shape {
-  claim result == no_shape or (@is_free(result) and @cells_of(result).size == size)
+  claim result == no_shape or (@has_shapeless(result) and @cells_of(result).size == size)
   claim every shape: Shape {
-    if @is_free(shape) and @cells_of(shape).size == size { shape == result }
+    if @has_shapeless(shape) and @cells_of(shape).size == size { shape == result }
   }
 
   @shapeless_by_size.get(size) else no_shape

@@ -67,10 +67,10 @@ fn one_item_away(model: Model, original: Grid) -> List<Int> {
 }
 
 // The bitsets only come into play when several recipes have the same shape, as small ones often do.
-test "every hint works, and none is left out" (seed: u32, is_crowded: Bool) {
+test "every hint works, and none is left out" (seed: u32, is_small: Bool) {
   set_time_limit(120s)
   var rng = random.new(seed)
-  model = if is_crowded { any_model(edit rng, 60, max_side: 2) } else { any_model(edit rng, 20) }
+  model = if is_small { any_model(edit rng, 60, max_side: 2) } else { any_model(edit rng, 20) }
   (book, judge) = (compiled(model), Judge.new(model))
   for _ in 0..8 {
     arranged = any_grid(edit rng, model)

@@ -2,11 +2,11 @@
 
 part of anchors
 
-spec fn Draft.has_true_entries(self, patterns: Patterns) -> Bool {
+spec fn Builder.has_true_entries(self, patterns: Patterns) -> Bool {
   every entry in @entries { patterns.is_start(pattern_in(entry.1)) }
 }
 
-spec fn Draft.keeps(self, before: Draft, patterns: Patterns, kinds: Kinds) -> Bool {
+spec fn Builder.keeps(self, before: Builder, patterns: Patterns, kinds: Kinds) -> Bool {
   @has_true_entries(patterns) and every pattern: PatternId {
     every id: Id {
       if before.has(pattern, id, patterns, kinds) { @has(pattern, id, patterns, kinds) }

@@ -65,7 +65,7 @@ proof fn candidate_is_in_rows(bitsets: Bitsets, shape: Shape, rows: [Int], at: S
   (group, kinds) = (bitsets.groups[shape], bitsets.kinds)
   (slots, is_shapeless) = (
     bitsets.patterns.slots_of(bitsets.members_of(shape)[at]),
-    bitsets.patterns.shapes.is_free(shape),
+    bitsets.patterns.shapes.has_shapeless(shape),
   )
 
   claim if is_candidate(kinds, slots, is_shapeless, rows) {

@@ -39,7 +39,7 @@ pub spec fn rows_for(items: [Placed], is_shapeless: Bool) -> [Int] {
 
 pub spec fn is_in_bitsets(index: Index, placed: Arrangement, pattern: PatternId) -> Bool {
   (shape, slots) = (index.patterns.shape_of(pattern), index.patterns.slots_of(pattern))
-  is_shapeless = index.patterns.shapes.is_free(shape)
+  is_shapeless = index.patterns.shapes.has_shapeless(shape)
   index.exact.members_of(shape).has(pattern)
     and placed.plain_count <= slots.count(id => index.kinds.takes(id, index.kinds.plain))
     and is_candidate(index.kinds, slots, is_shapeless, rows_for(placed.items, is_shapeless))
@@ -70,7 +70,7 @@ pub proof fn match_is_offered(
 
   (numbering, slots, ids) =
     (index.patterns.numbering, index.patterns.slots_of(pattern), ids_of(placed.items))
-  if index.patterns.shapes.is_free(index.patterns.shape_of(pattern)) {
+  if index.patterns.shapes.has_shapeless(index.patterns.shape_of(pattern)) {
     unfold numbering.take_in_any_order(slots, ids)
 
     // Any pairing will do, and needn't be the one that the search would find.
@@ -102,7 +102,7 @@ proof fn pairing_is_offered(
     patterns.has(pattern),
     shape == shapes.0 or shape == shapes.1
   require patterns.numbering.take_by(slots, ids, item_of)
-  require patterns.shapes.is_free(shape) or every slot, at in item_of { at == slot }
+  require patterns.shapes.has_shapeless(shape) or every slot, at in item_of { at == slot }
 
   claim is_in_bitsets(index, placed, pattern) or is_on_anchor(index, placed, shapes, pattern)
 
@@ -114,7 +114,7 @@ proof fn pairing_is_offered(
   if every slot, id in slots { kinds.takes(id, items[item_of[slot]].kind) } {
     prove not has_blind_slot(patterns, kinds, pattern)
     kinds_have_room(kinds, slots, items, item_of, kinds.plain)
-    if patterns.shapes.is_free(shape) {
+    if patterns.shapes.has_shapeless(shape) {
       misses_at_most_once(kinds, slots, items, item_of)
     } else {
       never_misses(kinds, slots, items)
@@ -139,7 +139,7 @@ pub proof fn match_is_sifted(
   pattern: PatternId,
 ) {
   (patterns, slots, ids) = (index.patterns, index.patterns.slots_of(pattern), ids_of(items))
-  is_shapeless = patterns.shapes.is_free(patterns.shape_of(pattern))
+  is_shapeless = patterns.shapes.has_shapeless(patterns.shape_of(pattern))
 
   require identical(sieve.patterns, patterns), index.are_codes_of(sets, sieve, items)
   require patterns.matches(pattern, shape, ids), items.size <= 1 << 48

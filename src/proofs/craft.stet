@@ -25,16 +25,16 @@ proof fn lone_item_has_no_order(
   }
 }
 
-spec fn Search.is_match(self, pattern: PatternId) -> Bool {
+spec fn Lookup.is_match(self, pattern: PatternId) -> Bool {
   @index.patterns.matches(pattern, @shape, ids_of(@placed.items))
 }
 
-spec fn Search.is_match_in_bitsets(self, pattern: PatternId) -> Bool {
+spec fn Lookup.is_match_in_bitsets(self, pattern: PatternId) -> Bool {
   @is_match(pattern) and is_in_bitsets(@index, @placed, pattern)
 }
 
 // No better pattern on this anchor takes the items.
-spec fn Search.beats_anchor(self, best: PatternId, anchor: Id) -> Bool {
+spec fn Lookup.beats_anchor(self, best: PatternId, anchor: Id) -> Bool {
   every pattern: PatternId {
     if @is_match(pattern)
         and @index.anchors.offer(
@@ -49,6 +49,6 @@ spec fn Search.beats_anchor(self, best: PatternId, anchor: Id) -> Bool {
   }
 }
 
-spec fn Search.has_size_of(self, pattern: PatternId) -> Bool {
+spec fn Lookup.has_size_of(self, pattern: PatternId) -> Bool {
   @index.patterns.has(pattern) and @index.patterns.slots_of(pattern).size == @placed.items.size
 }

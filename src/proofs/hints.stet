@@ -26,8 +26,9 @@ spec fn is_related(
       and grid.contains(cell)
       and same_shape(own, cells[..at] + [cell] + cells[at..])
     :smaller => cells.get(at) == cell and same_shape(own, cells.without(at))
-    :shapeless =>
-      patterns.shapes.is_free(shape) and own.size == at and cells.size - 1 <= at <= cells.size + 1
+    :shapeless => patterns.shapes.has_shapeless(shape)
+      and own.size == at
+      and cells.size - 1 <= at <= cells.size + 1
   }
 }
 
@@ -170,7 +171,7 @@ proof fn lined_up_works(query: Query, pattern: PatternId, source: Source, step: 
 spec fn Query.is_shapeless(self, pattern: PatternId, size: Size) -> Bool {
   patterns = @index.patterns
   patterns.has(pattern)
-    and patterns.shapes.is_free(patterns.shape_of(pattern))
+    and patterns.shapes.has_shapeless(patterns.shape_of(pattern))
     and patterns.slots_of(pattern).size == size
 }
 

@@ -71,7 +71,7 @@ pub proof fn match_is_accepted(
     patterns.numbering.are_ids_of(ids, items),
     cells.size <= 1 << 48
   require patterns.matches(pattern, shape, ids)
-  require patterns.shapes.is_free(patterns.shape_of(pattern))
+  require patterns.shapes.has_shapeless(patterns.shape_of(pattern))
     or patterns.shapes.is_shape_of(shape, cells)
 
   claim patterns.accepts(patterns.recipe_of(pattern), grid)

@@ -143,7 +143,7 @@ pub proof fn step_works(
     and hint.product == record.made.product
   require hint.cell == step.cell, hint.change == step.change, step.is_on(grid, cells)
   require step.completes(patterns, slots, ids, item_of)
-  require patterns.shapes.is_free(shape)
+  require patterns.shapes.has_shapeless(shape)
     or (same_shape(patterns.shapes.cells_of(shape), step.applied(cells, step.cell))
       and every slot, at in item_of { at == slot })
 
@@ -221,7 +221,7 @@ pub proof fn mended_pairing_works(
     and hint.recipe == record.made.recipe
     and hint.product == record.made.product
   require hint.cell == step.cell, hint.change == step.change, step.is_on(grid, cells)
-  require patterns.shapes.is_free(patterns.shape_of(pattern)),
+  require patterns.shapes.has_shapeless(patterns.shape_of(pattern)),
     step.mends(patterns, patterns.slots_of(pattern), ids, item_of)
 
   claim works(hint, patterns, grid)
