@@ -6,7 +6,7 @@ import ./grid { Mask, frame_side, frame_size, mask_cells, same_shape }
 import ./ingredients { Classes, Ingredient }
 import ./numbering { Id, Numbering, nothing }
 import ./ones { bits_of, ones }
-import ./recipes { Match, Pattern, Pose, layouts, upright }
+import ./recipes { Match, Pattern, Pose, as_written, layouts, mirror_image }
 import ./records { PatternId, Record, Records }
 import ./rules { Place, allows, asks_for, is_faulty, is_known, wanted_at }
 import ./shapes { Shape, Shapes }
@@ -106,7 +106,7 @@ pub fn Draft.add(edit self, made: Match, pattern: Pattern, edit ids: List<Id>) -
       if ids.has(nothing) { return () }
 
       spec way = Way { is_shapeless: true, cells: [], ingredients }
-      prove way.is_of(pattern, upright(false))
+      prove way.is_of(pattern, as_written)
       shape = @shapes.add_shapeless(ids.size)
       @push(made, shape, ids, proof_only(way), proof_only(pattern))
     }
@@ -155,7 +155,7 @@ type Rows = empty | hopeless | small(Picture) | large
 inline fn Draft.use_rows(edit self, rows: [List<Ingredient?>]) -> Rows? {
   claim @only_uses_more(old self)
   claim if result is some(:hopeless) { has_unsupplied(@numbering.declared, rows) }
-  claim if result is some(:small(picture)) { @shows(picture, rows, false) }
+  claim if result is some(:small(picture)) { @shows(picture, rows, as_written) }
   claim result is none or every row in rows { are_known(@numbering.declared, row) }
   claim result is none or result is some(:empty) or has_ingredient(rows)
 
@@ -240,23 +240,23 @@ inline fn Picture.slots(self) -> [Id; frame_size] {
 
 // Does what `add_layouts` does for a pattern that doesn't turn, without allocating.
 fn Draft.add_small(edit self, made: Match, pattern: Pattern, picture: Picture) {
-  proved require pattern is :shaped(rows) | :unmirrored(rows) and @shows(picture, rows, false)
+  proved require pattern is :shaped(rows) | :unmirrored(rows) and @shows(picture, rows, as_written)
 
   claim @adds_to(old self, made, pattern) and has_every_way(@records.all, made.recipe, pattern)
 
   spec rows = rows_of(pattern)
   spec way = @way_of(picture)
   (slots, size) = (picture.slots(), picture.filled.count_ones())
-  proof picture_is_a_way(self, picture, rows, false, slots[..size])
-  prove way.is_of(pattern, upright(false))
+  proof picture_is_a_way(self, picture, rows, as_written, slots[..size])
+  prove way.is_of(pattern, as_written)
   shape = @shapes.add_mask(picture.filled)
   @push(made, shape, slots[..size], proof_only(way), proof_only(pattern))
   if pattern is not :shaped(_) { return }
 
   flipped = picture.flipped()
   prove every place: Place {
-    wanted_at(rows, upright(true), corner_of(true), place)
-      == wanted_at(rows, upright(false), corner_of(false), Place {
+    wanted_at(rows, mirror_image, corner_of(mirror_image), place)
+      == wanted_at(rows, as_written, corner_of(as_written), Place {
         x: frame_side - 1 - place.x,
         y: place.y,
       })
@@ -264,21 +264,21 @@ fn Draft.add_small(edit self, made: Match, pattern: Pattern, picture: Picture) {
 
   spec mirror = @way_of(flipped)
   (mirror_slots, mirror_size) = (flipped.slots(), flipped.filled.count_ones())
-  proof picture_is_a_way(self, flipped, rows, true, mirror_slots[..mirror_size])
-  prove mirror.is_of(pattern, upright(true))
+  proof picture_is_a_way(self, flipped, rows, mirror_image, mirror_slots[..mirror_size])
+  prove mirror.is_of(pattern, mirror_image)
   mirror_shape = @shapes.add_mask(flipped.filled)
   if mirror_shape != shape or mirror_slots != slots {
     @push(made, mirror_shape, mirror_slots[..mirror_size], proof_only(mirror), proof_only(pattern))
   } else {
     prove same_shape(mirror.cells, way.cells) and mirror.ingredients == way.ingredients
-    proof layout_can_move(rows, upright(true), mirror.cells, way.cells, mirror.ingredients)
-    prove way.is_of(pattern, upright(true))
+    proof layout_can_move(rows, mirror_image, mirror.cells, way.cells, mirror.ingredients)
+    prove way.is_of(pattern, mirror_image)
   }
 
-  prove has_way(@records.all, made.recipe, pattern, upright(false))
-  prove has_way(@records.all, made.recipe, pattern, upright(true))
+  prove has_way(@records.all, made.recipe, pattern, as_written)
+  prove has_way(@records.all, made.recipe, pattern, mirror_image)
   prove every pose: Pose {
-    not allows(pattern, pose) or pose == upright(pose.is_mirrored)
+    not allows(pattern, pose) or pose == as_written or pose == mirror_image
   }
 }
 

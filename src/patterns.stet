@@ -8,7 +8,7 @@ import ./draft { Draft, has_every_way, has_way, is_numbered }
 import ./grid { Cell, Grid, Item, in_reading_order, same_shape }
 import ./ingredients { Classes, Ingredient }
 import ./numbering { Id, Numbering, nothing }
-import ./recipes { Match, Pose, Recipe, upright }
+import ./recipes { Match, Pose, Recipe, as_written }
 import ./records { PatternId, Record, Records, no_pattern }
 import ./rules { accepts, gives_by, gives_each, is_faulty, outranks }
 import ./shapes { Shape, Shapes }

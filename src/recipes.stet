@@ -26,9 +26,12 @@ pub data Match { recipe: Size, product: Item }
 pub data Pose { turn: Turn, is_mirrored: Bool }
 pub type Turn = upright | quarter | half | three_quarters
 
+pub const as_written = Pose { turn: :upright, is_mirrored: false }
+pub const mirror_image = Pose { turn: :upright, is_mirrored: true }
+
 const all_poses: [Pose; 8] = [
-  Pose { turn: :upright, is_mirrored: false },
-  Pose { turn: :upright, is_mirrored: true },
+  as_written,
+  mirror_image,
   Pose { turn: :quarter, is_mirrored: false },
   Pose { turn: :quarter, is_mirrored: true },
   Pose { turn: :half, is_mirrored: false },
@@ -36,8 +39,6 @@ const all_poses: [Pose; 8] = [
   Pose { turn: :three_quarters, is_mirrored: false },
   Pose { turn: :three_quarters, is_mirrored: true },
 ]
-
-pub spec fn upright(is_mirrored: Bool) -> Pose { Pose { turn: :upright, is_mirrored } }
 
 // One way to lay out a shaped pattern. The cells are in reading order, and have been pushed
 // against the top and left edges.
@@ -68,14 +69,14 @@ pub fn layouts(pattern: Pattern) -> List<Layout> {
 
   match pattern {
     :shapeless(_) => []
-    :unmirrored(rows) => [layout(rows, is_mirrored: false)]
+    :unmirrored(rows) => [layout(rows, as_written)]
     :shaped(rows) => {
-      straight = layout(rows, is_mirrored: false)
-      mirrored = layout(rows, is_mirrored: true)
+      straight = layout(rows, as_written)
+      mirrored = layout(rows, mirror_image)
       if straight == mirrored { [straight] } else { [straight, mirrored] }
     }
     :turnable(rows) => {
-      straight = layout(rows, is_mirrored: false)
+      straight = layout(rows, as_written)
       var all = List<Layout>()
       for done, pose in all_poses {
         invariant every one in all {
@@ -96,7 +97,7 @@ pub fn layouts(pattern: Pattern) -> List<Layout> {
 
 // Turns and mirrors a layout that lies as it was written.
 fn Layout.in_pose(self, pose: Pose, rows: ProofOnly<List<List<Ingredient?>>>) -> Layout {
-  proved require @is_of(rows, upright(false))
+  proved require @is_of(rows, as_written)
 
   claim result.is_of(rows, pose)
 
@@ -128,36 +129,39 @@ pub spec fn Layout.is_of(self, rows: [List<Ingredient?>], pose: Pose) -> Bool {
     and @cells.size == @ingredients.size
 }
 
-fn layout(rows: [List<Ingredient?>], is_mirrored: Bool) -> Layout {
-  claim result.is_of(rows, upright(is_mirrored))
+// A pose that isn't turned keeps the rows in order, so this needs no sort, unlike `in_pose`.
+fn layout(rows: [List<Ingredient?>], pose: Pose) -> Layout {
+  proved require pose.turn is :upright
+
+  claim result.is_of(rows, pose)
 
   var cells = List<Cell>(), ingredients = List<Ingredient>()
   for y, row in rows {
     for step in 0..row.size {
       invariant are_listed(
         rows,
-        is_mirrored,
-        Place { x: if is_mirrored { step + 1 - row.size } else { step }, y },
+        pose,
+        Place { x: if pose.is_mirrored { step + 1 - row.size } else { step }, y },
         cells,
         ingredients,
       )
 
-      x = if is_mirrored { row.size - 1 - step } else { step }
+      x = if pose.is_mirrored { row.size - 1 - step } else { step }
       ingredient = row[x] else continue
-      cells.push(Cell { x: if is_mirrored { -x } else { x }, y })
+      cells.push(Cell { x: if pose.is_mirrored { -x } else { x }, y })
       ingredients.push(ingredient)
     }
   }
 
   pushed = pushed_to_corner(cells)
-  proof layout_can_move(rows, upright(is_mirrored), cells, pushed, ingredients)
+  proof layout_can_move(rows, pose, cells, pushed, ingredients)
   Layout { cells: pushed, ingredients }
 }
 
 // These are the pattern's cells that come before `end`, in reading order.
 spec fn are_listed(
   rows: [List<Ingredient?>],
-  is_mirrored: Bool,
+  pose: Pose,
   end: Place,
   cells: [Cell],
   ingredients: [Ingredient],
@@ -166,11 +170,11 @@ spec fn are_listed(
   cells.size == ingredients.size
     and in_reading_order(cells)
     and (every at, cell in cells {
-      wanted_at(rows, upright(is_mirrored), corner, place_of(cell)) == ingredients[at]
+      wanted_at(rows, pose, corner, place_of(cell)) == ingredients[at]
         and (cell.y < end.y or (cell.y == end.y and cell.x < end.x))
     })
     and every place: Place {
-      if wanted_at(rows, upright(is_mirrored), corner, place) is not none
+      if wanted_at(rows, pose, corner, place) is not none
           and (place.y < end.y or (place.y == end.y and place.x < end.x)) {
         any cell in cells { cell.x == place.x and cell.y == place.y }
       }

@@ -30,20 +30,17 @@ spec fn Picture.at(self, x: Int, y: Int) -> Id? {
 }
 
 // The picture has what the pattern wants in each place, and nothing else.
-spec fn Draft.shows(self, picture: Picture, rows: [List<Ingredient?>], is_mirrored: Bool) -> Bool {
+spec fn Draft.shows(self, picture: Picture, rows: [List<Ingredient?>], pose: Pose) -> Bool {
   every place: Place {
-    match (
-      picture.at(place.x, place.y),
-      wanted_at(rows, upright(is_mirrored), corner_of(is_mirrored), place),
-    ) {
+    match (picture.at(place.x, place.y), wanted_at(rows, pose, corner_of(pose), place)) {
       (some(id), some(ingredient)) => id != nothing and @is_in_use(id, ingredient)
       (id, ingredient) => id is none and ingredient is none
     }
   }
 }
 
-spec fn corner_of(is_mirrored: Bool) -> Place {
-  Place { x: if is_mirrored { frame_side - 1 } else { 0 }, y: 0 }
+spec fn corner_of(pose: Pose) -> Place {
+  Place { x: if pose.is_mirrored { frame_side - 1 } else { 0 }, y: 0 }
 }
 
 spec fn has_unsupplied(classes: Classes, rows: [List<Ingredient?>]) -> Bool {
@@ -75,7 +72,10 @@ spec fn Draft.shows_before(
 ) -> Bool {
   every place: Place {
     is_read = place.y < end_y or (place.y == end_y and place.x < end_x)
-    match (picture.at(place.x, place.y), wanted_at(rows, upright(false), corner_of(false), place)) {
+    match (
+      picture.at(place.x, place.y),
+      wanted_at(rows, as_written, corner_of(as_written), place),
+    ) {
       (some(id), some(ingredient)) => is_read and id != nothing and @is_in_use(id, ingredient)
       (id, ingredient) => id is none and (ingredient is none or not is_read)
     }
@@ -107,23 +107,22 @@ proof fn picture_is_a_way(
   draft: Draft,
   picture: Picture,
   rows: [List<Ingredient?>],
-  is_mirrored: Bool,
+  pose: Pose,
   slots: [Id],
 ) {
-  require draft.shows(picture, rows, is_mirrored), slots.size == bits_of(picture.filled).size
+  require draft.shows(picture, rows, pose), slots.size == bits_of(picture.filled).size
   require every slot, at in bits_of(picture.filled) {
     at < frame_size and slots[slot] == picture.ids[at]
   }
 
   way = draft.way_of(picture)
 
-  claim lays_out(rows, upright(is_mirrored), way.cells, way.ingredients)
+  claim lays_out(rows, pose, way.cells, way.ingredients)
   claim stand_for(slots, way.ingredients, draft.numbering) and are_used(slots, draft.uses)
 
   prove every slot, cell in way.cells {
     picture.at(cell.x, cell.y) == slots[slot]
-      and wanted_at(rows, upright(is_mirrored), corner_of(is_mirrored), place_of(cell))
-        == way.ingredients[slot]
+      and wanted_at(rows, pose, corner_of(pose), place_of(cell)) == way.ingredients[slot]
   }
 
   prove every place: Place {
@@ -131,7 +130,7 @@ proof fn picture_is_a_way(
       or bits_of(picture.filled).has(place.y * frame_side + place.x)
   }
 
-  prove lays_out_at(rows, upright(is_mirrored), corner_of(is_mirrored), way.cells, way.ingredients)
+  prove lays_out_at(rows, pose, corner_of(pose), way.cells, way.ingredients)
 }
 
 spec fn rows_of(pattern: Pattern) -> [List<Ingredient?>] {

@@ -179,7 +179,7 @@ pub proof fn has_the_pose(patterns: Patterns, recipe: Int, grid: Grid) {
   }
 
   if is_hopeless(classes, declared) { hopeless_accepts_nothing(classes, declared, grid) }
-  if declared is :shapeless(_) { prove accepts_in(classes, declared, upright(false), grid) }
+  if declared is :shapeless(_) { prove accepts_in(classes, declared, as_written, grid) }
 }
 
 pub proof fn has_its_product(patterns: Patterns, pattern: PatternId) {

@@ -3,7 +3,7 @@
 
 import ../grid { Cell, Grid, Item, in_reading_order, same_shape }
 import ../ingredients { Classes, Ingredient }
-import ../recipes { Pattern, Pose, upright }
+import ../recipes { Pattern, Pose, as_written }
 import ../rules {
   Place, accepts, allows, gives_by, gives_each, held_at, lies_at, lies_on, wanted_at,
 }
@@ -128,7 +128,7 @@ pub proof fn layout_can_turn(
 ) {
   origin = Place { x: 0, y: 0 }
 
-  require lays_out(rows, upright(false), from, ingredients), in_reading_order(to)
+  require lays_out(rows, as_written, from, ingredients), in_reading_order(to)
   require to.size == order.size, reordered.size == order.size, ingredients.size == from.size
   require every was in 0..from.size { order.has(was) }
   require every at, was in order {
@@ -140,16 +140,14 @@ pub proof fn layout_can_turn(
   claim lays_out(rows, pose, to, reordered)
 
   prove every own: Place {
-    if lays_out_at(rows, upright(false), own, from, ingredients) {
-      lays_out(rows, pose, to, reordered)
-    }
+    if lays_out_at(rows, as_written, own, from, ingredients) { lays_out(rows, pose, to, reordered) }
   } by {
     corner = posed(pose, origin, own.x, own.y)
     prove every place: Place {
       wanted_at(rows, pose, corner, place) is none or any cell in to { place_of(cell) == place }
     } by {
       was = unposed(pose, place)
-      prove wanted_at(rows, pose, corner, place) == wanted_at(rows, upright(false), own, was)
+      prove wanted_at(rows, pose, corner, place) == wanted_at(rows, as_written, own, was)
     }
   }
 }
