@@ -60,10 +60,10 @@ pub spec fn is_in_chain(item_of: [Size?], start: Int, reached: [Bool], slot: Int
     and (slot == start or (item_of[slot] is some(item) and item < reached.size and reached[item]))
 }
 
-// One Matching can be solved again and again, and reuses its memory.
+// Each slot's item, and each item's slot.
 pub type Matching {
-  pub readonly item_of: List<Size?> = [],
-  pub readonly slot_of: List<Size?> = [],
+  pub readonly item_of: List<Size?>,
+  pub readonly slot_of: List<Size?>,
   // While looking for a chain: the slot that would take each item, and the slots reached so far.
   wanted_by: List<Size?> = [],
   queue: List<Size> = [],
@@ -76,45 +76,47 @@ pub type Matching {
     if holder is some(slot) { slot < @item_of.size and @item_of[slot] == item }
   }
 
-pub fn Matching.new() -> Matching { Matching {} }
-
-// Pairs as many slots with items as possible, and returns how many. `fits` takes a slot and an
-// item.
-pub fn Matching.solve(
-  edit self,
+// Pairs as many slots with items as possible. `fits` takes a slot and an item.
+pub fn Matching.new(
   slot_count: Size,
   item_count: Size,
   fits: pure fn(Int, Int) -> Bool,
-) -> Int {
-  claim @item_of.size == slot_count and @slot_of.size == item_count
-  claim @all_fit(fits)
+) -> Matching {
+  claim result.item_of.size == slot_count and result.slot_of.size == item_count
+  claim result.all_fit(fits)
 
   // One item never satisfies two ingredients.
   claim every a in 0..slot_count {
-    every b in 0..a { @item_of[a] is none or @item_of[a] != @item_of[b] }
+    every b in 0..a {
+      result.item_of[a] is none or result.item_of[a] != result.item_of[b]
+    }
   }
 
-  claim result == @item_of.count(held => held is not none)
-  claim if slot_count == item_count and can_pair(slot_count, fits) { result == slot_count }
+  claim if slot_count == item_count and can_pair(slot_count, fits) { result.count() == slot_count }
 
-  reset(edit @item_of, slot_count)
-  reset(edit @slot_of, item_count)
+  var matching = Matching {
+    item_of: List.filled(slot_count, none),
+    slot_of: List.filled(item_count, none),
+  }
+
   for slot in 0..slot_count {
-    invariant @all_fit(fits)
-    invariant every later in slot..slot_count { @item_of[later] is none }
+    invariant matching.all_fit(fits)
+    invariant every later in slot..slot_count { matching.item_of[later] is none }
     invariant if slot_count == item_count and can_pair(slot_count, fits) {
-      every earlier in 0..slot { @item_of[earlier] is not none }
+      every earlier in 0..slot { matching.item_of[earlier] is not none }
     }
 
-    if not @take_free_item(slot, fits) { @make_room(slot, fits) }
+    if not matching.take_free_item(slot, fits) { matching.make_room(slot, fits) }
   }
 
-  @item_of.count(held => held is not none)
+  matching
 }
 
-fn reset(edit partners: List<Size?>, count: Size) {
-  partners.clear()
-  partners.grow_by(count, none)
+// Returns how many pairs there are.
+pub fn Matching.count(self) -> Int {
+  claim result == @item_of.count(held => held is not none)
+
+  @item_of.count(held => held is not none)
 }
 
 fn Matching.take_free_item(edit self, slot: Size, fits: pure fn(Int, Int) -> Bool) -> Bool {
@@ -144,7 +146,8 @@ fn Matching.make_room(edit self, start: Size, fits: pure fn(Int, Int) -> Bool) {
     @item_of[start] is not none
   }
 
-  reset(edit @wanted_by, @slot_of.size)
+  @wanted_by.clear()
+  @wanted_by.grow_by(@slot_of.size, none)
   @queue.clear()
   @queue.push(start)
   var next = 0

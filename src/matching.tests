@@ -21,13 +21,10 @@ test "every graph of up to 4 slots and 4 items gets a largest matching" {
   set_time_limit(120s)
   slot_count = each(0..5)
   item_count = each(0..5)
-  var matching = Matching.new()
   for graph in 0..(1 << (slot_count * item_count)) {
-    paired = matching.solve(
-      slot_count,
-      item_count,
-      (slot, item) => has_edge(graph, item_count, slot, item),
-    )
+    matching =
+      Matching.new(slot_count, item_count, (slot, item) => has_edge(graph, item_count, slot, item))
+    paired = matching.count()
     expect paired == most_pairs(graph, slot_count, item_count)
     expect paired == matching.item_of.count(item => item is not none)
     expect paired == matching.slot_of.count(slot => slot is not none)
@@ -39,12 +36,11 @@ test "every graph of up to 4 slots and 4 items gets a largest matching" {
 }
 
 test "a chain may run through hundreds of slots" {
-  var matching = Matching.new()
-  paired = matching.solve(300, 300, (slot, item) => if slot == 299 {
+  matching = Matching.new(300, 300, (slot, item) => if slot == 299 {
     item == 0
   } else {
     slot <= item <= slot + 1
   })
 
-  expect paired == 300 and matching.item_of[0] == 1
+  expect matching.count() == 300 and matching.item_of[0] == 1
 }

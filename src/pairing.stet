@@ -320,8 +320,8 @@ fn pair_many(
     return none
   }
 
-  var matching = Matching.new()
-  count = matching.solve(slot_count, item_count, fits)
+  matching = Matching.new(slot_count, item_count, fits)
+  count = matching.count()
   if slot_count - count > spare { return none }
 
   Pairing {

@@ -1,7 +1,7 @@
 import random
 
 test "few slots or many, the pairs are the very ones that Matching makes" (seed: u32) {
-  var rng = random.new(seed), matching = Matching.new()
+  var rng = random.new(seed)
   for _ in 0..100 {
     slot_count = rng.below(mask_size + 8)
     item_count = max(slot_count - 1 + rng.below(3), 0)
@@ -15,7 +15,8 @@ test "few slots or many, the pairs are the very ones that Matching makes" (seed:
       is_listed: true,
     )
 
-    count = matching.solve(slot_count, item_count, (slot, item) => edges[slot * item_count + item])
+    matching = Matching.new(slot_count, item_count, (slot, item) => edges[slot * item_count + item])
+    count = matching.count()
     if slot_count - count > spare {
       expect paired is none
       continue
