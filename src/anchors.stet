@@ -203,16 +203,13 @@ pub fn Anchors.new(patterns: Patterns, kinds: Kinds) -> Anchors {
   first_item = patterns.numbering.first_item
   list_count = list_for(first_item, u32(patterns.numbering.count()), 1)
   var builder = Builder { heads: List.filled(list_count + 1, Head { start: 0 }) }
-  var pattern: PatternId = 0, chosen = List<Id>()
-  while pattern < patterns.end() {
+  var chosen = List<Id>()
+  for (pattern, shape, slots) in patterns.walk() {
     invariant every done: PatternId {
-      if done < pattern and patterns.has(done) { builder.cover(done, patterns, kinds) }
+      if done < _rest.upcoming and patterns.has(done) { builder.cover(done, patterns, kinds) }
     }
 
-    shape = patterns.shape(pattern)
-    slots = patterns.slots(pattern, patterns.shapes.size(shape))
     builder.add(patterns, kinds, pattern, shape, slots, edit chosen)
-    pattern = patterns.records.after(pattern, slots.size)
   }
 
   builder.entries.grow_by(lanes, (u32(2 * list_count), 0))

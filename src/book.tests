@@ -29,9 +29,9 @@ fn check_answers(world: World, book: Book, grids: [Grid]) {
 
 fn Book.largest_group(self, is_shapeless: Bool) -> Int {
   var counts = List.filled(@index.patterns.shapes.count(), 0)
-  @index.patterns.each((_, shape, _) => {
+  for (_, shape, _) in @index.patterns.walk() {
     counts[shape] += Int(@index.patterns.shapes.is_shapeless(shape) == is_shapeless)
-  })
+  }
 
   counts.max() else 0
 }

@@ -308,7 +308,7 @@ fn Survey.new(patterns: Patterns, overlaps: Overlaps) -> Survey {
   claim identical(result.patterns, patterns)
 
   var members = List<(Shape, Member)>(), sized = List<(Shape, PatternId)>()
-  patterns.each((pattern, shape, slots) => {
+  for (pattern, shape, slots) in patterns.walk() {
     invariant every entry in members { has_shape(patterns, entry.1.pattern, entry.0) }
     invariant every entry in sized { has_size_of(patterns, entry.1, entry.0) }
 
@@ -321,7 +321,7 @@ fn Survey.new(patterns: Patterns, overlaps: Overlaps) -> Survey {
       last = last_of_recipe(patterns, pattern, slots.size)
       members.push((shape, Member { pattern, first: pattern, last }))
     }
-  })
+  }
 
   by_shape = Lists<Member>.grouped(patterns.shapes.count(), members)
   by_size = Lists<PatternId>.grouped(patterns.shapes.count(), sized)

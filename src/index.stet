@@ -143,25 +143,19 @@ fn sort_by_blindness(
   }
 
   var exact = List<(Shape, PatternId)>(), near = List<(Shape, PatternId)>()
-  var pattern: PatternId = 0
-  while pattern < patterns.end() {
-    invariant patterns.is_start(pattern)
-      and are_entries(exact, patterns)
-      and are_entries(near, patterns)
-    invariant (every entry in exact { entry.1 < pattern })
-      and every entry in near { entry.1 < pattern }
+  for (pattern, shape, slots) in patterns.walk() {
+    invariant are_entries(exact, patterns) and are_entries(near, patterns)
+    invariant (every entry in exact { entry.1 < _rest.upcoming })
+      and every entry in near { entry.1 < _rest.upcoming }
     invariant every done: PatternId {
-      if done < pattern and patterns.has(done) {
+      if done < _rest.upcoming and patterns.has(done) {
         has_blind_slot(patterns, kinds, done) or exact.has((patterns.shape_of(done), done))
       }
     }
 
-    shape = patterns.shape(pattern)
-    slots = patterns.slots(pattern, patterns.shapes.size(shape))
     blind_count = slots.count(id => kinds.is_blind_to(id))
     if blind_count == 0 { exact.push((shape, pattern)) }
     if blind_count <= 1 { near.push((shape, pattern)) }
-    pattern = patterns.records.after(pattern, slots.size)
   }
 
   (exact, near)
@@ -187,13 +181,10 @@ fn single_slots(patterns: Patterns) -> (List<PatternId>, List<Swap>) {
   claim every swap in result.1 { swap.is_of(patterns) }
 
   var single = List.filled(patterns.numbering.count(), no_pattern), swaps = List<Swap>()
-  var pattern: PatternId = 0
-  while pattern < patterns.end() {
-    invariant patterns.is_start(pattern) and are_singles(single, patterns, pattern)
+  for (pattern, shape, slots) in patterns.walk() {
+    invariant are_singles(single, patterns, _rest.upcoming)
     invariant every swap in swaps { swap.is_of(patterns) }
 
-    shape = patterns.shape(pattern)
-    slots = patterns.slots(pattern, patterns.shapes.size(shape))
     proof slots_are_listed(patterns, pattern)
     if slots is [id] {
       single[id] = min(single[id], pattern)
@@ -202,8 +193,6 @@ fn single_slots(patterns: Patterns) -> (List<PatternId>, List<Swap>) {
         swaps.push(Swap { pattern, id, made: patterns.made_by(pattern), ingredient })
       }
     }
-
-    pattern = patterns.records.after(pattern, slots.size)
   }
 
   (single, swaps)

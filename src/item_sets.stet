@@ -137,9 +137,9 @@ pub fn Stock.new(patterns: Patterns) -> Stock {
   }
 
   var weights = List.filled(numbering.count(), 0)
-  patterns.each((pattern, _, slots) => {
+  for (pattern, _, slots) in patterns.walk() {
     for id in slots { weights[id] += patterns.end() - pattern }
-  })
+  }
 
   entries = kinds.entry_list()
   popularity = entries.map(entry => entry.key.sum(ingredient => weights[ingredient]))

@@ -142,15 +142,11 @@ fn Patterns.sort_shapeless_slots(edit self) {
   claim identical(self, Patterns { ..old self, records: @records })
 
   popularity = @popularity()
-  var pattern: PatternId = 0
-  while pattern < @end() {
-    invariant @is_start(pattern) and identical(@records.all, (old @records).all)
+  shapeless = @walk().filter_map(((pattern, shape, slots)) => {
+    if @shapes.is_shapeless(shape) { some((pattern, slots.size)) } else { none }
+  })
 
-    shape = @shape(pattern)
-    size = @shapes.size(shape)
-    if @shapes.is_shapeless(shape) { @records.sort_slots(pattern, size, popularity) }
-    pattern = @records.after(pattern, size)
-  }
+  for (pattern, size) in shapeless { @records.sort_slots(pattern, size, popularity) }
 }
 
 // An item's popularity is the number of ingredients in all the recipes that accept it, and a class
@@ -242,15 +238,19 @@ pub inline fn Patterns.slots(self, pattern: PatternId, size: Size) -> [Id] {
 
 pub fn Patterns.prefetch(self, pattern: PatternId) { @records.prefetch(pattern) }
 
-// Visits the patterns in order, each with its shape and its ingredients.
-pub fn Patterns.each(self, visit: fn(PatternId, Shape, [Id])) {
-  var pattern: PatternId = 0
-  while pattern < @end() {
-    invariant @is_start(pattern)
+// Goes through the patterns in order, and gives each with its shape and its ingredients.
+pub type Walk { pub readonly patterns: read Patterns, pub readonly upcoming: PatternId }
+  claim @patterns.is_start(@upcoming)
 
-    shape = @shape(pattern)
-    slots = @slots(pattern, @shapes.size(shape))
-    visit(pattern, shape, slots)
-    pattern = @records.after(pattern, slots.size)
+pub inline fn Patterns.walk(self) -> Walk { Walk { patterns: self, upcoming: 0 } }
+
+pub Walk is Iterator {
+  inline fn next(edit self) -> (PatternId, Shape, [Id])? {
+    pattern = @upcoming
+    if pattern >= @patterns.end() { return none }
+    shape = @patterns.shape(pattern)
+    slots = @patterns.slots(pattern, @patterns.shapes.size(shape))
+    @upcoming = @patterns.records.after(pattern, slots.size)
+    (pattern, shape, slots)
   }
 }

@@ -8,9 +8,9 @@ fn compiled(all: [Pattern]) -> Patterns {
 
 fn stored_layouts(patterns: Patterns) -> List<(List<Cell>, List<Ingredient>)> {
   var found = List<(List<Cell>, List<Ingredient>)>()
-  patterns.each((_, shape, slots) => {
+  for (_, shape, slots) in patterns.walk() {
     found.push((patterns.shapes.cells(shape), slots.map(id => patterns.numbering.originals[id])))
-  })
+  }
 
   found
 }
@@ -30,7 +30,7 @@ test "a shaped pattern has a record for each layout, whether or not it lies in t
 test "a shapeless pattern starts with its least popular ingredient" {
   patterns = compiled([:shapeless([:item(1), :item(3), :item(2)]), :unmirrored([[:item(1)]])])
   expect stored_layouts(patterns)[0].1 == [:item(3), :item(2), :item(1)]
-  patterns.each((pattern, shape, _) => {
+  for (pattern, shape, _) in patterns.walk() {
     expect (shape == 2) == (patterns.made_by(pattern).recipe == 1)
-  })
+  }
 }

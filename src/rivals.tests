@@ -17,9 +17,9 @@ test "a pattern's rivals are those that it conflicts with, up to one that covers
   for class, members in model.classes { classes.add(class, members) }
   patterns = in_list_order(model.recipes, classes)
   stock = Stock.new(patterns)
-  var contenders = Contenders.new(patterns), all = List<PatternId>()
+  var contenders = Contenders.new(patterns)
   var found = Set<(Int, Int)>(), last_rival = Map<Int, Int>()
-  patterns.each((pattern, _, _) => all.push(pattern))
+  all = patterns.walk().map(((pattern, _, _)) => pattern)
   for ways in all.chunks_by(pattern => patterns.made_by(pattern).recipe) {
     for own in ways {
       (loser, rivals) = (patterns.made_by(own).recipe, contenders.rivals_of(stock, own).patterns)

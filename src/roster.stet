@@ -37,7 +37,7 @@ fn shortages(recipes: [Recipe], classes: Classes, patterns: Patterns) -> List<Sh
   claim every shortage in result { shortage.is_in(recipes, classes) }
 
   var has_pattern = List.filled(recipes.size, false), found = List<Shortage>()
-  patterns.each((pattern, _, _) => { has_pattern[patterns.made_by(pattern).recipe] = true })
+  for (pattern, _, _) in patterns.walk() { has_pattern[patterns.made_by(pattern).recipe] = true }
   for position, recipe in recipes {
     if has_pattern[position] { continue }
     class = first_empty_class(recipe.pattern, classes) else panic("nothing else leaves one out")

@@ -111,17 +111,17 @@ fn all_entries(patterns: Patterns) -> List<(Shape, PatternId)> {
     if patterns.has(pattern) { result.has((patterns.shape_of(pattern), pattern)) }
   }
 
-  var entries = List<(Shape, PatternId)>(), pattern: PatternId = 0
-  while pattern < patterns.end() {
-    invariant patterns.is_start(pattern) and are_entries(entries, patterns)
-    invariant every entry in entries { entry.1 < pattern }
+  var entries = List<(Shape, PatternId)>()
+  for (pattern, shape, _) in patterns.walk() {
+    invariant are_entries(entries, patterns)
+    invariant every entry in entries { entry.1 < _rest.upcoming }
     invariant every done: PatternId {
-      if done < pattern and patterns.has(done) { entries.has((patterns.shape_of(done), done)) }
+      if done < _rest.upcoming and patterns.has(done) {
+        entries.has((patterns.shape_of(done), done))
+      }
     }
 
-    shape = patterns.shape(pattern)
     entries.push((shape, pattern))
-    pattern = patterns.records.after(pattern, patterns.shapes.size(shape))
   }
 
   entries

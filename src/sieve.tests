@@ -30,10 +30,10 @@ fn is_plausible(slots: [Id], lists: [List<Id>], probe: Probe) -> Bool {
 
 test "a scan finds each plausible pattern, and no other unless codes are shared" (seed: u32) {
   set_time_limit(120s)
-  var rng = random.new(seed), all = List<PatternId>()
+  var rng = random.new(seed)
   (size, item_count) = (rng.between(1, 5), [2, 6, 20, 600][rng.below(4)])
   patterns = any_patterns(edit rng, [1, 63, 512, 513, 1100][rng.below(5)], size, item_count)
-  patterns.each((pattern, _, _) => all.push(pattern))
+  all = patterns.walk().map(((pattern, _, _)) => pattern)
   sieve = Sieve.new(patterns)
   ids = List.filled_by(patterns.numbering.count(), id => u32(id))
   (is_any_order, misses) = (rng.chance(0.5), rng.below(2))
