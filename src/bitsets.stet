@@ -1,14 +1,15 @@
 // Bitsets indexed by cell and kind of item, and the search that intersects them.
 //
-// The patterns of one shape make a *group*, and have a bit each. A *row* has those that take one
+// The patterns of a group have a bit each. A *row* has those that take one
 // kind of item in one *column*. In a shaped group, a column is a cell. In a shapeless one, column n
 // has the patterns that can take another item of the kind when they already have n.
 
 part proofs/bitsets
 
 import ./grid { frame_size }
+import ./groups { Cursor, Misses, are_grouped }
 import ./kinds { Kind, Kinds, max_kinds }
-import ./lists { Lists, are_rising, group_has, group_is_rising, is_rising }
+import ./lists { Lists }
 import ./numbering { Id }
 import ./patterns { Patterns }
 import ./records { PatternId, no_pattern }
@@ -36,41 +37,6 @@ pub type Bitsets {
     group.spans(@members, shape)
       and is_built(@bytes, group, @members.list(shape), @patterns, @kinds)
   }
-
-// Each shape's list has patterns of that shape, best first.
-pub spec fn are_grouped(members: Lists<PatternId>, patterns: Patterns) -> Bool {
-  every shape: Shape {
-    is_rising(members.list(shape)) and every pattern in members.list(shape) {
-      patterns.has(pattern) and patterns.shape_of(pattern) == shape
-    }
-  }
-}
-
-// Each entry is a pattern and its shape, and they're in order.
-pub spec fn are_entries(entries: [(Shape, PatternId)], patterns: Patterns) -> Bool {
-  are_rising(entries) and every entry in entries {
-    patterns.has(entry.1) and patterns.shape_of(entry.1) == entry.0
-  }
-}
-
-pub fn by_shape(patterns: Patterns, entries: [(Shape, PatternId)]) -> Lists<PatternId> {
-  proved require are_entries(entries, patterns)
-
-  claim are_grouped(result, patterns)
-    and every entry in entries { result.list(entry.0).has(entry.1) }
-
-  lists = Lists<PatternId>.grouped(patterns.shapes.count(), entries)
-  prove every shape: Shape { is_rising(lists.list(shape)) } by { group_is_rising(entries, shape) }
-  prove every shape: Shape {
-    every pattern: PatternId {
-      lists.list(shape).has(pattern) == entries.has((shape, pattern))
-    }
-  } by {
-    group_has(entries, shape)
-  }
-
-  lists
-}
 
 pub spec fn Bitsets.members_of(self, shape: Shape) -> [PatternId] { @members.list(shape) }
 
@@ -325,45 +291,6 @@ inline fn Group.add(self, edit bytes: [u8], row: u32, at: Size) {
   }
 
   bytes[@start + Int(row) * @stride + at / 8] |= u8(1) << (at % 8)
-}
-
-// How many columns a pattern may fail in, and still be found.
-pub type Misses = Int where 0 <= it <= 1
-
-// How far a search of one group has got: the words that it has read, and what's left of the last.
-pub type Cursor { pub readonly shape: Shape, pub readonly words_read: u32 = 0, bits: u64 = 0 }
-  claim @bits == 0 or @words_read > 0
-
-pub fn Cursor.new(shape: Shape) -> Cursor {
-  claim result.shape == shape and every at: Size { result.is_before(at) }
-
-  Cursor { shape }
-}
-
-pub fn Cursor.is_drained(self) -> Bool { @bits == 0 }
-
-// Moves on to a word, which has these candidates.
-pub inline fn Cursor.fill(edit self, word: Size, bits: u64) {
-  (@bits, @words_read) = (bits, u32(word + 1))
-}
-
-// Takes the next candidate, and returns its position in the group.
-pub inline fn Cursor.pop(edit self) -> Int {
-  proved require not @is_drained()
-
-  claim @shape == old @shape and result >= 0
-  claim every at: Size {
-    if (old self).is_before(at) { result == at or (result < at and @is_before(at)) }
-  }
-
-  next = 64 * (Int(@words_read) - 1) + @bits.trailing_zeros()
-  @bits &= @bits - 1
-  next
-}
-
-// The cursor hasn't passed over this member of its group.
-pub spec fn Cursor.is_before(self, at: Int) -> Bool {
-  at >= 64 * @words_read or has_bit(@bits, at - 64 * (@words_read - 1))
 }
 
 // Returns whether any of a shape's patterns could take this many items of the plain kind.

@@ -3,9 +3,10 @@
 part proofs/craft
 
 import ./anchors { Clues }
-import ./bitsets { Cursor, column_count, row_for }
+import ./bitsets { column_count, row_for }
 import ./proofs/candidates { is_in_bitsets, match_is_offered, match_is_sifted, rows_for }
 import ./grid { Cell, Frame, Grid, Item, frame_of, mask_cells, occupied }
+import ./groups { Cursor }
 import ./index { Arrangement, Index, Placed, Tray, ids_of, is_best_alone, takes_alone }
 import ./numbering { Id, nothing, one_order_is_enough }
 import ./ones { ones }

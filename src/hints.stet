@@ -7,11 +7,12 @@
 part proofs/hints
 
 import ./anchors { ShapeFilter }
-import ./bitsets { Cursor, column_count, row_for }
+import ./bitsets { column_count, row_for }
 import ./grid {
   Cell, Frame, Grid, Item, Mask, extent, first_empty_cell, frame_cell, frame_of, frame_size,
   in_reading_order, mask_cells, occupied, same_shape,
 }
+import ./groups { Cursor }
 import ./index { Arrangement, Index, Tray, ids_of }
 import ./ingredients { Ingredient }
 import ./numbering { Id, nothing }

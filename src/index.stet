@@ -1,8 +1,9 @@
 // The patterns with their indexes, and a grid's items in the form that those are searched by.
 
 import ./anchors { Anchors, Tally }
-import ./bitsets { Bitsets, are_entries, by_shape, max_repeats }
+import ./bitsets { Bitsets, max_repeats }
 import ./grid { Frame, Item, frame_size }
+import ./groups { are_grouped, by_shape }
 import ./ingredients { Ingredient }
 import ./kinds { Kind, Kinds, max_kinds }
 import ./lists { Lists }
@@ -12,7 +13,6 @@ import ./patterns { Patterns, slots_are_listed }
 import ./records { PatternId, no_pattern }
 import ./profiles { Profile, Profiles, class_lanes }
 import ./recipes { Match }
-import ./shapes { Shape }
 import ./sieve { CodeSet, Sieve, no_codes }
 
 // A sieve is worth its memory if a typical item brings more of the anchors' entries than this.
@@ -95,8 +95,8 @@ pub fn Index.new(take patterns: Patterns) -> Index {
   anchors = Anchors.new(patterns, kinds)
   Index {
     profiles: Profiles.new(patterns.numbering, kinds, accepted_as),
-    exact: Bitsets.new(patterns, kinds, by_shape(patterns, exact)),
-    near: Bitsets.new(patterns, kinds, by_shape(patterns, near)),
+    exact: Bitsets.new(patterns, kinds, exact),
+    near: Bitsets.new(patterns, kinds, near),
     sieve: if typical_entries(anchors, kinds, accepted_as) > max_entries {
       Sieve.new(patterns)
     } else {
@@ -129,36 +129,21 @@ fn typical_entries(anchors: Anchors, kinds: Kinds, accepted_as: Lists<Id>) -> F6
   (squares / max(cell_count, 1.0)).sqrt()
 }
 
-// Returns the patterns with no blind slot, and those with at most one.
-fn sort_by_blindness(
-  patterns: Patterns,
-  kinds: Kinds,
-) -> (List<(Shape, PatternId)>, List<(Shape, PatternId)>) {
-  claim are_entries(result.0, patterns) and are_entries(result.1, patterns)
+// Groups the patterns with no blind slot, and those with at most one.
+fn sort_by_blindness(patterns: Patterns, kinds: Kinds) -> (Lists<PatternId>, Lists<PatternId>) {
+  claim are_grouped(result.0, patterns) and are_grouped(result.1, patterns)
   claim every pattern: PatternId {
     if patterns.has(pattern) {
       has_blind_slot(patterns, kinds, pattern)
-        or result.0.has((patterns.shape_of(pattern), pattern))
+        or result.0.list(patterns.shape_of(pattern)).has(pattern)
     }
   }
 
-  var exact = List<(Shape, PatternId)>(), near = List<(Shape, PatternId)>()
-  for (pattern, shape, slots) in patterns.walk() {
-    invariant are_entries(exact, patterns) and are_entries(near, patterns)
-    invariant (every entry in exact { entry.1 < _rest.upcoming })
-      and every entry in near { entry.1 < _rest.upcoming }
-    invariant every done: PatternId {
-      if done < _rest.upcoming and patterns.has(done) {
-        has_blind_slot(patterns, kinds, done) or exact.has((patterns.shape_of(done), done))
-      }
-    }
-
-    blind_count = slots.count(id => kinds.is_blind_to(id))
-    if blind_count == 0 { exact.push((shape, pattern)) }
-    if blind_count <= 1 { near.push((shape, pattern)) }
-  }
-
-  (exact, near)
+  is_blind = List.filled_by(patterns.numbering.count(), id => kinds.is_blind_to(u32(id)))
+  (
+    by_shape(patterns, slots => not slots.any(id => is_blind[id])),
+    by_shape(patterns, slots => slots.count(id => is_blind[id]) <= 1),
+  )
 }
 
 // For each ingredient, this has the best pattern before `end` that asks for nothing else.

@@ -3,7 +3,7 @@
 // Listing the conflicts would do that too, but a thousand copies have half a million. Here the
 // patterns are added one at a time, so that those which never win can be left out.
 
-import ./bitsets { Cursor }
+import ./groups { Cursor }
 import ./item_sets { Stock }
 import ./lists { Lists }
 import ./numbering { Id }

@@ -6,7 +6,7 @@
 
 part proofs/sieve
 
-import ./bitsets { Cursor, Misses, are_grouped, by_shape, are_entries }
+import ./groups { Cursor, Misses, are_grouped, by_shape }
 import ./lists { Lists }
 import ./numbering { Id, Numbering }
 import ./patterns { Patterns }
@@ -84,7 +84,7 @@ pub spec fn Sieve.is_candidate(
 pub fn Sieve.new(patterns: Patterns) -> Sieve {
   claim identical(result.patterns, patterns)
 
-  (members, code_of) = (by_shape(patterns, all_entries(patterns)), codes_for(patterns))
+  (members, code_of) = (by_shape(patterns, _ => true), codes_for(patterns))
   var columns = Lists<u8>.new(), first_columns: List<u32> = [0]
   for shape in 0..members.count() {
     invariant first_columns.size == shape + 1 and first_columns[shape] == columns.count()
@@ -104,27 +104,6 @@ pub fn Sieve.new(patterns: Patterns) -> Sieve {
 
   columns.push([0; 64 * block_words])
   Sieve { code_of, members, columns, first_columns, patterns: proof_only(patterns) }
-}
-
-fn all_entries(patterns: Patterns) -> List<(Shape, PatternId)> {
-  claim are_entries(result, patterns) and every pattern: PatternId {
-    if patterns.has(pattern) { result.has((patterns.shape_of(pattern), pattern)) }
-  }
-
-  var entries = List<(Shape, PatternId)>()
-  for (pattern, shape, _) in patterns.walk() {
-    invariant are_entries(entries, patterns)
-    invariant every entry in entries { entry.1 < _rest.upcoming }
-    invariant every done: PatternId {
-      if done < _rest.upcoming and patterns.has(done) {
-        entries.has((patterns.shape_of(done), done))
-      }
-    }
-
-    entries.push((shape, pattern))
-  }
-
-  entries
 }
 
 fn add_columns(
