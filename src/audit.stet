@@ -8,7 +8,7 @@ import ./craft { best_pattern, pattern_accepts }
 import ./grid { Cell, Grid, Item, in_reading_order }
 import ./index { Index }
 import ./ingredients { Class, Classes, Ingredient }
-import ./patterns { Patterns, has_its_product, has_the_pose, lower_is_no_worse }
+import ./patterns { Patterns, are_all_ways, are_ways, has_its_product, has_the_pose }
 import ./records { PatternId, no_pattern }
 import ./roster { Roster }
 import ./recipes { Pattern, Pose }
@@ -53,50 +53,13 @@ pub fn audit(index: Index, roster: Roster, board: Board, limit: Limit = Limit {}
   }
 
   var auditor = Auditor.new(index, board, limit)
-  for ways in by_recipe(patterns) {
+  patterns.each_recipe(ways => {
     invariant verdicts.size == roster.products.size and are_borne_out(verdicts, patterns, board)
 
     verdicts[patterns.made_by(ways[0]).recipe] = judge(index, board, ways, edit auditor)
-  }
+  })
 
   Audit { lost_products: lost_products(roster.products, verdicts), verdicts }
-}
-
-// Returns each recipe's patterns, best recipe first.
-fn by_recipe(patterns: Patterns) -> List<List<PatternId>> {
-  claim every ways in result { are_all_ways(ways, patterns) }
-
-  var all = List<List<PatternId>>(), next: PatternId = 0
-  while next < patterns.end() {
-    // Each pass takes one whole recipe, so a recipe is only too large if none of its ways fits.
-    invariant starts_a_recipe(patterns, next) and every ways in all { are_all_ways(ways, patterns) }
-
-    all.push(take_ways(patterns, edit next))
-  }
-
-  all
-}
-
-// Returns the patterns of the recipe that starts at `next`, and moves that past them.
-fn take_ways(patterns: Patterns, edit next: PatternId) -> List<PatternId> {
-  proved require patterns.has(next) and starts_a_recipe(patterns, next)
-
-  claim are_all_ways(result, patterns) and starts_a_recipe(patterns, next)
-
-  (first, recipe) = (next, patterns.made_by(next).recipe)
-  var ways = List<PatternId>()
-  while next < patterns.end() and patterns.made_by(next).recipe == recipe {
-    invariant patterns.is_start(next) and first <= next
-    invariant every way: PatternId { ways.has(way) == (patterns.has(way) and first <= way < next) }
-    invariant every way in ways { patterns.recipe_of(way) == recipe }
-
-    ways.push(next)
-    next = patterns.records.after(next, patterns.shapes.size(patterns.shape(next)))
-  }
-
-  prove ways.has(first)
-  proof ways_come_together(patterns)
-  ways
 }
 
 // The auditor's search isn't proved, so the grids that it finds are checked here.

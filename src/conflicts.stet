@@ -308,20 +308,20 @@ fn Survey.new(patterns: Patterns, overlaps: Overlaps) -> Survey {
   claim identical(result.patterns, patterns)
 
   var members = List<(Shape, Member)>(), sized = List<(Shape, PatternId)>()
-  for (pattern, shape, slots) in patterns.walk() {
+  patterns.each_recipe(ways => {
     invariant every entry in members { has_shape(patterns, entry.1.pattern, entry.0) }
     invariant every entry in sized { has_size_of(patterns, entry.1, entry.0) }
 
-    entry = (patterns.shapes.shapeless(slots.size), pattern)
-    if members.last() is some((_, earlier)) and pattern <= earlier.last {
-      if shape < patterns.shape(sized[sized.size - 1].1) { sized[sized.size - 1] = entry }
-      members.push((shape, Member { ..earlier, pattern }))
-    } else {
-      sized.push(entry)
-      last = last_of_recipe(patterns, pattern, slots.size)
-      members.push((shape, Member { pattern, first: pattern, last }))
+    (first, last) = (ways[0], ways[ways.size - 1])
+    var (sample, lowest) = (first, patterns.shape(first))
+    for pattern in ways {
+      shape = patterns.shape(pattern)
+      members.push((shape, Member { pattern, first, last }))
+      if shape < lowest { (sample, lowest) = (pattern, shape) }
     }
-  }
+
+    sized.push((patterns.shapes.shapeless(patterns.shapes.size(lowest)), sample))
+  })
 
   by_shape = Lists<Member>.grouped(patterns.shapes.count(), members)
   by_size = Lists<PatternId>.grouped(patterns.shapes.count(), sized)
@@ -334,15 +334,6 @@ fn Survey.new(patterns: Patterns, overlaps: Overlaps) -> Survey {
   }
 
   Survey { patterns, overlaps, by_shape, by_size }
-}
-
-inline fn last_of_recipe(patterns: Patterns, first: PatternId, size: Size) -> PatternId {
-  var last = first
-  loop {
-    next = patterns.records.after(last, size)
-    if next == patterns.end() or patterns.made_by(next) != patterns.made_by(first) { return last }
-    last = next
-  }
 }
 
 type Tables { shaped: Columns<block_words>, shapeless: Columns<shapeless_words> }

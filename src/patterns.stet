@@ -254,3 +254,38 @@ pub Walk is Iterator {
     (pattern, shape, slots)
   }
 }
+
+// These patterns are all of one recipe.
+pub spec fn are_ways(ways: [PatternId], patterns: Patterns) -> Bool {
+  ways.size > 0 and every own in ways {
+    patterns.has(own) and patterns.recipe_of(own) == patterns.recipe_of(ways[0])
+  }
+}
+
+// And that recipe has no others.
+pub spec fn are_all_ways(ways: [PatternId], patterns: Patterns) -> Bool {
+  are_ways(ways, patterns) and every other: PatternId {
+    if patterns.has(other) and patterns.recipe_of(other) == patterns.recipe_of(ways[0]) {
+      ways.has(other)
+    }
+  }
+}
+
+// Visits each recipe's patterns, which are its *ways*, best recipe first.
+pub inline fn Patterns.each_recipe(self, visit: fn([PatternId])) {
+  var ways = List<PatternId>()
+  spec var first: PatternId = 0
+  for (pattern, _, slots) in @walk() {
+    invariant starts_a_recipe(self, first) and is_run(ways, self, first, _rest.upcoming)
+
+    ways.push(pattern)
+    next = @records.after(pattern, slots.size)
+    if next < @end() and @made_by(next).recipe == @made_by(pattern).recipe { continue }
+
+    proof ways_come_together(self)
+    prove are_all_ways(ways, self)
+    visit(ways)
+    ways.clear()
+    spec first = next
+  }
+}

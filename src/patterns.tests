@@ -34,3 +34,12 @@ test "a shapeless pattern starts with its least popular ingredient" {
     expect (shape == 2) == (patterns.made_by(pattern).recipe == 1)
   }
 }
+
+test "each recipe is visited once, with all of its ways" {
+  pair: List<List<Ingredient?>> = [[:item(1), :item(2)]]
+  patterns = compiled([:turnable(pair), :shapeless([:item(1)]), :unmirrored(pair), :shaped(pair)])
+  var visits = List<List<PatternId>>()
+  patterns.each_recipe(ways => visits.push(ways))
+  expect visits.map(ways => ways.size) == [4, 1, 1, 2]
+  expect visits.flatten() == patterns.walk().map(((pattern, _, _)) => pattern)
+}

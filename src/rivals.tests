@@ -19,8 +19,7 @@ test "a pattern's rivals are those that it conflicts with, up to one that covers
   stock = Stock.new(patterns)
   var contenders = Contenders.new(patterns)
   var found = Set<(Int, Int)>(), last_rival = Map<Int, Int>()
-  all = patterns.walk().map(((pattern, _, _)) => pattern)
-  for ways in all.chunks_by(pattern => patterns.made_by(pattern).recipe) {
+  patterns.each_recipe(ways => {
     for own in ways {
       (loser, rivals) = (patterns.made_by(own).recipe, contenders.rivals_of(stock, own).patterns)
       expect rivals.is_sorted()
@@ -33,7 +32,7 @@ test "a pattern's rivals are those that it conflicts with, up to one that covers
     }
 
     for own in ways { contenders.add(own) }
-  }
+  })
 
   pairs = Set.of(all_conflicts(patterns).map(pair => (Int(pair.winner), Int(pair.loser))))
   expect pairs.has_all(found)

@@ -2,48 +2,6 @@
 
 part of audit
 
-// These patterns are all of one recipe.
-spec fn are_ways(ways: [PatternId], patterns: Patterns) -> Bool {
-  ways.size > 0 and every own in ways {
-    patterns.has(own) and patterns.recipe_of(own) == patterns.recipe_of(ways[0])
-  }
-}
-
-// And that recipe has no others.
-spec fn are_all_ways(ways: [PatternId], patterns: Patterns) -> Bool {
-  are_ways(ways, patterns) and every other: PatternId {
-    if patterns.has(other) and patterns.recipe_of(other) == patterns.recipe_of(ways[0]) {
-      ways.has(other)
-    }
-  }
-}
-
-// This is a recipe's first pattern, or the end, so no recipe has patterns on both sides of it.
-spec fn starts_a_recipe(patterns: Patterns, start: PatternId) -> Bool {
-  patterns.is_start(start) and every before: PatternId {
-    every after: PatternId {
-      if before < start <= after and patterns.has(before) and patterns.has(after) {
-        patterns.recipe_of(before) != patterns.recipe_of(after)
-      }
-    }
-  }
-}
-
-proof fn ways_come_together(patterns: Patterns) {
-  claim every a: PatternId {
-    every b: PatternId {
-      every c: PatternId {
-        if a <= b <= c and patterns.has(a) and patterns.has(b) and patterns.has(c) {
-          patterns.recipe_of(a) != patterns.recipe_of(c)
-            or patterns.recipe_of(a) == patterns.recipe_of(b)
-        }
-      }
-    }
-  } by {
-    lower_is_no_worse(patterns, a, b)
-  }
-}
-
 pub spec fn is_won_by(patterns: Patterns, recipe: Int, grid: Grid) -> Bool {
   patterns.accepts(recipe, grid) and every other in 0..patterns.recipes.size {
     other == recipe

@@ -196,3 +196,37 @@ pub proof fn lower_is_no_worse(patterns: Patterns, low: PatternId, high: Pattern
 
   claim better == worse or outranks(patterns.recipes, better, worse)
 }
+
+// This is a recipe's first pattern, or the end, so no recipe has patterns on both sides of it.
+spec fn starts_a_recipe(patterns: Patterns, start: PatternId) -> Bool {
+  patterns.is_start(start) and every before: PatternId {
+    every after: PatternId {
+      if before < start <= after and patterns.has(before) and patterns.has(after) {
+        patterns.recipe_of(before) != patterns.recipe_of(after)
+      }
+    }
+  }
+}
+
+// These are the patterns from `first` up to `next`, which has the same recipe as any that there
+// are.
+spec fn is_run(ways: [PatternId], patterns: Patterns, first: PatternId, next: PatternId) -> Bool {
+  first <= next
+    and (every way: PatternId { ways.has(way) == (patterns.has(way) and first <= way < next) })
+    and every way in ways { patterns.recipe_of(way) == patterns.recipe_of(next) }
+}
+
+proof fn ways_come_together(patterns: Patterns) {
+  claim every a: PatternId {
+    every b: PatternId {
+      every c: PatternId {
+        if a <= b <= c and patterns.has(a) and patterns.has(b) and patterns.has(c) {
+          patterns.recipe_of(a) != patterns.recipe_of(c)
+            or patterns.recipe_of(a) == patterns.recipe_of(b)
+        }
+      }
+    }
+  } by {
+    lower_is_no_worse(patterns, a, b)
+  }
+}
