@@ -7,8 +7,8 @@ import ./bitsets { column_count, row_for }
 import ./proofs/candidates { is_in_bitsets, match_is_offered, match_is_sifted, rows_for }
 import ./grid { Cell, Frame, Grid, Item, frame_of, mask_cells, occupied }
 import ./groups { Cursor }
-import ./index { Arrangement, Index, Placed, Tray, ids_of, is_best_alone, takes_alone }
-import ./numbering { Id, nothing, one_order_is_enough }
+import ./index { Arrangement, Index, Placed, Tester, Tray, ids_of, is_best_alone, takes_alone }
+import ./numbering { Id, one_order_is_enough }
 import ./ones { ones }
 import ./pairing { pair_up }
 import ./patterns { first_match_wins, match_is_accepted, slots_are_listed }
@@ -331,8 +331,9 @@ simd fn Lookup.fits_in_place(self, pattern: PatternId) -> Bool {
 
   proof slots_are_listed(@index.patterns, pattern)
   slots = @index.patterns.slots(pattern, @placed.items.size)
+  tester = Tester.new(@index, @placed)
   for slot, id in slots {
-    if not @takes(id, slot) { return false }
+    if not tester.takes(id, slot) { return false }
   }
 
   true
@@ -348,7 +349,8 @@ simd fn Lookup.fits_in_any_order(self, pattern: PatternId) -> Bool {
   }
 
   slots = @index.patterns.slots(pattern, @placed.items.size)
-  pairing = pair_up(slots.size, slots.size, 0, (slot, at) => @takes(slots[slot], at))
+  tester = Tester.new(@index, @placed)
+  pairing = pair_up(slots.size, slots.size, 0, (slot, at) => tester.takes(slots[slot], at))
   proof if @has_size_of(pattern) {
     slots_are_listed(@index.patterns, pattern)
     if pairing is some(made) {
@@ -359,18 +361,4 @@ simd fn Lookup.fits_in_any_order(self, pattern: PatternId) -> Bool {
   }
 
   pairing is not none
-}
-
-// Returns whether the item at this position will do for the ingredient.
-inline fn Lookup.takes(self, id: Id, at: Int) -> Bool {
-  require 0 <= at < @placed.items.size
-
-  claim if id != nothing {
-    result == @index.patterns.numbering.has_member(id, ids_of(@placed.items)[at])
-  }
-
-  claim never panics
-  claim terminates
-
-  @index.profiles.accepts(id, @placed.items[at].item)
 }

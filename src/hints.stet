@@ -13,9 +13,9 @@ import ./grid {
   in_reading_order, mask_cells, occupied, same_shape,
 }
 import ./groups { Cursor }
-import ./index { Arrangement, Index, Tray, ids_of }
+import ./index { Arrangement, Index, Tester, Tray, ids_of }
 import ./ingredients { Ingredient }
-import ./numbering { Id, nothing }
+import ./numbering { Id }
 import ./ones { bits_are_these, bits_of }
 import ./pairing { pair_up }
 import ./patterns { Patterns, slots_are_listed }
@@ -547,6 +547,7 @@ inline fn Query.shaped_change(self, pattern: PatternId, source: Source) -> (Orde
   proof slots_are_listed(@index.patterns, pattern)
   (is_larger, is_smaller) = (source.relation is :larger, source.relation is :smaller)
   slots = @index.patterns.slots(pattern, @cells.size + Int(is_larger) - Int(is_smaller))
+  tester = Tester.new(@index, @placed)
   var misses = 0, wrong = 0
   for at in 0..@cells.size - Int(is_smaller) {
     invariant 0 <= misses <= Int(source.relation is :same) and 0 <= wrong
@@ -555,7 +556,7 @@ inline fn Query.shaped_change(self, pattern: PatternId, source: Source) -> (Orde
     }
 
     is_after = at >= source.at
-    fits = @takes(slots[at + Int(is_after & is_larger)], at + Int(is_after & is_smaller))
+    fits = tester.takes(slots[at + Int(is_after & is_larger)], at + Int(is_after & is_smaller))
     prove fits == @lines_up(slots, source, at)
     misses += Int(not fits)
     wrong = if fits { wrong } else { at }
@@ -626,8 +627,9 @@ inline fn Query.leftovers(
   }
 
   slots = @index.patterns.slots(pattern, size)
+  tester = Tester.new(@index, @placed)
   pairs = max(size, item_count) - 1
-  pairing = try pair_up(size, item_count, size - pairs, (slot, at) => @takes(slots[slot], at))
+  pairing = try pair_up(size, item_count, size - pairs, (slot, at) => tester.takes(slots[slot], at))
   if pairing.count != pairs { return none }
 
   // This is the item to take off the grid, unless one is only to be added.
@@ -666,20 +668,6 @@ inline fn Query.leftovers(
   }
 
   (cell, change)
-}
-
-// Returns whether the item at this position will do for the ingredient.
-inline fn Query.takes(self, id: Id, at: Int) -> Bool {
-  require 0 <= at < @placed.items.size
-
-  claim if id != nothing {
-    result == @index.patterns.numbering.has_member(id, ids_of(@placed.items)[at])
-  }
-
-  claim never panics
-  claim terminates
-
-  @index.profiles.accepts(id, @placed.items[at].item)
 }
 
 fn Query.original(self, id: Id) -> Ingredient { @index.patterns.numbering.originals[id] }

@@ -294,6 +294,30 @@ pub spec fn Index.is_arranged(self, placed: Arrangement, items: [Item]) -> Bool 
   @has_arranged(placed) and @patterns.numbering.are_ids_of(ids_of(placed.items), items)
 }
 
+// Tests a grid's items against ingredients.
+pub type Tester { pub readonly index: read Index, pub readonly placed: read Arrangement }
+  claim @index.has_arranged(@placed)
+
+pub inline fn Tester.new(index: Index, placed: Arrangement) -> Tester {
+  proved require index.has_arranged(placed)
+
+  Tester { index, placed }
+}
+
+// Returns whether the item at this position will do for the ingredient.
+pub inline fn Tester.takes(self, id: Id, at: Int) -> Bool {
+  require 0 <= at < @placed.items.size
+
+  claim if id != nothing {
+    result == @index.patterns.numbering.has_member(id, ids_of(@placed.items)[at])
+  }
+
+  claim never panics
+  claim terminates
+
+  @index.profiles.accepts(id, @placed.items[at].item)
+}
+
 // Holds a small grid's arrangement, and needs no allocation.
 pub type Tray {
   items: [Placed; frame_size] = [Placed {}; frame_size],
