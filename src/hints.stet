@@ -9,19 +9,19 @@ part proofs/hints
 import ./anchors { ShapeFilter }
 import ./bitsets { column_count, row_for }
 import ./grid {
-  Cell, Frame, Grid, Item, Mask, extent, first_empty_cell, frame_cell, frame_of, frame_size,
-  in_reading_order, mask_cells, occupied, same_shape,
+  Cell, Grid, Item, first_empty_cell, frame_of, frame_size, in_reading_order, occupied, same_shape,
 }
 import ./groups { Cursor }
 import ./index { Arrangement, Index, Tester, Tray, ids_of }
 import ./ingredients { Ingredient }
+import ./neighbors {
+  Neighbor, list_frame_neighbors, max_frame_neighbors, neighbors_of, no_neighbor,
+}
 import ./numbering { Id }
-import ./ones { bits_are_these, bits_of }
 import ./pairing { pair_up }
 import ./patterns { Patterns, slots_are_listed }
 import ./records { PatternId, no_pattern }
 import ./recipes { Match }
-import ./shapes { Shape, no_shape }
 import ./sieve { CodeSet, Probe, Sieve, all_codes }
 import ./proofs/steps { Step, mended_pairing_works, position_for, step_works, works }
 
@@ -31,26 +31,11 @@ pub type Change = add(Ingredient) | replace(Ingredient) | remove
 // After this change to this cell, the recipe accepts the grid. Another may still outrank it.
 pub data Hint { recipe: Size, product: Item, cell: Cell, change: Change }
 
-// How a shape differs from the grid's.
-type Relation = larger | same | smaller | shapeless
+// The search of one neighbor's group, and its next candidate.
+type Source { neighbor: read Neighbor, cursor: Cursor, next: PatternId = no_pattern }
 
-// The search of one shape. For a larger one, `at` is the slot that has no item, and for a smaller
-// one, the item that has no slot. Either is in `cell`. For a shapeless one, `at` is its size.
-type Source {
-  cursor: Cursor,
-  next: PatternId = no_pattern,
-  relation: Relation,
-  at: Size = 0,
-  cell: Cell = Cell { x: 0, y: 0 },
-}
-
-fn Source.new(
-  shape: Shape,
-  relation: Relation,
-  at: Size = 0,
-  cell: Cell = Cell { x: 0, y: 0 },
-) -> Source {
-  Source { cursor: Cursor.new(shape), relation, at, cell }
+inline fn Source.new(neighbor: Neighbor) -> Source {
+  Source { neighbor, cursor: Cursor.new(neighbor.shape) }
 }
 
 // The hints all work, and there are no more than were asked for.
@@ -84,23 +69,9 @@ pub simd fn find_hints(index: Index, grid: Grid, limit: Size) -> List<Hint> {
   frame = frame_of(grid) else return hints_on_any_grid(index, grid, limit)
   item_count = frame.filled.count_ones()
   empty_cell = first_empty_cell(grid)
-  var sources = [Source.new(no_shape, :same); max_sources]
-  var cells = [Cell { x: 0, y: 0 }; frame_size]
-  var count = list_neighbors(index.patterns, grid, frame, edit sources, edit cells)
-  each_other_source(
-    index,
-    index.patterns.shapes.of_mask(frame.filled),
-    item_count,
-    empty_cell,
-    source => {
-      invariant 0 <= count <= max_sources
-        and are_true(sources[..count], index.patterns, grid, mask_cells(frame.filled))
-
-      sources[count] = source
-      count += 1
-    },
-  )
-
+  var neighbors = [no_neighbor; max_frame_neighbors], cells = [Cell { x: 0, y: 0 }; frame_size]
+  (shapes, is_full) = (index.patterns.shapes, empty_cell is none)
+  count = list_frame_neighbors(shapes, grid, frame, is_full, edit neighbors, edit cells)
   if count == 0 { return [] }
   var tray = Tray.new()
   if not index.arrange_frame(frame, edit tray) { return hints_on_any_grid(index, grid, limit) }
@@ -114,54 +85,7 @@ pub simd fn find_hints(index: Index, grid: Grid, limit: Size) -> List<Hint> {
     items: proof_only(frame.item_list()),
   }
 
-  query.run(edit sources[..count], limit)
-}
-
-// A small grid has one for each cell, one for its own shape, and three shapeless ones.
-const max_sources = frame_size + 4
-
-// Lists a small grid's filled cells, and the shapes that filling or emptying one would make.
-// Returns how many of those there are.
-inline fn list_neighbors(
-  patterns: Patterns,
-  grid: Grid,
-  frame: Frame,
-  edit sources: [Source; max_sources],
-  edit cells: [Cell; frame_size],
-) -> Int {
-  proved require grid.is_small()
-
-  spec filled = mask_cells(frame.filled)
-  spec bits = bits_of(frame.filled)
-
-  claim 0 <= result <= frame_size and are_true(sources[..result], patterns, grid, filled)
-  claim filled.size <= frame_size and cells[..filled.size] == filled
-
-  // On an empty grid every cell is as good as the first.
-  usable = if frame.filled == 0 { extent(grid) & 1 } else { extent(grid) }
-  var count = 0, earlier = 0
-  for at in 0..frame_size {
-    invariant 0 <= count <= at and are_true(sources[..count], patterns, grid, filled)
-    invariant 0 <= earlier <= min(at, bits.size)
-      and every slot, bit in bits { (slot < earlier) == (bit < at) }
-    invariant every slot in 0..earlier { cells[slot] == filled[slot] }
-
-    bit = u16(1) << at
-    shape = patterns.shapes.of_mask(frame.filled ^ bit)
-    is_filled = (frame.filled & bit) != 0
-    prove is_filled == has_bit(frame.filled, at)
-      and ((usable & bit) == 0 or has_bit(extent(grid), at))
-    proof toggling(frame.filled, at, earlier)
-    source = Source.new(shape, if is_filled { :smaller } else { :larger }, earlier, frame_cell(at))
-    is_wanted = (shape != no_shape) & ((usable & bit) != 0)
-    prove not is_wanted or source.is_true(patterns, grid, filled)
-    sources[count] = source
-    count += Int(is_wanted)
-    cells[earlier] = frame_cell(at)
-    earlier += Int(is_filled)
-  }
-
-  count
+  query.run(neighbors[..count], limit)
 }
 
 fn hints_on_any_grid(index: Index, grid: Grid, limit: Size) -> List<Hint> {
@@ -171,8 +95,8 @@ fn hints_on_any_grid(index: Index, grid: Grid, limit: Size) -> List<Hint> {
 
   (cells, items) = occupied(grid)
   empty_cell = first_empty_cell(grid)
-  var sources = list_sources(index, grid, cells, empty_cell)
-  if sources.is_empty() { return [] }
+  neighbors = neighbors_of(index.patterns.shapes, grid, cells, is_full: empty_cell is none)
+  if neighbors.is_empty() { return [] }
   crate = index.arrange(items)
   placed = crate.placed()
   query = Query {
@@ -184,55 +108,15 @@ fn hints_on_any_grid(index: Index, grid: Grid, limit: Size) -> List<Hint> {
     items: proof_only(items),
   }
 
-  query.run(edit sources, limit)
+  query.run(neighbors, limit)
 }
 
-fn list_sources(index: Index, grid: Grid, cells: [Cell], empty_cell: Cell?) -> List<Source> {
-  claim are_true(result, index.patterns, grid, cells)
-
-  shapes = index.patterns.shapes
-  var sources = List<Source>()
-  each_other_source(index, shapes.find(cells), cells.size, empty_cell, source => {
-    invariant are_true(sources, index.patterns, grid, cells)
-
-    sources.push(source)
-  })
-
-  shapes.each_larger(cells, (shape, slot, cell) => {
-    invariant are_true(sources, index.patterns, grid, cells)
-
-    if grid.contains(cell) { sources.push(Source.new(shape, :larger, slot, cell)) }
-  })
-
-  shapes.each_smaller(cells, (shape, at) => {
-    invariant are_true(sources, index.patterns, grid, cells)
-
-    sources.push(Source.new(shape, :smaller, at, cells[at]))
-  })
-
-  sources
-}
-
-// Visits the grid's own shape, and the sizes of shapeless pattern that one change could reach.
-inline fn each_other_source(
-  index: Index,
-  own: Shape,
-  item_count: Int,
-  empty_cell: Cell?,
-  visit: fn(Source),
-) {
-  if own != no_shape { visit(Source.new(own, :same)) }
-  for size in item_count - 1..=item_count + Int(empty_cell is not none) {
-    shape = index.patterns.shapes.shapeless(size)
-    if shape != no_shape { visit(Source.new(shape, :shapeless, size)) }
-  }
-}
-
-inline fn Query.run(self, edit sources: [Source], limit: Size) -> List<Hint> {
-  proved require @has_all(sources) and limit > 0
+inline fn Query.run(self, neighbors: [Neighbor], limit: Size) -> List<Hint> {
+  proved require (every neighbor in neighbors { @has(neighbor) }) and limit > 0
 
   claim are_good(result, @index.patterns, @grid, limit)
 
+  var sources = neighbors.map(neighbor => Source.new(neighbor))
   if @index.sieve is some(sieve) and @is_crowded(sieve, sources) {
     codes = @index.codes_of(sieve, @placed.items)
     return Query { ..self, sifting: Sifting { sieve, codes } }.merge(edit sources, limit)
@@ -263,7 +147,7 @@ simd fn Query.merge(self, edit sources: [Source], limit: Size) -> List<Hint> {
     if @sifting is none
         and not @index.near.has_room(
           sources[at].cursor.shape,
-          @placed.plain_count - Int(@may_leave_item(sources[at])),
+          @placed.plain_count - Int(sources[at].neighbor.relation is not :larger),
         ) {
       continue
     }
@@ -305,19 +189,19 @@ inline fn Query.offer_up_to(
   edit source: Source,
   last: PatternId,
 ) -> Bool {
-  proved require @has(source) and @is_good(list)
+  proved require @has_source(source) and @is_good(list)
 
-  claim @has(source) and @keeps(list, old list)
+  claim @has_source(source) and @keeps(list, old list)
 
-  if source.relation is :shapeless and source.at == 1 and @cells.size == 1 {
+  if source.neighbor.is_shapeless and source.neighbor.relation is :same and @cells.size == 1 {
     return @offer_swaps(edit list, edit source, last)
   }
 
   while source.next <= last {
-    has_room = if source.relation is :shapeless {
-      @offer_shapeless(edit list, source.next, source)
+    has_room = if source.neighbor.is_shapeless {
+      @offer_shapeless(edit list, source.next, source.neighbor)
     } else {
-      @offer_shaped(edit list, source.next, source)
+      @offer_shaped(edit list, source.next, source.neighbor)
     }
 
     if not has_room { return false }
@@ -333,13 +217,13 @@ simd fn Query.offer_swaps(
   edit source: Source,
   last: PatternId,
 ) -> Bool {
-  proved require @has(source)
+  proved require @has_source(source)
     and @is_good(list)
-    and source.relation is :shapeless
-    and source.at == 1
+    and source.neighbor.is_shapeless
+    and source.neighbor.relation is :same
     and @cells.size == 1
 
-  claim @has(source) and @keeps(list, old list)
+  claim @has_source(source) and @keeps(list, old list)
 
   (item, cell) = (@placed.items[0].item, @cells[0])
   rest = @index.swaps[list.swaps_offered..]
@@ -373,9 +257,7 @@ simd fn Query.offer_swaps(
   list.swaps_offered += count
   proof if rest.get(count) is some(next) {
     unfold next.is_of(@index.patterns)
-    unfold is_related(
-      @index.patterns, @grid, @cells, source.cursor.shape, source.relation, source.at, source.cell,
-    )
+    unfold source.neighbor.is_true(@index.patterns.shapes, @grid, @cells)
   }
 
   source.next = rest.get(count)?.pattern else no_pattern
@@ -395,11 +277,11 @@ inline fn Query.offer_anchored(
   shape = @index.patterns.shape(pattern)
   for source in sources {
     if source.cursor.shape != shape { continue }
-    if source.relation is :shapeless { return @offer_shapeless(edit list, pattern, source) }
-    if not @offer_shaped(edit list, pattern, source) { return false }
+    if source.neighbor.is_shapeless { return @offer_shapeless(edit list, pattern, source.neighbor) }
+    if not @offer_shaped(edit list, pattern, source.neighbor) { return false }
 
     // Only a larger or a smaller shape can line up with the grid in several ways.
-    if source.relation is :same { break }
+    if source.neighbor.relation is :same { break }
   }
 
   true
@@ -426,11 +308,11 @@ inline fn Query.anchored(self, sources: [Source]) -> List<PatternId> {
 }
 
 inline fn Query.advance(self, edit source: Source) {
-  claim if @has(old source) { @has(source) }
+  claim if @has_source(old source) { @has_source(source) }
 
   if @sifting is some(sifting) { return sifting.advance(edit source) }
 
-  if source.cursor.is_drained() { @search(edit source) }
+  if source.cursor.is_drained() { @search(edit source.cursor, source.neighbor) }
   source.next = @index.near.pop(edit source.cursor)
   @index.patterns.prefetch(source.next)
 }
@@ -440,57 +322,38 @@ fn Sifting.advance(self, edit source: Source) {
     and source.cursor.shape == old source.cursor.shape
   claim source.next == no_pattern or @sieve.members_of(source.cursor.shape).has(source.next)
 
+  neighbor = source.neighbor
   var sets = @codes.list()
-  if source.relation is :larger { sets.insert(source.at, all_codes) }
-  if source.relation is :smaller { sets.remove(source.at) }
-  probe = Probe {
-    sets,
-    is_any_order: source.relation is :shapeless,
-    misses: Int(source.relation is :same | :shapeless),
+  if not neighbor.is_shapeless {
+    if neighbor.relation is :larger { sets.insert(neighbor.gap.items_before, all_codes) }
+    if neighbor.relation is :smaller { sets.remove(neighbor.gap.items_before) }
   }
 
+  misses = Int(neighbor.is_shapeless or neighbor.relation is :same)
+  probe = Probe { sets, is_any_order: neighbor.is_shapeless, misses }
   source.next = @sieve.next(edit source.cursor, probe, no_pattern)
 }
 
-simd fn Query.search(self, edit source: Source) {
-  claim source == Source { ..old source, cursor: source.cursor }
-    and source.cursor.shape == old source.cursor.shape
+simd fn Query.search(self, edit cursor: Cursor, neighbor: Neighbor) {
+  claim cursor.shape == old cursor.shape
 
-  near = @index.near
-  items = @placed.items
-  gap = source.at
-  edit cursor = source.cursor
-  match source.relation {
-    :same => near.search<8>(
-      edit cursor,
-      items.size,
-      1,
-      false,
-      at => row_for(items[at].kind, at, items.size),
-    )
-    :larger | :smaller => {
-      extra = Int(source.relation is :smaller)
-      near.search<4>(edit cursor, items.size - extra, 0, false, at => {
-        is_after = Int(at >= gap)
-        row_for(
-          items[at + (is_after & extra)].kind,
-          at + (is_after & ~extra),
-          items.size + 1 - 2 * extra,
-        )
-      })
-    }
-    :shapeless => {
-      columns = column_count(source.at, is_shapeless: true)
-      near.search<8>(edit cursor, items.size, Int(source.at <= items.size), true, at => {
-        row_for(items[at].kind, items[at].repeats, columns)
-      })
-    }
+  (near, items) = (@index.near, @placed.items)
+  size = items.size + neighbor.relation.growth()
+  if neighbor.is_shapeless {
+    columns = column_count(size, is_shapeless: true)
+    near.search<8>(edit cursor, items.size, Int(neighbor.relation is not :larger), true, at => {
+      row_for(items[at].kind, items[at].repeats, columns)
+    })
+  } else if neighbor.relation is :same {
+    near.search<8>(edit cursor, items.size, 1, false, at => row_for(items[at].kind, at, items.size))
+  } else {
+    // After the gap, a smaller shape skips an item, and a larger one skips a slot.
+    (gap, extra) = (neighbor.gap.items_before, Int(neighbor.relation is :smaller))
+    near.search<4>(edit cursor, items.size - extra, 0, false, at => {
+      is_after = Int(at >= gap)
+      row_for(items[at + (is_after & extra)].kind, at + (is_after & ~extra), size)
+    })
   }
-}
-
-// Returns whether a source's hints take an item off the grid.
-fn Query.may_leave_item(self, source: Source) -> Bool {
-  (source.relation is not :larger) & (source.at <= @cells.size)
 }
 
 // The hints so far, and what's known of the last pattern that gave one or accepted the grid.
@@ -515,15 +378,20 @@ inline fn Shortlist.push(edit self, made: Match, cell: Cell, change: Change) {
 }
 
 // A recipe may come again, in another place or pose, so its hint isn't final until the next one.
-simd fn Query.offer_shaped(self, edit list: Shortlist, pattern: PatternId, source: Source) -> Bool {
-  proved require @is_from(pattern, source) and source.relation is not :shapeless and @is_good(list)
+simd fn Query.offer_shaped(
+  self,
+  edit list: Shortlist,
+  pattern: PatternId,
+  neighbor: Neighbor,
+) -> Bool {
+  proved require @is_from(pattern, neighbor) and not neighbor.is_shapeless and @is_good(list)
 
   claim @keeps(list, old list)
 
   made = @index.patterns.made_by(pattern)
   if list.hints.size == list.limit and made.recipe != list.recipe { return false }
 
-  (order, cell, change) = @shaped_change(pattern, source) else return true
+  (order, cell, change) = @shaped_change(pattern, neighbor) else return true
   if made.recipe == list.recipe {
     if order >= list.order { return true }
     list.hints.pop()
@@ -534,49 +402,51 @@ simd fn Query.offer_shaped(self, edit list: Shortlist, pattern: PatternId, sourc
   true
 }
 
-inline fn Query.shaped_change(self, pattern: PatternId, source: Source) -> (Order, Cell, Change)? {
-  proved require @is_from(pattern, source)
+inline fn Query.shaped_change(
+  self,
+  pattern: PatternId,
+  neighbor: Neighbor,
+) -> (Order, Cell, Change)? {
+  proved require @is_from(pattern, neighbor)
     and @index.patterns.has(pattern)
-    and source.relation is not :shapeless
+    and not neighbor.is_shapeless
 
   claim if result is some((_, cell, change)) { @finishes(pattern, cell, change) }
 
-  proof unfold is_related(
-    @index.patterns, @grid, @cells, source.cursor.shape, source.relation, source.at, source.cell,
-  )
+  proof unfold neighbor.is_true(@index.patterns.shapes, @grid, @cells)
   proof slots_are_listed(@index.patterns, pattern)
-  (is_larger, is_smaller) = (source.relation is :larger, source.relation is :smaller)
+  (is_larger, is_smaller) = (neighbor.relation is :larger, neighbor.relation is :smaller)
   slots = @index.patterns.slots(pattern, @cells.size + Int(is_larger) - Int(is_smaller))
   tester = Tester.new(@index, @placed)
   var misses = 0, wrong = 0
   for at in 0..@cells.size - Int(is_smaller) {
-    invariant 0 <= misses <= Int(source.relation is :same) and 0 <= wrong
+    invariant 0 <= misses <= Int(neighbor.relation is :same) and 0 <= wrong
     invariant every done in 0..at {
-      (misses == 1 and done == wrong) or @lines_up(slots, source, done)
+      (misses == 1 and done == wrong) or @lines_up(slots, neighbor, done)
     }
 
-    is_after = at >= source.at
+    is_after = at >= neighbor.gap.items_before
     fits = tester.takes(slots[at + Int(is_after & is_larger)], at + Int(is_after & is_smaller))
-    prove fits == @lines_up(slots, source, at)
+    prove fits == @lines_up(slots, neighbor, at)
     misses += Int(not fits)
     wrong = if fits { wrong } else { at }
-    if misses > Int(source.relation is :same) { return none }
+    if misses > Int(neighbor.relation is :same) { return none }
   }
 
   (order, cell, change) = if is_smaller {
-    (source.at, source.cell, Change.remove)
+    (neighbor.gap.items_before, neighbor.gap.cell, Change.remove)
   } else if is_larger {
     (
-      Int(source.cursor.shape) * slots.size + source.at,
-      source.cell,
-      Change.add(@original(slots[source.at])),
+      Int(neighbor.shape) * slots.size + neighbor.gap.items_before,
+      neighbor.gap.cell,
+      Change.add(@original(slots[neighbor.gap.items_before])),
     )
   } else {
     (if misses == 0 { accepted } else { 0 }, @cells[wrong], Change.replace(@original(slots[wrong])))
   }
 
-  proof lined_up_works(self, pattern, source, Step {
-    at: if source.relation is :same { wrong } else { source.at },
+  proof lined_up_works(self, pattern, neighbor, Step {
+    at: if neighbor.relation is :same { wrong } else { neighbor.gap.items_before },
     cell,
     change,
   })
@@ -589,24 +459,23 @@ simd fn Query.offer_shapeless(
   self,
   edit list: Shortlist,
   pattern: PatternId,
-  source: Source,
+  neighbor: Neighbor,
 ) -> Bool {
-  proved require @is_from(pattern, source) and source.relation is :shapeless and @is_good(list)
+  proved require @is_from(pattern, neighbor) and neighbor.is_shapeless and @is_good(list)
 
   claim @keeps(list, old list)
 
   if list.hints.size == list.limit { return false }
   if replace(edit list.last_shapeless, pattern) == pattern { return true }
 
-  proof unfold is_related(
-    @index.patterns, @grid, @cells, source.cursor.shape, source.relation, source.at, source.cell,
-  )
-  found = match (source.at, @cells.size) {
+  proof unfold neighbor.is_true(@index.patterns.shapes, @grid, @cells)
+  size = @cells.size + neighbor.relation.growth()
+  found = match (size, @cells.size) {
     (2, 1) => @leftovers(pattern, 2, 1)
     (1, 2) => @leftovers(pattern, 1, 2)
     (2, 2) => @leftovers(pattern, 2, 2)
     (3, 3) => @leftovers(pattern, 3, 3)
-    else => @leftovers(pattern, source.at, @cells.size)
+    else => @leftovers(pattern, size, @cells.size)
   }
 
   if found is some((cell, change)) { list.push(@index.patterns.made_by(pattern), cell, change) }
