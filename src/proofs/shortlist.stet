@@ -1,34 +1,6 @@
-// The lemmas of hints.stet, and the terms that only its proofs use.
+// The lemmas of shortlist.stet, and the terms that only its proofs use.
 
-part of hints
-
-spec fn Query.has(self, neighbor: Neighbor) -> Bool {
-  neighbor.is_true(@index.patterns.shapes, @grid, @cells)
-}
-
-spec fn Query.has_source(self, source: Source) -> Bool {
-  @is_from(source.next, source.neighbor) and source.cursor.shape == source.neighbor.shape
-}
-
-spec fn Query.has_all(self, sources: [Source]) -> Bool {
-  every source in sources { @has_source(source) }
-}
-
-spec fn Query.is_good(self, list: Shortlist) -> Bool {
-  list.limit > 0 and are_good(list.hints, @index.patterns, @grid, list.limit)
-}
-
-// The list is still good, and has the limit that it had.
-spec fn Query.keeps(self, list: Shortlist, before: Shortlist) -> Bool {
-  @is_good(list) and list.limit == before.limit
-}
-
-// The pattern, if it is one, has the neighbor's shape.
-spec fn Query.is_from(self, pattern: PatternId, neighbor: Neighbor) -> Bool {
-  @has(neighbor)
-    and (pattern >= @index.patterns.end()
-      or (@index.patterns.has(pattern) and @index.patterns.shape_of(pattern) == neighbor.shape))
-}
+part of shortlist
 
 spec fn Query.hint_for(self, pattern: PatternId, cell: Cell, change: Change) -> Hint {
   made = @index.patterns.records.all.get(pattern)?.made else Match { recipe: 0, product: 0 }

@@ -1,0 +1,279 @@
+// Judges the candidates for a grid's hints, and keeps a hint for each recipe that's one item away.
+
+part proofs/shortlist
+
+import ./grid { Cell, Grid, Item, in_reading_order, same_shape }
+import ./hints { Change, Hint, are_good }
+import ./index { Arrangement, Index, Tester, ids_of }
+import ./ingredients { Ingredient }
+import ./neighbors { Neighbor }
+import ./numbering { Id }
+import ./pairing { pair_up }
+import ./patterns { slots_are_listed }
+import ./records { PatternId, no_pattern }
+import ./recipes { Match }
+import ./proofs/steps { Step, mended_pairing_works, position_for, step_works, works }
+
+// A grid's items, the cells that they're in, and its first empty cell.
+pub type Query {
+  pub readonly index: read Index,
+  pub readonly placed: read Arrangement,
+  pub readonly cells: [Cell],
+  empty_cell: Cell?,
+  pub readonly grid: ProofOnly<Grid>,
+  pub readonly items: ProofOnly<List<Item>>,
+}
+  claim @grid.holds(@cells, @items)
+    and in_reading_order(@cells)
+    and @index.is_arranged(@placed, @items)
+  claim if @empty_cell is some(cell) { @grid.contains(cell) and @grid.at(cell.x, cell.y) is none }
+
+pub inline fn Query.new(
+  index: Index,
+  placed: Arrangement,
+  cells: [Cell],
+  empty_cell: Cell?,
+  grid: ProofOnly<Grid>,
+  items: ProofOnly<List<Item>>,
+) -> Query {
+  proved require grid.holds(cells, items)
+    and in_reading_order(cells)
+    and index.is_arranged(placed, items)
+  proved require if empty_cell is some(cell) {
+    grid.contains(cell) and grid.at(cell.x, cell.y) is none
+  }
+
+  Query { index, placed, cells, empty_cell, grid, items }
+}
+
+pub spec fn Query.has(self, neighbor: Neighbor) -> Bool {
+  neighbor.is_true(@index.patterns.shapes, @grid, @cells)
+}
+
+pub spec fn Query.is_good(self, list: Shortlist) -> Bool {
+  list.limit > 0 and are_good(list.hints, @index.patterns, @grid, list.limit)
+}
+
+// The list is still good, and has the limit that it had.
+pub spec fn Query.keeps(self, list: Shortlist, before: Shortlist) -> Bool {
+  @is_good(list) and list.limit == before.limit
+}
+
+// The pattern, if it is one, has the neighbor's shape.
+pub spec fn Query.is_from(self, pattern: PatternId, neighbor: Neighbor) -> Bool {
+  @has(neighbor)
+    and (pattern >= @index.patterns.end()
+      or (@index.patterns.has(pattern) and @index.patterns.shape_of(pattern) == neighbor.shape))
+}
+
+// The hints so far, and what's known of the last pattern that gave one or accepted the grid.
+pub type Shortlist {
+  pub readonly limit: Size,
+  pub readonly hints: List<Hint> = [],
+  last_shapeless: PatternId = no_pattern,
+  pub swaps_offered: Size = 0,
+  recipe: Int = -1,
+  order: Order = accepted,
+}
+
+// Of several ways to finish a shaped recipe, the first with the lowest of these is hinted at.
+type Order = Int
+
+// The Order of a pattern that needs no change, whose recipe gets no hint.
+const accepted = -1
+
+pub inline fn Shortlist.new(limit: Size) -> Shortlist { Shortlist { limit } }
+
+pub inline fn Shortlist.is_full(self) -> Bool { @hints.size == @limit }
+
+pub inline fn Shortlist.into_hints(take self) -> List<Hint> { @hints }
+
+pub inline fn Shortlist.reserve(edit self, count: Size) { @hints.reserve_exact(min(@limit, count)) }
+
+pub inline fn Shortlist.push(edit self, made: Match, cell: Cell, change: Change) {
+  if @hints.is_empty() { @reserve(16) }
+  @hints.push(Hint { recipe: made.recipe, product: made.product, cell, change })
+}
+
+// Judges a candidate, and returns false if no later one could change the list. Offer them best
+// first.
+pub inline fn Query.offer(
+  self,
+  edit list: Shortlist,
+  pattern: PatternId,
+  neighbor: Neighbor,
+) -> Bool {
+  proved require @is_from(pattern, neighbor) and @is_good(list)
+
+  claim @keeps(list, old list)
+
+  if neighbor.is_shapeless {
+    @offer_shapeless(edit list, pattern, neighbor)
+  } else {
+    @offer_shaped(edit list, pattern, neighbor)
+  }
+}
+
+// A recipe may come again, in another place or pose, so its hint isn't final until the next one.
+simd fn Query.offer_shaped(
+  self,
+  edit list: Shortlist,
+  pattern: PatternId,
+  neighbor: Neighbor,
+) -> Bool {
+  proved require @is_from(pattern, neighbor) and not neighbor.is_shapeless and @is_good(list)
+
+  claim @keeps(list, old list)
+
+  made = @index.patterns.made_by(pattern)
+  if list.is_full() and made.recipe != list.recipe { return false }
+
+  (order, cell, change) = @shaped_change(pattern, neighbor) else return true
+  if made.recipe == list.recipe {
+    if order >= list.order { return true }
+    list.hints.pop()
+  }
+
+  (list.recipe, list.order) = (made.recipe, order)
+  if order != accepted { list.push(made, cell, change) }
+  true
+}
+
+inline fn Query.shaped_change(
+  self,
+  pattern: PatternId,
+  neighbor: Neighbor,
+) -> (Order, Cell, Change)? {
+  proved require @is_from(pattern, neighbor)
+    and @index.patterns.has(pattern)
+    and not neighbor.is_shapeless
+
+  claim if result is some((_, cell, change)) { @finishes(pattern, cell, change) }
+
+  proof unfold neighbor.is_true(@index.patterns.shapes, @grid, @cells)
+  proof slots_are_listed(@index.patterns, pattern)
+  (is_larger, is_smaller) = (neighbor.relation is :larger, neighbor.relation is :smaller)
+  slots = @index.patterns.slots(pattern, @cells.size + Int(is_larger) - Int(is_smaller))
+  tester = Tester.new(@index, @placed)
+  var misses = 0, wrong = 0
+  for at in 0..@cells.size - Int(is_smaller) {
+    invariant 0 <= misses <= Int(neighbor.relation is :same) and 0 <= wrong
+    invariant every done in 0..at {
+      (misses == 1 and done == wrong) or @lines_up(slots, neighbor, done)
+    }
+
+    is_after = at >= neighbor.gap.items_before
+    fits = tester.takes(slots[at + Int(is_after & is_larger)], at + Int(is_after & is_smaller))
+    prove fits == @lines_up(slots, neighbor, at)
+    misses += Int(not fits)
+    wrong = if fits { wrong } else { at }
+    if misses > Int(neighbor.relation is :same) { return none }
+  }
+
+  (order, cell, change) = if is_smaller {
+    (neighbor.gap.items_before, neighbor.gap.cell, Change.remove)
+  } else if is_larger {
+    (
+      Int(neighbor.shape) * slots.size + neighbor.gap.items_before,
+      neighbor.gap.cell,
+      Change.add(@original(slots[neighbor.gap.items_before])),
+    )
+  } else {
+    (if misses == 0 { accepted } else { 0 }, @cells[wrong], Change.replace(@original(slots[wrong])))
+  }
+
+  proof lined_up_works(self, pattern, neighbor, Step {
+    at: if neighbor.relation is :same { wrong } else { neighbor.gap.items_before },
+    cell,
+    change,
+  })
+
+  (order, cell, change)
+}
+
+// Most candidates are for the smallest grids, so those get their own copies of the code.
+simd fn Query.offer_shapeless(
+  self,
+  edit list: Shortlist,
+  pattern: PatternId,
+  neighbor: Neighbor,
+) -> Bool {
+  proved require @is_from(pattern, neighbor) and neighbor.is_shapeless and @is_good(list)
+
+  claim @keeps(list, old list)
+
+  if list.is_full() { return false }
+  if replace(edit list.last_shapeless, pattern) == pattern { return true }
+
+  proof unfold neighbor.is_true(@index.patterns.shapes, @grid, @cells)
+  size = @cells.size + neighbor.relation.growth()
+  found = match (size, @cells.size) {
+    (2, 1) => @leftovers(pattern, 2, 1)
+    (1, 2) => @leftovers(pattern, 1, 2)
+    (2, 2) => @leftovers(pattern, 2, 2)
+    (3, 3) => @leftovers(pattern, 3, 3)
+    else => @leftovers(pattern, size, @cells.size)
+  }
+
+  if found is some((cell, change)) { list.push(@index.patterns.made_by(pattern), cell, change) }
+  not list.is_full()
+}
+
+// A shapeless recipe is one item away if pairing leaves one slot over, one item, or one of each.
+inline fn Query.leftovers(
+  self,
+  pattern: PatternId,
+  size: Size,
+  item_count: Size,
+) -> (Cell, Change)? {
+  proved require item_count == @cells.size and item_count - 1 <= size <= item_count + 1
+
+  claim if @is_shapeless(pattern, size) and result is some((cell, change)) {
+    @finishes(pattern, cell, change)
+  }
+
+  slots = @index.patterns.slots(pattern, size)
+  tester = Tester.new(@index, @placed)
+  pairs = max(size, item_count) - 1
+  pairing = try pair_up(size, item_count, size - pairs, (slot, at) => tester.takes(slots[slot], at))
+  if pairing.count != pairs { return none }
+
+  // This is the item to take off the grid, unless one is only to be added.
+  at = if size > item_count { 0 } else { pairing.unused else panic("an item is left over") }
+  cell = if size > item_count { try @empty_cell } else { @cells[at] }
+  change: Change = if size < item_count {
+    :remove
+  } else {
+    wanted = @original(slots[pairing.unmet else panic("a slot is left over")])
+    if size > item_count { :add(wanted) } else { :replace(wanted) }
+  }
+
+  proof if @is_shapeless(pattern, size) {
+    (patterns, ids) = (@index.patterns, ids_of(@placed.items))
+    step = Step {
+      at: if size > item_count { position_for(@cells, cell) } else { at },
+      cell,
+      change,
+    }
+
+    slots_are_listed(patterns, pattern)
+    if size >= item_count { is_the_only_gap(pairing.item_of, pairing.unmet else 0) }
+
+    prove step.is_on(@grid, @cells)
+    mended_pairing_works(
+      step,
+      @hint_for(pattern, cell, change),
+      patterns,
+      pattern,
+      @grid,
+      @cells,
+      @items,
+      ids,
+      pairing.item_of,
+    )
+  }
+
+  (cell, change)
+}
+
+fn Query.original(self, id: Id) -> Ingredient { @index.patterns.numbering.originals[id] }
