@@ -14,14 +14,16 @@ pub inline fn Relation.growth(self) -> Int { Int(self is :larger) - Int(self is 
 // The cell that's to be filled or emptied, and how many of the grid's items come before it.
 pub data Gap { cell: Cell = Cell { x: 0, y: 0 }, items_before: Size = 0 }
 
-// Only a smaller or larger shape that isn't shapeless has a gap. It's a neighbor once for each gap
-// that lines it up with the grid.
+// A shape is a neighbor once for each gap that lines it up with the grid.
 pub data Neighbor {
   shape: Shape,
   relation: Relation,
   is_shapeless: Bool = false,
   gap: Gap = Gap {},
 }
+
+// Returns whether `gap` means anything. If not, the cell to change depends on the pattern.
+pub inline fn Neighbor.has_gap(self) -> Bool { not @is_shapeless and @relation is not :same }
 
 pub const no_neighbor = Neighbor { shape: no_shape, relation: :same }
 

@@ -71,7 +71,6 @@ pub type Shortlist {
   pub readonly limit: Size,
   pub readonly hints: List<Hint> = [],
   last_shapeless: PatternId = no_pattern,
-  pub swaps_offered: Size = 0,
   recipe: Int = -1,
   order: Order = accepted,
 }
@@ -115,7 +114,7 @@ pub inline fn Query.offer(
 }
 
 // A recipe may come again, in another place or pose, so its hint isn't final until the next one.
-simd fn Query.offer_shaped(
+inline fn Query.offer_shaped(
   self,
   edit list: Shortlist,
   pattern: PatternId,
