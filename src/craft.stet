@@ -15,6 +15,7 @@ import ./patterns { first_match_wins, match_is_accepted, slots_are_listed }
 import ./records { PatternId, no_pattern }
 import ./shapes { Shape, no_shape }
 import ./sieve { CodeSet, Probe, Sieve }
+import ./sieve_choice { should_sift_craft }
 
 // Returns `no_pattern` if none does.
 pub simd fn best_pattern(index: Index, grid: Grid) -> PatternId {
@@ -126,7 +127,10 @@ inline fn Lookup.new(index: Index, placed: Arrangement, shape: Shape) -> Lookup 
 inline fn Lookup.best(self) -> PatternId {
   claim @index.patterns.is_first_match(result, @shape, ids_of(@placed.items))
 
-  if @index.sieve is some(sieve) and @is_crowded(sieve) { return @best_sifted(sieve) }
+  if @index.sieve is some(sieve)
+      and should_sift_craft(@index.anchors, sieve, @placed, @shape, @shapeless) {
+    return @best_sifted(sieve)
+  }
 
   // The first anchors are screened now, so that their lists arrive while the bitsets are searched.
   screened = @placed.anchors.first_items(64)
@@ -156,12 +160,6 @@ inline fn Lookup.best(self) -> PatternId {
   }
 
   best
-}
-
-// Returns whether the anchors would take longer than the sieve.
-fn Lookup.is_crowded(self, sieve: Sieve) -> Bool {
-  @placed.anchors.sum(anchor => @index.anchors.match_count(anchor, @placed.items.size))
-    > 2 * (sieve.cost(@shape) + sieve.cost(@shapeless))
 }
 
 fn Lookup.best_sifted(self, sieve: Sieve) -> PatternId {

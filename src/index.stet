@@ -14,9 +14,7 @@ import ./records { PatternId, no_pattern }
 import ./profiles { Profile, Profiles, class_lanes }
 import ./recipes { Match }
 import ./sieve { CodeSet, Sieve, no_codes }
-
-// A sieve is worth its memory if a typical item brings more of the anchors' entries than this.
-const max_entries = 300.0
+import ./sieve_choice { needs_sieve }
 
 pub type Index {
   pub readonly patterns: Patterns,
@@ -97,11 +95,7 @@ pub fn Index.new(take patterns: Patterns) -> Index {
     profiles: Profiles.new(patterns.numbering, kinds, accepted_as),
     exact: Bitsets.new(patterns, kinds, exact),
     near: Bitsets.new(patterns, kinds, near),
-    sieve: if typical_entries(anchors, kinds, accepted_as) > max_entries {
-      Sieve.new(patterns)
-    } else {
-      none
-    },
+    sieve: if needs_sieve(anchors, kinds, accepted_as) { Sieve.new(patterns) } else { none },
     anchors,
     plain: kinds.plain,
     alone: List.filled_by(
@@ -112,21 +106,6 @@ pub fn Index.new(take patterns: Patterns) -> Index {
     kinds: proof_only(kinds),
     patterns,
   }
-}
-
-// Returns how many entries the anchors of a cell's item typically have. That's a root mean square,
-// so that one add-on with many classes shows even in a large book.
-fn typical_entries(anchors: Anchors, kinds: Kinds, accepted_as: Lists<Id>) -> F64 {
-  var squares = 0.0, cell_count = 0.0
-  for item, frequency in kinds.frequency {
-    ids = accepted_as.at(item)
-    if ids.is_empty() { continue }
-    cell_count += frequency
-    if kinds.is_common[item] { continue }
-    squares += frequency * F64(ids.sum(id => anchors.entry_count(id))).powi(2)
-  }
-
-  (squares / max(cell_count, 1.0)).sqrt()
 }
 
 // Groups the patterns with no blind slot, and those with at most one.

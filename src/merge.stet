@@ -7,7 +7,7 @@ import ./neighbors { Neighbor, max_frame_neighbors }
 import ./patterns { Patterns }
 import ./records { PatternId, no_pattern }
 import ./shapes { no_shape }
-import ./sieve { Sieve }
+import ./sieve_choice { should_sift_hints }
 
 // Visits each pattern that might be one item away, with a neighbor that has its shape, until
 // `visit` returns false. A pattern may come several times in a row.
@@ -23,18 +23,12 @@ pub inline fn each_candidate(
   if neighbors.size > few.size { many.grow_to(neighbors.size, unused) }
   edit sources = if many.is_empty() { few[..] } else { many[..] }
 
-  if index.sieve is some(sieve) and is_crowded(index, placed, sieve, neighbors) {
+  if index.sieve is some(sieve) and should_sift_hints(index.anchors, sieve, placed, neighbors) {
     codes = index.codes_of(sieve, placed.items)
     merge(index.patterns, Sifted { sieve, codes }, neighbors, edit sources, visit)
   } else {
     merge(index.patterns, Indexed { index, placed }, neighbors, edit sources, visit)
   }
-}
-
-// Returns whether the anchors would take longer than the sieve.
-fn is_crowded(index: Index, placed: Arrangement, sieve: Sieve, neighbors: [Neighbor]) -> Bool {
-  placed.anchors.sum(anchor => index.anchors.near_count(anchor, placed.items.size))
-    > 4 * neighbors.sum(neighbor => sieve.cost(neighbor.shape))
 }
 
 // The search of one neighbor's group, with that neighbor's position and its next candidate.

@@ -13,6 +13,7 @@ import ./records { PatternId }
 import ./regions { Demand, Region }
 import ./shapes { Shape }
 import ./sieve { CodeSet, Probe, Sieve }
+import ./sieve_choice { max_rival_steps }
 
 pub fn demand_of(patterns: Patterns, pattern: PatternId) -> Demand {
   shape = patterns.shape(pattern)
@@ -88,7 +89,7 @@ pub fn Contenders.rivals_of(self, stock: Stock, pattern: PatternId) -> Rivals {
     [@patterns.shape(pattern), @patterns.shapes.shapeless(own.slots.size)]
   }
 
-  if @candidates(own.slots, shapes.sum(shape => @sieve.cost(shape))) is some(listed) {
+  if @candidates(own.slots, max_rival_steps(@sieve, shapes)) is some(listed) {
     for other in listed {
       if other < comparison.last { comparison.add(other) }
     }

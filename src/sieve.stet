@@ -150,8 +150,7 @@ fn codes_for(patterns: Patterns) -> List<u8> {
   code_of
 }
 
-// Returns about how many candidates could be tried in the time that it takes to scan a shape.
-pub fn Sieve.cost(self, shape: Shape) -> Int { 16 + @members.at(shape).size / 128 }
+pub fn Sieve.pattern_count(self, shape: Shape) -> Int { @members.at(shape).size }
 
 // Adds these ingredients' codes to a set.
 pub fn Sieve.add_codes(self, edit set: CodeSet, ids: [Id]) {
