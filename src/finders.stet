@@ -5,27 +5,35 @@ import ./bitsets { column_count, row_for }
 import ./groups { Cursor }
 import ./index { Arrangement, Index }
 import ./neighbors { Neighbor }
+import ./patterns { Patterns }
 import ./records { PatternId, no_pattern }
 import ./sieve { CodeSet, Probe, Sieve, all_codes }
 
 pub trait Finder {
+  // Its candidates are among these.
+  spec patterns(self) -> Patterns
+
   // Returns the candidates that the cursors might miss, best last.
   extras(self, neighbors: [Neighbor]) -> List<PatternId>
+    claim every pattern in result { @patterns().is_start(pattern) }
 
   // Returns false if it's plain that a cursor would find nothing.
   may_find(self, neighbor: Neighbor) -> Bool
 
   // Takes a neighbor's next candidate, or returns `no_pattern`.
   next(self, edit cursor: Cursor, neighbor: Neighbor) -> PatternId
+    claim cursor.shape == old cursor.shape
+    claim result == no_pattern
+      or (@patterns().has(result) and @patterns().shape_of(result) == cursor.shape)
 }
 
 // Its cursors read the bitsets, and its extras come from the anchors.
 pub data Indexed { index: read Index, placed: read Arrangement }
 
 pub Indexed is Finder {
-  inline fn extras(self, neighbors: [Neighbor]) -> List<PatternId> {
-    claim every pattern in result { @index.patterns.is_start(pattern) }
+  spec fn patterns(self) -> Patterns { @index.patterns }
 
+  inline fn extras(self, neighbors: [Neighbor]) -> List<PatternId> {
     item_count = @placed.items.size
     var shapes = ShapeFilter.new(), found = List<PatternId>()
     for anchor in @placed.anchors { @index.anchors.prefetch_near(anchor, item_count) }
@@ -49,9 +57,6 @@ pub Indexed is Finder {
   }
 
   inline fn next(self, edit cursor: Cursor, neighbor: Neighbor) -> PatternId {
-    claim cursor.shape == old cursor.shape
-    claim result == no_pattern or @index.near.members_of(cursor.shape).has(result)
-
     if cursor.is_drained() { @search(edit cursor, neighbor) }
     found = @index.near.pop(edit cursor)
     @index.patterns.prefetch(found)
@@ -85,14 +90,13 @@ simd fn Indexed.search(self, edit cursor: Cursor, neighbor: Neighbor) {
 pub data Sifted { sieve: read Sieve, codes: [CodeSet] }
 
 pub Sifted is Finder {
+  spec fn patterns(self) -> Patterns { @sieve.patterns }
+
   fn extras(self, _neighbors: [Neighbor]) -> List<PatternId> { [] }
 
   fn may_find(self, _neighbor: Neighbor) -> Bool { true }
 
   fn next(self, edit cursor: Cursor, neighbor: Neighbor) -> PatternId {
-    claim cursor.shape == old cursor.shape
-    claim result == no_pattern or @sieve.members_of(cursor.shape).has(result)
-
     var sets = @codes.list()
     if neighbor.has_gap() {
       at = neighbor.gap.items_before

@@ -7,7 +7,7 @@ import ./grid { Cell, Grid, Item, first_empty_cell, frame_of, frame_size, occupi
 import ./index { Index, Tray }
 import ./ingredients { Ingredient }
 import ./lone_item { hints_for_lone_item }
-import ./merge { each_candidate }
+import ./merge { offer_candidates }
 import ./neighbors {
   Neighbor, list_frame_neighbors, max_frame_neighbors, neighbors_of, no_neighbor,
 }
@@ -46,11 +46,12 @@ pub simd fn find_hints(index: Index, grid: Grid, limit: Size) -> List<Hint> {
     placed,
     cells[..item_count],
     empty_cell,
+    limit,
     proof_only(grid),
     proof_only(frame.item_list()),
   )
 
-  run(query, edit neighbors[..count], limit)
+  run(query, edit neighbors[..count])
 }
 
 fn hints_on_any_grid(index: Index, grid: Grid, limit: Size) -> List<Hint> {
@@ -64,31 +65,26 @@ fn hints_on_any_grid(index: Index, grid: Grid, limit: Size) -> List<Hint> {
   if neighbors.is_empty() { return [] }
   crate = index.arrange(items)
   placed = crate.placed()
-  query = Query.new(index, placed, cells, empty_cell, proof_only(grid), proof_only(items))
+  query = Query.new(index, placed, cells, empty_cell, limit, proof_only(grid), proof_only(items))
 
-  run(query, edit neighbors, limit)
+  run(query, edit neighbors)
 }
 
-inline fn run(query: Query, edit neighbors: [Neighbor], limit: Size) -> List<Hint> {
-  proved require limit > 0 and every neighbor in neighbors { query.has(neighbor) }
+inline fn run(query: Query, edit neighbors: [Neighbor]) -> List<Hint> {
+  proved require query.has_all(neighbors)
 
-  claim are_good(result, query.index.patterns, query.grid, limit)
+  claim are_good(result, query.index.patterns, query.grid, query.limit)
 
-  if query.cells.size == 1 { return hints_for_lone_item(query, edit neighbors, limit) }
-  hints_among(query, neighbors, limit)
+  if query.cells.size == 1 { return hints_for_lone_item(query, edit neighbors) }
+  hints_among(query, neighbors)
 }
 
-simd fn hints_among(query: Query, neighbors: [Neighbor], limit: Size) -> List<Hint> {
-  proved require limit > 0 and every neighbor in neighbors { query.has(neighbor) }
+simd fn hints_among(query: Query, neighbors: [Neighbor]) -> List<Hint> {
+  proved require query.has_all(neighbors)
 
-  claim are_good(result, query.index.patterns, query.grid, limit)
+  claim are_good(result, query.index.patterns, query.grid, query.limit)
 
-  var list = Shortlist.new(limit)
-  each_candidate(query.index, query.placed, neighbors, (pattern, neighbor) => {
-    invariant query.is_good(list) and list.limit == limit
-
-    query.offer(edit list, pattern, neighbor)
-  })
-
+  var list = Shortlist.new(query)
+  offer_candidates(query, neighbors, edit list)
   list.into_hints()
 }

@@ -4,24 +4,19 @@
 // large book has hundreds of those. So they're read from the index's list of swaps, and not
 // searched for.
 
-import ./hints { Hint, are_good }
+import ./hints { Change, Hint, are_good }
 import ./index { Swap, ids_of }
-import ./merge { each_candidate }
+import ./merge { offer_candidates }
 import ./neighbors { Neighbor }
 import ./records { PatternId, no_pattern }
-import ./shortlist { Query, Shortlist }
-import ./proofs/steps { Step, mended_pairing_works }
+import ./shortlist { Collector, Query, Shortlist }
+import ./proofs/steps { Step, mended_pairing_works, works }
 
 // This may put the neighbors in another order.
-pub simd fn hints_for_lone_item(
-  query: Query,
-  edit neighbors: [Neighbor],
-  limit: Size,
-) -> List<Hint> {
-  proved require query.cells.size == 1
-  proved require limit > 0 and every neighbor in neighbors { query.has(neighbor) }
+pub simd fn hints_for_lone_item(query: Query, edit neighbors: [Neighbor]) -> List<Hint> {
+  proved require query.cells.size == 1 and query.has_all(neighbors)
 
-  claim are_good(result, query.index.patterns, query.grid, limit)
+  claim are_good(result, query.index.patterns, query.grid, query.limit)
 
   // The swaps' own neighbor goes last, and isn't searched.
   var count = neighbors.size
@@ -30,55 +25,68 @@ pub simd fn hints_for_lone_item(
     neighbors.swap(at, count)
   }
 
-  var list = Shortlist.new(limit), swaps: [Swap] = query.index.swaps
+  swaps = query.index.swaps
+  var list = Shortlist.new(query)
   list.reserve(swaps.size + swaps.size / 4)
-  each_candidate(query.index, query.placed, neighbors[..count], (pattern, neighbor) => {
-    invariant query.is_good(list) and list.limit == limit
-    invariant every swap in swaps { swap.is_of(query.index.patterns) }
-
-    if swaps.first() is some(next) and next.pattern < pattern {
-      swaps = swaps[add_swaps(query, edit list, swaps, pattern)..]
-    }
-
-    query.offer(edit list, pattern, neighbor)
-  })
-
-  _ = add_swaps(query, edit list, swaps, no_pattern)
-  list.into_hints()
+  var swapper = Swapper { list, swaps }
+  offer_candidates(query, neighbors[..count], edit swapper)
+  swapper.add_swaps(no_pattern)
+  swapper.list.into_hints()
 }
 
-// Hints at the swaps that come before `end`, while there's room. Returns how many it went through.
-simd fn add_swaps(query: Query, edit list: Shortlist, swaps: [Swap], end: PatternId) -> Int {
-  proved require query.cells.size == 1 and query.is_good(list)
-  proved require every swap in swaps { swap.is_of(query.index.patterns) }
+// Puts the swaps in their places among the other hints. `swaps` has those that are still to come.
+type Swapper { list: Shortlist, swaps: [Swap] }
+  claim @list.query.cells.size == 1
+  claim every swap in @swaps { swap.is_of(@list.query.index.patterns) }
 
-  claim query.keeps(list, old list)
+Swapper is Collector {
+  spec fn asked(self) -> Query { @list.query }
 
+  inline fn offer(edit self, pattern: PatternId, neighbor: Neighbor) -> Bool {
+    if @swaps.first() is some(next) and next.pattern < pattern { @add_swaps(pattern) }
+    @list.offer(pattern, neighbor)
+  }
+}
+
+// Hints at the swaps that come before `end`, while there's room.
+simd fn Swapper.add_swaps(edit self, end: PatternId) {
+  claim identical(@list.query, (old @list).query)
+
+  query = @list.query
   (item, cell) = (query.placed.items[0].item, query.cells[0])
-  for count, swap in swaps {
-    invariant query.keeps(list, old list)
+  var count = 0
+  for swap in @swaps {
+    invariant identical(@list.query, query)
 
-    if swap.pattern >= end or list.is_full() { return count }
+    if swap.pattern >= end or @list.is_full() { break }
+    count += 1
     if query.index.profiles.accepts(swap.id, item) { continue }
-    proof unfold swap.is_of(query.index.patterns)
-    proof mended_pairing_works(
-      Step { at: 0, cell, change: :replace(swap.ingredient) },
-      Hint {
-        recipe: swap.made.recipe,
-        product: swap.made.product,
-        cell,
-        change: :replace(swap.ingredient),
-      },
-      query.index.patterns,
-      swap.pattern,
-      query.grid,
-      query.cells,
-      query.items,
-      ids_of(query.placed.items),
-      [none],
-    )
-    list.push(swap.made, cell, :replace(swap.ingredient))
+    proof swap_works(query, swap)
+    @list.push(swap.made, cell, :replace(swap.ingredient))
   }
 
-  swaps.size
+  @swaps = @swaps[count..]
+}
+
+proof fn swap_works(query: Query, swap: Swap) {
+  require query.cells.size == 1, swap.is_of(query.index.patterns)
+
+  (patterns, cell, change) = (query.index.patterns, query.cells[0], Change.replace(swap.ingredient))
+  hint = Hint { recipe: swap.made.recipe, product: swap.made.product, cell, change }
+
+  claim works(hint, patterns, query.grid)
+
+  unfold swap.is_of(patterns)
+  (step, ids) = (Step { at: 0, cell, change }, ids_of(query.placed.items))
+  mended_pairing_works(
+    step,
+    hint,
+    patterns,
+    swap.pattern,
+    query.grid,
+    query.cells,
+    query.items,
+    ids,
+    [none],
+  )
 }

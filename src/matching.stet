@@ -92,6 +92,7 @@ pub fn Matching.new(
     }
   }
 
+  claim result.count() == result.item_of.count(held => held is not none)
   claim if slot_count == item_count and can_pair(slot_count, fits) { result.count() == slot_count }
 
   var matching = Matching {
@@ -113,11 +114,7 @@ pub fn Matching.new(
 }
 
 // Returns how many pairs there are.
-pub fn Matching.count(self) -> Int {
-  claim result == @item_of.count(held => held is not none)
-
-  @item_of.count(held => held is not none)
-}
+pub fn Matching.count(self) -> Int { @item_of.count(held => held is not none) }
 
 fn Matching.take_free_item(edit self, slot: Size, fits: pure fn(Int, Int) -> Bool) -> Bool {
   proved require @all_fit(fits) and slot < @item_of.size

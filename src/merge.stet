@@ -2,32 +2,36 @@
 
 import ./finders { Finder, Indexed, Sifted }
 import ./groups { Cursor }
-import ./index { Arrangement, Index }
 import ./neighbors { Neighbor, max_frame_neighbors }
 import ./patterns { Patterns }
 import ./records { PatternId, no_pattern }
 import ./shapes { no_shape }
+import ./shortlist { Collector, Query }
 import ./sieve_choice { should_sift_hints }
 
-// Visits each pattern that might be one item away, with a neighbor that has its shape, until
-// `visit` returns false. A pattern may come several times in a row.
-pub inline fn each_candidate(
-  index: Index,
-  placed: Arrangement,
+// Offers each pattern that might be one item away, with a neighbor that has its shape, until the
+// collector has enough. A pattern may come several times in a row.
+pub inline fn offer_candidates<C: Collector>(
+  query: Query,
   neighbors: [Neighbor],
-  visit: fn(PatternId, Neighbor) -> Bool,
+  edit collector: C,
 ) {
+  proved require identical(collector.asked(), query) and query.has_all(neighbors)
+
+  claim identical(collector.asked(), query)
+
   // Only a large grid's sources may need an allocation.
   unused = Source { cursor: Cursor.new(no_shape), neighbor_at: 0, next: 0 }
   var few = [unused; max_frame_neighbors], many = List<Source>()
   if neighbors.size > few.size { many.grow_to(neighbors.size, unused) }
   edit sources = if many.is_empty() { few[..] } else { many[..] }
 
+  (index, placed) = (query.index, query.placed)
   if index.sieve is some(sieve) and should_sift_hints(index.anchors, sieve, placed, neighbors) {
     codes = index.codes_of(sieve, placed.items)
-    merge(index.patterns, Sifted { sieve, codes }, neighbors, edit sources, visit)
+    merge(query, Sifted { sieve, codes }, neighbors, edit sources, edit collector)
   } else {
-    merge(index.patterns, Indexed { index, placed }, neighbors, edit sources, visit)
+    merge(query, Indexed { index, placed }, neighbors, edit sources, edit collector)
   }
 }
 
@@ -40,17 +44,22 @@ spec fn Source.is_of(self, patterns: Patterns, neighbors: [Neighbor]) -> Bool {
 }
 
 // `sources` is scratch space, with room for each neighbor's.
-inline fn merge<F: Finder>(
-  patterns: Patterns,
+inline fn merge<F: Finder, C: Collector>(
+  query: Query,
   finder: F,
   neighbors: [Neighbor],
   edit sources: [Source],
-  visit: fn(PatternId, Neighbor) -> Bool,
+  edit collector: C,
 ) {
+  proved require identical(collector.asked(), query) and query.has_all(neighbors)
+  proved require identical(finder.patterns(), query.index.patterns)
+
+  claim identical(collector.asked(), query)
+
   var extras = finder.extras(neighbors), live = 0
   for at, neighbor in neighbors {
     invariant 0 <= live <= sources.size
-      and every source in sources[..live] { source.is_of(patterns, neighbors) }
+      and every source in sources[..live] { source.is_of(query.index.patterns, neighbors) }
 
     if not finder.may_find(neighbor) { continue }
     var cursor = Cursor.new(neighbor.shape)
@@ -60,8 +69,8 @@ inline fn merge<F: Finder>(
   }
 
   loop {
-    invariant every source in sources[..live] { source.is_of(patterns, neighbors) }
-    invariant every pattern in extras { patterns.is_start(pattern) }
+    invariant every source in sources[..live] { source.is_of(query.index.patterns, neighbors) }
+    invariant every pattern in extras { query.index.patterns.is_start(pattern) }
 
     // Finds the source with the best candidate, and how far it can go before another has a better.
     var lead = 0, best = no_pattern, second = no_pattern
@@ -73,7 +82,7 @@ inline fn merge<F: Finder>(
     }
 
     while extras.last() is some(pattern) and pattern <= best {
-      if not visit_extra(patterns, pattern, neighbors, visit) { return }
+      if not offer_extra(query, pattern, neighbors, edit collector) { return }
       extras.pop()
     }
 
@@ -83,25 +92,31 @@ inline fn merge<F: Finder>(
     edit source = sources[lead]
     neighbor = neighbors[source.neighbor_at]
     while source.next <= last {
-      invariant source.is_of(patterns, neighbors) and source.cursor.shape == neighbor.shape
+      invariant source.is_of(query.index.patterns, neighbors)
+        and source.cursor.shape == neighbor.shape
 
-      if not visit(source.next, neighbor) { return }
+      if not collector.offer(source.next, neighbor) { return }
       source.next = finder.next(edit source.cursor, neighbor)
     }
   }
 }
 
-// Visits a pattern with each neighbor that has its shape, and returns false if `visit` does.
-inline fn visit_extra(
-  patterns: Patterns,
+// Offers a pattern with each neighbor that has its shape, and returns false if the collector does.
+inline fn offer_extra<C: Collector>(
+  query: Query,
   pattern: PatternId,
   neighbors: [Neighbor],
-  visit: fn(PatternId, Neighbor) -> Bool,
+  edit collector: C,
 ) -> Bool {
-  shape = patterns.shape(pattern)
+  proved require identical(collector.asked(), query) and query.has_all(neighbors)
+  proved require query.index.patterns.is_start(pattern)
+
+  claim identical(collector.asked(), query)
+
+  shape = query.index.patterns.shape(pattern)
   for neighbor in neighbors {
     if neighbor.shape != shape { continue }
-    if not visit(pattern, neighbor) { return false }
+    if not collector.offer(pattern, neighbor) { return false }
     if not neighbor.has_gap() { break }
   }
 

@@ -6,7 +6,7 @@ import ./grid { Cell, Grid, Item, in_reading_order, same_shape }
 import ./hints { Change, Hint, are_good }
 import ./index { Arrangement, Index, Tester, ids_of }
 import ./ingredients { Ingredient }
-import ./neighbors { Neighbor }
+import ./neighbors { Neighbor, are_neighbors }
 import ./numbering { Id }
 import ./pairing { pair_up }
 import ./patterns { slots_are_listed }
@@ -14,15 +14,17 @@ import ./records { PatternId, no_pattern }
 import ./recipes { Match }
 import ./proofs/steps { Step, mended_pairing_works, position_for, step_works, works }
 
-// A grid's items, the cells that they're in, and its first empty cell.
+// A grid's items, the cells that they're in, its first empty cell, and how many hints are wanted.
 pub type Query {
   pub readonly index: read Index,
   pub readonly placed: read Arrangement,
   pub readonly cells: [Cell],
   empty_cell: Cell?,
+  pub readonly limit: Size,
   pub readonly grid: ProofOnly<Grid>,
   pub readonly items: ProofOnly<List<Item>>,
 }
+  claim @limit > 0
   claim @grid.holds(@cells, @items)
     and in_reading_order(@cells)
     and @index.is_arranged(@placed, @items)
@@ -33,9 +35,11 @@ pub inline fn Query.new(
   placed: Arrangement,
   cells: [Cell],
   empty_cell: Cell?,
+  limit: Size,
   grid: ProofOnly<Grid>,
   items: ProofOnly<List<Item>>,
 ) -> Query {
+  proved require limit > 0
   proved require grid.holds(cells, items)
     and in_reading_order(cells)
     and index.is_arranged(placed, items)
@@ -43,20 +47,15 @@ pub inline fn Query.new(
     grid.contains(cell) and grid.at(cell.x, cell.y) is none
   }
 
-  Query { index, placed, cells, empty_cell, grid, items }
+  Query { index, placed, cells, empty_cell, limit, grid, items }
 }
 
 pub spec fn Query.has(self, neighbor: Neighbor) -> Bool {
   neighbor.is_true(@index.patterns.shapes, @grid, @cells)
 }
 
-pub spec fn Query.is_good(self, list: Shortlist) -> Bool {
-  list.limit > 0 and are_good(list.hints, @index.patterns, @grid, list.limit)
-}
-
-// The list is still good, and has the limit that it had.
-pub spec fn Query.keeps(self, list: Shortlist, before: Shortlist) -> Bool {
-  @is_good(list) and list.limit == before.limit
+pub spec fn Query.has_all(self, neighbors: [Neighbor]) -> Bool {
+  are_neighbors(neighbors, @index.patterns.shapes, @grid, @cells)
 }
 
 // The pattern, if it is one, has the neighbor's shape.
@@ -66,14 +65,25 @@ pub spec fn Query.is_from(self, pattern: PatternId, neighbor: Neighbor) -> Bool 
       or (@index.patterns.has(pattern) and @index.patterns.shape_of(pattern) == neighbor.shape))
 }
 
+// Takes a query's candidates, best first.
+pub trait Collector {
+  spec asked(self) -> Query
+
+  // Judges a candidate, and returns false if no later one could change the hints.
+  offer(edit self, pattern: PatternId, neighbor: Neighbor) -> Bool
+    proved require @asked().is_from(pattern, neighbor)
+    claim identical(@asked(), (old self).asked())
+}
+
 // The hints so far, and what's known of the last pattern that gave one or accepted the grid.
 pub type Shortlist {
-  pub readonly limit: Size,
+  pub readonly query: read Query,
   pub readonly hints: List<Hint> = [],
   last_shapeless: PatternId = no_pattern,
   recipe: Int = -1,
   order: Order = accepted,
 }
+  claim are_good(@hints, @query.index.patterns, @query.grid, @query.limit)
 
 // Of several ways to finish a shaped recipe, the first with the lowest of these is hinted at.
 type Order = Int
@@ -81,60 +91,57 @@ type Order = Int
 // The Order of a pattern that needs no change, whose recipe gets no hint.
 const accepted = -1
 
-pub inline fn Shortlist.new(limit: Size) -> Shortlist { Shortlist { limit } }
+pub inline fn Shortlist.new(query: Query) -> Shortlist { Shortlist { query } }
 
-pub inline fn Shortlist.is_full(self) -> Bool { @hints.size == @limit }
+pub inline fn Shortlist.is_full(self) -> Bool { @hints.size == @query.limit }
 
 pub inline fn Shortlist.into_hints(take self) -> List<Hint> { @hints }
 
-pub inline fn Shortlist.reserve(edit self, count: Size) { @hints.reserve_exact(min(@limit, count)) }
+pub inline fn Shortlist.reserve(edit self, count: Size) {
+  @hints.reserve_exact(min(@query.limit, count))
+}
 
 pub inline fn Shortlist.push(edit self, made: Match, cell: Cell, change: Change) {
+  proved require not @is_full()
+  proved require works(
+    Hint { recipe: made.recipe, product: made.product, cell, change },
+    @query.index.patterns,
+    @query.grid,
+  )
+
   if @hints.is_empty() { @reserve(16) }
   @hints.push(Hint { recipe: made.recipe, product: made.product, cell, change })
 }
 
-// Judges a candidate, and returns false if no later one could change the list. Offer them best
-// first.
-pub inline fn Query.offer(
-  self,
-  edit list: Shortlist,
-  pattern: PatternId,
-  neighbor: Neighbor,
-) -> Bool {
-  proved require @is_from(pattern, neighbor) and @is_good(list)
+pub Shortlist is Collector {
+  spec fn asked(self) -> Query { @query }
 
-  claim @keeps(list, old list)
-
-  if neighbor.is_shapeless {
-    @offer_shapeless(edit list, pattern, neighbor)
-  } else {
-    @offer_shaped(edit list, pattern, neighbor)
+  inline fn offer(edit self, pattern: PatternId, neighbor: Neighbor) -> Bool {
+    if neighbor.is_shapeless {
+      @offer_shapeless(pattern, neighbor)
+    } else {
+      @offer_shaped(pattern, neighbor)
+    }
   }
 }
 
 // A recipe may come again, in another place or pose, so its hint isn't final until the next one.
-inline fn Query.offer_shaped(
-  self,
-  edit list: Shortlist,
-  pattern: PatternId,
-  neighbor: Neighbor,
-) -> Bool {
-  proved require @is_from(pattern, neighbor) and not neighbor.is_shapeless and @is_good(list)
+inline fn Shortlist.offer_shaped(edit self, pattern: PatternId, neighbor: Neighbor) -> Bool {
+  proved require @query.is_from(pattern, neighbor) and not neighbor.is_shapeless
 
-  claim @keeps(list, old list)
+  claim identical(@query, old @query)
 
-  made = @index.patterns.made_by(pattern)
-  if list.is_full() and made.recipe != list.recipe { return false }
+  made = @query.index.patterns.made_by(pattern)
+  if @is_full() and made.recipe != @recipe { return false }
 
-  (order, cell, change) = @shaped_change(pattern, neighbor) else return true
-  if made.recipe == list.recipe {
-    if order >= list.order { return true }
-    list.hints.pop()
+  (order, cell, change) = @query.shaped_change(pattern, neighbor) else return true
+  if made.recipe == @recipe {
+    if order >= @order { return true }
+    @hints.pop()
   }
 
-  (list.recipe, list.order) = (made.recipe, order)
-  if order != accepted { list.push(made, cell, change) }
+  (@recipe, @order) = (made.recipe, order)
+  if order != accepted { @push(made, cell, change) }
   true
 }
 
@@ -191,31 +198,27 @@ inline fn Query.shaped_change(
 }
 
 // Most candidates are for the smallest grids, so those get their own copies of the code.
-simd fn Query.offer_shapeless(
-  self,
-  edit list: Shortlist,
-  pattern: PatternId,
-  neighbor: Neighbor,
-) -> Bool {
-  proved require @is_from(pattern, neighbor) and neighbor.is_shapeless and @is_good(list)
+simd fn Shortlist.offer_shapeless(edit self, pattern: PatternId, neighbor: Neighbor) -> Bool {
+  proved require @query.is_from(pattern, neighbor) and neighbor.is_shapeless
 
-  claim @keeps(list, old list)
+  claim identical(@query, old @query)
 
-  if list.is_full() { return false }
-  if replace(edit list.last_shapeless, pattern) == pattern { return true }
+  if @is_full() { return false }
+  if replace(edit @last_shapeless, pattern) == pattern { return true }
 
-  proof unfold neighbor.is_true(@index.patterns.shapes, @grid, @cells)
-  size = @cells.size + neighbor.relation.growth()
-  found = match (size, @cells.size) {
-    (2, 1) => @leftovers(pattern, 2, 1)
-    (1, 2) => @leftovers(pattern, 1, 2)
-    (2, 2) => @leftovers(pattern, 2, 2)
-    (3, 3) => @leftovers(pattern, 3, 3)
-    else => @leftovers(pattern, size, @cells.size)
+  proof unfold neighbor.is_true(@query.index.patterns.shapes, @query.grid, @query.cells)
+  item_count = @query.cells.size
+  size = item_count + neighbor.relation.growth()
+  found = match (size, item_count) {
+    (2, 1) => @query.leftovers(pattern, 2, 1)
+    (1, 2) => @query.leftovers(pattern, 1, 2)
+    (2, 2) => @query.leftovers(pattern, 2, 2)
+    (3, 3) => @query.leftovers(pattern, 3, 3)
+    else => @query.leftovers(pattern, size, item_count)
   }
 
-  if found is some((cell, change)) { list.push(@index.patterns.made_by(pattern), cell, change) }
-  not list.is_full()
+  if found is some((cell, change)) { @push(@query.index.patterns.made_by(pattern), cell, change) }
+  not @is_full()
 }
 
 // A shapeless recipe is one item away if pairing leaves one slot over, one item, or one of each.

@@ -28,6 +28,7 @@ proof fn lined_up_works(query: Query, pattern: PatternId, neighbor: Neighbor, st
   slots = patterns.slots_of(pattern)
 
   require query.is_from(pattern, neighbor), patterns.has(pattern), step.is_within(cells.size)
+  require not neighbor.is_shapeless
   require match step.change {
     :add(wanted) => neighbor.relation is :larger
       and slots.get(step.at) is some(id)
