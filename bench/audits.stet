@@ -3,7 +3,9 @@
 
 import crafting { Audit, Takers }
 import random
-import ./books { any_double, any_fallback, items, pack_of, scrambled }
+import ./books/copies { any_double, scrambled }
+import ./books/fallbacks { any_fallback }
+import ./books/parts { items, pack_of }
 import ./stopwatch { Stopwatch }
 
 fn main() -> u8 {

@@ -2,7 +2,7 @@
 
 import crafting { Audit }
 import random
-import ./books { any_classes, tags, tiers }
+import ./books/many_classes { any_classes, tags, tiers }
 import ./stopwatch { Stopwatch }
 
 const book_count = 24

@@ -2,7 +2,8 @@
 
 import crafting { Audit, Book, Class, Classes, Ingredient, Pattern, Takers }
 import random { Rng }
-import ../bench/books { class, dyed_blocks, item, items, pack_of }
+import ../bench/books/fallbacks { dyed_blocks }
+import ../bench/books/parts { class, item, items, pack_of }
 import ../bench/modpack { Modpack }
 import ./plain { all_cells }
 

@@ -1,7 +1,8 @@
 // Large books whose classes overlap or nest. bench/lookups.stet times them.
 
 import crafting { Book, Cell, Grid, Hint, Item }
-import ../bench/books { Sort, class, item, tags, tiers }
+import ../bench/books/many_classes { tags, tiers }
+import ../bench/books/parts { Sort, class, item }
 
 // A number below 0 is an empty cell.
 fn grid_of(numbers: [Int], width: Int = 3) -> Grid {
