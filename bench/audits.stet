@@ -5,14 +5,15 @@ import crafting { Audit, Takers }
 import random
 import ./books/copies { any_double, scrambled }
 import ./books/fallbacks { any_fallback }
-import ./books/parts { items, pack_of }
+import ./books/pack { Pack }
+import ./books/parts { items }
 import ./stopwatch { Stopwatch }
 
 fn main() -> u8 {
   var watch = Stopwatch.new()
   add_on = scrambled(:turnable, 25_000, 16)
-  watch.audit("loaded twice", pack_of(add_on + add_on), 10s, is_taken_by_its_first_half)
-  watch.audit("four items", pack_of(scrambled(:turnable, 50_000, 4)), 10s, found => {
+  watch.audit("loaded twice", Pack.of(add_on + add_on), 10s, is_taken_by_its_first_half)
+  watch.audit("four items", Pack.of(scrambled(:turnable, 50_000, 4)), 10s, found => {
     found.verdicts.count(verdict => verdict is :craftable(_)) == 26_823
       and found.verdicts.count(it => it is :taken(takers) and takers.recipes.size == 1) == 23_177
   })

@@ -7,7 +7,9 @@
 import crafting { Book, Grid }
 import random
 import ./digest { Digest }
-import ./game { Game, Move, replay }
+import ./books/game { made_up_game }
+import ./books/pack { Pack }
+import ./players { Move, any_moves, replay }
 
 const craft_count = 2_000_000
 const first_hints_count = 200_000
@@ -22,25 +24,26 @@ fn main() -> u8 {
 
   recipe_count = if words.has("tiny") { 20 } else if words.has("huge") { 1_000_000 } else { 50_000 }
   var rng = random.new(1), parts = Map<Text, Part>()
-  var made_up = Game.new(edit rng, recipe_count, is_scattered: words.has("scattered"))
-  moves = made_up.any_moves(edit rng, craft_count)
-  if words.has("turnable") { made_up.let_shapes_turn() }
-  for _ in 0..rounds { play_round(edit parts, made_up, moves) }
+  var pack = made_up_game(edit rng, recipe_count, is_scattered: words.has("scattered"))
+  moves = any_moves(edit rng, pack, craft_count)
+  if words.has("turnable") { pack.let_shapes_turn() }
+  for _ in 0..rounds { play_round(edit parts, pack, moves) }
   for name, timed in parts {
     Console.print("{name}: {timed.best}, {timed.results} results")
   }
 
-  if words.has("digest") { Console.print("digest: {digest_of(made_up, moves).hex(16)}") }
+  if words.has("digest") { Console.print("digest: {digest_of(pack, moves).hex(16)}") }
   0
 }
 
 type Part { best: Duration, results: Int }
 
-fn play_round(edit parts: Map<Text, Part>, made_up: Game, moves: [Move]) {
+fn play_round(edit parts: Map<Text, Part>, pack: Pack, moves: [Move]) {
+  classes = pack.classes()
   var book = Book.new([])
   time(edit parts, "compile", () => {
-    book = Book.new(made_up.recipes, made_up.classes)
-    made_up.recipes.size
+    book = Book.new(pack.recipes, classes)
+    pack.recipes.size
   })
 
   time(edit parts, "conflicts", () => book.conflicts().size)
@@ -73,8 +76,8 @@ fn total(moves: [Move], count_results: fn(Grid) -> Int) -> Int {
   results
 }
 
-fn digest_of(made_up: Game, moves: [Move]) -> u64 {
-  book = Book.new(made_up.recipes, made_up.classes)
+fn digest_of(pack: Pack, moves: [Move]) -> u64 {
+  book = pack.book()
   var answers = Digest {}
   answers.add_conflicts(book.conflicts())
   replay(moves, grid => answers.add_match(book.craft(grid)))

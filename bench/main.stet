@@ -3,7 +3,7 @@
 
 import crafting { Book, Cell, Grid }
 import random
-import ./modpack { Modpack, any_item }
+import ./books/long_tail { any_item, long_tail_book }
 
 const grid_count = 20_000
 
@@ -14,9 +14,10 @@ fn main() -> u8 {
   }
 
   var rng = random.new(1)
-  pack = Modpack.new(edit rng, recipe_count, side)
+  pack = long_tail_book(edit rng, recipe_count, side)
+  classes = pack.classes()
   started = Clock.monotonic()
-  book = Book.new(pack.recipes, pack.classes)
+  book = Book.new(pack.recipes, classes)
   Console.print("compile {recipe_count} recipes: {Clock.monotonic() - started}")
 
   right = List.filled_by(grid_count, _ => pack.grid_for(edit rng, rng.below(recipe_count)))

@@ -1,8 +1,8 @@
 // Holds calls to limits on their time, for the scripts in test/.
 
-import crafting { Audit, Book, Grid }
+import crafting { Audit, Grid }
 import random
-import ./modpack { Modpack }
+import ./books/pack { Pack }
 
 pub type Stopwatch { failures: Int = 0 }
 
@@ -21,12 +21,12 @@ pub fn Stopwatch.exit_code(self) -> u8 { u8(Int(@failures > 0)) }
 pub fn Stopwatch.lookups(
   edit self,
   name: Str,
-  pack: Modpack,
+  pack: Pack,
   craft: Duration,
   hints: Duration,
 ) -> Duration {
   var rng = random.new(1)
-  book = Book.new(pack.recipes, pack.classes)
+  book = pack.book()
   grids = List.filled_by(200, _ => pack.grid_for(edit rng, rng.below(pack.recipes.size)))
   _ = @each_grid("{name}, a craft", grids, craft, grid => Int(book.craft(grid) is not none))
   @each_grid("{name}, ten hints", grids, hints, grid => book.hints(grid, limit: 10).size)
@@ -55,11 +55,11 @@ fn Stopwatch.each_grid(
 pub fn Stopwatch.audit(
   edit self,
   name: Str,
-  pack: Modpack,
+  pack: Pack,
   limit: Duration,
   is_right: fn(Audit) -> Bool,
 ) {
-  book = Book.new(pack.recipes, pack.classes)
+  book = pack.book()
   started = Clock.monotonic()
   found = book.audit(3, 3)
   elapsed = Clock.monotonic() - started

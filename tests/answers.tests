@@ -3,7 +3,8 @@
 import crafting { Conflict, Grid, Item }
 import random
 import ../bench/digest { Digest }
-import ../bench/game { Game, replay }
+import ../bench/books/game { made_up_game }
+import ../bench/players { any_moves, replay }
 import ./judge { Judge }
 import ./plain { Model, all_cells, changed, works }
 import ./skewed { any_world }
@@ -77,10 +78,10 @@ test "a large game gets the answers that it always has" {
   set_time_limit(120s)
   (is_scattered, expected) = each((false, "1f2d169e311efdb2"), (true, "63339e4f40b04d8c"))
   var rng = random.new(3), answers = Digest {}
-  made_up = Game.new(edit rng, 20_000, is_scattered)
-  book = crafting.Book.new(made_up.recipes, made_up.classes)
+  pack = made_up_game(edit rng, 20_000, is_scattered)
+  book = pack.book()
   answers.add_conflicts(book.conflicts())
-  replay(made_up.any_moves(edit rng, 3000), grid => {
+  replay(any_moves(edit rng, pack, 3000), grid => {
     answers.add_match(book.craft(grid))
     answers.add_hints(book.hints(grid, limit: 10))
     answers.add_hints(book.hints(grid))
@@ -92,8 +93,8 @@ test "a large game gets the answers that it always has" {
 test "conflicts that are found on several cores are those that are visited on one" {
   set_time_limit(120s)
   var rng = random.new(4), visited = List<Conflict>()
-  made_up = Game.new(edit rng, 20_000)
-  book = crafting.Book.new(made_up.recipes, made_up.classes)
+  pack = made_up_game(edit rng, 20_000)
+  book = pack.book()
   book.each_conflict(conflict => visited.push(conflict))
   expect visited.size > 2 * 4096  // So the examples are made in several batches.
   expect book.conflicts() == visited.sorted_by(conflict => (conflict.winner, conflict.loser))

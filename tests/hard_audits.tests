@@ -1,13 +1,13 @@
 // Books whose audits once gave up. bench/audits.stet times larger ones.
 
-import crafting { Audit, Book, Class, Classes, Ingredient, Pattern, Takers }
+import crafting { Audit, Ingredient, Pattern, Takers }
 import random { Rng }
 import ../bench/books/fallbacks { dyed_blocks }
-import ../bench/books/parts { class, item, items, pack_of }
-import ../bench/modpack { Modpack }
+import ../bench/books/parts { class, item, items }
+import ../bench/books/pack { Pack }
 import ./plain { all_cells }
 
-fn audit(pack: Modpack) -> Audit { Book.new(pack.recipes, pack.classes).audit(3, 3) }
+fn audit(pack: Pack) -> Audit { pack.book().audit(3, 3) }
 
 test "a fallback is taken by a recipe for each of its pairs" {
   set_time_limit(120s)
@@ -30,9 +30,9 @@ test "a fallback wins the one pair that has no recipe" {
 
 test "a copy is taken among classes that nest" {
   set_time_limit(120s)
-  var classes = Classes.new()
+  var pack = Pack {}
   for at, (first, end) in [(0, 64), (0, 16), (32, 48), (8, 12), (40, 44), (52, 56)] {
-    classes.add(Class(u32(at)), items(first, end))
+    pack.add_class(at, items(first, end))
   }
 
   [a, b, c, d, e, f] = [0, 1, 2, 3, 4, 5].map(n => class(n)) else panic("there are six")
@@ -47,7 +47,7 @@ test "a copy is taken among classes that nest" {
     :turnable([[a, a, a], [a, a, a], [e, a, a]]),
   ]
 
-  found = audit(pack_of(patterns, classes))
+  found = audit(pack.with_patterns(patterns))
   expect found.verdicts[..7].all(verdict => verdict is :craftable(_))
   expect found.verdicts[7] == :taken(Takers { recipes: [0, 1, 2, 3, 4, 6], is_harmless: false })
   expect found.lost_products == [7]
@@ -56,11 +56,11 @@ test "a copy is taken among classes that nest" {
 // Returns a book for a square grid, whose classes only nest, and whose last recipe is a copy of a
 // turnable one. Some shapeless recipes share grids with those two, but win none of them, since an
 // earlier one accepts all that they share. Other recipes are there to get in the way.
-fn any_nested_copy(edit rng: Rng, side: Int) -> Modpack {
-  var classes = Classes.new(), patterns = List<Pattern>()
-  classes.add(0, items(0, 64))
-  for n in 0..4 { classes.add(Class(u32(1 + n)), items(16 * n, 16 * n + 16)) }
-  for n in 0..16 { classes.add(Class(u32(5 + n)), items(4 * n, 4 * n + 4)) }
+fn any_nested_copy(edit rng: Rng, side: Int) -> Pack {
+  var pack = Pack {}, patterns = List<Pattern>()
+  pack.add_class(0, items(0, 64))
+  for n in 0..4 { pack.add_class(1 + n, items(16 * n, 16 * n + 16)) }
+  for n in 0..16 { pack.add_class(5 + n, items(4 * n, 4 * n + 4)) }
 
   // The copy needs a part of class 1, and the shapeless recipes need parts of the others.
   copied = turnable(padded(edit rng, [class(5)], side), side)
@@ -77,7 +77,7 @@ fn any_nested_copy(edit rng: Rng, side: Int) -> Modpack {
   }
 
   patterns.push(turnable(padded(edit rng, List.filled(5, class(5)), side), side))
-  pack_of(patterns + shadowed + [copied, copied], classes)
+  pack.with_patterns(patterns + shadowed + [copied, copied])
 }
 
 // Fills a grid up with class 0, in any order.
@@ -94,7 +94,7 @@ test "a copy is taken, and not by shapeless recipes that others shadow" {
   var rng = random.new(each(0..20))
   side = each(3, 4, 5)
   pack = any_nested_copy(edit rng, side)
-  found = Book.new(pack.recipes, pack.classes).audit(Size(side), Size(side))
+  found = pack.book().audit(Size(side), Size(side))
   expect found.verdicts.all(verdict => verdict is not :undecided)
   expect found.verdicts[10] is :taken(takers)
     and not takers.recipes.has(7)

@@ -2,30 +2,22 @@
 
 import crafting { Book, Class, Classes, Grid, Ingredient, Item, Pattern, Recipe }
 import random
-import ../bench/game { Game, replay }
-import ../bench/modpack { Modpack }
+import ../bench/books/game { made_up_game }
+import ../bench/books/pack { Pack }
+import ../bench/players { any_moves, replay }
+import ../bench/books/long_tail { long_tail_book }
+import ../bench/books/pack { Pack }
 import ./judge { Judge }
 import ./plain { Model, all_cells }
 
-fn model_of(recipes: [Recipe], declared: Classes) -> Model {
-  var classes = Map<Class, List<Item>>()
-  for recipe in recipes {
-    for ingredient in recipe.pattern.ingredients() {
-      if ingredient is :class(class) and not classes.has(class) {
-        classes[class] = declared.items_for(ingredient)
-      }
-    }
-  }
+fn model_of(pack: Pack) -> Model { Model { recipes: pack.recipes, classes: pack.members } }
 
-  Model { recipes, classes }
-}
-
-test "a modpack's answers agree with the plain matcher" {
+test "a long-tailed book's answers agree with the plain matcher" {
   set_time_limit(120s)
   (recipe_count, side) = each((30_000, 3), (1_000, 9))
   var rng = random.new(7)
-  pack = Modpack.new(edit rng, recipe_count, side)
-  (book, model) = (Book.new(pack.recipes, pack.classes), model_of(pack.recipes, pack.classes))
+  pack = long_tail_book(edit rng, recipe_count, side)
+  (book, model) = (pack.book(), model_of(pack))
   judge = Judge.new(model)
   for recipe in 0..20 {
     var grid = pack.grid_for(edit rng, recipe)
@@ -50,22 +42,22 @@ test "a modpack's answers agree with the plain matcher" {
 test "a large game's answers agree with the judge" {
   set_time_limit(120s)
   var rng = random.new(3)
-  made_up = Game.new(edit rng, 20_000, is_scattered: each(false, true))
-  book = Book.new(made_up.recipes, made_up.classes)
-  judge = Judge.new(model_of(made_up.recipes, made_up.classes))
+  pack = made_up_game(edit rng, 20_000, is_scattered: each(false, true))
+  book = pack.book()
+  judge = Judge.new(model_of(pack))
   judge.check_conflicts(book.conflicts())
-  replay(made_up.any_moves(edit rng, 150), grid => judge.check_grid(book, grid))
+  replay(any_moves(edit rng, pack, 150), grid => judge.check_grid(book, grid))
 }
 
 test "a large game of turnable recipes agrees with the judge" {
   set_time_limit(120s)
   var rng = random.new(3)
-  var made_up = Game.new(edit rng, 8000)
-  made_up.let_shapes_turn()
-  book = Book.new(made_up.recipes, made_up.classes)
-  judge = Judge.new(model_of(made_up.recipes, made_up.classes))
+  var pack = made_up_game(edit rng, 8000)
+  pack.let_shapes_turn()
+  book = pack.book()
+  judge = Judge.new(model_of(pack))
   judge.check_conflicts(book.conflicts())
-  replay(made_up.any_moves(edit rng, 100), grid => judge.check_grid(book, grid))
+  replay(any_moves(edit rng, pack, 100), grid => judge.check_grid(book, grid))
 }
 
 // Recipes n and n + 5,000 both take item n, and anything from a large class.

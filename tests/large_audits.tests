@@ -2,7 +2,8 @@
 
 import crafting { Book, Classes, Ingredient, Item, Pattern, Recipe, Takers, Verdict }
 import random
-import ../bench/game { Game, replay }
+import ../bench/books/game { made_up_game }
+import ../bench/players { any_moves, replay }
 import ./plain { all_turns }
 
 const block = Ingredient.class(0)
@@ -47,9 +48,9 @@ test "the made-up game is audited in full, and its players agree" {
   set_time_limit(120s)
   var rng = random.new(1)
   (recipe_count, is_turnable) = each((50_000, false), (10_000, true))
-  var made_up = Game.new(edit rng, Size(recipe_count))
-  if is_turnable { made_up.let_shapes_turn() }
-  book = Book.new(made_up.recipes, made_up.classes)
+  var pack = made_up_game(edit rng, Size(recipe_count))
+  if is_turnable { pack.let_shapes_turn() }
+  book = pack.book()
   found = book.audit(3, 3)
   expect found == book.audit(3, 3)
   for recipe, verdict in found.verdicts {
@@ -67,7 +68,7 @@ test "the made-up game is audited in full, and its players agree" {
     }
   }
 
-  replay(made_up.any_moves(edit rng, 100_000), grid => {
+  replay(any_moves(edit rng, pack, 100_000), grid => {
     if grid.width == 3 and book.craft(grid) is some(made) {
       expect found.verdicts[made.recipe] is :craftable(_)
     }

@@ -1,6 +1,6 @@
 // Large books whose classes overlap or nest. bench/lookups.stet times them.
 
-import crafting { Book, Cell, Grid, Hint, Item }
+import crafting { Cell, Grid, Hint, Item }
 import ../bench/books/many_classes { tags, tiers }
 import ../bench/books/parts { Sort, class, item }
 
@@ -19,7 +19,7 @@ test "a recipe is found among 50,000 that ask for tags" {
   pack = tags(sort)
   expect pack.recipes[0].pattern
     == sort.pattern([46, 1, 77, 27, 21, 77, 6, 24, 38].map(n => class(n)))
-  book = Book.new(pack.recipes, pack.classes)
+  book = pack.book()
   full = grid_of([1, 18, 0, 5, 13, 6, 0, 18, 11])
   expect book.craft(full)?.product == 49_999 and book.hints(full).is_empty()
   if sort is :shaped {
@@ -33,7 +33,7 @@ test "a recipe is found among 50,000 that ask for tags" {
 test "a recipe that asks for tags is found mirrored and moved, on a larger grid" {
   set_time_limit(120s)
   pack = tags(:shaped)
-  book = Book.new(pack.recipes, pack.classes)
+  book = pack.book()
   var grid = grid_of([-1, -1, -1, -1, -1, 0, 18, 1, -1, 6, 13, 5, -1, 11, 18, 0], width: 4)
   expect book.craft(grid)?.product == 49_999 and book.hints(grid).is_empty()
   corner = Cell { x: 0, y: 0 }
@@ -46,7 +46,7 @@ test "a recipe that asks for tags is found mirrored and moved, on a larger grid"
 test "the first ten hints are found among 50,000 recipes that ask for tiers" {
   set_time_limit(120s)
   pack = tiers(:shaped)
-  book = Book.new(pack.recipes, pack.classes)
+  book = pack.book()
   grid = grid_of([1000, 1000, 1000, 1000, 2000, 1000, 1000, 1000, 1000])
   expect book.craft(grid) is none
   expect book.hints(grid, limit: 10)

@@ -1,9 +1,9 @@
 // Books in which many recipes are copies of others.
 
-import crafting { Class, Classes, Pattern }
+import crafting { Pattern }
 import random { Rng }
-import ../modpack { Modpack }
-import ./parts { Sort, class, item, items, pack_of }
+import ./pack { Pack }
+import ./parts { Sort, class, item, items }
 
 // Returns full patterns over a few items. Recipe n has the digits of a multiple of n.
 pub fn scrambled(sort: Sort, count: Int, item_count: Int) -> List<Pattern> {
@@ -14,14 +14,14 @@ pub fn scrambled(sort: Sort, count: Int, item_count: Int) -> List<Pattern> {
 
 // Returns an add-on that's declared twice. All of its ingredients are popular, and they're items or
 // classes. A few of its recipes may take any item in one cell.
-pub fn any_double(edit rng: Rng, count: Int) -> Modpack {
+pub fn any_double(edit rng: Rng, count: Int) -> Pack {
   (kind_count, class_size) = ([8, 16, 40, 150][rng.below(4)], [1, 1, 3][rng.below(3)])
-  var classes = Classes.new()
+  var pack = Pack {}
   for kind in 0..kind_count {
-    classes.add(Class(u32(kind)), items(kind * class_size, (kind + 1) * class_size))
+    pack.add_class(kind, items(kind * class_size, (kind + 1) * class_size))
   }
 
-  classes.add(Class(u32(kind_count)), items(0, kind_count * class_size))
+  pack.add_class(kind_count, items(0, kind_count * class_size))
   sorts = rng.sample(Sort.all, rng.between(1, 3))
   (fewest, wild_share) = ([6, 9][rng.below(2)], [0.0, 0.05][rng.below(2)])
   add_on = List.filled_by(count / 2, _ => {
@@ -33,5 +33,5 @@ pub fn any_double(edit rng: Rng, count: Int) -> Modpack {
     sorts[rng.below(sorts.size)].pattern(cells)
   })
 
-  pack_of(add_on + add_on, classes)
+  pack.with_patterns(add_on + add_on)
 }

@@ -1,28 +1,28 @@
 // Books that end in a *fallback*, which is a broad recipe that comes after many narrow ones.
 
-import crafting { Class, Classes, Ingredient, Pattern }
+import crafting { Ingredient, Pattern }
 import random { Rng }
-import ../modpack { Modpack }
-import ./parts { Sort, class, item, items, pack_of }
+import ./pack { Pack }
+import ./parts { Sort, class, item, items }
 
 // There's a recipe for each pair of 16 dyes and some blocks, and last one for any dye and any
 // block.
-pub fn dyed_blocks(sort: Sort, block_count: Int, has_first_pair: Bool = true) -> Modpack {
-  var classes = Classes.new(), patterns = List<Pattern>()
-  classes.add(0, items(0, 16))
-  classes.add(1, items(16, 16 + block_count))
+pub fn dyed_blocks(sort: Sort, block_count: Int, has_first_pair: Bool = true) -> Pack {
+  var pack = Pack {}, patterns = List<Pattern>()
+  pack.add_class(0, items(0, 16))
+  pack.add_class(1, items(16, 16 + block_count))
   for dye in 0..16 {
     for block in 16..16 + block_count { patterns.push(sort.pattern([item(dye), item(block)])) }
   }
 
   patterns.push(sort.pattern([class(0), class(1)]))
-  pack_of(patterns[Int(not has_first_pair)..], classes)
+  pack.with_patterns(patterns[Int(not has_first_pair)..])
 }
 
 // Returns a book whose last recipe asks for a class in each cell, after a recipe for every way to
 // choose a part of each. A part is an item or a smaller class, and cells may share a class. With a
 // gap, one choice has no recipe.
-pub fn any_fallback(edit rng: Rng, max_count: Int, has_gap: Bool) -> Modpack {
+pub fn any_fallback(edit rng: Rng, max_count: Int, has_gap: Bool) -> Pack {
   size = [2, 2, 3, 3, 4, 6, 9][rng.below(7)]
   class_count = [1, 2, size][rng.below(3)]
   cell_classes = List.filled_by(size, cell => cell % class_count)
@@ -39,14 +39,14 @@ pub fn any_fallback(edit rng: Rng, max_count: Int, has_gap: Bool) -> Modpack {
     part_counts = more
   }
 
-  var classes = Classes.new(), parts = List<List<Ingredient>>(), next = class_count
+  var pack = Pack {}, parts = List<List<Ingredient>>(), next = class_count
   for whole, count in part_counts {
     part_size = [1, 1, 3][rng.below(3)]
     parts.push([])
     for _ in 0..count {
       members = items(3 * next, 3 * next + part_size)
-      classes.add(Class(u32(whole)), members)
-      if part_size > 1 { classes.add(Class(u32(next)), members) }
+      pack.add_class(whole, members)
+      if part_size > 1 { pack.add_class(next, members) }
       parts[whole].push(if part_size > 1 { class(next) } else { item(3 * next) })
       next += 1
     }
@@ -61,7 +61,7 @@ pub fn any_fallback(edit rng: Rng, max_count: Int, has_gap: Bool) -> Modpack {
 
   last_sort: Sort = if rng.chance(0.3) and sort is :shapeless { :turnable } else { sort }
   last = last_sort.pattern(cell_classes.map(whole => class(whole)))
-  pack_of(choices.map(choice => sort.pattern(choice)) + [last], classes)
+  pack.with_patterns(choices.map(choice => sort.pattern(choice)) + [last])
 }
 
 // A shapeless recipe has each class's parts in order, since another order would only be a copy.

@@ -1,9 +1,9 @@
 // Books whose classes overlap or nest in many ways, which makes them hard to index.
 
-import crafting { Class, Classes, Item }
+import crafting { Item }
 import random { Rng }
-import ../modpack { Modpack }
-import ./parts { Sort, class, item, items, pack_of }
+import ./pack { Pack }
+import ./parts { Sort, class, item, items }
 
 // Random numbers that a bug report can repeat in any language.
 type Dice { x: Int = 1 }
@@ -14,12 +14,12 @@ fn Dice.draw(edit self, count: Int) -> Int {
 }
 
 // Each of 5,000 items has one tag from each group, and each cell of a recipe asks for some tag.
-pub fn tags(sort: Sort, count: Int = 50_000, groups: Int = 10, group_size: Int = 10) -> Modpack {
-  var dice = Dice {}, classes = Classes.new()
-  for tag in 0..groups * group_size { classes.add(Class(u32(tag)), []) }
+pub fn tags(sort: Sort, count: Int = 50_000, groups: Int = 10, group_size: Int = 10) -> Pack {
+  var dice = Dice {}, pack = Pack {}
+  for tag in 0..groups * group_size { pack.add_class(tag, []) }
   for member in items(0, 5000) {
     for group in 0..groups {
-      classes.add(Class(u32(group_size * group + dice.draw(group_size))), [member])
+      pack.add_class(group_size * group + dice.draw(group_size), [member])
     }
   }
 
@@ -27,32 +27,32 @@ pub fn tags(sort: Sort, count: Int = 50_000, groups: Int = 10, group_size: Int =
     sort.pattern(List.filled_by(9, _ => class(dice.draw(groups * group_size))))
   })
 
-  pack_of(patterns, classes)
+  pack.with_patterns(patterns)
 }
 
 // There are ten items in each tier. A recipe has an item of its own at the center, and its other
 // cells each ask for some tier or better.
-pub fn tiers(sort: Sort, count: Int = 50_000, tier_count: Int = 200) -> Modpack {
-  var dice = Dice {}, classes = Classes.new()
+pub fn tiers(sort: Sort, count: Int = 50_000, tier_count: Int = 200) -> Pack {
+  var dice = Dice {}, pack = Pack {}
   end = 10 * tier_count
-  for tier in 0..tier_count { classes.add(Class(u32(tier)), items(10 * tier, end)) }
+  for tier in 0..tier_count { pack.add_class(tier, items(10 * tier, end)) }
   patterns = List.filled_by(count, n => {
     sort.pattern(List.filled_by(9, at => {
       if at == 4 { item(end + n) } else { class(dice.draw(tier_count)) }
     }))
   })
 
-  pack_of(patterns, classes)
+  pack.with_patterns(patterns)
 }
 
 // Returns a book with hundreds or thousands of classes, which are tags, tiers and random sets of
 // items in any mix. Its recipes are shaped or shapeless, and may ask for some items too.
-pub fn any_classes(edit rng: Rng, count: Int, item_count: Int = 5000) -> Modpack {
-  var classes = Classes.new(), class_count = 0
+pub fn any_classes(edit rng: Rng, count: Int, item_count: Int = 5000) -> Pack {
+  var pack = Pack {}, class_count = 0
   all = items(0, item_count)
   for _ in 0..rng.between(1, 3) {
     for members in any_family(edit rng, all) {
-      classes.add(Class(u32(class_count)), members)
+      pack.add_class(class_count, members)
       class_count += 1
     }
   }
@@ -73,7 +73,7 @@ pub fn any_classes(edit rng: Rng, count: Int, item_count: Int = 5000) -> Modpack
     sort.pattern(List.filled_by(rng.between(fewest, 9), _ => palette[rng.below(palette_size)]))
   })
 
-  pack_of(patterns, classes)
+  pack.with_patterns(patterns)
 }
 
 fn any_family(edit rng: Rng, all: [Item]) -> List<List<Item>> {

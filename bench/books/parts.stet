@@ -1,7 +1,6 @@
 // Small helpers for writing books, in benchmarks and in tests.
 
-import crafting { Class, Classes, Ingredient, Item, Pattern, Recipe }
-import ../modpack { Modpack }
+import crafting { Class, Ingredient, Item, Pattern }
 
 pub type Sort = shaped | turnable | shapeless
 
@@ -13,14 +12,6 @@ pub fn Sort.pattern(self, cells: [Ingredient]) -> Pattern {
     :turnable => :turnable(rows)
     :shapeless => :shapeless(cells)
   }
-}
-
-// Each recipe's product is its position.
-pub fn pack_of(patterns: [Pattern], take classes: Classes = Classes.new()) -> Modpack {
-  recipes =
-    List.filled_by(patterns.size, at => Recipe { product: Item(u32(at)), pattern: patterns[at] })
-
-  Modpack { side: 3, recipes, classes }
 }
 
 pub fn item(number: Int) -> Ingredient { :item(Item(u32(number))) }

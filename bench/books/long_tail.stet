@@ -1,29 +1,28 @@
-// Makes up the recipes of a game with many add-ons. As in a real one, a few items and classes turn
-// up everywhere, and many recipes fill the whole grid.
+// Makes up a book whose ingredients have a long tail: a few turn up everywhere, and hundreds more
+// are each fairly popular. Many of its recipes fill the whole grid.
 
-import crafting { Cell, Class, Classes, Grid, Ingredient, Item, Pattern, Recipe }
+import crafting { Class, Ingredient, Item, Pattern, Recipe }
 import random { Rng }
+import ./pack { Pack }
 
 const item_count = 20_000
 const class_count = 500
 
-pub data Modpack { side: Size, recipes: List<Recipe>, classes: Classes }
-
 // Returns recipes for a square grid with this many cells on a side.
-pub fn Modpack.new(edit rng: Rng, recipe_count: Size, side: Size) -> Modpack {
-  var classes = Classes.new()
+pub fn long_tail_book(edit rng: Rng, recipe_count: Size, side: Size) -> Pack {
+  var pack = Pack { side }
   for class in 0..class_count {
     size = if class % 50 == 7 { 1000 } else if class % 5 == 0 { 60 } else { 2 + rng.below(10) }
-    classes.add(Class(u32(class)), List.filled_by(size, _ => any_item(edit rng)))
+    pack.add_class(class, Set.of(List.filled_by(size, _ => any_item(edit rng))).keys())
   }
 
-  recipes = List.filled_by(recipe_count, _ => Recipe {
+  pack.recipes = List.filled_by(recipe_count, _ => Recipe {
     product: any_item(edit rng),
     pattern: any_pattern(edit rng, side),
     priority: rng.below(5),
   })
 
-  Modpack { side, recipes, classes }
+  pack
 }
 
 // Returns a number below `count`, where n is about as likely as 1 / (n + 4).
@@ -56,20 +55,4 @@ fn any_pattern(edit rng: Rng, side: Size) -> Pattern {
   } else {
     :shaped(cells.chunks(side).map(row => row.list()))
   }
-}
-
-// Returns a grid that the recipe accepts.
-pub fn Modpack.grid_for(self, edit rng: Rng, recipe: Int) -> Grid {
-  wanted: List<Ingredient?> = match @recipes[recipe].pattern {
-    :shaped(rows) | :unmirrored(rows) | :turnable(rows) => rows.flatten()
-    :shapeless(ingredients) => ingredients.reversed().map(ingredient => some(ingredient))
-  }
-
-  var grid = Grid.new(@side, @side)
-  for at, cell in wanted {
-    ingredient = cell else continue
-    grid.set(Cell { x: at % @side, y: at / @side }, rng.choice(@classes.items_for(ingredient)))
-  }
-
-  grid
 }
