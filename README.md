@@ -94,7 +94,7 @@ Shaped patterns are trimmed, mirrored, turned if they're turnable, and grouped b
 An audit takes the recipes best first, and begins each by crafting a few likely grids, which settles most. Otherwise it finds the recipe's rivals, by its rarest ingredient or in a sieve. Then it gives each cell the set of items that it may hold, and narrows and splits those sets until a grid escapes the rivals or none is left. To list the takers, it asks the same of each rival, within the recipe's grids.
 
 ## Speed
-These times are for a made-up game of 50,000 recipes over 20,000 items and 500 classes, nearly all for a 3 by 3 grid, whose players lay out recipes one item at a time. They're from a shared Xeon server, where they vary by half or more. To repeat them, run `stet build bench/load.stet -o tmp/load && tmp/load 5`.
+These times are for a made-up game of 50,000 recipes over 20,000 items and 500 classes, nearly all for a 3 by 3 grid, whose players lay out recipes one item at a time. They're from a shared Xeon server, where they vary by half or more. To repeat them, run `stet build bench/throughput.stet -o tmp/throughput && tmp/throughput 5`.
 
 | | In all | Each |
 |-|-|-|
@@ -119,9 +119,9 @@ Books of 50,000 recipes with many popular classes are slower, since a lookup sca
 The slowest of those has 600 classes, with each item in 150. Without AVX-512, a scan takes up to twice as long. A book whose lists are just too short to get a sieve can take 0.1 ms for a craft, and 0.5 ms for ten hints.
 
 These are slower too:
-- A turnable recipe is stored once for each different way that it can lie, which is up to eight. If all the made-up game's shaped recipes are turnable (`tmp/load 5 turnable`), compiling takes 100 ms, conflicts 60 ms and an audit 300 ms, and crafts and hints take about half as long again.
+- A turnable recipe is stored once for each different way that it can lie, which is up to eight. If all the made-up game's shaped recipes are turnable (`tmp/throughput 5 turnable`), compiling takes 100 ms, conflicts 60 ms and an audit 300 ms, and crafts and hints take about half as long again.
 - If item numbers are far apart, and not counted up from near 0, a craft takes up to twice as long.
-- If hundreds of items are each fairly popular, a craft takes about 1 µs and ten hints 15 µs. If all 50,000 recipes are also for a 9 by 9 grid, those are 8 µs and 60 µs. bench/main.stet times such books.
+- If hundreds of items are each fairly popular, a craft takes about 1 µs and ten hints 15 µs. If all 50,000 recipes are also for a 9 by 9 grid, those are 8 µs and 60 µs. bench/latency.stet times such books.
 - If large classes have many of the same items, conflicts take from 0.3 s to a few seconds.
 - If shapeless recipes each have a class of all items, every pair of them is compared. Conflicts take 0.1 s for 5,000 of those, and from 7 to 35 s for 50,000 recipes that all have such a class.
 - Large shapeless recipes that have the same few ingredients, in different amounts, are tried one at a time. With 100 of those that fill a 9 by 9 grid, a craft takes 0.6 ms and hints 3 ms. With 1,000, those are 5 ms and 23 ms, and conflicts take 11 s.

@@ -1,5 +1,6 @@
-// Times the package on made-up recipes. It takes their number and the grid's side, which are 50,000
-// and 3 if left out.
+// Times single lookups, one by one, in a book with a long tail of ingredients, and prints how those
+// times are spread. It takes the number of recipes and the grid's side, which are 50,000 and 3 if
+// left out.
 
 import crafting { Book, Cell, Grid }
 import random
@@ -9,7 +10,7 @@ const grid_count = 20_000
 
 fn main() -> u8 {
   (recipe_count, side) = sizes() else {
-    Log.line("usage: bench [RECIPES SIDE]")
+    Log.line("usage: latency [RECIPES SIDE]")
     return 2
   }
 

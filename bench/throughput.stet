@@ -1,4 +1,5 @@
-// Times all that a large game asks of the package, and prints each part's best time.
+// Times all that the made-up game asks of the package, which is millions of calls, and prints the
+// best total for each kind of call.
 //
 // It takes the number of rounds, and then any of these words: `tiny` for 20 recipes, `huge` for a
 // million, `scattered` for item numbers that aren't consecutive, `turnable` for shaped recipes that
@@ -18,7 +19,7 @@ const all_hints_count = 20_000
 fn main() -> u8 {
   words = Env.args()
   rounds = words.first()?.to_int() else {
-    Log.line("usage: load ROUNDS [tiny] [huge] [scattered] [turnable] [digest]")
+    Log.line("usage: throughput ROUNDS [tiny] [huge] [scattered] [turnable] [digest]")
     return 2
   }
 
