@@ -2,25 +2,24 @@
 
 import random
 import ../tests/exhaustive { any_board, check_audit, crowded_model, true_verdicts }
+import ../tests/worlds { classes_of }
 import ./book { Book }
-import ./recipes { Match, Recipe }
+import ./fixtures { compile_recipes }
+import ./recipes { Recipe }
 
-// The recipes all have the same priority.
 fn audit_within(recipes: [Recipe], classes: Classes, board: Board, limit: Limit) -> Audit {
-  ranking = List.filled_by(recipes.size, n => Match { recipe: n, product: recipes[n].product })
-  patterns = Patterns.new(recipes, ranking, classes) else panic("the recipes are valid")
+  patterns = compile_recipes(recipes, classes)
   roster = Roster.new(recipes, classes, patterns)
   audit(Index.new(patterns), roster, board, limit)
 }
 
 test "an audit never guesses, wherever its steps run out" (seed: u32) {
   set_time_limit(120s)
-  var rng = random.new(seed), classes = Classes.new()
+  var rng = random.new(seed)
   (width, height, items) = any_board(edit rng)
   var model = crowded_model(edit rng, width, height, items)
   model.recipes += rng.sample(model.recipes, 3)
-  for edit recipe in model.recipes { recipe.priority = 0 }
-  for class, members in model.classes { classes.add(class, members) }
+  classes = classes_of(model)
   expected = true_verdicts(model, width, height, items)
   for steps in [0, 5, 20, 50, 100, 200, 500, 2000] {
     limit = Limit { steps, passes: 0 }

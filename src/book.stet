@@ -8,7 +8,7 @@ import ./grid { Grid, Item }
 import ./hints { Hint, find_hints }
 import ./index { Index }
 import ./ingredients { Class, Classes }
-import ./patterns { Patterns, is_ranking }
+import ./patterns { Patterns }
 import ./records { no_pattern }
 import ./recipes { Match, Recipe }
 import ./roster { Roster }
@@ -67,7 +67,7 @@ pub fn Book.new(recipes: [Recipe], classes: Classes = Classes.new()) -> Book fai
     every earlier in 0..at { not is_faulty(classes, recipes[earlier].pattern) }
   }
 
-  patterns = Patterns.new(recipes, ranked(recipes), classes) else {
+  patterns = Patterns.new(recipes, classes) else {
     // The first faulty recipe by rank may not be the first in the list.
     for position, recipe in recipes { check_recipe(recipe, position, classes) }
     panic("a recipe is faulty")
@@ -200,24 +200,4 @@ fn check_recipe(recipe: Recipe, position: Size, classes: Classes) fails Problem 
       fail :unknown_class(position, class)
     }
   }
-}
-
-// Puts the highest priority first. The sort is stable, so a tie goes to the earlier recipe.
-fn ranked(recipes: [Recipe]) -> List<Match> {
-  claim result.size == recipes.size
-  claim every entry in result {
-    entry.recipe < recipes.size and entry.product == recipes[entry.recipe].product
-  }
-
-  claim every rank in 1..result.size {
-    (better, worse) = (result[rank - 1].recipe, result[rank].recipe)
-    recipes[better].priority > recipes[worse].priority
-      or (recipes[better].priority == recipes[worse].priority and better < worse)
-  }
-
-  claim is_ranking(result, recipes)
-
-  recipes
-    .sorted_indexes((a, b) => a.priority > b.priority)
-    .map(recipe => Match { recipe, product: recipes[recipe].product })
 }

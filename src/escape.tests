@@ -1,28 +1,10 @@
 import random
-import ./grid { Item }
-import ./ingredients { Class, Classes }
+import ./fixtures { compile_classes, every_class, takes }
 import ./item_sets { Stock }
 import ./numbering { Id }
-import ./patterns { Patterns }
-import ./recipes { Match, Recipe }
 
 const item_count = 4
 const class_count = (1 << item_count) - 1
-
-// Class n has id n, and has the items whose bits are set in n.
-fn takes(id: Id, item: Int) -> Bool { ((id >> item) & 1) == 1 }
-
-fn every_class() -> Index {
-  var classes = Classes.new()
-  for id in 1..=class_count {
-    members = List.filled_by(item_count, item => item).filter(item => takes(u32(id), item))
-    classes.add(Class(u32(id)), members.map(item => Item(u32(item))))
-  }
-
-  pattern = recipes.Pattern.shapeless(List.filled_by(class_count, n => :class(Class(u32(n + 1)))))
-  made = Match { recipe: 0, product: 0 }
-  Index.new(Patterns.new([Recipe { product: 0, pattern }], [made], classes) else panic("valid"))
-}
 
 fn accepts(slots: [Id], is_shapeless: Bool, items: [Int], fits: fn(Id, Int) -> Bool) -> Bool {
   first = slots.first() else return true
@@ -45,7 +27,7 @@ fn any_slots(edit rng: Rng, size: Int, palette: [Id]) -> List<Id> {
 test "the search finds an escape just if trying every arrangement does" (seed: u32) {
   set_time_limit(120s)
   var rng = random.new(seed), effort = Effort.new(Int.max_value())
-  index = every_class()
+  index = Index.new(every_class(item_count))
   stock = Stock.new(index.patterns)
   for _ in 0..10 {
     size = rng.between(1, 4)
@@ -80,7 +62,7 @@ test "the search finds an escape just if trying every arrangement does" (seed: u
 // arrangement that the earlier ones left, so they stop just when none is left.
 test "among many rivals, the search finds the last escape, and then no other" (seed: u32) {
   set_time_limit(120s)
-  var rng = random.new(seed), effort = Effort.new(Int.max_value()), classes = Classes.new()
+  var rng = random.new(seed), effort = Effort.new(Int.max_value())
   (size, count) = [(2, 24), (3, 10)][rng.below(2)]
   all = List.filled_by(count, item => item)
 
@@ -88,11 +70,8 @@ test "among many rivals, the search finds the last escape, and then no other" (s
   members = all.map(item => [item].list())
     + List.filled_by(6, _ => rng.sample(all, rng.between(2, 4)))
     + [all]
-  for class, items in members { classes.add(Class(u32(class)), items.map(n => Item(u32(n)))) }
   ids = List.filled_by(members.size, class => u32(class + 1))
-  pattern = recipes.Pattern.shapeless(ids.map(id => :class(Class(id - 1))))
-  made = Match { recipe: 0, product: 0 }
-  patterns = Patterns.new([Recipe { product: 0, pattern }], [made], classes) else panic("valid")
+  patterns = compile_classes(members)
   (stock, index) = (Stock.new(patterns), Index.new(patterns))
 
   share = [0.0, 0.3, 1.0][rng.below(3)]

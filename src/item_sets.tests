@@ -1,6 +1,6 @@
 import random
+import ./fixtures { compile_patterns }
 import ./ingredients { Classes }
-import ./recipes { Match, Recipe }
 
 // Members are spread over many words, with gaps between them.
 fn spread(numbers: [u8], step: Int) -> List<Int> {
@@ -30,8 +30,7 @@ test "items that no recipe tells apart are one member, and the least wanted come
   var classes = Classes.new()
   classes.add(0, List.filled_by(1000, n => Item(u32(n))))
   classes.add(1, [1, 2])
-  recipes = [Recipe { product: 0, pattern: :shapeless([:class(0), :item(0)]) }]
-  patterns = Patterns.new(recipes, [Match { recipe: 0, product: 0 }], classes) else panic("valid")
+  patterns = compile_patterns([:shapeless([:class(0), :item(0)])], classes)
   stock = Stock.new(patterns)
   class = patterns.numbering.find(:class(0)) else panic("it was declared")
   expect stock.sets[class].members().map(member => stock.items[member]) == [1, 0]

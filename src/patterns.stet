@@ -64,7 +64,7 @@ spec fn are_in_order(all: SpecMap<PatternId, Record>, recipes: [Recipe]) -> Bool
 }
 
 // Every recipe is in the list with its product, and outranks those that come after it.
-pub spec fn is_ranking(by_rank: [Match], recipes: [Recipe]) -> Bool {
+spec fn is_ranking(by_rank: [Match], recipes: [Recipe]) -> Bool {
   (every made in by_rank {
     recipes.get(made.recipe) is some(recipe) and recipe.product == made.product
   })
@@ -79,16 +79,14 @@ pub spec fn is_ranking(by_rank: [Match], recipes: [Recipe]) -> Bool {
 }
 
 // Returns none if a recipe has no ingredients, or uses a class that wasn't declared.
-pub fn Patterns.new(recipes: [Recipe], by_rank: [Match], classes: Classes) -> Patterns? {
-  proved require is_ranking(by_rank, recipes)
-
+pub fn Patterns.new(recipes: [Recipe], classes: Classes) -> Patterns? {
   claim if result is some(patterns) {
     patterns.recipes == recipes and identical(patterns.numbering.declared, classes)
   }
 
   claim result is none or every recipe in recipes { not is_faulty(classes, recipe.pattern) }
 
-  draft = try draft_of(recipes, by_rank, classes)
+  draft = try draft_of(recipes, ranked(recipes), classes)
   var (numbering, shapes, uses, records) = draft.into_parts()
   numbering.finish(classes, id => (uses.get(id) else 0) > 0)
   uses.grow_to(numbering.count(), 0)
@@ -97,6 +95,26 @@ pub fn Patterns.new(recipes: [Recipe], by_rank: [Match], classes: Classes) -> Pa
   var patterns = Patterns { numbering, shapes, uses, records, recipes: proof_only(recipes) }
   patterns.sort_shapeless_slots()
   patterns
+}
+
+// Puts the highest priority first. The sort is stable, so a tie goes to the earlier recipe.
+fn ranked(recipes: [Recipe]) -> List<Match> {
+  claim result.size == recipes.size
+  claim every entry in result {
+    entry.recipe < recipes.size and entry.product == recipes[entry.recipe].product
+  }
+
+  claim every rank in 1..result.size {
+    (better, worse) = (result[rank - 1].recipe, result[rank].recipe)
+    recipes[better].priority > recipes[worse].priority
+      or (recipes[better].priority == recipes[worse].priority and better < worse)
+  }
+
+  claim is_ranking(result, recipes)
+
+  recipes
+    .sorted_indexes((a, b) => a.priority > b.priority)
+    .map(recipe => Match { recipe, product: recipes[recipe].product })
 }
 
 fn draft_of(recipes: [Recipe], by_rank: [Match], classes: Classes) -> Draft? {

@@ -1,10 +1,5 @@
+import ./fixtures { compile_patterns }
 import ./recipes { Pattern, layouts }
-
-fn compiled(all: [Pattern]) -> Patterns {
-  recipes = all.map(pattern => Recipe { product: 5, pattern })
-  by_rank = List.filled_by(all.size, recipe => Match { recipe, product: 5 })
-  Patterns.new(recipes, by_rank, Classes.new()) else panic("the patterns are valid")
-}
 
 fn stored_layouts(patterns: Patterns) -> List<(List<Cell>, List<Ingredient>)> {
   var found = List<(List<Cell>, List<Ingredient>)>()
@@ -22,13 +17,14 @@ test "a shaped pattern has a record for each layout, whether or not it lies in t
   for number in 1..3.pow(9) by 7 {
     cells = List.filled_by(9, at => choices[number / 3.pow(at) % 3])
     pattern = Pattern.shaped(cells.chunks(width).map(row => row.list()))
-    expect stored_layouts(compiled([pattern]))
+    expect stored_layouts(compile_patterns([pattern]))
       == layouts(pattern).map(layout => (layout.cells, layout.ingredients))
   }
 }
 
 test "a shapeless pattern starts with its least popular ingredient" {
-  patterns = compiled([:shapeless([:item(1), :item(3), :item(2)]), :unmirrored([[:item(1)]])])
+  patterns =
+    compile_patterns([:shapeless([:item(1), :item(3), :item(2)]), :unmirrored([[:item(1)]])])
   expect stored_layouts(patterns)[0].1 == [:item(3), :item(2), :item(1)]
   for (pattern, shape, _) in patterns.walk() {
     expect (shape == 2) == (patterns.made_by(pattern).recipe == 1)
@@ -37,7 +33,8 @@ test "a shapeless pattern starts with its least popular ingredient" {
 
 test "each recipe is visited once, with all of its ways" {
   pair: List<List<Ingredient?>> = [[:item(1), :item(2)]]
-  patterns = compiled([:turnable(pair), :shapeless([:item(1)]), :unmirrored(pair), :shaped(pair)])
+  patterns =
+    compile_patterns([:turnable(pair), :shapeless([:item(1)]), :unmirrored(pair), :shaped(pair)])
   var visits = List<List<PatternId>>()
   patterns.each_recipe(ways => visits.push(ways))
   expect visits.map(ways => ways.size) == [4, 1, 1, 2]

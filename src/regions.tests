@@ -1,31 +1,13 @@
 import random
-import ./ingredients { Class, Classes }
-import ./patterns { Patterns }
-import ./recipes { Match, Recipe }
+import ./fixtures { every_class, takes }
 
 // Ingredient n takes the items whose bits are set in n.
 type Bits = u32 where 1 <= it <= 7
 
-fn every_class() -> Stock {
-  var classes = Classes.new()
-  for bits in 1..8 {
-    classes.add(
-      Class(u32(bits)),
-      [Item(0), Item(1), Item(2)].filter(item => takes(u32(bits), item)),
-    )
-  }
-
-  pattern = recipes.Pattern.shapeless(List.filled_by(7, n => :class(Class(u32(n + 1)))))
-  made = Match { recipe: 0, product: 0 }
-  Stock.new(Patterns.new([Recipe { product: 0, pattern }], [made], classes) else panic("valid"))
-}
-
-fn takes(id: Id, item: Item) -> Bool { ((id >> Int(item)) & 1) == 1 }
-
 fn accepts(demand: Demand, items: [Item]) -> Bool {
   orders = [[0, 1, 2], [0, 2, 1], [1, 0, 2], [1, 2, 0], [2, 0, 1], [2, 1, 0]]
   orders.first_items(if demand.is_shapeless { 6 } else { 1 }).any(order => {
-    [0, 1, 2].all(slot => takes(demand.slots[slot], items[order[slot]]))
+    [0, 1, 2].all(slot => takes(demand.slots[slot], Int(items[order[slot]])))
   })
 }
 
@@ -35,7 +17,7 @@ fn Region.arrangements(self) -> List<List<Item>> {
 }
 
 test "a fit agrees with trying each arrangement" (own: [Bits; 3], other: [Bits; 3]) {
-  stock = every_class()
+  stock = Stock.new(every_class(3))
   (cells, slots) = (own.map(id => u32(id)), other.map(id => u32(id)))
   (region, demand) = (Region.of(stock, cells), Demand { slots, is_shapeless: each(false, true) })
   accepted = region.arrangements().filter(items => accepts(demand, items))

@@ -1,21 +1,18 @@
 import random
 import ../tests/skewed { any_world }
+import ../tests/worlds { classes_of }
 import ./conflicts { all_conflicts }
-import ./ingredients { Classes }
-import ./recipes { Match, Recipe }
-
-fn in_list_order(recipes: [Recipe], classes: Classes) -> Patterns {
-  ranking = List.filled_by(recipes.size, n => Match { recipe: n, product: recipes[n].product })
-  Patterns.new(recipes.map(recipe => Recipe { ..recipe, priority: 0 }), ranking, classes)
-    else panic("the recipes are valid")
-}
+import ./fixtures { compile_recipes }
+import ./recipes { Recipe }
 
 test "a pattern's rivals are those that it conflicts with, up to one that covers it" (seed: u32) {
   set_time_limit(120s)
-  var rng = random.new(seed), classes = Classes.new()
+  var rng = random.new(seed)
   model = any_world(edit rng, 150).model
-  for class, members in model.classes { classes.add(class, members) }
-  patterns = in_list_order(model.recipes, classes)
+
+  // With no priorities, a recipe's position is its rank.
+  recipes = model.recipes.map(recipe => Recipe { ..recipe, priority: 0 })
+  patterns = compile_recipes(recipes, classes_of(model))
   stock = Stock.new(patterns)
   var contenders = Contenders.new(patterns)
   var found = Set<(Int, Int)>(), last_rival = Map<Int, Int>()

@@ -1,18 +1,16 @@
 import random { Rng }
+import ./fixtures { compile_patterns }
 import ./grid { Item }
-import ./ingredients { Classes, Ingredient }
-import ./recipes { Match, Recipe }
+import ./ingredients { Ingredient }
+import ./recipes { Pattern }
 import ./records { no_pattern }
 
 // Each pattern is a row of this many items.
 fn any_patterns(edit rng: Rng, count: Int, size: Int, item_count: Int) -> Patterns {
-  recipes = List.filled_by(count, _ => {
+  compile_patterns(List.filled_by(count, _ => {
     row = List.filled_by(size, _ => some(Ingredient.item(Item(u32(rng.below(item_count))))))
-    Recipe { product: 0, pattern: :unmirrored([row]) }
-  })
-
-  ranking = List.filled_by(count, recipe => Match { recipe, product: 0 })
-  Patterns.new(recipes, ranking, Classes.new()) else panic("the recipes are valid")
+    Pattern.unmirrored([row])
+  }))
 }
 
 // Returns whether nothing obvious stops the slots from being paired with these lists of

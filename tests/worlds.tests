@@ -2,6 +2,7 @@
 
 import crafting { Book, Cell, Class, Classes, Grid, Ingredient, Item, Pattern, Recipe }
 import random { Rng }
+import ../bench/books/pack { Pack }
 import ./plain { Model, all_cells, all_turns }
 
 // No recipe accepts the last of these.
@@ -9,11 +10,9 @@ pub const items: [Item; 5] = [0, 1, 2, 4_294_967_295, 77]
 
 const class_count = 4
 
-pub fn compiled(model: Model) -> Book {
-  var classes = Classes.new()
-  for class, members in model.classes { classes.add(class, members) }
-  Book.new(model.recipes, classes)
-}
+pub fn classes_of(model: Model) -> Classes { Pack { members: model.classes }.classes() }
+
+pub fn compiled(model: Model) -> Book { Book.new(model.recipes, classes_of(model)) }
 
 pub fn any_model(edit rng: Rng, recipe_count: Int, max_side: Int = 3) -> Model {
   var model = Model { recipes: [], classes: Map() }
