@@ -10,6 +10,7 @@ import random
 import ./digest { Digest }
 import ./books/game { made_up_game }
 import ./books/pack { Pack }
+import ./books/parts { make_turnable }
 import ./players { Move, any_moves, replay }
 
 const craft_count = 2_000_000
@@ -27,7 +28,10 @@ fn main() -> u8 {
   var rng = random.new(1), parts = Map<Text, Part>()
   var pack = made_up_game(edit rng, recipe_count, is_scattered: words.has("scattered"))
   moves = any_moves(edit rng, pack, craft_count)
-  if words.has("turnable") { pack.let_shapes_turn() }
+  if words.has("turnable") {
+    make_turnable(edit pack.recipes, pattern => pattern is :shaped(_))
+  }
+
   for _ in 0..rounds { play_round(edit parts, pack, moves) }
   for name, timed in parts {
     Console.print("{name}: {timed.best}, {timed.results} results")

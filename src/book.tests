@@ -2,6 +2,7 @@
 // that it really has what makes it odd.
 
 import random { Rng }
+import ../bench/books/parts { make_turnable }
 import ../tests/judge { Judge }
 import ../tests/odd
 import ../tests/skewed { World, any_world }
@@ -131,10 +132,7 @@ test "a book in which many recipes are turnable" {
   var rng = random.new(each(0..book_count))
   var world = if each(false, true) { odd.crowded_world(edit rng) } else { any_world(edit rng, 700) }
   world.model.recipes.truncate(1500)
-  for edit recipe in world.model.recipes {
-    if recipe.pattern is :shaped(rows) and rng.chance(0.5) { recipe.pattern = :turnable(rows) }
-  }
-
+  make_turnable(edit world.model.recipes, pattern => pattern is :shaped(_) and rng.chance(0.5))
   book = compiled(world.model)
   expect world.model.recipes.size < 1500 or book.largest_group(is_shapeless: false) > 512
   check_answers(world, book, any_grids(edit rng, world, 40))

@@ -1,10 +1,7 @@
 import crafting { Audit, Book, Cell, Class, Classes, Item, Pattern, Recipe }
-import ./pictures { classes, grid, rows, shapeless, taken }
+import ./pictures { classes, grid, rows, shaped, shapeless, taken, turnable }
 
 const gem = Class('E')
-
-fn shaped(picture: Str) -> Pattern { :shaped(rows(picture)) }
-fn turnable(picture: Str) -> Pattern { :turnable(rows(picture)) }
 
 fn makes(product: Item, take pattern: Pattern, priority: Int = 0) -> Recipe {
   Recipe { product, pattern, priority }

@@ -3,7 +3,7 @@ import random
 import ./judge { Judge }
 import ./pictures { book_of, classes, grid, rows, shapeless }
 import ./plain { Model, all_cells }
-import ./worlds { any_grid, any_model, compiled, items }
+import ./worlds { any_grid, any_model, compiled, few_items }
 
 fn examples(a: Pattern, b: Pattern) -> List<Grid> {
   book_of([a, b]).conflicts().map(conflict => conflict.grid)
@@ -88,7 +88,7 @@ test "no 2 by 2 grid shows a conflict that wasn't reported" (seed: u32) {
   for number in 0..5.pow(4) {
     var arranged = Grid.new(2, 2)
     for at, cell in all_cells(arranged) {
-      arranged.set(cell, items[..4].get(number / 5.pow(at) % 5))
+      arranged.set(cell, few_items[..4].get(number / 5.pow(at) % 5))
     }
 
     expect has_all_pairs(pairs, model, arranged)

@@ -1,5 +1,6 @@
 import crafting { Book, Cell, Grid, Match, Pattern, Recipe }
 import random
+import ../bench/books/parts { make_turnable }
 import ./pictures { book_of, classes, grid, ingredient, rows, shapeless }
 import ./plain { all_cells, placements }
 import ./worlds { any_grid, any_model, compiled }
@@ -150,10 +151,7 @@ fn mirrored(original: Grid) -> Grid {
 test "where every shape is turnable, turning or mirroring never changes a product" (seed: u32) {
   var rng = random.new(seed)
   var model = any_model(edit rng, 30, max_side: 2 + rng.below(3))
-  for edit recipe in model.recipes {
-    if recipe.pattern is :shaped(same) | :unmirrored(same) { recipe.pattern = :turnable(same) }
-  }
-
+  make_turnable(edit model.recipes, _ => true)
   book = compiled(model)
   for _ in 0..30 {
     original = any_grid(edit rng, model)

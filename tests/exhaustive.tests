@@ -3,7 +3,7 @@
 import crafting { Audit, Class, Grid, Ingredient, Item, Pattern, Recipe, Takers, Verdict }
 import random { Rng }
 import ./plain { Model, all_cells }
-import ./worlds { any_model, compiled, let_some_turn }
+import ./worlds { any_model, compiled, few_items, let_some_turn }
 
 // Returns every grid of this size that has only these items.
 pub fn all_grids(width: Size, height: Size, items: [Item]) -> List<Grid> {
@@ -164,9 +164,9 @@ test "a mixed book's audit agrees with trying every grid" (seed: u32) {
 
   // No recipe names the items that pad a class, so one does for them all.
   for _, edit members in model.classes {
-    members.retain(item => u32(item) % 1000 == 0 or worlds.items.has(item))
+    members.retain(item => u32(item) % 1000 == 0 or few_items.has(item))
   }
 
-  items = Set.of(model.classes.values().flatten() + worlds.items[..4]).keys()
+  items = Set.of(model.classes.values().flatten() + few_items[..4]).keys()
   check_book(model, width, height, items)
 }

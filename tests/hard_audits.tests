@@ -3,7 +3,7 @@
 import crafting { Audit, Ingredient, Pattern, Takers }
 import random { Rng }
 import ../bench/books/fallbacks { dyed_blocks }
-import ../bench/books/parts { class, item, items }
+import ../bench/books/parts { class, item, items, rows_of }
 import ../bench/books/pack { Pack }
 import ./plain { all_cells }
 
@@ -63,7 +63,7 @@ fn any_nested_copy(edit rng: Rng, side: Int) -> Pack {
   for n in 0..16 { pack.add_class(5 + n, items(4 * n, 4 * n + 4)) }
 
   // The copy needs a part of class 1, and the shapeless recipes need parts of the others.
-  copied = turnable(padded(edit rng, [class(5)], side), side)
+  copied = Pattern.turnable(rows_of(padded(edit rng, [class(5)], side), side))
   var shadowed = List<Pattern>()
   for _ in 0..2 {
     wanted = List.filled_by(rng.between(3, 6), _ => class(rng.between(9, 20)))
@@ -76,17 +76,13 @@ fn any_nested_copy(edit rng: Rng, side: Int) -> Pack {
     patterns.push(:shapeless(padded(edit rng, wanted, side)))
   }
 
-  patterns.push(turnable(padded(edit rng, List.filled(5, class(5)), side), side))
+  patterns.push(:turnable(rows_of(padded(edit rng, List.filled(5, class(5)), side), side)))
   pack.with_patterns(patterns + shadowed + [copied, copied])
 }
 
 // Fills a grid up with class 0, in any order.
 fn padded(edit rng: Rng, wanted: [Ingredient], side: Int) -> List<Ingredient> {
   rng.sample(wanted + List.filled(side * side - wanted.size, class(0)), side * side)
-}
-
-fn turnable(cells: [Ingredient], side: Int) -> Pattern {
-  :turnable(cells.chunks(side).map(row => row.map(cell => some(cell))))
 }
 
 test "a copy is taken, and not by shapeless recipes that others shadow" {

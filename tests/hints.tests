@@ -3,7 +3,7 @@ import random
 import ./judge { Judge }
 import ./pictures { book_of, grid, ingredient, rows, shapeless }
 import ./plain { Model, all_cells, changed, works }
-import ./worlds { any_grid, any_model, compiled, items }
+import ./worlds { any_grid, any_model, compiled, few_items }
 
 fn hints(pattern: Pattern, picture: Str) -> List<(Int, Int, Change)> {
   book_of([pattern]).hints(grid(picture)).map(hint => (hint.cell.x, hint.cell.y, hint.change))
@@ -56,7 +56,7 @@ fn one_item_away(model: Model, original: Grid) -> List<Int> {
   var neighbors = List<Grid>()
   for cell in all_cells(original) {
     neighbors.push(changed(original, cell, none))
-    for item in items { neighbors.push(changed(original, cell, item)) }
+    for item in few_items { neighbors.push(changed(original, cell, item)) }
   }
 
   List

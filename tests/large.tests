@@ -4,9 +4,11 @@ import crafting { Book, Class, Classes, Grid, Ingredient, Item, Pattern, Recipe 
 import random
 import ../bench/books/game { made_up_game }
 import ../bench/books/pack { Pack }
+import ../bench/books/parts { make_turnable }
 import ../bench/players { any_moves, replay }
 import ../bench/books/long_tail { long_tail_book }
 import ../bench/books/pack { Pack }
+import ../bench/books/parts { make_turnable }
 import ./judge { Judge }
 import ./plain { Model, all_cells }
 
@@ -53,7 +55,7 @@ test "a large game of turnable recipes agrees with the judge" {
   set_time_limit(120s)
   var rng = random.new(3)
   var pack = made_up_game(edit rng, 8000)
-  pack.let_shapes_turn()
+  make_turnable(edit pack.recipes, pattern => pattern is :shaped(_))
   book = pack.book()
   judge = Judge.new(model_of(pack))
   judge.check_conflicts(book.conflicts())

@@ -3,6 +3,7 @@
 import crafting { Book, Classes, Ingredient, Item, Pattern, Recipe, Takers, Verdict }
 import random
 import ../bench/books/game { made_up_game }
+import ../bench/books/parts { items, make_turnable, rows_of }
 import ../bench/players { any_moves, replay }
 import ./plain { all_turns }
 
@@ -10,25 +11,20 @@ const block = Ingredient.class(0)
 const low = Ingredient.class(1)
 const high = Ingredient.class(2)
 
-fn items(count: Int, first: Int = 0) -> List<Item> {
-  List.filled_by(count, n => Item(u32(first + n)))
-}
-
 // Low and high each have half of the blocks.
 fn blocks(count: Int) -> Classes {
   var classes = Classes.new()
-  classes.add(0, items(count))
-  classes.add(1, items(count / 2))
-  classes.add(2, items(count / 2, first: count / 2))
+  classes.add(0, items(0, count))
+  classes.add(1, items(0, count / 2))
+  classes.add(2, items(count / 2, count))
   classes
 }
 
-fn square(cells: [Ingredient]) -> Pattern {
-  :unmirrored(cells.chunks(cells.size.isqrt()).map(row => row.map(cell => some(cell))))
-}
+fn square(cells: [Ingredient]) -> Pattern { :unmirrored(rows_of(cells, cells.size.isqrt())) }
 
-fn turning(pattern: Pattern) -> Pattern {
-  if pattern is :unmirrored(rows) { :turnable(rows) } else { pattern }
+// Returns the cells of a 3 by 3 square, in each way to fill it with low and high blocks.
+fn every_layout() -> List<List<Ingredient>> {
+  List.filled_by(512, n => List.filled_by(9, at => [low, high][(n >> at) & 1]))
 }
 
 fn verdicts(patterns: [Pattern], classes: Classes, side: Size = 3) -> List<Verdict> {
@@ -49,7 +45,10 @@ test "the made-up game is audited in full, and its players agree" {
   var rng = random.new(1)
   (recipe_count, is_turnable) = each((50_000, false), (10_000, true))
   var pack = made_up_game(edit rng, Size(recipe_count))
-  if is_turnable { pack.let_shapes_turn() }
+  if is_turnable {
+    make_turnable(edit pack.recipes, pattern => pattern is :shaped(_))
+  }
+
   book = pack.book()
   found = book.audit(3, 3)
   expect found == book.audit(3, 3)
@@ -90,7 +89,7 @@ test "a class is taken by a recipe for each of its items, unless one is left" {
 
 test "every layout of two halves is needed to take a shapeless recipe" {
   set_time_limit(120s)
-  layouts = List.filled_by(512, n => square(List.filled_by(9, at => [low, high][(n >> at) & 1])))
+  layouts = every_layout().map(cells => square(cells))
   all = layouts + [Pattern.shapeless(List.filled(9, block))]
   expect verdicts(all, blocks(100_000))[512] == taken_by_first(512)
   expect verdicts(without(all, 300), blocks(100_000))[511] is :craftable(_)
@@ -157,7 +156,7 @@ test "a class is taken by a turnable recipe for each of its items, unless one is
   patterns = List.filled_by(count + 1, n => {
     var cells = List.filled(9, block)
     if n < count { cells[at] = :item(Item(u32(n))) }
-    turning(square(cells))
+    Pattern.turnable(rows_of(cells, 3))
   })
 
   expect verdicts(patterns, blocks(count))[count] == taken_by_first(count)
@@ -167,9 +166,10 @@ test "a class is taken by a turnable recipe for each of its items, unless one is
 // There are 102 ways to color a 3 by 3 square in two colors, if turns and mirror images are alike.
 test "of every layout of two halves, one turnable recipe wins for each that's really different" {
   set_time_limit(120s)
-  layouts = List.filled_by(512, n => square(List.filled_by(9, at => [low, high][(n >> at) & 1])))
-  last = each(Pattern.shapeless(List.filled(9, block)), square(List.filled(9, block)))
-  all = verdicts((layouts + [last]).map(pattern => turning(pattern)), blocks(100_000))
+  layouts = every_layout().map(cells => Pattern.turnable(rows_of(cells, 3)))
+  last =
+    each(Pattern.shapeless(List.filled(9, block)), :turnable(rows_of(List.filled(9, block), 3)))
+  all = verdicts(layouts + [last], blocks(100_000))
   expect all.count(verdict => verdict is :craftable(_)) == 102
   expect all[512] is :taken(takers) and takers.recipes.size == 102
 }

@@ -9,6 +9,9 @@ pub fn rows(picture: Str) -> List<List<Ingredient?>> {
   picture.split('/').map(row => row.bytes.map(letter => ingredient(letter)))
 }
 
+pub fn shaped(picture: Str) -> Pattern { :shaped(rows(picture)) }
+pub fn turnable(picture: Str) -> Pattern { :turnable(rows(picture)) }
+
 pub fn shapeless(letters: Str) -> Pattern {
   :shapeless(letters.bytes.filter_map(letter => ingredient(letter)))
 }

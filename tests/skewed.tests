@@ -3,8 +3,9 @@
 
 import crafting { Class, Grid, Ingredient, Item, Pattern, Recipe }
 import random { Rng }
-import ./plain { Model, all_cells }
-import ./worlds { any_placement }
+import ../bench/books/parts { rows_of }
+import ./plain { Model }
+import ./worlds { any_attempt }
 
 pub data World {
   model: Model = Model { recipes: [], classes: Map() },
@@ -68,7 +69,7 @@ fn World.any_pattern(self, edit rng: Rng) -> Pattern {
   if rng.chance(0.4) and rng.choice(@model.recipes) is some(earlier) {
     rows = match earlier.pattern {
       :shaped(same) | :unmirrored(same) | :turnable(same) => same
-      :shapeless(wanted) => wanted.chunks(@max_side).map(row => row.map(cell => some(cell)))
+      :shapeless(wanted) => rows_of(wanted, @max_side)
     }
 
     edit row = rows[rng.below(rows.size)]
@@ -89,27 +90,17 @@ fn World.any_pattern(self, edit rng: Rng) -> Pattern {
   if rng.chance(0.8) { :shaped(rows) } else { :unmirrored(rows) }
 }
 
-// Lays out one of the recipes on a grid that may cut it off, and then changes up to two cells.
 pub fn World.any_grid(self, edit rng: Rng) -> Grid {
-  var grid = Grid.new(@max_side - 1 + rng.below(3), @max_side - 1 + rng.below(3))
-  pattern = @model.recipes[rng.below(@model.recipes.size)].pattern
-  for (cell, wanted) in any_placement(edit rng, pattern, grid) {
-    if grid.contains(cell) { grid.set(cell, rng.choice(@model.items_for(wanted))) }
-  }
-
-  for cell in rng.sample(all_cells(grid), min(rng.below(3), grid.width)) {
-    grid.set(cell, [none, none, some(@any_item(edit rng)), some(Item(777))][rng.below(4)])
-  }
-
-  grid
+  any_attempt(edit rng, @model, @max_side, max_members: Size.largest(), any_stray: (edit own) => {
+    [none, none, some(@any_item(edit own)), some(Item(777))][own.below(4)]
+  })
 }
 
 // Returns a grid that the recipe accepts.
 pub fn World.grid_for(self, edit rng: Rng, recipe: Int) -> Grid {
   rows: List<List<Ingredient?>> = match @model.recipes[recipe].pattern {
     :shaped(same) | :unmirrored(same) | :turnable(same) => same
-    :shapeless(wanted) =>
-      rng.sample(wanted, wanted.size).chunks(@max_side).map(row => row.map(cell => some(cell)))
+    :shapeless(wanted) => rows_of(rng.sample(wanted, wanted.size), @max_side)
   }
 
   Grid.of_rows(rows.map(row => row.map(cell => rng.choice(@model.items_for(try cell)))))

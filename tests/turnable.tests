@@ -2,10 +2,8 @@
 
 import crafting { Book, Cell, Change, Item, Pattern }
 import ./exhaustive { all_grids }
-import ./pictures { classes, grid, numbered, rows }
+import ./pictures { classes, grid, numbered, rows, turnable }
 import ./plain { placements }
-
-fn turnable(picture: Str) -> Pattern { :turnable(rows(picture)) }
 
 fn book_with(patterns: [Pattern], last_priority: Int = 0) -> Book {
   Book.new(numbered(patterns, last_priority), classes())

@@ -3,10 +3,11 @@
 import crafting { Book, Cell, Class, Classes, Grid, Ingredient, Item, Pattern, Recipe }
 import random { Rng }
 import ../bench/books/pack { Pack }
+import ../bench/books/parts { make_turnable }
 import ./plain { Model, all_cells, all_turns }
 
 // No recipe accepts the last of these.
-pub const items: [Item; 5] = [0, 1, 2, 4_294_967_295, 77]
+pub const few_items: [Item; 5] = [0, 1, 2, 4_294_967_295, 77]
 
 const class_count = 4
 
@@ -37,23 +38,19 @@ pub fn any_model(edit rng: Rng, recipe_count: Int, max_side: Int = 3) -> Model {
 // Makes none, some or most of the patterns that have rows turnable.
 pub fn let_some_turn(edit rng: Rng, edit model: Model) {
   share = [0.0, 0.2, 0.7][rng.below(3)]
-  for edit recipe in model.recipes {
-    if recipe.pattern is :shaped(rows) | :unmirrored(rows) and rng.chance(share) {
-      recipe.pattern = :turnable(rows)
-    }
-  }
+  make_turnable(edit model.recipes, _ => rng.chance(share))
 }
 
 // Large classes are indexed another way, so some are padded with items that nothing else uses.
 fn any_members(edit rng: Rng, class: Int) -> List<Item> {
-  members = rng.sample(items[..4], rng.below(4))
+  members = rng.sample(few_items[..4], rng.below(4))
   if members.is_empty() or rng.chance(0.5) { return members }
   members + List.filled_by(20, n => Item(u32(1000 * (class + 1) + n)))
 }
 
 fn any_ingredient(edit rng: Rng) -> Ingredient {
   if rng.chance(0.5) {
-    :item(items[rng.below(4)])
+    :item(few_items[rng.below(4)])
   } else {
     :class(Class(u32(rng.below(class_count))))
   }
@@ -77,25 +74,38 @@ fn any_pattern(edit rng: Rng, max_side: Int) -> Pattern {
   if rng.chance(0.7) { :shaped(rows) } else { :unmirrored(rows) }
 }
 
-// Lays out one of the recipes on a grid that may cut it off, and then changes up to two cells.
+// A class's first members are those that other recipes name too.
 pub fn any_grid(edit rng: Rng, model: Model) -> Grid {
-  var grid = Grid.new(2 + rng.below(3), 2 + rng.below(3))
-  cells = all_cells(grid)
+  any_attempt(edit rng, model, side: 3, max_members: 3, any_stray: (edit own) => {
+    if own.chance(0.5) { own.choice(few_items) } else { none }
+  })
+}
+
+// Lays out one of the recipes on a grid of about this side, which may cut it off. It draws from the
+// first members of each class, and then changes up to two cells to what `any_stray` gives.
+pub fn any_attempt(
+  edit rng: Rng,
+  model: Model,
+  side: Int,
+  max_members: Size,
+  any_stray: fn(edit Rng) -> Item?,
+) -> Grid {
+  var grid = Grid.new(side - 1 + rng.below(3), side - 1 + rng.below(3))
   pattern = model.recipes[rng.below(model.recipes.size)].pattern
-  for (cell, ingredient) in any_placement(edit rng, pattern, grid) {
+  for (cell, wanted) in any_placement(edit rng, pattern, grid) {
     if grid.contains(cell) {
-      grid.set(cell, rng.choice(model.items_for(ingredient).first_items(3)))
+      grid.set(cell, rng.choice(model.items_for(wanted).first_items(max_members)))
     }
   }
 
-  for cell in rng.sample(cells, rng.below(3)) {
-    grid.set(cell, if rng.chance(0.5) { rng.choice(items) } else { none })
+  for cell in rng.sample(all_cells(grid), min(rng.below(3), grid.width)) {
+    grid.set(cell, any_stray(edit rng))
   }
 
   grid
 }
 
-pub fn any_placement(edit rng: Rng, pattern: Pattern, grid: Grid) -> List<(Cell, Ingredient)> {
+fn any_placement(edit rng: Rng, pattern: Pattern, grid: Grid) -> List<(Cell, Ingredient)> {
   var placement = List<(Cell, Ingredient)>()
   match pattern {
     :shapeless(ingredients) => for at, cell in rng.sample(

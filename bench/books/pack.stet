@@ -57,10 +57,3 @@ pub fn Pack.grid_for(self, edit rng: Rng, recipe: Int) -> Grid {
 
   grid
 }
-
-// Makes every shaped recipe turnable.
-pub fn Pack.let_shapes_turn(edit self) {
-  for edit recipe in @recipes {
-    if recipe.pattern is :shaped(rows) { recipe.pattern = :turnable(rows) }
-  }
-}
