@@ -1,4 +1,4 @@
-// Audits small books by trying every grid with the plain matcher, as the ticket words it.
+// Audits small books by trying every grid with the plain matcher, by README.md's table of verdicts.
 
 import crafting { Audit, Class, Grid, Ingredient, Item, Pattern, Recipe, Takers, Verdict }
 import random { Rng }

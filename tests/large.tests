@@ -62,6 +62,40 @@ test "a large game of turnable recipes agrees with the judge" {
   replay(any_moves(edit rng, pack, 100), grid => judge.check_grid(book, grid))
 }
 
+test "the made-up game is audited in full, and its players agree" {
+  set_time_limit(120s)
+  var rng = random.new(1)
+  (recipe_count, is_turnable) = each((50_000, false), (10_000, true))
+  var pack = made_up_game(edit rng, Size(recipe_count))
+  if is_turnable {
+    make_turnable(edit pack.recipes, pattern => pattern is :shaped(_))
+  }
+
+  book = pack.book()
+  found = book.audit(3, 3)
+  expect found == book.audit(3, 3)
+  for recipe, verdict in found.verdicts {
+    expect verdict is not :undecided
+    if verdict is :craftable(example) { expect book.craft(example)?.recipe == recipe }
+  }
+
+  // Whoever wins a grid that a taken recipe accepts is one of its takers.
+  for conflict in book.conflicts() {
+    if conflict.grid.width > 3 or conflict.grid.height > 3 { continue }
+    winner = book.craft(conflict.grid)?.recipe else panic("two recipes accept it")
+    for recipe in [conflict.winner, conflict.loser] {
+      expect found.verdicts[recipe] is :craftable(_)
+        or (found.verdicts[recipe] is :taken(takers) and takers.recipes.has(winner))
+    }
+  }
+
+  replay(any_moves(edit rng, pack, 100_000), grid => {
+    if grid.width == 3 and book.craft(grid) is some(made) {
+      expect found.verdicts[made.recipe] is :craftable(_)
+    }
+  })
+}
+
 // Recipes n and n + 5,000 both take item n, and anything from a large class.
 test "twins are found across blocks" {
   set_time_limit(120s)

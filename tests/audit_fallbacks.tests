@@ -1,24 +1,12 @@
-// Audits of books that are large, or have large classes, in which nothing may be undecided.
+// Audits of a broad recipe that comes after narrower ones, which take all of its grids or leave a
+// gap. bench/audits.stet times larger books of that sort.
 
-import crafting { Book, Classes, Ingredient, Item, Pattern, Recipe, Takers, Verdict }
+import crafting { Ingredient, Item, Pattern, Takers }
 import random
-import ../bench/books/game { made_up_game }
-import ../bench/books/parts { items, make_turnable, rows_of }
-import ../bench/players { any_moves, replay }
-import ./plain { all_turns }
-
-const block = Ingredient.class(0)
-const low = Ingredient.class(1)
-const high = Ingredient.class(2)
-
-// Low and high each have half of the blocks.
-fn blocks(count: Int) -> Classes {
-  var classes = Classes.new()
-  classes.add(0, items(0, count))
-  classes.add(1, items(0, count / 2))
-  classes.add(2, items(count / 2, count))
-  classes
-}
+import ../bench/books/fallbacks { dyed_blocks }
+import ../bench/books/parts { rows_of }
+import ./blocks { block, blocks, high, low, taken_by_first, verdicts }
+import ./plain { all_cells }
 
 fn square(cells: [Ingredient]) -> Pattern { :unmirrored(rows_of(cells, cells.size.isqrt())) }
 
@@ -27,51 +15,25 @@ fn every_layout() -> List<List<Ingredient>> {
   List.filled_by(512, n => List.filled_by(9, at => [low, high][(n >> at) & 1]))
 }
 
-fn verdicts(patterns: [Pattern], classes: Classes, side: Size = 3) -> List<Verdict> {
-  book = Book.new(patterns.map(pattern => Recipe { product: 0, pattern }), classes)
-  all = book.audit(side, side).verdicts
-  expect all.all(verdict => verdict is not :undecided)
-  all
-}
-
 fn without(patterns: [Pattern], at: Int) -> List<Pattern> { patterns[..at] + patterns[at + 1..] }
 
-fn taken_by_first(count: Int) -> Verdict {
-  :taken(Takers { recipes: List.filled_by(count, n => Size(n)), is_harmless: true })
+test "a fallback is taken by a recipe for each of its pairs" {
+  set_time_limit(120s)
+  block_count = each(800, 3000)
+  (found, last) = (dyed_blocks(:shaped, block_count).book().audit(3, 3), 16 * block_count)
+  expect found.verdicts[..last].all(verdict => verdict is :craftable(_))
+  expect found.verdicts[last]
+    == :taken(Takers { recipes: List.filled_by(last, n => Size(n)), is_harmless: false })
+  expect found.lost_products.map(product => Int(product)) == [last]
 }
 
-test "the made-up game is audited in full, and its players agree" {
+test "a fallback wins the one pair that has no recipe" {
   set_time_limit(120s)
-  var rng = random.new(1)
-  (recipe_count, is_turnable) = each((50_000, false), (10_000, true))
-  var pack = made_up_game(edit rng, Size(recipe_count))
-  if is_turnable {
-    make_turnable(edit pack.recipes, pattern => pattern is :shaped(_))
-  }
-
-  book = pack.book()
-  found = book.audit(3, 3)
-  expect found == book.audit(3, 3)
-  for recipe, verdict in found.verdicts {
-    expect verdict is not :undecided
-    if verdict is :craftable(example) { expect book.craft(example)?.recipe == recipe }
-  }
-
-  // Whoever wins a grid that a taken recipe accepts is one of its takers.
-  for conflict in book.conflicts() {
-    if conflict.grid.width > 3 or conflict.grid.height > 3 { continue }
-    winner = book.craft(conflict.grid)?.recipe else panic("two recipes accept it")
-    for recipe in [conflict.winner, conflict.loser] {
-      expect found.verdicts[recipe] is :craftable(_)
-        or (found.verdicts[recipe] is :taken(takers) and takers.recipes.has(winner))
-    }
-  }
-
-  replay(any_moves(edit rng, pack, 100_000), grid => {
-    if grid.width == 3 and book.craft(grid) is some(made) {
-      expect found.verdicts[made.recipe] is :craftable(_)
-    }
-  })
+  found = dyed_blocks(:shapeless, 1000, has_first_pair: false).book().audit(3, 3)
+  expect found.verdicts.size == 16_000 and found.verdicts.all(verdict => verdict is :craftable(_))
+  expect found.verdicts[15_999] is :craftable(example)
+    and all_cells(example).filter_map(cell => example.get(cell)).map(item => Int(item)).sorted()
+      == [0, 16]
 }
 
 test "a class is taken by a recipe for each of its items, unless one is left" {
@@ -129,16 +91,6 @@ test "a huge grid has room for a shapeless recipe to escape" {
     and example.height == 1
 }
 
-test "many copies are taken by the first, in whatever order they list their ingredients" {
-  set_time_limit(120s)
-  var rng = random.new(1)
-  (count, side) = each((50_000, 3), (500, 9))
-  ingredients = List.filled_by(side * side, at => [block, low, high][at % 3])
-  copies = List.filled_by(count, _ => Pattern.shapeless(rng.sample(ingredients, ingredients.size)))
-  expect verdicts(copies, blocks(20_000), Size(side))[1..]
-    == List.filled(count - 1, taken_by_first(1))
-}
-
 test "a very large recipe is taken by one with a low block, and one with none" {
   set_time_limit(120s)
   patterns: List<Pattern> = [
@@ -172,18 +124,4 @@ test "of every layout of two halves, one turnable recipe wins for each that's re
   all = verdicts(layouts + [last], blocks(100_000))
   expect all.count(verdict => verdict is :craftable(_)) == 102
   expect all[512] is :taken(takers) and takers.recipes.size == 102
-}
-
-test "many turnable copies are taken by the first, whichever way round they're written" {
-  set_time_limit(120s)
-  var rng = random.new(1)
-  (count, side) = each((10_000, 3), (500, 9))
-  cells = List.filled_by(
-    side * side,
-    at => some(if at == 1 { low } else if at == 0 { high } else { block }),
-  )
-  turns = all_turns(cells.chunks(side).map(row => row.list()))
-  copies = List.filled_by(count, _ => Pattern.turnable(turns[rng.below(4)]))
-  expect verdicts(copies, blocks(20_000), Size(side))[1..]
-    == List.filled(count - 1, taken_by_first(1))
 }

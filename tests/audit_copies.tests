@@ -1,31 +1,34 @@
-// Books whose audits once gave up. bench/audits.stet times larger ones.
+// Audits of recipes that are declared more than once. bench/audits.stet times larger books of them.
 
-import crafting { Audit, Ingredient, Pattern, Takers }
+import crafting { Ingredient, Pattern, Takers }
 import random { Rng }
-import ../bench/books/fallbacks { dyed_blocks }
-import ../bench/books/parts { class, item, items, rows_of }
 import ../bench/books/pack { Pack }
-import ./plain { all_cells }
+import ../bench/books/parts { class, item, items, rows_of }
+import ./blocks { block, blocks, high, low, taken_by_first, verdicts }
+import ./plain { all_turns }
 
-fn audit(pack: Pack) -> Audit { pack.book().audit(3, 3) }
-
-test "a fallback is taken by a recipe for each of its pairs" {
+test "many copies are taken by the first, in whatever order they list their ingredients" {
   set_time_limit(120s)
-  block_count = each(800, 3000)
-  (found, last) = (audit(dyed_blocks(:shaped, block_count)), 16 * block_count)
-  expect found.verdicts[..last].all(verdict => verdict is :craftable(_))
-  expect found.verdicts[last]
-    == :taken(Takers { recipes: List.filled_by(last, n => Size(n)), is_harmless: false })
-  expect found.lost_products.map(product => Int(product)) == [last]
+  var rng = random.new(1)
+  (count, side) = each((50_000, 3), (500, 9))
+  ingredients = List.filled_by(side * side, at => [block, low, high][at % 3])
+  copies = List.filled_by(count, _ => Pattern.shapeless(rng.sample(ingredients, ingredients.size)))
+  expect verdicts(copies, blocks(20_000), Size(side))[1..]
+    == List.filled(count - 1, taken_by_first(1))
 }
 
-test "a fallback wins the one pair that has no recipe" {
+test "many turnable copies are taken by the first, whichever way round they're written" {
   set_time_limit(120s)
-  found = audit(dyed_blocks(:shapeless, 1000, has_first_pair: false))
-  expect found.verdicts.size == 16_000 and found.verdicts.all(verdict => verdict is :craftable(_))
-  expect found.verdicts[15_999] is :craftable(example)
-    and all_cells(example).filter_map(cell => example.get(cell)).map(item => Int(item)).sorted()
-      == [0, 16]
+  var rng = random.new(1)
+  (count, side) = each((10_000, 3), (500, 9))
+  cells = List.filled_by(
+    side * side,
+    at => some(if at == 1 { low } else if at == 0 { high } else { block }),
+  )
+  turns = all_turns(cells.chunks(side).map(row => row.list()))
+  copies = List.filled_by(count, _ => Pattern.turnable(turns[rng.below(4)]))
+  expect verdicts(copies, blocks(20_000), Size(side))[1..]
+    == List.filled(count - 1, taken_by_first(1))
 }
 
 test "a copy is taken among classes that nest" {
@@ -47,7 +50,7 @@ test "a copy is taken among classes that nest" {
     :turnable([[a, a, a], [a, a, a], [e, a, a]]),
   ]
 
-  found = audit(pack.with_patterns(patterns))
+  found = pack.with_patterns(patterns).book().audit(3, 3)
   expect found.verdicts[..7].all(verdict => verdict is :craftable(_))
   expect found.verdicts[7] == :taken(Takers { recipes: [0, 1, 2, 3, 4, 6], is_harmless: false })
   expect found.lost_products == [7]
