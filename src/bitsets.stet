@@ -1,8 +1,8 @@
 // Bitsets indexed by cell and kind of item, and the search that intersects them.
 //
-// The patterns of a group have a bit each. A *row* has those that take one
-// kind of item in one *column*. In a shaped group, a column is a cell. In a shapeless one, column n
-// has the patterns that can take another item of the kind when they already have n.
+// The patterns of a group have a bit each. A *row* has those that take one kind of item in one
+// *column*. In a shaped group, a column is a cell. In a shapeless one, column n has the patterns
+// that can take another item of the kind when they already have n.
 
 part proofs/bitsets
 

@@ -313,6 +313,8 @@ fn Survey.new(patterns: Patterns, overlaps: Overlaps) -> Survey {
     invariant every entry in sized { has_size_of(patterns, entry.1, entry.0) }
 
     (first, last) = (ways[0], ways[ways.size - 1])
+
+    // The way with the lowest shape stands for the recipe against shapeless ones.
     var (sample, lowest) = (first, patterns.shape(first))
     for pattern in ways {
       shape = patterns.shape(pattern)

@@ -51,7 +51,7 @@ pub simd fn find_hints(index: Index, grid: Grid, limit: Size) -> List<Hint> {
     proof_only(frame.item_list()),
   )
 
-  run(query, edit neighbors[..count])
+  hints_for(query, edit neighbors[..count])
 }
 
 fn hints_on_any_grid(index: Index, grid: Grid, limit: Size) -> List<Hint> {
@@ -66,11 +66,10 @@ fn hints_on_any_grid(index: Index, grid: Grid, limit: Size) -> List<Hint> {
   crate = index.arrange(items)
   placed = crate.placed()
   query = Query.new(index, placed, cells, empty_cell, limit, proof_only(grid), proof_only(items))
-
-  run(query, edit neighbors)
+  hints_for(query, edit neighbors)
 }
 
-inline fn run(query: Query, edit neighbors: [Neighbor]) -> List<Hint> {
+inline fn hints_for(query: Query, edit neighbors: [Neighbor]) -> List<Hint> {
   proved require query.has_all(neighbors)
 
   claim are_good(result, query.index.patterns, query.grid, query.limit)

@@ -49,13 +49,13 @@ Swapper is Collector {
 }
 
 // Hints at the swaps that come before `end`, while there's room.
-simd fn Swapper.add_swaps(edit self, end: PatternId) {
+inline fn Swapper.add_swaps(edit self, end: PatternId) {
   claim identical(@list.query, (old @list).query)
 
-  query = @list.query
+  (query, rest) = (@list.query, @swaps)
   (item, cell) = (query.placed.items[0].item, query.cells[0])
   var count = 0
-  for swap in @swaps {
+  for swap in rest {
     invariant identical(@list.query, query)
 
     if swap.pattern >= end or @list.is_full() { break }
@@ -65,7 +65,7 @@ simd fn Swapper.add_swaps(edit self, end: PatternId) {
     @list.push(swap.made, cell, :replace(swap.ingredient))
   }
 
-  @swaps = @swaps[count..]
+  @swaps = rest[count..]
 }
 
 proof fn swap_works(query: Query, swap: Swap) {

@@ -159,8 +159,9 @@ inline fn Query.shaped_change(
   proof unfold neighbor.is_true(@index.patterns.shapes, @grid, @cells)
   proof slots_are_listed(@index.patterns, pattern)
   (is_larger, is_smaller) = (neighbor.relation is :larger, neighbor.relation is :smaller)
-  slots = @index.patterns.slots(pattern, @cells.size + Int(is_larger) - Int(is_smaller))
+  slots = @index.patterns.slots(pattern, @cells.size + neighbor.relation.growth())
   tester = Tester.new(@index, @placed)
+  gap = neighbor.gap
   var misses = 0, wrong = 0
   for at in 0..@cells.size - Int(is_smaller) {
     invariant 0 <= misses <= Int(neighbor.relation is :same) and 0 <= wrong
@@ -168,28 +169,28 @@ inline fn Query.shaped_change(
       (misses == 1 and done == wrong) or @lines_up(slots, neighbor, done)
     }
 
-    is_after = at >= neighbor.gap.items_before
+    is_after = at >= gap.items_before
     fits = tester.takes(slots[at + Int(is_after & is_larger)], at + Int(is_after & is_smaller))
     prove fits == @lines_up(slots, neighbor, at)
-    misses += Int(not fits)
-    wrong = if fits { wrong } else { at }
+    if fits { continue }
+    (misses, wrong) = (misses + 1, at)
     if misses > Int(neighbor.relation is :same) { return none }
   }
 
   (order, cell, change) = if is_smaller {
-    (neighbor.gap.items_before, neighbor.gap.cell, Change.remove)
+    (gap.items_before, gap.cell, Change.remove)
   } else if is_larger {
     (
-      Int(neighbor.shape) * slots.size + neighbor.gap.items_before,
-      neighbor.gap.cell,
-      Change.add(@original(slots[neighbor.gap.items_before])),
+      Int(neighbor.shape) * slots.size + gap.items_before,
+      gap.cell,
+      Change.add(@original(slots[gap.items_before])),
     )
   } else {
     (if misses == 0 { accepted } else { 0 }, @cells[wrong], Change.replace(@original(slots[wrong])))
   }
 
   proof lined_up_works(self, pattern, neighbor, Step {
-    at: if neighbor.relation is :same { wrong } else { neighbor.gap.items_before },
+    at: if neighbor.relation is :same { wrong } else { gap.items_before },
     cell,
     change,
   })

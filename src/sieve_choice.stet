@@ -34,12 +34,12 @@ table Job | entries_per_try: Int {
 }
 
 // Returns how many entries take a job as long as scanning a shape would.
-fn Job.break_even(self, sieve: Sieve, shape: Shape) -> Int {
+inline fn Job.break_even(self, sieve: Sieve, shape: Shape) -> Int {
   @entries_per_try * (tries_to_start_scan + sieve.pattern_count(shape) / patterns_scanned_per_try)
 }
 
 // `shape` is the grid's own, and `shapeless` is that of the shapeless patterns of its size.
-pub fn should_sift_craft(
+pub inline fn should_sift_craft(
   anchors: Anchors,
   sieve: Sieve,
   placed: Arrangement,
