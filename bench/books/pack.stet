@@ -1,4 +1,5 @@
-// Holds a made-up book before it's compiled. Each of the generators in this folder returns one.
+// Holds a made-up book before it's compiled. The generators in this folder fill one in, and
+// give the same book for the same seed.
 
 import crafting { Book, Cell, Class, Classes, Grid, Ingredient, Item, Pattern, Recipe }
 import random { Rng }
