@@ -353,8 +353,6 @@ simd fn Lookup.fits_in_any_order(self, pattern: PatternId) -> Bool {
     slots_are_listed(@index.patterns, pattern)
     if pairing is some(made) {
       one_order_is_enough(numbering, slots, ids, made.item_of.map(held => held else 0))
-    } else {
-      unfold numbering.take_in_any_order(slots, ids)
     }
   }
 

@@ -106,7 +106,6 @@ pub fn Draft.add(edit self, made: Match, pattern: Pattern, edit ids: List<Id>) -
       if ids.has(nothing) { return () }
 
       spec way = Way { is_shapeless: true, cells: [], ingredients }
-      prove way.is_of(pattern, as_written)
       shape = @shapes.add_shapeless(ids.size)
       @push(made, shape, ids, proof_only(way), proof_only(pattern))
     }
@@ -272,7 +271,6 @@ fn Draft.add_small(edit self, made: Match, pattern: Pattern, picture: Picture) {
   } else {
     prove same_shape(mirror.cells, way.cells) and mirror.ingredients == way.ingredients
     proof layout_can_move(rows, mirror_image, mirror.cells, way.cells, mirror.ingredients)
-    prove way.is_of(pattern, mirror_image)
   }
 
   prove has_way(@records.all, made.recipe, pattern, as_written)

@@ -147,7 +147,6 @@ fn single_slots(patterns: Patterns) -> (List<PatternId>, List<Swap>) {
   var single = List.filled(patterns.numbering.count(), no_pattern), swaps = List<Swap>()
   for (pattern, shape, slots) in patterns.walk() {
     invariant are_singles(single, patterns, _rest.upcoming)
-    invariant every swap in swaps { swap.is_of(patterns) }
 
     proof slots_are_listed(patterns, pattern)
     if slots is [id] {

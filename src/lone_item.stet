@@ -56,8 +56,6 @@ inline fn Swapper.add_swaps(edit self, end: PatternId) {
   (item, cell) = (query.placed.items[0].item, query.cells[0])
   var count = 0
   for swap in rest {
-    invariant identical(@list.query, query)
-
     if swap.pattern >= end or @list.is_full() { break }
     count += 1
     if query.index.profiles.accepts(swap.id, item) { continue }
@@ -76,7 +74,6 @@ proof fn swap_works(query: Query, swap: Swap) {
 
   claim works(hint, patterns, query.grid)
 
-  unfold swap.is_of(patterns)
   (step, ids) = (Step { at: 0, cell, change }, ids_of(query.placed.items))
   mended_pairing_works(
     step,

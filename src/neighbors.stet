@@ -105,9 +105,6 @@ pub inline fn list_frame_neighbors(
   var count = list_frame_gaps(shapes, grid, frame, edit found, edit cells)
   own = shapes.of_mask(frame.filled)
   each_without_gap(shapes, own, frame.filled.count_ones(), is_full, neighbor => {
-    invariant 0 <= count <= max_frame_neighbors
-      and are_neighbors(found[..count], shapes, grid, filled)
-
     found[count] = neighbor
     count += 1
   })
@@ -136,7 +133,10 @@ inline fn list_frame_gaps(
   usable = if frame.filled == 0 { extent(grid) & 1 } else { extent(grid) }
   var count = 0, earlier = 0
   for at in 0..frame_size {
+    // The neighbors so far are true.
     invariant 0 <= count <= at and are_neighbors(found[..count], shapes, grid, filled)
+
+    // `earlier` counts the filled cells before this one.
     invariant 0 <= earlier <= min(at, bits.size)
       and every slot, bit in bits { (slot < earlier) == (bit < at) }
     invariant every slot in 0..earlier { cells[slot] == filled[slot] }

@@ -214,8 +214,10 @@ fn Masks.make_room(edit self, start: Size, item_count: ProofOnly<Size>) -> Bool 
   var chains = Chains { start }, reached: u16 = 0
   var queue = [u8(start); mask_size], next = 0, end = 1
   while next < end {
-    // Nothing moves until a whole chain has been found, and every slot in the queue is on one.
+    // Nothing moves until a whole chain has been found.
     invariant identical(self, old self) and chains.start == start and 0 <= next <= end <= mask_size
+
+    // Every slot in the queue is on a chain.
     invariant chains.lead_back(self, end)
       and every at in 0..end { chains.reach(self, queue[at], end) }
     invariant every item in 0..mask_size {

@@ -88,9 +88,6 @@ pub fn Sieve.new(patterns: Patterns) -> Sieve {
   var columns = Lists<u8>.new(), first_columns: List<u32> = [0]
   for shape in 0..members.count() {
     invariant first_columns.size == shape + 1 and first_columns[shape] == columns.count()
-    invariant every done in 0..shape {
-      has_columns(columns, first_columns, code_of, members, patterns, done)
-    }
 
     add_columns(
       edit columns,
@@ -127,7 +124,6 @@ fn add_columns(
 
   for slot in 0..size {
     invariant columns.count() == first + slot
-    invariant every earlier in 0..first { columns.list(earlier) == (old columns).list(earlier) }
 
     columns.push(members.map(pattern => code_of[patterns.slots(pattern, size)[slot]]))
   }
