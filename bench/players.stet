@@ -2,7 +2,7 @@
 
 import crafting { Cell, Grid, Ingredient, Item, Pattern }
 import random { Rng }
-import ./books/game { any_item }
+import ./books/game { any_item, item_for }
 import ./books/pack { Pack }
 
 // Puts an item in a cell. If `new_side` isn't 0, that's on a new, empty grid of that size.
@@ -19,7 +19,7 @@ pub fn any_moves(edit rng: Rng, pack: Pack, count: Size) -> List<Move> {
         item: if rng.chance(0.04) {
           any_item(edit rng, pack)
         } else {
-          pack.item_for(edit rng, wanted)
+          item_for(edit rng, pack, wanted)
         },
         x: u8(cell.x),
         y: u8(cell.y),

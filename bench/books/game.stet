@@ -41,7 +41,15 @@ pub fn made_up_game(edit rng: Rng, recipe_count: Size, is_scattered: Bool = fals
   pack
 }
 
-pub fn any_item(edit rng: Rng, pack: Pack) -> Item { pack.item_for(edit rng, :class(0)) }
+// Returns any item that will do for the ingredient.
+pub fn item_for(edit rng: Rng, pack: Pack, ingredient: Ingredient) -> Item {
+  match ingredient {
+    :item(item) => item
+    :class(class) => rng.choice(pack.members[class]) else panic("no class is empty")
+  }
+}
+
+pub fn any_item(edit rng: Rng, pack: Pack) -> Item { item_for(edit rng, pack, :class(0)) }
 
 fn any_staple(edit rng: Rng, pack: Pack) -> Ingredient {
   if rng.chance(0.75) { return :item(pack.members[0][rng.below(staple_items)]) }

@@ -35,14 +35,6 @@ pub fn Pack.classes(self) -> Classes {
 
 pub fn Pack.book(self) -> Book { Book.new(@recipes, @classes()) }
 
-// Returns any item that will do for the ingredient.
-pub fn Pack.item_for(self, edit rng: Rng, ingredient: Ingredient) -> Item {
-  match ingredient {
-    :item(item) => item
-    :class(class) => rng.choice(@members[class]) else panic("no class is empty")
-  }
-}
-
 // Returns a grid that the recipe accepts.
 pub fn Pack.grid_for(self, edit rng: Rng, recipe: Int) -> Grid {
   wanted: List<Ingredient?> = match @recipes[recipe].pattern {
@@ -53,7 +45,12 @@ pub fn Pack.grid_for(self, edit rng: Rng, recipe: Int) -> Grid {
   var grid = Grid.new(@side, @side)
   for at, cell in wanted {
     ingredient = cell else continue
-    grid.set(Cell { x: at % @side, y: at / @side }, @item_for(edit rng, ingredient))
+    choices: List<Item> = match ingredient {
+      :item(item) => [item]
+      :class(class) => @members[class]
+    }
+
+    grid.set(Cell { x: at % @side, y: at / @side }, rng.choice(choices))
   }
 
   grid
